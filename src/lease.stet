@@ -1,0 +1,108 @@
+// The right to run one group of services, as one node sees it. Every node is both a voter and a
+// possible holder. This is all that keeps a service off two machines: the rest of a node only
+// decides when to ask. Times are readings of this node's own clock, in milliseconds.
+import ./timing { Timing }
+
+// A host's position in the input.
+pub type HostId = Size
+
+// `asked_at` is the asker's reading, sent back to it, so time spent in the network shortens a vote.
+// `turn` goes up each time that the voter changes sides.
+pub data Vote { asked_at: Int, turn: Int }
+
+// A voter's word that it won't vote for anybody else before `until`.
+pub data Promise { to: HostId, until: Int, turn: Int }
+
+// What a possible holder knows of one voter. Turns start at 1, so 0 matches none of them.
+pub data Voter { vote: Vote?, turn_at_last_run: Int }
+
+pub fn Voter.backs(self, timing: Timing, now: Int) -> Bool {
+  @vote is some(vote) and now < vote.asked_at + timing.lease
+}
+
+// Whether it backs this node, and has backed no other since the services last ran here.
+pub fn Voter.is_loyal(self, timing: Timing, now: Int) -> Bool {
+  @backs(timing, now) and @vote is some(vote) and vote.turn == @turn_at_last_run
+}
+
+pub spec fn Voter.covers(self, timing: Timing, deadline: Int) -> Bool {
+  @vote is some(vote) and deadline <= vote.asked_at + timing.fence_time()
+}
+
+pub fn is_majority(count: Size, of: Size) -> Bool { 2 * count > of }
+
+pub type Lease {
+  pub readonly timing: Timing,
+  pub readonly promise: Promise,
+  pub readonly voters: List<Voter>,
+
+  // When the machine's watchdog kills the services. They're never alive from then on.
+  pub readonly deadline: Int?,
+}
+  claim if @deadline is some(deadline) {
+    2 * @voters.count(voter => voter.covers(@timing, deadline)) > @voters.size
+  }
+
+// Every node starts on the side of `home`, which has the latest data.
+pub fn Lease.new(timing: Timing, hosts: Size, me: HostId, home: HostId, now: Int) -> Lease {
+  Lease {
+    timing,
+    promise: Promise { to: home, until: now + timing.safe_wait(), turn: 1 },
+    voters: List.filled(hosts, Voter {
+      vote: none,
+      turn_at_last_run: if me == home { 1 } else { 0 },
+    }),
+    deadline: none,
+  }
+}
+
+// The one node that this voter may vote for, or none if it's free to choose.
+pub fn Lease.bound_to(self, now: Int) -> HostId? {
+  if now < @promise.until { @promise.to } else { none }
+}
+
+pub fn Lease.vote(edit self, asker: HostId, asked_at: Int, now: Int) -> Vote? {
+  if @bound_to(now) is some(holder) and holder != asker { return none }
+
+  turn = if asker == @promise.to { @promise.turn } else { @promise.turn + 1 }
+  @promise = Promise { to: asker, until: now + @timing.safe_wait(), turn }
+  Vote { asked_at, turn }
+}
+
+// Keeps a vote for this node, unless a later one from that voter has overtaken it.
+pub fn Lease.collect(edit self, from: HostId, vote: Vote) {
+  if @voters[from].vote is some(held) and held.asked_at > vote.asked_at { return }
+  @voters[from].vote = vote
+}
+
+// If a majority backs this node, lets the services run for a little longer, and returns true.
+pub fn Lease.hold(edit self, now: Int) -> Bool {
+  if not is_majority(@voters.count(voter => voter.backs(@timing, now)), @voters.size) {
+    return false
+  }
+
+  @voters = @voters.map(voter => Voter {
+    vote: voter.vote,
+    turn_at_last_run: voter.vote?.turn else voter.turn_at_last_run,
+  })
+
+  @deadline = now + @timing.watchdog()
+  true
+}
+
+pub fn Lease.may_be_running(self, now: Int) -> Bool {
+  @deadline is some(deadline) and now < deadline
+}
+
+// Whether the votes show that nobody else has run the services since this node did.
+pub fn Lease.ran_last(self, now: Int) -> Bool {
+  is_majority(@voters.count(voter => voter.is_loyal(@timing, now)), @voters.size)
+}
+
+// Only sides and turns are on disk, so that a heartbeat needs no write. A voter that has lost the
+// time of its promise assumes that it has just made it.
+pub fn Lease.reboot(edit self, now: Int) {
+  @promise.until = now + @timing.safe_wait()
+  @deadline = none
+  @voters = @voters.map(voter => Voter { ..voter, vote: none })
+}
