@@ -1,0 +1,55 @@
+// The reasons why a host can't take a group over.
+import ./closet { Closet, Group, Host, Service }
+import ./lease { HostId }
+import ./timing { Timing }
+import ./units { memory_text, time_text }
+
+pub type Obstacle =
+  | no_device(Text)
+  | no_copy(service: Text)
+  | copy_not_refreshed(service: Text)
+  | copy_may_be_old(service: Text, age: Int, max_age: Int)
+  | no_room(needed: Int, free: Int)
+
+// Reads as a sentence after the host's name.
+pub fn Obstacle.describe(self) -> Text {
+  match self {
+    :no_device(device) => "has no {device}"
+    :no_copy(service) => "has no copy of {service}"
+    :copy_not_refreshed(service) => "never refreshes its copy of {service}"
+    :copy_may_be_old(service, age, max_age) => "could be left with a copy of {service} that's {time_text(age)} old (max-age {time_text(max_age)})"
+    :no_room(needed, free) => "has only {memory_text(free)} left, of {memory_text(needed)} needed"
+  }
+}
+
+pub fn missing_device(group: Group, host: Host) -> Text? {
+  claim (result is none) == every service in group.services {
+    every device in service.devices { host.devices.has(device) }
+  }
+
+  for service in group.services {
+    for device in service.devices {
+      if not host.devices.has(device) { return device }
+    }
+  }
+
+  none
+}
+
+// Why `host` can't be counted on whenever the group's home fails, even if it has the memory.
+pub fn to_relying_on(closet: Closet, group: Group, host: HostId) -> Obstacle? {
+  if missing_device(group, closet.hosts[host]) is some(device) { return :no_device(device) }
+  for service in group.services {
+    if in_copies(closet.timing, service, host, group.home) is some(found) { return found }
+  }
+
+  none
+}
+
+fn in_copies(timing: Timing, service: Service, host: HostId, home: HostId) -> Obstacle? {
+  storage = try service.storage
+  kept = storage.copy_on(host, home) else return :no_copy(service.name)
+  interval = kept.interval else return :copy_not_refreshed(service.name)
+  age = timing.age_at_takeover(max(kept.age, interval))
+  if age > storage.max_age { :copy_may_be_old(service.name, age, storage.max_age) } else { none }
+}

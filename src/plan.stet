@@ -1,0 +1,104 @@
+// Decides where groups should go. Nodes with the same view make the same plans, so they need no
+// leader. Plans that disagree only cost time, since nothing starts without its lease.
+import ./closet { Closet, Group, GroupId }
+import ./lease { HostId, is_majority }
+import ./obstacle
+import ./packing { Need }
+
+// What a host could start a group from: nothing, copies, or the disks that the group last ran on.
+pub type Readiness = unready | has_copies | has_latest
+
+pub data View {
+  is_up: List<Bool>,                 // by host
+  places: List<HostId?>,             // by group
+  readiness: List<List<Readiness>>,  // by host, and then by group
+}
+
+// Where each group runs afterward, or none if it stays down.
+pub data Plan { places: List<HostId?>, gave_up: Bool = false }
+
+pub fn Plan.free_memory(self, closet: Closet) -> List<Int> {
+  var free = closet.hosts.map(host => Int(host.memory))
+  for id, place in @places {
+    if place is some(host) { free[host] -= closet.groups[id].memory() }
+  }
+
+  free
+}
+
+// The plan for losing a host. It only counts on copies that will be young enough whenever that
+// happens, and it never stops or moves a group on another host to make room.
+pub fn prepare(closet: Closet, view: View, lost: HostId) -> Plan {
+  var is_up = copy view.is_up
+  is_up[lost] = false
+  if not is_majority(is_up.count(up => up), is_up.size) {
+    return Plan { places: List.filled(view.places.size, none) }
+  }
+
+  var plan = Plan { places: view.places.map(place => if place == lost { none } else { place }) }
+  plan.fill(closet, (id, host) => {
+    view.places[id] == lost
+      and host != lost
+      and view.can_start(id, host)
+      and obstacle.to_relying_on(closet, closet.groups[id], host) is none
+  })
+
+  plan
+}
+
+// The plan for losing each host, as the nodes will prepare them while every group is at home.
+pub fn prepare_at_home(closet: Closet) -> List<Plan> {
+  view = View {
+    is_up: closet.hosts.map(_ => true),
+    places: closet.groups.map(group => some(group.home)),
+    readiness: closet.hosts.map(_ => closet.groups.map(_ => Readiness.has_copies)),
+  }
+
+  List.filled_by(closet.hosts.size, lost => prepare(closet, view, lost))
+}
+
+// Places the groups that run nowhere now. `fallbacks` is where the prepared plans send them.
+pub fn rescue(closet: Closet, view: View, fallbacks: [HostId?]) -> Plan {
+  var plan = Plan { places: view.places }
+  plan.fill(closet, (id, host) => view.is_up[host] and view.readiness[host][id] is :has_latest)
+
+  // The prepared moves go first, so that a group whose copy just happens to be young can't take
+  // the room of a protected one.
+  plan.fill(closet, (id, host) => fallbacks[id] == host and view.can_start(id, host))
+  plan.fill(closet, (id, host) => view.can_start(id, host))
+  plan
+}
+
+fn View.can_start(self, id: GroupId, host: HostId) -> Bool {
+  @is_up[host] and @readiness[host][id] is not :unready
+}
+
+// Packs the groups that have no place into the memory that's left.
+fn Plan.fill(edit self, closet: Closet, may_go: fn(GroupId, HostId) -> Bool) {
+  var needs = List<Need>()
+  for id, group in closet.groups {
+    var hosts = List<HostId>()
+    for host in 0..closet.hosts.size {
+      if @places[id] is none and may_go(id, host) { hosts.push(host) }
+    }
+
+    hosts.sort_by(host => longest_interval(group, host))
+    needs.push(Need { memory: group.memory(), hosts })
+  }
+
+  packed = packing.pack(needs, @free_memory(closet))
+  for id, host in packed.hosts { @places[id] = @places[id] else host }
+  if packed.gave_up { @gave_up = true }
+}
+
+// A host whose copies are refreshed more often is likely to lose less.
+fn longest_interval(group: Group, host: HostId) -> Int {
+  var longest = 0
+  for service in group.services {
+    storage = service.storage else continue
+    interval = storage.copy_on(host, group.home)?.interval else return Int.max_value()
+    longest = max(longest, interval)
+  }
+
+  longest
+}

@@ -1,0 +1,47 @@
+import ./samples { closet_of, three_hosts }
+
+fn after_losing_a(services: [Str]) -> List<HostId?> {
+  prepare_at_home(three_hosts(services))[0].places
+}
+
+test "a group goes where its devices, its copies and its memory are" {
+  (lines, place) = each(
+    ("stateless", some(1)),
+    ("stateless; needs radio", some(2)),
+    ("max-age 1h; copy c 0s ago every 5m", some(2)),
+    ("max-age 1h; copy b 0s ago every 9m; copy c 0s ago every 5m", some(2)),
+    ("max-age 1h; copy b 0s ago every 5m; needs radio", none),
+    ("stateless; service t; with s; memory 1G; stateless; needs radio", some(2)),
+    ("stateless; service t; on b; memory 3G; stateless", some(2)),
+  )
+  expect after_losing_a(["s; on a; memory 2G; {lines}"])[0] == place
+}
+
+test "a copy counts only if it's young enough at its worst, with the wait added" {
+  (schedule, counts) = each(
+    ("0s ago every 59m", true),
+    ("0s ago every 59m30s", false),
+    ("1h ago every 5m", false),
+    ("0s ago", false),
+  )
+  expect (after_losing_a(["s; on a; memory 1G; max-age 1h; copy b {schedule}"]) == [1]) == counts
+}
+
+test "one host of two is no majority, so even its own services stop" {
+  pair = closet_of("host a; memory 4G; host b; memory 4G; service s; on b; memory 1G; stateless")
+  expect prepare_at_home(pair)[0].places == [none]
+}
+
+test "a rescue prefers the latest disk, then the prepared move, then any host that's ready" {
+  two = three_hosts(["s; on a; memory 3G; stateless", "t; on b; memory 3G; stateless"])
+  var view = View {
+    is_up: [false, false, true],
+    places: [none, none],
+    readiness: [[:has_latest, :unready], [:unready, :has_latest], [:has_copies, :has_copies]],
+  }
+
+  expect rescue(two, view, [none, none]).places == [2, none]
+  expect rescue(two, view, [none, 2]).places == [none, 2]
+  view.is_up[1] = true
+  expect rescue(two, view, [none, 2]).places == [2, 1]
+}
