@@ -38,6 +38,13 @@ pub fn missing_device(group: Group, host: Host) -> Text? {
 
 // Why `host` can't be counted on whenever the group's home fails, even if it has the memory.
 pub fn to_relying_on(closet: Closet, group: Group, host: HostId) -> Obstacle? {
+  require host < closet.hosts.size
+
+  claim if host != group.home and missing_device(group, closet.hosts[host]) is none {
+    (result is none)
+      == every service in group.services { stays_young(closet.timing, service, host) }
+  }
+
   if missing_device(group, closet.hosts[host]) is some(device) { return :no_device(device) }
   for service in group.services {
     if in_copies(closet.timing, service, host, group.home) is some(found) { return found }
@@ -47,9 +54,19 @@ pub fn to_relying_on(closet: Closet, group: Group, host: HostId) -> Obstacle? {
 }
 
 fn in_copies(timing: Timing, service: Service, host: HostId, home: HostId) -> Obstacle? {
+  claim if host != home { (result is none) == stays_young(timing, service, host) }
+
   storage = try service.storage
   kept = storage.copy_on(host, home) else return :no_copy(service.name)
   interval = kept.interval else return :copy_not_refreshed(service.name)
   age = timing.age_at_takeover(max(kept.age, interval))
   if age > storage.max_age { :copy_may_be_old(service.name, age, storage.max_age) } else { none }
+}
+
+// The service has no disk, or the host's copy is young enough both now and at its schedule's worst.
+pub spec fn stays_young(timing: Timing, service: Service, host: HostId) -> Bool {
+  storage = service.storage else return true
+  storage.copies.first_where(listed => listed.host == host) is some(kept)
+    and kept.interval is some(interval)
+    and timing.age_at_takeover(max(kept.age, interval)) <= storage.max_age
 }

@@ -1,0 +1,67 @@
+// Decides which groups are protected. It checks the plans afresh, and takes nothing on trust from
+// the search that made them.
+import ./closet { Closet, Group, GroupId }
+import ./lease { HostId, is_majority }
+import ./obstacle
+import ./plan { Plan }
+
+// Rule 4. `plans` has the plan for losing each host.
+pub fn is_protected(closet: Closet, plans: [Plan], id: GroupId) -> Bool {
+  require plans.size == closet.hosts.size, id < closet.groups.size
+  require every plan in plans { plan.places.size == closet.groups.size }
+
+  claim result == every lost, plan in plans {
+    closet.hosts.size >= 3
+      and plan.places[id] is some(host)
+      and host != lost
+      and host < closet.hosts.size
+      and load(closet, plan, host) <= closet.hosts[host].memory
+      and has_all_it_needs(closet, closet.groups[id], host)
+  }
+
+  group = closet.groups[id]
+  for lost, plan in plans {
+    if not is_majority(closet.hosts.size - 1, closet.hosts.size) { return false }
+    host = plan.places[id] else return false
+    if host == lost or memory_used(closet, plan, host) > closet.hosts[host].memory { return false }
+    if obstacle.missing_device(group, closet.hosts[host]) is not none { return false }
+    if host != group.home and obstacle.to_relying_on(closet, group, host) is not none {
+      return false
+    }
+  }
+
+  true
+}
+
+fn memory_used(closet: Closet, plan: Plan, host: HostId) -> Int {
+  require plan.places.size == closet.groups.size
+
+  claim result == load(closet, plan, host)
+
+  var used = 0
+  for id, group in closet.groups {
+    if plan.places[id] == host { used += group.memory() }
+  }
+
+  used
+}
+
+// The memory of every service that the plan puts or leaves on the host.
+spec fn load(closet: Closet, plan: Plan, host: HostId) -> Int {
+  range_list(0, closet.groups.size).sum(id => {
+    if plan.places.get(id) is some(some(place))
+        and place == host
+        and closet.groups.get(id) is some(group) {
+      group.services.sum(service => service.memory)
+    } else {
+      0
+    }
+  })
+}
+
+spec fn has_all_it_needs(closet: Closet, group: Group, host: HostId) -> Bool {
+  closet.hosts.get(host) is some(machine) and every service in group.services {
+    (every device in service.devices { machine.devices.has(device) })
+      and (host == group.home or obstacle.stays_young(closet.timing, service, host))
+  }
+}
