@@ -9,6 +9,7 @@ pub type Obstacle =
   | no_copy(service: Text)
   | copy_not_refreshed(service: Text)
   | copy_may_be_old(service: Text, age: Int, max_age: Int)
+  | copy_is_old(service: Text, age: Int, max_age: Int)
   | no_room(needed: Int, free: Int)
 
 // Reads as a sentence after the host's name.
@@ -18,6 +19,8 @@ pub fn Obstacle.describe(self) -> Text {
     :no_copy(service) => "has no copy of {service}"
     :copy_not_refreshed(service) => "never refreshes its copy of {service}"
     :copy_may_be_old(service, age, max_age) => "could be left with a copy of {service} that's {time_text(age)} old (max-age {time_text(max_age)})"
+    :copy_is_old(service, age, max_age) =>
+      "has a copy of {service} that's up to {time_text(age)} old (max-age {time_text(max_age)})"
     :no_room(needed, free) => "has only {memory_text(free)} left, of {memory_text(needed)} needed"
   }
 }

@@ -1,0 +1,155 @@
+// One group on one node: its lease, its disks, and the rules for starting and stopping it. Times
+// are readings of the node's own clock.
+import ./closet { Closet, Group }
+import ./lease { HostId, Lease, Vote }
+import ./obstacle { Obstacle }
+import ./timing { Period, Timing }
+import ./units { Milliseconds, million }
+
+pub type Phase = idle | asking | running | stopping
+
+// What entitles a node to start from the data that it has.
+pub type Basis = latest_disks | young_copies | owners_order
+
+// `as_of` is no later than the moment when the data was current. It's none if there's no data.
+pub data Volume { service: Text, max_age: Milliseconds, interval: Period?, as_of: Int? }
+
+pub type Replica {
+  pub readonly lease: Lease,
+  pub readonly phase: Phase = :idle,
+  pub readonly volumes: List<Volume>,  // one for each service that has a disk
+  pub readonly ordered_until: Int? = none,
+}
+
+pub fn Replica.new(closet: Closet, group: Group, me: HostId, now: Int) -> Replica {
+  volumes = group.services.filter_map(service => {
+    storage = try service.storage
+    kept = storage.copy_on(me, group.home)
+    some(Volume {
+      service: service.name,
+      max_age: storage.max_age,
+      interval: kept?.interval,
+      as_of: kept.map(listed => now - listed.age),
+    })
+  })
+
+  Replica { lease: Lease(closet.timing, closet.hosts.size, me, group.home, now), volumes }
+}
+
+// However much true time the clock's readings may stand for, it's within the owner's limit.
+pub spec fn Volume.is_young(self, timing: Timing, now: Int) -> Bool {
+  @as_of is some(then) and every true_age: Int {
+    if true_age * (million - timing.drift) < (now - then + 1) * million { true_age <= @max_age }
+  }
+}
+
+fn Volume.obstacle(self, timing: Timing, now: Int) -> Obstacle? {
+  claim if result is none { @is_young(timing, now) }
+
+  then = @as_of else return :no_copy(@service)
+  age = timing.longest(now - then)
+  if age > @max_age { :copy_is_old(@service, age, @max_age) } else { none }
+}
+
+pub fn Replica.copy_obstacle(self, now: Int) -> Obstacle? {
+  claim if result is none {
+    every volume in @volumes { volume.is_young(@lease.timing, now) }
+  }
+
+  for volume in @volumes {
+    if volume.obstacle(@lease.timing, now) is some(found) { return found }
+  }
+
+  none
+}
+
+pub fn Replica.has_every_disk(self) -> Bool { @volumes.all(volume => volume.as_of is not none) }
+
+// What would let the group start here if it last ran somewhere else.
+pub fn Replica.basis_in_copies(self, now: Int) -> Basis? {
+  if @copy_obstacle(now) is none { return :young_copies }
+  if @ordered_until is some(until) and now < until and @has_every_disk() {
+    :owners_order
+  } else {
+    none
+  }
+}
+
+// This is the only way into the running phase.
+pub fn Replica.try_to_start(edit self, now: Int) -> Basis? {
+  claim if result is none { @phase == old @phase } else { @lease.may_be_running(now) }
+
+  // Rule 2.
+  claim if result is some(basis) {
+    match basis {
+      :latest_disks => (old @lease).ran_last(now)
+      :young_copies => every volume in old @volumes { volume.is_young(@lease.timing, now) }
+      :owners_order => old @ordered_until is some(until) and now < until
+    }
+  }
+
+  if @phase is not :asking { return none }
+  basis: Basis = if @lease.ran_last(now) { :latest_disks } else { try @basis_in_copies(now) }
+  if not @hold(now) { return none }
+  @phase = :running
+  @ordered_until = none
+  basis
+}
+
+// Renews the lease of a running group, or begins to stop it. Returns true if it has just begun to.
+pub fn Replica.renew_or_stop(edit self, now: Int) -> Bool {
+  if @is_live() and not @lease.may_be_running(now) { @phase = :idle }
+  if @phase is not :running or @hold(now) { return false }
+  @phase = :stopping
+  true
+}
+
+fn Replica.hold(edit self, now: Int) -> Bool {
+  if not @lease.hold(now) { return false }
+  for edit volume in @volumes { volume.as_of = now }
+  true
+}
+
+pub fn Replica.is_live(self) -> Bool { @phase is :running | :stopping }
+
+pub fn Replica.begin_asking(edit self) {
+  if @phase is :idle { @phase = :asking }
+}
+
+pub fn Replica.stop_asking(edit self) {
+  if @phase is :asking { @phase = :idle }
+}
+
+pub fn Replica.vote(edit self, asker: HostId, asked_at: Int, now: Int) -> Vote? {
+  @lease.vote(asker, asked_at, now)
+}
+
+pub fn Replica.collect(edit self, from: HostId, vote: Vote) { @lease.collect(from, vote) }
+
+pub fn Replica.wants_copy(self, index: Size, now: Int) -> Bool {
+  volume = @volumes[index]
+  not @is_live()
+    and volume.interval is some(interval)
+    and volume.as_of is some(then)
+    and now - then >= interval
+}
+
+// Returns whether to overwrite the disk with a copy that has arrived. It's dated from when it was
+// asked for, so that neither another clock nor a slow network can make it look young.
+pub fn Replica.accept_copy(edit self, index: Size, asked_at: Int) -> Bool {
+  if @is_live() or (@volumes[index].as_of is some(then) and asked_at <= then) { return false }
+  @volumes[index].as_of = asked_at
+  true
+}
+
+// The owner accepts this node's copies, however old. The order is good for one start, and soon
+// lapses, so that it can't excuse a restart after some later failure.
+pub fn Replica.order_restore(edit self, now: Int) {
+  @ordered_until = now + 2 * @lease.timing.takeover()
+}
+
+pub fn Replica.reboot(edit self, now: Int) {
+  @lease.reboot(now)
+  @phase = :idle
+  @ordered_until = none
+}

@@ -1,0 +1,60 @@
+import ./samples { three_hosts }
+import ./units { hour, minute }
+
+// The group is at home on host 0. Host 1 has copies that are 5m old, and host 2 lacks one.
+fn replica_on(me: HostId) -> Replica {
+  sample = three_hosts([
+    "s; on a; memory 1G; max-age 1h; copy b 5m ago every 6m; copy c 0s ago",
+    "t; with s; memory 1G; max-age 10m; copy b 5m ago every 6m",
+  ])
+  Replica(sample, sample.groups[0], me, 0)
+}
+
+fn Replica.start_with_votes(edit self, turn: Int, now: Int) -> Basis? {
+  @begin_asking()
+  for from in 0..2 { @collect(from, Vote { asked_at: now, turn }) }
+  @try_to_start(now)
+}
+
+test "young copies aren't enough without the votes" {
+  var spare = replica_on(1)
+  spare.begin_asking()
+  expect spare.try_to_start(0) is none
+}
+
+test "every copy has to be young enough, even if the clock is as slow as it may be" {
+  var spare = replica_on(1)
+  (now, basis) = each<(Int, Basis?)>((299_399, :young_copies), (299_400, none))
+  expect spare.start_with_votes(2, now) == basis
+}
+
+test "the latest disks never grow too old, but ones that may have been superseded do" {
+  var home = replica_on(0)
+  (turn, basis) = each<(Int, Basis?)>((1, :latest_disks), (3, none))
+  expect home.start_with_votes(turn, 9 * hour) == basis
+}
+
+test "the owner's order excuses an old copy for a while, and never a missing one" {
+  (me, wait, basis) =
+    each<(HostId, Int, Basis?)>((1, minute, :owners_order), (1, 2 * minute, none), (2, 0, none))
+  var spare = replica_on(me)
+  spare.order_restore(hour)
+  expect spare.start_with_votes(2, hour + wait) == basis
+}
+
+test "a group stops when its votes run out" {
+  var home = replica_on(0)
+  expect home.start_with_votes(1, 0) == :latest_disks
+  expect not home.renew_or_stop(10_000) and home.renew_or_stop(20_000) and home.phase == :stopping
+  expect not home.renew_or_stop(22_000) and home.phase == :idle
+}
+
+test "a copy never overwrites a disk that's in use, or a newer one" {
+  var spare = replica_on(1)
+  expect not spare.wants_copy(0, minute - 1) and spare.wants_copy(0, minute)
+  expect spare.accept_copy(0, minute) and not spare.accept_copy(0, minute - 1)
+  expect spare.start_with_votes(2, 2 * minute) == :young_copies
+  expect not spare.accept_copy(0, 3 * minute)
+  spare.reboot(3 * minute)
+  expect not spare.accept_copy(0, 2 * minute - 1)
+}
