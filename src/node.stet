@@ -1,0 +1,243 @@
+// The rules that each machine follows. A node knows only its own clock and what it's sent.
+//
+// At every heartbeat it polls all the nodes, itself included, and their replies bring it votes and
+// news. It keeps a group running while a majority votes for that, and it asks for the groups that
+// run nowhere if the plan gives them to it.
+import ./closet { Closet, GroupId }
+import ./lease { HostId, Vote, is_majority }
+import ./plan { Plan, Readiness, View }
+import ./replica { Basis, Phase, Replica }
+
+pub data VolumeId { group: GroupId, index: Size }
+pub data Poll { sent_at: Int, wants_votes: List<GroupId>, wants_copies: List<VolumeId> }
+
+// `standings` has an entry for each group.
+pub data Reply { asked_at: Int, votes: List<(GroupId, Vote)>, standings: List<Standing> }
+
+// What a node tells the others about one group. It guides their plans, and may be out of date.
+pub data Standing { phase: Phase, readiness: Readiness, bound_to: HostId?, turn: Int }
+
+// What a node has decided or noticed at a heartbeat.
+pub type Notice = lost_touch(HostId) | in_touch(HostId) | start(GroupId, Basis) | stop(GroupId)
+
+// Where the prepared plan sends a group. It lapses, in case the nodes prepared different plans.
+data Fallback { host: HostId?, until: Int }
+
+// What a node loses with its power.
+data Memory {
+  replies: List<Reply?>,  // the latest from each other host, while it's recent
+  was_in_touch: List<Bool>,
+  has_majority_since: Int? = none,
+  planned_for: View? = none,
+  plans: List<Plan> = [],  // for losing each host
+  fallbacks: List<Fallback>,
+}
+
+fn Memory.new(closet: Closet, now: Int) -> Memory {
+  Memory {
+    replies: List.filled(closet.hosts.size, none),
+    was_in_touch: closet.hosts.map(_ => false),
+    fallbacks: closet.groups.map(_ => Fallback { host: none, until: now }),
+  }
+}
+
+pub type Node {
+  me: HostId,
+  pub readonly replicas: List<Replica>,
+  may_have_latest: List<Bool>,  // by group; it's only a guess, which the lease has to confirm
+  memory: Memory,
+}
+
+pub fn Node.new(closet: Closet, me: HostId, now: Int) -> Node {
+  Node {
+    me,
+    replicas: closet.groups.map(group => Replica(closet, group, me, now)),
+    may_have_latest: closet.groups.map(group => group.home == me),
+    memory: Memory(closet, now),
+  }
+}
+
+pub fn Node.reboot(edit self, closet: Closet, now: Int) {
+  for edit replica in @replicas { replica.reboot(now) }
+  @memory = Memory(closet, now)
+}
+
+pub fn Node.poll(self, now: Int) -> Poll {
+  var poll = Poll { sent_at: now, wants_votes: [], wants_copies: [] }
+  for group, replica in @replicas {
+    if replica.phase is :asking | :running { poll.wants_votes.push(group) }
+    for index in 0..replica.volumes.size {
+      if replica.wants_copy(index, now) { poll.wants_copies.push(VolumeId { group, index }) }
+    }
+  }
+
+  poll
+}
+
+pub fn Node.answer(edit self, from: HostId, poll: Poll, now: Int) -> Reply {
+  var votes = List<(GroupId, Vote)>()
+  for id in poll.wants_votes {
+    if @replicas[id].vote(from, poll.sent_at, now) is some(vote) { votes.push((id, vote)) }
+  }
+
+  Reply { asked_at: poll.sent_at, votes, standings: @standings(now) }
+}
+
+pub fn Node.receive(edit self, from: HostId, take reply: Reply) {
+  for (id, vote) in reply.votes { @replicas[id].collect(from, vote) }
+  is_overtaken = @memory.replies[from] is some(held) and held.asked_at > reply.asked_at
+  if from != @me and not is_overtaken { @memory.replies[from] = reply }
+}
+
+// Only a disk that's in use is sure to be current.
+pub fn Node.may_send_copy(self, volume: VolumeId, now: Int) -> Bool {
+  @replicas[volume.group].lease.may_be_running(now)
+}
+
+pub fn Node.accept_copy(edit self, volume: VolumeId, asked_at: Int) -> Bool {
+  @replicas[volume.group].accept_copy(volume.index, asked_at)
+}
+
+pub fn Node.order_restore(edit self, id: GroupId, now: Int) { @replicas[id].order_restore(now) }
+
+// Makes this heartbeat's decisions. The caller then sends `poll` to every node.
+pub fn Node.tick(edit self, closet: Closet, now: Int) -> List<Notice> {
+  var notices = @review_contacts(closet, now)
+  for id in 0..@replicas.size {
+    if @memory.has_majority_since is not none { @may_have_latest[id] = @is_majority_loyal(id) }
+    if @replicas[id].renew_or_stop(now) { notices.push(:stop(id)) }
+    if @replicas[id].try_to_start(now) is some(basis) { notices.push(:start(id, basis)) }
+    if @replicas[id].is_live() { @may_have_latest[id] = true }
+    if @replicas[id].phase is :asking and @should_give_way(id, now) { @replicas[id].stop_asking() }
+  }
+
+  if @memory.has_majority_since is some(since) {
+    view = @view(now)
+    @prepare_plans(closet, view, now)
+    @ask_for_orphans(closet, view, is_settled: now - since >= closet.timing.lease, now: now)
+  }
+
+  notices
+}
+
+// A host is in touch if it has answered a recent poll, which shows that both directions work.
+fn Node.review_contacts(edit self, closet: Closet, now: Int) -> List<Notice> {
+  var notices = List<Notice>()
+  for host, edit reply in @memory.replies {
+    is_in_touch = reply is some(latest) and now < latest.asked_at + closet.timing.lease
+    if not is_in_touch { reply = none }
+    if is_in_touch != replace(edit @memory.was_in_touch[host], is_in_touch) {
+      notices.push(if is_in_touch { :in_touch(host) } else { :lost_touch(host) })
+    }
+  }
+
+  has_majority =
+    is_majority(1 + @memory.replies.count(reply => reply is not none), closet.hosts.size)
+  @memory.has_majority_since = if has_majority { @memory.has_majority_since else now } else { none }
+  notices
+}
+
+fn Node.is_majority_loyal(self, id: GroupId) -> Bool {
+  own = @replicas[id].lease
+  var loyal = 0
+  for host, voter in own.voters {
+    turn = if host == @me { some(own.promise.turn) } else { @heard(host, id)?.turn }
+    if turn == voter.turn_at_last_run { loyal += 1 }
+  }
+
+  is_majority(loyal, own.voters.size)
+}
+
+// Of two nodes that ask at once, the one that's listed first goes on, so votes can't stay split.
+fn Node.should_give_way(self, id: GroupId, now: Int) -> Bool {
+  if @memory.has_majority_since is none or @readiness(id, now) is :unready { return true }
+  for host in 0..@memory.replies.size {
+    rival = @heard(host, id) else continue
+    if rival.phase is :running or (rival.phase is :asking and host < @me) { return true }
+  }
+
+  false
+}
+
+fn Node.prepare_plans(edit self, closet: Closet, view: View, now: Int) {
+  if @memory.planned_for != view {
+    @memory.plans = List.filled_by(closet.hosts.size, lost => plan.prepare(closet, view, lost))
+    @memory.planned_for = view
+  }
+
+  // A group keeps its fallback from before its host fell silent.
+  until = now + closet.timing.takeover()
+  for id, place in view.places {
+    if place is some(host) and @heard(host, id)?.phase == :running {
+      @memory.fallbacks[id] = Fallback { host: @memory.plans[host].places[id], until }
+    }
+  }
+}
+
+// A node that has only just found a majority isn't settled. It doesn't turn to its copies yet,
+// since the host with the latest disks may be about to answer.
+fn Node.ask_for_orphans(edit self, closet: Closet, view: View, is_settled: Bool, now: Int) {
+  if not view.places.has(none) { return }
+  fallbacks =
+    @memory.fallbacks.map(fallback => if now < fallback.until { fallback.host } else { none })
+  for id, place in plan.rescue(closet, view, fallbacks).places {
+    if place == @me
+        and (is_settled or @may_have_latest[id])
+        and @promised_to(id, now).all(host => host == @me) {
+      @replicas[id].begin_asking()
+    }
+  }
+}
+
+fn Node.view(self, now: Int) -> View {
+  hosts = @memory.replies.size
+  View {
+    is_up: List.filled_by(hosts, host => @is_up(host)),
+    places: List.filled_by(@replicas.size, id => @place_of(id, now)),
+    readiness: List.filled_by(hosts, host => List.filled_by(@replicas.size, id => {
+      if host == @me {
+        @readiness(id, now)
+      } else {
+        @heard(host, id)?.readiness else Readiness.unready
+      }
+    })),
+  }
+}
+
+// This node's own groups come first, so that its plans count all the memory that it has in use.
+// A group stays with a silent host until the safe wait for that host is over.
+fn Node.place_of(self, id: GroupId, now: Int) -> HostId? {
+  if @replicas[id].phase is not :idle { return @me }
+  for host in 0..@memory.replies.size {
+    if @heard(host, id) is some(standing) and standing.phase is not :idle { return host }
+  }
+
+  @promised_to(id, now).first_where(host => not @is_up(host))
+}
+
+// The hosts that this voter, and those in touch with it, are bound to.
+fn Node.promised_to(self, id: GroupId, now: Int) -> List<HostId> {
+  var hosts = @memory.replies.filter_map(reply => (try reply).standings[id].bound_to)
+  if @replicas[id].lease.bound_to(now) is some(host) { hosts.push(host) }
+  hosts
+}
+
+fn Node.is_up(self, host: HostId) -> Bool { host == @me or @memory.replies[host] is not none }
+
+fn Node.heard(self, host: HostId, id: GroupId) -> Standing? {
+  if @memory.replies[host] is some(reply) { reply.standings[id] } else { none }
+}
+
+fn Node.readiness(self, id: GroupId, now: Int) -> Readiness {
+  if @may_have_latest[id] { return :has_latest }
+  if @replicas[id].basis_in_copies(now) is none { :unready } else { :has_copies }
+}
+
+fn Node.standings(self, now: Int) -> List<Standing> {
+  List.filled_by(@replicas.size, id => Standing {
+    phase: @replicas[id].phase,
+    readiness: @readiness(id, now),
+    bound_to: @replicas[id].lease.bound_to(now),
+    turn: @replicas[id].lease.promise.turn,
+  })
+}
