@@ -1,0 +1,139 @@
+// Keeps the true record of a simulation: what ran where, and what each disk held. It measures lost
+// data, and notes any broken rule. It works in true time, and shares no logic with the nodes.
+import ./closet { Closet, Group, GroupId }
+import ./lease { HostId }
+import ./units { time_text }
+
+// A disk's contents: what the group's run number `run` had written by the time `at`.
+pub data Snapshot { run: Size, at: Int }
+
+// What one service started from. `age` is none if the disk was just as the last run left it, and
+// `lost` is how much running time's writes the last run had that this one lacks.
+pub data Source { service: Text, snapshot: Snapshot, age: Int?, lost: Int }
+
+pub data Run { host: HostId, started: Int, ended: Int?, sources: List<Source> }
+
+data Disks { service: Text, max_age: Int, by_host: List<Snapshot?> }
+
+pub type Referee {
+  // By group. Run 0 stands for all that came before the simulation.
+  pub readonly runs: List<List<Run>>,
+  pub readonly violations: List<Text> = [],
+  disks: List<List<Disks>>,        // by group, for each service that has a disk
+  live: List<Map<GroupId, Size>>,  // the runs that are under way on each host
+}
+
+pub fn Referee.new(closet: Closet) -> Referee {
+  Referee {
+    runs: closet.groups.map(group => List.filled(1, Run {
+      host: group.home,
+      started: 0,
+      ended: 0,
+      sources: [],
+    })),
+    disks: closet.groups.map(group => first_disks(group, closet.hosts.size)),
+    live: closet.hosts.map(_ => Map<GroupId, Size>()),
+  }
+}
+
+fn first_disks(group: Group, hosts: Size) -> List<Disks> {
+  group.services.filter_map(service => {
+    storage = try service.storage
+    var by_host: List<Snapshot?> = List.filled(hosts, none)
+    by_host[group.home] = Snapshot { run: 0, at: 0 }
+    for kept in storage.copies { by_host[kept.host] = Snapshot { run: 0, at: -kept.age } }
+    some(Disks { service: service.name, max_age: storage.max_age, by_host })
+  })
+}
+
+pub fn Referee.running_on(self, host: HostId) -> List<GroupId> { @live[host].keys() }
+
+pub fn Referee.free_memory(self, closet: Closet, host: HostId) -> Int {
+  closet.hosts[host].memory - @running_on(host).sum(id => closet.groups[id].memory())
+}
+
+// Returns what each service started from.
+pub fn Referee.start(
+  edit self,
+  closet: Closet,
+  id: GroupId,
+  host: HostId,
+  is_ordered: Bool,
+  now: Int,
+) -> List<Source> {
+  var problems = @placement_problems(closet, id, host), sources = List<Source>()
+  last = @runs[id].size - 1
+  newest = Snapshot { run: last, at: @runs[id][last].ended else now }
+  for disks in @disks[id] {
+    snapshot = disks.by_host[host] else panic("no service starts without a disk")
+    is_latest = snapshot == newest and @runs[id][last].host == host
+    age = now - snapshot.at
+    if not is_latest and not is_ordered and age > disks.max_age {
+      problems.push("from a copy of {disks.service} that was {time_text(age)} old")
+    }
+
+    lost = lost_between(@runs[id], sources.size, newest, snapshot)
+    sources.push(Source {
+      service: disks.service,
+      snapshot,
+      age: if is_latest { none } else { age },
+      lost,
+    })
+  }
+
+  for problem in problems {
+    start = "{closet.groups[id].name()} started on {closet.hosts[host].name}"
+    @violations.push("at {time_text(now)}, {start} {problem}")
+  }
+
+  @live[host][id] = @runs[id].size
+  @runs[id].push(Run { host, started: now, ended: none, sources })
+  sources
+}
+
+fn Referee.placement_problems(self, closet: Closet, id: GroupId, host: HostId) -> List<Text> {
+  var problems = List<Text>()
+  for other, running in @live {
+    if running.has(id) {
+      problems.push("while it was running on {closet.hosts[other].name}")
+    }
+  }
+
+  group = closet.groups[id]
+  if group.memory() > @free_memory(closet, host) { problems.push("without enough memory") }
+  for device in group.services.flat_map(service => service.devices) {
+    if not closet.hosts[host].devices.has(device) { problems.push("without its {device}") }
+  }
+
+  problems
+}
+
+pub fn Referee.end(edit self, id: GroupId, host: HostId, at: Int) {
+  run = @live[host].swap_remove(id) else panic("only a running group ends")
+  @runs[id][run].ended = at
+  for edit disks in @disks[id] { disks.by_host[host] = Snapshot { run, at } }
+}
+
+pub fn Referee.snapshot(self, id: GroupId, host: HostId, now: Int) -> Snapshot {
+  Snapshot { run: @live[host].get(id) else panic("only a running group is copied"), at: now }
+}
+
+pub fn Referee.store(edit self, id: GroupId, volume: Size, host: HostId, snapshot: Snapshot) {
+  @disks[id][volume].by_host[host] = snapshot
+}
+
+// The running time whose writes are in `had` and not in `has`. Each run starts from a snapshot of
+// an earlier one, so the two are traced back until they meet.
+fn lost_between(runs: [Run], volume: Size, had: Snapshot, has: Snapshot) -> Int {
+  var wanted = had, kept = has, lost = 0
+  while wanted.run != kept.run {
+    if wanted.run > kept.run {
+      lost += wanted.at - runs[wanted.run].started
+      wanted = runs[wanted.run].sources[volume].snapshot
+    } else {
+      kept = runs[kept.run].sources[volume].snapshot
+    }
+  }
+
+  lost + max(wanted.at - kept.at, 0)
+}

@@ -1,0 +1,51 @@
+import ./samples { three_hosts }
+import ./units { hour, minute }
+
+fn sample() -> Closet {
+  three_hosts([
+    "s; on a; memory 3G; max-age 1h; copy b 5m ago; copy c 9m ago",
+    "t; on c; memory 3G; needs radio; stateless",
+  ])
+}
+
+// Starts s, and returns its copy's age and what it lost, in minutes.
+fn Referee.start_at(edit self, host: HostId, minutes: Int) -> (Int?, Int) {
+  source = @start(sample(), 0, host, false, minutes * minute)[0]
+  (source.age.map(age => age / minute), source.lost / minute)
+}
+
+test "a loss is measured along the history that each copy came from" {
+  var record = Referee(sample())
+  expect record.start_at(0, 0) == (none, 0)
+  record.store(0, 0, 2, record.snapshot(0, 0, 8 * minute))
+  record.end(0, 0, 10 * minute)
+  expect record.start_at(1, 11) == (16, 15)
+
+  // The copy on c has all that b started from, so only b's own two minutes are lost.
+  record.end(0, 1, 13 * minute)
+  expect record.start_at(2, 14) == (6, 2)
+  record.end(0, 2, 15 * minute)
+  expect record.start_at(2, 500) == (none, 0)
+  expect record.violations.is_empty()
+}
+
+test "each broken rule is noticed" {
+  var record = Referee(sample())
+  _ = record.start_at(0, 0)
+  _ = record.start_at(1, 56)
+  _ = record.start(sample(), 1, 1, false, hour)
+  expect record.violations == [
+    "at 56m, s started on b while it was running on a",
+    "at 56m, s started on b from a copy of s that was 1h1m old",
+    "at 1h, t started on b without enough memory",
+    "at 1h, t started on b without its radio",
+  ]
+}
+
+test "a host's own disk is only a copy once the group has run elsewhere" {
+  var record = Referee(sample())
+  _ = record.start_at(1, 1)
+  record.end(0, 1, 2 * hour)
+  expect record.start_at(0, 121) == (121, 119)
+  expect record.violations == ["at 2h1m, s started on a from a copy of s that was 2h1m old"]
+}
