@@ -73,13 +73,14 @@ fn View.can_start(self, id: GroupId, host: HostId) -> Bool {
   @is_up[host] and @readiness[host][id] is not :unready
 }
 
-// Packs the groups that have no place into the memory that's left.
+// Packs the groups that have no place into the memory that's left, on hosts with their devices.
 fn Plan.fill(edit self, closet: Closet, may_go: fn(GroupId, HostId) -> Bool) {
   var needs = List<Need>()
   for id, group in closet.groups {
     var hosts = List<HostId>()
-    for host in 0..closet.hosts.size {
-      if @places[id] is none and may_go(id, host) { hosts.push(host) }
+    for host, machine in closet.hosts {
+      if @places[id] is not none or not may_go(id, host) { continue }
+      if obstacle.missing_device(group, machine) is none { hosts.push(host) }
     }
 
     hosts.sort_by(host => longest_interval(group, host))

@@ -45,3 +45,14 @@ test "a rescue prefers the latest disk, then the prepared move, then any host th
   view.is_up[1] = true
   expect rescue(two, view, [none, 2]).places == [2, 1]
 }
+
+test "a rescue leaves a group down if no host has its device" {
+  one = three_hosts(["s; on a; memory 1G; stateless; needs radio"])
+  view = View {
+    is_up: [false, true, false],
+    places: [none],
+    readiness: [[:has_latest], [:has_copies], [:has_copies]],
+  }
+
+  expect rescue(one, view, [none]).places == [none]
+}
