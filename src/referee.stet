@@ -2,6 +2,7 @@
 // data, and notes any broken rule. It works in true time, and shares no logic with the nodes.
 import ./closet { Closet, Group, GroupId }
 import ./lease { HostId }
+import ./replica { Basis }
 import ./units { time_text }
 
 // A disk's contents: what the group's run number `run` had written by the time `at`.
@@ -52,13 +53,13 @@ pub fn Referee.free_memory(self, closet: Closet, host: HostId) -> Int {
   closet.hosts[host].memory - @running_on(host).sum(id => closet.groups[id].memory())
 }
 
-// Returns what each service started from.
+// Returns what each service really started from. `basis` is what the node believes.
 pub fn Referee.start(
   edit self,
   closet: Closet,
   id: GroupId,
   host: HostId,
-  is_ordered: Bool,
+  basis: Basis,
   now: Int,
 ) -> List<Source> {
   var problems = @placement_problems(closet, id, host), sources = List<Source>()
@@ -68,7 +69,9 @@ pub fn Referee.start(
     snapshot = disks.by_host[host] else panic("no service starts without a disk")
     is_latest = snapshot == newest and @runs[id][last].host == host
     age = now - snapshot.at
-    if not is_latest and not is_ordered and age > disks.max_age {
+    if not is_latest and basis is :latest_disks {
+      problems.push("from a disk of {disks.service} that it wrongly took for the latest")
+    } else if not is_latest and basis is not :owners_order and age > disks.max_age {
       problems.push("from a copy of {disks.service} that was {time_text(age)} old")
     }
 

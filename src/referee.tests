@@ -10,7 +10,7 @@ fn sample() -> Closet {
 
 // Starts s, and returns its copy's age and what it lost, in minutes.
 fn Referee.start_at(edit self, host: HostId, minutes: Int) -> (Int?, Int) {
-  source = @start(sample(), 0, host, false, minutes * minute)[0]
+  source = @start(sample(), 0, host, :young_copies, minutes * minute)[0]
   (source.age.map(age => age / minute), source.lost / minute)
 }
 
@@ -33,12 +33,16 @@ test "each broken rule is noticed" {
   var record = Referee(sample())
   _ = record.start_at(0, 0)
   _ = record.start_at(1, 56)
-  _ = record.start(sample(), 1, 1, false, hour)
+  _ = record.start(sample(), 1, 1, :young_copies, hour)
+  _ = record.start(sample(), 0, 2, :latest_disks, hour)
   expect record.violations == [
     "at 56m, s started on b while it was running on a",
     "at 56m, s started on b from a copy of s that was 1h1m old",
     "at 1h, t started on b without enough memory",
     "at 1h, t started on b without its radio",
+    "at 1h, s started on c while it was running on a",
+    "at 1h, s started on c while it was running on b",
+    "at 1h, s started on c from a disk of s that it wrongly took for the latest",
   ]
 }
 

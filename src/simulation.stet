@@ -1,0 +1,219 @@
+// Runs the nodes on simulated machines. `now` here is true time, which no node ever sees.
+import random
+import ./closet { Closet, GroupId }
+import ./event { Action, Event }
+import ./lease { HostId }
+import ./network { Network }
+import ./node { Node, Notice, Poll, Reply, VolumeId }
+import ./referee { Referee, Snapshot, Source }
+import ./replica { Basis }
+import ./sim_clock { SimClock }
+import ./units { day }
+
+// A frozen machine's node does nothing, but its services go on until the watchdog kills them.
+pub type Power = on | off | frozen
+
+pub data Machine { node: Node, clock: SimClock, power: Power = :on }
+
+pub type Happening =
+  | action(Action)
+  | lost_touch(HostId, other: HostId)
+  | in_touch(HostId, other: HostId)
+  | started(HostId, GroupId, Basis, List<Source>)
+  | stopping(HostId, GroupId)
+  | ended(HostId, GroupId, Power)
+
+pub data Entry { at: Int, happening: Happening }
+
+type Message = poll(Poll) | reply(Reply) | disk(VolumeId, asked_at: Int, snapshot: Snapshot)
+type Work = act(Action) | tick(HostId) | deliver(from: HostId, to: HostId, message: Message)
+data Task { at: Int, number: Int, work: Work }
+
+fn comes_first(a: Task, b: Task) -> Bool { (a.at, a.number) < (b.at, b.number) }
+
+pub type Simulation {
+  pub readonly closet: Closet,
+  pub readonly machines: List<Machine>,
+  pub readonly referee: Referee,
+  pub readonly log: List<Entry> = [],
+  pub readonly now: Int = 0,
+  network: Network,
+  rng: random.Rng,
+  agenda: Heap<Task> = Heap(),
+  tasks_made: Int = 0,
+}
+
+// Runs from time 0, when every group is running at home, to `end`. The seed decides the clocks'
+// settings, when the heartbeats fall and what becomes of each message.
+pub fn run(closet: Closet, events: [Event], end: Int, seed: Int) -> Simulation {
+  var world = Simulation(closet, seed)
+  world.warm_up()
+  for planned in events { world.schedule(planned.at, :act(planned.action)) }
+  for host in 0..closet.hosts.size {
+    wait = world.rng.below(closet.timing.heartbeat)
+    world.schedule_tick(host, wait)
+  }
+
+  while world.agenda.pop(comes_first) is some(task) and task.at <= end {
+    world.advance_to(task.at)
+    match task.work {
+      :act(action) => world.act(action)
+      :tick(host) => world.tick(host)
+      :deliver(from, to, message) => world.deliver(from, to, message)
+    }
+  }
+
+  world.advance_to(end)
+  world.log.sort_by(entry => entry.at)
+  world
+}
+
+fn Simulation.new(closet: Closet, seed: Int) -> Simulation {
+  var rng = random.new(seed), machines = List<Machine>()
+  for me, host in closet.hosts {
+    offset = rng.below(1000 * day)
+    machines.push(Machine {
+      node: Node(closet, me, offset),
+      clock: SimClock { offset, error: host.clock_error },
+    })
+  }
+
+  Simulation {
+    closet,
+    machines,
+    referee: Referee(closet),
+    network: Network.healthy(closet.timing),
+    rng,
+  }
+}
+
+// The nodes meet, ask for their own groups and start them, in three rounds that take no time.
+fn Simulation.warm_up(edit self) {
+  for _ in 0..3 {
+    for host in 0..@machines.size {
+      @decide(host)
+      poll = @machines[host].node.poll(@reading(host))
+      for other in 0..@machines.size {
+        now = @reading(other)
+        reply = @machines[other].node.answer(host, poll, now)
+        @machines[host].node.receive(other, reply)
+      }
+    }
+  }
+
+  @log.clear()
+}
+
+pub fn Simulation.reading(self, host: HostId) -> Int { @machines[host].clock.reading(@now) }
+
+// A service is as slow to stop as it may be: it lives right up to the watchdog's deadline.
+fn Simulation.advance_to(edit self, time: Int) {
+  @now = time
+  for host in 0..@machines.size {
+    now = @reading(host)
+    for id in @referee.running_on(host) {
+      deadline = @machines[host].node.replicas[id].lease.deadline
+        else panic("starting a group sets its watchdog")
+      if deadline <= now { @end(host, id, @machines[host].clock.time_of(deadline)) }
+    }
+  }
+}
+
+fn Simulation.end(edit self, host: HostId, id: GroupId, at: Int) {
+  @referee.end(id, host, at)
+  @log.push(Entry { at, happening: :ended(host, id, @machines[host].power) })
+}
+
+fn Simulation.tick(edit self, host: HostId) {
+  @schedule_tick(host, @closet.timing.heartbeat)
+  if @machines[host].power is not :on { return }
+  @decide(host)
+  poll = @machines[host].node.poll(@reading(host))
+  for other in 0..@machines.size { @send(host, other, :poll(poll)) }
+}
+
+fn Simulation.decide(edit self, host: HostId) {
+  now = @reading(host)
+  for notice in @machines[host].node.tick(@closet, now) {
+    happening = @carry_out(host, notice)
+    @log.push(Entry { at: @now, happening })
+  }
+}
+
+fn Simulation.carry_out(edit self, host: HostId, notice: Notice) -> Happening {
+  match notice {
+    :lost_touch(other) => :lost_touch(host, other)
+    :in_touch(other) => :in_touch(host, other)
+    :start(id, basis) => :started(host, id, basis, @referee.start(@closet, id, host, basis, @now))
+    :stop(id) => :stopping(host, id)
+  }
+}
+
+fn Simulation.deliver(edit self, from: HostId, to: HostId, message: Message) {
+  if @machines[to].power is not :on or not @network.is_open(from, to) { return }
+  now = @reading(to)
+  match message {
+    :poll(poll) => {
+      reply = @machines[to].node.answer(from, poll, now)
+      @send(to, from, :reply(reply))
+      for volume in poll.wants_copies {
+        if @network.carries_copies and @machines[to].node.may_send_copy(volume, now) {
+          @send(to, from, :disk(volume, poll.sent_at, @referee.snapshot(volume.group, to, @now)))
+        }
+      }
+    }
+    :reply(reply) => @machines[to].node.receive(from, reply)
+    :disk(volume, asked_at, snapshot) => if @machines[to].node.accept_copy(volume, asked_at) {
+      @referee.store(volume.group, volume.index, to, snapshot)
+    }
+  }
+}
+
+fn Simulation.act(edit self, action: Action) {
+  @log.push(Entry { at: @now, happening: :action(action) })
+  match action {
+    :crash(host) => @cut_power(host)
+    :boot(host) => @boot(host)
+    :freeze(host) => if @machines[host].power is :on { @machines[host].power = :frozen }
+    :thaw(host) => if @machines[host].power is :frozen { @machines[host].power = :on }
+    :isolate(host) => for other in 0..@machines.size { @network.cut(host, other) }
+    :cut(one, other) => @network.cut(one, other)
+    :block(from, to) => @network.block(from, to)
+    :lose(percent) => @network.loss = percent
+    :delay(time) => @network.max_delay = time
+    :stall_copies => @network.carries_copies = false
+    :heal => @network = Network.healthy(@closet.timing)
+    :restore(id, host) => if @machines[host].power is :on {
+      now = @reading(host)
+      @machines[host].node.order_restore(id, now)
+    }
+  }
+}
+
+fn Simulation.cut_power(edit self, host: HostId) {
+  @machines[host].power = :off
+  for id in @referee.running_on(host) { @end(host, id, @now) }
+}
+
+fn Simulation.boot(edit self, host: HostId) {
+  @cut_power(host)
+  now = @reading(host)
+  @machines[host].node.reboot(@closet, now)
+  @machines[host].power = :on
+}
+
+fn Simulation.send(edit self, from: HostId, to: HostId, message: Message) {
+  for delay in @network.delays(from, to, edit @rng) {
+    @schedule(@now + delay, :deliver(from, to, message))
+  }
+}
+
+// `wait` is counted on the host's own clock.
+fn Simulation.schedule_tick(edit self, host: HostId, wait: Int) {
+  @schedule(@machines[host].clock.time_of(@reading(host) + wait), :tick(host))
+}
+
+fn Simulation.schedule(edit self, at: Int, take work: Work) {
+  @agenda.push(Task { at, number: @tasks_made, work }, comes_first)
+  @tasks_made += 1
+}

@@ -1,0 +1,74 @@
+import ./samples { closet_of, three_hosts }
+import ./units { minute }
+
+fn play(sample: Closet, script: Str, seed: Int = 1) -> Simulation {
+  events = script.split(';').map(text => event.parse(sample, text))
+  run(sample, events, events[events.size - 1].at + 5 * minute, seed)
+}
+
+// Where s restarted, and on what basis. It starts on a, with a copy on b and a poorer one on c.
+fn restarts(script: Str) -> Text {
+  sample =
+    three_hosts(["s; on a; memory 1G; max-age 10m; copy b 0s ago every 2m; copy c 0s ago every 5m"])
+  world = play(sample, script)
+  expect world.referee.violations.is_empty()
+  world.log
+    .filter_map(entry => {
+      :started(host, _, basis, _) = entry.happening else return none
+      some("{sample.hosts[host].name} {basis.name}")
+    })
+    .join(", ")
+}
+
+test "a group moves however its host fails, and doesn't move back" {
+  script =
+    each("1m crash a; 5m boot a", "1m isolate a; 5m heal", "1m freeze a; 5m thaw a", "0s crash a")
+  expect restarts(script) == "b young_copies"
+}
+
+test "a short hiccup stops nothing" {
+  expect restarts(each("1m isolate a; 1m10s heal", "1m freeze a; 1m5s thaw a", "1m crash b")) == ""
+}
+
+test "a group stays down if its copies are too old, until its host or its owner steps in" {
+  failure = "0s stall-copies; 20m crash a"
+  expect restarts(failure) == ""
+  expect restarts("{failure}; 2h boot a") == "a latest_disks"
+  expect restarts("{failure}; 30m restore s c") == "c owners_order"
+}
+
+test "an owner's order doesn't override a host that's still running the group" {
+  expect restarts("1m cut a c; 2m restore s c") == ""
+}
+
+test "a long power cut loses nothing" {
+  expect restarts("1m crash a; 1m crash b; 1m crash c; 3h boot b; 3h boot c; 3h2m boot a")
+    == "a latest_disks"
+}
+
+test "a host that was away doesn't restart from its own outdated disk" {
+  expect restarts("1m crash a; 2m stall-copies; 1h crash b; 1h boot a") == "b young_copies"
+}
+
+test "a host with an outdated disk doesn't stand in the way of a young copy" {
+  expect restarts("1m crash a; 1h crash b; 1h boot a") == "b young_copies, c young_copies"
+}
+
+test "a host that comes back gets copies, and can take over again" {
+  expect restarts("1m crash a; 30m boot a; 1h crash b") == "b young_copies, a young_copies"
+}
+
+// Isolates a host whose clock is slow, while the others' are fast.
+fn overlaps(limit: Str, seed: Int) -> Bool {
+  sample = closet_of(
+    "clock-limit {limit}; host a; memory 1G; clock -20%; host b; memory 1G; clock 20%;"
+      + "host c; memory 1G; clock 20%; service s; on a; memory 1G; stateless"
+  )
+  world = play(sample, "1m isolate a", seed)
+  expect world.referee.running_on(1) == [0]
+  not world.referee.violations.is_empty()
+}
+
+test "the safe wait is enough for clocks at the limit, and not for ones far beyond it" (seed: Int) {
+  expect not overlaps("20%", seed) and overlaps("1000ppm", seed)
+}
