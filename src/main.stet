@@ -5,17 +5,28 @@ import system
 import ./check_report
 import ./closet { Closet }
 import ./closet_file
+import ./event
+import ./run_report
+import ./simulation
 
 // Checks and simulates a small home cluster.
 type Command =
   | check(file: cli.File)  // show the plan for losing each machine, and what's protected
+  | run(file: cli.File, events: List<Text>, Run)  // simulate events, such as '10m crash nuc'
+
+data Run {
+  until: Text?,   // when to stop (default: a few minutes after the last event)
+  seed: Int = 1,  // decides when heartbeats fall, and which messages are lost
+}
 
 Command is cli.Cli
+Run is cli.Cli { until as "--until TIME" }
 
 table Exit     | code: u8 {
   all_well     | 0
   some_exposed | 1
   bad_input    | 2
+  rule_broken  | 3
 }
 
 data BadInput { message: Text }
@@ -25,12 +36,34 @@ fn read_closet(file: cli.File) -> Closet {
   closet_file.parse(text) catch e { fail BadInput { message: "line {e.line}: {e.message}" } }
 }
 
+fn run_events(closet: Closet, texts: [Text], options: Run) -> (Text, Exit) {
+  events = texts.map(text => {
+    event.parse(closet, text) catch e { fail BadInput { message: "'{text}': {e.message}" } }
+  })
+
+  last = events.map(planned => planned.at).max() else 0
+  var end = simulation.settled_after(closet, last)
+  if options.until is some(text) {
+    end = event.parse_time(text) catch e { fail BadInput { message: "--until: {e.message}" } }
+    if end < last {
+      fail BadInput { message: "--until is before the last event" }
+    }
+  }
+
+  world = simulation.run(closet, events, end, options.seed)
+  (
+    run_report.report(world),
+    if world.referee.violations.is_empty() { :all_well } else { :rule_broken },
+  )
+}
+
 fn perform(command: Command) -> (Text, Exit) {
   match command {
     :check(file) => {
       report = check_report.report(read_closet(file))
       (report.text, if report.is_all_protected { :all_well } else { :some_exposed })
     }
+    :run(file, events, options) => run_events(read_closet(file), events, options)
   }
 }
 

@@ -3,14 +3,17 @@ import server/scenarios { CommandResult, run_command }
 
 const home: [u8] = embed "../examples/home.closet"
 const home_check: [u8] = embed "../test/expected/check.txt"
+const home_run: [u8] = embed "../test/expected/run.txt"
 const two_hosts = "host a\nmemory 1G\nhost b\nmemory 1G\nservice s\non a\nmemory 1G\nstateless\n"
 
 fn with_tool(scene: fn()) {
   three_hosts = "{two_hosts}host c\nmemory 1G\n"
+  slow_clock = three_hosts.replace("host a\n", "host a\nclock -40%\n")
   files: List<(Str, [u8])> = [
     ("home", home),
     ("pair", two_hosts),
     ("trio", three_hosts.bytes),
+    ("slow", slow_clock.bytes),
     ("typo", "host a\nmemory lots\n"),
   ]
   scenarios.run(main, autostart: false, files: files, scene)
@@ -34,5 +37,45 @@ test "a file that's missing or wrong is refused" with scenarios {
     expect run_command("check nowhere") == refusal("nowhere: no such file or folder")
     expect run_command("check typo")
       == refusal("line 2: expected a size such as 512M or 8G, not lots")
+  })
+}
+
+test "run shows what moved, what stayed down and what was lost" with scenarios {
+  with_tool(() => {
+    expect run_command("run home '10m isolate nuc'")
+      == CommandResult { stdout: home_run.utf8_lossy() }
+  })
+}
+
+test "run explains itself" with scenarios {
+  (events, line) = each(
+    ("'1m crash mini'", "nuc has a copy of documents that's up to 20h5m13s old (max-age 6h)"),
+    ("'1m crash pi' --until 1m10s", "dns is down\n  nuc doesn't have the votes yet"),
+    ("'1m freeze pi'", "pi's watchdog kills dns"),
+    ("'1m boot pi'", "restarted on pi"),
+    ("'1m crash pi' '2m restore dns pi'", "pi misses the order, since it's off"),
+    ("'1m crash mini' '2m restore documents nuc'", "nuc gets the order, but has only 512M left"),
+    ("'0s stall-copies' '2h crash nuc' '2h5m restore home-assistant pi'", "losing 2h2m of data"),
+  )
+  with_tool(() => {
+    expect run_command("run home {events}").stdout.contains(line)
+  })
+}
+
+test "run owns up when a clock beyond the limit breaks a rule" with scenarios {
+  with_tool(() => {
+    result = run_command("run slow '1m isolate a'")
+    expect result.exit_code == 3
+    expect result.stdout.ends_with(
+      "while it was running on a\na's clock is beyond the stated clock-limit.\n"
+    )
+  })
+}
+
+test "run refuses wrong events" with scenarios {
+  with_tool(() => {
+    expect run_command("run home '1m crash x'") == refusal("'1m crash x': no host is named x")
+    expect run_command("run home '1m heal' --until 5s")
+      == refusal("--until is before the last event")
   })
 }

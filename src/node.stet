@@ -5,6 +5,7 @@
 // run nowhere if the plan gives them to it.
 import ./closet { Closet, GroupId }
 import ./lease { HostId, Vote, is_majority }
+import ./obstacle { Obstacle }
 import ./plan { Plan, Readiness, View }
 import ./replica { Basis, Phase, Replica }
 
@@ -118,6 +119,19 @@ pub fn Node.tick(edit self, closet: Closet, now: Int) -> List<Notice> {
   }
 
   notices
+}
+
+// Why this node can't start a group, or none if it only lacks the votes.
+pub fn Node.obstacle(self, closet: Closet, id: GroupId, now: Int) -> Obstacle? {
+  group = closet.groups[id]
+  if obstacle.missing_device(group, closet.hosts[@me]) is some(device) { return :no_device(device) }
+  if @readiness(id, now) is :unready { return @replicas[id].copy_obstacle(now) }
+  if @memory.has_majority_since is none { return :no_majority }
+
+  var others = Plan { places: @view(now).places }
+  others.places[id] = none
+  free = others.free_memory(closet)[@me]
+  if group.memory() > free { :no_room(group.memory(), free) } else { none }
 }
 
 // A host is in touch if it has answered a recent poll, which shows that both directions work.

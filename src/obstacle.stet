@@ -5,6 +5,7 @@ import ./timing { Timing }
 import ./units { memory_text, time_text }
 
 pub type Obstacle =
+  | no_majority
   | no_device(Text)
   | no_copy(service: Text)
   | copy_not_refreshed(service: Text)
@@ -15,6 +16,7 @@ pub type Obstacle =
 // Reads as a sentence after the host's name.
 pub fn Obstacle.describe(self) -> Text {
   match self {
+    :no_majority => "can't reach a majority"
     :no_device(device) => "has no {device}"
     :no_copy(service) => "has no copy of {service}"
     :copy_not_refreshed(service) => "never refreshes its copy of {service}"

@@ -140,3 +140,28 @@ fn lost_between(runs: [Run], volume: Size, had: Snapshot, has: Snapshot) -> Int 
 
   lost + max(wanted.at - kept.at, 0)
 }
+
+// The running time whose writes aren't in the disk that the group's last run used. This can be less
+// than the sum of each restart's loss, since a later copy may have what an earlier one lacked.
+pub fn Referee.data_lost(self, id: GroupId, volume: Size, now: Int) -> Int {
+  runs = @runs[id]
+  last = runs.size - 1
+  var lost = runs[..last].sum(run => (run.ended else now) - run.started), run = last
+  while run > 0 {
+    snapshot = runs[run].sources[volume].snapshot
+    run = snapshot.run
+    lost -= snapshot.at - runs[run].started
+  }
+
+  lost
+}
+
+pub fn Referee.downtime(self, id: GroupId, now: Int) -> Int {
+  var down = 0, up_until = 0
+  for run in @runs[id] {
+    down += max(run.started - up_until, 0)
+    up_until = max(up_until, run.ended else now)
+  }
+
+  down + now - up_until
+}

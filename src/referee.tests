@@ -27,6 +27,10 @@ test "a loss is measured along the history that each copy came from" {
   record.end(0, 2, 15 * minute)
   expect record.start_at(2, 500) == (none, 0)
   expect record.violations.is_empty()
+
+  // In the end, only the last two minutes on a and the two on b are missing.
+  expect record.data_lost(0, 0, 10 * hour) == 4 * minute
+  expect record.downtime(0, 10 * hour) == 487 * minute
 }
 
 test "each broken rule is noticed" {

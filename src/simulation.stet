@@ -5,10 +5,11 @@ import ./event { Action, Event }
 import ./lease { HostId }
 import ./network { Network }
 import ./node { Node, Notice, Poll, Reply, VolumeId }
+import ./obstacle { Obstacle }
 import ./referee { Referee, Snapshot, Source }
 import ./replica { Basis }
 import ./sim_clock { SimClock }
-import ./units { day }
+import ./units { day, minute }
 
 // A frozen machine's node does nothing, but its services go on until the watchdog kills them.
 pub type Power = on | off | frozen
@@ -22,6 +23,8 @@ pub type Happening =
   | started(HostId, GroupId, Basis, List<Source>)
   | stopping(HostId, GroupId)
   | ended(HostId, GroupId, Power)
+  | order_missed(HostId, Power)
+  | order_blocked(HostId, Obstacle)
 
 pub data Entry { at: Int, happening: Happening }
 
@@ -66,6 +69,11 @@ pub fn run(closet: Closet, events: [Event], end: Int, seed: Int) -> Simulation {
   world.advance_to(end)
   world.log.sort_by(entry => entry.at)
   world
+}
+
+// A round time by which the nodes have had ample time to deal with an event.
+pub fn settled_after(closet: Closet, event_time: Int) -> Int {
+  (event_time + 4 * closet.timing.takeover()).round_up(minute)
 }
 
 fn Simulation.new(closet: Closet, seed: Int) -> Simulation {
@@ -129,14 +137,14 @@ fn Simulation.tick(edit self, host: HostId) {
   if @machines[host].power is not :on { return }
   @decide(host)
   poll = @machines[host].node.poll(@reading(host))
-  for other in 0..@machines.size { @send(host, other, :poll(poll)) }
+  for other in 0..@machines.size { @send(host, other, :poll(copy poll)) }
 }
 
 fn Simulation.decide(edit self, host: HostId) {
   now = @reading(host)
   for notice in @machines[host].node.tick(@closet, now) {
     happening = @carry_out(host, notice)
-    @log.push(Entry { at: @now, happening })
+    @record(happening)
   }
 }
 
@@ -170,7 +178,7 @@ fn Simulation.deliver(edit self, from: HostId, to: HostId, message: Message) {
 }
 
 fn Simulation.act(edit self, action: Action) {
-  @log.push(Entry { at: @now, happening: :action(action) })
+  @record(:action(action))
   match action {
     :crash(host) => @cut_power(host)
     :boot(host) => @boot(host)
@@ -183,11 +191,21 @@ fn Simulation.act(edit self, action: Action) {
     :delay(time) => @network.max_delay = time
     :stall_copies => @network.carries_copies = false
     :heal => @network = Network.healthy(@closet.timing)
-    :restore(id, host) => if @machines[host].power is :on {
-      now = @reading(host)
-      @machines[host].node.order_restore(id, now)
-    }
+    :restore(id, host) => @restore(id, host)
   }
+}
+
+fn Simulation.restore(edit self, id: GroupId, host: HostId) {
+  power = @machines[host].power
+  if power is not :on { return @record(:order_missed(host, power)) }
+  now = @reading(host)
+  @machines[host].node.order_restore(id, now)
+  found = @machines[host].node.obstacle(@closet, id, now) else return
+  @record(:order_blocked(host, found))
+}
+
+fn Simulation.record(edit self, take happening: Happening) {
+  @log.push(Entry { at: @now, happening })
 }
 
 fn Simulation.cut_power(edit self, host: HostId) {

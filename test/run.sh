@@ -16,3 +16,4 @@ expect() {
 }
 
 expect 1 check.txt check "$home"
+expect 0 run.txt run "$home" '10m isolate nuc'
