@@ -8,18 +8,28 @@ import ./closet_file
 import ./event
 import ./run_report
 import ./simulation
+import ./storm
 
 // Checks and simulates a small home cluster.
 type Command =
   | check(file: cli.File)  // show the plan for losing each machine, and what's protected
   | run(file: cli.File, events: List<Text>, Run)  // simulate events, such as '10m crash nuc'
+  | storm(file: cli.File, Storm)  // try random failures, and look for a broken rule
 
 data Run {
   until: Text?,   // when to stop (default: a few minutes after the last event)
   seed: Int = 1,  // decides when heartbeats fall, and which messages are lost
 }
 
+type Count = Int where it >= 1
+
+data Storm {
+  count: Count = 100,  // how many storms to try
+  seed: Int = 1,       // decides which storms they are
+}
+
 Command is cli.Cli
+Storm is cli.Cli
 Run is cli.Cli { until as "--until TIME" }
 
 table Exit     | code: u8 {
@@ -64,6 +74,10 @@ fn perform(command: Command) -> (Text, Exit) {
       (report.text, if report.is_all_protected { :all_well } else { :some_exposed })
     }
     :run(file, events, options) => run_events(read_closet(file), events, options)
+    :storm(file, options) => {
+      report = storm.report(read_closet(file), options.count, options.seed)
+      (report.text, if report.is_rule_broken { :rule_broken } else { :all_well })
+    }
   }
 }
 

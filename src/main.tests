@@ -79,3 +79,15 @@ test "run refuses wrong events" with scenarios {
       == refusal("--until is before the last event")
   })
 }
+
+test "storm passes good clocks, and finds a failure that replays for a bad one" with scenarios {
+  with_tool(() => {
+    calm = run_command("storm home --count 2")
+    expect calm.exit_code == 0 and calm.stdout.starts_with("No rule was broken in 2 storms")
+
+    found = run_command("storm slow")
+    (verdict, arguments) = found.stdout.cut_text("To see it, give the run command ")
+    replayed = run_command("run slow {(arguments else "").trim()}")
+    expect found.exit_code == 3 and replayed.exit_code == 3 and replayed.stdout.ends_with(verdict)
+  })
+}
