@@ -1,0 +1,82 @@
+// The rules, tried on random closets from end to end.
+import ./closet { DiskCopy, Group, Host, Service, Storage }
+import ./lease { HostId }
+import ./plan { prepare_at_home }
+import ./protection { is_protected }
+import ./timing { Timing }
+
+// Clocks are at their limits, memory is tight, and many a max-age is only just enough, or just not.
+fn random_closet(edit rng: random.Rng) -> Closet {
+  heartbeat = rng.between(1, 3) * second
+  settings = Timing {
+    heartbeat,
+    lease: rng.between(3, 8) * heartbeat,
+    stop_time: rng.between(1, 5) * second,
+    drift: [0, 1000, 100_000, 500_000][rng.below(4)],
+  }
+
+  count = [3, 3, 4, 5][rng.below(4)]
+  var hosts = List.filled_by(count, id => Host {
+    name: "h{id}",
+    memory: rng.below(8),
+    devices: if rng.chance(0.5) { ["radio"] } else { [] },
+    clock_error: settings.drift * rng.between(-1, 1),
+  })
+
+  var groups = List<Group>()
+  for id in 0..rng.between(1, 6) {
+    home = rng.below(count)
+    size = rng.between(1, 2)
+    services = List.filled_by(size, part => Service {
+      name: "s{id}.{part}",
+      memory: rng.between(1, 3),
+      devices: if rng.chance(0.2) { hosts[home].devices } else { [] },
+      storage: random_storage(settings, count, home, edit rng),
+    })
+
+    hosts[home].memory += services.sum(service => service.memory)
+    groups.push(Group { home, services })
+  }
+
+  Closet { timing: settings, hosts, groups }
+}
+
+fn random_storage(settings: Timing, hosts: Size, home: HostId, edit rng: random.Rng) -> Storage? {
+  if rng.chance(0.2) { return none }
+  usual = rng.between(1, 60) * second
+  var copies = List<DiskCopy>()
+  for host in 0..hosts {
+    if host == home or rng.chance(0.2) { continue }
+    interval = if rng.chance(0.2) { 2 * usual } else { usual }
+    copies.push(DiskCopy { host, age: rng.between(0, interval), interval })
+  }
+
+  Storage { max_age: settings.age_at_takeover(usual), copies }
+}
+
+test "after any one failure, each protected group is running where the plan said, in time" (
+  seed: Int,
+) {
+  var rng = random.new(seed)
+  sample = random_closet(edit rng)
+  lost = rng.below(sample.hosts.size)
+  failures: List<Action> = [:crash(lost), :isolate(lost), :freeze(lost)]
+  failure = Event { at: rng.below(130 * second), action: failures[rng.below(3)] }
+  world = simulation.run(sample, [failure], failure.at + sample.timing.takeover(), seed)
+  expect world.referee.violations == []
+
+  plans = prepare_at_home(sample)
+  for id, group in sample.groups {
+    runs = world.referee.runs[id]
+    last = runs[runs.size - 1]
+    if group.home != lost { expect last.started == 0 and last.ended is none }
+    if is_protected(sample, plans, id) {
+      expect last.ended is none and plans[lost].places[id] == last.host
+    }
+  }
+}
+
+test "no storm breaks a rule" (seed: Int) {
+  var rng = random.new(seed)
+  expect report(random_closet(edit rng), 1, seed).text.starts_with("No rule was broken")
+}
