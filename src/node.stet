@@ -180,9 +180,9 @@ fn Node.prepare_plans(edit self, closet: Closet, view: View, now: Int) {
   }
 
   // A group keeps its fallback from before its host fell silent.
-  until = now + closet.timing.takeover()
+  until = now + closet.timing.counted_takeover()
   for id, place in view.places {
-    if place is some(host) and @heard(host, id)?.phase == :running {
+    if place is some(host) and view.is_up[host] {
       @memory.fallbacks[id] = Fallback { host: @memory.plans[host].places[id], until }
     }
   }

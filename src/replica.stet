@@ -145,7 +145,7 @@ pub fn Replica.accept_copy(edit self, index: Size, asked_at: Int) -> Bool {
 // The owner accepts this node's copies, however old. The order is good for one start, and soon
 // lapses, so that it can't excuse a restart after some later failure.
 pub fn Replica.order_restore(edit self, now: Int) {
-  @ordered_until = now + 2 * @lease.timing.takeover()
+  @ordered_until = now + 2 * @lease.timing.counted_takeover()
 }
 
 pub fn Replica.reboot(edit self, now: Int) {

@@ -54,9 +54,8 @@ fn random_storage(settings: Timing, hosts: Size, home: HostId, edit rng: random.
   Storage { max_age: settings.age_at_takeover(usual), copies }
 }
 
-test "after any one failure, each protected group is running where the plan said, in time" (
-  seed: Int,
-) {
+// After one failure, each protected group has to be running where the plan said, in time.
+fn try_one_failure(seed: Int) {
   var rng = random.new(seed)
   sample = random_closet(edit rng)
   lost = rng.below(sample.hosts.size)
@@ -75,6 +74,17 @@ test "after any one failure, each protected group is running where the plan said
     }
   }
 }
+
+test "protected groups survive any one failure" (seed: Int) {
+  var seeds = random.new(seed)
+  for _ in 0..5 { try_one_failure(seeds.below(1_000_000_000)) }
+}
+
+test "a fast clock doesn't drop its prepared plan while a slow voter is still waiting" {
+  try_one_failure(each(1370, 3225, 3851))
+}
+
+test "a group that has only just started has a prepared move" { try_one_failure(2124) }
 
 test "no storm breaks a rule" (seed: Int) {
   var rng = random.new(seed)

@@ -47,10 +47,12 @@ pub fn Timing.healthy_delay(self) -> Int { @heartbeat / 10 }
 // The fourth covers the messages' delays.
 pub fn Timing.takeover(self) -> Int { @longest(@safe_wait() + 4 * @heartbeat) }
 
+// The most that any clock counts during a takeover.
+pub fn Timing.counted_takeover(self) -> Int { (@takeover() * @fastest()).ceil_div(million) }
+
 // The oldest that a node can judge a copy to be at a takeover, if it asks for a new one at the
 // age `refreshed_at`. The failure may come just before that request, up to two heartbeats late, is
 // answered.
 pub fn Timing.age_at_takeover(self, refreshed_at: Milliseconds) -> Int {
-  wait = (@takeover() * @fastest()).ceil_div(million)
-  @longest(refreshed_at + 2 * @heartbeat + wait)
+  @longest(refreshed_at + 2 * @heartbeat + @counted_takeover())
 }
