@@ -15,3 +15,22 @@
 4. A service is called protected only when a concrete plan fits for every single-machine failure.
 5. A protected service does come back when one machine fails.
 6. A service only starts where it has its memory, its devices and the services it belongs with.
+
+## Other rules
+- A group ranks where its first service is listed. Nothing that's running is stopped or moved to
+  make room, even for a more important group.
+- A group that isn't protected still restarts if its copies happen to be young enough, but only in
+  the memory that the prepared plan leaves over.
+- A group restarts on the host with its latest disks, if that's up before another has taken over.
+  Otherwise the host whose copies are refreshed most often is preferred. It doesn't move back.
+- Once a group has moved, its old home gets copies at the service's shortest interval. The first one
+  overwrites the data that was left there.
+- If several faults interrupt a takeover, the old host may be unable to tell whether the group ran
+  elsewhere. Its disk then counts as a copy, and if that's too old, the group waits for `restore`.
+- A `restore` order is good for one start. It lapses after twice the takeover time (80s by default)
+  or a reboot, and never overrides the votes, memory, devices or a missing copy.
+- Devices with the same name are interchangeable, and any number of services can share one.
+- Each disk is copied on its own schedule, so a group's disks may be from different moments. A copy
+  travels as fast as any other message, and comes only from a host that's running the service.
+- A file whose services don't fit where they start is refused.
+- Ages, losses and downtime are printed rounded up to a second.
