@@ -6,7 +6,7 @@
 import ./closet { Closet, GroupId }
 import ./lease { HostId, Vote, is_majority }
 import ./obstacle { Obstacle }
-import ./plan { Plan, Readiness, View }
+import ./plan { Layout, Plan, Readiness, View }
 import ./replica { Basis, Phase, Replica }
 
 pub data VolumeId { group: GroupId, index: Size }
@@ -29,7 +29,7 @@ data Memory {
   replies: List<Reply?>,  // the latest from each other host, while it's recent
   was_in_touch: List<Bool>,
   has_majority_since: Int? = none,
-  planned_for: View? = none,
+  planned_for: Layout? = none,
   plans: List<Plan> = [],  // for losing each host
   fallbacks: List<Fallback>,
 }
@@ -114,7 +114,7 @@ pub fn Node.tick(edit self, closet: Closet, now: Int) -> List<Notice> {
 
   if @memory.has_majority_since is some(since) {
     view = @view(now)
-    @prepare_plans(closet, view, now)
+    @prepare_plans(closet, view.layout, now)
     @ask_for_orphans(closet, view, is_settled: now - since >= closet.timing.lease, now: now)
   }
 
@@ -128,7 +128,7 @@ pub fn Node.obstacle(self, closet: Closet, id: GroupId, now: Int) -> Obstacle? {
   if @readiness(id, now) is :unready { return @replicas[id].copy_obstacle(now) }
   if @memory.has_majority_since is none { return :no_majority }
 
-  var others = Plan { places: @view(now).places }
+  var others = Plan { places: @view(now).layout.places }
   others.places[id] = none
   free = others.free_memory(closet)[@me]
   if group.memory() > free { :no_room(group.memory(), free) } else { none }
@@ -173,16 +173,16 @@ fn Node.should_give_way(self, id: GroupId, now: Int) -> Bool {
   false
 }
 
-fn Node.prepare_plans(edit self, closet: Closet, view: View, now: Int) {
-  if @memory.planned_for != view {
-    @memory.plans = List.filled_by(closet.hosts.size, lost => plan.prepare(closet, view, lost))
-    @memory.planned_for = view
+fn Node.prepare_plans(edit self, closet: Closet, layout: Layout, now: Int) {
+  if @memory.planned_for != layout {
+    @memory.plans = plan.prepare(closet, layout)
+    @memory.planned_for = layout
   }
 
   // A group keeps its fallback from before its host fell silent.
   until = now + closet.timing.counted_takeover()
-  for id, place in view.places {
-    if place is some(host) and view.is_up[host] {
+  for id, place in layout.places {
+    if place is some(host) and layout.is_up[host] {
       @memory.fallbacks[id] = Fallback { host: @memory.plans[host].places[id], until }
     }
   }
@@ -191,7 +191,7 @@ fn Node.prepare_plans(edit self, closet: Closet, view: View, now: Int) {
 // A node that has only just found a majority isn't settled. It doesn't turn to its copies yet,
 // since the host with the latest disks may be about to answer.
 fn Node.ask_for_orphans(edit self, closet: Closet, view: View, is_settled: Bool, now: Int) {
-  if not view.places.has(none) { return }
+  if not view.layout.places.has(none) { return }
   fallbacks =
     @memory.fallbacks.map(fallback => if now < fallback.until { fallback.host } else { none })
   for id, place in plan.rescue(closet, view, fallbacks).places {
@@ -206,8 +206,10 @@ fn Node.ask_for_orphans(edit self, closet: Closet, view: View, is_settled: Bool,
 fn Node.view(self, now: Int) -> View {
   hosts = @memory.replies.size
   View {
-    is_up: List.filled_by(hosts, host => @is_up(host)),
-    places: List.filled_by(@replicas.size, id => @place_of(id, now)),
+    layout: Layout {
+      is_up: List.filled_by(hosts, host => @is_up(host)),
+      places: List.filled_by(@replicas.size, id => @place_of(id, now)),
+    },
     readiness: List.filled_by(hosts, host => List.filled_by(@replicas.size, id => {
       if host == @me {
         @readiness(id, now)

@@ -8,11 +8,11 @@ import ./packing { Need }
 // What a host could start a group from: nothing, copies, or the disks that the group last ran on.
 pub type Readiness = unready | has_copies | has_latest
 
-pub data View {
-  is_up: List<Bool>,                 // by host
-  places: List<HostId?>,             // by group
-  readiness: List<List<Readiness>>,  // by host, and then by group
-}
+// Which hosts are up, and where each group is.
+pub data Layout { is_up: List<Bool>, places: List<HostId?> }
+
+// `readiness` is by host, and then by group.
+pub data View { layout: Layout, readiness: List<List<Readiness>> }
 
 // Where each group runs afterward, or none if it stays down.
 pub data Plan { places: List<HostId?>, gave_up: Bool = false }
@@ -28,39 +28,41 @@ pub fn Plan.free_memory(self, closet: Closet) -> List<Int> {
 
 // The plan for losing a host. It only counts on copies that will be young enough whenever that
 // happens, and it never stops or moves a group on another host to make room.
-pub fn prepare(closet: Closet, view: View, lost: HostId) -> Plan {
-  var is_up = copy view.is_up
+fn for_losing(closet: Closet, layout: Layout, lost: HostId) -> Plan {
+  var is_up = copy layout.is_up
   is_up[lost] = false
   if not is_majority(is_up.count(up => up), is_up.size) {
-    return Plan { places: List.filled(view.places.size, none) }
+    return Plan { places: List.filled(layout.places.size, none) }
   }
 
-  var plan = Plan { places: view.places.map(place => if place == lost { none } else { place }) }
+  var plan = Plan { places: layout.places.map(place => if place == lost { none } else { place }) }
   plan.fill(closet, (id, host) => {
-    view.places[id] == lost
-      and host != lost
-      and view.can_start(id, host)
+    layout.places[id] == lost
+      and is_up[host]
       and obstacle.to_relying_on(closet, closet.groups[id], host) is none
   })
 
   plan
 }
 
-// The plan for losing each host, as the nodes will prepare them while every group is at home.
-pub fn prepare_at_home(closet: Closet) -> List<Plan> {
-  view = View {
-    is_up: closet.hosts.map(_ => true),
-    places: closet.groups.map(group => some(group.home)),
-    readiness: closet.hosts.map(_ => closet.groups.map(_ => Readiness.has_copies)),
-  }
+// The plan for losing each host.
+pub fn prepare(closet: Closet, layout: Layout) -> List<Plan> {
+  List.filled_by(closet.hosts.size, lost => for_losing(closet, layout, lost))
+}
 
-  List.filled_by(closet.hosts.size, lost => prepare(closet, view, lost))
+// The plans that the nodes prepare while every group is at home.
+pub fn prepare_at_home(closet: Closet) -> List<Plan> {
+  places = closet.groups.map(group => some(group.home))
+  prepare(closet, Layout { is_up: closet.hosts.map(_ => true), places })
 }
 
 // Places the groups that run nowhere now. `fallbacks` is where the prepared plans send them.
 pub fn rescue(closet: Closet, view: View, fallbacks: [HostId?]) -> Plan {
-  var plan = Plan { places: view.places }
-  plan.fill(closet, (id, host) => view.is_up[host] and view.readiness[host][id] is :has_latest)
+  var plan = Plan { places: view.layout.places }
+  plan.fill(
+    closet,
+    (id, host) => view.layout.is_up[host] and view.readiness[host][id] is :has_latest,
+  )
 
   // The prepared moves go first, so that a group whose copy just happens to be young can't take
   // the room of a protected one.
@@ -70,7 +72,7 @@ pub fn rescue(closet: Closet, view: View, fallbacks: [HostId?]) -> Plan {
 }
 
 fn View.can_start(self, id: GroupId, host: HostId) -> Bool {
-  @is_up[host] and @readiness[host][id] is not :unready
+  @layout.is_up[host] and @readiness[host][id] is not :unready
 }
 
 // Packs the groups that have no place into the memory that's left, on hosts with their devices.

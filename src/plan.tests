@@ -35,22 +35,20 @@ test "one host of two is no majority, so even its own services stop" {
 test "a rescue prefers the latest disk, then the prepared move, then any host that's ready" {
   two = three_hosts(["s; on a; memory 3G; stateless", "t; on b; memory 3G; stateless"])
   var view = View {
-    is_up: [false, false, true],
-    places: [none, none],
+    layout: Layout { is_up: [false, false, true], places: [none, none] },
     readiness: [[:has_latest, :unready], [:unready, :has_latest], [:has_copies, :has_copies]],
   }
 
   expect rescue(two, view, [none, none]).places == [2, none]
   expect rescue(two, view, [none, 2]).places == [none, 2]
-  view.is_up[1] = true
+  view.layout.is_up[1] = true
   expect rescue(two, view, [none, 2]).places == [2, 1]
 }
 
 test "a rescue leaves a group down if no host has its device" {
   one = three_hosts(["s; on a; memory 1G; stateless; needs radio"])
   view = View {
-    is_up: [false, true, false],
-    places: [none],
+    layout: Layout { is_up: [false, true, false], places: [none] },
     readiness: [[:has_latest], [:has_copies], [:has_copies]],
   }
 

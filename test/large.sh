@@ -1,0 +1,35 @@
+#!/bin/sh
+# Checks and runs closets that are far larger than a home's, with only just enough memory.
+set -eu
+
+# Takes the number of hosts and of services.
+try_closet() {
+  awk -v hosts="$1" -v services="$2" 'BEGIN {
+    for (s = 0; s < services; s++) {
+      memory = 100 + s * s * 7919 % 3900
+      used[s % hosts] += memory
+      total += memory
+      print "service s" s "\non h" s % hosts "\nmemory " memory "M\nmax-age 10m"
+      for (h = 0; h < hosts; h++) {
+        if (h != s % hosts) print "copy h" h " " s % 500 "s ago every " (s % 11 ? 5 : 11) "m"
+      }
+    }
+    for (h = 0; h < hosts; h++) {
+      printf "host h%d\nmemory %dM\n", h, used[h] + total / hosts / hosts
+    }
+  }' > large.closet
+
+  code=0
+  "$PROGRAM" check large.closet > checked || code=$?
+  [ "$code" = 1 ]
+  "$PROGRAM" run large.closet '10m crash h0' > ran
+
+  # Every move that the check promised was made.
+  sed -n '/^If h0 fails/,/^$/p' checked | awk '$2 == "moves" { print $1, $4 }' | sort > promised
+  awk '$2 == "moved" { print $1, $6 }' ran | sort > made
+  [ -s promised ]
+  [ -z "$(comm -23 promised made)" ]
+}
+
+try_closet 3 1000
+try_closet 7 100
