@@ -23,6 +23,7 @@ pub fn report(closet: Closet) -> Report {
 
   if not protected.is_empty() { text.add("Protected: {protected.join(", ")}\n") }
   if not exposed.is_empty() { text.add("Not protected: {exposed.join(", ")}\n") }
+  text.add(closet.clock_warnings())
   Report { text, is_all_protected: exposed.is_empty() }
 }
 

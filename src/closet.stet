@@ -31,6 +31,12 @@ pub fn Closet.group_of(self, name: Str) -> GroupId? {
   @groups.find_where(group => group.services.any(service => service.name == name))
 }
 
+// A line for each clock that voids the guarantees.
+pub fn Closet.clock_warnings(self) -> Text {
+  wild = @hosts.filter(host => host.clock_error.abs() > @timing.drift)
+  wild.map(host => "{host.name}'s clock is beyond the stated clock-limit.\n").join("")
+}
+
 pub fn Group.name(self) -> Text { @services.map(service => service.name).join("+") }
 pub fn Group.memory(self) -> Int { @services.sum(service => service.memory) }
 

@@ -28,6 +28,7 @@ test "check prints each plan, and fails unless everything is protected" with sce
     expect run_command("check home")
       == CommandResult { exit_code: 1, stdout: home_check.utf8_lossy() }
     expect run_command("check trio").exit_code == 0
+    expect run_command("check slow").stdout.ends_with("beyond the stated clock-limit.\n")
     expect run_command("check pair").stdout.ends_with("aren't a majority\n\nNot protected: s\n")
   })
 }

@@ -129,11 +129,5 @@ pub fn verdict(world: Simulation) -> Text {
 
   var text = ""
   for violation in world.referee.violations { text.add("RULE BROKEN: {violation}\n") }
-  for host in world.closet.hosts {
-    if host.clock_error.abs() > world.closet.timing.drift {
-      text.add("{host.name}'s clock is beyond the stated clock-limit.\n")
-    }
-  }
-
-  text
+  text + world.closet.clock_warnings()
 }
