@@ -149,6 +149,7 @@ pub fn Cluster.pass_time(edit self, take clocks: List<Size>) {
       }
     }
   } by {
+    // The voter gains no more than the fastest clock, and the holder no less than the slowest.
     still_outlasts(
       @timing,
       node.promise.until * million - @clocks[voter],
