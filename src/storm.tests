@@ -75,16 +75,86 @@ fn try_one_failure(seed: Int) {
   }
 }
 
-test "protected groups survive any one failure" (seed: Int) {
+fn try_several(seed: Int, attempt: fn(Int)) {
   var seeds = random.new(seed)
-  for _ in 0..5 { try_one_failure(seeds.below(1_000_000_000)) }
+  for _ in 0..5 { attempt(seeds.below(1_000_000_000)) }
 }
+
+test "protected groups survive any one failure" (seed: Int) { try_several(seed, try_one_failure) }
 
 test "a fast clock doesn't drop its prepared plan while a slow voter is still waiting" {
   try_one_failure(each(1370, 3225, 3851))
 }
 
 test "a group that has only just started has a prepared move" { try_one_failure(2124) }
+
+// One machine fails, and comes back before, during or just after the takeover.
+fn random_outage(sample: Closet, lost: HostId, at: Int, edit rng: random.Rng) -> (Event, Event) {
+  kinds: List<(Action, Action)> = [
+    (:crash(lost), :boot(lost)),
+    (:isolate(lost), :heal),
+    (:freeze(lost), :thaw(lost)),
+    (:freeze(lost), :boot(lost)),
+  ]
+  (failure, repair) = kinds[rng.below(kinds.size)]
+  away = rng.below(sample.timing.takeover() * 5 / 4)
+  (Event { at, action: failure }, Event { at: at + away, action: repair })
+}
+
+// Every protected group is running, and the other machines' groups never stopped.
+fn expect_recovery(world: simulation.Simulation, lost: HostId) {
+  expect world.referee.violations == []
+  plans = prepare_at_home(world.closet)
+  for id, group in world.closet.groups {
+    runs = world.referee.runs[id]
+    last = runs[runs.size - 1]
+    if group.home != lost { expect last.started == 0 and last.ended is none }
+    if is_protected(world.closet, plans, id) { expect last.ended is none }
+  }
+}
+
+fn try_outage(seed: Int) {
+  var rng = random.new(seed)
+  sample = random_closet(edit rng)
+  lost = rng.below(sample.hosts.size)
+  at = rng.below(130 * second)
+  (failure, repair) = random_outage(sample, lost, at, edit rng)
+  end = repair.at + sample.timing.takeover()
+  expect_recovery(simulation.run(sample, [failure, repair], end, seed), lost)
+}
+
+test "protected groups survive a machine that fails and comes back at any moment" (seed: Int) {
+  try_several(seed, try_outage)
+}
+
+// An outage that moves nothing leaves the groups as protected as they were.
+fn try_later_failure(seed: Int) {
+  var rng = random.new(seed)
+  sample = random_closet(edit rng)
+  away = rng.below(sample.hosts.size)
+  at = rng.below(130 * second)
+  (failure, repair) = random_outage(sample, away, at, edit rng)
+  later = repair.at + sample.timing.takeover()
+  settled = simulation.run(sample, [failure, repair], later, seed)
+  for id, group in sample.groups {
+    if not settled.referee.running_on(group.home).has(id) { return }
+  }
+
+  lost = rng.below(sample.hosts.size)
+  events = [failure, repair, Event { at: later, action: :crash(lost) }]
+  world = simulation.run(sample, events, later + sample.timing.takeover(), seed)
+  expect world.referee.violations == []
+  plans = prepare_at_home(sample)
+  for id, place in plans[lost].places {
+    if is_protected(sample, plans, id) {
+      expect place is some(host) and world.referee.running_on(host).has(id)
+    }
+  }
+}
+
+test "groups are still protected after an outage that moved nothing" (seed: Int) {
+  try_several(seed, try_later_failure)
+}
 
 test "no storm breaks a rule" (seed: Int) {
   var rng = random.new(seed)
