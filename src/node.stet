@@ -179,12 +179,13 @@ fn Node.prepare_plans(edit self, closet: Closet, layout: Layout, now: Int) {
     @memory.planned_for = layout
   }
 
-  // A group keeps its fallback from before its host fell silent.
+  // A group keeps its fallback from before its host fell silent. That only begins to lapse once the
+  // group has no place, since a host that comes back briefly can start the safe wait again.
   until = now + closet.timing.counted_takeover()
   for id, place in layout.places {
-    if place is some(host) and layout.is_up[host] {
-      @memory.fallbacks[id] = Fallback { host: @memory.plans[host].places[id], until }
-    }
+    host = place else continue
+    @memory.fallbacks[id].until = until
+    if layout.is_up[host] { @memory.fallbacks[id].host = @memory.plans[host].places[id] }
   }
 }
 

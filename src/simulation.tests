@@ -58,6 +58,20 @@ test "a host that comes back gets copies, and can take over again" {
   expect restarts("1m crash a; 30m boot a; 1h crash b") == "b young_copies, a young_copies"
 }
 
+// Host b has room for u or for p. Only p is protected, since u's copy is never refreshed.
+fn rivals() -> Closet {
+  three_hosts([
+    "u; on a; memory 3G; max-age 1d; copy b 0s ago",
+    "p; on a; memory 1G; max-age 1d; copy b 0s ago every 5m",
+    "t; on b; memory 1G; stateless",
+  ])
+}
+
+test "a host that fails again while it asks for a protected group doesn't cost it its room" {
+  world = play(rivals(), "60s crash a; 85s boot a; {each(86..=91)}s crash a", each(1, 2))
+  expect world.referee.running_on(1).sorted() == [1, 2]
+}
+
 // Isolates a host whose clock is slow, while the others' are fast.
 fn overlaps(limit: Str, seed: Int) -> Bool {
   sample = closet_of(

@@ -156,6 +156,46 @@ test "groups are still protected after an outage that moved nothing" (seed: Int)
   try_several(seed, try_later_failure)
 }
 
+// A machine that keeps failing sends no copies, so here they're allowed to grow old. Some are
+// never refreshed, which leaves groups that aren't protected but compete for the room.
+fn lenient_closet(edit rng: random.Rng) -> Closet {
+  var sample = random_closet(edit rng)
+  for edit group in sample.groups {
+    for edit service in group.services {
+      edit storage = service.storage else continue
+      storage.max_age = units.day
+      for edit kept in storage.copies {
+        if rng.chance(0.3) { kept.interval = none }
+      }
+    }
+  }
+
+  sample
+}
+
+// One machine fails several times in quick succession.
+fn try_relapses(seed: Int, stays_away: Bool) {
+  var rng = random.new(seed)
+  sample = lenient_closet(edit rng)
+  lost = rng.below(sample.hosts.size)
+  takeover = sample.timing.takeover()
+  var events = List<Event>(), at = rng.below(130 * second)
+  for round in 0..rng.between(2, 4) {
+    if round > 0 { at += rng.below(takeover / [1, 4][rng.below(2)]) }
+    (failure, repair) = random_outage(sample, lost, at, edit rng)
+    events += [failure, repair]
+    at = repair.at
+  }
+
+  if stays_away { events.pop() }
+  end = events[events.size - 1].at + takeover
+  expect_recovery(simulation.run(sample, events, end, seed), lost)
+}
+
+test "protected groups survive a machine that keeps failing, if their copies last" (seed: Int) {
+  try_relapses(seed, stays_away: each(true, false))
+}
+
 test "no storm breaks a rule" (seed: Int) {
   var rng = random.new(seed)
   expect report(random_closet(edit rng), 1, seed).text.starts_with("No rule was broken")
