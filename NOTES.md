@@ -5,6 +5,10 @@
   is stricter: the safe wait counts against the owner's limit.
 - Is a service protected if its copy is young enough now, but won't always be? Here it isn't. The
   plan has to work at the worst moment of the copy's schedule.
+- Has a machine failed if it can speak but not hear? Here it has. Taking over from it takes a lease
+  longer (20s by default), so a protected service's copies have to stay young for that long too.
+- Is it still one failure if a machine comes back, and fails again before it has sent fresh copies?
+  Here it isn't. The copies may then pass `max-age`, and rule 2 comes before rule 5.
 - The spec doesn't say what the clock limits are. Here the input states how fast or slow a clock may
   run. Clocks needn't agree on the time, but they're never set, and they run on with the power off.
 

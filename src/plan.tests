@@ -19,7 +19,8 @@ test "a group goes where its devices, its copies and its memory are" {
 
 test "a copy counts only if it's young enough at its worst, with the wait added" {
   (schedule, counts) = each(
-    ("0s ago every 59m", true),
+    ("0s ago every 58m52s", true),
+    ("0s ago every 58m53s", false),
     ("0s ago every 59m30s", false),
     ("1h ago every 5m", false),
     ("0s ago", false),

@@ -54,7 +54,29 @@ fn random_storage(settings: Timing, hosts: Size, home: HostId, edit rng: random.
   Storage { max_age: settings.age_at_takeover(usual), copies }
 }
 
-// After one failure, each protected group has to be running where the plan said, in time.
+// The other machines' groups never stopped, and each protected group is running.
+fn expect_recovery(world: simulation.Simulation, lost: HostId) {
+  expect world.referee.violations == []
+  plans = prepare_at_home(world.closet)
+  for id, group in world.closet.groups {
+    runs = world.referee.runs[id]
+    last = runs[runs.size - 1]
+    if group.home != lost { expect last.started == 0 and last.ended is none }
+    if is_protected(world.closet, plans, id) { expect last.ended is none }
+  }
+}
+
+// Each protected group is running where the plan said.
+fn expect_as_planned(world: simulation.Simulation, lost: HostId) {
+  plans = prepare_at_home(world.closet)
+  for id, place in plans[lost].places {
+    if is_protected(world.closet, plans, id) {
+      expect place is some(host) and world.referee.running_on(host).has(id)
+    }
+  }
+}
+
+// One machine fails, and stays away.
 fn try_one_failure(seed: Int) {
   var rng = random.new(seed)
   sample = random_closet(edit rng)
@@ -62,17 +84,8 @@ fn try_one_failure(seed: Int) {
   failures: List<Action> = [:crash(lost), :isolate(lost), :freeze(lost)]
   failure = Event { at: rng.below(130 * second), action: failures[rng.below(3)] }
   world = simulation.run(sample, [failure], failure.at + sample.timing.takeover(), seed)
-  expect world.referee.violations == []
-
-  plans = prepare_at_home(sample)
-  for id, group in sample.groups {
-    runs = world.referee.runs[id]
-    last = runs[runs.size - 1]
-    if group.home != lost { expect last.started == 0 and last.ended is none }
-    if is_protected(sample, plans, id) {
-      expect last.ended is none and plans[lost].places[id] == last.host
-    }
-  }
+  expect_recovery(world, lost)
+  expect_as_planned(world, lost)
 }
 
 fn try_several(seed: Int, attempt: fn(Int)) {
@@ -88,6 +101,26 @@ test "a fast clock doesn't drop its prepared plan while a slow voter is still wa
 
 test "a group that has only just started has a prepared move" { try_one_failure(2124) }
 
+// One machine stops hearing the others, but they still hear it.
+fn try_deafness(seed: Int) {
+  var rng = random.new(seed)
+  sample = random_closet(edit rng)
+  lost = rng.below(sample.hosts.size)
+  at = rng.below(130 * second)
+  events = List.filled_by(sample.hosts.size, other => Event { at, action: :block(other, lost) })
+  world = simulation.run(sample, events, at + sample.timing.slowest_takeover(), seed)
+  expect_recovery(world, lost)
+  expect_as_planned(world, lost)
+}
+
+test "protected groups survive a machine that goes deaf" (seed: Int) {
+  try_several(seed, try_deafness)
+}
+
+test "a protected group's copy and its prepared move outlast the wait for a deaf machine" {
+  try_deafness(each(13, 59, 6343))
+}
+
 // One machine fails, and comes back before, during or just after the takeover.
 fn random_outage(sample: Closet, lost: HostId, at: Int, edit rng: random.Rng) -> (Event, Event) {
   kinds: List<(Action, Action)> = [
@@ -99,18 +132,6 @@ fn random_outage(sample: Closet, lost: HostId, at: Int, edit rng: random.Rng) ->
   (failure, repair) = kinds[rng.below(kinds.size)]
   away = rng.below(sample.timing.takeover() * 5 / 4)
   (Event { at, action: failure }, Event { at: at + away, action: repair })
-}
-
-// Every protected group is running, and the other machines' groups never stopped.
-fn expect_recovery(world: simulation.Simulation, lost: HostId) {
-  expect world.referee.violations == []
-  plans = prepare_at_home(world.closet)
-  for id, group in world.closet.groups {
-    runs = world.referee.runs[id]
-    last = runs[runs.size - 1]
-    if group.home != lost { expect last.started == 0 and last.ended is none }
-    if is_protected(world.closet, plans, id) { expect last.ended is none }
-  }
 }
 
 fn try_outage(seed: Int) {
@@ -144,12 +165,7 @@ fn try_later_failure(seed: Int) {
   events = [failure, repair, Event { at: later, action: :crash(lost) }]
   world = simulation.run(sample, events, later + sample.timing.takeover(), seed)
   expect world.referee.violations == []
-  plans = prepare_at_home(sample)
-  for id, place in plans[lost].places {
-    if is_protected(sample, plans, id) {
-      expect place is some(host) and world.referee.running_on(host).has(id)
-    }
-  }
+  expect_as_planned(world, lost)
 }
 
 test "groups are still protected after an outage that moved nothing" (seed: Int) {

@@ -47,12 +47,18 @@ pub fn Timing.healthy_delay(self) -> Int { @heartbeat / 10 }
 // The fourth covers the messages' delays.
 pub fn Timing.takeover(self) -> Int { @longest(@safe_wait() + 4 * @heartbeat) }
 
-// The most that any clock counts during a takeover.
-pub fn Timing.counted_takeover(self) -> Int { (@takeover() * @fastest()).ceil_div(million) }
+// A machine that can speak but not hear goes on collecting promises for a lease, so the safe wait
+// for it begins that much later.
+pub fn Timing.slowest_takeover(self) -> Int { @longest(@lease + @safe_wait() + 4 * @heartbeat) }
+
+// The most that any clock counts in this much true time.
+fn Timing.most_counted(self, passed: Int) -> Int { (passed * @fastest()).ceil_div(million) }
+
+pub fn Timing.counted_takeover(self) -> Int { @most_counted(@takeover()) }
 
 // The oldest that a node can judge a copy to be at a takeover, if it asks for a new one at the
 // age `refreshed_at`. The failure may come just before that request, up to two heartbeats late, is
 // answered.
 pub fn Timing.age_at_takeover(self, refreshed_at: Milliseconds) -> Int {
-  @longest(refreshed_at + 2 * @heartbeat + @counted_takeover())
+  @longest(refreshed_at + 2 * @heartbeat + @most_counted(@slowest_takeover()))
 }

@@ -11,7 +11,7 @@ If nuc fails
 
 If mini fails
   documents stays down
-    nuc could be left with a copy of documents that's 1d2m11s old (max-age 6h)
+    nuc could be left with a copy of documents that's 1d2m31s old (max-age 6h)
     pi has no copy of documents
   memory in use afterward: nuc 15872M of 16G, pi 256M of 4G
 
