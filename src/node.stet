@@ -59,6 +59,8 @@ pub fn Node.new(closet: Closet, me: HostId, now: Int) -> Node {
 }
 
 pub fn Node.reboot(edit self, closet: Closet, now: Int) {
+  claim every replica in @replicas { replica.phase is :idle and replica.ordered_until is none }
+
   for edit replica in @replicas { replica.reboot(now) }
   @memory = Memory(closet, now)
 }

@@ -20,8 +20,38 @@ pub type Replica {
   pub readonly volumes: List<Volume>,  // one for each service that has a disk
   pub readonly ordered_until: Int? = none,
 }
+  // Only the owner makes an order, or extends one.
+  claim every method except [order_restore] {
+    @ordered_until is none or @ordered_until == old @ordered_until
+  }
+
+  // The owner's limits never change. Each method that may date a disk has a claim that says how.
+  claim every method {
+    @volumes.size == old @volumes.size
+      and every index, volume in @volumes { volume.max_age == (old @volumes)[index].max_age }
+  }
+  claim every method except [try_to_start, renew_or_stop, hold, accept_copy] {
+    @volumes == old @volumes
+  }
 
 pub fn Replica.new(closet: Closet, group: Group, me: HostId, now: Int) -> Replica {
+  // Every disk has its owner's limit, and is as old as the file says.
+  claim every service in group.services {
+    if service.storage is some(storage) {
+      listed = storage.copies.first_where(kept => kept.host == me)
+      any volume in result.volumes {
+        volume.max_age == storage.max_age
+          and if me == group.home {
+            volume.as_of == now
+          } else if listed is some(kept) {
+            volume.as_of is some(then) and now - then == kept.age
+          } else {
+            volume.as_of is none
+          }
+      }
+    }
+  }
+
   volumes = group.services.filter_map(service => {
     storage = try service.storage
     kept = storage.copy_on(me, group.home)
@@ -75,18 +105,24 @@ pub fn Replica.basis_in_copies(self, now: Int) -> Basis? {
   }
 }
 
+// Rule 2: what has to be true of the data for the group to start on this basis.
+pub spec fn Replica.allows(self, basis: Basis, now: Int) -> Bool {
+  match basis {
+    :latest_disks => @lease.ran_last(now)
+    :young_copies => every volume in @volumes { volume.is_young(@lease.timing, now) }
+    :owners_order => @ordered_until is some(until)
+      and now < until
+      and every volume in @volumes { volume.as_of is not none }
+  }
+}
+
 // This is the only way into the running phase.
 pub fn Replica.try_to_start(edit self, now: Int) -> Basis? {
-  claim if result is none { @phase == old @phase } else { @lease.may_be_running(now) }
+  claim if result is some(basis) { (old self).allows(basis, now) } else { self == old self }
+  claim if result is not none { @lease.may_be_running(now) and @is_dated(now) }
 
-  // Rule 2.
-  claim if result is some(basis) {
-    match basis {
-      :latest_disks => (old @lease).ran_last(now)
-      :young_copies => every volume in old @volumes { volume.is_young(@lease.timing, now) }
-      :owners_order => old @ordered_until is some(until) and now < until
-    }
-  }
+  // Any start uses up the owner's order, even one that didn't need it.
+  claim if result is not none { @ordered_until is none }
 
   if @phase is not :asking { return none }
   basis: Basis = if @lease.ran_last(now) { :latest_disks } else { try @basis_in_copies(now) }
@@ -98,13 +134,23 @@ pub fn Replica.try_to_start(edit self, now: Int) -> Basis? {
 
 // Renews the lease of a running group, or begins to stop it. Returns true if it has just begun to.
 pub fn Replica.renew_or_stop(edit self, now: Int) -> Bool {
+  // The disks that a group leaves behind are dated at a moment when it was still running on them.
+  claim @volumes == old @volumes
+    or (old @phase is :running and (old @lease).may_be_running(now) and @is_dated(now))
+
   if @is_live() and not @lease.may_be_running(now) { @phase = :idle }
   if @phase is not :running or @hold(now) { return false }
   @phase = :stopping
   true
 }
 
+spec fn Replica.is_dated(self, now: Int) -> Bool {
+  every volume in @volumes { volume.as_of == now }
+}
+
 fn Replica.hold(edit self, now: Int) -> Bool {
+  claim if result { @is_dated(now) and @lease.may_be_running(now) } else { self == old self }
+
   if not @lease.hold(now) { return false }
   for edit volume in @volumes { volume.as_of = now }
   true
@@ -137,6 +183,11 @@ pub fn Replica.wants_copy(self, index: Size, now: Int) -> Bool {
 // Returns whether to overwrite the disk with a copy that has arrived. It's dated from when it was
 // asked for, so that neither another clock nor a slow network can make it look young.
 pub fn Replica.accept_copy(edit self, index: Size, asked_at: Int) -> Bool {
+  claim if result { not @is_live() }
+  claim every at, volume in @volumes {
+    if result and at == index { volume.as_of == asked_at } else { (old @volumes).get(at) == volume }
+  }
+
   if @is_live() or (@volumes[index].as_of is some(then) and asked_at <= then) { return false }
   @volumes[index].as_of = asked_at
   true
@@ -149,6 +200,8 @@ pub fn Replica.order_restore(edit self, now: Int) {
 }
 
 pub fn Replica.reboot(edit self, now: Int) {
+  claim @phase is :idle and @ordered_until is none
+
   @lease.reboot(now)
   @phase = :idle
   @ordered_until = none

@@ -42,6 +42,31 @@ test "the owner's order excuses an old copy for a while, and never a missing one
   expect spare.start_with_votes(2, hour + wait) == basis
 }
 
+test "the owner's order lapses after twice the takeover time" {
+  var spare = replica_on(1)
+  spare.order_restore(hour)
+  (wait, basis) = each<(Int, Basis?)>((80_000, :owners_order), (81_000, none))
+  expect spare.start_with_votes(2, hour + wait) == basis
+}
+
+test "the owner's order is good for one start" {
+  sample = three_hosts(["s; on a; memory 1G; max-age 30s; copy b 5m ago"])
+  var spare = Replica(sample, sample.groups[0], 1, 0)
+  spare.order_restore(0)
+  expect spare.start_with_votes(2, 0) == :owners_order
+  expect not spare.renew_or_stop(minute) and spare.phase == :idle
+  expect spare.start_with_votes(4, minute) is none
+}
+
+test "the disks that a group leaves behind grow old from its last renewal" {
+  var home = replica_on(0)
+  expect home.start_with_votes(1, 0) == :latest_disks
+  expect not home.renew_or_stop(10_000) and home.renew_or_stop(20_000)
+  expect not home.renew_or_stop(22_000) and home.phase == :idle
+  (now, basis) = each<(Int, Basis?)>((609_399, :young_copies), (609_400, none))
+  expect home.start_with_votes(3, now) == basis
+}
+
 test "a group stops when its votes run out" {
   var home = replica_on(0)
   expect home.start_with_votes(1, 0) == :latest_disks

@@ -41,6 +41,12 @@ test "an owner's order doesn't override a host that's still running the group" {
   expect restarts("1m cut a c; 2m restore s c") == ""
 }
 
+test "an owner's order waits for a majority, but not through a reboot" {
+  order = "0s stall-copies; 20m crash a; 29m isolate c; 30m restore s c"
+  expect restarts("{order}; 30m2s heal") == "c owners_order"
+  expect restarts("{order}; 30m1s boot c; 30m2s heal") == ""
+}
+
 test "a long power cut loses nothing" {
   expect restarts("1m crash a; 1m crash b; 1m crash c; 3h boot b; 3h boot c; 3h2m boot a")
     == "a latest_disks"
