@@ -31,6 +31,15 @@ pub fn Closet.group_of(self, name: Str) -> GroupId? {
   @groups.find_where(group => group.services.any(service => service.name == name))
 }
 
+// The host has every device that the group's services need.
+pub spec fn Closet.has_devices(self, host: HostId, id: GroupId) -> Bool {
+  @hosts.get(host) is some(machine)
+    and @groups.get(id) is some(group)
+    and every service in group.services {
+      every device in service.devices { machine.devices.has(device) }
+    }
+}
+
 // A line for each clock that voids the guarantees.
 pub fn Closet.clock_warnings(self) -> Text {
   wild = @hosts.filter(host => host.clock_error.abs() > @timing.drift)

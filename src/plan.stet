@@ -17,7 +17,40 @@ pub data View { layout: Layout, readiness: List<List<Readiness>> }
 // Where each group runs afterward, or none if it stays down.
 pub data Plan { places: List<HostId?>, gave_up: Bool = false }
 
+// The memory of every service that `places` puts or leaves on the host.
+pub spec fn load(closet: Closet, places: [HostId?], host: HostId) -> Int {
+  range_list(0, closet.groups.size).sum(id => {
+    if places.get(id) is some(some(place))
+        and place == host
+        and closet.groups.get(id) is some(group) {
+      group.services.sum(service => service.memory)
+    } else {
+      0
+    }
+  })
+}
+
+// `after` moves nothing, and only adds a group to a host with its devices and with memory for all
+// that's there.
+pub spec fn adds_what_fits(closet: Closet, before: [HostId?], after: [HostId?]) -> Bool {
+  after.size == before.size
+    and (every id, place in after {
+      place == before[id]
+        or (before[id] is none and place is some(host) and closet.has_devices(host, id))
+    })
+    and every host, machine in closet.hosts {
+      load(closet, after, host) <= max(machine.memory, load(closet, before, host))
+    }
+}
+
 pub fn Plan.free_memory(self, closet: Closet) -> List<Int> {
+  require @places.size == closet.groups.size
+
+  claim result.size == closet.hosts.size
+  claim every host, free in result {
+    free == closet.hosts[host].memory - load(closet, @places, host)
+  }
+
   var free = closet.hosts.map(host => Int(host.memory))
   for id, place in @places {
     if place is some(host) { free[host] -= closet.groups[id].memory() }
@@ -58,6 +91,8 @@ pub fn prepare_at_home(closet: Closet) -> List<Plan> {
 
 // Places the groups that run nowhere now. `fallbacks` is where the prepared plans send them.
 pub fn rescue(closet: Closet, view: View, fallbacks: [HostId?]) -> Plan {
+  claim adds_what_fits(closet, view.layout.places, result.places)
+
   var plan = Plan { places: view.layout.places }
   plan.fill(
     closet,
@@ -77,10 +112,22 @@ fn View.can_start(self, id: GroupId, host: HostId) -> Bool {
 
 // Packs the groups that have no place into the memory that's left, on hosts with their devices.
 fn Plan.fill(edit self, closet: Closet, may_go: fn(GroupId, HostId) -> Bool) {
+  require @places.size == closet.groups.size
+
+  claim adds_what_fits(closet, old @places, @places)
+
   var needs = List<Need>()
   for id, group in closet.groups {
+    invariant needs.size == id
+    invariant every at, need in needs {
+      need.memory == closet.groups[at].services.sum(service => service.memory)
+        and every host in need.hosts { @places[at] is none and closet.has_devices(host, at) }
+    }
+
     var hosts = List<HostId>()
     for host, machine in closet.hosts {
+      invariant every listed in hosts { @places[id] is none and closet.has_devices(listed, id) }
+
       if @places[id] is not none or not may_go(id, host) { continue }
       if obstacle.missing_device(group, machine) is none { hosts.push(host) }
     }
@@ -91,6 +138,11 @@ fn Plan.fill(edit self, closet: Closet, may_go: fn(GroupId, HostId) -> Bool) {
 
   packed = packing.pack(needs, @free_memory(closet))
   for id, host in packed.hosts { @places[id] = @places[id] else host }
+  prove every host in 0..closet.hosts.size {
+    load(closet, @places, host)
+      == load(closet, old @places, host) + packing.load(needs, packed.hosts, host)
+  }
+
   if packed.gave_up { @gave_up = true }
 }
 

@@ -3,7 +3,7 @@
 import ./closet { Closet, Group, GroupId }
 import ./lease { HostId, is_majority }
 import ./obstacle
-import ./plan { Plan }
+import ./plan { Plan, load }
 
 // Rule 4. `plans` has the plan for losing each host.
 pub fn is_protected(closet: Closet, plans: [Plan], id: GroupId) -> Bool {
@@ -15,7 +15,7 @@ pub fn is_protected(closet: Closet, plans: [Plan], id: GroupId) -> Bool {
       and plan.places[id] is some(host)
       and host != lost
       and host < closet.hosts.size
-      and load(closet, plan, host) <= closet.hosts[host].memory
+      and load(closet, plan.places, host) <= closet.hosts[host].memory
       and has_all_it_needs(closet, closet.groups[id], host)
   }
 
@@ -36,7 +36,7 @@ pub fn is_protected(closet: Closet, plans: [Plan], id: GroupId) -> Bool {
 fn memory_used(closet: Closet, plan: Plan, host: HostId) -> Int {
   require plan.places.size == closet.groups.size
 
-  claim result == load(closet, plan, host)
+  claim result == load(closet, plan.places, host)
 
   var used = 0
   for id, group in closet.groups {
@@ -44,19 +44,6 @@ fn memory_used(closet: Closet, plan: Plan, host: HostId) -> Int {
   }
 
   used
-}
-
-// The memory of every service that the plan puts or leaves on the host.
-spec fn load(closet: Closet, plan: Plan, host: HostId) -> Int {
-  range_list(0, closet.groups.size).sum(id => {
-    if plan.places.get(id) is some(some(place))
-        and place == host
-        and closet.groups.get(id) is some(group) {
-      group.services.sum(service => service.memory)
-    } else {
-      0
-    }
-  })
 }
 
 spec fn has_all_it_needs(closet: Closet, group: Group, host: HostId) -> Bool {
