@@ -43,22 +43,40 @@ fn Memory.new(closet: Closet, now: Int) -> Memory {
 }
 
 pub type Node {
-  me: HostId,
+  pub readonly me: HostId,
   pub readonly replicas: List<Replica>,
   may_have_latest: List<Bool>,  // by group; it's only a guess, which the lease has to confirm
   memory: Memory,
+  pub readonly closet: ProofOnly<Closet>,
+}
+  claim @me < @closet.hosts.size and @replicas.size == @closet.groups.size
+  claim @memory.replies.get(@me) is some(none)
+
+  // Rule 6. Its host has room for all the groups that it's asking for, running or stopping, and it
+  // has their devices.
+  claim has_room(@closet, @me, @replicas)
+  claim every id, replica in @replicas { replica.phase is :idle or @closet.has_devices(@me, id) }
+
+spec fn has_room(closet: Closet, me: HostId, replicas: [Replica]) -> Bool {
+  places: [HostId?] = replicas.map(replica => if replica.phase is :idle { none } else { some(me) })
+  closet.hosts.get(me) is some(host) and plan.load(closet, places, me) <= host.memory
 }
 
 pub fn Node.new(closet: Closet, me: HostId, now: Int) -> Node {
+  require me < closet.hosts.size
+
   Node {
     me,
     replicas: closet.groups.map(group => Replica(closet, group, me, now)),
     may_have_latest: closet.groups.map(group => group.home == me),
     memory: Memory(closet, now),
+    closet: proof_only(closet),
   }
 }
 
 pub fn Node.reboot(edit self, closet: Closet, now: Int) {
+  proved require closet == @closet
+
   claim every replica in @replicas { replica.phase is :idle and replica.ordered_until is none }
 
   for edit replica in @replicas { replica.reboot(now) }
@@ -105,6 +123,8 @@ pub fn Node.order_restore(edit self, id: GroupId, now: Int) { @replicas[id].orde
 
 // Makes this heartbeat's decisions. The caller then sends `poll` to every node.
 pub fn Node.tick(edit self, closet: Closet, now: Int) -> List<Notice> {
+  proved require closet == @closet
+
   var notices = @review_contacts(closet, now)
   for id in 0..@replicas.size {
     if @memory.has_majority_since is not none { @may_have_latest[id] = @is_majority_loyal(id) }
@@ -194,10 +214,16 @@ fn Node.prepare_plans(edit self, closet: Closet, layout: Layout, now: Int) {
 // A node that has only just found a majority isn't settled. It doesn't turn to its copies yet,
 // since the host with the latest disks may be about to answer.
 fn Node.ask_for_orphans(edit self, closet: Closet, view: View, is_settled: Bool, now: Int) {
+  proved require closet == @closet, @is_own_share(view.layout.places)
+
   if not view.layout.places.has(none) { return }
   fallbacks =
     @memory.fallbacks.map(fallback => if now < fallback.until { fallback.host } else { none })
-  for id, place in plan.rescue(closet, view, fallbacks).places {
+  places = plan.rescue(closet, view, fallbacks).places
+  for id, place in places {
+    invariant @replicas.size == places.size
+    invariant every at, replica in @replicas { replica.phase is :idle or places[at] == @me }
+
     if place == @me
         and (is_settled or @may_have_latest[id])
         and @promised_to(id, now).all(host => host == @me) {
@@ -206,7 +232,15 @@ fn Node.ask_for_orphans(edit self, closet: Closet, view: View, is_settled: Bool,
   }
 }
 
+// `places` gives this node just the groups that it has.
+spec fn Node.is_own_share(self, places: [HostId?]) -> Bool {
+  places.size == @replicas.size
+    and every id, replica in @replicas { (places[id] == @me) == (replica.phase is not :idle) }
+}
+
 fn Node.view(self, now: Int) -> View {
+  claim @is_own_share(result.layout.places)
+
   hosts = @memory.replies.size
   View {
     layout: Layout {
@@ -226,6 +260,8 @@ fn Node.view(self, now: Int) -> View {
 // This node's own groups come first, so that its plans count all the memory that it has in use.
 // A group stays with a silent host until the safe wait for that host is over.
 fn Node.place_of(self, id: GroupId, now: Int) -> HostId? {
+  claim (result == @me) == (@replicas.get(id) is some(replica) and replica.phase is not :idle)
+
   if @replicas[id].phase is not :idle { return @me }
   for host in 0..@memory.replies.size {
     if @heard(host, id) is some(standing) and standing.phase is not :idle { return host }

@@ -25,6 +25,11 @@ pub type Replica {
     @ordered_until is none or @ordered_until == old @ordered_until
   }
 
+  // A group only takes up memory once the node has chosen to ask for it.
+  claim every method except [begin_asking] {
+    if old @phase is :idle { @phase is :idle }
+  }
+
   // The owner's limits never change. Each method that may date a disk has a claim that says how.
   claim every method {
     @volumes.size == old @volumes.size
@@ -35,6 +40,8 @@ pub type Replica {
   }
 
 pub fn Replica.new(closet: Closet, group: Group, me: HostId, now: Int) -> Replica {
+  claim result.phase is :idle
+
   // Every disk has its owner's limit, and is as old as the file says.
   claim every service in group.services {
     if service.storage is some(storage) {

@@ -45,6 +45,9 @@ pub type Simulation {
   agenda: Heap<Task> = Heap(),
   tasks_made: Int = 0,
 }
+  claim every host, machine in @machines {
+    machine.node.me == host and machine.node.closet == @closet
+  }
 
 // Runs from time 0, when every group is running at home, to `end`. The seed decides the clocks'
 // settings, when the heartbeats fall and what becomes of each message.
