@@ -43,6 +43,62 @@ pub type Lease {
     2 * @voters.count(voter => voter.covers(@timing, deadline)) > @voters.size
   }
 
+// The steps that a lease can take. Each node's methods claim to take no others, and the proof for a
+// whole cluster relies on nothing else.
+
+// The voter has just bound itself to `asker`, and broke no promise to do so.
+pub spec fn Lease.has_voted(self, before: Lease, asker: HostId, now: Int) -> Bool {
+  @timing == before.timing
+    and @voters == before.voters
+    and @deadline == before.deadline
+    and @promise.to == asker
+    and @promise.until == now + @timing.safe_wait()
+    and if asker == before.promise.to {
+      @promise.turn == before.promise.turn
+    } else {
+      now >= before.promise.until and @promise.turn > before.promise.turn
+    }
+}
+
+// The only change is to the vote that it holds from one voter.
+pub spec fn Lease.has_collected(self, before: Lease, from: HostId) -> Bool {
+  @timing == before.timing
+    and @promise == before.promise
+    and @deadline == before.deadline
+    and @voters.size == before.voters.size
+    and every at, voter in @voters {
+      voter.turn_at_last_run == before.voters[at].turn_at_last_run
+        and (at == from or voter.vote == before.voters[at].vote)
+    }
+}
+
+// A majority has just let the services run.
+pub spec fn Lease.has_held(self, before: Lease, now: Int) -> Bool {
+  @timing == before.timing
+    and @promise == before.promise
+    and @deadline is some(deadline)
+    and now < deadline
+    and 2 * before.voters.count(voter => voter.backs(@timing, now)) > before.voters.size
+    and @voters.size == before.voters.size
+    and every at, voter in before.voters {
+      @voters[at].vote == voter.vote
+        and @voters[at].turn_at_last_run == (voter.vote?.turn else voter.turn_at_last_run)
+    }
+}
+
+// It has lost its votes, and has made its last promise again.
+pub spec fn Lease.has_rebooted(self, before: Lease, now: Int) -> Bool {
+  @timing == before.timing
+    and @deadline is none
+    and @promise.to == before.promise.to
+    and @promise.turn == before.promise.turn
+    and @promise.until == now + @timing.safe_wait()
+    and @voters.size == before.voters.size
+    and every at, voter in @voters {
+      voter.vote is none and voter.turn_at_last_run == before.voters[at].turn_at_last_run
+    }
+}
+
 // Every node starts on the side of `home`, which has the latest data.
 pub fn Lease.new(timing: Timing, hosts: Size, me: HostId, home: HostId, now: Int) -> Lease {
   Lease {

@@ -51,6 +51,7 @@ pub type Node {
 }
   claim @me < @closet.hosts.size and @replicas.size == @closet.groups.size
   claim @memory.replies.get(@me) is some(none)
+  claim every method { @me == old @me and @closet == old @closet }
 
   // Rule 6. Its host has room for all the groups that it's asking for, running or stopping, and it
   // has their devices.
@@ -78,6 +79,7 @@ pub fn Node.reboot(edit self, closet: Closet, now: Int) {
   proved require closet == @closet
 
   claim every replica in @replicas { replica.phase is :idle and replica.ordered_until is none }
+  claim every id, before in old @replicas { @replicas[id].lease.has_rebooted(before.lease, now) }
 
   for edit replica in @replicas { replica.reboot(now) }
   @memory = Memory(closet, now)
@@ -96,6 +98,17 @@ pub fn Node.poll(self, now: Int) -> Poll {
 }
 
 pub fn Node.answer(edit self, from: HostId, poll: Poll, now: Int) -> Reply {
+  claim every id, before in old @replicas {
+    @replicas[id].lease == before.lease or @replicas[id].lease.has_voted(before.lease, from, now)
+  }
+
+  // Each vote is backed by a new promise, and is timed from the poll.
+  claim every (id, vote) in result.votes {
+    id < @replicas.size
+      and @replicas[id].lease.has_voted((old @replicas)[id].lease, from, now)
+      and vote == Vote { asked_at: poll.sent_at, turn: @replicas[id].lease.promise.turn }
+  }
+
   var votes = List<(GroupId, Vote)>()
   for id in poll.wants_votes {
     if @replicas[id].vote(from, poll.sent_at, now) is some(vote) { votes.push((id, vote)) }
@@ -105,6 +118,15 @@ pub fn Node.answer(edit self, from: HostId, poll: Poll, now: Int) -> Reply {
 }
 
 pub fn Node.receive(edit self, from: HostId, take reply: Reply) {
+  claim every id, before in old @replicas { @replicas[id].lease.has_collected(before.lease, from) }
+
+  // A vote counts only for the group that it was given for.
+  claim every id, before in old @replicas {
+    held = @replicas[id].lease.voters.get(from)?.vote
+    held == before.lease.voters.get(from)?.vote
+      or (held is some(vote) and reply.votes.has((id, vote)))
+  }
+
   for (id, vote) in reply.votes { @replicas[id].collect(from, vote) }
   is_overtaken = @memory.replies[from] is some(held) and held.asked_at > reply.asked_at
   if from != @me and not is_overtaken { @memory.replies[from] = reply }
@@ -125,8 +147,35 @@ pub fn Node.order_restore(edit self, id: GroupId, now: Int) { @replicas[id].orde
 pub fn Node.tick(edit self, closet: Closet, now: Int) -> List<Notice> {
   proved require closet == @closet
 
+  claim every id, before in old @replicas {
+    after = @replicas[id]
+    if after.phase is :running {
+      after.lease.has_held(before.lease, now)
+    } else {
+      after.lease == before.lease
+    }
+  }
+
+  // Rule 2, for each start that the node announces.
+  claim every notice in result {
+    if notice is :start(id, basis) {
+      id < @replicas.size
+        and @replicas[id].phase is :running
+        and (old @replicas)[id].allows(basis, now)
+    }
+  }
+
   var notices = @review_contacts(closet, now)
   for id in 0..@replicas.size {
+    invariant every later in id..@replicas.size { @replicas[later] == (old @replicas)[later] }
+    invariant every notice in notices {
+      if notice is :start(started, basis) {
+        started < id
+          and @replicas[started].phase is :running
+          and (old @replicas)[started].allows(basis, now)
+      }
+    }
+
     if @memory.has_majority_since is not none { @may_have_latest[id] = @is_majority_loyal(id) }
     if @replicas[id].renew_or_stop(now) { notices.push(:stop(id)) }
     if @replicas[id].try_to_start(now) is some(basis) { notices.push(:start(id, basis)) }
@@ -158,6 +207,8 @@ pub fn Node.obstacle(self, closet: Closet, id: GroupId, now: Int) -> Obstacle? {
 
 // A host is in touch if it has answered a recent poll, which shows that both directions work.
 fn Node.review_contacts(edit self, closet: Closet, now: Int) -> List<Notice> {
+  claim every notice in result { notice is not :start(_, _) }
+
   var notices = List<Notice>()
   for host, edit reply in @memory.replies {
     is_in_touch = reply is some(latest) and now < latest.asked_at + closet.timing.lease
@@ -215,6 +266,11 @@ fn Node.prepare_plans(edit self, closet: Closet, layout: Layout, now: Int) {
 // since the host with the latest disks may be about to answer.
 fn Node.ask_for_orphans(edit self, closet: Closet, view: View, is_settled: Bool, now: Int) {
   proved require closet == @closet, @is_own_share(view.layout.places)
+
+  claim every id, before in old @replicas {
+    @replicas[id].lease == before.lease
+      and (@replicas[id].phase is :running) == (before.phase is :running)
+  }
 
   if not view.layout.places.has(none) { return }
   fallbacks =

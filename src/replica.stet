@@ -114,6 +114,7 @@ pub fn Replica.basis_in_copies(self, now: Int) -> Basis? {
 
 // Rule 2: what has to be true of the data for the group to start on this basis.
 pub spec fn Replica.allows(self, basis: Basis, now: Int) -> Bool {
+  opaque
   match basis {
     :latest_disks => @lease.ran_last(now)
     :young_copies => every volume in @volumes { volume.is_young(@lease.timing, now) }
@@ -127,6 +128,9 @@ pub spec fn Replica.allows(self, basis: Basis, now: Int) -> Bool {
 pub fn Replica.try_to_start(edit self, now: Int) -> Basis? {
   claim if result is some(basis) { (old self).allows(basis, now) } else { self == old self }
   claim if result is not none { @lease.may_be_running(now) and @is_dated(now) }
+  claim if result is not none {
+    old @phase is :asking and @phase is :running and @lease.has_held(old @lease, now)
+  }
 
   // Any start uses up the owner's order, even one that didn't need it.
   claim if result is not none { @ordered_until is none }
@@ -141,6 +145,9 @@ pub fn Replica.try_to_start(edit self, now: Int) -> Basis? {
 
 // Renews the lease of a running group, or begins to stop it. Returns true if it has just begun to.
 pub fn Replica.renew_or_stop(edit self, now: Int) -> Bool {
+  claim if @phase is :running { @lease.has_held(old @lease, now) } else { @lease == old @lease }
+  claim if @phase is :asking { self == old self }
+
   // The disks that a group leaves behind are dated at a moment when it was still running on them.
   claim @volumes == old @volumes
     or (old @phase is :running and (old @lease).may_be_running(now) and @is_dated(now))
@@ -207,7 +214,7 @@ pub fn Replica.order_restore(edit self, now: Int) {
 }
 
 pub fn Replica.reboot(edit self, now: Int) {
-  claim @phase is :idle and @ordered_until is none
+  claim @phase is :idle and @ordered_until is none and @lease.has_rebooted(old @lease, now)
 
   @lease.reboot(now)
   @phase = :idle
