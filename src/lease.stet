@@ -25,6 +25,11 @@ pub fn Voter.is_loyal(self, timing: Timing, now: Int) -> Bool {
   @backs(timing, now) and @vote is some(vote) and vote.turn == @turn_at_last_run
 }
 
+// What `backs` tests, in a proof's exact arithmetic.
+pub spec fn Voter.is_backer(self, timing: Timing, now: Int) -> Bool {
+  @vote is some(vote) and now < vote.asked_at + timing.lease
+}
+
 pub spec fn Voter.covers(self, timing: Timing, deadline: Int) -> Bool {
   @vote is some(vote) and deadline <= vote.asked_at + timing.fence_time()
 }
@@ -78,7 +83,7 @@ pub spec fn Lease.has_held(self, before: Lease, now: Int) -> Bool {
     and @promise == before.promise
     and @deadline is some(deadline)
     and now < deadline
-    and 2 * before.voters.count(voter => voter.backs(@timing, now)) > before.voters.size
+    and 2 * before.voters.count(voter => voter.is_backer(@timing, now)) > before.voters.size
     and @voters.size == before.voters.size
     and every at, voter in before.voters {
       @voters[at].vote == voter.vote

@@ -1,13 +1,8 @@
-// The proof that leases are safe in a whole cluster, of any size.
-//
-// A Cluster holds the real Lease of every node, and its methods are all that can happen to them,
-// in any order. A message may be lost, repeated or delayed for any time, a node may ask whenever
-// it likes, and each clock may change speed within the limit. The program doesn't run this module.
+// The proof that one group's leases are safe, in a cluster of any size. Each step that a lease or
+// a clock can take has a lemma here, which src/cluster.stet applies to the real nodes.
 import ./lease { HostId, Lease, Promise, Vote }
 import ./timing { Timing }
-import ./units { million }
-
-pub data Ballot { voter: HostId, holder: HostId, vote: Vote }
+import ./units { Nanoseconds, million }
 
 // The voter has reached `turn`, and if it's still there, it's on the side of `holder`.
 spec fn was_given(turn: Int, holder: HostId, promise: Promise) -> Bool {
@@ -35,172 +30,205 @@ spec fn is_honored(
     and (fence <= 0 or (vote.turn == promise.turn and wait > 0 and outlasts(timing, wait, fence)))
 }
 
-pub type Cluster {
+// The host that last ran the services, and which voters backed it then.
+pub spec data LastRun { host: HostId, witnesses: List<Bool> }
+
+// Every node's lease on one group, at one moment.
+pub spec data Election {
   timing: Timing,
   leases: List<Lease>,
-  clocks: List<Size>,     // in nanoseconds
-  ballots: List<Ballot>,  // every vote that was ever sent
-  last_runner: HostId,
-  witnesses: List<Bool>,  // the voters that backed it then
+  clocks: List<Nanoseconds>,
+  last_run: LastRun,
 }
-  claim @clocks.size == @leases.size and @witnesses.size == @leases.size
-  claim every at, node in @leases {
-    node.timing == @timing
-      and node.voters.size == @leases.size
-      and (node.promise.until - @timing.safe_wait()) * million <= @clocks[at]
-  }
 
-  // Every vote is honored, whether it's in the network or has been collected.
-  claim every sent in @ballots {
-    sent.voter < @leases.size
-      and sent.holder < @leases.size
-      and is_honored(
-        @timing,
-        sent.vote,
-        sent.holder,
-        @clocks[sent.holder],
-        @leases[sent.voter].promise,
-        @clocks[sent.voter],
-      )
-  }
-  claim every holder, node in @leases {
-    every at, voter in node.voters {
-      if voter.vote is some(vote) {
-        is_honored(@timing, vote, holder, @clocks[holder], @leases[at].promise, @clocks[at])
+pub spec fn Election.honors(self, voter: HostId, holder: HostId, vote: Vote) -> Bool {
+  @clocks.size == @leases.size
+    and voter < @leases.size
+    and holder < @leases.size
+    and is_honored(@timing, vote, holder, @clocks[holder], @leases[voter].promise, @clocks[voter])
+}
+
+// What's true from the start, and after every step.
+pub spec fn Election.is_sound(self) -> Bool {
+  opaque
+  @clocks.size == @leases.size
+    and @last_run.witnesses.size == @leases.size
+    and 2 * @last_run.witnesses.count(backed => backed) > @leases.size
+    and every holder, node in @leases {
+      node.timing == @timing
+        and node.voters.size == @leases.size
+        and (node.promise.until - @timing.safe_wait()) * million <= @clocks[holder]
+        and every at, voter in node.voters {
+          (if voter.vote is some(vote) { @honors(at, holder, vote) })
+            and was_given(voter.turn_at_last_run, holder, @leases[at].promise)
+            // The witnesses have changed sides since any node but the last runner ran.
+            and if holder != @last_run.host and @last_run.witnesses[at] {
+              voter.turn_at_last_run < @leases[at].promise.turn
+            }
+        }
+    }
+}
+
+// It's still sound, and still honors the votes that may be in the network.
+pub spec fn Election.follows(self, before: Election) -> Bool {
+  @is_sound() and every voter in 0..before.leases.size {
+    every holder in 0..before.leases.size {
+      every vote: Vote {
+        if before.honors(voter, holder, vote) { @honors(voter, holder, vote) }
       }
     }
   }
+}
 
-  // A majority has changed sides since any node but the last runner ran.
-  claim 2 * @witnesses.count(backed => backed) > @leases.size
-  claim every holder, node in @leases {
-    every at, voter in node.voters {
-      was_given(voter.turn_at_last_run, holder, @leases[at].promise)
-        and if holder != @last_runner and @witnesses[at] {
-          voter.turn_at_last_run < @leases[at].promise.turn
-        }
-    }
-  }
+pub spec fn Election.is_held_by(self, host: HostId) -> Bool {
+  @leases.get(host) is some(node)
+    and node.deadline is some(deadline)
+    and @clocks.get(host) is some(clock)
+    and clock / million < deadline
+}
 
-pub fn Cluster.reading(self, host: HostId) -> Int { @clocks[host] / million }
-
-// Rule 1: at no moment may two machines be running the services.
-pub proof fn never_runs_twice(cluster: Cluster, a: HostId, b: HostId) {
-  require a < cluster.leases.size, b < cluster.leases.size
-  require cluster.leases[a].may_be_running(cluster.reading(a))
-  require cluster.leases[b].may_be_running(cluster.reading(b))
+pub proof fn has_one_holder(election: Election, a: HostId, b: HostId) {
+  require election.is_sound(), election.is_held_by(a), election.is_held_by(b)
 
   claim a == b
 
-  deadline_a = cluster.leases[a].deadline else return
-  deadline_b = cluster.leases[b].deadline else return
+  deadline_a = election.leases[a].deadline else return
+  deadline_b = election.leases[b].deadline else return
   majorities_meet(
-    cluster.leases[a].voters,
-    voter => voter.covers(cluster.timing, deadline_a),
-    cluster.leases[b].voters,
-    voter => voter.covers(cluster.timing, deadline_b),
+    election.leases[a].voters,
+    voter => voter.covers(election.timing, deadline_a),
+    election.leases[b].voters,
+    voter => voter.covers(election.timing, deadline_b),
   )
 }
 
-// Rule 3: a node that concludes that it was the last to run the services is right.
-pub proof fn knows_who_ran_last(cluster: Cluster, host: HostId) {
-  require host < cluster.leases.size
-  require cluster.leases[host].ran_last(cluster.reading(host))
+// A node that concludes that it was the last to run the services is right.
+pub proof fn knows_who_ran_last(election: Election, host: HostId) {
+  require election.is_sound(), host < election.leases.size
+  require election.leases[host].ran_last(election.clocks[host] / million)
 
-  claim host == cluster.last_runner
+  claim host == election.last_run.host
 
-  now = cluster.reading(host)
+  now = election.clocks[host] / million
   majorities_meet(
-    cluster.leases[host].voters,
-    voter => voter.is_loyal(cluster.timing, now),
-    cluster.witnesses,
+    election.leases[host].voters,
+    voter => voter.is_loyal(election.timing, now),
+    election.last_run.witnesses,
     backed => backed,
   )
 }
 
-pub fn Cluster.new(timing: Timing, take clocks: List<Size>, home: HostId) -> Cluster {
-  require home < clocks.size
-
-  hosts = clocks.size
-  leases = List.filled_by(hosts, me => Lease(timing, hosts, me, home, clocks[me] / million))
-  Cluster {
-    timing,
-    leases,
-    clocks,
-    ballots: [],
-    last_runner: home,
-    witnesses: List.filled(hosts, true),
+// Each clock kept to the limit while it went from `before` to `after`, in `passed` milliseconds.
+pub spec fn keep_time(
+  timing: Timing,
+  before: [Nanoseconds],
+  after: [Nanoseconds],
+  passed: Int,
+) -> Bool {
+  passed >= 0 and after.size == before.size and every at, clock in after {
+    passed * (million - timing.drift) <= clock - before[at] <= passed * (million + timing.drift)
   }
 }
 
-// One true millisecond passes, after which the clocks show `clocks`.
-pub fn Cluster.pass_time(edit self, take clocks: List<Size>) {
-  require clocks.size == @clocks.size
-  require every at, clock in clocks {
-    million - @timing.drift <= clock - @clocks[at] <= million + @timing.drift
-  }
+pub proof fn after_time(before: Election, clocks: [Nanoseconds], passed: Int) {
+  require before.is_sound(), keep_time(before.timing, before.clocks, clocks, passed)
 
-  prove every voter, node in @leases {
-    every holder in 0..@leases.size {
+  claim Election { ..before, clocks }.follows(before)
+
+  after = Election { ..before, clocks }
+  prove every voter, node in before.leases {
+    every holder in 0..before.leases.size {
       every vote: Vote {
-        if is_honored(@timing, vote, holder, @clocks[holder], node.promise, @clocks[voter]) {
-          is_honored(@timing, vote, holder, clocks[holder], node.promise, clocks[voter])
-        }
+        if before.honors(voter, holder, vote) { after.honors(voter, holder, vote) }
       }
     }
   } by {
     // The voter gains no more than the fastest clock, and the holder no less than the slowest.
     still_outlasts(
-      @timing,
-      node.promise.until * million - @clocks[voter],
-      (vote.asked_at + @timing.fence_time()) * million - @clocks[holder],
-      clocks[voter] - @clocks[voter],
-      clocks[holder] - @clocks[holder],
+      before.timing,
+      passed,
+      node.promise.until * million - before.clocks[voter],
+      (vote.asked_at + before.timing.fence_time()) * million - before.clocks[holder],
+      clocks[voter] - before.clocks[voter],
+      clocks[holder] - before.clocks[holder],
     )
   }
-
-  @clocks = clocks
 }
 
-// A voter gets a request that `holder` made at any time in the past.
-pub fn Cluster.ask(edit self, voter: HostId, holder: HostId, asked_at: Int) {
-  require voter < @leases.size, holder < @leases.size, asked_at <= @reading(holder)
+// No time has passed, and no lease but the host's has changed.
+pub spec fn Election.differs_at(self, before: Election, host: HostId) -> Bool {
+  @timing == before.timing
+    and @clocks == before.clocks
+    and host < @leases.size
+    and @leases.size == before.leases.size
+    and host < @clocks.size
+    and every at, node in @leases { at == host or node == before.leases[at] }
+}
 
-  now = @reading(voter)
-  proof keeps_its_word(@leases[voter], @clocks[voter])
-  proof outlasts_at_first(
-    @timing,
-    (now + @timing.safe_wait()) * million - @clocks[voter],
-    (asked_at + @timing.fence_time()) * million - @clocks[holder],
+pub proof fn after_vote(
+  before: Election,
+  after: Election,
+  voter: HostId,
+  holder: HostId,
+  asked_at: Int,
+) {
+  require before.is_sound(), after.differs_at(before, voter), after.last_run == before.last_run
+  require after.leases[voter].has_voted(
+    before.leases[voter],
+    holder,
+    before.clocks[voter] / million,
   )
-  vote = @leases[voter].vote(holder, asked_at, now) else return
-  @ballots.push(Ballot { voter, holder, vote })
+  require holder < before.clocks.size, asked_at * million <= before.clocks[holder]
+
+  claim after.follows(before)
+  claim after.honors(voter, holder, Vote { asked_at, turn: after.leases[voter].promise.turn })
+
+  keeps_its_word(before.leases[voter], before.clocks[voter])
+  outlasts_at_first(
+    before.timing,
+    after.leases[voter].promise.until * million - before.clocks[voter],
+    (asked_at + before.timing.fence_time()) * million - before.clocks[holder],
+  )
 }
 
-// A vote arrives. It stays in the network, and may arrive again.
-pub fn Cluster.deliver(edit self, ballot: Size) {
-  sent = @ballots[ballot]
-  @leases[sent.holder].collect(sent.voter, sent.vote)
-}
+pub proof fn after_collect(before: Election, after: Election, voter: HostId, holder: HostId) {
+  require before.is_sound(), after.differs_at(before, holder), after.last_run == before.last_run
+  require after.leases[holder].has_collected(before.leases[holder], voter)
 
-// A node tries to start the services, or to keep them running.
-pub fn Cluster.hold(edit self, host: HostId) {
-  now = @reading(host)
-  witnesses = @leases[host].voters.map(voter => voter.backs(@timing, now))
-  if @leases[host].hold(now) {
-    @last_runner = host
-    @witnesses = witnesses
+  spec held = after.leases[holder].voters.get(voter)?.vote
+
+  require if held is some(vote) {
+    held == before.leases[holder].voters.get(voter)?.vote or before.honors(voter, holder, vote)
   }
+
+  claim after.follows(before)
 }
 
-pub fn Cluster.reboot(edit self, host: HostId) {
-  now = @reading(host)
-  proof keeps_its_word(@leases[host], @clocks[host])
-  @leases[host].reboot(now)
+pub spec fn Election.run_by(self, host: HostId) -> LastRun {
+  require host < @leases.size, host < @clocks.size
+
+  now = @clocks[host] / million
+  LastRun { host, witnesses: @leases[host].voters.map(voter => voter.is_backer(@timing, now)) }
+}
+
+pub proof fn after_hold(before: Election, after: Election, host: HostId) {
+  require before.is_sound(), after.differs_at(before, host), after.last_run == before.run_by(host)
+  require after.leases[host].has_held(before.leases[host], before.clocks[host] / million)
+
+  claim after.follows(before)
+}
+
+pub proof fn after_reboot(before: Election, after: Election, host: HostId) {
+  require before.is_sound(), after.differs_at(before, host), after.last_run == before.last_run
+  require after.leases[host].has_rebooted(before.leases[host], before.clocks[host] / million)
+
+  claim after.follows(before)
+
+  keeps_its_word(before.leases[host], before.clocks[host])
 }
 
 // Starting the safe wait again honors every vote that the promise did.
-proof fn keeps_its_word(node: Lease, clock: Size) {
+proof fn keeps_its_word(node: Lease, clock: Nanoseconds) {
   require (node.promise.until - node.timing.safe_wait()) * million <= clock
 
   claim every fence: Int {
@@ -216,8 +244,15 @@ proof fn outlasts_at_first(timing: Timing, wait: Int, fence: Int) {
   claim wait > 0 and outlasts(timing, wait, fence)
 }
 
-proof fn still_outlasts(timing: Timing, wait: Int, fence: Int, waited: Int, fenced: Int) {
-  require waited <= million + timing.drift, fenced >= million - timing.drift
+proof fn still_outlasts(
+  timing: Timing,
+  passed: Int,
+  wait: Int,
+  fence: Int,
+  waited: Int,
+  fenced: Int,
+) {
+  require waited <= passed * (million + timing.drift), fenced >= passed * (million - timing.drift)
 
   claim if outlasts(timing, wait, fence) {
     outlasts(timing, wait - waited, fence - fenced) and (fence <= fenced or wait > waited)

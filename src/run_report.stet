@@ -117,7 +117,7 @@ fn reasons(world: Simulation) -> Text {
 fn reason(world: Simulation, id: GroupId, host: HostId) -> Text {
   machine = world.machines[host]
   if machine.power is not :on { return "is {machine.power.name}" }
-  found = machine.node.obstacle(world.closet, id, world.reading(host))
+  found = world.cluster.nodes[host].obstacle(world.closet, id, world.reading(host))
     else return "doesn't have the votes yet"
   found.describe()
 }

@@ -1,11 +1,13 @@
 // A machine's simulated clock, which has its own starting point and its own speed.
-import ./units { ClockError, million }
+import ./units { ClockError, Nanoseconds, million }
 
 pub data SimClock { offset: Int, error: ClockError }
 
-pub fn SimClock.reading(self, true_time: Int) -> Int {
-  @offset + true_time * (million + @error) / million
+pub fn SimClock.count(self, true_time: Int) -> Nanoseconds {
+  @offset * million + true_time * (million + @error)
 }
+
+pub fn SimClock.reading(self, true_time: Int) -> Int { @count(true_time) / million }
 
 // The first true time at which the clock has reached this reading.
 pub fn SimClock.time_of(self, reading: Int) -> Int {

@@ -1,20 +1,21 @@
 // Runs the nodes on simulated machines. `now` here is true time, which no node ever sees.
 import random
 import ./closet { Closet, GroupId }
+import ./cluster { Cluster, SentPoll, SentReply }
 import ./event { Action, Event }
 import ./lease { HostId }
 import ./network { Network }
-import ./node { Node, Notice, Poll, Reply, VolumeId }
+import ./node { Notice, Poll, Reply, VolumeId }
 import ./obstacle { Obstacle }
 import ./referee { Referee, Snapshot, Source }
 import ./replica { Basis }
 import ./sim_clock { SimClock }
-import ./units { day, minute }
+import ./units { day, million, minute }
 
 // A frozen machine's node does nothing, but its services go on until the watchdog kills them.
 pub type Power = on | off | frozen
 
-pub data Machine { node: Node, clock: SimClock, power: Power = :on }
+pub data Machine { clock: SimClock, power: Power = :on }
 
 pub type Happening =
   | action(Action)
@@ -37,17 +38,38 @@ fn comes_first(a: Task, b: Task) -> Bool { (a.at, a.number) < (b.at, b.number) }
 pub type Simulation {
   pub readonly closet: Closet,
   pub readonly machines: List<Machine>,
+  pub readonly cluster: Cluster,
   pub readonly referee: Referee,
   pub readonly log: List<Entry> = [],
-  pub readonly now: Int = 0,
+  pub readonly now: Size = 0,
   network: Network,
   rng: random.Rng,
   agenda: Heap<Task> = Heap(),
   tasks_made: Int = 0,
 }
-  claim every host, machine in @machines {
-    machine.node.me == host and machine.node.closet == @closet
+  claim @cluster.closet == @closet and @machines.size == @closet.hosts.size
+  claim @cluster.clocks.size == @machines.size and every host, machine in @machines {
+    machine.clock.error == @closet.hosts[host].clock_error
+      and @cluster.clocks[host]
+        == machine.clock.offset * million + @now * (million + machine.clock.error)
   }
+
+  // The cluster's guarantees apply, unless the file gives a host a clock that's beyond the limit.
+  claim @cluster.kept_time
+    or any host in @closet.hosts { host.clock_error.abs() > @closet.timing.drift }
+
+  // The network never makes a message up, alters it or takes it to the wrong host.
+  claim every task in @agenda.items() {
+    if task.work is :deliver(from, to, message) { was_sent(@cluster, from, to, message) }
+  }
+
+spec fn was_sent(cluster: Cluster, from: HostId, to: HostId, message: Message) -> Bool {
+  match message {
+    :poll(poll) => cluster.polls.has(SentPoll { from, poll })
+    :reply(reply) => cluster.replies.has(SentReply { from, to, reply })
+    :disk(_, _, _) => true
+  }
+}
 
 // Runs from time 0, when every group is running at home, to `end`. The seed decides the clocks'
 // settings, when the heartbeats fall and what becomes of each message.
@@ -81,17 +103,15 @@ pub fn settled_after(closet: Closet, event_time: Int) -> Int {
 
 fn Simulation.new(closet: Closet, seed: Int) -> Simulation {
   var rng = random.new(seed), machines = List<Machine>()
-  for me, host in closet.hosts {
+  for host in closet.hosts {
     offset = rng.below(1000 * day)
-    machines.push(Machine {
-      node: Node(closet, me, offset),
-      clock: SimClock { offset, error: host.clock_error },
-    })
+    machines.push(Machine { clock: SimClock { offset, error: host.clock_error } })
   }
 
   Simulation {
     closet,
     machines,
+    cluster: Cluster(closet, machines.map(machine => machine.clock.count(0))),
     referee: Referee(closet),
     network: Network.healthy(closet.timing),
     rng,
@@ -103,11 +123,10 @@ fn Simulation.warm_up(edit self) {
   for _ in 0..3 {
     for host in 0..@machines.size {
       @decide(host)
-      poll = @machines[host].node.poll(@reading(host))
+      poll = @cluster.poll(host)
       for other in 0..@machines.size {
-        now = @reading(other)
-        reply = @machines[other].node.answer(host, poll, now)
-        @machines[host].node.receive(other, reply)
+        reply = @cluster.answer(host, other, poll)
+        @cluster.receive(other, host, reply)
       }
     }
   }
@@ -119,11 +138,14 @@ pub fn Simulation.reading(self, host: HostId) -> Int { @machines[host].clock.rea
 
 // A service is as slow to stop as it may be: it lives right up to the watchdog's deadline.
 fn Simulation.advance_to(edit self, time: Int) {
+  require time >= @now
+
+  @cluster.pass_time(proof_only(time - @now), @machines.map(machine => machine.clock.count(time)))
   @now = time
   for host in 0..@machines.size {
     now = @reading(host)
     for id in @referee.running_on(host) {
-      deadline = @machines[host].node.replicas[id].lease.deadline
+      deadline = @cluster.nodes[host].replicas[id].lease.deadline
         else panic("starting a group sets its watchdog")
       if deadline <= now { @end(host, id, @machines[host].clock.time_of(deadline)) }
     }
@@ -139,13 +161,12 @@ fn Simulation.tick(edit self, host: HostId) {
   @schedule_tick(host, @closet.timing.heartbeat)
   if @machines[host].power is not :on { return }
   @decide(host)
-  poll = @machines[host].node.poll(@reading(host))
+  poll = @cluster.poll(host)
   for other in 0..@machines.size { @send(host, other, :poll(copy poll)) }
 }
 
 fn Simulation.decide(edit self, host: HostId) {
-  now = @reading(host)
-  for notice in @machines[host].node.tick(@closet, now) {
+  for notice in @cluster.tick(@closet, host) {
     happening = @carry_out(host, notice)
     @record(happening)
   }
@@ -161,20 +182,22 @@ fn Simulation.carry_out(edit self, host: HostId, notice: Notice) -> Happening {
 }
 
 fn Simulation.deliver(edit self, from: HostId, to: HostId, message: Message) {
+  proved require was_sent(@cluster, from, to, message)
+
   if @machines[to].power is not :on or not @network.is_open(from, to) { return }
   now = @reading(to)
   match message {
     :poll(poll) => {
-      reply = @machines[to].node.answer(from, poll, now)
+      reply = @cluster.answer(from, to, poll)
       @send(to, from, :reply(reply))
       for volume in poll.wants_copies {
-        if @network.carries_copies and @machines[to].node.may_send_copy(volume, now) {
+        if @network.carries_copies and @cluster.nodes[to].may_send_copy(volume, now) {
           @send(to, from, :disk(volume, poll.sent_at, @referee.snapshot(volume.group, to, @now)))
         }
       }
     }
-    :reply(reply) => @machines[to].node.receive(from, reply)
-    :disk(volume, asked_at, snapshot) => if @machines[to].node.accept_copy(volume, asked_at) {
+    :reply(reply) => @cluster.receive(from, to, reply)
+    :disk(volume, asked_at, snapshot) => if @cluster.accept_copy(to, volume, asked_at) {
       @referee.store(volume.group, volume.index, to, snapshot)
     }
   }
@@ -201,9 +224,8 @@ fn Simulation.act(edit self, action: Action) {
 fn Simulation.restore(edit self, id: GroupId, host: HostId) {
   power = @machines[host].power
   if power is not :on { return @record(:order_missed(host, power)) }
-  now = @reading(host)
-  @machines[host].node.order_restore(id, now)
-  found = @machines[host].node.obstacle(@closet, id, now) else return
+  @cluster.order_restore(host, id)
+  found = @cluster.nodes[host].obstacle(@closet, id, @reading(host)) else return
   @record(:order_blocked(host, found))
 }
 
@@ -218,12 +240,13 @@ fn Simulation.cut_power(edit self, host: HostId) {
 
 fn Simulation.boot(edit self, host: HostId) {
   @cut_power(host)
-  now = @reading(host)
-  @machines[host].node.reboot(@closet, now)
+  @cluster.reboot(@closet, host)
   @machines[host].power = :on
 }
 
 fn Simulation.send(edit self, from: HostId, to: HostId, message: Message) {
+  proved require was_sent(@cluster, from, to, message)
+
   for delay in @network.delays(from, to, edit @rng) {
     @schedule(@now + delay, :deliver(from, to, message))
   }
@@ -235,6 +258,8 @@ fn Simulation.schedule_tick(edit self, host: HostId, wait: Int) {
 }
 
 fn Simulation.schedule(edit self, at: Int, take work: Work) {
+  proved require if work is :deliver(from, to, message) { was_sent(@cluster, from, to, message) }
+
   @agenda.push(Task { at, number: @tasks_made, work }, comes_first)
   @tasks_made += 1
 }

@@ -10,6 +10,9 @@ pub const million = 1_000_000
 pub type Milliseconds = Int where 0 <= it <= 3650 * day
 pub type Megabytes = Int where 0 <= it <= 1 << 40
 
+// What a clock has counted. A node only reads the whole milliseconds.
+pub type Nanoseconds = Int where it >= 0
+
 // How much a clock gains, in parts per million. A slow clock's is negative.
 pub type ClockError = Int where -500_000 <= it <= 500_000
 
