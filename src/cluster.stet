@@ -26,6 +26,13 @@ pub type Cluster {
   claim every method {
     (old @polls).is_prefix_of(@polls) and (old @replies).is_prefix_of(@replies)
   }
+  claim every method except [pass_time, reboot] {
+    every host: HostId {
+      every id: GroupId {
+        if (old self).may_run(host, id) { @may_run(host, id) }
+      }
+    }
+  }
   claim every host, member in @nodes { member.me == host and member.closet == @closet }
 
   claim if @kept_time {
@@ -59,15 +66,18 @@ pub fn Cluster.reading(self, host: HostId) -> Int { @clocks[host] / million }
 
 // The host's watchdog hasn't yet killed the group.
 pub spec fn Cluster.may_run(self, host: HostId, id: GroupId) -> Bool {
+  @clocks.get(host) is some(clock) and @may_run_at(host, id, clock / million)
+}
+
+pub spec fn Cluster.may_run_at(self, host: HostId, id: GroupId, reading: Int) -> Bool {
   @nodes.get(host) is some(member)
     and member.replicas.get(id) is some(replica)
     and replica.lease.deadline is some(deadline)
-    and @clocks.get(host) is some(clock)
-    and clock / million < deadline
+    and reading < deadline
 }
 
 // Rule 1: at no moment may two machines be running a group.
-pub proof fn never_runs_twice(cluster: Cluster, id: GroupId, a: HostId, b: HostId) {
+pub proof fn has_one_runner(cluster: Cluster, id: GroupId, a: HostId, b: HostId) {
   require cluster.kept_time, cluster.may_run(a, id), cluster.may_run(b, id)
 
   claim a == b
@@ -112,6 +122,10 @@ pub fn Cluster.pass_time(edit self, passed: ProofOnly<Int>, take clocks: List<Na
 
 pub fn Cluster.tick(edit self, closet: Closet, host: HostId) -> List<Notice> {
   proved require closet == @closet
+
+  claim every notice in result {
+    if notice is :start(id, _) { @may_run(host, id) }
+  }
 
   // Rule 3: a node only starts from its own disks as the latest if it was the last to run the
   // group.

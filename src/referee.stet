@@ -47,7 +47,17 @@ fn first_disks(group: Group, hosts: Size) -> List<Disks> {
   })
 }
 
-pub fn Referee.running_on(self, host: HostId) -> List<GroupId> { @live[host].keys() }
+pub spec fn Referee.is_running(self, host: HostId, id: GroupId) -> Bool {
+  @live.get(host) is some(running) and running.has(id)
+}
+
+pub fn Referee.running_on(self, host: HostId) -> List<GroupId> {
+  claim every id: GroupId {
+    if @is_running(host, id) { result.has(id) }
+  }
+
+  @live[host].keys()
+}
 
 pub fn Referee.free_memory(self, closet: Closet, host: HostId) -> Int {
   closet.hosts[host].memory - @running_on(host).sum(id => closet.groups[id].memory())
@@ -62,6 +72,13 @@ pub fn Referee.start(
   basis: Basis,
   now: Int,
 ) -> List<Source> {
+  claim every other: HostId {
+    every group: GroupId {
+      @is_running(other, group)
+        == ((old self).is_running(other, group) or (other == host and group == id))
+    }
+  }
+
   var problems = @placement_problems(closet, id, host), sources = List<Source>()
   last = @runs[id].size - 1
   newest = Snapshot { run: last, at: @runs[id][last].ended else now }
@@ -112,6 +129,13 @@ fn Referee.placement_problems(self, closet: Closet, id: GroupId, host: HostId) -
 }
 
 pub fn Referee.end(edit self, id: GroupId, host: HostId, at: Int) {
+  claim every other: HostId {
+    every group: GroupId {
+      @is_running(other, group)
+        == ((old self).is_running(other, group) and not (other == host and group == id))
+    }
+  }
+
   run = @live[host].swap_remove(id) else panic("only a running group ends")
   @runs[id][run].ended = at
   for edit disks in @disks[id] { disks.by_host[host] = Snapshot { run, at } }

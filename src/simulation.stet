@@ -63,6 +63,23 @@ pub type Simulation {
     if task.work is :deliver(from, to, message) { was_sent(@cluster, from, to, message) }
   }
 
+  // Nothing runs before its node holds the lease, or after the watchdog's deadline.
+  claim every host: HostId {
+    every id: GroupId {
+      if @referee.is_running(host, id) { @cluster.may_run(host, id) }
+    }
+  }
+
+// Rule 1, at every step of every simulation whose clocks are within the limit.
+pub proof fn never_runs_twice(world: Simulation, id: GroupId, a: HostId, b: HostId) {
+  require every host in world.closet.hosts { host.clock_error.abs() <= world.closet.timing.drift }
+  require world.referee.is_running(a, id), world.referee.is_running(b, id)
+
+  claim a == b
+
+  cluster.has_one_runner(world.cluster, id, a, b)
+}
+
 spec fn was_sent(cluster: Cluster, from: HostId, to: HostId, message: Message) -> Bool {
   match message {
     :poll(poll) => cluster.polls.has(SentPoll { from, poll })
@@ -136,23 +153,58 @@ fn Simulation.warm_up(edit self) {
 
 pub fn Simulation.reading(self, host: HostId) -> Int { @machines[host].clock.reading(@now) }
 
-// A service is as slow to stop as it may be: it lives right up to the watchdog's deadline.
 fn Simulation.advance_to(edit self, time: Int) {
   require time >= @now
 
-  @cluster.pass_time(proof_only(time - @now), @machines.map(machine => machine.clock.count(time)))
+  clocks = @machines.map(machine => machine.clock.count(time))
+  for host, clock in clocks {
+    invariant @only_ends_groups(old self)
+    invariant every done in 0..host { @is_within_deadlines(done, clocks[done] / million) }
+
+    @run_watchdog(host, clock / million)
+  }
+
+  @cluster.pass_time(proof_only(time - @now), clocks)
   @now = time
-  for host in 0..@machines.size {
-    now = @reading(host)
-    for id in @referee.running_on(host) {
-      deadline = @cluster.nodes[host].replicas[id].lease.deadline
-        else panic("starting a group sets its watchdog")
-      if deadline <= now { @end(host, id, @machines[host].clock.time_of(deadline)) }
+}
+
+spec fn Simulation.only_ends_groups(self, before: Simulation) -> Bool {
+  identical(@cluster, before.cluster)
+    and @machines == before.machines
+    and @now == before.now
+    and every host: HostId {
+      every id: GroupId {
+        if @referee.is_running(host, id) { before.referee.is_running(host, id) }
+      }
     }
+}
+
+spec fn Simulation.is_within_deadlines(self, host: HostId, reading: Int) -> Bool {
+  every id: GroupId {
+    if @referee.is_running(host, id) { @cluster.may_run_at(host, id, reading) }
+  }
+}
+
+// A service is as slow to stop as it may be: it lives right up to the watchdog's deadline.
+fn Simulation.run_watchdog(edit self, host: HostId, reading: Int) {
+  claim @only_ends_groups(old self) and @is_within_deadlines(host, reading)
+
+  running = @referee.running_on(host)
+  for index, id in running {
+    invariant @only_ends_groups(old self)
+    invariant every done in running[..index] {
+      if @referee.is_running(host, done) { @cluster.may_run_at(host, done, reading) }
+    }
+
+    deadline = @cluster.nodes[host].replicas[id].lease.deadline
+      else panic("starting a group sets its watchdog")
+    if deadline <= reading { @end(host, id, @machines[host].clock.time_of(deadline)) }
   }
 }
 
 fn Simulation.end(edit self, host: HostId, id: GroupId, at: Int) {
+  claim @only_ends_groups(old self) and not @referee.is_running(host, id)
+
   @referee.end(id, host, at)
   @log.push(Entry { at, happening: :ended(host, id, @machines[host].power) })
 }
@@ -173,6 +225,8 @@ fn Simulation.decide(edit self, host: HostId) {
 }
 
 fn Simulation.carry_out(edit self, host: HostId, notice: Notice) -> Happening {
+  proved require if notice is :start(id, _) { @cluster.may_run(host, id) }
+
   match notice {
     :lost_touch(other) => :lost_touch(host, other)
     :in_touch(other) => :in_touch(host, other)
@@ -234,8 +288,17 @@ fn Simulation.record(edit self, take happening: Happening) {
 }
 
 fn Simulation.cut_power(edit self, host: HostId) {
+  claim every id: GroupId { not @referee.is_running(host, id) }
+
   @machines[host].power = :off
-  for id in @referee.running_on(host) { @end(host, id, @now) }
+  running = @referee.running_on(host)
+  for index, id in running {
+    invariant every left: GroupId {
+      if @referee.is_running(host, left) { running[index..].has(left) }
+    }
+
+    @end(host, id, @now)
+  }
 }
 
 fn Simulation.boot(edit self, host: HostId) {
