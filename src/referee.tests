@@ -1,4 +1,7 @@
-import ./samples { three_hosts }
+import random
+import ./samples { random_closet, three_hosts }
+import ./simulation
+import ./storm
 import ./units { hour, minute }
 
 fn sample() -> Closet {
@@ -56,4 +59,26 @@ test "a host's own disk is only a copy once the group has run elsewhere" {
   record.end(0, 1, 2 * hour)
   expect record.start_at(0, 121) == (121, 119)
   expect record.violations == ["at 2h1m, s started on a from a copy of s that was 2h1m old"]
+}
+
+// Rule 2 rests on this. A start would only show a wrong date if the disk were close to its limit.
+test "no node ever takes a disk for younger than it truly is" (seed: Int) {
+  var rng = random.new(seed)
+  drawn = random_closet(edit rng)
+  events = storm.random_events(drawn, seed)
+  end = rng.between(0, events[events.size - 1].at)
+  world = simulation.run(drawn, events, end, seed)
+  for host, member in world.cluster.nodes {
+    for id, replica in member.replicas {
+      is_in_use = world.referee.running_on(host).has(id)
+      for index, disks in world.referee.disks[id] {
+        volume = replica.volumes[index]
+        expect volume.max_age == disks.max_age
+        expect (volume.as_of is none) == (disks.by_host[host] is none)
+        (some(then), some(snapshot)) = (volume.as_of, disks.by_host[host]) else continue
+        true_age = if is_in_use { 0 } else { end - snapshot.at }
+        expect true_age <= drawn.timing.longest(world.reading(host) - then)
+      }
+    }
+  }
 }

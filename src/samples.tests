@@ -1,6 +1,10 @@
 // Closets for the other tests.
-import ./closet { Closet }
+import random
+import ./closet { Closet, DiskCopy, Group, Host, Service, Storage }
 import ./closet_file
+import ./lease { HostId }
+import ./timing { Timing }
+import ./units { second }
 
 // Hosts a, b and c have 4G each, and only a and c have the radio.
 pub fn three_hosts(services: [Str]) -> Closet {
@@ -11,4 +15,53 @@ pub fn three_hosts(services: [Str]) -> Closet {
 // Reads a closet file that has semicolons for line breaks.
 pub fn closet_of(lines: Str) -> Closet {
   closet_file.parse(lines.replace(";", "\n")) catch _ { panic("a test's closet is valid") }
+}
+
+// Clocks are at their limits, memory is tight, and many a max-age is only just enough, or just not.
+pub fn random_closet(edit rng: random.Rng) -> Closet {
+  heartbeat = rng.between(1, 3) * second
+  settings = Timing {
+    heartbeat,
+    lease: rng.between(3, 8) * heartbeat,
+    stop_time: rng.between(1, 5) * second,
+    drift: [0, 1000, 100_000, 500_000][rng.below(4)],
+  }
+
+  count = [3, 3, 4, 5][rng.below(4)]
+  var hosts = List.filled_by(count, id => Host {
+    name: "h{id}",
+    memory: rng.below(8),
+    devices: if rng.chance(0.5) { ["radio"] } else { [] },
+    clock_error: settings.drift * rng.between(-1, 1),
+  })
+
+  var groups = List<Group>()
+  for id in 0..rng.between(1, 6) {
+    home = rng.below(count)
+    size = rng.between(1, 2)
+    services = List.filled_by(size, part => Service {
+      name: "s{id}.{part}",
+      memory: rng.between(1, 3),
+      devices: if rng.chance(0.2) { hosts[home].devices } else { [] },
+      storage: random_storage(settings, count, home, edit rng),
+    })
+
+    hosts[home].memory += services.sum(service => service.memory)
+    groups.push(Group { home, services })
+  }
+
+  Closet { timing: settings, hosts, groups }
+}
+
+fn random_storage(settings: Timing, hosts: Size, home: HostId, edit rng: random.Rng) -> Storage? {
+  if rng.chance(0.2) { return none }
+  usual = rng.between(1, 60) * second
+  var copies = List<DiskCopy>()
+  for host in 0..hosts {
+    if host == home or rng.chance(0.2) { continue }
+    interval = if rng.chance(0.2) { 2 * usual } else { usual }
+    copies.push(DiskCopy { host, age: rng.between(0, interval), interval })
+  }
+
+  Storage { max_age: settings.age_at_takeover(usual), copies }
 }

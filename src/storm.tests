@@ -1,58 +1,9 @@
 // The rules, tried on random closets from end to end.
-import ./closet { DiskCopy, Group, Host, Service, Storage }
+import ./closet { GroupId }
 import ./lease { HostId }
 import ./plan { prepare_at_home }
 import ./protection { is_protected }
-import ./timing { Timing }
-
-// Clocks are at their limits, memory is tight, and many a max-age is only just enough, or just not.
-fn random_closet(edit rng: random.Rng) -> Closet {
-  heartbeat = rng.between(1, 3) * second
-  settings = Timing {
-    heartbeat,
-    lease: rng.between(3, 8) * heartbeat,
-    stop_time: rng.between(1, 5) * second,
-    drift: [0, 1000, 100_000, 500_000][rng.below(4)],
-  }
-
-  count = [3, 3, 4, 5][rng.below(4)]
-  var hosts = List.filled_by(count, id => Host {
-    name: "h{id}",
-    memory: rng.below(8),
-    devices: if rng.chance(0.5) { ["radio"] } else { [] },
-    clock_error: settings.drift * rng.between(-1, 1),
-  })
-
-  var groups = List<Group>()
-  for id in 0..rng.between(1, 6) {
-    home = rng.below(count)
-    size = rng.between(1, 2)
-    services = List.filled_by(size, part => Service {
-      name: "s{id}.{part}",
-      memory: rng.between(1, 3),
-      devices: if rng.chance(0.2) { hosts[home].devices } else { [] },
-      storage: random_storage(settings, count, home, edit rng),
-    })
-
-    hosts[home].memory += services.sum(service => service.memory)
-    groups.push(Group { home, services })
-  }
-
-  Closet { timing: settings, hosts, groups }
-}
-
-fn random_storage(settings: Timing, hosts: Size, home: HostId, edit rng: random.Rng) -> Storage? {
-  if rng.chance(0.2) { return none }
-  usual = rng.between(1, 60) * second
-  var copies = List<DiskCopy>()
-  for host in 0..hosts {
-    if host == home or rng.chance(0.2) { continue }
-    interval = if rng.chance(0.2) { 2 * usual } else { usual }
-    copies.push(DiskCopy { host, age: rng.between(0, interval), interval })
-  }
-
-  Storage { max_age: settings.age_at_takeover(usual), copies }
-}
+import ./samples { random_closet }
 
 // The other machines' groups never stopped, and each protected group is running.
 fn expect_recovery(world: simulation.Simulation, lost: HostId) {
@@ -215,4 +166,39 @@ test "protected groups survive a machine that keeps failing, if their copies las
 test "no storm breaks a rule" (seed: Int) {
   var rng = random.new(seed)
   expect report(random_closet(edit rng), 1, seed).text.starts_with("No rule was broken")
+}
+
+// The referee takes a node's word that it had an order, so this checks that against the log.
+fn expect_starts_were_ordered(world: simulation.Simulation) {
+  var orders = Map<(HostId, GroupId), Int>()  // when each unused one was given
+  for entry in world.log {
+    match entry.happening {
+      :action(:restore(id, host)) => orders[(host, id)] = entry.at
+      :action(:boot(booted)) => orders.retain(((host, _), _) => host != booted)
+      :started(host, id, basis, _) => {
+        order = orders.swap_remove((host, id))
+        if basis is not :owners_order { continue }
+        crystal = world.machines[host].clock
+        lifetime = 2 * world.closet.timing.counted_takeover()
+        expect order is some(given)
+          and crystal.reading(entry.at) - crystal.reading(given) < lifetime
+      }
+      else => {}
+    }
+  }
+}
+
+test "in a storm, an order excuses the age of one start's copies and nothing else" (seed: Int) {
+  var rng = random.new(seed)
+  sample = random_closet(edit rng)
+  faults = random_events(sample, seed)
+  orders = faults.map(fault => Event {
+    at: fault.at + rng.below(sample.timing.takeover()),
+    action: :restore(rng.below(sample.groups.size), rng.below(sample.hosts.size)),
+  })
+
+  end = simulation.settled_after(sample, faults[faults.size - 1].at)
+  world = simulation.run(sample, faults + orders, end, seed)
+  expect world.referee.violations == []
+  expect_starts_were_ordered(world)
 }
