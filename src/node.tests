@@ -8,8 +8,8 @@ data Bench {
   log: List<(Int, HostId, Notice)> = [],
 }
 
-fn Bench.new() -> Bench {
-  sample = three_hosts(["s; on a; memory 1G; max-age 1h; copy c 1m ago every 5m"])
+fn Bench.new(disk: Str = "max-age 1h; copy c 1m ago every 5m") -> Bench {
+  sample = three_hosts(["s; on a; memory 1G; {disk}"])
   var bench = Bench { sample, nodes: List.filled_by(3, me => Node(sample, me, 0)) }
   bench.run_until(10, (_, _) => true)
   expect bench.log == [(4, 0, :start(0, :latest_disks))]
@@ -67,4 +67,23 @@ test "when the whole network comes back, the latest disk wins over a copy" {
   bench.run_until(104, (from, to) => from != 0 and to != 0)
   bench.run_until(200, (_, _) => true)
   expect bench.log == [(28, 0, :stop(0)), (108, 0, :start(0, :latest_disks))]
+}
+
+test "two nodes that ask at once don't split the votes for good" {
+  var bench = Bench("stateless")
+  bench.run_until(40, (from, to) => from != 0 and to != 0)
+  for me in 1..3 { bench.nodes[me].replicas[0].begin_asking() }
+  bench.run_until(44, (_, _) => false)  // Each votes for itself.
+  expect bench.nodes.map(member => member.replicas[0].lease.promise.to) == [0, 1, 2]
+  bench.run_until(200, (from, to) => from != 0 and to != 0)
+  expect bench.log == [(28, 0, :stop(0)), (80, 1, :start(0, :young_copies))]
+}
+
+test "two nodes that each left a group to the other don't wait for good" {
+  var bench = Bench("stateless")
+  bench.run_until(40, (from, to) => from != 0 and to != 0)
+  bench.nodes[1].memory.fallbacks[0].host = 2
+  bench.nodes[2].memory.fallbacks[0].host = 1
+  bench.run_until(200, (from, to) => from != 0 and to != 0)
+  expect bench.log == [(28, 0, :stop(0)), (86, 1, :start(0, :young_copies))]
 }

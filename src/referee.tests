@@ -61,6 +61,28 @@ test "a host's own disk is only a copy once the group has run elsewhere" {
   expect record.violations == ["at 2h1m, s started on a from a copy of s that was 2h1m old"]
 }
 
+test "a rule that's broken by a millisecond or a megabyte is noticed" {
+  over = each(0, 1)
+  tight = three_hosts([
+    "s; on a; memory 3G; max-age 1h; copy b 0s ago",
+    "t; on c; memory {1024 + over}M; stateless",
+  ])
+  var record = Referee(tight)
+  for id in 0..2 { _ = record.start(tight, id, 1, :young_copies, hour + over) }
+  expect record.violations.size == 2 * over
+}
+
+test "the last host's disk isn't the latest once a copy has overwritten it" {
+  var record = Referee(sample())
+  _ = record.start_at(0, 0)
+  stale = record.snapshot(0, 0, minute)
+  record.end(0, 0, hour)
+  record.store(0, 0, 0, stale)
+  _ = record.start(sample(), 0, 0, :latest_disks, hour)
+  expect record.violations
+    == ["at 1h, s started on a from a disk of s that it wrongly took for the latest"]
+}
+
 // Rule 2 rests on this. A start would only show a wrong date if the disk were close to its limit.
 test "no node ever takes a disk for younger than it truly is" (seed: Int) {
   var rng = random.new(seed)

@@ -197,7 +197,10 @@ pub fn Replica.wants_copy(self, index: Size, now: Int) -> Bool {
 // Returns whether to overwrite the disk with a copy that has arrived. It's dated from when it was
 // asked for, so that neither another clock nor a slow network can make it look young.
 pub fn Replica.accept_copy(edit self, index: Size, asked_at: Int) -> Bool {
+  // It never overwrites a disk that's in use, or one that may be as recent.
   claim if result { not @is_live() }
+  claim if result and (old @volumes).get(index)?.as_of is some(then) { then < asked_at }
+
   claim every at, volume in @volumes {
     if result and at == index { volume.as_of == asked_at } else { (old @volumes).get(at) == volume }
   }

@@ -3,7 +3,7 @@
 set -eu
 
 # Takes the number of hosts and of services.
-try_closet() {
+check_closet() {
   awk -v hosts="$1" -v services="$2" 'BEGIN {
     for (s = 0; s < services; s++) {
       memory = 100 + s * s * 7919 % 3900
@@ -22,6 +22,14 @@ try_closet() {
   code=0
   "$PROGRAM" check large.closet > checked || code=$?
   [ "$code" = 1 ]
+
+  # Just the services that some plan leaves down are called unprotected.
+  awk '$2 == "stays" { print $1 }' checked | sort > down
+  sed -n 's/^Not protected: //p' checked | tr -s ', ' '\n' | sort | diff down -
+}
+
+try_closet() {
+  check_closet "$@"
   "$PROGRAM" run large.closet '10m crash h0' > ran
 
   # Every move that the check promised was made.
@@ -33,3 +41,7 @@ try_closet() {
 
 try_closet 3 1000
 try_closet 7 100
+
+# This one is too hard for the search, which has to say so.
+check_closet 9 200
+grep -q 'the search was cut short' checked
