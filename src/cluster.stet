@@ -5,7 +5,7 @@
 // skip heartbeats, and each clock may change speed within the limit.
 import ./closet { Closet, GroupId }
 import ./lease { HostId }
-import ./lease_safety { LastRun, Election }
+import ./lease_safety { Election, LastRun }
 import ./node { Node, Notice, Poll, Reply, VolumeId }
 import ./units { Nanoseconds, million }
 
@@ -22,10 +22,13 @@ pub type Cluster {
   last_runs: ProofOnly<List<LastRun>>,  // by group
 }
   claim @clocks.size == @nodes.size and @last_runs.size == @closet.groups.size
+  claim every host, member in @nodes { member.me == host and member.closet == @closet }
   claim every method { @closet == old @closet and @nodes.size == old @nodes.size }
   claim every method {
     (old @polls).is_prefix_of(@polls) and (old @replies).is_prefix_of(@replies)
   }
+
+  // Only time and a reboot take away the right to run.
   claim every method except [pass_time, reboot] {
     every host: HostId {
       every id: GroupId {
@@ -33,8 +36,8 @@ pub type Cluster {
       }
     }
   }
-  claim every host, member in @nodes { member.me == host and member.closet == @closet }
 
+  // The leases are sound, no poll is from the future, and every vote that was sent is honored.
   claim if @kept_time {
     every id in 0..@closet.groups.size { @election(id).is_sound() }
   }
@@ -135,6 +138,8 @@ pub fn Cluster.tick(edit self, closet: Closet, host: HostId) -> List<Notice> {
 
   now = @reading(host)
   notices = @nodes[host].tick(closet, now)
+
+  // A group is only left running if this heartbeat has started it or renewed its lease.
   @last_runs = proof_only(
     range_list(0, @last_runs.size).map(id => {
       if @nodes[host].replicas[id].phase is :running {
@@ -187,8 +192,6 @@ pub fn Cluster.answer(edit self, from: HostId, to: HostId, poll: Poll) -> Reply 
 
   prove every (id, vote) in reply.votes {
     if @kept_time { @election(id).honors(to, from, vote) }
-  } by {
-    lease_safety.after_vote((old self).election(id), @election(id), to, from, poll.sent_at)
   }
 
   @replies = proof_only(@replies + [SentReply { from: to, to: from, reply }])

@@ -50,7 +50,7 @@ pub type Node {
   pub readonly closet: ProofOnly<Closet>,
 }
   claim @me < @closet.hosts.size and @replicas.size == @closet.groups.size
-  claim @memory.replies.get(@me) is some(none)
+  claim @memory.replies.get(@me) is some(none)  // It keeps no reply from itself.
   claim every method { @me == old @me and @closet == old @closet }
 
   // Rule 6. Its host has room for all the groups that it's asking for, running or stopping, and it
@@ -276,6 +276,10 @@ fn Node.ask_for_orphans(edit self, closet: Closet, view: View, is_settled: Bool,
   fallbacks =
     @memory.fallbacks.map(fallback => if now < fallback.until { fallback.host } else { none })
   places = plan.rescue(closet, view, fallbacks).places
+
+  // The plan began from what this node has, which fits, and it only added what fits.
+  prove plan.load(closet, view.layout.places, @me) <= closet.hosts[@me].memory
+  prove plan.load(closet, places, @me) <= closet.hosts[@me].memory
   for id, place in places {
     invariant @replicas.size == places.size
     invariant every at, replica in @replicas { replica.phase is :idle or places[at] == @me }

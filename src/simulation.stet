@@ -158,7 +158,6 @@ fn Simulation.advance_to(edit self, time: Int) {
 
   clocks = @machines.map(machine => machine.clock.count(time))
   for host, clock in clocks {
-    invariant @only_ends_groups(old self)
     invariant every done in 0..host { @is_within_deadlines(done, clocks[done] / million) }
 
     @run_watchdog(host, clock / million)
@@ -191,7 +190,6 @@ fn Simulation.run_watchdog(edit self, host: HostId, reading: Int) {
 
   running = @referee.running_on(host)
   for index, id in running {
-    invariant @only_ends_groups(old self)
     invariant every done in running[..index] {
       if @referee.is_running(host, done) { @cluster.may_run_at(host, done, reading) }
     }
