@@ -30,6 +30,11 @@ pub type Replica {
     if old @phase is :idle { @phase is :idle }
   }
 
+  // Once it has started, its memory is only free again after the watchdog's deadline or a reboot.
+  claim every method except [renew_or_stop, reboot] {
+    if (old self).is_live() { @is_live() }
+  }
+
   // The owner's limits never change. Each method that may date a disk has a claim that says how.
   claim every method {
     @volumes.size == old @volumes.size
@@ -147,6 +152,7 @@ pub fn Replica.try_to_start(edit self, now: Int) -> Basis? {
 pub fn Replica.renew_or_stop(edit self, now: Int) -> Bool {
   claim if @phase is :running { @lease.has_held(old @lease, now) } else { @lease == old @lease }
   claim if @phase is :asking { self == old self }
+  claim @is_live() == ((old self).is_live() and (old @lease).may_be_running(now))
 
   // The disks that a group leaves behind are dated at a moment when it was still running on them.
   claim @volumes == old @volumes
