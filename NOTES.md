@@ -31,8 +31,9 @@
   overwrites the data that was left there.
 - If several faults interrupt a takeover, the old host may be unable to tell whether the group ran
   elsewhere. Its disk then counts as a copy, and if that's too old, the group waits for `restore`.
-- A `restore` order is good for one start. It lapses after twice the takeover time (80s by default)
-  or a reboot, and never overrides the votes, memory, devices or a missing copy.
+- A `restore` order is used up by the group's next start on that host, even one that didn't need it.
+  It lapses at a reboot, or after twice the takeover time (80s by default, and longer on a slow
+  clock). It never overrides the votes, memory, devices or a missing copy.
 - Devices with the same name are interchangeable, and any number of services can share one.
 - Each disk is copied on its own schedule, so a group's disks may be from different moments. A copy
   travels as fast as any other message, and comes only from a host that's running the service.

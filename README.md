@@ -69,30 +69,56 @@ stops the group, or its watchdog does. A voter won't change sides until a lease,
 stop time have passed, stretched for the slowest holder and the fastest voter. Each node keeps a plan
 for losing every machine, and asks for its share when that wait is over.
 
-In src/, the rules are in `lease`, `replica`, `node` and `plan`. `simulation` runs them, and
-`referee` watches in true time.
+In src/, the rules are in `lease`, `replica`, `node` and `plan`. `cluster` holds the nodes,
+`simulation` runs them, and `referee` watches in true time.
 
 ## How sure it is
+The numbers are those of the rules in NOTES.md. The proofs are about the code that the program runs.
+They don't show that it never panics, or that anything ever starts.
+
 **Proved**
-- No two machines ever have the right to run a service at once. That holds for any number of
-  machines, through reboots and lost, repeated or late messages, if the clocks keep to the limit
-  (src/lease_safety.stet). It assumes that clocks run on with the power off, and that the watchdog
-  kills a service when its right ends.
-- On the same terms, a machine whose votes show that it was the last to run a service is right.
-- The rule for starting a service allows only those latest disks, an owner's order, or copies that
-  are within `max-age` even if the clock is as slow as it may be. That each disk's time and limit
-  are recorded correctly is only tested.
-- A service is called protected exactly when the plan for each failure has it on a surviving machine
-  with its devices, memory for all that's planned there and, if it moves, refreshed copies whose
-  worst-case age is within `max-age`. The search for plans isn't proved: this check is run on them
-  every time. The formula for the worst-case age is only tested.
+- (1) A simulated service never runs on two machines at once, if the file's clocks are within its
+  limit. That holds for any number of machines and any events, including reboots and lost, repeated
+  or late messages. The nodes' part also holds for clocks that change speed within the limit. Real
+  machines would need what the simulated ones have: clocks that run on with the power off, and a
+  watchdog that never fails.
+- (3) On the same terms, a machine only starts a service from its own disks as the latest if it was
+  the last to run it. That no copy has overwritten those disks since is only tested.
+- (2) Every start that a node decides on is from those disks, on an owner's order, or from copies
+  whose dates are within `max-age` even if the clock is as slow as it may be. A disk begins with the
+  file's age and limit. After that, it's only dated at a moment when the service is running on it,
+  or by the date that a new copy comes with. That this date is right is only tested.
+- A `restore` order ends at the next start and at a reboot, and excuses nothing after its deadline
+  or if a copy is missing. How long it lasts, and that it reaches the right group, are only tested.
+- (4) A service is called protected exactly when the plan for each failure has it on a surviving
+  machine with its devices, memory for all that's planned there and, if it moves, refreshed copies
+  whose worst-case age is within `max-age`. This check is run on the plans every time. The formula
+  for the worst-case age, and printing the verdict, are only tested.
+- (6) A node's host always has the devices and the memory for all the groups that it's asking for,
+  running or stopping. A packing never puts more on a host than is free there. That `with` puts a
+  service in the right group is only tested.
+
+**Checked in every run**
+- The referee checks each start, in true time, for a second instance, an old or superseded disk, and
+  missing memory or devices. It takes a node's word that the owner gave an order.
 
 **Only tested**
-- That the nodes and the simulator use the lease as its proof supposes, and start a service only
-  where it fits. In every run, the referee also checks each start for a second instance, an old or
-  superseded disk, and missing memory or devices.
-- That protected services do come back, where the plan said and in time (about 40s by default),
-  when one machine fails and the rest is healthy.
+- (5) That protected services come back. These are tried on random closets, with the other machines
+  and the network healthy:
+
+  | One machine | Its protected services |
+  |-|-|
+  | crashes, freezes or is isolated, for good | run where the plan said, within the takeover time (about 40s by default) |
+  | stops hearing, but is still heard | do the same, up to a lease later |
+  | fails, and comes back at any moment | are running within the takeover time of its return |
+  | crashes after an earlier outage that moved nothing has settled | run where the plan said, within the takeover time |
+  | fails up to four times in a row | are running within the takeover time of the last event, given a `max-age` of a day |
+
+  The checks of rule 5 stop there. A machine that keeps failing can leave the copies older than a
+  tight `max-age`, and the service then stays down. Nothing is promised if several machines or links
+  fail together, or once services have moved, since `check` judges them where the file puts them.
+- (2) That no node takes a disk for younger than it truly is, and that each start on an owner's
+  order had one, in random storms.
 - That the search finds a plan if there is one. It gives up after a million steps, and `check` then
   says so. Three hosts with 1,000 services simulate in about a second, and nine hosts packed tight
   with 200 in about 40s.
