@@ -288,6 +288,7 @@ fn Node.ask_for_orphans(edit self, closet: Closet, view: View, is_settled: Bool,
         and (is_settled or @may_have_latest[id])
         and @promised_to(id, now).all(host => host == @me) {
       @replicas[id].begin_asking()
+      proof share_fits(closet, @me, @replicas, places)  // Without this, the search takes a minute.
     }
   }
 }
@@ -355,4 +356,13 @@ fn Node.standings(self, now: Int) -> List<Standing> {
     bound_to: @replicas[id].lease.bound_to(now),
     turn: @replicas[id].lease.promise.turn,
   })
+}
+
+// A node has room for its groups if they're among those of a plan that fits.
+proof fn share_fits(closet: Closet, me: HostId, replicas: [Replica], places: [HostId?]) {
+  require me < closet.hosts.size, plan.load(closet, places, me) <= closet.hosts[me].memory
+  require places.size == replicas.size
+  require every id, replica in replicas { replica.phase is :idle or places[id] == me }
+
+  claim has_room(closet, me, replicas)
 }
