@@ -109,8 +109,9 @@ pub proof fn knows_who_ran_last(election: Election, host: HostId) {
 
   claim host == election.last_run.host
 
-  // One of its loyal voters is a witness, who would have changed sides for any other runner.
   now = election.clocks[host] / million
+
+  // One of its loyal voters is a witness, who would have changed sides for any other runner.
   majorities_meet(
     election.leases[host].voters,
     voter => voter.is_loyal(election.timing, now),

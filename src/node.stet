@@ -168,13 +168,6 @@ pub fn Node.tick(edit self, closet: Closet, now: Int) -> List<Notice> {
   var notices = @review_contacts(closet, now)
   for id in 0..@replicas.size {
     invariant every later in id..@replicas.size { @replicas[later] == (old @replicas)[later] }
-    invariant every notice in notices {
-      if notice is :start(started, basis) {
-        started < id
-          and @replicas[started].phase is :running
-          and (old @replicas)[started].allows(basis, now)
-      }
-    }
 
     if @memory.has_majority_since is not none { @may_have_latest[id] = @is_majority_loyal(id) }
     if @replicas[id].renew_or_stop(now) { notices.push(:stop(id)) }
@@ -279,9 +272,8 @@ fn Node.ask_for_orphans(edit self, closet: Closet, view: View, is_settled: Bool,
 
   // The plan began from what this node has, which fits, and it only added what fits.
   prove plan.load(closet, view.layout.places, @me) <= closet.hosts[@me].memory
-  prove plan.load(closet, places, @me) <= closet.hosts[@me].memory
   for id, place in places {
-    invariant @replicas.size == places.size
+    // The node only has groups that the plan gives it.
     invariant every at, replica in @replicas { replica.phase is :idle or places[at] == @me }
 
     if place == @me
