@@ -64,6 +64,13 @@ test "a host that comes back gets copies, and can take over again" {
   expect restarts("1m crash a; 30m boot a; 1h crash b") == "b young_copies, a young_copies"
 }
 
+test "a group comes back with its host, if a copy grew too old in the middle of the takeover" {
+  sample = three_hosts(["s; on a; memory 1G; max-age 10m; copy b 0s ago every 1h"])
+  world = play(sample, "{each(565..=570)}s crash a; 30m boot a")
+  expect world.referee.running_on(0) == [0]
+  expect world.referee.data_lost(0, 0, world.now) == 0
+}
+
 // Host b has room for u or for p. Only p is protected, since u's copy is never refreshed.
 fn rivals() -> Closet {
   three_hosts([
