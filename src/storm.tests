@@ -140,27 +140,70 @@ fn lenient_closet(edit rng: random.Rng) -> Closet {
   sample
 }
 
-// One machine fails several times in quick succession.
-fn try_relapses(seed: Int, stays_away: Bool) {
-  var rng = random.new(seed)
-  sample = lenient_closet(edit rng)
-  lost = rng.below(sample.hosts.size)
-  takeover = sample.timing.takeover()
+// One machine fails several times in quick succession, and is back at the end.
+fn random_outages(sample: Closet, lost: HostId, rounds: Int, edit rng: random.Rng) -> List<Event> {
   var events = List<Event>(), at = rng.below(130 * second)
-  for round in 0..rng.between(2, 4) {
-    if round > 0 { at += rng.below(takeover / [1, 4][rng.below(2)]) }
+  for round in 0..rounds {
+    if round > 0 {
+      at += rng.below(sample.timing.takeover() / [1, 4][rng.below(2)])
+    }
+
     (failure, repair) = random_outage(sample, lost, at, edit rng)
     events += [failure, repair]
     at = repair.at
   }
 
+  events
+}
+
+fn try_relapses(seed: Int, stays_away: Bool) {
+  var rng = random.new(seed)
+  sample = lenient_closet(edit rng)
+  lost = rng.below(sample.hosts.size)
+  rounds = rng.between(2, 4)
+  var events = random_outages(sample, lost, rounds, edit rng)
   if stays_away { events.pop() }
-  end = events[events.size - 1].at + takeover
+  end = events[events.size - 1].at + sample.timing.takeover()
   expect_recovery(simulation.run(sample, events, end, seed), lost)
 }
 
 test "protected groups survive a machine that keeps failing, if their copies last" (seed: Int) {
   try_relapses(seed, stays_away: each(true, false))
+}
+
+// Half of the disks here are copied all the time, and yet pass their max-age during a takeover.
+fn strict_closet(edit rng: random.Rng) -> Closet {
+  var sample = random_closet(edit rng)
+  timing = sample.timing
+  for edit group in sample.groups {
+    for edit service in group.services {
+      edit storage = service.storage else continue
+      if rng.chance(0.5) { continue }
+      storage.max_age = timing.longest(timing.safe_wait() + rng.below(5 * timing.heartbeat))
+      for edit kept in storage.copies { kept.interval = second }
+    }
+  }
+
+  sample
+}
+
+// One machine fails up to four times, and may stay away until its disks are too old to be copies.
+fn try_return(seed: Int) {
+  var rng = random.new(seed)
+  sample = strict_closet(edit rng)
+  lost = rng.below(sample.hosts.size)
+  takeover = sample.timing.takeover()
+  rounds = rng.between(1, 4)
+  var events = random_outages(sample, lost, rounds, edit rng)
+  last = events.size - 1
+  if rng.chance(0.5) { events[last].at += 2 * takeover }
+  world = simulation.run(sample, events, events[last].at + takeover, seed)
+  expect_recovery(world, lost)
+  for runs in world.referee.runs { expect runs[runs.size - 1].ended is none }
+}
+
+test "every group runs again once its machine is back, protected or not" (seed: Int) {
+  try_several(seed, try_return)
 }
 
 test "no storm breaks a rule" (seed: Int) {
