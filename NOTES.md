@@ -17,7 +17,8 @@
 2. A service never restarts by itself from a copy that's older than its owner allows.
 3. A machine never takes its own disk for the latest once the service has run somewhere else.
 4. A service is called protected only when a concrete plan fits for every single-machine failure.
-5. A protected service does come back when one machine fails.
+5. A protected service does come back when one machine fails, and every service does once that
+   machine is back.
 6. A service only starts where it has its memory, its devices and the services it belongs with.
 
 ## Other rules
@@ -29,8 +30,10 @@
   Otherwise the host whose copies are refreshed most often is preferred. It doesn't move back.
 - Once a group has moved, its old home gets copies at the service's shortest interval. The first one
   overwrites the data that was left there.
-- If several faults interrupt a takeover, the old host may be unable to tell whether the group ran
-  elsewhere. Its disk then counts as a copy, and if that's too old, the group waits for `restore`.
+- A host knows that its disks are the latest if a majority has kept voting only for it, or if every
+  machine says that the group hasn't run there since. When several machines have failed, it may be
+  unable to tell. Its disk then counts as a copy, and if that's too old, the group waits for
+  `restore`.
 - A `restore` order is used up by the group's next start on that host, even one that didn't need it.
   It lapses at a reboot, or after twice the takeover time (80s by default, and longer on a slow
   clock). It never overrides the votes, memory, devices or a missing copy.

@@ -63,8 +63,8 @@ Each is one argument: a time from the start, and then an action.
 | `restore SERVICE HOST` | The owner accepts that host's copies, however old. |
 
 ## How the nodes work
-Services that belong together form a group. A node runs a group only while a majority of the nodes
-keeps voting for that, so it takes three machines to survive losing one. Without those votes, it
+Services that belong together form a group. A node runs a group only while a majority of the nodes,
+itself included, keeps voting for that, so it takes three machines to survive losing one. Without those votes, it
 stops the group, or its watchdog does. A voter won't change sides until a lease, a heartbeat and the
 stop time have passed, stretched for the slowest holder and the fastest voter. Each node keeps a plan
 for losing every machine, and asks for its share when that wait is over.
@@ -110,12 +110,12 @@ They don't show that it never panics, or that anything ever starts.
   |-|-|
   | crashes, freezes or is isolated, for good | run where the plan said, within the takeover time (about 40s by default) |
   | stops hearing, but is still heard | do the same, up to a lease later |
-  | fails, and comes back at any moment | are running within the takeover time of its return |
+  | fails up to four times, and comes back | are running within the takeover time of its return, and so are all its other services |
   | crashes after an earlier outage that moved nothing has settled | run where the plan said, within the takeover time |
-  | fails up to four times in a row | are running within the takeover time of the last event, given a `max-age` of a day |
+  | fails up to four times, and stays away | are running within the takeover time of the last failure, given a `max-age` of a day |
 
   The checks of rule 5 stop there. A machine that keeps failing can leave the copies older than a
-  tight `max-age`, and the service then stays down. Nothing is promised if several machines or links
+  tight `max-age`, and the service then stays down until the machine is back. Nothing is promised if several machines or links
   fail together, or once services have moved, since `check` judges them where the file puts them.
 - (2) That no node takes a disk for younger than it truly is, and that each start on an owner's
   order had one, in random storms.

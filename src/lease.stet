@@ -7,8 +7,9 @@ import ./timing { Timing }
 pub type HostId = Size
 
 // `asked_at` is the asker's reading, sent back to it, so time spent in the network shortens a vote.
-// `turn` goes up each time that the voter changes sides.
-pub data Vote { asked_at: Int, turn: Int }
+// `turn` goes up each time that the voter changes sides, and `ran_in` is the turn in which it last
+// ran the services itself.
+pub data Vote { asked_at: Int, turn: Int, ran_in: Int }
 
 // A voter's word that it won't vote for anybody else before `until`.
 pub data Promise { to: HostId, until: Int, turn: Int }
@@ -25,6 +26,11 @@ pub fn Voter.is_loyal(self, timing: Timing, now: Int) -> Bool {
   @backs(timing, now) and @vote is some(vote) and vote.turn == @turn_at_last_run
 }
 
+// Whether it backs this node, and hasn't run the services itself since they last ran here.
+pub fn Voter.has_stood_by(self, timing: Timing, now: Int) -> Bool {
+  @backs(timing, now) and @vote is some(vote) and vote.ran_in <= @turn_at_last_run
+}
+
 // What `backs` tests, in a proof's exact arithmetic.
 pub spec fn Voter.is_backer(self, timing: Timing, now: Int) -> Bool {
   @vote is some(vote) and now < vote.asked_at + timing.lease
@@ -37,6 +43,7 @@ pub spec fn Voter.covers(self, timing: Timing, deadline: Int) -> Bool {
 pub fn is_majority(count: Size, of: Size) -> Bool { 2 * count > of }
 
 pub type Lease {
+  pub readonly me: HostId,
   pub readonly timing: Timing,
   pub readonly promise: Promise,
   pub readonly voters: List<Voter>,
@@ -44,6 +51,7 @@ pub type Lease {
   // When the machine's watchdog kills the services. They're never alive from then on.
   pub readonly deadline: Int?,
 }
+  claim @me < @voters.size
   claim if @deadline is some(deadline) {
     2 * @voters.count(voter => voter.covers(@timing, deadline)) > @voters.size
   }
@@ -53,7 +61,8 @@ pub type Lease {
 
 // The voter has just bound itself to `asker`, and broke no promise to do so.
 pub spec fn Lease.has_voted(self, before: Lease, asker: HostId, now: Int) -> Bool {
-  @timing == before.timing
+  @me == before.me
+    and @timing == before.timing
     and @voters == before.voters
     and @deadline == before.deadline
     and @promise.to == asker
@@ -67,7 +76,8 @@ pub spec fn Lease.has_voted(self, before: Lease, asker: HostId, now: Int) -> Boo
 
 // The only change is to the vote that it holds from one voter.
 pub spec fn Lease.has_collected(self, before: Lease, from: HostId) -> Bool {
-  @timing == before.timing
+  @me == before.me
+    and @timing == before.timing
     and @promise == before.promise
     and @deadline == before.deadline
     and @voters.size == before.voters.size
@@ -77,12 +87,14 @@ pub spec fn Lease.has_collected(self, before: Lease, from: HostId) -> Bool {
     }
 }
 
-// A majority has just let the services run.
+// A majority, with this node in it, has just let the services run.
 pub spec fn Lease.has_held(self, before: Lease, now: Int) -> Bool {
-  @timing == before.timing
+  @me == before.me
+    and @timing == before.timing
     and @promise == before.promise
     and @deadline is some(deadline)
     and now < deadline
+    and before.voters[@me].is_backer(@timing, now)
     and 2 * before.voters.count(voter => voter.is_backer(@timing, now)) > before.voters.size
     and @voters.size == before.voters.size
     and every at, voter in before.voters {
@@ -93,7 +105,8 @@ pub spec fn Lease.has_held(self, before: Lease, now: Int) -> Bool {
 
 // It has lost its votes, and has made its last promise again.
 pub spec fn Lease.has_rebooted(self, before: Lease, now: Int) -> Bool {
-  @timing == before.timing
+  @me == before.me
+    and @timing == before.timing
     and @deadline is none
     and @promise.to == before.promise.to
     and @promise.turn == before.promise.turn
@@ -104,9 +117,17 @@ pub spec fn Lease.has_rebooted(self, before: Lease, now: Int) -> Bool {
     }
 }
 
+// The vote that its promise stands behind.
+pub spec fn Lease.vote_for(self, asked_at: Int) -> Vote {
+  Vote { asked_at, turn: @promise.turn, ran_in: @ran_in() }
+}
+
 // Every node starts on the side of `home`, which has the latest data.
 pub fn Lease.new(timing: Timing, hosts: Size, me: HostId, home: HostId, now: Int) -> Lease {
+  require me < hosts
+
   Lease {
+    me,
     timing,
     promise: Promise { to: home, until: now + timing.safe_wait(), turn: 1 },
     voters: List.filled(hosts, Voter {
@@ -122,12 +143,15 @@ pub fn Lease.bound_to(self, now: Int) -> HostId? {
   if now < @promise.until { @promise.to } else { none }
 }
 
+// The turn that this voter was in when the services last ran here, or 0 if they never have.
+pub fn Lease.ran_in(self) -> Int { @voters[@me].turn_at_last_run }
+
 pub fn Lease.vote(edit self, asker: HostId, asked_at: Int, now: Int) -> Vote? {
   if @bound_to(now) is some(holder) and holder != asker { return none }
 
   turn = if asker == @promise.to { @promise.turn } else { @promise.turn + 1 }
   @promise = Promise { to: asker, until: now + @timing.safe_wait(), turn }
-  Vote { asked_at, turn }
+  Vote { asked_at, turn, ran_in: @ran_in() }
 }
 
 // Keeps a vote for this node, unless a later one from that voter has overtaken it.
@@ -138,6 +162,8 @@ pub fn Lease.collect(edit self, from: HostId, vote: Vote) {
 
 // If a majority backs this node, lets the services run for a little longer, and returns true.
 pub fn Lease.hold(edit self, now: Int) -> Bool {
+  // It needs its own vote too, so that it can't start while its vote for another node counts.
+  if not @voters[@me].backs(@timing, now) { return false }
   if not is_majority(@voters.count(voter => voter.backs(@timing, now)), @voters.size) {
     return false
   }
@@ -155,9 +181,11 @@ pub fn Lease.may_be_running(self, now: Int) -> Bool {
   @deadline is some(deadline) and now < deadline
 }
 
-// Whether the votes show that nobody else has run the services since this node did.
+// Whether the votes show that nobody else has run the services since this node did. After a
+// takeover that won its votes but never started, only the word of every node can show that.
 pub fn Lease.ran_last(self, now: Int) -> Bool {
   is_majority(@voters.count(voter => voter.is_loyal(@timing, now)), @voters.size)
+    or @voters.all(voter => voter.has_stood_by(@timing, now))
 }
 
 // Only sides and turns are on disk, so that a heartbeat needs no write. A voter that has lost the

@@ -46,6 +46,10 @@ pub spec fn Election.honors(self, voter: HostId, holder: HostId, vote: Vote) -> 
     and voter < @leases.size
     and holder < @leases.size
     and is_honored(@timing, vote, holder, @clocks[holder], @leases[voter].promise, @clocks[voter])
+    // A voter doesn't start the services while its vote for another node counts.
+    and if voter != holder and @clocks[holder] / million < vote.asked_at + @timing.lease {
+      vote.ran_in == @leases[voter].ran_in()
+    }
 }
 
 // What's true from the start, and after every step.
@@ -54,8 +58,10 @@ pub spec fn Election.is_sound(self) -> Bool {
   @clocks.size == @leases.size
     and @last_run.witnesses.size == @leases.size
     and 2 * @last_run.witnesses.count(backed => backed) > @leases.size
+    and @last_run.host < @leases.size
     and every holder, node in @leases {
-      node.timing == @timing
+      node.me == holder
+        and node.timing == @timing
         and node.voters.size == @leases.size
         and (node.promise.until - @timing.safe_wait()) * million <= @clocks[holder]
         and every at, voter in node.voters {
@@ -64,6 +70,10 @@ pub spec fn Election.is_sound(self) -> Bool {
             // The witnesses have changed sides since any node but the last runner ran.
             and if holder != @last_run.host and @last_run.witnesses[at] {
               voter.turn_at_last_run < @leases[at].promise.turn
+            }
+            // The last runner ran in a later turn than any in which it backed another node's run.
+            and if holder != at and at == @last_run.host {
+              voter.turn_at_last_run < @leases[at].ran_in()
             }
         }
     }
@@ -111,9 +121,16 @@ pub proof fn knows_who_ran_last(election: Election, host: HostId) {
 
   now = election.clocks[host] / million
 
+  // If every voter stood by, so did the last runner, whose vote says when it ran.
+  voters = election.leases[host].voters
+  if voters.all(voter => voter.has_stood_by(election.timing, now)) {
+    prove voters[election.last_run.host].has_stood_by(election.timing, now)
+    return
+  }
+
   // One of its loyal voters is a witness, who would have changed sides for any other runner.
   majorities_meet(
-    election.leases[host].voters,
+    voters,
     voter => voter.is_loyal(election.timing, now),
     election.last_run.witnesses,
     backed => backed,
@@ -183,7 +200,7 @@ pub proof fn after_vote(
   require holder < before.clocks.size, asked_at * million <= before.clocks[holder]
 
   claim after.follows(before)
-  claim after.honors(voter, holder, Vote { asked_at, turn: after.leases[voter].promise.turn })
+  claim after.honors(voter, holder, after.leases[voter].vote_for(asked_at))
 
   keeps_its_word(before.leases[voter], before.clocks[voter])
   outlasts_at_first(

@@ -16,7 +16,7 @@ pub data Poll { sent_at: Int, wants_votes: List<GroupId>, wants_copies: List<Vol
 pub data Reply { asked_at: Int, votes: List<(GroupId, Vote)>, standings: List<Standing> }
 
 // What a node tells the others about one group. It guides their plans, and may be out of date.
-pub data Standing { phase: Phase, readiness: Readiness, bound_to: HostId?, turn: Int }
+pub data Standing { phase: Phase, readiness: Readiness, bound_to: HostId?, turn: Int, ran_in: Int }
 
 // What a node has decided or noticed at a heartbeat.
 pub type Notice = lost_touch(HostId) | in_touch(HostId) | start(GroupId, Basis) | stop(GroupId)
@@ -106,7 +106,7 @@ pub fn Node.answer(edit self, from: HostId, poll: Poll, now: Int) -> Reply {
   claim every (id, vote) in result.votes {
     id < @replicas.size
       and @replicas[id].lease.has_voted((old @replicas)[id].lease, from, now)
-      and vote == Vote { asked_at: poll.sent_at, turn: @replicas[id].lease.promise.turn }
+      and vote == @replicas[id].lease.vote_for(poll.sent_at)
   }
 
   var votes = List<(GroupId, Vote)>()
@@ -114,7 +114,8 @@ pub fn Node.answer(edit self, from: HostId, poll: Poll, now: Int) -> Reply {
     if @replicas[id].vote(from, poll.sent_at, now) is some(vote) { votes.push((id, vote)) }
   }
 
-  Reply { asked_at: poll.sent_at, votes, standings: @standings(now) }
+  standings = List.filled_by(@replicas.size, id => @standing(id, now))
+  Reply { asked_at: poll.sent_at, votes, standings }
 }
 
 pub fn Node.receive(edit self, from: HostId, take reply: Reply) {
@@ -169,7 +170,10 @@ pub fn Node.tick(edit self, closet: Closet, now: Int) -> List<Notice> {
   for id in 0..@replicas.size {
     invariant every later in id..@replicas.size { @replicas[later] == (old @replicas)[later] }
 
-    if @memory.has_majority_since is not none { @may_have_latest[id] = @is_majority_loyal(id) }
+    if @memory.has_majority_since is not none {
+      @may_have_latest[id] = @seems_to_have_run_last(id, now)
+    }
+
     if @replicas[id].renew_or_stop(now) { notices.push(:stop(id)) }
     if @replicas[id].try_to_start(now) is some(basis) { notices.push(:start(id, basis)) }
     if @replicas[id].is_live() { @may_have_latest[id] = true }
@@ -217,15 +221,17 @@ fn Node.review_contacts(edit self, closet: Closet, now: Int) -> List<Notice> {
   notices
 }
 
-fn Node.is_majority_loyal(self, id: GroupId) -> Bool {
-  own = @replicas[id].lease
-  var loyal = 0
-  for host, voter in own.voters {
-    turn = if host == @me { some(own.promise.turn) } else { @heard(host, id)?.turn }
-    if turn == voter.turn_at_last_run { loyal += 1 }
+// What `Lease.ran_last` would find if this node asked for votes, going by the latest replies.
+fn Node.seems_to_have_run_last(self, id: GroupId, now: Int) -> Bool {
+  voters = @replicas[id].lease.voters
+  var loyal = 0, stood_by = 0
+  for host, voter in voters {
+    standing = if host == @me { @standing(id, now) } else { @heard(host, id) else continue }
+    if standing.turn == voter.turn_at_last_run { loyal += 1 }
+    if standing.ran_in <= voter.turn_at_last_run { stood_by += 1 }
   }
 
-  is_majority(loyal, own.voters.size)
+  is_majority(loyal, voters.size) or stood_by == voters.size
 }
 
 // Of two nodes that ask at once, the one that's listed first goes on, so votes can't stay split.
@@ -341,13 +347,14 @@ fn Node.readiness(self, id: GroupId, now: Int) -> Readiness {
   if @replicas[id].basis_in_copies(now) is none { :unready } else { :has_copies }
 }
 
-fn Node.standings(self, now: Int) -> List<Standing> {
-  List.filled_by(@replicas.size, id => Standing {
+fn Node.standing(self, id: GroupId, now: Int) -> Standing {
+  Standing {
     phase: @replicas[id].phase,
     readiness: @readiness(id, now),
     bound_to: @replicas[id].lease.bound_to(now),
     turn: @replicas[id].lease.promise.turn,
-  })
+    ran_in: @replicas[id].lease.ran_in(),
+  }
 }
 
 // A node has room for its groups if they're among those of a plan that fits.

@@ -12,7 +12,10 @@ fn replica_on(me: HostId) -> Replica {
 
 fn Replica.start_with_votes(edit self, turn: Int, now: Int) -> Basis? {
   @begin_asking()
-  for from in 0..2 { @collect(from, Vote { asked_at: now, turn }) }
+  for from in [@lease.me, (@lease.me + 1) % 3] {
+    @collect(from, Vote { asked_at: now, turn, ran_in: 0 })
+  }
+
   @try_to_start(now)
 }
 
