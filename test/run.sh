@@ -17,3 +17,9 @@ expect() {
 
 expect 1 check.txt check "$home"
 expect 0 run.txt run "$home" '10m isolate nuc'
+
+# A report that can't be written is an error, whatever it would have said.
+code=0
+"$PROGRAM" check "$home" > /dev/full 2> complaint || code=$?
+[ "$code" = 101 ] || { echo "a lost report: exit code $code, not 101"; exit 1; }
+grep -q "couldn't write" complaint
