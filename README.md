@@ -26,8 +26,9 @@ documents       stayed on mini          -            -
 minecraft       DOWN                    2m31s        0s, if nuc's disk survives
 ```
 
-The exit code is 1 if `check` finds a service that isn't protected, 2 for bad input, and 3 if a rule
-was broken. To see that happen, give nuc `clock -40%` and isolate it.
+The exit code is 1 if `check` finds a service that isn't protected, 2 for bad input, 3 if a rule was
+broken, and 101 if the report couldn't be written. To see a rule break, give nuc `clock -40%` and
+isolate it.
 
 ## The file
 [examples/home.closet](examples/home.closet) is a whole one. Settings come first, and services are

@@ -37,6 +37,7 @@ table Exit     | code: u8 {
   some_exposed | 1
   bad_input    | 2
   rule_broken  | 3
+  report_lost  | 101
 }
 
 data BadInput { message: Text }
@@ -88,5 +89,9 @@ fn main() -> u8 {
   }
 
   Console.print(text.trim_end())
+  if Stdout.flush() is :failed(_) {
+    return io.report(Exit.report_lost.code, "closet: couldn't write the report")
+  }
+
   exit.code
 }
