@@ -91,10 +91,11 @@ They don't show that it never panics, or that anything ever starts.
   or by the date that a new copy comes with. That this date is right is only tested.
 - A `restore` order ends at the next start and at a reboot, and excuses nothing after its deadline
   or if a copy is missing. How long it lasts, and that it reaches the right group, are only tested.
-- (4) A service is called protected exactly when the plan for each failure has it on a surviving
-  machine with its devices, memory for all that's planned there and, if it moves, refreshed copies
-  whose worst-case age is within `max-age`. This check is run on the plans every time. The formula
-  for the worst-case age, and printing the verdict, are only tested.
+- (4) A service is called protected exactly when there are three or more machines, and the plan for
+  losing each has it on a survivor with its devices, memory for all that's planned there and, if it
+  moves, refreshed copies whose worst-case age is within `max-age`. This check is run on the plans
+  every time. Each plan keeps the survivors' own services where they are, so their memory counts.
+  The formula for the worst-case age, and printing the verdict, are only tested.
 - (6) A node's host always has the devices and the memory for all the groups that it's asking for,
   running or stopping. A packing never puts more on a host than is free there. That `with` puts a
   service in the right group is only tested.

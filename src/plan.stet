@@ -62,6 +62,12 @@ pub fn Plan.free_memory(self, closet: Closet) -> List<Int> {
 // The plan for losing a host. It only counts on copies that will be young enough whenever that
 // happens, and it never stops or moves a group on another host to make room.
 fn for_losing(closet: Closet, layout: Layout, lost: HostId) -> Plan {
+  claim if 2 * (layout.is_up.count(up => up) - 1) > layout.is_up.size {
+    every id, place in layout.places {
+      if place is some(host) and host != lost { result.places.get(id) == some(place) }
+    }
+  }
+
   var is_up = copy layout.is_up
   is_up[lost] = false
   if not is_majority(is_up.count(up => up), is_up.size) {
@@ -85,6 +91,16 @@ pub fn prepare(closet: Closet, layout: Layout) -> List<Plan> {
 
 // The plans that the nodes prepare while every group is at home.
 pub fn prepare_at_home(closet: Closet) -> List<Plan> {
+  // Rule 4. No plan finds its room by leaving out or moving a group whose host hasn't failed.
+  claim result.size == closet.hosts.size
+  claim every lost, plan in result {
+    every id, group in closet.groups {
+      if closet.hosts.size >= 3 and group.home != lost {
+        plan.places.get(id) is some(some(host)) and host == group.home
+      }
+    }
+  }
+
   places = closet.groups.map(group => some(group.home))
   prepare(closet, Layout { is_up: closet.hosts.map(_ => true), places })
 }
