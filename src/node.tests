@@ -87,3 +87,11 @@ test "two nodes that each left a group to the other don't wait for good" {
   bench.run_until(200, (from, to) => from != 0 and to != 0)
   expect bench.log == [(28, 0, :stop(0)), (86, 1, :start(0, :young_copies))]
 }
+
+test "a reply that was overtaken doesn't make a host look silent" {
+  var bench = Bench()
+  early = bench.nodes[1].answer(0, bench.nodes[0].poll(bench.now), bench.now)
+  bench.run_until(60, (_, _) => true)
+  bench.nodes[0].receive(1, early)
+  expect bench.nodes[0].tick(bench.sample, bench.now) == []
+}
