@@ -71,6 +71,14 @@ test "a group comes back with its host, if a copy grew too old in the middle of 
   expect world.referee.data_lost(0, 0, world.now) == 0
 }
 
+test "a group moves off a host that can only reach a minority" {
+  four = closet_of(
+    "host a; memory 1G; host b; memory 1G; host c; memory 1G; host d; memory 1G;"
+      + "service s; on a; memory 1G; stateless"
+  )
+  expect play(four, "1m cut a c; 1m cut a d").referee.running_on(1) == [0]
+}
+
 // Host b has room for u or for p. Only p is protected, since u's copy is never refreshed.
 fn rivals() -> Closet {
   three_hosts([
