@@ -72,6 +72,25 @@ test "a protected group's copy and its prepared move outlast the wait for a deaf
   try_deafness(each(13, 59, 6343))
 }
 
+// One machine's links fail at once, each in neither direction, one or both.
+fn try_bad_links(seed: Int) {
+  var rng = random.new(seed)
+  sample = random_closet(edit rng)
+  lost = rng.below(sample.hosts.size)
+  at = rng.below(130 * second)
+  var events = List<Event>()
+  for other in 0..sample.hosts.size {
+    if rng.chance(0.4) { events.push(Event { at, action: :block(other, lost) }) }
+    if rng.chance(0.4) { events.push(Event { at, action: :block(lost, other) }) }
+  }
+
+  expect_recovery(simulation.run(sample, events, at + sample.timing.slowest_takeover(), seed), lost)
+}
+
+test "protected groups survive a machine that loses any of its links" (seed: Int) {
+  try_several(seed, try_bad_links)
+}
+
 // One machine fails, and comes back before, during or just after the takeover.
 fn random_outage(sample: Closet, lost: HostId, at: Int, edit rng: random.Rng) -> (Event, Event) {
   kinds: List<(Action, Action)> = [
