@@ -5,8 +5,9 @@
   is stricter: the safe wait counts against the owner's limit.
 - Is a service protected if its copy is young enough now, but won't always be? Here it isn't. The
   plan has to work at the worst moment of the copy's schedule.
-- Has a machine failed if it can speak but not hear? Here it has. Taking over from it takes a lease
-  longer (20s by default), so a protected service's copies have to stay young for that long too.
+- Has a machine failed if it can speak but not hear, or can only reach a minority? Here it has.
+  Taking over from it can take a lease longer (20s by default), so a protected service's copies have
+  to stay young for that long too.
 - Is it still one failure if a machine comes back, and fails again before it has sent fresh copies?
   Here it isn't. The copies may then pass `max-age`, and rule 2 comes before rule 5.
 - The spec doesn't say what the clock limits are. Here the input states how fast or slow a clock may
@@ -26,8 +27,9 @@
   make room, even for a more important group.
 - A group that isn't protected still restarts if its copies happen to be young enough, but only in
   the memory that the prepared plan leaves over.
-- A group restarts on the host with its latest disks, if that's up before another has taken over.
-  Otherwise the host whose copies are refreshed most often is preferred. It doesn't move back.
+- A group restarts on the host with its latest disks, if that's back in touch with a majority before
+  another has begun to take over. Otherwise the host whose copies are refreshed most often is
+  preferred. It doesn't move back.
 - Once a group has moved, its old home gets copies at the service's shortest interval. The first one
   overwrites the data that was left there.
 - A host knows that its disks are the latest if a majority has kept voting only for it, or if every

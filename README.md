@@ -112,13 +112,14 @@ They don't show that it never panics, or that anything ever starts.
   |-|-|
   | crashes, freezes or is isolated, for good | run where the plan said, within the takeover time (about 40s by default) |
   | stops hearing, but is still heard | do the same, up to a lease later |
+  | loses any of its links at one moment, in either direction | are running within that same time |
   | fails up to four times, and comes back | are running within the takeover time of its return, and so are all its other services |
   | crashes after an earlier outage that moved nothing has settled | run where the plan said, within the takeover time |
   | fails up to four times, and stays away | are running within the takeover time of the last failure, given a `max-age` of a day |
 
   The checks of rule 5 stop there. A machine that keeps failing can leave the copies older than a
-  tight `max-age`, and the service then stays down until the machine is back. Nothing is promised if several machines or links
-  fail together, or once services have moved, since `check` judges them where the file puts them.
+  tight `max-age`, and the service then stays down until the machine is back. Nothing is promised if several machines
+  fail, if one fault follows another that hasn't been mended, or once services have moved, since `check` judges them where the file puts them.
 - (2) That no node takes a disk for younger than it truly is, and that each start on an owner's
   order had one, in random storms.
 - That the search finds a plan if there is one. It gives up after a million steps, and `check` then

@@ -347,10 +347,16 @@ fn Node.readiness(self, id: GroupId, now: Int) -> Readiness {
   if @replicas[id].basis_in_copies(now) is none { :unready } else { :has_copies }
 }
 
+// It can't start anything, so the hosts that it does reach mustn't leave groups to it. A node that
+// has heard from nobody may have only just come back, and is still worth waiting for.
+fn Node.is_in_minority(self) -> Bool {
+  @memory.has_majority_since is none and @memory.was_in_touch.has(true)
+}
+
 fn Node.standing(self, id: GroupId, now: Int) -> Standing {
   Standing {
     phase: @replicas[id].phase,
-    readiness: @readiness(id, now),
+    readiness: if @is_in_minority() { :unready } else { @readiness(id, now) },
     bound_to: @replicas[id].lease.bound_to(now),
     turn: @replicas[id].lease.promise.turn,
     ran_in: @replicas[id].lease.ran_in(),
