@@ -104,6 +104,8 @@ pub proof fn has_one_holder(election: Election, a: HostId, b: HostId) {
 
   deadline_a = election.leases[a].deadline else return
   deadline_b = election.leases[b].deadline else return
+
+  // Some voter is behind both deadlines, and it can only be keeping one promise.
   majorities_meet(
     election.leases[a].voters,
     voter => voter.covers(election.timing, deadline_a),
