@@ -12,6 +12,17 @@
   Here it isn't. The copies may then pass `max-age`, and rule 2 comes before rule 5.
 - The spec doesn't say what the clock limits are. Here the input states how fast or slow a clock may
   run. Clocks needn't agree on the time, but they're never set, and they run on with the power off.
+- Should a `restore` of one service cover those that move with it? Here it does, so they may restart
+  from copies beyond their own `max-age`, and the timeline names the group's first service. The
+  alternative is an order for each.
+- Should a `restore` be refused while the service is still running? Here it's kept for 80s by
+  default, and excuses an old copy if the host fails in that time.
+- Should the data that a failed host never sent be kept when it returns? Here the first new copy
+  overwrites it, although the owner might have salvaged it.
+- Should a copy come by way of a third machine when one link is broken? Here it doesn't. It grows
+  old with no warning, and the next failure can leave a protected service down.
+- Should `check` fail if the file gives a clock that's beyond the limit? Here it prints a warning,
+  but still calls services protected, and can exit with 0.
 
 ## Rules that must always hold
 1. A service never runs on two machines at once, while the clocks keep to the stated limit.

@@ -61,7 +61,7 @@ Each is one argument: a time from the start, and then an action.
 | `lose 30%`, `delay TIME` | Messages are lost and repeated, or take up to that long. |
 | `stall-copies` | Disks are no longer copied. |
 | `heal` | The links, the messages and the copying all work again. |
-| `restore SERVICE HOST` | The owner accepts that host's copies, however old. |
+| `restore SERVICE HOST` | The owner accepts that host's copies of the service and all that move with it, however old. |
 
 ## How the nodes work
 Services that belong together form a group. A node runs a group only while a majority of the nodes,
@@ -112,17 +112,19 @@ They don't show that it never panics, or that anything ever starts.
   |-|-|
   | crashes, freezes or is isolated, for good | run where the plan said, within the takeover time (about 40s by default) |
   | stops hearing, but is still heard | do the same, up to a lease later |
-  | loses any of its links at one moment, in either direction | are running within that same time |
+  | loses any of its links at one moment, in either direction | are running within the takeover time and a lease |
   | fails up to four times, and comes back | are running within the takeover time of its return, and so are all its other services |
   | crashes after an earlier outage that moved nothing has settled | run where the plan said, within the takeover time |
   | fails up to four times, and stays away | are running within the takeover time of the last failure, given a `max-age` of a day |
 
-  The checks of rule 5 stop there. A machine that keeps failing can leave the copies older than a
-  tight `max-age`, and the service then stays down until the machine is back. Nothing is promised if several machines
-  fail, if one fault follows another that hasn't been mended, or once services have moved, since `check` judges them where the file puts them.
+  The checks of rule 5 stop there, and a protected service can stay down in these cases:
+  - Several machines fail.
+  - A machine keeps failing, and its copies pass a tight `max-age`. The service waits for it.
+  - A link was already broken, so the copies behind it have grown old. Nothing warns of that.
+  - Services have already moved, since `check` judges them where the file puts them.
 - (2) That no node takes a disk for younger than it truly is, and that each start on an owner's
   order had one, in random storms.
 - That the search finds a plan if there is one. It gives up after a million steps, and `check` then
   says so. Three hosts with 1,000 services simulate in about a second, and nine hosts packed tight
-  with 200 in about 40s.
+  with 200 in about 40s. A simulated week of the example takes about 2s.
 - Reading the input, measuring lost data, and the reports.
