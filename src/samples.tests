@@ -1,10 +1,15 @@
-// Closets for the other tests.
+// Closets and helpers for the other tests.
 import random
-import ./closet { Closet, DiskCopy, Group, Host, Service, Storage }
+import ./closet { Closet, DiskCopy, Group, GroupId, Host, Service, Storage }
 import ./closet_file
 import ./lease { HostId }
+import ./simulation { Simulation }
 import ./timing { Timing }
 import ./units { second }
+
+const home_file: [u8] = embed "../examples/home.closet"
+
+pub fn home_closet() -> Closet { closet_of(home_file.utf8_lossy()) }
 
 // Hosts a, b and c have 4G each, and only a and c have the radio.
 pub fn three_hosts(services: [Str]) -> Closet {
@@ -64,4 +69,15 @@ fn random_storage(settings: Timing, hosts: Size, home: HostId, edit rng: random.
   }
 
   Storage { max_age: settings.age_at_takeover(usual), copies }
+}
+
+// The longest that the group has been down at a stretch.
+pub fn longest_outage(world: Simulation, id: GroupId) -> Int {
+  var longest = 0, up_until = 0
+  for run in world.referee.runs[id] {
+    longest = max(longest, run.started - up_until)
+    up_until = run.ended else world.now
+  }
+
+  max(longest, world.now - up_until)
 }

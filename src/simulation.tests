@@ -1,4 +1,4 @@
-import ./samples { closet_of, three_hosts }
+import ./samples { closet_of, home_closet, longest_outage, three_hosts }
 import ./units { minute }
 
 fn play(sample: Closet, script: Str, seed: Int = 1) -> Simulation {
@@ -91,6 +91,31 @@ fn rivals() -> Closet {
 test "a host that fails again while it asks for a protected group doesn't cost it its room" {
   world = play(rivals(), "60s crash a; 85s boot a; {each(86..=91)}s crash a", each(1, 2))
   expect world.referee.running_on(1).sorted() == [1, 2]
+}
+
+// From 10m on, a host is away and back for these many seconds, 60 times over. It ends up away.
+fn in_a_loop(failure: Str, repair: Str, away: Int, back: Int) -> Text {
+  var script = "600s {failure}"
+  for round in 1..=60 {
+    at = 600 + round * (away + back)
+    script.add("; {at - back}s {repair}; {at}s {failure}")
+  }
+
+  script
+}
+
+test "a host that keeps failing and returning doesn't hold its protected groups down" {
+  script = each(
+    in_a_loop("crash nuc", "boot nuc", away: 15, back: 2),
+    in_a_loop("freeze nuc", "thaw nuc", away: 15, back: 1),
+    in_a_loop("isolate nuc", "heal", away: 15, back: 1),
+  )
+  world = play(home_closet(), script)
+  expect world.referee.violations == []
+  for name in ["home-assistant", "photos"] {
+    expect world.closet.group_of(name) is some(id)
+      and longest_outage(world, id) <= 3 * world.closet.timing.takeover()
+  }
 }
 
 // Isolates a host whose clock is slow, while the others' are fast.
