@@ -3,7 +3,7 @@ import ./closet { GroupId }
 import ./lease { HostId }
 import ./plan { prepare_at_home }
 import ./protection { is_protected }
-import ./samples { random_closet }
+import ./samples { longest_outage, random_closet }
 
 // The other machines' groups never stopped, and each protected group is running.
 fn expect_recovery(world: simulation.Simulation, lost: HostId) {
@@ -188,6 +188,123 @@ fn try_relapses(seed: Int, stays_away: Bool) {
 
 test "protected groups survive a machine that keeps failing, if their copies last" (seed: Int) {
   try_relapses(seed, stays_away: each(true, false))
+}
+
+// A lenient closet, and a machine in it that runs a protected group.
+fn protected_home(edit rng: random.Rng) -> (Closet, HostId) {
+  loop {
+    sample = lenient_closet(edit rng)
+    id = rng.below(sample.groups.size)
+    home = sample.groups[id].home
+    if is_protected(sample, prepare_at_home(sample), id) { return (sample, home) }
+  }
+}
+
+// A way for one machine to fail, and to return.
+data Fault { failure: List<Action>, repair: List<Action> }
+
+fn random_fault(sample: Closet, lost: HostId, edit rng: random.Rng) -> Fault {
+  hosts = sample.hosts.size
+  inward = List.filled_by(hosts, other => Action.block(other, lost))
+  outward = List.filled_by(hosts, other => Action.block(lost, other))
+  some_links = (inward + outward).filter(_ => rng.chance(0.5))
+  kinds = [
+    Fault { failure: [:crash(lost)], repair: [:boot(lost)] },
+    Fault { failure: [:boot(lost)], repair: [] },
+    Fault { failure: [:freeze(lost)], repair: [:thaw(lost)] },
+    Fault { failure: [:freeze(lost)], repair: [:boot(lost)] },
+    Fault { failure: [:isolate(lost)], repair: [:heal] },
+    Fault { failure: [:isolate(lost)], repair: [:heal, :cut(lost, rng.below(hosts))] },
+    Fault { failure: inward, repair: [:heal] },
+    Fault { failure: outward, repair: [:heal] },
+    Fault { failure: some_links, repair: [:heal] },
+  ]
+  kinds[rng.below(kinds.size)]
+}
+
+fn Fault.events(self, at: Int, away: Int) -> List<Event> {
+  @failure.map(action => Event { at, action })
+    + @repair.map(action => Event { at: at + away, action })
+}
+
+// The other machines' groups never stopped, and no protected group was down for long.
+fn expect_short_outages(world: simulation.Simulation, lost: HostId) {
+  expect world.referee.violations == []
+  plans = prepare_at_home(world.closet)
+  for id, group in world.closet.groups {
+    if group.home != lost { expect longest_outage(world, id) == 0 }
+    if is_protected(world.closet, plans, id) {
+      expect longest_outage(world, id) <= 3 * world.closet.timing.takeover()
+    }
+  }
+}
+
+// How long a machine is away, and then back. Some rhythms keep in step with its heartbeat, so that
+// it answers the others and yet never gets to act.
+fn random_rhythm(sample: Closet, edit rng: random.Rng) -> (Int, Int) {
+  heartbeat = sample.timing.heartbeat
+  scales = [heartbeat, 4 * heartbeat, sample.timing.lease, sample.timing.takeover()]
+  away = rng.between(1, scales[rng.below(4)])
+  back = rng.between(heartbeat / 10, scales[rng.below(3)])
+  (away, if rng.chance(0.3) { (away + back).round_up(heartbeat) - away } else { back })
+}
+
+// One machine fails and returns without end. Its fault and its rhythm may change as it goes.
+fn try_rhythm(seed: Int) {
+  var rng = random.new(seed)
+  (sample, lost) = protected_home(edit rng)
+  variety = [0.0, 0.2, 1.0][rng.below(3)]
+  var events = List<Event>(), at = rng.below(130 * second)
+  var fault = random_fault(sample, lost, edit rng), rhythm = random_rhythm(sample, edit rng)
+  end = at + 6 * sample.timing.takeover()
+  while at < end {
+    (away, back) = rhythm
+    events += fault.events(at, away)
+    at += away + back
+    if rng.chance(variety) { fault = random_fault(sample, lost, edit rng) }
+    if rng.chance(variety) { rhythm = random_rhythm(sample, edit rng) }
+  }
+
+  expect_short_outages(simulation.run(sample, events, end, seed), lost)
+}
+
+test "no rhythm of failures keeps a protected group down for three takeovers" (seed: Int) {
+  try_several(seed, try_rhythm)
+}
+
+// When one of the groups from `home` would first start after `since`.
+fn next_start(sample: Closet, events: [Event], home: HostId, since: Int, seed: Int) -> Int? {
+  world = simulation.run(sample, events, since + 2 * sample.timing.takeover(), seed)
+  start = world.log.first_where(entry => {
+    entry.at > since and entry.happening is :started(_, id, _, _) and sample.groups[id].home == home
+  })
+
+  start?.at
+}
+
+// One machine returns just as the others are taking over, and fails just before each restart.
+fn try_worst_moments(seed: Int) {
+  var rng = random.new(seed)
+  (sample, lost) = protected_home(edit rng)
+  heartbeat = sample.timing.heartbeat
+  fault = random_fault(sample, lost, edit rng)
+  var events = List<Event>(), at = rng.below(30 * second)
+  for _ in 0..6 {
+    for_good = Fault { ..fault, repair: [] }.events(at, 0)
+    takeover = next_start(sample, events + for_good, lost, at, seed) else break
+    away = max(takeover - at - rng.between(heartbeat, 6 * heartbeat), 0)
+    events += fault.events(at, away)
+    restart = next_start(sample, events, lost, at + away, seed) else break
+    lead = if rng.chance(0.5) { 1 } else { rng.between(1, 3 * heartbeat) }
+    at = max(restart - lead, at + away)
+  }
+
+  end = at + 4 * sample.timing.takeover()
+  expect_short_outages(simulation.run(sample, events, end, seed), lost)
+}
+
+test "failures at the worst moments don't keep a protected group down for longer" (seed: Int) {
+  try_several(seed, try_worst_moments)
 }
 
 // Half of the disks here are copied all the time, and yet pass their max-age during a takeover.
