@@ -8,8 +8,6 @@
 - Has a machine failed if it can speak but not hear, or can only reach a minority? Here it has.
   Taking over from it can take a lease longer (20s by default), so a protected service's copies have
   to stay young for that long too.
-- Is it still one failure if a machine comes back, and fails again before it has sent fresh copies?
-  Here it isn't. The copies may then pass `max-age`, and rule 2 comes before rule 5.
 - The spec doesn't say what the clock limits are. Here the input states how fast or slow a clock may
   run. Clocks needn't agree on the time, but they're never set, and they run on with the power off.
 - Should a `restore` of one service cover those that move with it? Here it does, so they may restart
@@ -30,7 +28,9 @@
 3. A machine never takes its own disk for the latest once the service has run somewhere else.
 4. A service is called protected only when a concrete plan fits for every single-machine failure.
 5. A protected service does come back when one machine fails, and every service does once that
-   machine is back.
+   machine is back. However one machine keeps failing and returning, while all else is healthy, a
+   protected service is never down for more than three takeover times at a stretch. Rule 2 comes
+   first: a copy that has passed `max-age` isn't used, even after repeated failures.
 6. A service only starts where it has its memory, its devices and the services it belongs with.
 
 ## Other rules
@@ -41,6 +41,13 @@
 - A group restarts on the host with its latest disks, if that's back in touch with a majority before
   another has begun to take over. Otherwise the host whose copies are refreshed most often is
   preferred. It doesn't move back.
+- A host stands aside for a group if it has returned while the group was down, has failed again, and
+  is still failing a safe wait (32s by default) after the group went down. Any steady host that can
+  run the group then comes first, although its copy loses data. If none can, the host still gets it.
+  - A restart only counts as the end of that outage once it has lasted for a lease (20s).
+  - Lost or late messages only count as a failure once the host has been back for a lease.
+  - A host that stands aside and can't hear every machine waits until the group has been down for
+    three takeover times before it takes it back.
 - Once a group has moved, its old home gets copies at the service's shortest interval. The first one
   overwrites the data that was left there.
 - A host knows that its disks are the latest if a majority has kept voting only for it, or if every

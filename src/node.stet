@@ -2,21 +2,41 @@
 //
 // At every heartbeat it polls all the nodes, itself included, and their replies bring it votes and
 // news. It keeps a group running while a majority votes for that, and it asks for the groups that
-// run nowhere if the plan gives them to it.
+// run nowhere if the plan gives them to it. If it keeps failing, it stands aside for the others.
 import ./closet { Closet, GroupId }
 import ./lease { HostId, Vote, is_majority }
 import ./obstacle { Obstacle }
 import ./plan { Layout, Plan, Readiness, View }
 import ./replica { Basis, Phase, Replica }
+import ./steadiness { Steadiness }
 
 pub data VolumeId { group: GroupId, index: Size }
-pub data Poll { sent_at: Int, wants_votes: List<GroupId>, wants_copies: List<VolumeId> }
+
+// `heard_at` gives each host the `sent_at` of its latest reply, to show that this got through.
+pub data Poll {
+  sent_at: Int,
+  heard_at: Frozen<List<Int?>>,
+  wants_votes: List<GroupId>,
+  wants_copies: List<VolumeId>,
+}
 
 // `standings` has an entry for each group.
-pub data Reply { asked_at: Int, votes: List<(GroupId, Vote)>, standings: List<Standing> }
+pub data Reply {
+  asked_at: Int,
+  sent_at: Int,
+  votes: List<(GroupId, Vote)>,
+  standings: List<Standing>,
+}
 
 // What a node tells the others about one group. It guides their plans, and may be out of date.
-pub data Standing { phase: Phase, readiness: Readiness, bound_to: HostId?, turn: Int, ran_in: Int }
+pub data Standing {
+  phase: Phase,
+  readiness: Readiness,
+  stands_aside: Bool,
+  bound_to: HostId?,
+  turn: Int,
+  ran_in: Int,
+}
 
 // What a node has decided or noticed at a heartbeat.
 pub type Notice = lost_touch(HostId) | in_touch(HostId) | start(GroupId, Basis) | stop(GroupId)
@@ -27,6 +47,7 @@ data Fallback { host: HostId?, until: Int }
 // What a node loses with its power.
 data Memory {
   replies: List<Reply?>,  // the latest from each other host, while it's recent
+  heard_at: List<Int?>,
   was_in_touch: List<Bool>,
   has_majority_since: Int? = none,
   planned_for: Layout? = none,
@@ -37,6 +58,7 @@ data Memory {
 fn Memory.new(closet: Closet, now: Int) -> Memory {
   Memory {
     replies: List.filled(closet.hosts.size, none),
+    heard_at: List.filled(closet.hosts.size, none),
     was_in_touch: closet.hosts.map(_ => false),
     fallbacks: closet.groups.map(_ => Fallback { host: none, until: now }),
   }
@@ -46,6 +68,7 @@ pub type Node {
   pub readonly me: HostId,
   pub readonly replicas: List<Replica>,
   may_have_latest: List<Bool>,  // by group; it's only a guess, which the lease has to confirm
+  steadiness: Steadiness,
   memory: Memory,
   pub readonly closet: ProofOnly<Closet>,
 }
@@ -70,6 +93,7 @@ pub fn Node.new(closet: Closet, me: HostId, now: Int) -> Node {
     me,
     replicas: closet.groups.map(group => Replica(closet, group, me, now)),
     may_have_latest: closet.groups.map(group => group.home == me),
+    steadiness: Steadiness(closet, now),
     memory: Memory(closet, now),
     closet: proof_only(closet),
   }
@@ -82,11 +106,18 @@ pub fn Node.reboot(edit self, closet: Closet, now: Int) {
   claim every id, before in old @replicas { @replicas[id].lease.has_rebooted(before.lease, now) }
 
   for edit replica in @replicas { replica.reboot(now) }
+  @steadiness.note_failure(now)
   @memory = Memory(closet, now)
 }
 
 pub fn Node.poll(self, now: Int) -> Poll {
-  var poll = Poll { sent_at: now, wants_votes: [], wants_copies: [] }
+  var poll = Poll {
+    sent_at: now,
+    heard_at: Frozen.of(@memory.heard_at),
+    wants_votes: [],
+    wants_copies: [],
+  }
+
   for group, replica in @replicas {
     if replica.phase is :asking | :running { poll.wants_votes.push(group) }
     for index in 0..replica.volumes.size {
@@ -114,8 +145,10 @@ pub fn Node.answer(edit self, from: HostId, poll: Poll, now: Int) -> Reply {
     if @replicas[id].vote(from, poll.sent_at, now) is some(vote) { votes.push((id, vote)) }
   }
 
+  @steadiness.note_awake(now)
+  if poll.heard_at[@me] is some(then) { @steadiness.note_contact(then) }
   standings = List.filled_by(@replicas.size, id => @standing(id, now))
-  Reply { asked_at: poll.sent_at, votes, standings }
+  Reply { asked_at: poll.sent_at, sent_at: now, votes, standings }
 }
 
 pub fn Node.receive(edit self, from: HostId, take reply: Reply) {
@@ -130,7 +163,15 @@ pub fn Node.receive(edit self, from: HostId, take reply: Reply) {
 
   for (id, vote) in reply.votes { @replicas[id].collect(from, vote) }
   is_overtaken = @memory.replies[from] is some(held) and held.asked_at > reply.asked_at
-  if from != @me and not is_overtaken { @memory.replies[from] = reply }
+  if from == @me or is_overtaken { return }
+
+  @steadiness.note_contact(reply.asked_at)
+  for id, standing in reply.standings {
+    if standing.phase is :running { @steadiness.note_running_elsewhere(id, reply.asked_at) }
+  }
+
+  @memory.heard_at[from] = reply.sent_at
+  @memory.replies[from] = reply
 }
 
 // Only a disk that's in use is sure to be current.
@@ -166,6 +207,7 @@ pub fn Node.tick(edit self, closet: Closet, now: Int) -> List<Notice> {
     }
   }
 
+  @review_last_heartbeat(closet, now)
   var notices = @review_contacts(closet, now)
   for id in 0..@replicas.size {
     invariant every later in id..@replicas.size { @replicas[later] == (old @replicas)[later] }
@@ -175,15 +217,24 @@ pub fn Node.tick(edit self, closet: Closet, now: Int) -> List<Notice> {
     }
 
     if @replicas[id].renew_or_stop(now) { notices.push(:stop(id)) }
-    if @replicas[id].try_to_start(now) is some(basis) { notices.push(:start(id, basis)) }
+    if @replicas[id].try_to_start(now) is some(basis) {
+      notices.push(:start(id, basis))
+      @steadiness.note_start(id, now)
+    }
+
+    if @replicas[id].phase is :running { @steadiness.note_running_here(id, now) }
     if @replicas[id].is_live() { @may_have_latest[id] = true }
     if @replicas[id].phase is :asking and @should_give_way(id, now) { @replicas[id].stop_asking() }
   }
 
-  if @memory.has_majority_since is some(since) {
-    view = @view(now)
-    @prepare_plans(closet, view.layout, now)
+  since = @memory.has_majority_since else return notices
+  layout = @layout(now)
+  if layout.places.has(none) {
+    view = @view(layout, now)
+    @prepare_plans(closet, view.expected_layout(), now)
     @ask_for_orphans(closet, view, is_settled: now - since >= closet.timing.lease, now: now)
+  } else {
+    @prepare_plans(closet, layout, now)
   }
 
   notices
@@ -196,10 +247,21 @@ pub fn Node.obstacle(self, closet: Closet, id: GroupId, now: Int) -> Obstacle? {
   if @readiness(id, now) is :unready { return @replicas[id].copy_obstacle(now) }
   if @memory.has_majority_since is none { return :no_majority }
 
-  var others = Plan { places: @view(now).layout.places }
+  var others = Plan { places: @layout(now).places }
   others.places[id] = none
   free = others.free_memory(closet)[@me]
   if group.memory() > free { :no_room(group.memory(), free) } else { none }
+}
+
+// A node with no majority has been failing for a lease. Staying in a minority isn't a new failure.
+fn Node.review_last_heartbeat(edit self, closet: Closet, now: Int) {
+  answers = @memory.replies.count(reply => reply?.asked_at == @steadiness.last_heartbeat)
+  if not is_majority(1 + answers, closet.hosts.size) and not @is_in_minority() {
+    @steadiness.note_lost_poll()
+    if @memory.has_majority_since is none { @steadiness.note_failure(now - closet.timing.lease) }
+  }
+
+  @steadiness.note_heartbeat(now)
 }
 
 // A host is in touch if it has answered a recent poll, which shows that both directions work.
@@ -235,8 +297,10 @@ fn Node.seems_to_have_run_last(self, id: GroupId, now: Int) -> Bool {
 }
 
 // Of two nodes that ask at once, the one that's listed first goes on, so votes can't stay split.
+// One that stands aside gives way at each heartbeat, and asks again if it's still the last resort.
 fn Node.should_give_way(self, id: GroupId, now: Int) -> Bool {
   if @memory.has_majority_since is none or @readiness(id, now) is :unready { return true }
+  if @steadiness.stands_aside(id, now) { return true }
   for host in 0..@memory.replies.size {
     rival = @heard(host, id) else continue
     if rival.phase is :running or (rival.phase is :asking and host < @me) { return true }
@@ -271,7 +335,6 @@ fn Node.ask_for_orphans(edit self, closet: Closet, view: View, is_settled: Bool,
       and (@replicas[id].phase is :running) == (before.phase is :running)
   }
 
-  if not view.layout.places.has(none) { return }
   fallbacks =
     @memory.fallbacks.map(fallback => if now < fallback.until { fallback.host } else { none })
   places = plan.rescue(closet, view, fallbacks).places
@@ -284,11 +347,24 @@ fn Node.ask_for_orphans(edit self, closet: Closet, view: View, is_settled: Bool,
 
     if place == @me
         and (is_settled or @may_have_latest[id])
+        and not @should_hold_back(view, id, now)
         and @promised_to(id, now).all(host => host == @me) {
       @replicas[id].begin_asking()
       proof share_fits(closet, @me, @replicas, places)  // Without this, the search takes a minute.
     }
   }
+}
+
+// Asking would tie up the votes for a safe wait, when another host may have more use for them.
+fn Node.should_hold_back(self, view: View, id: GroupId, now: Int) -> Bool {
+  // A former host that can't hear all the others may only seem to be the last resort.
+  if @steadiness.stands_aside(id, now) {
+    return view.layout.is_up.has(false) and @steadiness.awaits_takeover(id, now)
+  }
+
+  // Copies that will be too old at the next heartbeat are no reason to pass an unsteady host over.
+  view.standing_aside.any(((_, group)) => group == id)
+    and @readiness(id, @steadiness.next_heartbeat()) is :unready
 }
 
 // `places` gives this node just the groups that it has.
@@ -297,15 +373,27 @@ spec fn Node.is_own_share(self, places: [HostId?]) -> Bool {
     and every id, replica in @replicas { (places[id] == @me) == (replica.phase is not :idle) }
 }
 
-fn Node.view(self, now: Int) -> View {
-  claim @is_own_share(result.layout.places)
+fn Node.layout(self, now: Int) -> Layout {
+  claim @is_own_share(result.places)
 
+  Layout {
+    is_up: List.filled_by(@memory.replies.size, host => @is_up(host)),
+    places: List.filled_by(@replicas.size, id => @place_of(id, now)),
+  }
+}
+
+fn Node.view(self, take layout: Layout, now: Int) -> View {
   hosts = @memory.replies.size
+  var standing_aside = Set<(HostId, GroupId)>()
+  for id in 0..@replicas.size {
+    if @steadiness.stands_aside(id, now) { standing_aside.add((@me, id)) }
+    for host in 0..hosts {
+      if @heard(host, id)?.stands_aside == true { standing_aside.add((host, id)) }
+    }
+  }
+
   View {
-    layout: Layout {
-      is_up: List.filled_by(hosts, host => @is_up(host)),
-      places: List.filled_by(@replicas.size, id => @place_of(id, now)),
-    },
+    layout,
     readiness: List.filled_by(hosts, host => List.filled_by(@replicas.size, id => {
       if host == @me {
         @readiness(id, now)
@@ -313,6 +401,7 @@ fn Node.view(self, now: Int) -> View {
         @heard(host, id)?.readiness else Readiness.unready
       }
     })),
+    standing_aside,
   }
 }
 
@@ -353,11 +442,18 @@ fn Node.is_in_minority(self) -> Bool {
   @memory.has_majority_since is none and @memory.was_in_touch.has(true)
 }
 
+// A node that stands aside doesn't hold the others up with its promise, which each reboot renews,
+// or with a phase that it has had no heartbeat to end.
 fn Node.standing(self, id: GroupId, now: Int) -> Standing {
+  stands_aside = @steadiness.stands_aside(id, now)
+  is_stuck = stands_aside
+    and now > @steadiness.next_heartbeat()
+    and not @replicas[id].lease.may_be_running(now)
   Standing {
-    phase: @replicas[id].phase,
+    phase: if is_stuck { :idle } else { @replicas[id].phase },
     readiness: if @is_in_minority() { :unready } else { @readiness(id, now) },
-    bound_to: @replicas[id].lease.bound_to(now),
+    stands_aside,
+    bound_to: if stands_aside { none } else { @replicas[id].lease.bound_to(now) },
     turn: @replicas[id].lease.promise.turn,
     ran_in: @replicas[id].lease.ran_in(),
   }

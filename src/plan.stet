@@ -11,8 +11,12 @@ pub type Readiness = unready | has_copies | has_latest
 // Which hosts are up, and where each group is.
 pub data Layout { is_up: List<Bool>, places: List<HostId?> }
 
-// `readiness` is by host, and then by group.
-pub data View { layout: Layout, readiness: List<List<Readiness>> }
+// `readiness` is by host, and then by group. A host that stands aside is a group's last resort.
+pub data View {
+  layout: Layout,
+  readiness: List<List<Readiness>>,
+  standing_aside: Set<(HostId, GroupId)> = Set(),
+}
 
 // Where each group runs afterward, or none if it stays down.
 pub data Plan { places: List<HostId?>, gave_up: Bool = false }
@@ -110,20 +114,51 @@ pub fn rescue(closet: Closet, view: View, fallbacks: [HostId?]) -> Plan {
   claim adds_what_fits(closet, view.layout.places, result.places)
 
   var plan = Plan { places: view.layout.places }
-  plan.fill(
+  plan.offer(closet, view, fallbacks, is_last_resort: false)
+  if not view.standing_aside.is_empty() {
+    plan.offer(closet, view, fallbacks, is_last_resort: true)
+  }
+
+  plan
+}
+
+// Offers the groups that have no place to the steady hosts, or else to those that stand aside.
+fn Plan.offer(edit self, closet: Closet, view: View, fallbacks: [HostId?], is_last_resort: Bool) {
+  require @places.size == closet.groups.size
+
+  claim adds_what_fits(closet, old @places, @places)
+
+  @fill(
     closet,
-    (id, host) => view.layout.is_up[host] and view.readiness[host][id] is :has_latest,
+    (id, host) => view.has_latest(id, host) and view.can_start(id, host, is_last_resort),
   )
 
   // The prepared moves go first, so that a group whose copy just happens to be young can't take
   // the room of a protected one.
-  plan.fill(closet, (id, host) => fallbacks[id] == host and view.can_start(id, host))
-  plan.fill(closet, (id, host) => view.can_start(id, host))
-  plan
+  @fill(closet, (id, host) => fallbacks[id] == host and view.can_start(id, host, is_last_resort))
+  @fill(closet, (id, host) => view.can_start(id, host, is_last_resort))
 }
 
-fn View.can_start(self, id: GroupId, host: HostId) -> Bool {
-  @layout.is_up[host] and @readiness[host][id] is not :unready
+// The layout once the hosts that have returned have taken their groups back.
+pub fn View.expected_layout(self) -> Layout {
+  var layout = copy @layout
+  for id, edit place in layout.places {
+    for host in 0..layout.is_up.size {
+      if place is none and @has_latest(id, host) { place = host }
+    }
+  }
+
+  layout
+}
+
+fn View.has_latest(self, id: GroupId, host: HostId) -> Bool {
+  @layout.is_up[host] and @readiness[host][id] is :has_latest
+}
+
+fn View.can_start(self, id: GroupId, host: HostId, is_last_resort: Bool) -> Bool {
+  @layout.is_up[host]
+    and @readiness[host][id] is not :unready
+    and @standing_aside.has((host, id)) == is_last_resort
 }
 
 // Packs the groups that have no place into the memory that's left, on hosts with their devices.

@@ -46,6 +46,19 @@ test "a rescue prefers the latest disk, then the prepared move, then any host th
   expect rescue(two, view, [none, 2]).places == [2, 1]
 }
 
+test "a host that stands aside only gets what no steady host can take" {
+  two = three_hosts(["s; on a; memory 1G; stateless", "t; on a; memory 1G; stateless"])
+  var view = View {
+    layout: Layout { is_up: [true, true, true], places: [none, none] },
+    readiness: [[:has_copies, :unready], [:unready, :unready], [:has_latest, :has_latest]],
+    standing_aside: Set.of([(2, 0), (2, 1)]),
+  }
+
+  expect rescue(two, view, [none, none]).places == [0, 2]
+  view.standing_aside.add((0, 0))
+  expect rescue(two, view, [0, none]).places == [2, 2]
+}
+
 test "a rescue leaves a group down if no host has its device" {
   one = three_hosts(["s; on a; memory 1G; stateless; needs radio"])
   view = View {

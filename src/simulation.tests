@@ -105,17 +105,47 @@ fn in_a_loop(failure: Str, repair: Str, away: Int, back: Int) -> Text {
 }
 
 test "a host that keeps failing and returning doesn't hold its protected groups down" {
-  script = each(
-    in_a_loop("crash nuc", "boot nuc", away: 15, back: 2),
-    in_a_loop("freeze nuc", "thaw nuc", away: 15, back: 1),
-    in_a_loop("isolate nuc", "heal", away: 15, back: 1),
+  both: List<Str> = ["home-assistant", "photos"]
+  (script, seed, names) = each<(Text, Int, List<Str>)>(
+    (in_a_loop("crash nuc", "boot nuc", away: 15, back: 2), 1, both),
+    (in_a_loop("freeze nuc", "thaw nuc", away: 15, back: 1), 1, both),
+    (in_a_loop("isolate nuc", "heal", away: 15, back: 1), 7, both),
+    // Here nuc keeps running, but pi never reaches it, so home-assistant's copy passes max-age.
+    (in_a_loop("isolate nuc", "heal", away: 15, back: 1), 1, ["photos"]),
   )
-  world = play(home_closet(), script)
+  world = play(home_closet(), script, seed)
   expect world.referee.violations == []
-  for name in ["home-assistant", "photos"] {
+  for name in names {
     expect world.closet.group_of(name) is some(id)
       and longest_outage(world, id) <= 3 * world.closet.timing.takeover()
   }
+}
+
+test "a group leaves a host that answers but never acts, or that only runs it for moments" {
+  script = each(
+    in_a_loop("freeze a", "thaw a", away: 1, back: 1),
+    in_a_loop("isolate a", "heal", away: 1, back: 1),
+    in_a_loop("crash a", "boot a", away: 10, back: 7),
+  )
+  world = play(three_hosts(["s; on a; memory 1G; stateless"]), script)
+  expect world.referee.runs[0].last() is some(last)
+    and last.host == 1
+    and last.started < 12 * minute
+}
+
+test "a host keeps its group if it settles within the safe wait, or if its failures are far apart" {
+  expect restarts("60s crash a; 70s boot a; 73s crash a; 85s boot a") == "a latest_disks"
+  expect restarts("60s boot a; 100s boot a") == "a latest_disks, a latest_disks"
+}
+
+test "a host that fails once isn't blamed for a network that's slow or loses messages" {
+  expect restarts("0s {each("delay 4s", "lose 30%")}; 60s crash a; 85s boot a") == "a latest_disks"
+}
+
+test "an unsteady host is still a group's last resort, and doesn't stand in the owner's way" {
+  script = "0s stall-copies; {in_a_loop("crash a", "boot a", away: 15, back: 2)}"
+  expect restarts("{script}; 30m boot a") == "a latest_disks"
+  expect restarts("{script}; 20m restore s c") == "c owners_order"
 }
 
 // Isolates a host whose clock is slow, while the others' are fast.
