@@ -71,12 +71,21 @@ test "a group comes back with its host, if a copy grew too old in the middle of 
   expect world.referee.data_lost(0, 0, world.now) == 0
 }
 
-test "a group moves off a host that can only reach a minority" {
-  four = closet_of(
+fn four_hosts() -> Closet {
+  closet_of(
     "host a; memory 1G; host b; memory 1G; host c; memory 1G; host d; memory 1G;"
       + "service s; on a; memory 1G; stateless"
   )
-  expect play(four, "1m cut a c; 1m cut a d").referee.running_on(1) == [0]
+}
+
+test "a group moves off a host that can only reach a minority" {
+  expect play(four_hosts(), "1m cut a c; 1m cut a d").referee.running_on(1) == [0]
+}
+
+test "a host that returns without its link to its successor doesn't split the votes for good" {
+  script = "60s isolate a; 91s heal; 91s cut a b"
+  world = play(four_hosts(), script, each(3, 12))
+  expect longest_outage(world, 0) <= 3 * world.closet.timing.takeover()
 }
 
 // Host b has room for u or for p. Only p is protected, since u's copy is never refreshed.
