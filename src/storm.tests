@@ -307,6 +307,28 @@ test "failures at the worst moments don't keep a protected group down for longer
   try_several(seed, try_worst_moments)
 }
 
+// One machine returns with any of its links still broken, to ask just as its successor does.
+fn try_partial_return(seed: Int) {
+  var rng = random.new(seed)
+  (sample, lost) = protected_home(edit rng)
+  failure = Event { at: rng.below(30 * second), action: :isolate(lost) }
+  takeover =
+    next_start(sample, [failure], lost, failure.at, seed) else panic("a protected group moves")
+  at = takeover - rng.between(2 * sample.timing.heartbeat, 3 * sample.timing.heartbeat)
+  var events: List<Event> = [failure, Event { at, action: :heal }]
+  for other in 0..sample.hosts.size {
+    if rng.chance(0.2) { events.push(Event { at, action: :block(other, lost) }) }
+    if rng.chance(0.2) { events.push(Event { at, action: :block(lost, other) }) }
+  }
+
+  end = at + 3 * sample.timing.takeover()
+  expect_short_outages(simulation.run(sample, events, end, seed), lost)
+}
+
+test "protected groups survive a machine that returns with broken links" (seed: Int) {
+  try_several(seed, try_partial_return)
+}
+
 // Half of the disks here are copied all the time, and yet pass their max-age during a takeover.
 fn strict_closet(edit rng: random.Rng) -> Closet {
   var sample = random_closet(edit rng)
