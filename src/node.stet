@@ -306,7 +306,8 @@ fn Node.should_give_way(self, id: GroupId, now: Int) -> Bool {
     if rival.phase is :running or (rival.phase is :asking and host < @me) { return true }
   }
 
-  false
+  // A rival that it can't hear still shows in the voters' promises.
+  @promised_to(id, now).any(host => host < @me and not @is_up(host))
 }
 
 fn Node.prepare_plans(edit self, closet: Closet, layout: Layout, now: Int) {

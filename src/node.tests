@@ -71,12 +71,12 @@ test "when the whole network comes back, the latest disk wins over a copy" {
 
 test "two nodes that ask at once don't split the votes for good" {
   var bench = Bench("stateless")
-  bench.run_until(40, (from, to) => from != 0 and to != 0)
+  bench.run_until(44, (from, to) => from != 0 and to != 0)
   for me in 1..3 { bench.nodes[me].replicas[0].begin_asking() }
-  bench.run_until(44, (_, _) => false)  // Each votes for itself.
+  bench.run_until(46, (_, _) => false)  // Each votes for itself.
   expect bench.nodes.map(member => member.replicas[0].lease.promise.to) == [0, 1, 2]
   bench.run_until(200, (from, to) => from != 0 and to != 0)
-  expect bench.log == [(28, 0, :stop(0)), (80, 1, :start(0, :young_copies))]
+  expect bench.log == [(28, 0, :stop(0)), (82, 1, :start(0, :young_copies))]
 }
 
 test "two nodes that each left a group to the other don't wait for good" {
