@@ -348,7 +348,7 @@ fn Node.ask_for_orphans(edit self, closet: Closet, view: View, is_settled: Bool,
 
     if place == @me
         and (is_settled or @may_have_latest[id])
-        and not @should_hold_back(view, id, now)
+        and not @should_hold_back(view.layout, id, now)
         and @promised_to(id, now).all(host => host == @me) {
       @replicas[id].begin_asking()
       proof share_fits(closet, @me, @replicas, places)  // Without this, the search takes a minute.
@@ -356,16 +356,12 @@ fn Node.ask_for_orphans(edit self, closet: Closet, view: View, is_settled: Bool,
   }
 }
 
-// Asking would tie up the votes for a safe wait, when another host may have more use for them.
-fn Node.should_hold_back(self, view: View, id: GroupId, now: Int) -> Bool {
-  // A former host that can't hear all the others may only seem to be the last resort.
-  if @steadiness.stands_aside(id, now) {
-    return view.layout.is_up.has(false) and @steadiness.awaits_takeover(id, now)
-  }
-
-  // Copies that will be too old at the next heartbeat are no reason to pass an unsteady host over.
-  view.standing_aside.any(((_, group)) => group == id)
-    and @readiness(id, @steadiness.next_heartbeat()) is :unready
+// A former host that stands aside, and can't hear all the others, may only seem to be the last
+// resort. Asking would tie up the votes that its successor needs.
+fn Node.should_hold_back(self, layout: Layout, id: GroupId, now: Int) -> Bool {
+  @steadiness.stands_aside(id, now)
+    and layout.is_up.has(false)
+    and @steadiness.awaits_takeover(id, now)
 }
 
 // `places` gives this node just the groups that it has.
@@ -397,7 +393,7 @@ fn Node.view(self, take layout: Layout, now: Int) -> View {
     layout,
     readiness: List.filled_by(hosts, host => List.filled_by(@replicas.size, id => {
       if host == @me {
-        @readiness(id, now)
+        @readiness_to_ask(id, now, asks_at: now)
       } else {
         @heard(host, id)?.readiness else Readiness.unready
       }
@@ -437,6 +433,14 @@ fn Node.readiness(self, id: GroupId, now: Int) -> Readiness {
   if @replicas[id].basis_in_copies(now) is none { :unready } else { :has_copies }
 }
 
+// A host that stands aside is only passed over for copies that will last until the start, which is
+// a heartbeat after the asking.
+fn Node.readiness_to_ask(self, id: GroupId, now: Int, asks_at: Int) -> Readiness {
+  passes_over =
+    @memory.replies.any(reply => reply is some(latest) and latest.standings[id].stands_aside)
+  @readiness(id, if passes_over { asks_at + @steadiness.longest_gap() } else { now })
+}
+
 // It can't start anything, so the hosts that it does reach mustn't leave groups to it. A node that
 // has heard from nobody may have only just come back, and is still worth waiting for.
 fn Node.is_in_minority(self) -> Bool {
@@ -447,12 +451,15 @@ fn Node.is_in_minority(self) -> Bool {
 // or with a phase that it has had no heartbeat to end.
 fn Node.standing(self, id: GroupId, now: Int) -> Standing {
   stands_aside = @steadiness.stands_aside(id, now)
-  is_stuck = stands_aside
-    and now > @steadiness.next_heartbeat()
-    and not @replicas[id].lease.may_be_running(now)
+  next_heartbeat = @steadiness.next_heartbeat()
+  is_stuck = stands_aside and now > next_heartbeat and not @replicas[id].lease.may_be_running(now)
   Standing {
     phase: if is_stuck { :idle } else { @replicas[id].phase },
-    readiness: if @is_in_minority() { :unready } else { @readiness(id, now) },
+    readiness: if @is_in_minority() {
+      :unready
+    } else {
+      @readiness_to_ask(id, now, next_heartbeat)
+    },
     stands_aside,
     bound_to: if stands_aside { none } else { @replicas[id].lease.bound_to(now) },
     turn: @replicas[id].lease.promise.turn,

@@ -35,7 +35,7 @@ pub fn Steadiness.new(closet: Closet, now: Int) -> Steadiness {
 }
 
 // The most that the clock counts between heartbeats. A fast one's readings skip some milliseconds.
-fn Steadiness.longest_gap(self) -> Int { @timing.heartbeat + 1 }
+pub fn Steadiness.longest_gap(self) -> Int { @timing.heartbeat + 1 }
 
 pub fn Steadiness.next_heartbeat(self) -> Int { @last_heartbeat + @longest_gap() }
 

@@ -364,6 +364,10 @@ test "every group runs again once its machine is back, protected or not" (seed: 
   try_several(seed, try_return)
 }
 
+test "an unsteady host doesn't wait for a copy that's about to be too old" {
+  try_return(each(336, 10758, 48509))
+}
+
 test "no storm breaks a rule" (seed: Int) {
   var rng = random.new(seed)
   expect report(random_closet(edit rng), 1, seed).text.starts_with("No rule was broken")
