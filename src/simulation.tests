@@ -41,6 +41,10 @@ test "an owner's order doesn't override a host that's still running the group" {
   expect restarts("1m cut a c; 2m restore s c") == ""
 }
 
+test "an order for a running group doesn't excuse a later failure" {
+  expect restarts("0s stall-copies; 2h restore s c; 2h10s crash a") == ""
+}
+
 test "an owner's order waits for a majority, but not through a reboot" {
   order = "0s stall-copies; 20m crash a; 29m isolate c; 30m restore s c"
   expect restarts("{order}; 30m2s heal") == "c owners_order"
