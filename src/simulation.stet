@@ -274,6 +274,11 @@ fn Simulation.act(edit self, action: Action) {
 }
 
 fn Simulation.restore(edit self, id: GroupId, host: HostId) {
+  // No node learns of an order for a group that's running anywhere.
+  claim every runner: HostId {
+    if (old @referee).is_running(runner, id) { identical(@cluster, old @cluster) }
+  }
+
   power = @machines[host].power
   if power is not :on { return @record(:order_missed(host, power)) }
   @cluster.order_restore(host, id)

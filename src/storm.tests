@@ -373,14 +373,18 @@ test "no storm breaks a rule" (seed: Int) {
   expect report(random_closet(edit rng), 1, seed).text.starts_with("No rule was broken")
 }
 
-// The referee takes a node's word that it had an order, so this checks that against the log.
+// The referee takes a node's word that it had an order, so this checks that against the log. An
+// order only counts if it was given while the group was down.
 fn expect_starts_were_ordered(world: simulation.Simulation) {
   var orders = Map<(HostId, GroupId), Int>()  // when each unused one was given
+  var is_down = world.closet.groups.map(_ => false)
   for entry in world.log {
     match entry.happening {
-      :action(:restore(id, host)) => orders[(host, id)] = entry.at
+      :action(:restore(id, host)) => if is_down[id] { orders[(host, id)] = entry.at }
+      :ended(_, id, _) => is_down[id] = true
       :action(:boot(booted)) => orders.retain(((host, _), _) => host != booted)
       :started(host, id, basis, _) => {
+        is_down[id] = false
         order = orders.swap_remove((host, id))
         if basis is not :owners_order { continue }
         crystal = world.machines[host].clock
@@ -404,6 +408,24 @@ test "in a storm, an order excuses the age of one start's copies and nothing els
 
   end = simulation.settled_after(sample, faults[faults.size - 1].at)
   world = simulation.run(sample, faults + orders, end, seed)
+  expect world.referee.violations == []
+  expect_starts_were_ordered(world)
+}
+
+test "an order that's given just before or after a failure only counts if the group is down" (
+  seed: Int,
+) {
+  var rng = random.new(seed)
+  sample = strict_closet(edit rng)
+  takeover = sample.timing.takeover()
+  fault = random_fault(sample, sample.groups[0].home, edit rng)
+  var events = fault.events(2 * takeover, 3 * takeover)
+  events.push(Event { at: 0, action: :stall_copies })
+  for host in 0..sample.hosts.size {
+    events.push(Event { at: rng.between(takeover, 3 * takeover), action: :restore(0, host) })
+  }
+
+  world = simulation.run(sample, events, 5 * takeover, seed)
   expect world.referee.violations == []
   expect_starts_were_ordered(world)
 }
