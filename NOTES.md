@@ -13,8 +13,6 @@
 - Should a `restore` of one service cover those that move with it? Here it does, so they may restart
   from copies beyond their own `max-age`, and the timeline names the group's first service. The
   alternative is an order for each.
-- Should a `restore` be refused while the service is still running? Here it's kept for 80s by
-  default, and excuses an old copy if the host fails in that time.
 - Should the data that a failed host never sent be kept when it returns? Here the first new copy
   overwrites it, although the owner might have salvaged it.
 - Should a copy come by way of a third machine when one link is broken? Here it doesn't. It grows
@@ -24,7 +22,8 @@
 
 ## Rules that must always hold
 1. A service never runs on two machines at once, while the clocks keep to the stated limit.
-2. A service never restarts by itself from a copy that's older than its owner allows.
+2. A service never restarts by itself from a copy that's older than its owner allows. Such a
+   copy is only used on an order that was given while the service was down.
 3. A machine never takes its own disk for the latest once the service has run somewhere else.
 4. A service is called protected only when a concrete plan fits for every single-machine failure.
 5. A protected service does come back when one machine fails, and every service does once that
@@ -54,6 +53,9 @@
   machine says that the group hasn't run there since. When several machines have failed, it may be
   unable to tell. Its disk then counts as a copy, and if that's too old, the group waits for
   `restore`.
+- A `restore` is refused, and changes nothing, if the group is running anywhere, or is stopping or
+  awaiting a watchdog. If it's running twice, the timeline names the host that's listed first. A host
+  that's off or frozen misses the order instead.
 - A `restore` order is used up by the group's next start on that host, even one that didn't need it.
   It lapses at a reboot, or after twice the takeover time (80s by default, and longer on a slow
   clock). It never overrides the votes, memory, devices or a missing copy.

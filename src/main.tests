@@ -4,16 +4,24 @@ import server/scenarios { CommandResult, run_command }
 const home: [u8] = embed "../examples/home.closet"
 const home_check: [u8] = embed "../test/expected/check.txt"
 const home_run: [u8] = embed "../test/expected/run.txt"
+const refused: [u8] = embed "../test/expected/refused.txt"
 const two_hosts = "host a\nmemory 1G\nhost b\nmemory 1G\nservice s\non a\nmemory 1G\nstateless\n"
+
+fn small_closet(clock: Str) -> Text {
+  "host a\nmemory 4G\nhost b\nmemory 4G\nhost c\nmemory 4G\nclock {clock}\n"
+    + "service s\non a\nmemory 1G\nmax-age 15m\ncopy b 1m ago every 5m\n"
+}
 
 fn with_tool(scene: fn()) {
   three_hosts = "{two_hosts}host c\nmemory 1G\n"
   slow_clock = three_hosts.replace("host a\n", "host a\nclock -40%\n")
+  small = small_closet("0ppm")
   files: List<(Str, [u8])> = [
     ("home", home),
     ("pair", two_hosts),
     ("trio", three_hosts.bytes),
     ("slow", slow_clock.bytes),
+    ("small", small.bytes),
     ("typo", "host a\nmemory lots\n"),
   ]
   scenarios.run(main, autostart: false, files: files, scene)
@@ -60,6 +68,19 @@ test "run explains itself" with scenarios {
   )
   with_tool(() => {
     expect run_command("run home {events}").stdout.contains(line)
+  })
+}
+
+test "an order for a running group is refused, unless it's missed" with scenarios {
+  events = "'30s restore s a' '1m freeze a' '1m5s restore s b' '1m6s restore s a'"
+  with_tool(() => {
+    expect run_command("run small {events} --until 1m7s")
+      == CommandResult { stdout: refused.utf8_lossy() }
+
+    // By then it's running on both a and b.
+    twice = run_command("run slow '1m isolate a' '1m42s restore s b' --until 1m42s")
+    expect twice.exit_code == 3
+      and twice.stdout.contains("b refuses the order, since s is running on a\n")
   })
 }
 

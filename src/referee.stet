@@ -59,6 +59,9 @@ pub fn Referee.running_on(self, host: HostId) -> List<GroupId> {
   @live[host].keys()
 }
 
+// The first host where the group is alive, even if it's stopping or its node is frozen.
+pub fn Referee.runner(self, id: GroupId) -> HostId? { @live.find_where(running => running.has(id)) }
+
 pub fn Referee.free_memory(self, closet: Closet, host: HostId) -> Int {
   closet.hosts[host].memory - @running_on(host).sum(id => closet.groups[id].memory())
 }

@@ -44,6 +44,8 @@ fn describe(closet: Closet, happening: Happening) -> Text {
     :ended(host, id, :off) => "{groups[id].name()} goes down with {hosts[host].name}"
     :ended(host, id, :frozen) => "{hosts[host].name}'s watchdog kills {groups[id].name()}"
     :order_missed(host, power) => "{hosts[host].name} misses the order, since it's {power.name}"
+    :order_refused(host, id, runner) => "{hosts[host].name} refuses the order, "
+      + "since {groups[id].name()} is running on {hosts[runner].name}"
     :order_blocked(host, found) => "{hosts[host].name} gets the order, but {found.describe()}"
   }
 }

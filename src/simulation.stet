@@ -25,6 +25,7 @@ pub type Happening =
   | stopping(HostId, GroupId)
   | ended(HostId, GroupId, Power)
   | order_missed(HostId, Power)
+  | order_refused(HostId, GroupId, runner: HostId)
   | order_blocked(HostId, Obstacle)
 
 pub data Entry { at: Int, happening: Happening }
@@ -281,6 +282,7 @@ fn Simulation.restore(edit self, id: GroupId, host: HostId) {
 
   power = @machines[host].power
   if power is not :on { return @record(:order_missed(host, power)) }
+  if @referee.runner(id) is some(runner) { return @record(:order_refused(host, id, runner)) }
   @cluster.order_restore(host, id)
   found = @cluster.nodes[host].obstacle(@closet, id, @reading(host)) else return
   @record(:order_blocked(host, found))

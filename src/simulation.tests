@@ -45,6 +45,12 @@ test "an order for a running group doesn't excuse a later failure" {
   expect restarts("0s stall-copies; 2h restore s c; 2h10s crash a") == ""
 }
 
+test "an order is refused until the group has really stopped" {
+  failure = "0s stall-copies; 20m {each("isolate a; 20m25s", "freeze a; 20m5s")} restore s c"
+  expect restarts(failure) == ""
+  expect restarts("{failure}; 20m33s restore s c") == "c owners_order"
+}
+
 test "an owner's order waits for a majority, but not through a reboot" {
   order = "0s stall-copies; 20m crash a; 29m isolate c; 30m restore s c"
   expect restarts("{order}; 30m2s heal") == "c owners_order"
