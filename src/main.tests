@@ -65,6 +65,7 @@ test "run explains itself" with scenarios {
     ("'1m crash pi' '2m restore dns pi'", "pi misses the order, since it's off"),
     ("'1m crash mini' '2m restore documents nuc'", "nuc gets the order, but has only 512M left"),
     ("'0s stall-copies' '2h crash nuc' '2h5m restore home-assistant pi'", "losing 2h2m of data"),
+    ("'1m crash nuc' '1m5s restore zigbee2mqtt pi'", "** restore zigbee2mqtt pi\n"),
   )
   with_tool(() => {
     expect run_command("run home {events}").stdout.contains(line)
