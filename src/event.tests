@@ -1,4 +1,5 @@
-import ./samples { three_hosts }
+import random
+import ./samples { random_closet, three_hosts }
 
 fn sample() -> Closet { three_hosts(["s; on a; memory 1G; stateless"]) }
 
@@ -20,6 +21,17 @@ test "every action is written as it's read" {
     "restore s b",
   )
   expect parse(sample(), "0s {text}").action.words(sample()) == text
+}
+
+test "an order is written as it's read, whichever service and host it names" (seed: Int) {
+  var rng = random.new(seed)
+  drawn = random_closet(edit rng)
+  for service in drawn.groups.flat_map(group => group.services) {
+    for host in drawn.hosts {
+      text = "restore {service.name} {host.name}"
+      expect parse(drawn, "0s {text}").action.words(drawn) == text
+    }
+  }
 }
 
 test "a wrong event is refused" {
