@@ -10,9 +10,6 @@
   to stay young for that long too.
 - The spec doesn't say what the clock limits are. Here the input states how fast or slow a clock may
   run. Clocks needn't agree on the time, but they're never set, and they run on with the power off.
-- Should a `restore` of one service cover those that move with it? Here it does, so they may restart
-  from copies beyond their own `max-age`, and the timeline names the group's first service. The
-  alternative is an order for each.
 - Should the data that a failed host never sent be kept when it returns? Here the first new copy
   overwrites it, although the owner might have salvaged it.
 - Should a copy come by way of a third machine when one link is broken? Here it doesn't. It grows

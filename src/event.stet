@@ -17,7 +17,7 @@ pub type Action =
   | delay(Milliseconds)
   | stall_copies
   | heal
-  | restore(GroupId, HostId)
+  | restore(GroupId, HostId, service: Text)  // It names one service, and covers its group.
 
 pub data Event { at: Milliseconds, action: Action }
 pub data BadEvent { message: Text }
@@ -47,7 +47,7 @@ fn parse_action(closet: Closet, words: [Str]) -> Action {
     ["heal"] => :heal
     ["restore", service, host] => {
       id = closet.group_of(service) else fail BadEvent { message: "no service is named {service}" }
-      :restore(id, parse_host(closet, host))
+      :restore(id, parse_host(closet, host), service)
     }
     else => fail BadEvent {
       message: "expected crash, boot, freeze, thaw or isolate HOST, cut or block HOST HOST, "
@@ -90,6 +90,6 @@ pub fn Action.words(self, closet: Closet) -> Text {
     :delay(time) => "delay {time_text(time)}"
     :stall_copies => "stall-copies"
     :heal => "heal"
-    :restore(id, host) => "restore {closet.groups[id].services[0].name} {hosts[host].name}"
+    :restore(_, host, service) => "restore {service} {hosts[host].name}"
   }
 }

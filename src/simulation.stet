@@ -270,7 +270,7 @@ fn Simulation.act(edit self, action: Action) {
     :delay(time) => @network.max_delay = time
     :stall_copies => @network.carries_copies = false
     :heal => @network = Network.healthy(@closet.timing)
-    :restore(id, host) => @restore(id, host)
+    :restore(id, host, _) => @restore(id, host)
   }
 }
 

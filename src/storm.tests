@@ -373,6 +373,10 @@ test "no storm breaks a rule" (seed: Int) {
   expect report(random_closet(edit rng), 1, seed).text.starts_with("No rule was broken")
 }
 
+fn order_for(sample: Closet, id: GroupId, host: HostId) -> Action {
+  :restore(id, host, sample.groups[id].services[0].name)
+}
+
 // The referee takes a node's word that it had an order, so this checks that against the log. An
 // order only counts if it was given while the group was down.
 fn expect_starts_were_ordered(world: simulation.Simulation) {
@@ -380,7 +384,7 @@ fn expect_starts_were_ordered(world: simulation.Simulation) {
   var is_down = world.closet.groups.map(_ => false)
   for entry in world.log {
     match entry.happening {
-      :action(:restore(id, host)) => if is_down[id] { orders[(host, id)] = entry.at }
+      :action(:restore(id, host, _)) => if is_down[id] { orders[(host, id)] = entry.at }
       :ended(_, id, _) => is_down[id] = true
       :action(:boot(booted)) => orders.retain(((host, _), _) => host != booted)
       :started(host, id, basis, _) => {
@@ -403,7 +407,7 @@ test "in a storm, an order excuses the age of one start's copies and nothing els
   faults = random_events(sample, seed)
   orders = faults.map(fault => Event {
     at: fault.at + rng.below(sample.timing.takeover()),
-    action: :restore(rng.below(sample.groups.size), rng.below(sample.hosts.size)),
+    action: order_for(sample, rng.below(sample.groups.size), rng.below(sample.hosts.size)),
   })
 
   end = simulation.settled_after(sample, faults[faults.size - 1].at)
@@ -422,7 +426,10 @@ test "an order that's given just before or after a failure only counts if the gr
   var events = fault.events(2 * takeover, 3 * takeover)
   events.push(Event { at: 0, action: :stall_copies })
   for host in 0..sample.hosts.size {
-    events.push(Event { at: rng.between(takeover, 3 * takeover), action: :restore(0, host) })
+    events.push(Event {
+      at: rng.between(takeover, 3 * takeover),
+      action: order_for(sample, 0, host),
+    })
   }
 
   world = simulation.run(sample, events, 5 * takeover, seed)
