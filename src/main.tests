@@ -5,6 +5,10 @@ const home: [u8] = embed "../examples/home.closet"
 const home_check: [u8] = embed "../test/expected/check.txt"
 const home_run: [u8] = embed "../test/expected/run.txt"
 const refused: [u8] = embed "../test/expected/refused.txt"
+const cut_link: [u8] = embed "../test/expected/cut_link.txt"
+const at_max_age: [u8] = embed "../test/expected/at_max_age.txt"
+const restored: [u8] = embed "../test/expected/restored.txt"
+const order_too_early: [u8] = embed "../test/expected/order_too_early.txt"
 const two_hosts = "host a\nmemory 1G\nhost b\nmemory 1G\nservice s\non a\nmemory 1G\nstateless\n"
 
 fn small_closet(clock: Str) -> Text {
@@ -82,6 +86,18 @@ test "an order for a running group is refused, unless it's missed" with scenario
     twice = run_command("run slow '1m isolate a' '1m42s restore s b' --until 1m42s")
     expect twice.exit_code == 3
       and twice.stdout.contains("b refuses the order, since s is running on a\n")
+  })
+}
+
+test "run lists the copies of running services that are older than max-age" with scenarios {
+  (arguments, report) = each(
+    ("'1m cut nuc pi' --until 1h", cut_link),
+    ("'0s stall-copies' --until 13m", at_max_age),
+    ("'0s stall-copies' '2h crash nuc' '2h5m restore zigbee2mqtt pi' --until 2h20m", restored),
+    ("'0s stall-copies' '2h restore home-assistant pi' '2h10s crash nuc'", order_too_early),
+  )
+  with_tool(() => {
+    expect run_command("run home {arguments}") == CommandResult { stdout: report.utf8_lossy() }
   })
 }
 
