@@ -12,8 +12,6 @@
   run. Clocks needn't agree on the time, but they're never set, and they run on with the power off.
 - Should the data that a failed host never sent be kept when it returns? Here the first new copy
   overwrites it, although the owner might have salvaged it.
-- Should a copy come by way of a third machine when one link is broken? Here it doesn't. It grows
-  old with no warning, and the next failure can leave a protected service down.
 - Should `check` fail if the file gives a clock that's beyond the limit? Here it prints a warning,
   but still calls services protected, and can exit with 0.
 
@@ -58,6 +56,10 @@
   clock). It never overrides the votes, memory, devices or a missing copy.
 - Devices with the same name are interchangeable, and any number of services can share one.
 - Each disk is copied on its own schedule, so a group's disks may be from different moments. A copy
-  travels as fast as any other message, and comes only from a host that's running the service.
+  travels as fast as any other message, and comes only from a host that's running the service. It
+  never travels through a third machine, so the copies behind a broken link grow old.
+- `run` lists each copy whose true age is strictly over `max-age` at the end, if its service is then
+  running (or still stopping). That includes copies on hosts that are off, and a disk that the service
+  left behind, which is aged from when it stopped there. The list doesn't change the exit code.
 - A file whose services don't fit where they start is refused.
 - Ages, losses and downtime are printed rounded up to a second.

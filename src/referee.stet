@@ -14,6 +14,8 @@ pub data Source { service: Text, snapshot: Snapshot, age: Int?, lost: Int }
 
 pub data Run { host: HostId, started: Int, ended: Int?, sources: List<Source> }
 
+pub data OldCopy { service: Text, host: HostId, age: Int, max_age: Int }
+
 data Disks { service: Text, max_age: Int, by_host: List<Snapshot?> }
 
 pub type Referee {
@@ -150,6 +152,25 @@ pub fn Referee.snapshot(self, id: GroupId, host: HostId, now: Int) -> Snapshot {
 
 pub fn Referee.store(edit self, id: GroupId, volume: Size, host: HostId, snapshot: Snapshot) {
   @disks[id][volume].by_host[host] = snapshot
+}
+
+// The copies of running services that are truly older than their owner allows.
+pub fn Referee.old_copies(self, now: Int) -> List<OldCopy> {
+  var found = List<OldCopy>()
+  for id, group in @disks {
+    if @runner(id) is none { continue }
+    for disks in group {
+      for host, held in disks.by_host {
+        snapshot = held else continue
+        age = now - snapshot.at
+        if age > disks.max_age and not @live[host].has(id) {
+          found.push(OldCopy { service: disks.service, host, age, max_age: disks.max_age })
+        }
+      }
+    }
+  }
+
+  found
 }
 
 // The running time whose writes are in `had` and not in `has`. Each run starts from a snapshot of

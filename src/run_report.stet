@@ -1,4 +1,5 @@
-// What the run command prints: a timeline, what became of each service, and why any stayed down.
+// What the run command prints: a timeline, what became of each service, why any stayed down, and
+// which copies have grown too old.
 import unicode
 import ./closet { Closet, GroupId, Service }
 import ./lease { HostId }
@@ -8,7 +9,13 @@ import ./simulation { Happening, Simulation }
 import ./units { hour, minute, second, time_text }
 
 pub fn report(world: Simulation) -> Text {
-  sections: List<Text> = [timeline(world), outcomes(world), reasons(world), verdict(world)]
+  sections: List<Text> = [
+    timeline(world),
+    outcomes(world),
+    reasons(world),
+    old_copies(world),
+    verdict(world),
+  ]
   sections.filter(section => not section.is_empty()).join("\n")
 }
 
@@ -122,6 +129,16 @@ fn reason(world: Simulation, id: GroupId, host: HostId) -> Text {
   found = world.cluster.nodes[host].obstacle(world.closet, id, world.reading(host))
     else return "doesn't have the votes yet"
   found.describe()
+}
+
+fn old_copies(world: Simulation) -> Text {
+  var text = ""
+  for found in world.referee.old_copies(world.now) {
+    text.add("  {world.closet.hosts[found.host].name}'s copy of {found.service} is ")
+    text.add("{time_text(found.age)} old (max-age {time_text(found.max_age)})\n")
+  }
+
+  if text.is_empty() { "" } else { "Copies older than max-age\n{text}" }
 }
 
 pub fn verdict(world: Simulation) -> Text {

@@ -35,4 +35,7 @@ minecraft is down
   mini has only 4G left, of 5G needed
   pi has no copy of minecraft
 
+Copies older than max-age
+  nuc's copy of documents is 20h13m old (max-age 6h)
+
 No service ran twice at once, or restarted by itself from a copy that was too old.
