@@ -45,6 +45,23 @@ test "check prints each plan, and fails unless everything is protected" with sce
   })
 }
 
+test "check protects nothing if a clock is beyond the limit" with scenarios {
+  plans = "If a fails\n  s moves to b\n  memory in use afterward: b 1G of 4G, c 0M of 4G\n\n"
+    + "If b fails\n  memory in use afterward: a 1G of 4G, c 0M of 4G\n\n"
+    + "If c fails\n  memory in use afterward: a 1G of 4G, b 0M of 4G\n\n"
+  exposed = "Not protected: s\nc's clock is beyond the stated clock-limit.\n"
+  (clock, exit_code, verdict) = each<(Str, u8, Str)>(
+    ("+1001ppm", 1, exposed),
+    ("-1001ppm", 1, exposed),
+    ("+1000ppm", 0, "Protected: s\n"),
+    ("-1000ppm", 0, "Protected: s\n"),
+  )
+  with_tool(() => {
+    scenarios.write_file("small", small_closet(clock))
+    expect run_command("check small") == CommandResult { exit_code, stdout: plans + verdict }
+  })
+}
+
 test "a file that's missing or wrong is refused" with scenarios {
   with_tool(() => {
     expect run_command("check nowhere") == refusal("nowhere: no such file or folder")
