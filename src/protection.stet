@@ -4,6 +4,7 @@ import ./closet { Closet, Group, GroupId }
 import ./lease { HostId, is_majority }
 import ./obstacle
 import ./plan { Plan, load }
+import ./simulation { Simulation }
 
 // Rule 4. `plans` has the plan for losing each host.
 pub fn is_protected(closet: Closet, plans: [Plan], id: GroupId) -> Bool {
@@ -31,6 +32,23 @@ pub fn is_protected(closet: Closet, plans: [Plan], id: GroupId) -> Bool {
   }
 
   true
+}
+
+// Whatever happens to a closet, a group that's called protected never runs twice at once.
+pub proof fn protected_runs_once(
+  world: Simulation,
+  plans: List<Plan>,
+  id: GroupId,
+  a: HostId,
+  b: HostId,
+) {
+  require plans.size == world.closet.hosts.size, id < world.closet.groups.size
+  require every plan in plans { plan.places.size == world.closet.groups.size }
+  require world.referee.is_running(a, id), world.referee.is_running(b, id)
+
+  claim if is_protected(world.closet, plans, id) { a == b } by {
+    simulation.never_runs_twice(world, id, a, b)
+  }
 }
 
 fn memory_used(closet: Closet, plan: Plan, host: HostId) -> Int {
