@@ -12,15 +12,14 @@
   run. Clocks needn't agree on the time, but they're never set, and they run on with the power off.
 - Should the data that a failed host never sent be kept when it returns? Here the first new copy
   overwrites it, although the owner might have salvaged it.
-- Should `check` fail if the file gives a clock that's beyond the limit? Here it prints a warning,
-  but still calls services protected, and can exit with 0.
 
 ## Rules that must always hold
 1. A service never runs on two machines at once, while the clocks keep to the stated limit.
 2. A service never restarts by itself from a copy that's older than its owner allows. Such a
    copy is only used on an order that was given while the service was down.
 3. A machine never takes its own disk for the latest once the service has run somewhere else.
-4. A service is called protected only when a concrete plan fits for every single-machine failure.
+4. A service is called protected only when a concrete plan fits for every single-machine failure,
+   and no host's clock is beyond the limit.
 5. A protected service does come back when one machine fails, and every service does once that
    machine is back. However one machine keeps failing and returning, while all else is healthy, a
    protected service is never down for more than three takeover times at a stretch. Rule 2 comes

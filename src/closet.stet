@@ -40,9 +40,11 @@ pub spec fn Closet.has_devices(self, host: HostId, id: GroupId) -> Bool {
     }
 }
 
-// A line for each clock that voids the guarantees.
+// Its clock is beyond the stated limit, which voids the guarantees.
+pub fn Host.has_wild_clock(self, timing: Timing) -> Bool { @clock_error.abs() > timing.drift }
+
 pub fn Closet.clock_warnings(self) -> Text {
-  wild = @hosts.filter(host => host.clock_error.abs() > @timing.drift)
+  wild = @hosts.filter(host => host.has_wild_clock(@timing))
   wild.map(host => "{host.name}'s clock is beyond the stated clock-limit.\n").join("")
 }
 

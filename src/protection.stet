@@ -13,6 +13,7 @@ pub fn is_protected(closet: Closet, plans: [Plan], id: GroupId) -> Bool {
 
   claim result == every lost, plan in plans {
     closet.hosts.size >= 3
+      and closet.hosts[lost].clock_error.abs() <= closet.timing.drift
       and plan.places[id] is some(host)
       and host != lost
       and host < closet.hosts.size
@@ -23,6 +24,7 @@ pub fn is_protected(closet: Closet, plans: [Plan], id: GroupId) -> Bool {
   group = closet.groups[id]
   for lost, plan in plans {
     if not is_majority(closet.hosts.size - 1, closet.hosts.size) { return false }
+    if closet.hosts[lost].has_wild_clock(closet.timing) { return false }
     host = plan.places[id] else return false
     if host == lost or memory_used(closet, plan, host) > closet.hosts[host].memory { return false }
     if obstacle.missing_device(group, closet.hosts[host]) is not none { return false }
