@@ -329,6 +329,26 @@ test "protected groups survive a machine that returns with broken links" (seed: 
   try_several(seed, try_partial_return)
 }
 
+// Standing aside may cost data, so one failure is never a reason, however long it lasts.
+fn try_one_fault(seed: Int) {
+  var rng = random.new(seed)
+  sample = random_closet(edit rng)
+  lost = sample.groups[0].home
+  at = rng.below(30 * second)
+  away = rng.below(2 * sample.timing.takeover())
+  end = at + away + rng.below(2 * sample.timing.lease)
+  world = simulation.run(sample, random_fault(sample, lost, edit rng).events(at, away), end, seed)
+  for host, member in world.cluster.nodes {
+    now = world.reading(host)
+    var asked = copy member
+    expect not asked.answer(host, member.poll(now), now).standings[0].stands_aside
+  }
+}
+
+test "no machine stands aside after just one failure" (seed: Int) {
+  try_several(seed, try_one_fault)
+}
+
 // Half of the disks here are copied all the time, and yet pass their max-age during a takeover.
 fn strict_closet(edit rng: random.Rng) -> Closet {
   var sample = random_closet(edit rng)
