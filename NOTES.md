@@ -1,17 +1,8 @@
 # Notes
 
 ## Open questions
-- Is a copy's age counted up to the failure, or up to the restart? Here it's up to the restart, which
-  is stricter: the safe wait counts against the owner's limit.
-- Is a service protected if its copy is young enough now, but won't always be? Here it isn't. The
-  plan has to work at the worst moment of the copy's schedule.
-- Has a machine failed if it can speak but not hear, or can only reach a minority? Here it has.
-  Taking over from it can take a lease longer (20s by default), so a protected service's copies have
-  to stay young for that long too.
-- The spec doesn't say what the clock limits are. Here the input states how fast or slow a clock may
-  run. Clocks needn't agree on the time, but they're never set, and they run on with the power off.
-- Should the data that a failed host never sent be kept when it returns? Here the first new copy
-  overwrites it, although the owner might have salvaged it.
+- Should an order that was given while a group was down end if the group restarts on another host?
+  Here it lasts for its 80s, so it also excuses an old copy if that host fails in that time.
 
 ## Rules that must always hold
 1. A service never runs on two machines at once, while the clocks keep to the stated limit.
@@ -27,22 +18,30 @@
 6. A service only starts where it has its memory, its devices and the services it belongs with.
 
 ## Other rules
+- A copy's age counts up to the restart, so the safe wait counts against `max-age`.
+- Protection is judged at the worst moment of each copy's schedule.
+- A machine has failed if it can speak but not hear, or can only reach a minority. Taking over from
+  it can take a lease longer (20s by default), so a protected service's copies have to stay young
+  for that long too.
+- The file states how fast or slow a clock may run, and exactly that is within the limit. Clocks
+  needn't agree on the time, but they're never set, and they run on with the power off.
 - A group ranks where its first service is listed. Nothing that's running is stopped or moved to
   make room, even for a more important group.
 - A group that isn't protected still restarts if its copies happen to be young enough, but only in
   the memory that the prepared plan leaves over.
 - A group restarts on the host with its latest disks, if that's back in touch with a majority before
-  another has begun to take over. Otherwise the host whose copies are refreshed most often is
-  preferred. It doesn't move back.
+  another has begun to take over, and doesn't stand aside. Otherwise the host whose copies are
+  refreshed most often is preferred. It doesn't move back.
 - A host stands aside for a group if it has returned while the group was down, has failed again, and
   is still failing a safe wait (32s by default) after the group went down. Any steady host that can
   run the group then comes first, although its copy loses data. If none can, the host still gets it.
   - A restart only counts as the end of that outage once it has lasted for a lease (20s).
-  - Lost or late messages only count as a failure once the host has been back for a lease.
+  - Lost or late messages only count as a failure once the host has been back for a lease. So on a
+    bad network, a host that has only failed once may still come to stand aside.
   - A host that stands aside and can't hear every machine waits until the group has been down for
     three takeover times before it takes it back.
 - Once a group has moved, its old home gets copies at the service's shortest interval. The first one
-  overwrites the data that was left there.
+  overwrites the data that was left there, even what was never sent.
 - A host knows that its disks are the latest if a majority has kept voting only for it, or if every
   machine says that the group hasn't run there since. When several machines have failed, it may be
   unable to tell. Its disk then counts as a copy, and if that's too old, the group waits for

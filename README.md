@@ -10,9 +10,11 @@ failure, and then lets you pull the plugs.
     tmp/main run examples/home.closet '0s stall-copies' '2h crash nuc' '2h5m restore home-assistant pi'
     tmp/main storm examples/home.closet --count 500
 
-- `check` prints the plan for losing each machine, and which services are protected.
-- `run` plays your events, and prints a timeline, the table below, and why anything stayed down. It
-  takes `--until TIME` and `--seed N`. Data lost is the running time whose writes are gone.
+- `check` prints the plan for losing each machine, and which services are protected. None is, if a
+  host's clock is beyond the limit.
+- `run` plays your events, and prints a timeline, the table below, why anything stayed down, and
+  which copies of running services are older than `max-age` at the end. It takes `--until TIME` and
+  `--seed N`. Data lost is the running time whose writes are gone.
 - `storm` plays random events. If a rule breaks, it prints the arguments that replay it.
 
 ```
@@ -61,17 +63,19 @@ Each is one argument: a time from the start, and then an action.
 | `lose 30%`, `delay TIME` | Messages are lost and repeated, or take up to that long. |
 | `stall-copies` | Disks are no longer copied. |
 | `heal` | The links, the messages and the copying all work again. |
-| `restore SERVICE HOST` | The owner accepts that host's copies of the service and all that move with it, however old. |
+| `restore SERVICE HOST` | The owner accepts that host's copies of the service and all that move with it, however old. It's refused if they're still running anywhere. |
 
 ## How the nodes work
 Services that belong together form a group. A node runs a group only while a majority of the nodes,
 itself included, keeps voting for that, so it takes three machines to survive losing one. Without those votes, it
 stops the group, or its watchdog does. A voter won't change sides until a lease, a heartbeat and the
 stop time have passed, stretched for the slowest holder and the fastest voter. Each node keeps a plan
-for losing every machine, and asks for its share when that wait is over.
+for losing every machine, and asks for its share when that wait is over. A machine that keeps
+failing and returning would start the wait again each time, so it stands aside, and only takes back
+the groups that no steady machine can run.
 
-In src/, the rules are in `lease`, `replica`, `node` and `plan`. `cluster` holds the nodes,
-`simulation` runs them, and `referee` watches in true time.
+In src/, the rules are in `lease`, `replica`, `steadiness`, `node` and `plan`. `cluster` holds the
+nodes, `simulation` runs them, and `referee` watches in true time.
 
 ## How sure it is
 The numbers are those of the rules in NOTES.md. The proofs are about the code that the program runs.
@@ -89,12 +93,14 @@ They don't show that it never panics, or that anything ever starts.
   whose dates are within `max-age` even if the clock is as slow as it may be. A disk begins with the
   file's age and limit. After that, it's only dated at a moment when the service is running on it,
   or by the date that a new copy comes with. That this date is right is only tested.
-- A `restore` order ends at the next start and at a reboot, and excuses nothing after its deadline
-  or if a copy is missing. How long it lasts, and that it reaches the right group, are only tested.
-- (4) A service is called protected exactly when there are three or more machines, and the plan for
-  losing each has it on a survivor with its devices, memory for all that's planned there and, if it
-  moves, refreshed copies whose worst-case age is within `max-age`. This check is run on the plans
-  every time. Each plan keeps the survivors' own services where they are, so their memory counts.
+- (2) A `restore` for a group that's running anywhere changes no node. An order ends at the group's
+  next start on that host and at a reboot, and excuses nothing after its deadline or if a copy is
+  missing. How long it lasts, and that it reaches the right group, are only tested.
+- (4) A service is called protected exactly when there are three or more machines, their clocks are
+  all within the limit, and the plan for losing each has it on a survivor with its devices, memory
+  for all that's planned there and, if it moves, refreshed copies whose worst-case age is within
+  `max-age`. This check is run on the plans every time. Each plan keeps the survivors' own services
+  where they are, so their memory counts. A service that's called protected never runs twice at once.
   The formula for the worst-case age, and printing the verdict, are only tested.
 - (6) A node's host always has the devices and the memory for all the groups that it's asking for,
   running or stopping. A packing never puts more on a host than is free there. That `with` puts a
@@ -116,15 +122,19 @@ They don't show that it never panics, or that anything ever starts.
   | fails up to four times, and comes back | are running within the takeover time of its return, and so are all its other services |
   | crashes after an earlier outage that moved nothing has settled | run where the plan said, within the takeover time |
   | fails up to four times, and stays away | are running within the takeover time of the last failure, given a `max-age` of a day |
+  | keeps failing and returning, to a drawn rhythm or at the worst moments | are never down for more than three takeover times at a stretch, given the same `max-age` |
+  | returns in the middle of a takeover, with any of its links still broken | keep to that limit too |
 
   The checks of rule 5 stop there, and a protected service can stay down in these cases:
   - Several machines fail.
-  - A machine keeps failing, and its copies pass a tight `max-age`. The service waits for it.
-  - A link was already broken, so the copies behind it have grown old. Nothing warns of that.
+  - A machine keeps failing, and its copies pass `max-age`, as they can even while it runs the
+    service. The service waits for it.
+  - A link was already broken, so the copies behind it have grown old. `run` lists such copies while
+    the service is still running.
   - Services have already moved, since `check` judges them where the file puts them.
 - (2) That no node takes a disk for younger than it truly is, and that each start on an owner's
-  order had one, in random storms.
+  order had one that was given while the service was down, in random storms.
 - That the search finds a plan if there is one. It gives up after a million steps, and `check` then
   says so. Three hosts with 1,000 services simulate in about a second, and nine hosts packed tight
   with 200 in about 40s. A simulated week of the example takes about 2s.
-- Reading the input, measuring lost data, and the reports.
+- Reading the input, measuring lost data, finding old copies, and the reports.
