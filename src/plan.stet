@@ -114,29 +114,40 @@ pub fn rescue(closet: Closet, view: View, fallbacks: [HostId?]) -> Plan {
   claim adds_what_fits(closet, view.layout.places, result.places)
 
   var plan = Plan { places: view.layout.places }
-  plan.offer(closet, view, fallbacks, is_last_resort: false)
+  plan.fill(closet, (id, host) => view.has_latest(id, host) and not view.stands_aside(id, host))
+
+  // A host that stands aside for its own groups takes no others until those have found a place.
+  var keeps_room = view.layout.is_up.map(_ => false)
+  for (host, id) in view.standing_aside {
+    if plan.places[id] is none and view.has_latest(id, host) { keeps_room[host] = true }
+  }
+
+  plan.move_to(closet, fallbacks, (id, host) => {
+    view.can_start(id, host) and not view.stands_aside(id, host) and not keeps_room[host]
+  })
+
   if not view.standing_aside.is_empty() {
-    plan.offer(closet, view, fallbacks, is_last_resort: true)
+    plan.fill(closet, (id, host) => view.has_latest(id, host))
+    plan.move_to(closet, fallbacks, (id, host) => view.can_start(id, host))
   }
 
   plan
 }
 
-// Offers the groups that have no place to the steady hosts, or else to those that stand aside.
-fn Plan.offer(edit self, closet: Closet, view: View, fallbacks: [HostId?], is_last_resort: Bool) {
+// The prepared moves go first, so that a group whose copy just happens to be young can't take the
+// room of a protected one.
+fn Plan.move_to(
+  edit self,
+  closet: Closet,
+  fallbacks: [HostId?],
+  may_go: fn(GroupId, HostId) -> Bool,
+) {
   require @places.size == closet.groups.size
 
   claim adds_what_fits(closet, old @places, @places)
 
-  @fill(
-    closet,
-    (id, host) => view.has_latest(id, host) and view.can_start(id, host, is_last_resort),
-  )
-
-  // The prepared moves go first, so that a group whose copy just happens to be young can't take
-  // the room of a protected one.
-  @fill(closet, (id, host) => fallbacks[id] == host and view.can_start(id, host, is_last_resort))
-  @fill(closet, (id, host) => view.can_start(id, host, is_last_resort))
+  @fill(closet, (id, host) => fallbacks[id] == host and may_go(id, host))
+  @fill(closet, may_go)
 }
 
 // The layout once the hosts that have returned have taken their groups back.
@@ -155,11 +166,11 @@ fn View.has_latest(self, id: GroupId, host: HostId) -> Bool {
   @layout.is_up[host] and @readiness[host][id] is :has_latest
 }
 
-fn View.can_start(self, id: GroupId, host: HostId, is_last_resort: Bool) -> Bool {
-  @layout.is_up[host]
-    and @readiness[host][id] is not :unready
-    and @standing_aside.has((host, id)) == is_last_resort
+fn View.can_start(self, id: GroupId, host: HostId) -> Bool {
+  @layout.is_up[host] and @readiness[host][id] is not :unready
 }
+
+fn View.stands_aside(self, id: GroupId, host: HostId) -> Bool { @standing_aside.has((host, id)) }
 
 // Packs the groups that have no place into the memory that's left, on hosts with their devices.
 fn Plan.fill(edit self, closet: Closet, may_go: fn(GroupId, HostId) -> Bool) {

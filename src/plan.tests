@@ -59,6 +59,17 @@ test "a host that stands aside only gets what no steady host can take" {
   expect rescue(two, view, [0, none]).places == [2, 2]
 }
 
+test "a host that stands aside keeps the room for a group that only it can run" {
+  two = three_hosts(["s; on b; memory 3G; stateless", "t; on a; memory 3G; stateless"])
+  view = View {
+    layout: Layout { is_up: [true, true, false], places: [none, none] },
+    readiness: [[:has_copies, :has_latest], [:has_latest, :unready], [:unready, :unready]],
+    standing_aside: Set.of([(1, 0), (0, 1)]),
+  }
+
+  expect rescue(two, view, [0, none]).places == [1, 0]
+}
+
 test "a rescue leaves a group down if no host has its device" {
   one = three_hosts(["s; on a; memory 1G; stateless; needs radio"])
   view = View {
