@@ -393,6 +393,29 @@ test "no storm breaks a rule" (seed: Int) {
   expect report(random_closet(edit rng), 1, seed).text.starts_with("No rule was broken")
 }
 
+// After a storm, every machine is back. A group may have lost its room, but not just its votes.
+fn try_calm(seed: Int) {
+  var rng = random.new(seed)
+  sample = lenient_closet(edit rng)
+  var events = random_events(sample, seed)
+  at = events[events.size - 1].at + second
+  events.push(Event { at, action: :heal })
+  for host in 0..sample.hosts.size { events.push(Event { at, action: :boot(host) }) }
+  world = simulation.run(sample, events, at + 10 * sample.timing.takeover(), seed)
+  for id in 0..sample.groups.size {
+    if world.referee.runner(id) is not none { continue }
+    for host, member in world.cluster.nodes {
+      expect member.obstacle(sample, id, world.reading(host)) is not none
+    }
+  }
+}
+
+test "after a storm, every group runs that some machine could run" (seed: Int) { try_calm(seed) }
+
+test "two hosts that both stand aside don't split the votes for good" {
+  try_calm(each(13010, 15389))
+}
+
 fn order_for(sample: Closet, id: GroupId, host: HostId) -> Action {
   :restore(id, host, sample.groups[id].services[0].name)
 }
