@@ -46,6 +46,7 @@ data Fallback { host: HostId?, until: Int }
 
 // What a node loses with its power.
 data Memory {
+  booted_at: Int,
   replies: List<Reply?>,  // the latest from each other host, while it's recent
   heard_at: List<Int?>,
   was_in_touch: List<Bool>,
@@ -57,6 +58,7 @@ data Memory {
 
 fn Memory.new(closet: Closet, now: Int) -> Memory {
   Memory {
+    booted_at: now,
     replies: List.filled(closet.hosts.size, none),
     heard_at: List.filled(closet.hosts.size, none),
     was_in_touch: closet.hosts.map(_ => false),
@@ -447,23 +449,25 @@ fn Node.is_in_minority(self) -> Bool {
   @memory.has_majority_since is none and @memory.was_in_touch.has(true)
 }
 
-// A node that stands aside doesn't hold the others up with its promise, which each reboot renews,
+// A node that stands aside doesn't hold the others up with a promise that a reboot has renewed,
 // or with a phase that it has had no heartbeat to end.
 fn Node.standing(self, id: GroupId, now: Int) -> Standing {
   stands_aside = @steadiness.stands_aside(id, now)
   next_heartbeat = @steadiness.next_heartbeat()
-  is_stuck = stands_aside and now > next_heartbeat and not @replicas[id].lease.may_be_running(now)
+  held = @replicas[id].lease
+  hides_phase = stands_aside and now > next_heartbeat and not held.may_be_running(now)
+  hides_promise = stands_aside and held.promise.until == @memory.booted_at + held.timing.safe_wait()
   Standing {
-    phase: if is_stuck { :idle } else { @replicas[id].phase },
+    phase: if hides_phase { :idle } else { @replicas[id].phase },
     readiness: if @is_in_minority() {
       :unready
     } else {
       @readiness_to_ask(id, now, next_heartbeat)
     },
     stands_aside,
-    bound_to: if stands_aside { none } else { @replicas[id].lease.bound_to(now) },
-    turn: @replicas[id].lease.promise.turn,
-    ran_in: @replicas[id].lease.ran_in(),
+    bound_to: if hides_promise { none } else { held.bound_to(now) },
+    turn: held.promise.turn,
+    ran_in: held.ran_in(),
   }
 }
 
