@@ -35,6 +35,7 @@
 - A host stands aside for a group if it has returned while the group was down, has failed again, and
   is still failing a safe wait (32s by default) after the group went down. Any steady host that can
   run the group then comes first, although its copy loses data. If none can, the host still gets it.
+  - Another host only comes first once it has had a majority for a lease.
   - A restart only counts as the end of that outage once it has lasted for a lease (20s).
   - Lost or late messages only count as a failure once the host has been back for a lease. So on a
     bad network, a host that has only failed once may still come to stand aside.

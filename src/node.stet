@@ -9,6 +9,7 @@ import ./obstacle { Obstacle }
 import ./plan { Layout, Plan, Readiness, View }
 import ./replica { Basis, Phase, Replica }
 import ./steadiness { Steadiness }
+import ./timing { Timing }
 
 pub data VolumeId { group: GroupId, index: Size }
 
@@ -229,12 +230,12 @@ pub fn Node.tick(edit self, closet: Closet, now: Int) -> List<Notice> {
     if @replicas[id].phase is :asking and @should_give_way(id, now) { @replicas[id].stop_asking() }
   }
 
-  since = @memory.has_majority_since else return notices
+  if @memory.has_majority_since is none { return notices }
   layout = @layout(now)
   if layout.places.has(none) {
     view = @view(layout, now)
     @prepare_plans(closet, view.expected_layout(), now)
-    @ask_for_orphans(closet, view, is_settled: now - since >= closet.timing.lease, now: now)
+    @ask_for_orphans(closet, view, now)
   } else {
     @prepare_plans(closet, layout, now)
   }
@@ -330,7 +331,7 @@ fn Node.prepare_plans(edit self, closet: Closet, layout: Layout, now: Int) {
 
 // A node that has only just found a majority isn't settled. It doesn't turn to its copies yet,
 // since the host with the latest disks may be about to answer.
-fn Node.ask_for_orphans(edit self, closet: Closet, view: View, is_settled: Bool, now: Int) {
+fn Node.ask_for_orphans(edit self, closet: Closet, view: View, now: Int) {
   proved require closet == @closet, @is_own_share(view.layout.places)
 
   claim every id, before in old @replicas {
@@ -349,7 +350,7 @@ fn Node.ask_for_orphans(edit self, closet: Closet, view: View, is_settled: Bool,
     invariant every at, replica in @replicas { replica.phase is :idle or places[at] == @me }
 
     if place == @me
-        and (is_settled or @may_have_latest[id])
+        and (@is_settled(closet.timing, now) or @may_have_latest[id])
         and not @should_hold_back(view.layout, id, now)
         and @promised_to(id, now).all(host => host == @me) {
       @replicas[id].begin_asking()
@@ -435,12 +436,18 @@ fn Node.readiness(self, id: GroupId, now: Int) -> Readiness {
   if @replicas[id].basis_in_copies(now) is none { :unready } else { :has_copies }
 }
 
-// A host that stands aside is only passed over for copies that will last until the start, which is
-// a heartbeat after the asking.
+// A host that stands aside is only passed over by a node that's settled itself, and whose copies
+// will last until the start, which is a heartbeat after the asking.
 fn Node.readiness_to_ask(self, id: GroupId, now: Int, asks_at: Int) -> Readiness {
-  passes_over =
-    @memory.replies.any(reply => reply is some(latest) and latest.standings[id].stands_aside)
-  @readiness(id, if passes_over { asks_at + @steadiness.longest_gap() } else { now })
+  passes_over = not @may_have_latest[id]
+    and @memory.replies.any(reply => reply is some(latest) and latest.standings[id].stands_aside)
+  if not passes_over { return @readiness(id, now) }
+  if not @is_settled(@replicas[id].lease.timing, now) { return :unready }
+  @readiness(id, asks_at + @steadiness.longest_gap())
+}
+
+fn Node.is_settled(self, timing: Timing, now: Int) -> Bool {
+  @memory.has_majority_since is some(since) and now - since >= timing.lease
 }
 
 // It can't start anything, so the hosts that it does reach mustn't leave groups to it. A node that

@@ -62,6 +62,12 @@ test "a long power cut loses nothing" {
     == "a latest_disks"
 }
 
+test "a host that stands aside isn't passed over for one that has only just come back" {
+  outage = "60s crash a; 60s crash b; 70s boot a; 73s crash a; 120s boot a; 120s boot b"
+  sample = three_hosts(["s; on a; memory 1G; max-age 10m; copy b 0s ago every 2m"])
+  expect play(sample, outage).referee.running_on(0) == [0]
+}
+
 test "a host that was away doesn't restart from its own outdated disk" {
   expect restarts("1m crash a; 2m stall-copies; 1h crash b; 1h boot a") == "b young_copies"
 }

@@ -402,6 +402,7 @@ fn try_calm(seed: Int) {
   events.push(Event { at, action: :heal })
   for host in 0..sample.hosts.size { events.push(Event { at, action: :boot(host) }) }
   world = simulation.run(sample, events, at + 10 * sample.timing.takeover(), seed)
+  expect world.referee.violations == []
   for id in 0..sample.groups.size {
     if world.referee.runner(id) is not none { continue }
     for host, member in world.cluster.nodes {
