@@ -215,6 +215,17 @@ pub fn Node.tick(edit self, closet: Closet, now: Int) -> List<Notice> {
   for id in 0..@replicas.size {
     invariant every later in id..@replicas.size { @replicas[later] == (old @replicas)[later] }
 
+    // Without this, the search takes half a minute.
+    invariant every done in 0..id {
+      after = @replicas[done]
+      before = (old @replicas)[done].lease
+      if after.phase is :running {
+        after.lease.has_held(before, now)
+      } else {
+        after.lease == before
+      }
+    }
+
     if @memory.has_majority_since is not none {
       @may_have_latest[id] = @seems_to_have_run_last(id, now)
     }
