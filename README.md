@@ -134,6 +134,8 @@ They don't show that it never panics, or that anything ever starts.
   - Services have already moved, since `check` judges them where the file puts them.
 - (2) That no node takes a disk for younger than it truly is, and that each start on an owner's
   order had one that was given while the service was down, in random storms.
+- That a machine doesn't stand aside after just one failure, on a healthy network. That once a storm
+  is over, no service stays down just for lack of votes.
 - That the search finds a plan if there is one. It gives up after a million steps, and `check` then
   says so. Three hosts with 1,000 services simulate in about a second, and nine hosts packed tight
   with 200 in about 40s. A simulated week of the example takes about 2s.

@@ -304,6 +304,7 @@ fn try_worst_moments(seed: Int) {
 }
 
 test "failures at the worst moments don't keep a protected group down for longer" (seed: Int) {
+  set_time_limit(120s)
   try_several(seed, try_worst_moments)
 }
 
