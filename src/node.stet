@@ -215,7 +215,7 @@ pub fn Node.tick(edit self, closet: Closet, now: Int) -> List<Notice> {
   for id in 0..@replicas.size {
     invariant every later in id..@replicas.size { @replicas[later] == (old @replicas)[later] }
 
-    // Without this, the search takes half a minute.
+    // Without these two, the search takes over a minute.
     invariant every done in 0..id {
       after = @replicas[done]
       before = (old @replicas)[done].lease
@@ -223,6 +223,12 @@ pub fn Node.tick(edit self, closet: Closet, now: Int) -> List<Notice> {
         after.lease.has_held(before, now)
       } else {
         after.lease == before
+      }
+    }
+
+    invariant every notice in notices {
+      if notice is :start(done, basis) {
+        done < id and @replicas[done].phase is :running and (old @replicas)[done].allows(basis, now)
       }
     }
 
