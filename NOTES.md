@@ -1,8 +1,11 @@
 # Notes
 
 ## Open questions
-- Should an order that was given while a group was down end if the group restarts on another host?
-  Here it lasts for its 80s, so it also excuses an old copy if that host fails in that time.
+- May a drained host take over a group that could have run elsewhere, if a protected group would
+  otherwise stay down? Here it does, since rule 5 comes first. For the same reason, it comes before
+  a host that stands aside.
+- Should `drain` and `refill` mention a group that's stopping, or whose host is frozen? Here they
+  don't, since `move` says that it isn't running.
 
 ## Rules that must always hold
 1. A service never runs on two machines at once, while the clocks keep to the stated limit.
@@ -16,6 +19,9 @@
    protected service is never down for more than three takeover times at a stretch. Rule 2 comes
    first: a copy that has passed `max-age` isn't used, even after repeated failures.
 6. A service only starts where it has its memory, its devices and the services it belongs with.
+7. A move never loses data, unless the machine with the latest data fails. Rules 1 and 6 hold
+   whatever fails during a move.
+8. An unfinished move never excuses a copy beyond `max-age`.
 
 ## Other rules
 - A copy's age counts up to the restart, so the safe wait counts against `max-age`.
@@ -31,7 +37,7 @@
   the memory that the prepared plan leaves over.
 - A group restarts on the host with its latest disks, if that's back in touch with a majority before
   another has begun to take over, and doesn't stand aside. Otherwise the host whose copies are
-  refreshed most often is preferred. It doesn't move back.
+  refreshed most often is preferred. It doesn't move back by itself.
 - A host stands aside for a group if it has returned while the group was down, has failed again, and
   is still failing a safe wait (32s by default) after the group went down. Any steady host that can
   run the group then comes first, although its copy loses data. If none can, the host still gets it.
@@ -50,9 +56,15 @@
 - A `restore` is refused, and changes nothing, if the group is running anywhere, or is stopping or
   awaiting a watchdog. If it's running twice, the timeline names the host that's listed first. A host
   that's off or frozen misses the order instead.
-- A `restore` order is used up by the group's next start on that host, even one that didn't need it.
-  It lapses at a reboot, or after twice the takeover time (80s by default, and longer on a slow
-  clock). It never overrides the votes, memory, devices or a missing copy.
+- A `restore` order ends at the group's next start on any host, even if its own host is cut off or
+  frozen then. It lapses at a reboot, or after twice the takeover time (80s by default, and longer
+  on a slow clock). It never overrides the votes, memory, devices or a missing copy.
+- A move's two hosts both get the order at once, and a reboot makes either forget it. The group
+  still counts as moving until it restarts or the three takeover times are up.
+- The old host keeps a moving group's memory until it hears that the group is running elsewhere.
+- A last copy only counts as the latest disk while its move lasts. After that it's an ordinary copy.
+- `drain` prints nothing for a group that's already moving. A takeover that the host has already
+  begun goes on.
 - Devices with the same name are interchangeable, and any number of services can share one.
 - Each disk is copied on its own schedule, so a group's disks may be from different moments. A copy
   travels as fast as any other message, and comes only from a host that's running the service. It
