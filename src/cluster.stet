@@ -233,3 +233,11 @@ pub fn Cluster.order_restore(edit self, host: HostId, id: GroupId) {
   @nodes[host].order_restore(id, now)
   prove every other in 0..@closet.groups.size { @election(other) == (old self).election(other) }
 }
+
+// The owner takes an order back as they gave it, at the machine and not over the network.
+pub fn Cluster.end_restores(edit self, id: GroupId) {
+  claim every member in @nodes { member.replicas.get(id)?.ordered_until is none }
+
+  for edit member in @nodes { member.end_restore(id) }
+  prove every other in 0..@closet.groups.size { @election(other) == (old self).election(other) }
+}

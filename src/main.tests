@@ -9,6 +9,7 @@ const cut_link: [u8] = embed "../test/expected/cut_link.txt"
 const at_max_age: [u8] = embed "../test/expected/at_max_age.txt"
 const restored: [u8] = embed "../test/expected/restored.txt"
 const order_too_early: [u8] = embed "../test/expected/order_too_early.txt"
+const order_ended: [u8] = embed "../test/expected/order_ended.txt"
 const two_hosts = "host a\nmemory 1G\nhost b\nmemory 1G\nservice s\non a\nmemory 1G\nstateless\n"
 
 fn small_closet(clock: Str) -> Text {
@@ -103,6 +104,14 @@ test "an order for a running group is refused, unless it's missed" with scenario
     twice = run_command("run slow '1m isolate a' '1m42s restore s b' --until 1m42s")
     expect twice.exit_code == 3
       and twice.stdout.contains("b refuses the order, since s is running on a\n")
+  })
+}
+
+test "an order ends when its group starts on another host" with scenarios {
+  events = "'0s stall-copies' '2h crash nuc' '2h5s restore home-assistant pi' "
+    + "'2h10s boot nuc' '2h30s crash nuc'"
+  with_tool(() => {
+    expect run_command("run home {events}") == CommandResult { stdout: order_ended.utf8_lossy() }
   })
 }
 

@@ -188,6 +188,8 @@ pub fn Node.accept_copy(edit self, volume: VolumeId, asked_at: Int) -> Bool {
 
 pub fn Node.order_restore(edit self, id: GroupId, now: Int) { @replicas[id].order_restore(now) }
 
+pub fn Node.end_restore(edit self, id: GroupId) { @replicas[id].end_restore() }
+
 // Makes this heartbeat's decisions. The caller then sends `poll` to every node.
 pub fn Node.tick(edit self, closet: Closet, now: Int) -> List<Notice> {
   proved require closet == @closet

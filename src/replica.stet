@@ -222,6 +222,8 @@ pub fn Replica.order_restore(edit self, now: Int) {
   @ordered_until = now + 2 * @lease.timing.counted_takeover()
 }
 
+pub fn Replica.end_restore(edit self) { @ordered_until = none }
+
 pub fn Replica.reboot(edit self, now: Int) {
   claim @phase is :idle and @ordered_until is none and @lease.has_rebooted(old @lease, now)
 

@@ -229,7 +229,10 @@ fn Simulation.carry_out(edit self, host: HostId, notice: Notice) -> Happening {
   match notice {
     :lost_touch(other) => :lost_touch(host, other)
     :in_touch(other) => :in_touch(host, other)
-    :start(id, basis) => :started(host, id, basis, @referee.start(@closet, id, host, basis, @now))
+    :start(id, basis) => {
+      @cluster.end_restores(id)
+      :started(host, id, basis, @referee.start(@closet, id, host, basis, @now))
+    }
     :stop(id) => :stopping(host, id)
   }
 }

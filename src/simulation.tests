@@ -57,6 +57,12 @@ test "an owner's order waits for a majority, but not through a reboot" {
   expect restarts("{order}; 30m1s boot c; 30m2s heal") == ""
 }
 
+test "an order ends at a start that its host never hears of" {
+  order = "0s stall-copies; 20m crash a; 20m5s restore s c; 20m6s {each("isolate", "freeze")} c"
+  expect restarts("{order}; 20m10s boot a; 20m20s crash a; 20m21s heal; 20m21s thaw c")
+    == "a latest_disks"
+}
+
 test "a long power cut loses nothing" {
   expect restarts("1m crash a; 1m crash b; 1m crash c; 3h boot b; 3h boot c; 3h2m boot a")
     == "a latest_disks"

@@ -423,7 +423,7 @@ fn order_for(sample: Closet, id: GroupId, host: HostId) -> Action {
 }
 
 // The referee takes a node's word that it had an order, so this checks that against the log. An
-// order only counts if it was given while the group was down.
+// order only counts if it was given while the group was down, and it hasn't started anywhere since.
 fn expect_starts_were_ordered(world: simulation.Simulation) {
   var orders = Map<(HostId, GroupId), Int>()  // when each unused one was given
   var is_down = world.closet.groups.map(_ => false)
@@ -435,6 +435,7 @@ fn expect_starts_were_ordered(world: simulation.Simulation) {
       :started(host, id, basis, _) => {
         is_down[id] = false
         order = orders.swap_remove((host, id))
+        orders.retain(((_, ordered), _) => ordered != id)
         if basis is not :owners_order { continue }
         crystal = world.machines[host].clock
         lifetime = 2 * world.closet.timing.counted_takeover()
