@@ -18,6 +18,7 @@ pub type Action =
   | stall_copies
   | heal
   | restore(GroupId, HostId, service: Text)  // It names one service, and covers its group.
+  | move(GroupId, HostId, service: Text)     // So does this.
 
 pub data Event { at: Milliseconds, action: Action }
 pub data BadEvent { message: Text }
@@ -45,15 +46,19 @@ fn parse_action(closet: Closet, words: [Str]) -> Action {
     ["delay", time] => :delay(parse_time(time))
     ["stall-copies"] => :stall_copies
     ["heal"] => :heal
-    ["restore", service, host] => {
-      id = closet.group_of(service) else fail BadEvent { message: "no service is named {service}" }
-      :restore(id, parse_host(closet, host), service)
-    }
+    ["restore", service, host] =>
+      :restore(parse_group(closet, service), parse_host(closet, host), service)
+    ["move", service, host] =>
+      :move(parse_group(closet, service), parse_host(closet, host), service)
     else => fail BadEvent {
       message: "expected crash, boot, freeze, thaw or isolate HOST, cut or block HOST HOST, "
-        + "lose PERCENT, delay TIME, stall-copies, heal, or restore SERVICE HOST",
+        + "lose PERCENT, delay TIME, stall-copies, heal, or restore or move SERVICE HOST",
     }
   }
+}
+
+fn parse_group(closet: Closet, service: Str) -> GroupId {
+  closet.group_of(service) else fail BadEvent { message: "no service is named {service}" }
 }
 
 fn parse_host(closet: Closet, name: Str) -> HostId {
@@ -91,5 +96,6 @@ pub fn Action.words(self, closet: Closet) -> Text {
     :stall_copies => "stall-copies"
     :heal => "heal"
     :restore(_, host, service) => "restore {service} {hosts[host].name}"
+    :move(_, host, service) => "move {service} {hosts[host].name}"
   }
 }

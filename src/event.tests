@@ -19,6 +19,7 @@ test "every action is written as it's read" {
     "stall-copies",
     "heal",
     "restore s b",
+    "move s c",
   )
   expect parse(sample(), "0s {text}").action.words(sample()) == text
 }
@@ -26,9 +27,10 @@ test "every action is written as it's read" {
 test "an order is written as it's read, whichever service and host it names" (seed: Int) {
   var rng = random.new(seed)
   drawn = random_closet(edit rng)
+  verb = each("restore", "move")
   for service in drawn.groups.flat_map(group => group.services) {
     for host in drawn.hosts {
-      text = "restore {service.name} {host.name}"
+      text = "{verb} {service.name} {host.name}"
       expect parse(drawn, "0s {text}").action.words(drawn) == text
     }
   }
@@ -44,6 +46,8 @@ test "a wrong event is refused" {
     "1m cut a a",
     "1m lose 101%",
     "1m restore t a",
+    "1m move t a",
+    "1m move s d",
   )
   expect parse(sample(), text) fails BadEvent { .. }
 }

@@ -10,6 +10,8 @@ const at_max_age: [u8] = embed "../test/expected/at_max_age.txt"
 const restored: [u8] = embed "../test/expected/restored.txt"
 const order_too_early: [u8] = embed "../test/expected/order_too_early.txt"
 const order_ended: [u8] = embed "../test/expected/order_ended.txt"
+const moves_refused: [u8] = embed "../test/expected/moves_refused.txt"
+const move_stalled: [u8] = embed "../test/expected/move_stalled.txt"
 const two_hosts = "host a\nmemory 1G\nhost b\nmemory 1G\nservice s\non a\nmemory 1G\nstateless\n"
 
 fn small_closet(clock: Str) -> Text {
@@ -88,6 +90,7 @@ test "run explains itself" with scenarios {
     ("'1m crash mini' '2m restore documents nuc'", "nuc gets the order, but has only 512M left"),
     ("'0s stall-copies' '2h crash nuc' '2h5m restore home-assistant pi'", "losing 2h2m of data"),
     ("'1m crash nuc' '1m5s restore zigbee2mqtt pi'", "** restore zigbee2mqtt pi\n"),
+    ("'0s cut nuc mini' '1m move photos mini'", "0:03:00  photos is no longer moving to mini\n"),
   )
   with_tool(() => {
     expect run_command("run home {events}").stdout.contains(line)
@@ -112,6 +115,21 @@ test "an order ends when its group starts on another host" with scenarios {
     + "'2h10s boot nuc' '2h30s crash nuc'"
   with_tool(() => {
     expect run_command("run home {events}") == CommandResult { stdout: order_ended.utf8_lossy() }
+  })
+}
+
+test "the timeline answers an order to move at once" with scenarios {
+  (arguments, report) = each<(Text, [u8])>(
+    (
+      "home '1m move photos nuc' '2m move zigbee2mqtt mini' '3m move photos pi' "
+        + "'4m move documents nuc' '5m move minecraft mini' '5m move photos mini' "
+        + "'5m move minecraft nuc' --until 5m",
+      moves_refused,
+    ),
+    ("home '0s stall-copies' '1m move photos mini' --until 2m30s", move_stalled),
+  )
+  with_tool(() => {
+    expect run_command("run {arguments}") == CommandResult { stdout: report.utf8_lossy() }
   })
 }
 

@@ -5,6 +5,8 @@ import ./timing { Timing }
 import ./units { memory_text, time_text }
 
 pub type Obstacle =
+  | off
+  | frozen
   | no_majority
   | no_device(Text)
   | no_copy(service: Text)
@@ -16,6 +18,8 @@ pub type Obstacle =
 // Reads as a sentence after the host's name.
 pub fn Obstacle.describe(self) -> Text {
   match self {
+    :off => "is off"
+    :frozen => "is frozen"
     :no_majority => "can't reach a majority"
     :no_device(device) => "has no {device}"
     :no_copy(service) => "has no copy of {service}"

@@ -16,14 +16,18 @@ pub data Run { host: HostId, started: Int, ended: Int?, sources: List<Source> }
 
 pub data OldCopy { service: Text, host: HostId, age: Int, max_age: Int }
 
+// A move that the owner has ordered, and that has neither finished nor ended.
+pub data Move { to: HostId, ends_at: Int }
+
 data Disks { service: Text, max_age: Int, by_host: List<Snapshot?> }
 
 pub type Referee {
   // By group. Run 0 stands for all that came before the simulation.
   pub readonly runs: List<List<Run>>,
   pub readonly violations: List<Text> = [],
-  disks: List<List<Disks>>,        // by group, for each service that has a disk
-  live: List<Map<GroupId, Size>>,  // the runs that are under way on each host
+  pub readonly moves: List<Move?>,  // by group
+  disks: List<List<Disks>>,         // by group, for each service that has a disk
+  live: List<Map<GroupId, Size>>,   // the runs that are under way on each host
 }
 
 pub fn Referee.new(closet: Closet) -> Referee {
@@ -34,6 +38,7 @@ pub fn Referee.new(closet: Closet) -> Referee {
       ended: 0,
       sources: [],
     })),
+    moves: List.filled(closet.groups.size, none),
     disks: closet.groups.map(group => first_disks(group, closet.hosts.size)),
     live: closet.hosts.map(_ => Map<GroupId, Size>()),
   }
@@ -53,6 +58,8 @@ pub spec fn Referee.is_running(self, host: HostId, id: GroupId) -> Bool {
   @live.get(host) is some(running) and running.has(id)
 }
 
+pub fn Referee.is_alive(self, host: HostId, id: GroupId) -> Bool { @live[host].has(id) }
+
 pub fn Referee.running_on(self, host: HostId) -> List<GroupId> {
   claim every id: GroupId {
     if @is_running(host, id) { result.has(id) }
@@ -67,6 +74,21 @@ pub fn Referee.runner(self, id: GroupId) -> HostId? { @live.find_where(running =
 pub fn Referee.free_memory(self, closet: Closet, host: HostId) -> Int {
   closet.hosts[host].memory - @running_on(host).sum(id => closet.groups[id].memory())
 }
+
+pub fn Referee.memory_moving_to(self, closet: Closet, host: HostId) -> Int {
+  var memory = 0
+  for id, move in @moves {
+    if move?.to == host { memory += closet.groups[id].memory() }
+  }
+
+  memory
+}
+
+pub fn Referee.begin_move(edit self, id: GroupId, to: HostId, ends_at: Int) {
+  @moves[id] = Move { to, ends_at }
+}
+
+pub fn Referee.end_move(edit self, id: GroupId) -> Move? { @moves[id].take() }
 
 // Returns what each service really started from. `basis` is what the node believes.
 pub fn Referee.start(

@@ -3,6 +3,7 @@
 import unicode
 import ./closet { Closet, GroupId, Service }
 import ./lease { HostId }
+import ./moves { Refusal }
 import ./referee { Run, Source }
 import ./replica { Basis }
 import ./simulation { Happening, Simulation }
@@ -54,6 +55,20 @@ fn describe(closet: Closet, happening: Happening) -> Text {
     :order_refused(host, id, runner) => "{hosts[host].name} refuses the order, "
       + "since {groups[id].name()} is running on {hosts[runner].name}"
     :order_blocked(host, found) => "{hosts[host].name} gets the order, but {found.describe()}"
+    :moving(id, from, to) =>
+      "{groups[id].name()} is moving from {hosts[from].name} to {hosts[to].name}"
+    :move_refused(id, to, refusal) => "{groups[id].name()} can't move to {hosts[to].name}, "
+      + "since {describe_refusal(refusal, hosts[to].name)}"
+    :no_longer_moving(id, to) => "{groups[id].name()} is no longer moving to {hosts[to].name}"
+  }
+}
+
+fn describe_refusal(refusal: Refusal, host: Str) -> Text {
+  match refusal {
+    :not_running => "it isn't running"
+    :already_moving => "it's already moving"
+    :already_there => "it's already there"
+    :blocked(found) => "{host} {found.describe()}"
   }
 }
 

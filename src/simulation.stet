@@ -1,9 +1,12 @@
 // Runs the nodes on simulated machines. `now` here is true time, which no node ever sees.
+part orders
+
 import random
 import ./closet { Closet, GroupId }
 import ./cluster { Cluster, SentPoll, SentReply }
 import ./event { Action, Event }
 import ./lease { HostId }
+import ./moves { Refusal }
 import ./network { Network }
 import ./node { Notice, Poll, Reply, VolumeId }
 import ./obstacle { Obstacle }
@@ -27,11 +30,20 @@ pub type Happening =
   | order_missed(HostId, Power)
   | order_refused(HostId, GroupId, runner: HostId)
   | order_blocked(HostId, Obstacle)
+  | moving(GroupId, from: HostId, to: HostId)
+  | move_refused(GroupId, to: HostId, Refusal)
+  | no_longer_moving(GroupId, to: HostId)
 
 pub data Entry { at: Int, happening: Happening }
 
 type Message = poll(Poll) | reply(Reply) | disk(VolumeId, asked_at: Int, snapshot: Snapshot)
-type Work = act(Action) | tick(HostId) | deliver(from: HostId, to: HostId, message: Message)
+
+type Work =
+  | act(Action)
+  | tick(HostId)
+  | deliver(from: HostId, to: HostId, message: Message)
+  | review_move(GroupId)
+
 data Task { at: Int, number: Int, work: Work }
 
 fn comes_first(a: Task, b: Task) -> Bool { (a.at, a.number) < (b.at, b.number) }
@@ -106,6 +118,7 @@ pub fn run(closet: Closet, events: [Event], end: Int, seed: Int) -> Simulation {
       :act(action) => world.act(action)
       :tick(host) => world.tick(host)
       :deliver(from, to, message) => world.deliver(from, to, message)
+      :review_move(id) => if world.referee.moves[id]?.ends_at == task.at { world.end_move(id) }
     }
   }
 
@@ -217,23 +230,22 @@ fn Simulation.tick(edit self, host: HostId) {
 }
 
 fn Simulation.decide(edit self, host: HostId) {
-  for notice in @cluster.tick(@closet, host) {
-    happening = @carry_out(host, notice)
-    @record(happening)
-  }
+  for notice in @cluster.tick(@closet, host) { @carry_out(host, notice) }
 }
 
-fn Simulation.carry_out(edit self, host: HostId, notice: Notice) -> Happening {
+fn Simulation.carry_out(edit self, host: HostId, notice: Notice) {
   proved require if notice is :start(id, _) { @cluster.may_run(host, id) }
 
   match notice {
-    :lost_touch(other) => :lost_touch(host, other)
-    :in_touch(other) => :in_touch(host, other)
+    :lost_touch(other) => @record(:lost_touch(host, other))
+    :in_touch(other) => @record(:in_touch(host, other))
     :start(id, basis) => {
       @cluster.end_restores(id)
-      :started(host, id, basis, @referee.start(@closet, id, host, basis, @now))
+      sources = @referee.start(@closet, id, host, basis, @now)
+      @record(:started(host, id, basis, sources))
+      @end_move(id)
     }
-    :stop(id) => :stopping(host, id)
+    :stop(id) => @record(:stopping(host, id))
   }
 }
 
@@ -274,21 +286,8 @@ fn Simulation.act(edit self, action: Action) {
     :stall_copies => @network.carries_copies = false
     :heal => @network = Network.healthy(@closet.timing)
     :restore(id, host, _) => @restore(id, host)
+    :move(id, host, _) => @move(id, host)
   }
-}
-
-fn Simulation.restore(edit self, id: GroupId, host: HostId) {
-  // No node learns of an order for a group that's running anywhere.
-  claim every runner: HostId {
-    if (old @referee).is_running(runner, id) { identical(@cluster, old @cluster) }
-  }
-
-  power = @machines[host].power
-  if power is not :on { return @record(:order_missed(host, power)) }
-  if @referee.runner(id) is some(runner) { return @record(:order_refused(host, id, runner)) }
-  @cluster.order_restore(host, id)
-  found = @cluster.nodes[host].obstacle(@closet, id, @reading(host)) else return
-  @record(:order_blocked(host, found))
 }
 
 fn Simulation.record(edit self, take happening: Happening) {

@@ -51,6 +51,9 @@ pub fn Timing.takeover(self) -> Int { @longest(@safe_wait() + 4 * @heartbeat) }
 // for it begins that much later.
 pub fn Timing.slowest_takeover(self) -> Int { @longest(@lease + @safe_wait() + 4 * @heartbeat) }
 
+// The true time after which an unfinished move ends.
+pub fn Timing.move_limit(self) -> Int { 3 * @takeover() }
+
 // The most that any clock counts in this much true time.
 fn Timing.most_counted(self, passed: Int) -> Int { (passed * @fastest()).ceil_div(million) }
 

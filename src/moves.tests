@@ -1,0 +1,60 @@
+import ./event
+import ./run_report
+import ./samples { three_hosts }
+import ./simulation
+
+// What the timeline says after the script's last event, at that moment and without the times.
+fn answer(script: Str) -> Text {
+  sample = three_hosts([
+    "s; on a; memory 2G; max-age 1h; copy b 2d ago",
+    "t; on a; memory 2G; needs radio; max-age 1h",
+    "u; on c; memory 3G; stateless",
+    "v; on c; memory 1G; stateless",
+  ])
+  events = script.split(';').map(text => event.parse(sample, text))
+  report = run_report.report(simulation.run(sample, events, events[events.size - 1].at, 1))
+  lines = report.cut_text("\n\n").0.lines()
+  last = lines.find_last_where(line => line.contains("**")) else panic("every event is printed")
+  lines[last + 1..].map(line => "{line[9..]}").join("\n")
+}
+
+test "a refusal gives the first reason that's really so" {
+  (before, service, host, reason) = each(
+    ("0s crash a", "s", "a", "it isn't running"),
+    ("24s freeze a", "s", "b", "it isn't running"),
+    ("0s isolate a", "s", "b", "it isn't running"),
+    ("0s freeze a; 25s thaw a", "s", "b", "it isn't running"),
+    ("24s move s b", "s", "a", "it's already moving"),
+    ("0s heal", "s", "a", "it's already there"),
+    ("25s crash b", "t", "b", "b is off"),
+    ("25s freeze b", "t", "b", "b is frozen"),
+    ("0s heal", "t", "b", "b has no radio"),
+    ("0s heal", "t", "c", "c has no copy of t"),
+    ("24s move u b", "s", "b", "b has only 1G left, of 2G needed"),
+    ("24s move s b", "v", "a", "a has only 0M left, of 1G needed"),
+  )
+  expect answer("{before}; 25s move {service} {host}")
+    == "{service} can't move to {host}, since {reason}"
+}
+
+test "neither an old copy, a dead link nor an exact fit is a reason to refuse" {
+  expect answer("0s cut a b; 1m move s b") == "s is moving from a to b"
+  expect answer("1m move u b; 1m move v b") == "v is moving from c to b"
+}
+
+test "a takeover leaves no room for an unfinished move" {
+  script = "0s stall-copies; 0s move s b; 0s crash c; 50s boot c"
+  expect answer("{script}; 1m move u b") == "u can't move to b, since it's already there"
+}
+
+test "an unfinished move ends after three takeover times, and gives up its room" {
+  stalled = "0s stall-copies; 0s move s b"
+  expect answer("{stalled}; 120s move s b") == "s can't move to b, since it's already moving"
+  expect answer("{stalled}; 121s move s b") == "s is moving from a to b"
+  expect answer("{stalled}; 121s move u b") == "u is moving from c to b"
+}
+
+test "a move that a restart ended doesn't cut the next one short" {
+  script = "0s stall-copies; 0s move s b; 1s boot a; 1m move s b; 150s move s b"
+  expect answer(script) == "s can't move to b, since it's already moving"
+}
