@@ -8,8 +8,9 @@ pub type HostId = Size
 
 // `asked_at` is the asker's reading, sent back to it, so time spent in the network shortens a vote.
 // `turn` goes up each time that the voter changes sides, and `ran_in` is the turn in which it last
-// ran the services itself.
-pub data Vote { asked_at: Int, turn: Int, ran_in: Int }
+// ran the services itself. A voter that's handing them to the asker adds the turn that every voter
+// was in then.
+pub data Vote { asked_at: Int, turn: Int, ran_in: Int, handover: Frozen<List<Int>>? = none }
 
 // A voter's word that it won't vote for anybody else before `until`.
 pub data Promise { to: HostId, until: Int, turn: Int }
@@ -29,6 +30,14 @@ pub fn Voter.is_loyal(self, timing: Timing, now: Int) -> Bool {
 // Whether it backs this node, and hasn't run the services itself since they last ran here.
 pub fn Voter.has_stood_by(self, timing: Timing, now: Int) -> Bool {
   @backs(timing, now) and @vote is some(vote) and vote.ran_in <= @turn_at_last_run
+}
+
+// Whether it backs this node, has come straight from `turn`, and has backed no run here since.
+pub fn Voter.came_from(self, turn: Int, timing: Timing, now: Int) -> Bool {
+  @backs(timing, now)
+    and @vote is some(vote)
+    and vote.turn == turn + 1
+    and @turn_at_last_run <= turn
 }
 
 // What `backs` tests, in a proof's exact arithmetic.
@@ -117,9 +126,17 @@ pub spec fn Lease.has_rebooted(self, before: Lease, now: Int) -> Bool {
     }
 }
 
-// The vote that its promise stands behind.
-pub spec fn Lease.vote_for(self, asked_at: Int) -> Vote {
-  Vote { asked_at, turn: @promise.turn, ran_in: @ran_in() }
+// Its promise stands behind the vote, which tells the truth about its last run.
+pub spec fn Lease.stands_behind(self, vote: Vote, asked_at: Int) -> Bool {
+  vote.asked_at == asked_at and vote.turn == @promise.turn and @is_described_by(vote)
+}
+
+pub spec fn Lease.is_described_by(self, vote: Vote) -> Bool {
+  vote.ran_in == @ran_in()
+    and if vote.handover is some(turns) {
+      turns.size == @voters.size
+        and every at, voter in @voters { turns[at] == voter.turn_at_last_run }
+    }
 }
 
 // Every node starts on the side of `home`, which has the latest data.
@@ -146,12 +163,23 @@ pub fn Lease.bound_to(self, now: Int) -> HostId? {
 // The turn that this voter was in when the services last ran here, or 0 if they never have.
 pub fn Lease.ran_in(self) -> Int { @voters[@me].turn_at_last_run }
 
-pub fn Lease.vote(edit self, asker: HostId, asked_at: Int, now: Int) -> Vote? {
+pub fn Lease.vote(
+  edit self,
+  asker: HostId,
+  asked_at: Int,
+  now: Int,
+  hands_over: Bool = false,
+) -> Vote? {
   if @bound_to(now) is some(holder) and holder != asker { return none }
 
   turn = if asker == @promise.to { @promise.turn } else { @promise.turn + 1 }
   @promise = Promise { to: asker, until: now + @timing.safe_wait(), turn }
-  Vote { asked_at, turn, ran_in: @ran_in() }
+  var vote = Vote { asked_at, turn, ran_in: @ran_in() }
+  if hands_over {
+    vote.handover = Frozen.of(@voters.map(voter => voter.turn_at_last_run))
+  }
+
+  vote
 }
 
 // Keeps a vote for this node, unless a later one from that voter has overtaken it.
@@ -186,6 +214,15 @@ pub fn Lease.may_be_running(self, now: Int) -> Bool {
 pub fn Lease.ran_last(self, now: Int) -> Bool {
   is_majority(@voters.count(voter => voter.is_loyal(@timing, now)), @voters.size)
     or @voters.all(voter => voter.has_stood_by(@timing, now))
+}
+
+// Whether `from` is handing the services to this node, and the votes show that it ran them last.
+// That takes its own vote, since it could have restarted them without any voter changing sides.
+pub fn Lease.inherits(self, from: HostId, now: Int) -> Bool {
+  giver = @voters[from]
+  turns = giver.vote?.handover else return false
+  came = List.filled_by(@voters.size, at => @voters[at].came_from(turns[at], @timing, now))
+  giver.backs(@timing, now) and is_majority(came.count(did => did), @voters.size)
 }
 
 // Only sides and turns are on disk, so that a heartbeat needs no write. A voter that has lost the

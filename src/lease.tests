@@ -67,3 +67,25 @@ test "a node doesn't hold without its own vote" {
 
   expect not holder.hold(0)
 }
+
+test "a node inherits only with the last runner's word, and a majority that came straight from it" {
+  (hands_over, turn, inherits) = each((true, 2, true), (false, 2, false), (true, 3, false))
+  var giver = lease_on(0), heir = lease_on(1)
+  heir.collect(0, giver.vote(1, 40_000, 40_000, hands_over) else panic("its promise has lapsed"))
+  expect not heir.inherits(0, 40_000)
+  heir.collect(1, Vote { asked_at: 40_000, turn, ran_in: 0 })
+  expect heir.inherits(0, 40_000) == inherits
+
+  // Once it has run the services, its own disks are the latest.
+  expect heir.hold(40_000) and not heir.inherits(0, 40_000)
+}
+
+test "the last runner's word only lasts as long as its vote" {
+  var giver = lease_on(0), heir = lease_on(1)
+  heir.collect(0, giver.vote(1, 40_000, 40_000, true) else panic("its promise has lapsed"))
+  for from in 1..3 {
+    heir.collect(from, Vote { asked_at: 50_000, turn: 2, ran_in: 0 })
+  }
+
+  expect heir.inherits(0, 59_999) and not heir.inherits(0, 60_000)
+}

@@ -48,7 +48,7 @@ pub spec fn Election.honors(self, voter: HostId, holder: HostId, vote: Vote) -> 
     and is_honored(@timing, vote, holder, @clocks[holder], @leases[voter].promise, @clocks[voter])
     // A voter doesn't start the services while its vote for another node counts.
     and if voter != holder and @clocks[holder] / million < vote.asked_at + @timing.lease {
-      vote.ran_in == @leases[voter].ran_in()
+      @leases[voter].is_described_by(vote)
     }
 }
 
@@ -202,7 +202,9 @@ pub proof fn after_vote(
   require holder < before.clocks.size, asked_at * million <= before.clocks[holder]
 
   claim after.follows(before)
-  claim after.honors(voter, holder, after.leases[voter].vote_for(asked_at))
+  claim every vote: Vote {
+    if after.leases[voter].stands_behind(vote, asked_at) { after.honors(voter, holder, vote) }
+  }
 
   keeps_its_word(before.leases[voter], before.clocks[voter])
   outlasts_at_first(

@@ -140,7 +140,7 @@ pub fn Node.answer(edit self, from: HostId, poll: Poll, now: Int) -> Reply {
   claim every (id, vote) in result.votes {
     id < @replicas.size
       and @replicas[id].lease.has_voted((old @replicas)[id].lease, from, now)
-      and vote == @replicas[id].lease.vote_for(poll.sent_at)
+      and @replicas[id].lease.stands_behind(vote, poll.sent_at)
   }
 
   var votes = List<(GroupId, Vote)>()
