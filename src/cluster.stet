@@ -4,6 +4,7 @@
 // covers them in any order: a message may be lost, repeated or delayed for any time, a node may
 // skip heartbeats, and each clock may change speed within the limit.
 import ./closet { Closet, GroupId }
+import ./handover { Shipment }
 import ./lease { HostId }
 import ./lease_safety { Election, LastRun }
 import ./node { Node, Notice, Poll, Reply, VolumeId }
@@ -240,4 +241,18 @@ pub fn Cluster.end_restores(edit self, id: GroupId) {
 
   for edit member in @nodes { member.end_restore(id) }
   prove every other in 0..@closet.groups.size { @election(other) == (old self).election(other) }
+}
+
+pub fn Cluster.order_move(edit self, id: GroupId, from: HostId, to: HostId) {
+  (now_there, now_here) = (@reading(from), @reading(to))
+  @nodes[from].order_departure(id, to, now_there)
+  @nodes[to].order_arrival(id, from, now_here)
+  prove every other in 0..@closet.groups.size { @election(other) == (old self).election(other) }
+}
+
+pub fn Cluster.accept_shipment(edit self, from: HostId, to: HostId, shipment: Shipment) -> Bool {
+  now = @reading(to)
+  is_accepted = @nodes[to].accept_shipment(from, shipment, now)
+  prove every id in 0..@closet.groups.size { @election(id) == (old self).election(id) }
+  is_accepted
 }

@@ -133,6 +133,20 @@ test "the timeline answers an order to move at once" with scenarios {
   })
 }
 
+test "the timeline tells how a move goes" with scenarios {
+  with_tool(() => {
+    report = run_command("run home '10m move photos mini'").stdout
+    expect report.cut_text("\n\n").0.lines().map(line => "{line[9..]}") == [
+      "** move photos mini",
+      "photos is moving from nuc to mini",
+      "nuc is stopping photos, to move it",
+      "nuc has stopped photos",
+      "mini starts photos",
+      "  photos: from a last copy, losing nothing",
+    ]
+  })
+}
+
 test "run lists the copies of running services that are older than max-age" with scenarios {
   (arguments, report) = each(
     ("'1m cut nuc pi' --until 1h", cut_link),

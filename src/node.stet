@@ -3,7 +3,10 @@
 // At every heartbeat it polls all the nodes, itself included, and their replies bring it votes and
 // news. It keeps a group running while a majority votes for that, and it asks for the groups that
 // run nowhere if the plan gives them to it. If it keeps failing, it stands aside for the others.
+part node_moves
+
 import ./closet { Closet, GroupId }
+import ./handover { Departure, Shipment }
 import ./lease { HostId, Vote, is_majority }
 import ./obstacle { Obstacle }
 import ./plan { Layout, Plan, Readiness, View }
@@ -19,6 +22,7 @@ pub data Poll {
   heard_at: Frozen<List<Int?>>,
   wants_votes: List<GroupId>,
   wants_copies: List<VolumeId>,
+  wants_shipments: List<GroupId> = [],
 }
 
 // `standings` has an entry for each group.
@@ -34,13 +38,19 @@ pub data Standing {
   phase: Phase,
   readiness: Readiness,
   stands_aside: Bool,
+  awaits_move: Bool,  // it's ready for the group to move here
   bound_to: HostId?,
   turn: Int,
   ran_in: Int,
 }
 
 // What a node has decided or noticed at a heartbeat.
-pub type Notice = lost_touch(HostId) | in_touch(HostId) | start(GroupId, Basis) | stop(GroupId)
+pub type Notice =
+  | lost_touch(HostId)
+  | in_touch(HostId)
+  | start(GroupId, Basis)
+  | stop(GroupId)
+  | stop_to_move(GroupId)
 
 // Where the prepared plan sends a group. It lapses, in case the nodes prepared different plans.
 data Fallback { host: HostId?, until: Int }
@@ -122,7 +132,8 @@ pub fn Node.poll(self, now: Int) -> Poll {
   }
 
   for group, replica in @replicas {
-    if replica.phase is :asking | :running { poll.wants_votes.push(group) }
+    if replica.wants_votes() { poll.wants_votes.push(group) }
+    if replica.arrival is not none { poll.wants_shipments.push(group) }
     for index in 0..replica.volumes.size {
       if replica.wants_copy(index, now) { poll.wants_copies.push(VolumeId { group, index }) }
     }
@@ -238,7 +249,8 @@ pub fn Node.tick(edit self, closet: Closet, now: Int) -> List<Notice> {
       @may_have_latest[id] = @seems_to_have_run_last(id, now)
     }
 
-    if @replicas[id].renew_or_stop(now) { notices.push(:stop(id)) }
+    if @replicas[id].renew_or_stop(now) { notices.push(@stop_notice(id)) }
+
     if @replicas[id].try_to_start(now) is some(basis) {
       notices.push(:start(id, basis))
       @steadiness.note_start(id, now)
@@ -249,6 +261,7 @@ pub fn Node.tick(edit self, closet: Closet, now: Int) -> List<Notice> {
     if @replicas[id].phase is :asking and @should_give_way(id, now) { @replicas[id].stop_asking() }
   }
 
+  @review_moves(closet, now)
   if @memory.has_majority_since is none { return notices }
   layout = @layout(now)
   if layout.places.has(none) {
@@ -259,6 +272,7 @@ pub fn Node.tick(edit self, closet: Closet, now: Int) -> List<Notice> {
     @prepare_plans(closet, layout, now)
   }
 
+  @ask_for_arrivals(closet, now)
   notices
 }
 
@@ -491,6 +505,7 @@ fn Node.standing(self, id: GroupId, now: Int) -> Standing {
       @readiness_to_ask(id, now, next_heartbeat)
     },
     stands_aside,
+    awaits_move: @replicas[id].arrival is some(arrival) and arrival.is_ready(held.timing, now),
     bound_to: if hides_promise { none } else { held.bound_to(now) },
     turn: held.promise.turn,
     ran_in: held.ran_in(),

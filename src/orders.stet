@@ -35,6 +35,7 @@ fn Simulation.try_to_move(edit self, id: GroupId, to: HostId) -> Refusal? {
 
 fn Simulation.begin_move(edit self, id: GroupId, from: HostId, to: HostId) {
   ends_at = @now + @closet.timing.move_limit()
+  @cluster.order_move(id, from, to)
   @referee.begin_move(id, to, ends_at)
   @schedule(ends_at, :review_move(id))
   @record(:moving(id, from, to))

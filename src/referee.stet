@@ -10,14 +10,14 @@ pub data Snapshot { run: Size, at: Int }
 
 // What one service started from. `age` is none if the disk was just as the last run left it, and
 // `lost` is how much running time's writes the last run had that this one lacks.
-pub data Source { service: Text, snapshot: Snapshot, age: Int?, lost: Int }
+pub data Source { service: Text, snapshot: Snapshot, age: Int?, lost: Int, is_last_copy: Bool }
 
 pub data Run { host: HostId, started: Int, ended: Int?, sources: List<Source> }
 
 pub data OldCopy { service: Text, host: HostId, age: Int, max_age: Int }
 
 // A move that the owner has ordered, and that has neither finished nor ended.
-pub data Move { to: HostId, ends_at: Int }
+pub data Move { to: HostId, ends_at: Int, has_last_copy: Bool = false }
 
 data Disks { service: Text, max_age: Int, by_host: List<Snapshot?> }
 
@@ -88,6 +88,10 @@ pub fn Referee.begin_move(edit self, id: GroupId, to: HostId, ends_at: Int) {
   @moves[id] = Move { to, ends_at }
 }
 
+pub fn Referee.note_last_copy(edit self, id: GroupId, host: HostId) {
+  if edit @moves[id] is some(move) and move.to == host { move.has_last_copy = true }
+}
+
 pub fn Referee.end_move(edit self, id: GroupId) -> Move? { @moves[id].take() }
 
 // Returns what each service really started from. `basis` is what the node believes.
@@ -109,11 +113,13 @@ pub fn Referee.start(
   var problems = @placement_problems(closet, id, host), sources = List<Source>()
   last = @runs[id].size - 1
   newest = Snapshot { run: last, at: @runs[id][last].ended else now }
+  finishes_move = @moves[id] is some(move) and move.to == host and move.has_last_copy
+  if finishes_move { @moves[id] = none }
   for disks in @disks[id] {
     snapshot = disks.by_host[host] else panic("no service starts without a disk")
-    is_latest = snapshot == newest and @runs[id][last].host == host
+    is_latest = snapshot == newest and (@runs[id][last].host == host or finishes_move)
     age = now - snapshot.at
-    if not is_latest and basis is :latest_disks {
+    if not is_latest and basis is :latest_disks | :last_copy {
       problems.push("from a disk of {disks.service} that it wrongly took for the latest")
     } else if not is_latest and basis is not :owners_order and age > disks.max_age {
       problems.push("from a copy of {disks.service} that was {time_text(age)} old")
@@ -125,6 +131,7 @@ pub fn Referee.start(
       snapshot,
       age: if is_latest { none } else { age },
       lost,
+      is_last_copy: is_latest and finishes_move,
     })
   }
 
@@ -170,6 +177,14 @@ pub fn Referee.end(edit self, id: GroupId, host: HostId, at: Int) {
 
 pub fn Referee.snapshot(self, id: GroupId, host: HostId, now: Int) -> Snapshot {
   Snapshot { run: @live[host].get(id) else panic("only a running group is copied"), at: now }
+}
+
+// What's on each of the group's disks, on a host that's running it or has done.
+pub fn Referee.snapshots(self, id: GroupId, host: HostId, now: Int) -> List<Snapshot> {
+  @disks[id].map(disks => {
+    if @is_alive(host, id) { return @snapshot(id, host, now) }
+    disks.by_host[host] else panic("a group leaves its disks behind")
+  })
 }
 
 pub fn Referee.store(edit self, id: GroupId, volume: Size, host: HostId, snapshot: Snapshot) {

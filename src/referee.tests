@@ -83,6 +83,21 @@ test "the last host's disk isn't the latest once a copy has overwritten it" {
     == ["at 1h, s started on a from a disk of s that it wrongly took for the latest"]
 }
 
+test "a last copy is only the latest disk if it was made after the stop, and while its move lasts" {
+  (is_after_stop, is_moving) = (each(true, false), each(true, false))
+  var record = Referee(sample())
+  _ = record.start_at(0, 0)
+  record.begin_move(0, 1, 9 * hour)
+  early = record.snapshots(0, 0, minute - 1)
+  record.end(0, 0, minute)
+  record.store(0, 0, 1, if is_after_stop { record.snapshots(0, 0, hour)[0] } else { early[0] })
+  record.note_last_copy(0, 1)
+  if not is_moving { _ = record.end_move(0) }
+  sources = record.start(sample(), 0, 1, each<Basis>(:last_copy, :young_copies), 2 * hour)
+  expect sources[0].is_last_copy == (is_after_stop and is_moving)
+  expect record.violations.is_empty() == (is_after_stop and is_moving)
+}
+
 // Rule 2 rests on this. A start would only show a wrong date if the disk were close to its limit.
 test "no node ever takes a disk for younger than it truly is" (seed: Int) {
   var rng = random.new(seed)

@@ -1,15 +1,17 @@
 // One group on one node: its lease, its disks, and the rules for starting and stopping it. Times
 // are readings of the node's own clock.
 import ./closet { Closet, Group }
+import ./handover { Arrival, Departure, Shipment, Stage }
 import ./lease { HostId, Lease, Vote }
 import ./obstacle { Obstacle }
 import ./timing { Period, Timing }
 import ./units { Milliseconds, million }
 
-pub type Phase = idle | asking | running | stopping
+// A parked group has stopped for a move, and keeps its memory here in case that fails.
+pub type Phase = idle | asking | running | stopping | parked
 
 // What entitles a node to start from the data that it has.
-pub type Basis = latest_disks | young_copies | owners_order
+pub type Basis = latest_disks | last_copy | young_copies | owners_order
 
 // `as_of` is no later than the moment when the data was current. It's none if there's no data.
 pub data Volume { service: Text, max_age: Milliseconds, interval: Period?, as_of: Int? }
@@ -19,6 +21,9 @@ pub type Replica {
   pub readonly phase: Phase = :idle,
   pub readonly volumes: List<Volume>,  // one for each service that has a disk
   pub readonly ordered_until: Int? = none,
+  pub readonly departure: Departure? = none,
+  pub readonly arrival: Arrival? = none,
+  last_copy_at: Int? = none,  // when one last came
 }
   // Only the owner makes an order, or extends one.
   claim every method except [order_restore] {
@@ -40,9 +45,14 @@ pub type Replica {
     @volumes.size == old @volumes.size
       and every index, volume in @volumes { volume.max_age == (old @volumes)[index].max_age }
   }
-  claim every method except [try_to_start, renew_or_stop, hold, accept_copy] {
-    @volumes == old @volumes
-  }
+  claim every method except [
+    try_to_start,
+    renew_or_stop,
+    hold,
+    accept_copy,
+    accept_shipment,
+    follow_departure,
+  ] { @volumes == old @volumes }
 
 pub fn Replica.new(closet: Closet, group: Group, me: HostId, now: Int) -> Replica {
   claim result.phase is :idle
@@ -122,11 +132,34 @@ pub spec fn Replica.allows(self, basis: Basis, now: Int) -> Bool {
   opaque
   match basis {
     :latest_disks => @lease.ran_last(now)
+    :last_copy => @inherits(now)
     :young_copies => every volume in @volumes { volume.is_young(@lease.timing, now) }
     :owners_order => @ordered_until is some(until)
       and now < until
       and every volume in @volumes { volume.as_of is not none }
   }
+}
+
+// It has the last copy of a move that's still under way, and nobody has run the group since.
+fn Replica.inherits(self, now: Int) -> Bool {
+  @arrival is some(arrival)
+    and arrival.has_last_copy
+    and arrival.is_open(@lease.timing, now)
+    and @lease.inherits(arrival.from, now)
+}
+
+fn Replica.basis(self, now: Int) -> Basis? {
+  if @lease.ran_last(now) { return :latest_disks }
+  if @inherits(now) { return :last_copy }
+
+  // A move that has run out of time doesn't finish after all, just because its copy is young.
+  if @arrival is some(arrival)
+      and arrival.has_last_copy
+      and not arrival.is_open(@lease.timing, now) {
+    return none
+  }
+
+  @basis_in_copies(now)
 }
 
 // This is the only way into the running phase.
@@ -141,11 +174,17 @@ pub fn Replica.try_to_start(edit self, now: Int) -> Basis? {
   claim if result is not none { @ordered_until is none }
 
   if @phase is not :asking { return none }
-  basis: Basis = if @lease.ran_last(now) { :latest_disks } else { try @basis_in_copies(now) }
+  basis = try @basis(now)
   if not @hold(now) { return none }
   @phase = :running
-  @ordered_until = none
+  @forget_orders()
   basis
+}
+
+fn Replica.forget_orders(edit self) {
+  @ordered_until = none
+  @departure = none
+  @arrival = none
 }
 
 // Renews the lease of a running group, or begins to stop it. Returns true if it has just begun to.
@@ -158,7 +197,7 @@ pub fn Replica.renew_or_stop(edit self, now: Int) -> Bool {
   claim @volumes == old @volumes
     or (old @phase is :running and (old @lease).may_be_running(now) and @is_dated(now))
 
-  if @is_live() and not @lease.may_be_running(now) { @phase = :idle }
+  if @is_live() and not @lease.may_be_running(now) { @phase = @resting_phase() }
   if @phase is not :running or @hold(now) { return false }
   @phase = :stopping
   true
@@ -183,11 +222,20 @@ pub fn Replica.begin_asking(edit self) {
 }
 
 pub fn Replica.stop_asking(edit self) {
-  if @phase is :asking { @phase = :idle }
+  if @phase is :asking { @phase = @resting_phase() }
 }
 
+fn Replica.resting_phase(self) -> Phase {
+  if @departure is none { :idle } else { :parked }
+}
+
+// It's running the group on its last votes, and lets them lapse so that the group can move.
+pub fn Replica.is_letting_go(self) -> Bool { @departure?.stage is some(:letting_go) }
+
+pub fn Replica.wants_votes(self) -> Bool { @phase is :asking | :running and not @is_letting_go() }
+
 pub fn Replica.vote(edit self, asker: HostId, asked_at: Int, now: Int) -> Vote? {
-  @lease.vote(asker, asked_at, now)
+  @lease.vote(asker, asked_at, now, @hands_over(asker, now))
 }
 
 pub fn Replica.collect(edit self, from: HostId, vote: Vote) { @lease.collect(from, vote) }
@@ -212,6 +260,8 @@ pub fn Replica.accept_copy(edit self, index: Size, asked_at: Int) -> Bool {
   }
 
   if @is_live() or (@volumes[index].as_of is some(then) and asked_at <= then) { return false }
+  if @last_copy_at is some(then) and asked_at <= then { return false }
+  if @has_last_copy() { @arrival = none }  // The group has run since.
   @volumes[index].as_of = asked_at
   true
 }
@@ -229,5 +279,80 @@ pub fn Replica.reboot(edit self, now: Int) {
 
   @lease.reboot(now)
   @phase = :idle
-  @ordered_until = none
+  @forget_orders()
+}
+
+pub fn Replica.order_departure(edit self, to: HostId, now: Int) {
+  @departure = Departure { to, ordered_at: now }
+}
+
+// The order shows that the group is running elsewhere, so any move away from here is over.
+pub fn Replica.order_arrival(edit self, from: HostId, now: Int) {
+  @end_departure()
+  @arrival = Arrival { from, ordered_at: now }
+}
+
+fn Replica.end_departure(edit self) {
+  @departure = none
+  if not @is_live() { @phase = :idle }
+}
+
+// Goes on to the stage, or ends the departure. Whether to ask is decided afresh at each heartbeat.
+pub fn Replica.follow_departure(edit self, next: Stage?, now: Int) {
+  stage = next else return @end_departure()
+  if edit @departure is some(departure) { departure.stage = stage }
+  @stop_asking()
+
+  // If the move fails, these disks may have to pass as a copy, so they're dated as late as can be.
+  if @lease.may_be_running(now) {
+    for edit volume in @volumes { volume.as_of = now }
+  }
+}
+
+pub fn Replica.take_back(edit self) {
+  if @phase is :parked { @phase = :asking }
+}
+
+// The group has stopped here, and is still to move to that host.
+pub fn Replica.hands_over(self, to: HostId, now: Int) -> Bool {
+  @departure is some(departure)
+    and departure.to == to
+    and departure.stage is :handing_over
+    and not @lease.may_be_running(now)
+}
+
+// The spare millisecond is for the fraction that a clock's reading leaves out.
+pub fn Replica.counted_age(self, now: Int) -> Int {
+  oldest = @volumes.filter_map(volume => volume.as_of).min() else return 0
+  now - oldest + 1
+}
+
+pub fn Replica.has_last_copy(self) -> Bool { @arrival is some(arrival) and arrival.has_last_copy }
+
+// Whether to ask on the strength of a last copy is decided afresh at each heartbeat too.
+pub fn Replica.follow_arrival(edit self, can_host: Bool, now: Int) {
+  if @has_last_copy() { @stop_asking() }
+  arrival = @arrival else return
+  @arrival = if arrival.is_open(@lease.timing, now) {
+    Arrival { ..arrival, can_host }
+  } else {
+    none
+  }
+}
+
+// Returns whether to overwrite the disks with a shipment. A last copy is dated like any other, from
+// when its disks were last in use, so it leaves nothing behind that could excuse its age.
+pub fn Replica.accept_shipment(edit self, from: HostId, shipment: Shipment, now: Int) -> Bool {
+  arrival = @arrival else return false
+  asked_at = shipment.asked_at
+  if @is_live() or from != arrival.from or not arrival.is_open(@lease.timing, now) { return false }
+  is_overtaken = asked_at <= (arrival.copied_at else arrival.ordered_at)
+    or (arrival.has_last_copy and not shipment.is_last)
+    or @volumes.any(volume => volume.as_of is some(then) and asked_at < then)
+  if is_overtaken { return false }
+
+  for edit volume in @volumes { volume.as_of = asked_at - shipment.age }
+  @arrival = Arrival { ..arrival, copied_at: asked_at, has_last_copy: shipment.is_last }
+  if shipment.is_last { @last_copy_at = now }
+  true
 }

@@ -48,6 +48,7 @@ fn describe(closet: Closet, happening: Happening) -> Text {
     :started(host, id, basis, _) => "{hosts[host].name} {start_verb(basis)} {groups[id].name()}"
     :stopping(host, id) =>
       "{hosts[host].name} has lost its majority, and is stopping {groups[id].name()}"
+    :stopping_to_move(host, id) => "{hosts[host].name} is stopping {groups[id].name()}, to move it"
     :ended(host, id, :on) => "{hosts[host].name} has stopped {groups[id].name()}"
     :ended(host, id, :off) => "{groups[id].name()} goes down with {hosts[host].name}"
     :ended(host, id, :frozen) => "{hosts[host].name}'s watchdog kills {groups[id].name()}"
@@ -73,11 +74,12 @@ fn describe_refusal(refusal: Refusal, host: Str) -> Text {
 }
 
 table start_verb(basis: Basis) -> Str {
-  :latest_disks or :young_copies => "starts"
-  :owners_order                  => "follows the owner's order, and starts"
+  :latest_disks or :last_copy or :young_copies => "starts"
+  :owners_order                                => "follows the owner's order, and starts"
 }
 
 fn describe_source(source: Source) -> Text {
+  if source.is_last_copy { return "{source.service}: from a last copy, losing nothing" }
   age = source.age else return "{source.service}: from its latest disk, losing nothing"
   loss = if source.lost == 0 { "nothing" } else { "{time_text(source.lost)} of data" }
   "{source.service}: from a copy that's {time_text(age)} old, losing {loss}"

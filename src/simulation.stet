@@ -5,6 +5,7 @@ import random
 import ./closet { Closet, GroupId }
 import ./cluster { Cluster, SentPoll, SentReply }
 import ./event { Action, Event }
+import ./handover { Shipment }
 import ./lease { HostId }
 import ./moves { Refusal }
 import ./network { Network }
@@ -26,6 +27,7 @@ pub type Happening =
   | in_touch(HostId, other: HostId)
   | started(HostId, GroupId, Basis, List<Source>)
   | stopping(HostId, GroupId)
+  | stopping_to_move(HostId, GroupId)
   | ended(HostId, GroupId, Power)
   | order_missed(HostId, Power)
   | order_refused(HostId, GroupId, runner: HostId)
@@ -36,7 +38,11 @@ pub type Happening =
 
 pub data Entry { at: Int, happening: Happening }
 
-type Message = poll(Poll) | reply(Reply) | disk(VolumeId, asked_at: Int, snapshot: Snapshot)
+type Message =
+  | poll(Poll)
+  | reply(Reply)
+  | disk(VolumeId, asked_at: Int, snapshot: Snapshot)
+  | shipment(Shipment, List<Snapshot>)
 
 type Work =
   | act(Action)
@@ -97,7 +103,7 @@ spec fn was_sent(cluster: Cluster, from: HostId, to: HostId, message: Message) -
   match message {
     :poll(poll) => cluster.polls.has(SentPoll { from, poll })
     :reply(reply) => cluster.replies.has(SentReply { from, to, reply })
-    :disk(_, _, _) => true
+    :disk(_, _, _) | :shipment(_, _) => true
   }
 }
 
@@ -246,6 +252,7 @@ fn Simulation.carry_out(edit self, host: HostId, notice: Notice) {
       @end_move(id)
     }
     :stop(id) => @record(:stopping(host, id))
+    :stop_to_move(id) => @record(:stopping_to_move(host, id))
   }
 }
 
@@ -263,11 +270,26 @@ fn Simulation.deliver(edit self, from: HostId, to: HostId, message: Message) {
           @send(to, from, :disk(volume, poll.sent_at, @referee.snapshot(volume.group, to, @now)))
         }
       }
+
+      for id in poll.wants_shipments { @ship(id, to, from, poll.sent_at) }
     }
     :reply(reply) => @cluster.receive(from, to, reply)
     :disk(volume, asked_at, snapshot) => if @cluster.accept_copy(to, volume, asked_at) {
       @referee.store(volume.group, volume.index, to, snapshot)
     }
+    :shipment(shipment, snapshots) => if @cluster.accept_shipment(from, to, shipment) {
+      for index, snapshot in snapshots { @referee.store(shipment.group, index, to, snapshot) }
+      if shipment.is_last { @referee.note_last_copy(shipment.group, to) }
+    }
+  }
+}
+
+// A group with no disks has nothing to copy, so it can move while copying is stalled.
+fn Simulation.ship(edit self, id: GroupId, from: HostId, to: HostId, asked_at: Int) {
+  shipment = @cluster.nodes[from].shipment(id, to, asked_at, @reading(from)) else return
+  snapshots = @referee.snapshots(id, from, @now)
+  if @network.carries_copies or snapshots.is_empty() {
+    @send(from, to, :shipment(shipment, snapshots))
   }
 }
 

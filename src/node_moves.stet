@@ -1,0 +1,114 @@
+// A node's part in the moves that its owner has ordered. src/handover.stet tells how one goes.
+part of node
+
+pub fn Node.order_departure(edit self, id: GroupId, to: HostId, now: Int) {
+  @replicas[id].order_departure(to, now)
+}
+
+pub fn Node.order_arrival(edit self, id: GroupId, from: HostId, now: Int) {
+  @replicas[id].order_arrival(from, now)
+}
+
+// A node that has been frozen sends nothing, since the group may have run elsewhere meanwhile.
+pub fn Node.shipment(self, id: GroupId, to: HostId, asked_at: Int, now: Int) -> Shipment? {
+  replica = @replicas[id]
+  departure = try replica.departure
+  if departure.to != to or now > @steadiness.next_heartbeat() { return none }
+  if replica.hands_over(to, now) {
+    return Shipment { group: id, asked_at, age: replica.counted_age(now), is_last: true }
+  }
+
+  if not replica.lease.may_be_running(now) { return none }
+  Shipment { group: id, asked_at, age: 0, is_last: false }
+}
+
+pub fn Node.accept_shipment(edit self, from: HostId, shipment: Shipment, now: Int) -> Bool {
+  @replicas[shipment.group].accept_shipment(from, shipment, now)
+}
+
+fn Node.stop_notice(self, id: GroupId) -> Notice {
+  is_on_purpose = @replicas[id].is_letting_go() and @memory.has_majority_since is not none
+  if is_on_purpose { :stop_to_move(id) } else { :stop(id) }
+}
+
+fn Node.review_moves(edit self, closet: Closet, now: Int) {
+  for id in 0..@replicas.size {
+    if @replicas[id].departure is some(departure) {
+      @replicas[id].follow_departure(@next_stage(closet.timing, id, departure, now), now)
+      if @should_take_back(id, now) { @replicas[id].take_back() }
+    }
+
+    if @replicas[id].arrival is not none {
+      can_host = @memory.has_majority_since is not none and @expects_room(closet, id)
+      @replicas[id].follow_arrival(can_host, now)
+    }
+  }
+}
+
+// It's none once the move no longer concerns this node, and the usual rules apply.
+fn Node.next_stage(
+  self,
+  timing: Timing,
+  id: GroupId,
+  departure: Departure,
+  now: Int,
+) -> handover.Stage? {
+  replica = @replicas[id]
+  if @memory.has_majority_since is none { return none }
+  if not replica.is_live() and @is_running_elsewhere(id) { return none }
+
+  // If the votes haven't come back by now, the group is running somewhere out of earshot.
+  if departure.stage is :taking_back(since) and now > since + 2 * timing.counted_takeover() {
+    return none
+  }
+
+  is_ready = @memory.replies[departure.to] is some(reply)
+    and reply.asked_at > departure.ordered_at
+    and handover.is_fresh(timing, reply.asked_at, now)
+    and reply.standings[id].awaits_move
+  departure.next_stage(timing, replica.phase, is_ready, now)
+}
+
+fn Node.is_running_elsewhere(self, id: GroupId) -> Bool {
+  @memory.replies.any(reply => reply is some(latest) and latest.standings[id].phase is :running)
+}
+
+// It only asks if it could win. Otherwise it would tie up votes that the new host may be running
+// on.
+fn Node.should_take_back(self, id: GroupId, now: Int) -> Bool {
+  voters = 1 + @memory.replies.count(reply => reply is not none)
+  @replicas[id].departure?.stage is some(:taking_back(_))
+    and is_majority(voters - @promised_to(id, now).count(host => host != @me), @memory.replies.size)
+}
+
+// The group fits once those that have stopped to move away have gone.
+fn Node.expects_room(self, closet: Closet, id: GroupId) -> Bool {
+  var needed = 0
+  for other, replica in @replicas {
+    if other == id or replica.phase is :asking | :running | :stopping {
+      needed += closet.groups[other].memory()
+    }
+  }
+
+  needed <= closet.hosts[@me].memory
+}
+
+// This comes after the takeovers, which leave no room for unfinished moves.
+fn Node.ask_for_arrivals(edit self, closet: Closet, now: Int) {
+  for id in 0..@replicas.size {
+    arrival = @replicas[id].arrival else continue
+    if arrival.has_last_copy
+        and arrival.is_ready(closet.timing, now)
+        and @promised_to(id, now).all(host => host == @me)
+        and @can_add(closet, id) {
+      @replicas[id].begin_asking()
+    }
+  }
+}
+
+fn Node.can_add(self, closet: Closet, id: GroupId) -> Bool {
+  var places = @replicas.map(replica => if replica.phase is :idle { none } else { some(@me) })
+  places[id] = @me
+  obstacle.missing_device(closet.groups[id], closet.hosts[@me]) is none
+    and Plan { places }.free_memory(closet)[@me] >= 0
+}
