@@ -104,3 +104,104 @@ fn try_dead_link(seed: Int) {
 test "a link that's already dead costs no downtime, and the move ends for good" (seed: Int) {
   try_several(seed, try_dead_link)
 }
+
+// A moment of the healthy move. Half are in its last heartbeats, when the votes change sides.
+fn Trial.midway(self, edit rng: random.Rng) -> Int {
+  timing = @sample.timing
+  start = @play([], @at + 2 * timing.takeover()).referee.runs[0][2].started
+  rng.between(if rng.chance(0.5) { @at + 1 } else { start - 4 * timing.heartbeat }, start - 1)
+}
+
+// The new host, its link to the old one or the copying fails, and may recover.
+fn Trial.random_failure(self, edit rng: random.Rng) -> List<Event> {
+  hosts = @sample.hosts.size
+  kinds: List<(List<Action>, Action)> = [
+    ([:crash(@to)], :boot(@to)),
+    ([:freeze(@to)], :thaw(@to)),
+    ([:isolate(@to)], :heal),
+    (List.filled_by(hosts, other => Action.block(other, @to)), :heal),
+    (List.filled_by(hosts, other => Action.block(@to, other)), :heal),
+    ([:cut(@from, @to)], :heal),
+    ([:block(@from, @to)], :heal),
+    ([:block(@to, @from)], :heal),
+    ([:stall_copies], :heal),
+  ]
+  (failure, repair) = kinds[rng.below(kinds.size)]
+  scale = @sample.timing.takeover() / [1, 8][rng.below(2)]
+  var events = List<Event>(), at = @midway(edit rng)
+  for _ in 0..[1, 1, 12][rng.below(3)] {
+    events += failure.map(action => Event { at, action })
+    at += rng.below(scale)
+    events.push(Event { at, action: repair })
+    at += rng.below(scale / 2)
+  }
+
+  if rng.chance(0.5) { events.pop() }
+  events
+}
+
+// With five hosts, one may be out of the old host's reach, and so think the group is lost.
+fn Trial.random_blind_spot(self, edit rng: random.Rng) -> List<Event> {
+  other = rng.below(@sample.hosts.size)
+  if @sample.hosts.size < 5 or other == @from or other == @to { return [] }
+  [Event { at: 0, action: :cut(@from, other) }]
+}
+
+fn try_failure_midway(seed: Int) {
+  var rng = random.new(seed)
+  trial = Trial.draw(3 * day, edit rng)
+  takeover = trial.sample.timing.takeover()
+  events = trial.random_failure(edit rng) + trial.random_blind_spot(edit rng)
+  runs = trial.play(events, trial.at + 6 * takeover).referee.runs[0]
+  stop = runs[1].ended else return
+  expect runs.get(2) is some(next) and next.started - stop <= 3 * takeover
+  expect runs[2].sources.all(source => source.age is none)
+  expect runs[2].host == trial.from
+    or (runs[2].host == trial.to and runs[2].started < trial.at + 3 * takeover)
+}
+
+test "a move loses nothing, and is soon over, if the new host, the link or copying fails" (
+  seed: Int,
+) {
+  try_several(seed, try_failure_midway)
+}
+
+test "a host that has lost touch with the old one doesn't take a moving group over" {
+  try_failure_midway(each(89, 144, 146, 207, 797))
+}
+
+fn try_bad_network(seed: Int) {
+  var rng = random.new(seed), trial = Trial.draw(3 * day, edit rng)
+  trial.sample.timing.lease = 10 * trial.sample.timing.heartbeat
+  timing = trial.sample.timing
+  faults: List<Action> = [:lose(rng.between(10, 50)), :delay(rng.below(timing.lease / 2))]
+  fault = Event { at: trial.midway(edit rng), action: faults[rng.below(2)] }
+  for entry in trial.play([fault], trial.at + 5 * timing.takeover()).log {
+    // On such a network, the old host may come to fail too.
+    if entry.happening is :lost_touch(host, _) and host == trial.from { return }
+    if entry.happening is :started(_, 0, _, sources) {
+      expect sources.all(source => source.lost == 0)
+      return
+    }
+  }
+}
+
+test "a move loses nothing on a network that's slow or loses messages" (seed: Int) {
+  try_several(seed, try_bad_network)
+}
+
+// The old host may be unable to tell that its disk is the latest, and then max-age may stop it.
+fn try_short_max_age(seed: Int) {
+  var rng = random.new(seed)
+  max_age = rng.below(5 * minute)
+  trial = Trial.draw(max_age, edit rng)
+  end = trial.at + 8 * trial.sample.timing.takeover()
+  runs = trial.play(trial.random_failure(edit rng), end).referee.runs[0]
+  if runs.get(2) is some(next) { expect next.sources.all(source => source.lost == 0) }
+}
+
+test "a failed move neither loses data nor excuses an old copy, however short the max-age" (
+  seed: Int,
+) {
+  try_several(seed, try_short_max_age)
+}

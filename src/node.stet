@@ -6,7 +6,7 @@
 part node_moves
 
 import ./closet { Closet, GroupId }
-import ./handover { Departure, Shipment }
+import ./handover { Arrival, Departure, Shipment, Stage }
 import ./lease { HostId, Vote, is_majority }
 import ./obstacle { Obstacle }
 import ./plan { Layout, Plan, Readiness, View }
@@ -23,6 +23,8 @@ pub data Poll {
   wants_votes: List<GroupId>,
   wants_copies: List<VolumeId>,
   wants_shipments: List<GroupId> = [],
+  reserves: List<GroupId> = [],    // the groups that it's moving away
+  takes_over: List<GroupId> = [],  // the groups that it's asking for, and would lose data of
 }
 
 // `standings` has an entry for each group.
@@ -40,6 +42,7 @@ pub data Standing {
   stands_aside: Bool,
   awaits_move: Bool,  // it's ready for the group to move here
   bound_to: HostId?,
+  has_promised: Bool,  // it's bound by a promise, and not just by a reservation
   turn: Int,
   ran_in: Int,
 }
@@ -55,6 +58,10 @@ pub type Notice =
 // Where the prepared plan sends a group. It lapses, in case the nodes prepared different plans.
 data Fallback { host: HostId?, until: Int }
 
+// A moving group's votes lapse, but its old host hasn't failed. So a voter refuses takeovers for as
+// long as it would have if that host had gone on asking.
+data Reservation { host: HostId, until: Int }
+
 // What a node loses with its power.
 data Memory {
   booted_at: Int,
@@ -65,6 +72,7 @@ data Memory {
   planned_for: Layout? = none,
   plans: List<Plan> = [],  // for losing each host
   fallbacks: List<Fallback>,
+  reservations: List<Reservation?>,  // by group
 }
 
 fn Memory.new(closet: Closet, now: Int) -> Memory {
@@ -74,6 +82,7 @@ fn Memory.new(closet: Closet, now: Int) -> Memory {
     heard_at: List.filled(closet.hosts.size, none),
     was_in_touch: closet.hosts.map(_ => false),
     fallbacks: closet.groups.map(_ => Fallback { host: none, until: now }),
+    reservations: List.filled(closet.groups.size, none),
   }
 }
 
@@ -133,6 +142,11 @@ pub fn Node.poll(self, now: Int) -> Poll {
 
   for group, replica in @replicas {
     if replica.wants_votes() { poll.wants_votes.push(group) }
+    if replica.phase is :asking and not @may_have_latest[group] and not replica.has_last_copy() {
+      poll.takes_over.push(group)
+    }
+
+    if replica.departure is not none { poll.reserves.push(group) }
     if replica.arrival is not none { poll.wants_shipments.push(group) }
     for index in 0..replica.volumes.size {
       if replica.wants_copy(index, now) { poll.wants_copies.push(VolumeId { group, index }) }
@@ -154,8 +168,14 @@ pub fn Node.answer(edit self, from: HostId, poll: Poll, now: Int) -> Reply {
       and @replicas[id].lease.stands_behind(vote, poll.sent_at)
   }
 
+  for id in poll.reserves {
+    until = now + @replicas[id].lease.timing.safe_wait()
+    @memory.reservations[id] = Reservation { host: from, until }
+  }
+
   var votes = List<(GroupId, Vote)>()
   for id in poll.wants_votes {
+    if @bound_to(id, now) is some(host) and host != from and poll.takes_over.has(id) { continue }
     if @replicas[id].vote(from, poll.sent_at, now) is some(vote) { votes.push((id, vote)) }
   }
 
@@ -454,8 +474,16 @@ fn Node.place_of(self, id: GroupId, now: Int) -> HostId? {
 // The hosts that this voter, and those in touch with it, are bound to.
 fn Node.promised_to(self, id: GroupId, now: Int) -> List<HostId> {
   var hosts = @memory.replies.filter_map(reply => (try reply).standings[id].bound_to)
-  if @replicas[id].lease.bound_to(now) is some(host) { hosts.push(host) }
+  if @bound_to(id, now) is some(host) { hosts.push(host) }
   hosts
+}
+
+fn Node.bound_to(self, id: GroupId, now: Int) -> HostId? {
+  @replicas[id].lease.bound_to(now) else @reserved_for(id, now)
+}
+
+fn Node.reserved_for(self, id: GroupId, now: Int) -> HostId? {
+  if @memory.reservations[id] is some(kept) and now < kept.until { kept.host } else { none }
 }
 
 fn Node.is_up(self, host: HostId) -> Bool { host == @me or @memory.replies[host] is not none }
@@ -466,7 +494,8 @@ fn Node.heard(self, host: HostId, id: GroupId) -> Standing? {
 
 fn Node.readiness(self, id: GroupId, now: Int) -> Readiness {
   if @may_have_latest[id] { return :has_latest }
-  if @replicas[id].basis_in_copies(now) is none { :unready } else { :has_copies }
+  if @replicas[id].basis_in_copies(now) is none { return :unready }
+  if @replicas[id].has_last_copy() { :has_latest } else { :has_copies }
 }
 
 // A host that stands aside is only passed over by a node that's settled itself, and whose copies
@@ -497,6 +526,7 @@ fn Node.standing(self, id: GroupId, now: Int) -> Standing {
   held = @replicas[id].lease
   hides_phase = stands_aside and now > next_heartbeat and not held.may_be_running(now)
   hides_promise = stands_aside and held.promise.until == @memory.booted_at + held.timing.safe_wait()
+  promised = if hides_promise { none } else { held.bound_to(now) }
   Standing {
     phase: if hides_phase { :idle } else { @replicas[id].phase },
     readiness: if @is_in_minority() {
@@ -506,7 +536,8 @@ fn Node.standing(self, id: GroupId, now: Int) -> Standing {
     },
     stands_aside,
     awaits_move: @replicas[id].arrival is some(arrival) and arrival.is_ready(held.timing, now),
-    bound_to: if hides_promise { none } else { held.bound_to(now) },
+    bound_to: promised else @reserved_for(id, now),
+    has_promised: promised is not none,
     turn: held.promise.turn,
     ran_in: held.ran_in(),
   }

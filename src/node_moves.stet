@@ -35,27 +35,22 @@ fn Node.review_moves(edit self, closet: Closet, now: Int) {
   for id in 0..@replicas.size {
     if @replicas[id].departure is some(departure) {
       @replicas[id].follow_departure(@next_stage(closet.timing, id, departure, now), now)
+      if @replicas[id].departure is not none { @steadiness.note_moving(id, now) }
       if @should_take_back(id, now) { @replicas[id].take_back() }
     }
 
-    if @replicas[id].arrival is not none {
+    if @replicas[id].arrival is some(arrival) {
       can_host = @memory.has_majority_since is not none and @expects_room(closet, id)
-      @replicas[id].follow_arrival(can_host, now)
+      @replicas[id].follow_arrival(@is_still_coming(closet.timing, id, arrival, now), can_host)
     }
   }
 }
 
 // It's none once the move no longer concerns this node, and the usual rules apply.
-fn Node.next_stage(
-  self,
-  timing: Timing,
-  id: GroupId,
-  departure: Departure,
-  now: Int,
-) -> handover.Stage? {
+fn Node.next_stage(self, timing: Timing, id: GroupId, departure: Departure, now: Int) -> Stage? {
   replica = @replicas[id]
   if @memory.has_majority_since is none { return none }
-  if not replica.is_live() and @is_running_elsewhere(id) { return none }
+  if not replica.is_live() and @has_heard_of_run(id, departure.ordered_at) { return none }
 
   // If the votes haven't come back by now, the group is running somewhere out of earshot.
   if departure.stage is :taking_back(since) and now > since + 2 * timing.counted_takeover() {
@@ -69,8 +64,16 @@ fn Node.next_stage(
   departure.next_stage(timing, replica.phase, is_ready, now)
 }
 
-fn Node.is_running_elsewhere(self, id: GroupId) -> Bool {
-  @memory.replies.any(reply => reply is some(latest) and latest.standings[id].phase is :running)
+fn Node.is_still_coming(self, timing: Timing, id: GroupId, arrival: Arrival, now: Int) -> Bool {
+  has_restarted =
+    arrival.has_last_copy and arrival.copied_at is some(then) and @has_heard_of_run(id, then)
+  arrival.is_open(timing, now) and not has_restarted
+}
+
+fn Node.has_heard_of_run(self, id: GroupId, since: Int) -> Bool {
+  @memory.replies.any(reply => {
+    reply is some(latest) and latest.asked_at > since and latest.standings[id].phase is :running
+  })
 }
 
 // It only asks if it could win. Otherwise it would tie up votes that the new host may be running
@@ -99,11 +102,22 @@ fn Node.ask_for_arrivals(edit self, closet: Closet, now: Int) {
     arrival = @replicas[id].arrival else continue
     if arrival.has_last_copy
         and arrival.is_ready(closet.timing, now)
-        and @promised_to(id, now).all(host => host == @me)
+        and @are_votes_free(id, now)
         and @can_add(closet, id) {
       @replicas[id].begin_asking()
     }
   }
+}
+
+// No voter that's in touch has promised another host. A reservation doesn't bar a last copy.
+fn Node.are_votes_free(self, id: GroupId, now: Int) -> Bool {
+  for host in 0..@memory.replies.size {
+    if @heard(host, id) is some(voter) and voter.has_promised and voter.bound_to != @me {
+      return false
+    }
+  }
+
+  (@replicas[id].lease.bound_to(now) else @me) == @me
 }
 
 fn Node.can_add(self, closet: Closet, id: GroupId) -> Bool {

@@ -330,14 +330,10 @@ pub fn Replica.counted_age(self, now: Int) -> Int {
 pub fn Replica.has_last_copy(self) -> Bool { @arrival is some(arrival) and arrival.has_last_copy }
 
 // Whether to ask on the strength of a last copy is decided afresh at each heartbeat too.
-pub fn Replica.follow_arrival(edit self, can_host: Bool, now: Int) {
+pub fn Replica.follow_arrival(edit self, is_still_coming: Bool, can_host: Bool) {
   if @has_last_copy() { @stop_asking() }
-  arrival = @arrival else return
-  @arrival = if arrival.is_open(@lease.timing, now) {
-    Arrival { ..arrival, can_host }
-  } else {
-    none
-  }
+  if not is_still_coming { @arrival = none }
+  if edit @arrival is some(arrival) { arrival.can_host = can_host }
 }
 
 // Returns whether to overwrite the disks with a shipment. A last copy is dated like any other, from

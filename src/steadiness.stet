@@ -14,6 +14,7 @@ data Outage {
   ran_here: Bool = false,
   back_at: Int? = none,  // when this node was first in contact with another after that
   restarted_at: Int? = none,
+  moving_at: Int? = none,  // when this node was last well, and moving the group away
 }
 
 pub type Steadiness {
@@ -59,8 +60,16 @@ pub fn Steadiness.note_heartbeat(edit self, now: Int) {
 pub fn Steadiness.note_contact(edit self, at: Int) {
   gap = @longest_gap()
   for edit outage in @outages {
-    if outage.back_at is none and at > outage.since + gap { outage.back_at = at }
+    if outage.back_at is none and at > (outage.moving_at else outage.since) + gap {
+      outage.back_at = at
+    }
   }
+}
+
+// Stopping a group to move it isn't a failure, so the node has nothing to return from.
+pub fn Steadiness.note_moving(edit self, id: GroupId, now: Int) {
+  @outages[id].back_at = none
+  @outages[id].moving_at = now
 }
 
 pub fn Steadiness.note_running_elsewhere(edit self, id: GroupId, at: Int) {
