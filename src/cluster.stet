@@ -256,3 +256,8 @@ pub fn Cluster.accept_shipment(edit self, from: HostId, to: HostId, shipment: Sh
   prove every id in 0..@closet.groups.size { @election(id) == (old self).election(id) }
   is_accepted
 }
+
+pub fn Cluster.set_drained(edit self, host: HostId, is_drained: Bool) {
+  @nodes[host].set_drained(is_drained)
+  prove every id in 0..@closet.groups.size { @election(id) == (old self).election(id) }
+}

@@ -19,6 +19,8 @@ pub type Action =
   | heal
   | restore(GroupId, HostId, service: Text)  // It names one service, and covers its group.
   | move(GroupId, HostId, service: Text)     // So does this.
+  | drain(HostId)
+  | refill(HostId)
 
 pub data Event { at: Milliseconds, action: Action }
 pub data BadEvent { message: Text }
@@ -50,9 +52,12 @@ fn parse_action(closet: Closet, words: [Str]) -> Action {
       :restore(parse_group(closet, service), parse_host(closet, host), service)
     ["move", service, host] =>
       :move(parse_group(closet, service), parse_host(closet, host), service)
+    ["drain", host] => :drain(parse_host(closet, host))
+    ["refill", host] => :refill(parse_host(closet, host))
     else => fail BadEvent {
-      message: "expected crash, boot, freeze, thaw or isolate HOST, cut or block HOST HOST, "
-        + "lose PERCENT, delay TIME, stall-copies, heal, or restore or move SERVICE HOST",
+      message: "expected crash, boot, freeze, thaw, isolate, drain or refill HOST, "
+        + "cut or block HOST HOST, lose PERCENT, delay TIME, stall-copies, heal, "
+        + "or restore or move SERVICE HOST",
     }
   }
 }
@@ -97,5 +102,7 @@ pub fn Action.words(self, closet: Closet) -> Text {
     :heal => "heal"
     :restore(_, host, service) => "restore {service} {hosts[host].name}"
     :move(_, host, service) => "move {service} {hosts[host].name}"
+    :drain(host) => "drain {hosts[host].name}"
+    :refill(host) => "refill {hosts[host].name}"
   }
 }

@@ -20,6 +20,8 @@ test "every action is written as it's read" {
     "heal",
     "restore s b",
     "move s c",
+    "drain a",
+    "refill b",
   )
   expect parse(sample(), "0s {text}").action.words(sample()) == text
 }
@@ -48,6 +50,8 @@ test "a wrong event is refused" {
     "1m restore t a",
     "1m move t a",
     "1m move s d",
+    "1m drain d",
+    "1m refill s",
   )
   expect parse(sample(), text) fails BadEvent { .. }
 }

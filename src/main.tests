@@ -12,7 +12,19 @@ const order_too_early: [u8] = embed "../test/expected/order_too_early.txt"
 const order_ended: [u8] = embed "../test/expected/order_ended.txt"
 const moves_refused: [u8] = embed "../test/expected/moves_refused.txt"
 const move_stalled: [u8] = embed "../test/expected/move_stalled.txt"
+const drained: [u8] = embed "../test/expected/drained.txt"
+const drained_tight: [u8] = embed "../test/expected/drained_tight.txt"
+const refilled: [u8] = embed "../test/expected/refilled.txt"
+const drain_lasts: [u8] = embed "../test/expected/drain_lasts.txt"
 const two_hosts = "host a\nmemory 1G\nhost b\nmemory 1G\nservice s\non a\nmemory 1G\nstateless\n"
+
+const tight = "host a; memory 12G; host b; memory 4G; host c; memory 3G;"
+  + "service web; on a; memory 2G; stateless; service big; on a; memory 5G; stateless;"
+  + "service db; on a; memory 3G; max-age 1h; copy b 2d ago"
+
+const spare = "host a; memory 4G; host b; memory 4G; host c; memory 4G;"
+  + "service web; on a; memory 1G; stateless;"
+  + "service db; on a; memory 1G; max-age 1h; copy b 1m ago every 30m"
 
 fn small_closet(clock: Str) -> Text {
   "host a\nmemory 4G\nhost b\nmemory 4G\nhost c\nmemory 4G\nclock {clock}\n"
@@ -23,12 +35,15 @@ fn with_tool(scene: fn()) {
   three_hosts = "{two_hosts}host c\nmemory 1G\n"
   slow_clock = three_hosts.replace("host a\n", "host a\nclock -40%\n")
   small = small_closet("0ppm")
+  (tight_file, spare_file) = (tight.replace(";", "\n"), spare.replace(";", "\n"))
   files: List<(Str, [u8])> = [
     ("home", home),
     ("pair", two_hosts),
     ("trio", three_hosts.bytes),
     ("slow", slow_clock.bytes),
     ("small", small.bytes),
+    ("tight", tight_file.bytes),
+    ("spare", spare_file.bytes),
     ("typo", "host a\nmemory lots\n"),
   ]
   scenarios.run(main, autostart: false, files: files, scene)
@@ -127,6 +142,25 @@ test "the timeline answers an order to move at once" with scenarios {
       moves_refused,
     ),
     ("home '0s stall-copies' '1m move photos mini' --until 2m30s", move_stalled),
+  )
+  with_tool(() => {
+    expect run_command("run {arguments}") == CommandResult { stdout: report.utf8_lossy() }
+  })
+}
+
+test "drain and refill say what moves and what stays" with scenarios {
+  (arguments, report) = each<(Text, [u8])>(
+    ("home '10m drain nuc' '10m move dns nuc' --until 10m", drained),
+    ("tight '1m drain a' --until 1m", drained_tight),
+    (
+      "home '10m crash nuc' '11m refill nuc' '12m move photos nuc' '13m move minecraft mini' "
+        + "'15m boot nuc' '20m refill nuc' --until 20m",
+      refilled,
+    ),
+    (
+      "spare '1m drain b' '2m boot b' '3m move db b' '4m refill b' '5m move db b' --until 5m",
+      drain_lasts,
+    ),
   )
   with_tool(() => {
     expect run_command("run {arguments}") == CommandResult { stdout: report.utf8_lossy() }

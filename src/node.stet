@@ -89,6 +89,7 @@ fn Memory.new(closet: Closet, now: Int) -> Memory {
 pub type Node {
   pub readonly me: HostId,
   pub readonly replicas: List<Replica>,
+  pub readonly is_drained: Bool = false,
   may_have_latest: List<Bool>,  // by group; it's only a guess, which the lease has to confirm
   steadiness: Steadiness,
   memory: Memory,

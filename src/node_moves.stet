@@ -1,6 +1,8 @@
 // A node's part in the moves that its owner has ordered. src/handover.stet tells how one goes.
 part of node
 
+pub fn Node.set_drained(edit self, is_drained: Bool) { @is_drained = is_drained }
+
 pub fn Node.order_departure(edit self, id: GroupId, to: HostId, now: Int) {
   @replicas[id].order_departure(to, now)
 }

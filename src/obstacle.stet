@@ -7,6 +7,7 @@ import ./units { memory_text, time_text }
 pub type Obstacle =
   | off
   | frozen
+  | drained
   | no_majority
   | no_device(Text)
   | no_copy(service: Text)
@@ -20,6 +21,7 @@ pub fn Obstacle.describe(self) -> Text {
   match self {
     :off => "is off"
     :frozen => "is frozen"
+    :drained => "is drained"
     :no_majority => "can't reach a majority"
     :no_device(device) => "has no {device}"
     :no_copy(service) => "has no copy of {service}"

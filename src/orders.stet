@@ -10,12 +10,53 @@ fn Simulation.restore(edit self, id: GroupId, host: HostId) {
     if (old @referee).is_running(runner, id) { identical(@cluster, old @cluster) }
   }
 
-  power = @machines[host].power
-  if power is not :on { return @record(:order_missed(host, power)) }
+  if not @gets_order(host) { return }
   if @referee.runner(id) is some(runner) { return @record(:order_refused(host, id, runner)) }
   @cluster.order_restore(host, id)
   found = @cluster.nodes[host].obstacle(@closet, id, @reading(host)) else return
   @record(:order_blocked(host, found))
+}
+
+fn Simulation.gets_order(edit self, host: HostId) -> Bool {
+  power = @machines[host].power
+  if power is not :on { @record(:order_missed(host, power)) }
+  power is :on
+}
+
+fn Simulation.drain(edit self, host: HostId) {
+  if not @gets_order(host) { return }
+  @cluster.set_drained(host, true)
+  groups = @referee.running_on(host)
+    .sorted()
+    .filter(id => { @active_host(id) == host and @referee.moves[id] is none })
+
+  var sites = List.filled_by(@machines.size, other => @site(other))
+  places = moves.fit(@closet, groups, host, sites)
+
+  // The reasons for staying count all of this drain's moves, even those that are announced later.
+  for index, place in places {
+    if place is some(to) and edit sites[to] is :open(free) {
+      free -= @closet.groups[groups[index]].memory()
+    }
+  }
+
+  for index, id in groups {
+    if places[index] is some(to) {
+      @begin_move(id, host, to)
+    } else {
+      @record(:stays(id, host, moves.reasons_to_stay(@closet, id, host, sites)))
+    }
+  }
+}
+
+fn Simulation.refill(edit self, host: HostId) {
+  if not @gets_order(host) { return }
+  @cluster.set_drained(host, false)
+  for id in 0..@closet.groups.size {
+    if @closet.groups[id].home == host and @active_host(id) is some(runner) and runner != host {
+      @move(id, host)
+    }
+  }
 }
 
 fn Simulation.move(edit self, id: GroupId, to: HostId) {
@@ -59,6 +100,11 @@ fn Simulation.site(self, host: HostId) -> Site {
   match @machines[host].power {
     :off => :off
     :frozen => :frozen
-    :on => :open(@referee.free_memory(@closet, host) - @referee.memory_moving_to(@closet, host))
+    :on if @cluster.nodes[host].is_drained => :drained
+    :on => {
+      // Takeovers leave no room for moves, so more than all of the memory can be spoken for.
+      free = @referee.free_memory(@closet, host) - @referee.memory_moving_to(@closet, host)
+      :open(max(free, 0))
+    }
   }
 }

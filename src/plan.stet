@@ -209,7 +209,7 @@ fn Plan.fill(edit self, closet: Closet, may_go: fn(GroupId, HostId) -> Bool) {
 }
 
 // A host whose copies are refreshed more often is likely to lose less.
-fn longest_interval(group: Group, host: HostId) -> Int {
+pub fn longest_interval(group: Group, host: HostId) -> Int {
   var longest = 0
   for service in group.services {
     storage = service.storage else continue

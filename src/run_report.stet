@@ -25,13 +25,21 @@ fn timeline(world: Simulation) -> Text {
   for entry in world.log {
     stamp = clock_text(entry.at)
     text.add("{stamp}  {describe(world.closet, entry.happening)}\n")
-    :started(_, _, _, sources) = entry.happening else continue
-    for source in sources {
-      text.add("{" ".repeat(stamp.size)}    {describe_source(source)}\n")
+    for line in details(world.closet, entry.happening) {
+      text.add("{" ".repeat(stamp.size)}    {line}\n")
     }
   }
 
   text
+}
+
+fn details(closet: Closet, happening: Happening) -> List<Text> {
+  match happening {
+    :started(_, _, _, sources) => sources.map(describe_source)
+    :stays(_, _, obstacles) =>
+      obstacles.map(((host, found)) => "{closet.hosts[host].name} {found.describe()}")
+    else => []
+  }
 }
 
 fn clock_text(at: Int) -> Text {
@@ -60,6 +68,7 @@ fn describe(closet: Closet, happening: Happening) -> Text {
       "{groups[id].name()} is moving from {hosts[from].name} to {hosts[to].name}"
     :move_refused(id, to, refusal) => "{groups[id].name()} can't move to {hosts[to].name}, "
       + "since {describe_refusal(refusal, hosts[to].name)}"
+    :stays(id, host, _) => "{groups[id].name()} stays on {hosts[host].name}"
     :no_longer_moving(id, to) => "{groups[id].name()} is no longer moving to {hosts[to].name}"
   }
 }

@@ -35,6 +35,7 @@ pub type Happening =
   | moving(GroupId, from: HostId, to: HostId)
   | move_refused(GroupId, to: HostId, Refusal)
   | no_longer_moving(GroupId, to: HostId)
+  | stays(GroupId, HostId, reasons: List<(HostId, Obstacle)>)
 
 pub data Entry { at: Int, happening: Happening }
 
@@ -309,6 +310,8 @@ fn Simulation.act(edit self, action: Action) {
     :heal => @network = Network.healthy(@closet.timing)
     :restore(id, host, _) => @restore(id, host)
     :move(id, host, _) => @move(id, host)
+    :drain(host) => @drain(host)
+    :refill(host) => @refill(host)
   }
 }
 

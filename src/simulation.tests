@@ -179,6 +179,21 @@ test "an unsteady host is still a group's last resort, and doesn't stand in the 
   expect restarts("{script}; 20m restore s c") == "c owners_order"
 }
 
+test "a machine can be drained, switched off and refilled, and nothing is lost" (seed: Int) {
+  world = play(home_closet(), "10m drain nuc; 12m crash nuc; 17m boot nuc; 18m refill nuc", seed)
+  expect world.referee.violations == []
+  for id, group in world.closet.groups {
+    expect world.referee.runner(id) == group.home
+    for volume in 0..group.services.count(service => service.storage is not none) {
+      expect world.referee.data_lost(id, volume, world.now) == 0
+    }
+  }
+}
+
+test "a move goes on if either of its hosts is drained" {
+  expect restarts("1m move s c; 1m1s drain {each("a", "c")}") == "c last_copy"
+}
+
 // Isolates a host whose clock is slow, while the others' are fast.
 fn overlaps(limit: Str, seed: Int) -> Bool {
   sample = closet_of(
