@@ -65,6 +65,7 @@
 - A last copy only counts as the latest disk while its move lasts. After that it's an ordinary copy.
 - `drain` prints nothing for a group that's already moving. A takeover that the host has already
   begun goes on.
+- A drained host isn't passed over for a copy that could pass `max-age` within the takeover time.
 - Devices with the same name are interchangeable, and any number of services can share one.
 - Each disk is copied on its own schedule, so a group's disks may be from different moments. A copy
   travels as fast as any other message, and comes only from a host that's running the service. It

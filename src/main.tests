@@ -16,6 +16,7 @@ const drained: [u8] = embed "../test/expected/drained.txt"
 const drained_tight: [u8] = embed "../test/expected/drained_tight.txt"
 const refilled: [u8] = embed "../test/expected/refilled.txt"
 const drain_lasts: [u8] = embed "../test/expected/drain_lasts.txt"
+const last_resort: [u8] = embed "../test/expected/last_resort.txt"
 const two_hosts = "host a\nmemory 1G\nhost b\nmemory 1G\nservice s\non a\nmemory 1G\nstateless\n"
 
 const tight = "host a; memory 12G; host b; memory 4G; host c; memory 3G;"
@@ -164,6 +165,13 @@ test "drain and refill say what moves and what stays" with scenarios {
   )
   with_tool(() => {
     expect run_command("run {arguments}") == CommandResult { stdout: report.utf8_lossy() }
+  })
+}
+
+test "a drained host only takes over what would stay down, and with no extra wait" with scenarios {
+  with_tool(() => {
+    expect run_command("run spare '1m drain b' '5m crash a' --until 8m")
+      == CommandResult { stdout: last_resort.utf8_lossy() }
   })
 }
 

@@ -33,6 +33,7 @@ pub data Reply {
   sent_at: Int,
   votes: List<(GroupId, Vote)>,
   standings: List<Standing>,
+  is_drained: Bool,
 }
 
 // What a node tells the others about one group. It guides their plans, and may be out of date.
@@ -183,7 +184,7 @@ pub fn Node.answer(edit self, from: HostId, poll: Poll, now: Int) -> Reply {
   @steadiness.note_awake(now)
   if poll.heard_at[@me] is some(then) { @steadiness.note_contact(then) }
   standings = List.filled_by(@replicas.size, id => @standing(id, now))
-  Reply { asked_at: poll.sent_at, sent_at: now, votes, standings }
+  Reply { asked_at: poll.sent_at, sent_at: now, votes, standings, is_drained: @is_drained }
 }
 
 pub fn Node.receive(edit self, from: HostId, take reply: Reply) {
@@ -446,6 +447,12 @@ fn Node.view(self, take layout: Layout, now: Int) -> View {
     }
   }
 
+  var drained = List<HostId>()
+  for host, reply in @memory.replies {
+    is_drained = if host == @me { @is_drained } else { reply?.is_drained == true }
+    if is_drained { drained.push(host) }
+  }
+
   View {
     layout,
     readiness: List.filled_by(hosts, host => List.filled_by(@replicas.size, id => {
@@ -456,6 +463,7 @@ fn Node.view(self, take layout: Layout, now: Int) -> View {
       }
     })),
     standing_aside,
+    drained,
   }
 }
 
@@ -495,8 +503,17 @@ fn Node.heard(self, host: HostId, id: GroupId) -> Standing? {
 
 fn Node.readiness(self, id: GroupId, now: Int) -> Readiness {
   if @may_have_latest[id] { return :has_latest }
-  if @replicas[id].basis_in_copies(now) is none { return :unready }
-  if @replicas[id].has_last_copy() { :has_latest } else { :has_copies }
+  replica = @replicas[id]
+  latest_start = max(@steadiness.takeover_ends(id), now + @steadiness.longest_gap())
+  will_last = replica.basis_in_copies(latest_start) is not none
+  if not will_last and replica.basis_in_copies(now) is none { return :unready }
+  if replica.has_last_copy() {
+    :has_latest
+  } else if will_last {
+    :has_copies
+  } else {
+    :has_aging_copies
+  }
 }
 
 // A host that stands aside is only passed over by a node that's settled itself, and whose copies

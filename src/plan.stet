@@ -6,7 +6,8 @@ import ./obstacle
 import ./packing { Need }
 
 // What a host could start a group from: nothing, copies, or the disks that the group last ran on.
-pub type Readiness = unready | has_copies | has_latest
+// Aging copies are young enough now, but may not be by the end of a takeover.
+pub type Readiness = unready | has_aging_copies | has_copies | has_latest
 
 // Which hosts are up, and where each group is.
 pub data Layout { is_up: List<Bool>, places: List<HostId?> }
@@ -16,6 +17,7 @@ pub data View {
   layout: Layout,
   readiness: List<List<Readiness>>,
   standing_aside: Set<(HostId, GroupId)> = Set(),
+  drained: List<HostId> = [],
 }
 
 // Where each group runs afterward, or none if it stays down.
@@ -122,16 +124,54 @@ pub fn rescue(closet: Closet, view: View, fallbacks: [HostId?]) -> Plan {
     if plan.places[id] is none and view.has_latest(id, host) { keeps_room[host] = true }
   }
 
-  plan.move_to(closet, fallbacks, (id, host) => {
+  plan.take_over(closet, view, fallbacks, (id, host) => {
     view.can_start(id, host) and not view.stands_aside(id, host) and not keeps_room[host]
   })
 
   if not view.standing_aside.is_empty() {
     plan.fill(closet, (id, host) => view.has_latest(id, host))
-    plan.move_to(closet, fallbacks, (id, host) => view.can_start(id, host))
+    plan.take_over(closet, view, fallbacks, (id, host) => view.can_start(id, host))
   }
 
   plan
+}
+
+// Drained hosts only get what the others can't hold. The prepared plans know nothing of drains, so
+// their groups are packed again, unless that would leave one of them down.
+fn Plan.take_over(
+  edit self,
+  closet: Closet,
+  view: View,
+  fallbacks: [HostId?],
+  may_go: fn(GroupId, HostId) -> Bool,
+) {
+  require @places.size == closet.groups.size
+
+  claim adds_what_fits(closet, old @places, @places)
+
+  if not view.drained.is_empty() {
+    var spared = copy self
+    spared.fill(closet, (id, host) => {
+      fallbacks[id] is not none and may_go(id, host) and view.relieves(id, host, fallbacks[id])
+    })
+
+    spared.fill(closet, (id, host) => {
+      fallbacks[id] is not none and may_go(id, host) and view.is_sure(id, host, fallbacks[id])
+    })
+
+    is_complete = every id, fallback in fallbacks {
+      spared.places[id] is not none or not (fallback is some(host) and may_go(id, host))
+    }
+
+    if is_complete { self = spared }
+    @move_to(
+      closet,
+      fallbacks,
+      (id, host) => may_go(id, host) and view.relieves(id, host, fallbacks[id]),
+    )
+  }
+
+  @move_to(closet, fallbacks, may_go)
 }
 
 // The prepared moves go first, so that a group whose copy just happens to be young can't take the
@@ -168,6 +208,17 @@ fn View.has_latest(self, id: GroupId, host: HostId) -> Bool {
 
 fn View.can_start(self, id: GroupId, host: HostId) -> Bool {
   @layout.is_up[host] and @readiness[host][id] is not :unready
+}
+
+// A group isn't turned away from its prepared move for a copy that may be too old at the start,
+// since the votes would then be tied up for another safe wait.
+fn View.is_sure(self, id: GroupId, host: HostId, fallback: HostId?) -> Bool {
+  fallback == host or @readiness[host][id] is not :has_aging_copies
+}
+
+// The host can take the group in place of a drained one.
+fn View.relieves(self, id: GroupId, host: HostId, fallback: HostId?) -> Bool {
+  not @drained.has(host) and @is_sure(id, host, fallback)
 }
 
 fn View.stands_aside(self, id: GroupId, host: HostId) -> Bool { @standing_aside.has((host, id)) }

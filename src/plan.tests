@@ -79,3 +79,25 @@ test "a rescue leaves a group down if no host has its device" {
 
   expect rescue(one, view, [none]).places == [none]
 }
+
+// Host a has failed, and b is drained. `on_b` says whether b could start each group.
+fn rescue_sparing_b(two: Closet, on_b: List<Readiness>, fallbacks: [HostId?]) -> List<HostId?> {
+  view = View {
+    layout: Layout { is_up: [false, true, true], places: [none, none] },
+    readiness: [[:unready, :unready], on_b, [:has_copies, :has_copies]],
+    drained: [1],
+  }
+
+  rescue(two, view, fallbacks).places
+}
+
+test "a drained host only gets its own groups, and what's needed to keep a planned one up" {
+  roomy = three_hosts(["s; on a; memory 1G; stateless", "t; on a; memory 1G; stateless"])
+  expect rescue_sparing_b(roomy, [:has_copies, :has_copies], [1, none]) == [2, 2]
+  expect rescue_sparing_b(roomy, [:has_latest, :has_copies], [2, 1]) == [1, 2]
+
+  tight = three_hosts(["s; on a; memory 3G; stateless", "t; on b; memory 3G; stateless"])
+  expect rescue_sparing_b(tight, [:has_copies, :has_copies], [1, 2]) == [2, 1]
+  expect rescue_sparing_b(tight, [:has_copies, :unready], [1, 2]) == [1, 2]
+  expect rescue_sparing_b(tight, [:has_copies, :unready], [1, none]) == [2, none]
+}

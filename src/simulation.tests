@@ -190,6 +190,12 @@ test "a machine can be drained, switched off and refilled, and nothing is lost" 
   }
 }
 
+test "a drained host votes, gets copies and restarts its own groups" {
+  expect restarts("0s drain b; 1h crash a") == "c young_copies"
+  expect restarts("0s drain b; 0s drain c; 1h crash a") == "b young_copies"
+  expect restarts("0s stall-copies; 0s drain a; 3m boot a") == "a latest_disks"
+}
+
 test "a move goes on if either of its hosts is drained" {
   expect restarts("1m move s c; 1m1s drain {each("a", "c")}") == "c last_copy"
 }

@@ -99,6 +99,11 @@ pub fn Steadiness.stands_aside(self, id: GroupId, now: Int) -> Bool {
   @lost_poll_at > forgiven_until and outage.ran_here and now >= back + @timing.lease
 }
 
+// When a takeover would be over, if the group's host failed just after it was last heard from.
+pub fn Steadiness.takeover_ends(self, id: GroupId) -> Int {
+  @outages[id].since + @longest_gap() + @timing.counted_takeover()
+}
+
 // The group was this node's, and the others may not have finished taking it over.
 pub fn Steadiness.awaits_takeover(self, id: GroupId, now: Int) -> Bool {
   outage = @outages[id]

@@ -1,6 +1,7 @@
 // The rules, tried on random closets from end to end.
 import ./closet { GroupId }
 import ./lease { HostId }
+import ./obstacle
 import ./plan { prepare_at_home }
 import ./protection { is_protected }
 import ./samples { longest_outage, random_closet }
@@ -51,6 +52,42 @@ test "a fast clock doesn't drop its prepared plan while a slow voter is still wa
 }
 
 test "a group that has only just started has a prepared move" { try_one_failure(2124) }
+
+// A machine with no groups of its own is drained, before or during another's failure.
+fn try_drained_survivor(seed: Int) {
+  var rng = random.new(seed)
+  sample = random_closet(edit rng)
+  lost = sample.groups[0].home
+  at = rng.below(130 * second)
+  var events: List<Event> = [Event { at, action: :crash(lost) }]
+  for host in 0..sample.hosts.size {
+    if sample.groups.any(group => group.home == host) or rng.chance(0.3) { continue }
+    events.push(Event { at: rng.below(at + sample.timing.lease / 2), action: :drain(host) })
+  }
+
+  world = simulation.run(sample, events, at + sample.timing.takeover(), seed)
+  expect_recovery(world, lost)
+  nodes = world.cluster.nodes
+  for id in 0..sample.groups.size {
+    if not (world.referee.runner(id) is some(runner) and nodes[runner].is_drained) { continue }
+    for host, member in nodes {
+      expect host == lost
+        or member.is_drained
+        or obstacle.to_relying_on(sample, sample.groups[id], host) is not none
+        or world.referee.free_memory(sample, host) < sample.groups[id].memory()
+    }
+  }
+}
+
+test "protected groups come back as soon with hosts drained, but not on those if others will do" (
+  seed: Int,
+) {
+  try_several(seed, try_drained_survivor)
+}
+
+test "a drained host isn't passed over for a copy that's about to be too old" {
+  try_drained_survivor(each(73, 2720, 3302, 7104, 20032))
+}
 
 // One machine stops hearing the others, but they still hear it.
 fn try_deafness(seed: Int) {
