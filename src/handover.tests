@@ -6,6 +6,8 @@ import ./samples { longest_outage, random_closet }
 import ./simulation { Simulation }
 import ./units { day, minute, second }
 
+const lenient = 7 * day  // a max-age that every copy meets, even by the slowest clock
+
 // An order that's accepted, to move group 0 away from its home.
 data Trial { sample: Closet, from: HostId, to: HostId, at: Int, seed: Int }
 
@@ -149,7 +151,7 @@ fn Trial.random_blind_spot(self, edit rng: random.Rng) -> List<Event> {
 
 fn try_failure_midway(seed: Int) {
   var rng = random.new(seed)
-  trial = Trial.draw(3 * day, edit rng)
+  trial = Trial.draw(lenient, edit rng)
   takeover = trial.sample.timing.takeover()
   events = trial.random_failure(edit rng) + trial.random_blind_spot(edit rng)
   runs = trial.play(events, trial.at + 6 * takeover).referee.runs[0]
@@ -171,7 +173,7 @@ test "a host that has lost touch with the old one doesn't take a moving group ov
 }
 
 fn try_bad_network(seed: Int) {
-  var rng = random.new(seed), trial = Trial.draw(3 * day, edit rng)
+  var rng = random.new(seed), trial = Trial.draw(lenient, edit rng)
   trial.sample.timing.lease = 10 * trial.sample.timing.heartbeat
   timing = trial.sample.timing
   faults: List<Action> = [:lose(rng.between(10, 50)), :delay(rng.below(timing.lease / 2))]
@@ -204,4 +206,43 @@ test "a failed move neither loses data nor excuses an old copy, however short th
   seed: Int,
 ) {
   try_several(seed, try_short_max_age)
+}
+
+// One machine keeps failing and returning, from some moment of the move on.
+fn Trial.random_rhythm(self, host: HostId, end: Int, edit rng: random.Rng) -> List<Event> {
+  kinds: List<(Action, Action)> = [
+    (:crash(host), :boot(host)),
+    (:freeze(host), :thaw(host)),
+    (:isolate(host), :heal),
+  ]
+  (failure, repair) = kinds[rng.below(3)]
+  timing = @sample.timing
+  scales = [timing.heartbeat, 4 * timing.heartbeat, timing.lease, timing.takeover(), end]
+  away = rng.between(1, scales[rng.below(5)])
+  back = rng.between(timing.heartbeat / 10, scales[rng.below(3)])
+  var events = List<Event>(), at = @midway(edit rng)
+  while at < end {
+    events += [Event { at, action: failure }, Event { at: at + away, action: repair }]
+    at += away + back
+  }
+
+  events
+}
+
+// The group is alone, so the move's other host always has the room and the copies for it.
+fn try_unsteady_machine(seed: Int) {
+  var rng = random.new(seed), trial = Trial.draw(lenient, edit rng)
+  trial.sample.groups.truncate(1)
+  takeover = trial.sample.timing.takeover()
+  host = if rng.chance(0.5) { trial.from } else { rng.below(trial.sample.hosts.size) }
+  end = trial.at + 6 * takeover
+  world = trial.play(trial.random_rhythm(host, end, edit rng), end)
+  expect longest_outage(world, 0) <= 3 * takeover
+  if host != trial.from and host != trial.to { expect_nothing_lost(world) }
+}
+
+test "however one machine keeps failing during a move, the group is soon running again" (
+  seed: Int,
+) {
+  try_several(seed, try_unsteady_machine)
 }

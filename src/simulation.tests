@@ -196,6 +196,42 @@ test "a drained host votes, gets copies and restarts its own groups" {
   expect restarts("0s stall-copies; 0s drain a; 3m boot a") == "a latest_disks"
 }
 
+test "if the old host fails during a move, the usual rules apply" {
+  expect restarts("1m move s c; 1m10s crash a") == "b young_copies"
+  expect restarts("1m move s c; {each(61..=93)}s boot a") == "a latest_disks"
+  expect restarts("0s stall-copies; 20m move s c; 20m10s crash a") == ""
+}
+
+test "a move finishes if a third machine crashes" {
+  expect restarts("1m move s c; {each(60..=100)}s crash b") == "c last_copy"
+}
+
+test "the old host keeps a moving group's room, even from the new host's groups" {
+  sample = three_hosts([
+    "t; on b; memory 1G; max-age 1h; copy a 0s ago every 5m",
+    "s; on a; memory 3G; max-age 1h; copy b 0s ago every 5m",
+    "u; on a; memory 1G; stateless",
+  ])
+  world = play(sample, "1m move s b; {each(60..=96)}s crash b")
+  expect world.referee.running_on(0).sorted() == [1, 2]
+}
+
+test "a takeover gets the room that an unfinished move needed, and the group stays" {
+  sample = three_hosts([
+    "s; on a; memory 3G; max-age 1h; copy b 0s ago every 5m",
+    "t; on c; memory 3G; max-age 1h; copy b 0s ago every 5m",
+  ])
+  world = play(sample, "1m crash c; {each(62..=92)}s move s b")
+  expect world.referee.violations == [] and world.referee.data_lost(0, 0, world.now) == 0
+  expect world.referee.runner(0) == 0 and world.referee.runner(1) == 1
+}
+
+test "a group can move into the room that another has only just left" {
+  sample = three_hosts(["s; on a; memory 3G; stateless", "t; on c; memory 3G; stateless"])
+  world = play(sample, "1m move s b; {each(96..=104)}s move t a")
+  expect world.referee.runner(0) == 1 and world.referee.runner(1) == 0
+}
+
 test "a move goes on if either of its hosts is drained" {
   expect restarts("1m move s c; 1m1s drain {each("a", "c")}") == "c last_copy"
 }

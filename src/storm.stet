@@ -6,7 +6,7 @@ import ./run_report
 import ./simulation
 import ./units { Milliseconds, second, time_text }
 
-const events_per_storm = 30
+const faults_per_storm = 30
 
 pub data Report { text: Text, is_rule_broken: Bool }
 
@@ -33,12 +33,38 @@ pub fn report(closet: Closet, storms: Int, seed: Int) -> Report {
   }
 }
 
-// Most events come close together, to land in the middle of a takeover. A storm is cut short only
-// if it outlasts the latest time that an event can have.
+// The owner's orders come shortly before a fault or a repair, so that it lands during their moves.
 pub fn random_events(closet: Closet, seed: Int) -> List<Event> {
+  var rng = random.stream(seed, 2), events = List<Event>()
+  takeover = closet.timing.takeover().ceil_div(second)
+  for fault in random_faults(closet, seed) {
+    events.push(fault)
+    if rng.chance(0.5)
+        and Milliseconds.of(fault.at - rng.below(2 * takeover) * second) is some(at) {
+      events.push(Event { at, action: random_order(closet, edit rng) })
+    }
+  }
+
+  events.sorted_by(planned => planned.at)
+}
+
+// Refills are likelier than drains, so that there's often somewhere to move to.
+fn random_order(closet: Closet, edit rng: random.Rng) -> Action {
+  host = rng.below(closet.hosts.size)
+  id = rng.below(closet.groups.size)
+  match rng.below(6) {
+    0 => :drain(host)
+    1 | 2 => :refill(host)
+    else => :move(id, host, closet.groups[id].services[0].name)
+  }
+}
+
+// Most faults come close together, to land in the middle of a takeover. A storm is cut short only
+// if it outlasts the latest time that an event can have.
+fn random_faults(closet: Closet, seed: Int) -> List<Event> {
   var rng = random.stream(seed, 1), events = List<Event>(), at = 0
   takeover = closet.timing.takeover().ceil_div(second)
-  for _ in 0..events_per_storm {
+  for _ in 0..faults_per_storm {
     longest_gap = if rng.chance(0.2) { 6 * takeover } else { takeover }
     at += rng.below(longest_gap) * second
     time = Milliseconds.of(at) else break

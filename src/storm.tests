@@ -431,11 +431,61 @@ test "no storm breaks a rule" (seed: Int) {
   expect report(random_closet(edit rng), 1, seed).text.starts_with("No rule was broken")
 }
 
-// After a storm, every machine is back. A group may have lost its room, but not just its votes.
-fn try_calm(seed: Int) {
+test "storms draw moves, drains and refills" {
+  storms = List.filled_by(5, seed => random_events(samples.home_closet(), seed))
+  actions = storms.flat_map(events => events.map(planned => planned.action))
+  expect actions.any(action => action is :move(_, _, _))
+  expect actions.any(action => action is :drain(_)) and actions.any(action => action is :refill(_))
+}
+
+// Rule 7, read from the log. The first start after an order to move loses nothing, unless the old
+// host has failed since, or the move ended with the group still running.
+fn try_moves_in_a_storm(seed: Int) {
   var rng = random.new(seed)
   sample = lenient_closet(edit rng)
-  var events = random_events(sample, seed)
+  events = random_events(sample, seed)
+  end = simulation.settled_after(sample, events[events.size - 1].at)
+  hosts = sample.hosts.size
+  var keepers = Map<GroupId, HostId>(), contacts = List.filled(hosts, Int(hosts))
+  var has_stopped = sample.groups.map(_ => false)
+  world = simulation.run(sample, events, end, seed)
+  expect world.referee.violations == []
+  for entry in world.log {
+    var failed: HostId? = none
+    match entry.happening {
+      :moving(id, from, _) => keepers[id] = from
+      :stopping(_, id) | :stopping_to_move(_, id) => has_stopped[id] = true
+      :no_longer_moving(id, _) => if not has_stopped[id] { _ = keepers.swap_remove(id) }
+      :started(_, id, _, sources) => {
+        has_stopped[id] = false
+        if keepers.swap_remove(id) is not none { expect sources.all(source => source.lost == 0) }
+      }
+      :action(:crash(host) | :freeze(host)) => failed = host
+      :action(:boot(host)) => {
+        failed = host
+        contacts[host] = 1
+      }
+      :in_touch(host, _) => contacts[host] += 1
+      :lost_touch(host, _) => {
+        contacts[host] -= 1
+        if 2 * contacts[host] <= hosts { failed = host }
+      }
+      else => {}
+    }
+
+    keepers.retain((_, keeper) => keeper != failed)
+  }
+}
+
+test "in a storm, a move only loses data if the machine with the latest data fails" (seed: Int) {
+  try_moves_in_a_storm(seed)
+}
+
+// After a storm, every machine is back. A group may have lost its room, but not just its votes.
+fn try_calm(seed: Int, has_orders: Bool = false) {
+  var rng = random.new(seed)
+  sample = lenient_closet(edit rng)
+  var events = if has_orders { random_events(sample, seed) } else { random_faults(sample, seed) }
   at = events[events.size - 1].at + second
   events.push(Event { at, action: :heal })
   for host in 0..sample.hosts.size { events.push(Event { at, action: :boot(host) }) }
@@ -449,7 +499,9 @@ fn try_calm(seed: Int) {
   }
 }
 
-test "after a storm, every group runs that some machine could run" (seed: Int) { try_calm(seed) }
+test "after a storm, every group runs that some machine could run" (seed: Int) {
+  try_calm(seed, has_orders: each(true, false))
+}
 
 test "two hosts that both stand aside don't split the votes for good" {
   try_calm(each(13010, 15389))
