@@ -246,3 +246,36 @@ test "however one machine keeps failing during a move, the group is soon running
 ) {
   try_several(seed, try_unsteady_machine)
 }
+
+// Moves follow one another closely, while links and machines fail.
+fn try_chain(seed: Int) {
+  var rng = random.new(seed), trial = Trial.draw(lenient, edit rng), events = List<Event>()
+  trial.sample.groups.truncate(1)
+  (hosts, takeover) = (trial.sample.hosts.size, trial.sample.timing.takeover())
+  end = trial.at + 5 * takeover
+  for _ in 0..30 {
+    events.push(Event { at: rng.between(trial.at + 1, end), action: trial.order(rng.below(hosts)) })
+  }
+
+  for _ in 0..rng.between(1, 6) {
+    (one, other) = (rng.below(hosts), rng.below(hosts))
+    faults: List<Action> = [
+      :cut(one, other),
+      :block(one, other),
+      :boot(one),
+      :crash(one),
+      :freeze(one),
+      :lose(20),
+      :heal,
+    ]
+    events.push(Event { at: rng.below(end), action: faults[rng.below(faults.size)] })
+  }
+
+  samples.expect_lossless_moves(trial.play(events, end + 2 * takeover))
+}
+
+test "moves that follow one another lose nothing, unless the machine with the latest data fails" (
+  seed: Int,
+) {
+  try_several(seed, try_chain)
+}

@@ -170,11 +170,7 @@ pub fn Node.answer(edit self, from: HostId, poll: Poll, now: Int) -> Reply {
       and @replicas[id].lease.stands_behind(vote, poll.sent_at)
   }
 
-  for id in poll.reserves {
-    until = now + @replicas[id].lease.timing.safe_wait()
-    @memory.reservations[id] = Reservation { host: from, until }
-  }
-
+  for id in poll.reserves { @reserve(id, from, now) }
   var votes = List<(GroupId, Vote)>()
   for id in poll.wants_votes {
     if @bound_to(id, now) is some(host) and host != from and poll.takes_over.has(id) { continue }

@@ -28,6 +28,13 @@ pub fn Node.accept_shipment(edit self, from: HostId, shipment: Shipment, now: In
   @replicas[shipment.group].accept_shipment(from, shipment, now)
 }
 
+// A host that never heard that its move finished can't displace one that's moving the group on.
+fn Node.reserve(edit self, id: GroupId, host: HostId, now: Int) {
+  held = @replicas[id].lease
+  if @reserved_for(id, now) is some(other) and other != host and held.promise.to != host { return }
+  @memory.reservations[id] = Reservation { host, until: now + held.timing.safe_wait() }
+}
+
 fn Node.stop_notice(self, id: GroupId) -> Notice {
   is_on_purpose = @replicas[id].is_letting_go() and @memory.has_majority_since is not none
   if is_on_purpose { :stop_to_move(id) } else { :stop(id) }

@@ -81,3 +81,36 @@ pub fn longest_outage(world: Simulation, id: GroupId) -> Int {
 
   max(longest, world.now - up_until)
 }
+
+// Rule 7, read from the log. The first start after an order to move loses nothing, unless the old
+// host has failed since, or the move ended with the group still running.
+pub fn expect_lossless_moves(world: Simulation) {
+  hosts = world.closet.hosts.size
+  var keepers = Map<GroupId, HostId>(), contacts = List.filled(hosts, Int(hosts))
+  var has_stopped = world.closet.groups.map(_ => false)
+  for entry in world.log {
+    var failed: HostId? = none
+    match entry.happening {
+      :moving(id, from, _) => keepers[id] = from
+      :stopping(_, id) | :stopping_to_move(_, id) => has_stopped[id] = true
+      :no_longer_moving(id, _) => if not has_stopped[id] { _ = keepers.swap_remove(id) }
+      :started(_, id, _, sources) => {
+        has_stopped[id] = false
+        if keepers.swap_remove(id) is not none { expect sources.all(source => source.lost == 0) }
+      }
+      :action(:crash(host) | :freeze(host)) => failed = host
+      :action(:boot(host)) => {
+        failed = host
+        contacts[host] = 1
+      }
+      :in_touch(host, _) => contacts[host] += 1
+      :lost_touch(host, _) => {
+        contacts[host] -= 1
+        if 2 * contacts[host] <= hosts { failed = host }
+      }
+      else => {}
+    }
+
+    keepers.retain((_, keeper) => keeper != failed)
+  }
+}

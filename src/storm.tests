@@ -438,47 +438,22 @@ test "storms draw moves, drains and refills" {
   expect actions.any(action => action is :drain(_)) and actions.any(action => action is :refill(_))
 }
 
-// Rule 7, read from the log. The first start after an order to move loses nothing, unless the old
-// host has failed since, or the move ended with the group still running.
 fn try_moves_in_a_storm(seed: Int) {
   var rng = random.new(seed)
   sample = lenient_closet(edit rng)
   events = random_events(sample, seed)
   end = simulation.settled_after(sample, events[events.size - 1].at)
-  hosts = sample.hosts.size
-  var keepers = Map<GroupId, HostId>(), contacts = List.filled(hosts, Int(hosts))
-  var has_stopped = sample.groups.map(_ => false)
   world = simulation.run(sample, events, end, seed)
   expect world.referee.violations == []
-  for entry in world.log {
-    var failed: HostId? = none
-    match entry.happening {
-      :moving(id, from, _) => keepers[id] = from
-      :stopping(_, id) | :stopping_to_move(_, id) => has_stopped[id] = true
-      :no_longer_moving(id, _) => if not has_stopped[id] { _ = keepers.swap_remove(id) }
-      :started(_, id, _, sources) => {
-        has_stopped[id] = false
-        if keepers.swap_remove(id) is not none { expect sources.all(source => source.lost == 0) }
-      }
-      :action(:crash(host) | :freeze(host)) => failed = host
-      :action(:boot(host)) => {
-        failed = host
-        contacts[host] = 1
-      }
-      :in_touch(host, _) => contacts[host] += 1
-      :lost_touch(host, _) => {
-        contacts[host] -= 1
-        if 2 * contacts[host] <= hosts { failed = host }
-      }
-      else => {}
-    }
-
-    keepers.retain((_, keeper) => keeper != failed)
-  }
+  samples.expect_lossless_moves(world)
 }
 
 test "in a storm, a move only loses data if the machine with the latest data fails" (seed: Int) {
   try_moves_in_a_storm(seed)
+}
+
+test "a host that never heard that its move finished doesn't take the group during the next" {
+  try_moves_in_a_storm(27561)
 }
 
 // After a storm, every machine is back. A group may have lost its room, but not just its votes.
