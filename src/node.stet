@@ -503,7 +503,7 @@ fn Node.readiness(self, id: GroupId, now: Int) -> Readiness {
   latest_start = max(@steadiness.takeover_ends(id), now + @steadiness.longest_gap())
   will_last = replica.basis_in_copies(latest_start) is not none
   if not will_last and replica.basis_in_copies(now) is none { return :unready }
-  if replica.has_last_copy() {
+  if @has_moving_disks(id) {
     :has_latest
   } else if will_last {
     :has_copies

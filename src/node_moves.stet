@@ -35,6 +35,15 @@ fn Node.reserve(edit self, id: GroupId, host: HostId, now: Int) {
   @memory.reservations[id] = Reservation { host, until: now + held.timing.safe_wait() }
 }
 
+// It can't prove that its disks are the latest, but they're a last copy, or what one was made from.
+fn Node.has_moving_disks(self, id: GroupId) -> Bool {
+  if @replicas[id].has_last_copy() { return true }
+  @steadiness.was_moving(id)
+    and not @memory.replies.any(
+      reply => reply is some(latest) and latest.standings[id].readiness is :has_latest
+    )
+}
+
 fn Node.stop_notice(self, id: GroupId) -> Notice {
   is_on_purpose = @replicas[id].is_letting_go() and @memory.has_majority_since is not none
   if is_on_purpose { :stop_to_move(id) } else { :stop(id) }
@@ -44,7 +53,12 @@ fn Node.review_moves(edit self, closet: Closet, now: Int) {
   for id in 0..@replicas.size {
     if @replicas[id].departure is some(departure) {
       @replicas[id].follow_departure(@next_stage(closet.timing, id, departure, now), now)
-      if @replicas[id].departure is not none { @steadiness.note_moving(id, now) }
+      if @replicas[id].departure is not none {
+        @steadiness.note_moving(id, now)
+      } else if @memory.has_majority_since is not none and not @replicas[id].is_live() {
+        @steadiness.note_running_elsewhere(id, now)
+      }
+
       if @should_take_back(id, now) { @replicas[id].take_back() }
     }
 
@@ -62,7 +76,9 @@ fn Node.next_stage(self, timing: Timing, id: GroupId, departure: Departure, now:
   if not replica.is_live() and @has_heard_of_run(id, departure.ordered_at) { return none }
 
   // If the votes haven't come back by now, the group is running somewhere out of earshot.
-  if departure.stage is :taking_back(since) and now > since + 2 * timing.counted_takeover() {
+  if departure.stage is :taking_back(since)
+      and now > since + 2 * timing.counted_takeover()
+      and not replica.may_only_seem_old(now) {
     return none
   }
 

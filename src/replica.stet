@@ -115,6 +115,13 @@ pub fn Replica.copy_obstacle(self, now: Int) -> Obstacle? {
   none
 }
 
+// If this clock is fast, a node with a slow one could still accept older copies than these.
+pub fn Replica.may_only_seem_old(self, now: Int) -> Bool {
+  @copy_obstacle(now) is not none and @volumes.all(volume => {
+    volume.as_of is some(then) and now - then <= @lease.timing.most_counted(volume.max_age)
+  })
+}
+
 pub fn Replica.has_every_disk(self) -> Bool { @volumes.all(volume => volume.as_of is not none) }
 
 // What would let the group start here if it last ran somewhere else.

@@ -232,6 +232,29 @@ test "a group can move into the room that another has only just left" {
   expect world.referee.runner(0) == 1 and world.referee.runner(1) == 0
 }
 
+// Host b is moving s to c, and a has the copy that's usually preferred.
+fn moving_past_a(settings: Str, clocks: [Str], max_age: Str) -> Closet {
+  closet_of(
+    "{settings}; host a; memory 1G; clock {clocks[0]}; host b; memory 1G; clock {clocks[1]};"
+      + "host c; memory 1G; service s; on b; memory 1G; max-age {max_age};"
+      + "copy a 0s ago every 1m; copy c 0s ago every 1h"
+  )
+}
+
+test "a failed move loses nothing even if it leaves the old host in a minority" {
+  sample = moving_past_a("", ["0ppm", "0ppm"], "1h")
+  world = play(sample, "50s crash a; 1m move s c; {each(90..=102)}s crash c; 5m boot a")
+  has_finished = world.referee.runs[0][2].host == 2
+  expect has_finished or world.referee.data_lost(0, 0, world.now) == 0
+}
+
+test "an older copy isn't used just because the old host's fast clock makes its own look too old" {
+  sample = moving_past_a("clock-limit 50%", ["-50%", "50%"], "16m")
+  start = play(sample, "1m move s c").referee.runs[0][2].started / 1000
+  world = play(sample, "1m move s c; {start - 1}s crash c; 30m heal")
+  expect world.referee.data_lost(0, 0, world.now) == 0
+}
+
 test "a move goes on if either of its hosts is drained" {
   expect restarts("1m move s c; 1m1s drain {each("a", "c")}") == "c last_copy"
 }

@@ -55,7 +55,7 @@ pub fn Timing.slowest_takeover(self) -> Int { @longest(@lease + @safe_wait() + 4
 pub fn Timing.move_limit(self) -> Int { 3 * @takeover() }
 
 // The most that any clock counts in this much true time.
-fn Timing.most_counted(self, passed: Int) -> Int { (passed * @fastest()).ceil_div(million) }
+pub fn Timing.most_counted(self, passed: Int) -> Int { (passed * @fastest()).ceil_div(million) }
 
 pub fn Timing.counted_takeover(self) -> Int { @most_counted(@takeover()) }
 
