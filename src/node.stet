@@ -16,15 +16,18 @@ import ./timing { Timing }
 
 pub data VolumeId { group: GroupId, index: Size }
 
+pub type Remark =
+  | wants_shipment(GroupId)
+  | reserves(GroupId)    // It's moving the group away.
+  | takes_over(GroupId)  // It's asking for the group, and only has ordinary copies.
+
 // `heard_at` gives each host the `sent_at` of its latest reply, to show that this got through.
 pub data Poll {
   sent_at: Int,
   heard_at: Frozen<List<Int?>>,
   wants_votes: List<GroupId>,
   wants_copies: List<VolumeId>,
-  wants_shipments: List<GroupId> = [],
-  reserves: List<GroupId> = [],    // the groups that it's moving away
-  takes_over: List<GroupId> = [],  // the groups that it's asking for, and would lose data of
+  remarks: List<Remark> = [],
 }
 
 // `standings` has an entry for each group.
@@ -145,11 +148,11 @@ pub fn Node.poll(self, now: Int) -> Poll {
   for group, replica in @replicas {
     if replica.wants_votes() { poll.wants_votes.push(group) }
     if replica.phase is :asking and not @may_have_latest[group] and not replica.has_last_copy() {
-      poll.takes_over.push(group)
+      poll.remarks.push(:takes_over(group))
     }
 
-    if replica.departure is not none { poll.reserves.push(group) }
-    if replica.arrival is not none { poll.wants_shipments.push(group) }
+    if replica.departure is not none { poll.remarks.push(:reserves(group)) }
+    if replica.arrival is not none { poll.remarks.push(:wants_shipment(group)) }
     for index in 0..replica.volumes.size {
       if replica.wants_copy(index, now) { poll.wants_copies.push(VolumeId { group, index }) }
     }
@@ -170,10 +173,16 @@ pub fn Node.answer(edit self, from: HostId, poll: Poll, now: Int) -> Reply {
       and @replicas[id].lease.stands_behind(vote, poll.sent_at)
   }
 
-  for id in poll.reserves { @reserve(id, from, now) }
+  for remark in poll.remarks {
+    if remark is :reserves(id) { @reserve(id, from, now) }
+  }
+
   var votes = List<(GroupId, Vote)>()
   for id in poll.wants_votes {
-    if @bound_to(id, now) is some(host) and host != from and poll.takes_over.has(id) { continue }
+    if @bound_to(id, now) is some(host) and host != from and poll.remarks.has(:takes_over(id)) {
+      continue
+    }
+
     if @replicas[id].vote(from, poll.sent_at, now) is some(vote) { votes.push((id, vote)) }
   }
 

@@ -121,11 +121,11 @@ pub fn run(closet: Closet, events: [Event], end: Int, seed: Int) -> Simulation {
 
   while world.agenda.pop(comes_first) is some(task) and task.at <= end {
     world.advance_to(task.at)
-    match task.work {
+    match take task.work {
       :act(action) => world.act(action)
       :tick(host) => world.tick(host)
       :deliver(from, to, message) => world.deliver(from, to, message)
-      :review_move(id) => if world.referee.moves[id]?.ends_at == task.at { world.end_move(id) }
+      :review_move(id) => if world.referee.moves[id]?.ends_at == world.now { world.end_move(id) }
     }
   }
 
@@ -177,6 +177,7 @@ pub fn Simulation.reading(self, host: HostId) -> Int { @machines[host].clock.rea
 fn Simulation.advance_to(edit self, time: Int) {
   require time >= @now
 
+  if time == @now { return }
   clocks = @machines.map(machine => machine.clock.count(time))
   for host, clock in clocks {
     invariant every done in 0..host { @is_within_deadlines(done, clocks[done] / million) }
@@ -257,12 +258,12 @@ fn Simulation.carry_out(edit self, host: HostId, notice: Notice) {
   }
 }
 
-fn Simulation.deliver(edit self, from: HostId, to: HostId, message: Message) {
+fn Simulation.deliver(edit self, from: HostId, to: HostId, take message: Message) {
   proved require was_sent(@cluster, from, to, message)
 
   if @machines[to].power is not :on or not @network.is_open(from, to) { return }
   now = @reading(to)
-  match message {
+  match take message {
     :poll(poll) => {
       reply = @cluster.answer(from, to, poll)
       @send(to, from, :reply(reply))
@@ -272,7 +273,9 @@ fn Simulation.deliver(edit self, from: HostId, to: HostId, message: Message) {
         }
       }
 
-      for id in poll.wants_shipments { @ship(id, to, from, poll.sent_at) }
+      for remark in poll.remarks {
+        if remark is :wants_shipment(id) { @ship(id, to, from, poll.sent_at) }
+      }
     }
     :reply(reply) => @cluster.receive(from, to, reply)
     :disk(volume, asked_at, snapshot) => if @cluster.accept_copy(to, volume, asked_at) {
@@ -339,12 +342,14 @@ fn Simulation.boot(edit self, host: HostId) {
   @machines[host].power = :on
 }
 
-fn Simulation.send(edit self, from: HostId, to: HostId, message: Message) {
+fn Simulation.send(edit self, from: HostId, to: HostId, take message: Message) {
   proved require was_sent(@cluster, from, to, message)
 
-  for delay in @network.delays(from, to, edit @rng) {
-    @schedule(@now + delay, :deliver(from, to, message))
-  }
+  // Only a repeat needs a copy of the message.
+  var delays = @network.delays(from, to, edit @rng)
+  last = delays.pop() else return
+  for delay in delays { @schedule(@now + delay, :deliver(from, to, message)) }
+  @schedule(@now + last, :deliver(from, to, message))
 }
 
 // `wait` is counted on the host's own clock.

@@ -19,6 +19,7 @@ data Outage {
 
 pub type Steadiness {
   timing: Timing,
+  counted_takeover: Int,  // from `timing`, and needed for every reply
   pub readonly last_heartbeat: Int,
   failed_at: Int,
   lost_poll_at: Int,
@@ -28,6 +29,7 @@ pub type Steadiness {
 pub fn Steadiness.new(closet: Closet, now: Int) -> Steadiness {
   Steadiness {
     timing: closet.timing,
+    counted_takeover: closet.timing.counted_takeover(),
     last_heartbeat: now,
     failed_at: now,
     lost_poll_at: now,
@@ -104,11 +106,11 @@ pub fn Steadiness.stands_aside(self, id: GroupId, now: Int) -> Bool {
 
 // When a takeover would be over, if the group's host failed just after it was last heard from.
 pub fn Steadiness.takeover_ends(self, id: GroupId) -> Int {
-  @outages[id].since + @longest_gap() + @timing.counted_takeover()
+  @outages[id].since + @longest_gap() + @counted_takeover
 }
 
 // The group was this node's, and the others may not have finished taking it over.
 pub fn Steadiness.awaits_takeover(self, id: GroupId, now: Int) -> Bool {
   outage = @outages[id]
-  outage.ran_here and now < outage.since + @timing.watchdog() + 3 * @timing.counted_takeover()
+  outage.ran_here and now < outage.since + @timing.watchdog() + 3 * @counted_takeover
 }
