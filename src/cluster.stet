@@ -89,11 +89,34 @@ pub proof fn has_one_runner(cluster: Cluster, id: GroupId, a: HostId, b: HostId)
   lease_safety.has_one_holder(cluster.election(id), a, b)
 }
 
+spec fn first_election(
+  closet: Closet,
+  nodes: [Node],
+  clocks: [Nanoseconds],
+  id: GroupId,
+  home: HostId,
+) -> Election {
+  require every member in nodes { id < member.replicas.size }
+
+  Election {
+    timing: closet.timing,
+    leases: nodes.map(member => member.replicas[id].lease),
+    clocks,
+    last_run: LastRun { host: home, witnesses: closet.hosts.map(_ => true) },
+  }
+}
+
 pub fn Cluster.new(closet: Closet, take clocks: List<Nanoseconds>) -> Cluster {
   require clocks.size == closet.hosts.size
   require every group in closet.groups { group.home < closet.hosts.size }
 
   nodes = List.filled_by(clocks.size, me => Node(closet, me, clocks[me] / million))
+  prove every id, group in closet.groups {
+    first_election(closet, nodes, clocks, id, group.home).is_sound()
+  } by {
+    lease_safety.at_first(first_election(closet, nodes, clocks, id, group.home))
+  }
+
   Cluster {
     nodes,
     clocks,
@@ -137,6 +160,11 @@ pub fn Cluster.tick(edit self, closet: Closet, host: HostId) -> List<Notice> {
     if @kept_time and notice is :start(id, :latest_disks) { (old @last_runs).get(id)?.host == host }
   }
 
+  // Rules 7 and 8: a last copy only counts as the latest disks if the move's old host was the last.
+  claim every notice in result {
+    if @kept_time and notice is :start(id, :last_copy) { (old self).ran_last_at_origin(host, id) }
+  }
+
   now = @reading(host)
   notices = @nodes[host].tick(closet, now)
 
@@ -166,7 +194,22 @@ pub fn Cluster.tick(edit self, closet: Closet, host: HostId) -> List<Notice> {
     lease_safety.knows_who_ran_last((old self).election(id), host)
   }
 
+  prove every id, replica in (old @nodes)[host].replicas {
+    if @kept_time and replica.allows(:last_copy, now) { (old self).ran_last_at_origin(host, id) }
+  } by {
+    if replica.arrival is some(arrival) {
+      lease_safety.inherits_from_last_runner((old self).election(id), host, arrival.from)
+    }
+  }
+
   notices
+}
+
+// The group is moving to the host, from the one that last ran it.
+pub spec fn Cluster.ran_last_at_origin(self, host: HostId, id: GroupId) -> Bool {
+  @nodes.get(host) is some(member)
+    and member.replicas.get(id)?.arrival is some(arrival)
+    and @last_runs.get(id)?.host == arrival.from
 }
 
 pub fn Cluster.poll(edit self, host: HostId) -> Poll {

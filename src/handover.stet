@@ -8,6 +8,7 @@ import ./closet { GroupId }
 import ./lease { HostId }
 import ./replica { Phase }
 import ./timing { Timing }
+import ./units { million }
 
 // All of a group's disks. `age` is what the sender's clock has counted since they were last in use.
 pub data Shipment { group: GroupId, asked_at: Int, age: Int, is_last: Bool }
@@ -51,8 +52,18 @@ pub data Arrival {
   can_host: Bool = false,  // it had a majority and the memory at its last heartbeat
 }
 
-// However slow the clock may be, the move still has time left.
+// However much true time the clock's readings may stand for, the move hasn't run out of it.
+pub spec fn Arrival.is_in_time(self, timing: Timing, now: Int) -> Bool {
+  every passed: Int {
+    if passed * (million - timing.drift) < (now - @ordered_at + 1) * million {
+      passed < 3 * timing.takeover()
+    }
+  }
+}
+
 pub fn Arrival.is_open(self, timing: Timing, now: Int) -> Bool {
+  claim if result { @is_in_time(timing, now) }
+
   timing.longest(now - @ordered_at) < timing.move_limit()
 }
 

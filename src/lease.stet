@@ -45,6 +45,14 @@ pub spec fn Voter.is_backer(self, timing: Timing, now: Int) -> Bool {
   @vote is some(vote) and now < vote.asked_at + timing.lease
 }
 
+// And what `came_from` tests.
+pub spec fn Voter.is_straight_from(self, turn: Int, timing: Timing, now: Int) -> Bool {
+  @is_backer(timing, now)
+    and @vote is some(vote)
+    and vote.turn == turn + 1
+    and @turn_at_last_run <= turn
+}
+
 pub spec fn Voter.covers(self, timing: Timing, deadline: Int) -> Bool {
   @vote is some(vote) and deadline <= vote.asked_at + timing.fence_time()
 }
@@ -67,6 +75,26 @@ pub type Lease {
 
 // The steps that a lease can take. Each node's methods claim to take no others, and the proof for a
 // whole cluster relies on nothing else.
+
+// It's on the side of `home`, and holds no votes.
+pub spec fn Lease.is_new(
+  self,
+  timing: Timing,
+  hosts: Int,
+  me: Int,
+  home: HostId,
+  now: Int,
+) -> Bool {
+  @me == me
+    and @timing == timing
+    and @promise.to == home
+    and @promise.turn == 1
+    and @promise.until == now + timing.safe_wait()
+    and @voters.size == hosts
+    and every voter in @voters {
+      voter.vote is none and voter.turn_at_last_run == (if me == home { 1 } else { 0 })
+    }
+}
 
 // The voter has just bound itself to `asker`, and broke no promise to do so.
 pub spec fn Lease.has_voted(self, before: Lease, asker: HostId, now: Int) -> Bool {
@@ -219,10 +247,25 @@ pub fn Lease.ran_last(self, now: Int) -> Bool {
 // Whether `from` is handing the services to this node, and the votes show that it ran them last.
 // That takes its own vote, since it could have restarted them without any voter changing sides.
 pub fn Lease.inherits(self, from: HostId, now: Int) -> Bool {
+  claim if result { @is_heir(from, now) }
+
   giver = @voters[from]
   turns = giver.vote?.handover else return false
   came = List.filled_by(@voters.size, at => @voters[at].came_from(turns[at], @timing, now))
-  giver.backs(@timing, now) and is_majority(came.count(did => did), @voters.size)
+  from != @me and giver.backs(@timing, now) and is_majority(came.count(did => did), @voters.size)
+}
+
+pub spec fn Lease.is_heir(self, from: HostId, now: Int) -> Bool {
+  from != @me
+    and @voters.get(from) is some(giver)
+    and giver.is_backer(@timing, now)
+    and giver.vote?.handover is some(turns)
+    and turns.size >= @voters.size
+    and 2
+        * range_list(0, @voters.size)
+          .map(at => @voters[at].is_straight_from(turns[at], @timing, now))
+          .count(came => came)
+      > @voters.size
 }
 
 // Only sides and turns are on disk, so that a heartbeat needs no write. A voter that has lost the

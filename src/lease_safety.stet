@@ -52,6 +52,12 @@ pub spec fn Election.honors(self, voter: HostId, holder: HostId, vote: Vote) -> 
     }
 }
 
+// The turn that the last runner found the voter in.
+spec fn Election.turn_at_last_run(self, voter: HostId) -> Int {
+  runner = @leases.get(@last_run.host) else return 0
+  runner.voters.get(voter)?.turn_at_last_run else 0
+}
+
 // What's true from the start, and after every step.
 pub spec fn Election.is_sound(self) -> Bool {
   opaque
@@ -69,7 +75,7 @@ pub spec fn Election.is_sound(self) -> Bool {
             and was_given(voter.turn_at_last_run, holder, @leases[at].promise)
             // The witnesses have changed sides since any node but the last runner ran.
             and if holder != @last_run.host and @last_run.witnesses[at] {
-              voter.turn_at_last_run < @leases[at].promise.turn
+              voter.turn_at_last_run < @turn_at_last_run(at)
             }
             // The last runner ran in a later turn than any in which it backed another node's run.
             and if holder != at and at == @last_run.host {
@@ -95,6 +101,19 @@ pub spec fn Election.is_held_by(self, host: HostId) -> Bool {
     and node.deadline is some(deadline)
     and @clocks.get(host) is some(clock)
     and clock / million < deadline
+}
+
+pub proof fn at_first(election: Election) {
+  spec home = election.last_run.host
+
+  require election.clocks.size == election.leases.size, home < election.leases.size
+  require election.last_run.witnesses.size == election.leases.size
+  require every backed in election.last_run.witnesses { backed }
+  require every me, node in election.leases {
+    node.is_new(election.timing, election.leases.size, me, home, election.clocks[me] / million)
+  }
+
+  claim election.is_sound()
 }
 
 pub proof fn has_one_holder(election: Election, a: HostId, b: HostId) {
@@ -137,6 +156,57 @@ pub proof fn knows_who_ran_last(election: Election, host: HostId) {
     election.last_run.witnesses,
     backed => backed,
   )
+}
+
+// A node that concludes that it inherits from the last to run the services is right.
+pub proof fn inherits_from_last_runner(election: Election, host: HostId, from: HostId) {
+  require election.is_sound(), host < election.leases.size
+  require election.leases[host].is_heir(from, election.clocks[host] / million)
+
+  claim from == election.last_run.host
+
+  // One of the voters that came straight from the giver is a witness. It had no turn in between in
+  // which to back any other runner.
+  now = election.clocks[host] / million
+  voters = election.leases[host].voters
+  turns = voters[from].vote?.handover else return
+  prove every at, voter in election.leases[from].voters { turns.get(at) == voter.turn_at_last_run }
+  prove every at, voter in voters {
+    if voter.is_straight_from(turns[at], election.timing, now) and election.last_run.witnesses[at] {
+      from == election.last_run.host
+    }
+  } by {
+    leaves_no_gap(election, host, from, at)
+  }
+
+  majorities_meet(
+    range_list(0, voters.size)
+      .map(at => voters[at].is_straight_from(turns[at], election.timing, now)),
+    came => came,
+    election.last_run.witnesses,
+    backed => backed,
+  )
+}
+
+// A witness that went straight from one node to another has backed no third one's run in between.
+proof fn leaves_no_gap(election: Election, host: HostId, from: HostId, witness: HostId) {
+  spec hosts = election.leases.size
+
+  require election.is_sound(), host < hosts, from < hosts, witness < hosts
+
+  claim if election.last_run.witnesses.get(witness) == true
+      and election.leases[from].voters.get(witness) is some(left)
+      and election.leases[host].voters.get(witness) is some(came)
+      and came.is_straight_from(
+        left.turn_at_last_run,
+        election.timing,
+        election.clocks[host] / million,
+      ) {
+    from == election.last_run.host
+  }
+
+  runner = election.last_run.host
+  prove was_given(election.turn_at_last_run(witness), runner, election.leases[witness].promise)
 }
 
 // Each clock kept to the limit while it went from `before` to `after`, in `passed` milliseconds.

@@ -14,6 +14,18 @@ pub type Refusal = not_running | already_moving | already_there | blocked(Obstac
 
 // Why the group can't move to the host. A copy's age and schedule don't matter.
 pub fn obstacle_at(closet: Closet, id: GroupId, host: HostId, site: Site) -> Obstacle? {
+  require id < closet.groups.size, host < closet.hosts.size
+
+  claim (result is none)
+    == (site is :open(free)
+      and closet.groups[id].services.sum(service => service.memory) <= free
+      and closet.has_devices(host, id)
+      and every service in closet.groups[id].services {
+        if service.storage is some(storage) {
+          host == closet.groups[id].home or any kept in storage.copies { kept.host == host }
+        }
+      })
+
   free = match site {
     :off => return :off
     :frozen => return :frozen

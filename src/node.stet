@@ -116,6 +116,11 @@ spec fn has_room(closet: Closet, me: HostId, replicas: [Replica]) -> Bool {
 pub fn Node.new(closet: Closet, me: HostId, now: Int) -> Node {
   require me < closet.hosts.size
 
+  claim result.me == me and result.closet == closet
+  claim every id, group in closet.groups {
+    result.replicas[id].lease.is_new(closet.timing, closet.hosts.size, me, group.home, now)
+  }
+
   Node {
     me,
     replicas: closet.groups.map(group => Replica(closet, group, me, now)),
@@ -394,10 +399,7 @@ fn Node.prepare_plans(edit self, closet: Closet, layout: Layout, now: Int) {
 fn Node.ask_for_orphans(edit self, closet: Closet, view: View, now: Int) {
   proved require closet == @closet, @is_own_share(view.layout.places)
 
-  claim every id, before in old @replicas {
-    @replicas[id].lease == before.lease
-      and (@replicas[id].phase is :running) == (before.phase is :running)
-  }
+  claim @only_plans(old @replicas)
 
   fallbacks =
     @memory.fallbacks.map(fallback => if now < fallback.until { fallback.host } else { none })
@@ -416,6 +418,14 @@ fn Node.ask_for_orphans(edit self, closet: Closet, view: View, now: Int) {
       @replicas[id].begin_asking()
       proof share_fits(closet, @me, @replicas, places)  // Without this, the search takes a minute.
     }
+  }
+}
+
+// No lease has changed, and nothing has started or stopped.
+spec fn Node.only_plans(self, earlier: [Replica]) -> Bool {
+  @replicas.size == earlier.size and every id, before in earlier {
+    @replicas[id].lease == before.lease
+      and (@replicas[id].phase is :running) == (before.phase is :running)
   }
 }
 

@@ -13,6 +13,11 @@ pub fn Node.order_arrival(edit self, id: GroupId, from: HostId, now: Int) {
 
 // A node that has been frozen sends nothing, since the group may have run elsewhere meanwhile.
 pub fn Node.shipment(self, id: GroupId, to: HostId, asked_at: Int, now: Int) -> Shipment? {
+  // A last copy is made after the watchdog's deadline, and any other from disks that are in use.
+  claim if result is some(sent) {
+    @replicas.get(id) is some(replica) and sent.is_last != replica.lease.may_be_running(now)
+  }
+
   replica = @replicas[id]
   departure = try replica.departure
   if departure.to != to or now > @steadiness.next_heartbeat() { return none }
@@ -50,6 +55,8 @@ fn Node.stop_notice(self, id: GroupId) -> Notice {
 }
 
 fn Node.review_moves(edit self, closet: Closet, now: Int) {
+  claim @only_plans(old @replicas)
+
   for id in 0..@replicas.size {
     if @replicas[id].departure is some(departure) {
       @replicas[id].follow_departure(@next_stage(closet.timing, id, departure, now), now)
@@ -123,6 +130,10 @@ fn Node.expects_room(self, closet: Closet, id: GroupId) -> Bool {
 
 // This comes after the takeovers, which leave no room for unfinished moves.
 fn Node.ask_for_arrivals(edit self, closet: Closet, now: Int) {
+  proved require closet == @closet
+
+  claim @only_plans(old @replicas)
+
   for id in 0..@replicas.size {
     arrival = @replicas[id].arrival else continue
     if arrival.has_last_copy

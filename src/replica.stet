@@ -139,7 +139,10 @@ pub spec fn Replica.allows(self, basis: Basis, now: Int) -> Bool {
   opaque
   match basis {
     :latest_disks => @lease.ran_last(now)
-    :last_copy => @inherits(now)
+    :last_copy => @arrival is some(arrival)
+      and arrival.has_last_copy
+      and arrival.is_in_time(@lease.timing, now)
+      and @lease.is_heir(arrival.from, now)
     :young_copies => every volume in @volumes { volume.is_young(@lease.timing, now) }
     :owners_order => @ordered_until is some(until)
       and now < until
@@ -306,6 +309,8 @@ fn Replica.end_departure(edit self) {
 
 // Goes on to the stage, or ends the departure. Whether to ask is decided afresh at each heartbeat.
 pub fn Replica.follow_departure(edit self, next: Stage?, now: Int) {
+  claim @volumes == old @volumes or (@lease.may_be_running(now) and @is_dated(now))
+
   stage = next else return @end_departure()
   if edit @departure is some(departure) { departure.stage = stage }
   @stop_asking()
@@ -346,6 +351,16 @@ pub fn Replica.follow_arrival(edit self, is_still_coming: Bool, can_host: Bool) 
 // Returns whether to overwrite the disks with a shipment. A last copy is dated like any other, from
 // when its disks were last in use, so it leaves nothing behind that could excuse its age.
 pub fn Replica.accept_shipment(edit self, from: HostId, shipment: Shipment, now: Int) -> Bool {
+  claim if not result { self == old self }
+  claim if result {
+    not @is_live()
+      and (old @arrival) is some(arrival)
+      and from == arrival.from
+      and every volume in @volumes {
+        volume.as_of is some(then) and then + shipment.age == shipment.asked_at
+      }
+  }
+
   arrival = @arrival else return false
   asked_at = shipment.asked_at
   if @is_live() or from != arrival.from or not arrival.is_open(@lease.timing, now) { return false }

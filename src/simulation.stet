@@ -244,6 +244,11 @@ fn Simulation.decide(edit self, host: HostId) {
 fn Simulation.carry_out(edit self, host: HostId, notice: Notice) {
   proved require if notice is :start(id, _) { @cluster.may_run(host, id) }
 
+  // A start on any host ends every order to restore the group.
+  claim if notice is :start(id, _) {
+    every member in @cluster.nodes { member.replicas.get(id)?.ordered_until is none }
+  }
+
   match notice {
     :lost_touch(other) => @record(:lost_touch(host, other))
     :in_touch(other) => @record(:in_touch(host, other))
