@@ -86,3 +86,29 @@ test "a copy never overwrites a disk that's in use, or a newer one" {
   spare.reboot(3 * minute)
   expect not spare.accept_copy(0, 2 * minute - 1)
 }
+
+// Host 1 has a last copy, for a move that was ordered at 1h. It asks for votes, and gets them.
+fn start_from_last_copy(age: Int, wait: Int) -> Basis? {
+  var giver = replica_on(0), heir = replica_on(1)
+  giver.order_departure(1, hour)
+  giver.follow_departure(:handing_over, hour)
+  heir.order_arrival(0, hour)
+  shipment = Shipment { group: 0, asked_at: hour + minute, age, is_last: true }
+  expect not heir.accept_shipment(2, shipment, hour + minute)
+  expect heir.accept_shipment(0, shipment, hour + minute + 1)
+
+  // A copy that was asked for before it came may have been made before the stop.
+  expect not heir.accept_copy(0, hour + minute + 1)
+
+  now = hour + wait
+  heir.begin_asking()
+  heir.collect(0, giver.vote(1, now, now) else panic("its promise has lapsed"))
+  heir.collect(1, Vote { asked_at: now, turn: 2, ran_in: 0 })
+  heir.try_to_start(now)
+}
+
+test "a last copy counts whatever its age, but only for three takeover times" {
+  age = each(0, 9 * hour)
+  expect start_from_last_copy(age, 120_000) == :last_copy
+  expect start_from_last_copy(age, 120_400) is none
+}

@@ -202,6 +202,17 @@ test "if the old host fails during a move, the usual rules apply" {
   expect restarts("0s stall-copies; 20m move s c; 20m10s crash a") == ""
 }
 
+test "a move that was held up finishes if there's time, and otherwise never stops the group" {
+  held_up = "0s {each("cut a c", "stall-copies")}; 0s move s c"
+  expect restarts("{held_up}; 70s heal") == "c last_copy"
+  expect restarts("{held_up}; {each(80, 100, 119, 121)}s heal") == ""
+}
+
+test "a group with no disks moves while copying is stalled, even between the only two hosts" {
+  pair = closet_of("host a; memory 1G; host b; memory 1G; service s; on a; memory 1G; stateless")
+  expect play(pair, "0s stall-copies; 1m move s b").referee.runner(0) == 1
+}
+
 test "a move finishes if a third machine crashes" {
   expect restarts("1m move s c; {each(60..=100)}s crash b") == "c last_copy"
 }

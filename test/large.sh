@@ -37,6 +37,12 @@ try_closet() {
   awk '$2 == "moved" { print $1, $6 }' ran | sort > made
   [ -s promised ]
   [ -z "$(comm -23 promised made)" ]
+
+  # Every move of a drain and of a refill finishes, so everything ends up at home with nothing lost.
+  "$PROGRAM" run large.closet '1m drain h0' '2m refill h0' --until 3m > ran
+  moves=$(grep -c 'is moving from' ran)
+  [ "$(grep -c 'from a last copy' ran)" = "$moves" ]
+  [ "$(grep -cE '^s[0-9]+ +(stayed|restarted) on .* -$' ran)" = "$2" ]
 }
 
 try_closet 3 1000
