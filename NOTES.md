@@ -54,8 +54,8 @@
   unable to tell. Its disk then counts as a copy, and if that's too old, the group waits for
   `restore`.
 - A `restore` is refused, and changes nothing, if the group is running anywhere, or is stopping or
-  awaiting a watchdog. If it's running twice, the timeline names the host that's listed first. A host
-  that's off or frozen misses the order instead.
+  awaiting a watchdog. If it's running twice, the timeline names the host that's listed first. A
+  host that's off or frozen misses the order instead.
 - A `restore` order ends at the group's next start on any host, even if its own host is cut off or
   frozen then. It lapses at a reboot, or after twice the takeover time (80s by default, and longer
   on a slow clock). It never overrides the votes, memory, devices or a missing copy.
@@ -63,6 +63,12 @@
   still counts as moving until it restarts or the three takeover times are up.
 - The old host keeps a moving group's memory until it hears that the group is running elsewhere.
 - A last copy only counts as the latest disk while its move lasts. After that it's an ordinary copy.
+  It also has to be within `max-age` if the old host fails before it has voted for the new one.
+- After a failed move, a host with the last copy or the disk that it was made from comes before
+  those with older copies.
+- A move whose new host isn't ready within two takeover times never stops its group, since it
+  couldn't finish in time.
+- `stall-copies` doesn't hold up a move of a group that has no disks.
 - `drain` prints nothing for a group that's already moving. A takeover that the host has already
   begun goes on.
 - A drained host isn't passed over for a copy that could pass `max-age` within the takeover time.
@@ -71,7 +77,8 @@
   travels as fast as any other message, and comes only from a host that's running the service. It
   never travels through a third machine, so the copies behind a broken link grow old.
 - `run` lists each copy whose true age is strictly over `max-age` at the end, if its service is then
-  running (or still stopping). That includes copies on hosts that are off, and a disk that the service
-  left behind, which is aged from when it stopped there. The list doesn't change the exit code.
+  running (or still stopping). That includes copies on hosts that are off, and a disk that the
+  service left behind, which is aged from when it stopped there. The list doesn't change the exit
+  code.
 - A file whose services don't fit where they start is refused.
 - Ages, losses and downtime are printed rounded up to a second.

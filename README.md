@@ -2,12 +2,13 @@
 
 A simulated home cluster. A machine that's cut off stops its own services, and the others restart
 them after a safe wait. The command says beforehand which services would survive each single
-failure, and then lets you pull the plugs.
+failure, and then lets you pull the plugs, or move services first and lose nothing.
 
     stet build
     tmp/main check examples/home.closet
     tmp/main run examples/home.closet '10m isolate nuc'
     tmp/main run examples/home.closet '0s stall-copies' '2h crash nuc' '2h5m restore home-assistant pi'
+    tmp/main run examples/home.closet '10m drain nuc' '12m crash nuc' '17m boot nuc' '18m refill nuc'
     tmp/main storm examples/home.closet --count 500
 
 - `check` prints the plan for losing each machine, and which services are protected. None is, if a
@@ -15,7 +16,8 @@ failure, and then lets you pull the plugs.
 - `run` plays your events, and prints a timeline, the table below, why anything stayed down, and
   which copies of running services are older than `max-age` at the end. It takes `--until TIME` and
   `--seed N`. Data lost is the running time whose writes are gone.
-- `storm` plays random events. If a rule breaks, it prints the arguments that replay it.
+- `storm` plays random failures, repairs and moves. If a rule breaks, it prints the arguments that
+  replay it.
 
 ```
 SERVICE         AT 0:13:00              STOPPED FOR  DATA LOST
@@ -64,6 +66,9 @@ Each is one argument: a time from the start, and then an action.
 | `stall-copies` | Disks are no longer copied. |
 | `heal` | The links, the messages and the copying all work again. |
 | `restore SERVICE HOST` | The owner accepts that host's copies of the service and all that move with it, however old. It's refused if they're still running anywhere. |
+| `move SERVICE HOST` | The service's group moves there, losing nothing, or the timeline says why it can't. By default that takes about 40s, with under 10s of downtime. An unfinished move ends after three takeover times, or when the group restarts any other way. |
+| `drain HOST` | Its running groups move, as far as they fit elsewhere. From then on nothing can be moved to it, and it's the last resort of a takeover, even after a reboot. |
+| `refill HOST` | It's no longer drained, and the running groups that began the run there are moved back. |
 
 ## How the nodes work
 Services that belong together form a group. A node runs a group only while a majority of the nodes,
@@ -74,8 +79,15 @@ for losing every machine, and asks for its share when that wait is over. A machi
 failing and returning would start the wait again each time, so it stands aside, and only takes back
 the groups that no steady machine can run.
 
-In src/, the rules are in `lease`, `replica`, `steadiness`, `node` and `plan`. `cluster` holds the
-nodes, `simulation` runs them, and `referee` watches in true time.
+In a move, the new host fetches the disks at every heartbeat. Once it has them, the old host stops
+asking for votes, and runs the group until they lapse, so most of the safe wait passes with the group
+still up. It then sends a last copy, and the new host asks for the votes. Meanwhile the old host keeps
+the group's memory, and has the voters refuse takeovers. If the new host falls silent or its copies
+stop arriving, the old host asks for the votes again.
+
+In src/, the rules are in `lease`, `replica`, `steadiness`, `handover`, `node` and `plan`. `cluster`
+holds the nodes, `simulation` runs them, `orders` and `moves` answer the owner, and `referee` watches
+in true time.
 
 ## How sure it is
 The numbers are those of the rules in NOTES.md. The proofs are about the code that the program runs.
@@ -83,18 +95,23 @@ They don't show that it never panics, or that anything ever starts.
 
 **Proved**
 - (1) A simulated service never runs on two machines at once, if the file's clocks are within its
-  limit. That holds for any number of machines and any events, including reboots and lost, repeated
-  or late messages. The nodes' part also holds for clocks that change speed within the limit. Real
-  machines would need what the simulated ones have: clocks that run on with the power off, and a
-  watchdog that never fails.
+  limit. That holds for any number of machines and any events, including moves, reboots and lost,
+  repeated or late messages. The nodes' part also holds for clocks that change speed within the
+  limit. Real machines would need what the simulated ones have: clocks that run on with the power
+  off, and a watchdog that never fails.
 - (3) On the same terms, a machine only starts a service from its own disks as the latest if it was
   the last to run it. That no copy has overwritten those disks since is only tested.
-- (2) Every start that a node decides on is from those disks, on an owner's order, or from copies
-  whose dates are within `max-age` even if the clock is as slow as it may be. A disk begins with the
-  file's age and limit. After that, it's only dated at a moment when the service is running on it,
-  or by the date that a new copy comes with. That this date is right is only tested.
+- (8) On the same terms, a node only lets a last copy excuse its age within three takeover times of
+  the order, and if the move's old host was the last to run the group. A host only sends a last copy
+  after its watchdog's deadline. That the copy really has the last run's final data is checked in
+  every run. That the node keeps the order's time and old host as they were given is only tested.
+- (2) Every start that a node decides on is from its latest disks, from such a last copy, on an
+  owner's order, or from copies whose dates are within `max-age` even if the clock is as slow as it
+  may be. A disk begins with the file's age and limit. After that, it's only dated at a moment when
+  the service is running on it, or by the date that a new copy comes with. That this date is right
+  is only tested.
 - (2) A `restore` for a group that's running anywhere changes no node. An order ends at the group's
-  next start on that host and at a reboot, and excuses nothing after its deadline or if a copy is
+  next start on any host and at a reboot, and excuses nothing after its deadline or if a copy is
   missing. How long it lasts, and that it reaches the right group, are only tested.
 - (4) A service is called protected exactly when there are three or more machines, their clocks are
   all within the limit, and the plan for losing each has it on a survivor with its devices, memory
@@ -105,6 +122,8 @@ They don't show that it never panics, or that anything ever starts.
 - (6) A node's host always has the devices and the memory for all the groups that it's asking for,
   running or stopping. A packing never puts more on a host than is free there. That `with` puts a
   service in the right group is only tested.
+- A host is judged fit for a move exactly when it's taking moves, and has the group's devices, a copy
+  of each disk and the free memory. Finding its state and its free memory is only tested.
 
 **Checked in every run**
 - The referee checks each start, in true time, for a second instance, an old or superseded disk, and
@@ -132,6 +151,20 @@ They don't show that it never panics, or that anything ever starts.
   - A link was already broken, so the copies behind it have grown old. `run` lists such copies while
     the service is still running.
   - Services have already moved, since `check` judges them where the file puts them.
+- (7) That moves finish and lose nothing, on random closets:
+
+  | During a move | The group |
+  |-|-|
+  | all is healthy | moves, whatever the settings and `max-age`, and by default within a minute and with 15s of downtime at most |
+  | the link is already dead | never stops |
+  | the new host, the link or copying fails, once or repeatedly | next starts with all its data, and within three takeover times if `max-age` allows |
+  | any one machine keeps failing | is never down for more than three takeover times, if `max-age` allows |
+  | there's a storm | next starts with all its data, unless the old host crashes, freezes or is left in a minority |
+
+  If a move fails just after the new host has asked for the votes, the old host can't tell whether
+  the group started there. Its disk then counts as a copy, so a `max-age` of under about a minute
+  keeps the group down until every machine is back in touch, or you `restore` it.
+- What `drain` and `refill` move, and that protected services come back as soon with hosts drained.
 - (2) That no node takes a disk for younger than it truly is, and that each start on an owner's
   order had one that was given while the service was down, in random storms.
 - That a machine doesn't stand aside after just one failure, on a healthy network. That once a storm
