@@ -145,7 +145,7 @@ pub proof fn knows_who_ran_last(election: Election, host: HostId) {
   // If every voter stood by, so did the last runner, whose vote says when it ran.
   voters = election.leases[host].voters
   if voters.all(voter => voter.has_stood_by(election.timing, now)) {
-    prove voters[election.last_run.host].has_stood_by(election.timing, now)
+    prove voters[election.last_run.host].has_stood_by(election.timing, now)  // It's a voter too.
     return
   }
 
@@ -171,13 +171,6 @@ pub proof fn inherits_from_last_runner(election: Election, host: HostId, from: H
   voters = election.leases[host].voters
   turns = voters[from].vote?.handover else return
   prove every at, voter in election.leases[from].voters { turns.get(at) == voter.turn_at_last_run }
-  prove every at, voter in voters {
-    if voter.is_straight_from(turns[at], election.timing, now) and election.last_run.witnesses[at] {
-      from == election.last_run.host
-    }
-  } by {
-    leaves_no_gap(election, host, from, at)
-  }
 
   majorities_meet(
     range_list(0, voters.size)
@@ -186,27 +179,6 @@ pub proof fn inherits_from_last_runner(election: Election, host: HostId, from: H
     election.last_run.witnesses,
     backed => backed,
   )
-}
-
-// A witness that went straight from one node to another has backed no third one's run in between.
-proof fn leaves_no_gap(election: Election, host: HostId, from: HostId, witness: HostId) {
-  spec hosts = election.leases.size
-
-  require election.is_sound(), host < hosts, from < hosts, witness < hosts
-
-  claim if election.last_run.witnesses.get(witness) == true
-      and election.leases[from].voters.get(witness) is some(left)
-      and election.leases[host].voters.get(witness) is some(came)
-      and came.is_straight_from(
-        left.turn_at_last_run,
-        election.timing,
-        election.clocks[host] / million,
-      ) {
-    from == election.last_run.host
-  }
-
-  runner = election.last_run.host
-  prove was_given(election.turn_at_last_run(witness), runner, election.leases[witness].promise)
 }
 
 // Each clock kept to the limit while it went from `before` to `after`, in `passed` milliseconds.
