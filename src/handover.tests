@@ -247,6 +247,10 @@ test "however one machine keeps failing during a move, the group is soon running
   try_several(seed, try_unsteady_machine)
 }
 
+test "a new host that keeps freezing doesn't keep the old one waiting" {
+  try_unsteady_machine(31589)
+}
+
 // Moves follow one another closely, while links and machines fail.
 fn try_chain(seed: Int) {
   var rng = random.new(seed), trial = Trial.draw(lenient, edit rng), events = List<Event>()

@@ -96,10 +96,13 @@ fn Node.next_stage(self, timing: Timing, id: GroupId, departure: Departure, now:
   departure.next_stage(timing, replica.phase, is_ready, now)
 }
 
+// A new host that fails with the group stopped gives up. If it kept freezing, it could otherwise
+// seem ready until the move's end, and then tie up the votes for a safe wait more.
 fn Node.is_still_coming(self, timing: Timing, id: GroupId, arrival: Arrival, now: Int) -> Bool {
-  has_restarted =
-    arrival.has_last_copy and arrival.copied_at is some(then) and @has_heard_of_run(id, then)
-  arrival.is_open(timing, now) and not has_restarted
+  is_over = arrival.has_last_copy
+    and arrival.copied_at is some(then)
+    and (@has_heard_of_run(id, then) or @steadiness.failed_at > then)
+  arrival.is_open(timing, now) and not is_over
 }
 
 fn Node.has_heard_of_run(self, id: GroupId, since: Int) -> Bool {

@@ -21,7 +21,7 @@ pub type Steadiness {
   timing: Timing,
   counted_takeover: Int,  // from `timing`, and needed for every reply
   pub readonly last_heartbeat: Int,
-  failed_at: Int,
+  pub readonly failed_at: Int,
   lost_poll_at: Int,
   outages: List<Outage>,  // by group
 }
