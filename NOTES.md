@@ -1,11 +1,10 @@
 # Notes
 
 ## Open questions
-- May a drained host take over a group that could have run elsewhere, if a protected group would
-  otherwise stay down? Here it does, since rule 5 comes first. For the same reason, it comes before
-  a host that stands aside.
-- Should `drain` and `refill` mention a group that's stopping, or whose host is frozen? Here they
-  don't, since `move` says that it isn't running.
+- A machine may fail in the heartbeat between asking for a group's votes and starting it. The others
+  can't tell that from a start that they never heard of, so rule 9 and rule 5's limit can't both be
+  kept. Is it right that rule 9 comes first? Here the wait begins again, unless that machine returns
+  and says that it never started, so the group can be down for a second wait.
 
 ## Rules that must always hold
 1. A service never runs on two machines at once, while the clocks keep to the stated limit.
@@ -16,15 +15,20 @@
    and no host's clock is beyond the limit.
 5. A protected service does come back when one machine fails, and every service does once that
    machine is back. However one machine keeps failing and returning, while all else is healthy, a
-   protected service is never down for more than three takeover times at a stretch. Rule 2 comes
-   first: a copy that has passed `max-age` isn't used, even after repeated failures.
+   protected service is never down for more than three takeover times at a stretch, plus its
+   `wait-for-disk` and the clocks' error in that. Rule 2 comes first: a copy that has passed
+   `max-age` isn't used, even after repeated failures. So does rule 9.
 6. A service only starts where it has its memory, its devices and the services it belongs with.
 7. A move never loses data, unless the machine with the latest data fails. Rules 1 and 6 hold
    whatever fails during a move.
 8. An unfinished move never excuses a copy beyond `max-age`.
+9. A service never restarts by itself from a copy before its group has been down for its
+   `wait-for-disk`, while the clocks keep to the limit.
+10. A wait never delays a restart from disks that are known to be the latest.
 
 ## Other rules
-- A copy's age counts up to the restart, so the safe wait counts against `max-age`.
+- A copy's age counts up to the restart, so the safe wait and any `wait-for-disk` count against
+  `max-age`. A wait can therefore cost a group its protection.
 - Protection is judged at the worst moment of each copy's schedule.
 - A machine has failed if it can speak but not hear, or can only reach a minority. Taking over from
   it can take a lease longer (20s by default), so a protected service's copies have to stay young
@@ -71,7 +75,20 @@
 - `stall-copies` doesn't hold up a move of a group that has no disks.
 - `drain` prints nothing for a group that's already moving. A takeover that the host has already
   begun goes on.
-- A drained host isn't passed over for a copy that could pass `max-age` within the takeover time.
+- `drain` and `refill` print nothing for a group that's stopping, or whose host is frozen.
+- A drained host takes over a group that could have run elsewhere, if a protected group would
+  otherwise stay down. It also comes before a host that stands aside.
+- A drained host isn't passed over for a copy that could pass `max-age` within the takeover time
+  and the group's wait.
+- A wait counts from the last moment when the group could have been running, which is a safe wait
+  after a crash. Any restart, however brief, begins it again.
+- A host that boots during a wait only delays its own start. If the group was going to that host,
+  it still does.
+- A waiting group keeps its room from other takeovers and from `restore`, but not from a move. It
+  keeps none where its copy will be too old by the end of the wait.
+- During a wait, a host that stands aside still takes its group back, unless another has an order to
+  `restore` it.
+- After a failed move, a disk or a last copy that only counts as a copy has to wait like any other.
 - Devices with the same name are interchangeable, and any number of services can share one.
 - Each disk is copied on its own schedule, so a group's disks may be from different moments. A copy
   travels as fast as any other message, and comes only from a host that's running the service. It
