@@ -4,7 +4,7 @@ import ./lease { HostId, is_majority }
 import ./obstacle { Obstacle }
 import ./plan { Plan, prepare_at_home }
 import ./protection { is_protected }
-import ./units { memory_text }
+import ./units { memory_text, time_text }
 
 pub data Report { text: Text, is_all_protected: Bool }
 
@@ -37,7 +37,7 @@ fn describe_plan(closet: Closet, plan: Plan, lost: HostId) -> Text {
   for id, group in closet.groups {
     if group.home != lost { continue }
     if plan.places[id] is some(host) {
-      text.add("  {group.name()} moves to {closet.hosts[host].name}\n")
+      text.add("  {group.name()} moves to {closet.hosts[host].name}{describe_wait(group)}\n")
     } else {
       text.add("  {group.name()} stays down\n{describe_obstacles(closet, group, free)}")
     }
@@ -54,6 +54,10 @@ fn describe_plan(closet: Closet, plan: Plan, lost: HostId) -> Text {
   }
 
   text + "  memory in use afterward: {loads.join(", ")}\n"
+}
+
+fn describe_wait(group: Group) -> Text {
+  if group.wait() == 0 { "" } else { ", after waiting {time_text(group.wait())} for its disk" }
 }
 
 fn describe_obstacles(closet: Closet, group: Group, free: [Int]) -> Text {

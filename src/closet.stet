@@ -1,6 +1,6 @@
 // What the owner has: machines, services and copies of their disks. It never changes in a run.
 import ./lease { HostId }
-import ./timing { Period, Timing }
+import ./timing { Period, Timing, Wait }
 import ./units { ClockError, Megabytes, Milliseconds }
 
 pub type GroupId = Size
@@ -14,7 +14,7 @@ pub data Host {
 
 // A copy of a disk. It's `age` old at the start, and is made again whenever it's `interval` old.
 pub data DiskCopy { host: HostId, age: Milliseconds, interval: Period? }
-pub data Storage { max_age: Milliseconds, copies: List<DiskCopy> }
+pub data Storage { max_age: Milliseconds, copies: List<DiskCopy>, wait: Wait = 0 }
 pub data Service { name: Text, memory: Megabytes, devices: List<Text>, storage: Storage? }
 
 // Services that belong together. They start, stop and move as one.
@@ -50,6 +50,11 @@ pub fn Closet.clock_warnings(self) -> Text {
 
 pub fn Group.name(self) -> Text { @services.map(service => service.name).join("+") }
 pub fn Group.memory(self) -> Int { @services.sum(service => service.memory) }
+
+// How long the group has to be down before it restarts by itself from a copy.
+pub fn Group.wait(self) -> Wait {
+  @services.filter_map(service => service.storage?.wait).max() else 0
+}
 
 // The home's own disk counts as a copy too. Once the service has moved away, it's refreshed as
 // often as the best of the others.

@@ -1,7 +1,7 @@
 // Reads the file that describes a closet. README.md has the format.
 import ./closet { Closet, DiskCopy, Group, Host, Service, Storage }
 import ./lease { HostId }
-import ./timing { Drift, Period, Timing }
+import ./timing { Drift, Period, Timing, Wait }
 import ./units { Megabytes, Milliseconds }
 
 pub data Mistake { line: Int, message: Text }
@@ -107,7 +107,7 @@ fn add_service(edit closet: Closet, section: Section) {
   if section.has("on") == section.has("with") { fail section.mistake("needs either on or with") }
 
   var service = Service { name: section.name, memory: 0, devices: [], storage: none }
-  var group = closet.groups.size, copies = List<DiskCopy>()
+  var group = closet.groups.size, copies = List<DiskCopy>(), wait: Wait = 0
   for line in section.lines {
     match (line.keyword, line.values[..]) {
       ("on", [host]) => closet.groups.push(Group { home: line.host(closet, host), services: [] })
@@ -118,9 +118,11 @@ fn add_service(edit closet: Closet, section: Section) {
       ("needs", [device]) => service.devices.push(line.name(device))
       ("stateless", []) => {}
       ("max-age", [time]) => service.storage = Storage { max_age: line.time(time), copies: [] }
+      ("wait-for-disk", [time]) => wait = line.wait(time)
       ("copy", _) => copies.push(parse_copy(closet, line, copies))
       else => fail line.mistake(
-        "expected on HOST, with SERVICE, memory SIZE, needs DEVICE, stateless, max-age TIME or copy"
+        "expected on HOST, with SERVICE, memory SIZE, needs DEVICE, stateless, max-age TIME, "
+          + "wait-for-disk TIME or copy"
       )
     }
   }
@@ -134,8 +136,11 @@ fn add_service(edit closet: Closet, section: Section) {
   if copies.any(kept => kept.host == home) { fail section.mistake("has a copy on its own host") }
   if edit service.storage is some(storage) {
     storage.copies = copies
+    storage.wait = wait
   } else if not copies.is_empty() {
     fail section.mistake("is stateless, so it has no disk to copy")
+  } else if section.has("wait-for-disk") {
+    fail section.mistake("is stateless, so it has no disk to wait for")
   }
 
   check_home(closet, section, service, home)
@@ -209,6 +214,11 @@ fn Line.time(self, word: Str) -> Milliseconds {
 
 fn Line.period(self, word: Str) -> Period {
   Period.of(@time(word)) else fail @mistake("expected a time from 1s to 365d, not {word}")
+}
+
+fn Line.wait(self, word: Str) -> Wait {
+  if units.parse_time(word) is some(time) and Wait.of(time) is some(wait) { return wait }
+  fail @mistake("expected a time from 0s to 1d, not {word}")
 }
 
 fn Line.memory(self, word: Str) -> Megabytes {

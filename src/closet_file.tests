@@ -42,6 +42,18 @@ test "mistakes in a service" {
     ("with s", "7: no service above is named s"),
     ("on a", "5: service s needs either max-age or stateless"),
     ("on a\nstateless\ncopy b 1m ago", "5: service s is stateless, so it has no disk to copy"),
+    (
+      "on a\nstateless\nwait-for-disk 1m",
+      "5: service s is stateless, so it has no disk to wait for",
+    ),
+    (
+      "on a\nwait-for-disk 0s\nstateless",
+      "5: service s is stateless, so it has no disk to wait for",
+    ),
+    ("on a\nmax-age 30d\nwait-for-disk 1d1s", "9: expected a time from 0s to 1d, not 1d1s"),
+    ("on a\nmax-age 1h\nwait-for-disk -1s", "9: expected a time from 0s to 1d, not -1s"),
+    ("on a\nwait-for-disk 1m\nwait-for-disk 2m", "9: wait-for-disk is given twice"),
+    ("on a\nwait-for-disk 1d\nmax-age 1h", "accepted"),
     ("on a\nmax-age 1h\ncopy a 1m ago", "5: service s has a copy on its own host"),
     ("on a\nmax-age 1h\ncopy b 1m ago\ncopy b 2m ago", "10: that host already has a copy"),
     ("on a\nstateless\nneeds gpu", "5: service s needs gpu, which a doesn't have"),

@@ -2,6 +2,7 @@
 import server/scenarios { CommandResult, run_command }
 
 const home: [u8] = embed "../examples/home.closet"
+const waits: [u8] = embed "../test/waits.closet"
 const home_check: [u8] = embed "../test/expected/check.txt"
 const home_run: [u8] = embed "../test/expected/run.txt"
 const refused: [u8] = embed "../test/expected/refused.txt"
@@ -17,6 +18,7 @@ const drained_tight: [u8] = embed "../test/expected/drained_tight.txt"
 const refilled: [u8] = embed "../test/expected/refilled.txt"
 const drain_lasts: [u8] = embed "../test/expected/drain_lasts.txt"
 const last_resort: [u8] = embed "../test/expected/last_resort.txt"
+const check_waits: [u8] = embed "../test/expected/check_waits.txt"
 const two_hosts = "host a\nmemory 1G\nhost b\nmemory 1G\nservice s\non a\nmemory 1G\nstateless\n"
 
 const tight = "host a; memory 12G; host b; memory 4G; host c; memory 3G;"
@@ -39,6 +41,7 @@ fn with_tool(scene: fn()) {
   (tight_file, spare_file) = (tight.replace(";", "\n"), spare.replace(";", "\n"))
   files: List<(Str, [u8])> = [
     ("home", home),
+    ("waits", waits),
     ("pair", two_hosts),
     ("trio", three_hosts.bytes),
     ("slow", slow_clock.bytes),
@@ -61,6 +64,12 @@ test "check prints each plan, and fails unless everything is protected" with sce
     expect run_command("check trio").exit_code == 0
     expect run_command("check slow").stdout.ends_with("beyond the stated clock-limit.\n")
     expect run_command("check pair").stdout.ends_with("aren't a majority\n\nNot protected: s\n")
+  })
+}
+
+test "check gives each group's longest wait" with scenarios {
+  with_tool(() => {
+    expect run_command("check waits") == CommandResult { stdout: check_waits.utf8_lossy() }
   })
 }
 

@@ -1,7 +1,7 @@
 // The reasons why a host can't take a group over.
 import ./closet { Closet, Group, Host, Service }
 import ./lease { HostId }
-import ./timing { Timing }
+import ./timing { Timing, Wait }
 import ./units { memory_text, time_text }
 
 pub type Obstacle =
@@ -53,31 +53,38 @@ pub fn to_relying_on(closet: Closet, group: Group, host: HostId) -> Obstacle? {
 
   claim if host != group.home and missing_device(group, closet.hosts[host]) is none {
     (result is none)
-      == every service in group.services { stays_young(closet.timing, service, host) }
+      == every service in group.services { stays_young(closet.timing, service, host, group.wait()) }
   }
 
   if missing_device(group, closet.hosts[host]) is some(device) { return :no_device(device) }
+  wait = group.wait()
   for service in group.services {
-    if in_copies(closet.timing, service, host, group.home) is some(found) { return found }
+    if in_copies(closet.timing, service, host, group.home, wait) is some(found) { return found }
   }
 
   none
 }
 
-fn in_copies(timing: Timing, service: Service, host: HostId, home: HostId) -> Obstacle? {
-  claim if host != home { (result is none) == stays_young(timing, service, host) }
+fn in_copies(
+  timing: Timing,
+  service: Service,
+  host: HostId,
+  home: HostId,
+  wait: Wait,
+) -> Obstacle? {
+  claim if host != home { (result is none) == stays_young(timing, service, host, wait) }
 
   storage = try service.storage
   kept = storage.copy_on(host, home) else return :no_copy(service.name)
   interval = kept.interval else return :copy_not_refreshed(service.name)
-  age = timing.age_at_takeover(max(kept.age, interval))
+  age = timing.age_at_takeover(max(kept.age, interval), wait)
   if age > storage.max_age { :copy_may_be_old(service.name, age, storage.max_age) } else { none }
 }
 
 // The service has no disk, or the host's copy is young enough both now and at its schedule's worst.
-pub spec fn stays_young(timing: Timing, service: Service, host: HostId) -> Bool {
+pub spec fn stays_young(timing: Timing, service: Service, host: HostId, wait: Wait) -> Bool {
   storage = service.storage else return true
   storage.copies.first_where(listed => listed.host == host) is some(kept)
     and kept.interval is some(interval)
-    and timing.age_at_takeover(max(kept.age, interval)) <= storage.max_age
+    and timing.age_at_takeover(max(kept.age, interval), wait) <= storage.max_age
 }

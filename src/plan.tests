@@ -28,6 +28,15 @@ test "a copy counts only if it's young enough at its worst, with the wait added"
   expect (after_losing_a(["s; on a; memory 1G; max-age 1h; copy b {schedule}"]) == [1]) == counts
 }
 
+test "a group's longest wait counts against the max-age of each of its disks" {
+  (interval, counts) = each(("48m50s", true), ("48m51s", false))
+  places = after_losing_a([
+    "s; on a; memory 1G; max-age 1h; wait-for-disk 1m; copy b 0s ago every {interval}",
+    "t; with s; memory 1G; max-age 1d; wait-for-disk 10m; copy b 0s ago every 5m",
+  ])
+  expect (places == [1]) == counts
+}
+
 test "one host of two is no majority, so even its own services stop" {
   pair = closet_of("host a; memory 4G; host b; memory 4G; service s; on b; memory 1G; stateless")
   expect prepare_at_home(pair)[0].places == [none]

@@ -69,6 +69,6 @@ fn memory_used(closet: Closet, plan: Plan, host: HostId) -> Int {
 spec fn has_all_it_needs(closet: Closet, group: Group, host: HostId) -> Bool {
   closet.hosts.get(host) is some(machine) and every service in group.services {
     (every device in service.devices { machine.devices.has(device) })
-      and (host == group.home or obstacle.stays_young(closet.timing, service, host))
+      and (host == group.home or obstacle.stays_young(closet.timing, service, host, group.wait()))
   }
 }

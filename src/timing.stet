@@ -2,6 +2,7 @@
 import ./units { Milliseconds, million, second }
 
 pub type Period = Int where second <= it <= 365 * units.day
+pub type Wait = Int where 0 <= it <= units.day  // a `wait-for-disk`
 pub type Drift = Int where 0 <= it <= 500_000
 
 pub data Timing {
@@ -59,9 +60,19 @@ pub fn Timing.most_counted(self, passed: Int) -> Int { (passed * @fastest()).cei
 
 pub fn Timing.counted_takeover(self) -> Int { @most_counted(@takeover()) }
 
+// What a clock has to count before a wait is sure to be over.
+pub fn Timing.counted_wait(self, wait: Wait) -> Int {
+  if wait == 0 { 0 } else { @most_counted(wait) + 1 }
+}
+
+// The most true time that a wait adds to a takeover.
+pub fn Timing.longest_wait(self, wait: Wait) -> Int {
+  if wait == 0 { 0 } else { @longest(@counted_wait(wait)) }
+}
+
 // The oldest that a node can judge a copy to be at a takeover, if it asks for a new one at the
 // age `refreshed_at`. The failure may come just before that request, up to two heartbeats late, is
 // answered.
-pub fn Timing.age_at_takeover(self, refreshed_at: Milliseconds) -> Int {
-  @longest(refreshed_at + 2 * @heartbeat + @most_counted(@slowest_takeover()))
+pub fn Timing.age_at_takeover(self, refreshed_at: Milliseconds, wait: Wait = 0) -> Int {
+  @longest(refreshed_at + 2 * @heartbeat + @most_counted(@slowest_takeover() + @longest_wait(wait)))
 }
