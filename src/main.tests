@@ -3,6 +3,7 @@ import server/scenarios { CommandResult, run_command }
 
 const home: [u8] = embed "../examples/home.closet"
 const waits: [u8] = embed "../test/waits.closet"
+const late: [u8] = embed "../test/late.closet"
 const home_check: [u8] = embed "../test/expected/check.txt"
 const home_run: [u8] = embed "../test/expected/run.txt"
 const refused: [u8] = embed "../test/expected/refused.txt"
@@ -19,6 +20,11 @@ const refilled: [u8] = embed "../test/expected/refilled.txt"
 const drain_lasts: [u8] = embed "../test/expected/drain_lasts.txt"
 const last_resort: [u8] = embed "../test/expected/last_resort.txt"
 const check_waits: [u8] = embed "../test/expected/check_waits.txt"
+const waiting: [u8] = embed "../test/expected/waiting.txt"
+const back_in_time: [u8] = embed "../test/expected/back_in_time.txt"
+const power_cut: [u8] = embed "../test/expected/power_cut.txt"
+const wait_skipped: [u8] = embed "../test/expected/wait_skipped.txt"
+const moved_at_once: [u8] = embed "../test/expected/moved_at_once.txt"
 const two_hosts = "host a\nmemory 1G\nhost b\nmemory 1G\nservice s\non a\nmemory 1G\nstateless\n"
 
 const tight = "host a; memory 12G; host b; memory 4G; host c; memory 3G;"
@@ -42,6 +48,7 @@ fn with_tool(scene: fn()) {
   files: List<(Str, [u8])> = [
     ("home", home),
     ("waits", waits),
+    ("late", late),
     ("pair", two_hosts),
     ("trio", three_hosts.bytes),
     ("slow", slow_clock.bytes),
@@ -207,6 +214,32 @@ test "run lists the copies of running services that are older than max-age" with
   )
   with_tool(() => {
     expect run_command("run home {arguments}") == CommandResult { stdout: report.utf8_lossy() }
+  })
+}
+
+test "a service waits for its own disk, unless it's restored or moved" with scenarios {
+  (arguments, report) = each<(Text, [u8])>(
+    ("'10m crash nuc' --until 19m59s", waiting),
+    ("'10m crash nuc' '19m boot nuc'", back_in_time),
+    (
+      "'10m crash nuc' '10m crash mini' '10m crash pi' '1h boot pi' '1h boot mini' '1h5m boot nuc'",
+      power_cut,
+    ),
+    ("'10m crash nuc' '12m restore photos mini' --until 13m", wait_skipped),
+    ("'10m move photos mini' --until 11m", moved_at_once),
+  )
+  with_tool(() => {
+    expect run_command("run late {arguments}") == CommandResult { stdout: report.utf8_lossy() }
+  })
+}
+
+test "a service is taken over after its wait, and the run lasts that much longer" with scenarios {
+  with_tool(() => {
+    lines = run_command("run late '10m crash nuc'").stdout.lines()
+    expect lines.any(line => line.starts_with("0:20:") and line.ends_with("mini starts photos"))
+
+    scenarios.write_file("late", late.utf8_lossy().replace("disk 10m", "disk 90s"))
+    expect run_command("run late '10m crash nuc'").stdout.contains("AT 0:14:30")
   })
 }
 

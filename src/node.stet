@@ -3,9 +3,10 @@
 // At every heartbeat it polls all the nodes, itself included, and their replies bring it votes and
 // news. It keeps a group running while a majority votes for that, and it asks for the groups that
 // run nowhere if the plan gives them to it. If it keeps failing, it stands aside for the others.
-part node_moves
+part node_moves, node_waits
 
 import ./closet { Closet, GroupId }
+import ./disk_wait { DiskWait }
 import ./handover { Arrival, Departure, Shipment, Stage }
 import ./lease { HostId, Vote, is_majority }
 import ./obstacle { Obstacle }
@@ -49,6 +50,7 @@ pub data Standing {
   has_promised: Bool,  // it's bound by a promise, and not just by a reservation
   turn: Int,
   ran_in: Int,
+  wait_left: Int,  // of the group's `wait-for-disk`, by this voter's count
 }
 
 // What a node has decided or noticed at a heartbeat.
@@ -95,6 +97,7 @@ pub type Node {
   pub readonly replicas: List<Replica>,
   pub readonly is_drained: Bool = false,
   may_have_latest: List<Bool>,  // by group; it's only a guess, which the lease has to confirm
+  waits: List<DiskWait?>,       // by group
   steadiness: Steadiness,
   memory: Memory,
   pub readonly closet: ProofOnly<Closet>,
@@ -125,6 +128,10 @@ pub fn Node.new(closet: Closet, me: HostId, now: Int) -> Node {
     me,
     replicas: closet.groups.map(group => Replica(closet, group, me, now)),
     may_have_latest: closet.groups.map(group => group.home == me),
+    waits: closet.groups.map(group => {
+      if group.wait() == 0 { return none }
+      some(DiskWait(closet.timing, group.wait(), closet.hosts.size, now))
+    }),
     steadiness: Steadiness(closet, now),
     memory: Memory(closet, now),
     closet: proof_only(closet),
@@ -188,12 +195,14 @@ pub fn Node.answer(edit self, from: HostId, poll: Poll, now: Int) -> Reply {
       continue
     }
 
-    if @replicas[id].vote(from, poll.sent_at, now) is some(vote) { votes.push((id, vote)) }
+    vote = @replicas[id].vote(from, poll.sent_at, now) else continue
+    votes.push((id, vote))
+    if edit @waits[id] is some(wait) { wait.note_vote(from, now) }
   }
 
   @steadiness.note_awake(now)
   if poll.heard_at[@me] is some(then) { @steadiness.note_contact(then) }
-  standings = List.filled_by(@replicas.size, id => @standing(id, now))
+  standings = List.filled_by(@replicas.size, id => @standing(id, from, now))
   Reply { asked_at: poll.sent_at, sent_at: now, votes, standings, is_drained: @is_drained }
 }
 
@@ -283,12 +292,16 @@ pub fn Node.tick(edit self, closet: Closet, now: Int) -> List<Notice> {
 
     if @replicas[id].renew_or_stop(now) { notices.push(@stop_notice(id)) }
 
-    if @replicas[id].try_to_start(now) is some(basis) {
+    if @replicas[id].try_to_start(now, @wait_left(id, now) == 0) is some(basis) {
       notices.push(:start(id, basis))
       @steadiness.note_start(id, now)
     }
 
-    if @replicas[id].phase is :running { @steadiness.note_running_here(id, now) }
+    if @replicas[id].phase is :running {
+      @steadiness.note_running_here(id, now)
+      if edit @waits[id] is some(wait) { wait.note_running(now) }
+    }
+
     if @replicas[id].is_live() { @may_have_latest[id] = true }
     if @replicas[id].phase is :asking and @should_give_way(id, now) { @replicas[id].stop_asking() }
   }
@@ -318,7 +331,9 @@ pub fn Node.obstacle(self, closet: Closet, id: GroupId, now: Int) -> Obstacle? {
   var others = Plan { places: @layout(now).places }
   others.places[id] = none
   free = others.free_memory(closet)[@me]
-  if group.memory() > free { :no_room(group.memory(), free) } else { none }
+  if group.memory() > free { return :no_room(group.memory(), free) }
+  is_excused = @may_have_latest[id] or @replicas[id].has_order(now)
+  if @wait_left(id, now) > 0 and not is_excused { :waiting(group.wait()) } else { none }
 }
 
 // A node with no majority has been failing for a lease. Staying in a minority isn't a new failure.
@@ -356,7 +371,7 @@ fn Node.seems_to_have_run_last(self, id: GroupId, now: Int) -> Bool {
   voters = @replicas[id].lease.voters
   var loyal = 0, stood_by = 0
   for host, voter in voters {
-    standing = if host == @me { @standing(id, now) } else { @heard(host, id) else continue }
+    standing = if host == @me { @standing(id, @me, now) } else { @heard(host, id) else continue }
     if standing.turn == voter.turn_at_last_run { loyal += 1 }
     if standing.ran_in <= voter.turn_at_last_run { stood_by += 1 }
   }
@@ -368,7 +383,7 @@ fn Node.seems_to_have_run_last(self, id: GroupId, now: Int) -> Bool {
 // One that stands aside gives way at each heartbeat, and asks again if it's still the last resort.
 fn Node.should_give_way(self, id: GroupId, now: Int) -> Bool {
   if @memory.has_majority_since is none or @readiness(id, now) is :unready { return true }
-  if @steadiness.stands_aside(id, now) { return true }
+  if @steadiness.stands_aside(id, now) or @is_waiting(id, now) { return true }
   for host in 0..@memory.replies.size {
     rival = @heard(host, id) else continue
     if rival.phase is :running or (rival.phase is :asking and host < @me) { return true }
@@ -413,6 +428,7 @@ fn Node.ask_for_orphans(edit self, closet: Closet, view: View, now: Int) {
 
     if place == @me
         and (@is_settled(closet.timing, now) or @may_have_latest[id])
+        and not @is_waiting(id, now)
         and not @should_hold_back(view.layout, id, now)
         and @promised_to(id, now).all(host => host == @me) {
       @replicas[id].begin_asking()
@@ -553,7 +569,7 @@ fn Node.is_in_minority(self) -> Bool {
 
 // A node that stands aside doesn't hold the others up with a promise that a reboot has renewed,
 // or with a phase that it has had no heartbeat to end.
-fn Node.standing(self, id: GroupId, now: Int) -> Standing {
+fn Node.standing(self, id: GroupId, asker: HostId, now: Int) -> Standing {
   stands_aside = @steadiness.stands_aside(id, now)
   next_heartbeat = @steadiness.next_heartbeat()
   held = @replicas[id].lease
@@ -573,6 +589,7 @@ fn Node.standing(self, id: GroupId, now: Int) -> Standing {
     has_promised: promised is not none,
     turn: held.promise.turn,
     ran_in: held.ran_in(),
+    wait_left: if @waits[id] is some(wait) { wait.left_for(asker, now) } else { 0 },
   }
 }
 

@@ -15,6 +15,7 @@ pub type Obstacle =
   | copy_may_be_old(service: Text, age: Int, max_age: Int)
   | copy_is_old(service: Text, age: Int, max_age: Int)
   | no_room(needed: Int, free: Int)
+  | waiting(Wait)
 
 // Reads as a sentence after the host's name.
 pub fn Obstacle.describe(self) -> Text {
@@ -30,6 +31,7 @@ pub fn Obstacle.describe(self) -> Text {
     :copy_is_old(service, age, max_age) =>
       "has a copy of {service} that's up to {time_text(age)} old (max-age {time_text(max_age)})"
     :no_room(needed, free) => "has only {memory_text(free)} left, of {memory_text(needed)} needed"
+    :waiting(wait) => "is waiting for the latest disk (wait-for-disk {time_text(wait)})"
   }
 }
 

@@ -135,6 +135,12 @@ pub fn Referee.start(
     })
   }
 
+  down = now - newest.at
+  is_from_copy = sources.any(source => source.age is not none)
+  if is_from_copy and basis is not :owners_order and down < closet.groups[id].wait() {
+    problems.push("from a copy, before its wait-for-disk was over")
+  }
+
   for problem in problems {
     start = "{closet.groups[id].name()} started on {closet.hosts[host].name}"
     @violations.push("at {time_text(now)}, {start} {problem}")

@@ -72,6 +72,21 @@ test "a rule that's broken by a millisecond or a megabyte is noticed" {
   expect record.violations.size == 2 * over
 }
 
+test "a wait that's cut short by a millisecond is noticed, unless there's an order or no loss" {
+  (host, basis, early, is_broken) = each<(HostId, Basis, Int, Bool)>(
+    (1, :young_copies, 0, false),
+    (1, :young_copies, 1, true),
+    (1, :owners_order, 1, false),
+    (0, :latest_disks, 1, false),
+  )
+  patient = three_hosts(["s; on a; memory 1G; max-age 1h; wait-for-disk 10m; copy b 0s ago"])
+  var record = Referee(patient)
+  _ = record.start(patient, 0, 0, :latest_disks, 0)
+  record.end(0, 0, minute)
+  _ = record.start(patient, 0, host, basis, 11 * minute - early)
+  expect record.violations.is_empty() != is_broken
+}
+
 test "the last host's disk isn't the latest once a copy has overwritten it" {
   var record = Referee(sample())
   _ = record.start_at(0, 0)

@@ -124,14 +124,14 @@ pub fn Replica.may_only_seem_old(self, now: Int) -> Bool {
 
 pub fn Replica.has_every_disk(self) -> Bool { @volumes.all(volume => volume.as_of is not none) }
 
+pub fn Replica.has_order(self, now: Int) -> Bool {
+  @ordered_until is some(until) and now < until and @has_every_disk()
+}
+
 // What would let the group start here if it last ran somewhere else.
-pub fn Replica.basis_in_copies(self, now: Int) -> Basis? {
-  if @copy_obstacle(now) is none { return :young_copies }
-  if @ordered_until is some(until) and now < until and @has_every_disk() {
-    :owners_order
-  } else {
-    none
-  }
+pub fn Replica.basis_in_copies(self, now: Int, has_waited: Bool = true) -> Basis? {
+  if has_waited and @copy_obstacle(now) is none { return :young_copies }
+  if @has_order(now) { :owners_order } else { none }
 }
 
 // Rule 2: what has to be true of the data for the group to start on this basis.
@@ -158,7 +158,7 @@ fn Replica.inherits(self, now: Int) -> Bool {
     and @lease.inherits(arrival.from, now)
 }
 
-fn Replica.basis(self, now: Int) -> Basis? {
+fn Replica.basis(self, now: Int, has_waited: Bool) -> Basis? {
   if @lease.ran_last(now) { return :latest_disks }
   if @inherits(now) { return :last_copy }
 
@@ -169,11 +169,11 @@ fn Replica.basis(self, now: Int) -> Basis? {
     return none
   }
 
-  @basis_in_copies(now)
+  @basis_in_copies(now, has_waited)
 }
 
 // This is the only way into the running phase.
-pub fn Replica.try_to_start(edit self, now: Int) -> Basis? {
+pub fn Replica.try_to_start(edit self, now: Int, has_waited: Bool) -> Basis? {
   claim if result is some(basis) { (old self).allows(basis, now) } else { self == old self }
   claim if result is not none { @lease.may_be_running(now) and @is_dated(now) }
   claim if result is not none {
@@ -184,7 +184,7 @@ pub fn Replica.try_to_start(edit self, now: Int) -> Basis? {
   claim if result is not none { @ordered_until is none }
 
   if @phase is not :asking { return none }
-  basis = try @basis(now)
+  basis = try @basis(now, has_waited)
   if not @hold(now) { return none }
   @phase = :running
   @forget_orders()

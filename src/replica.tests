@@ -16,13 +16,13 @@ fn Replica.start_with_votes(edit self, turn: Int, now: Int) -> Basis? {
     @collect(from, Vote { asked_at: now, turn, ran_in: 0 })
   }
 
-  @try_to_start(now)
+  @try_to_start(now, has_waited: true)
 }
 
 test "young copies aren't enough without the votes" {
   var spare = replica_on(1)
   spare.begin_asking()
-  expect spare.try_to_start(0) is none
+  expect spare.try_to_start(0, has_waited: true) is none
 }
 
 test "every copy has to be young enough, even if the clock is as slow as it may be" {
@@ -104,7 +104,7 @@ fn start_from_last_copy(age: Int, wait: Int) -> Basis? {
   heir.begin_asking()
   heir.collect(0, giver.vote(1, now, now) else panic("its promise has lapsed"))
   heir.collect(1, Vote { asked_at: now, turn: 2, ran_in: 0 })
-  heir.try_to_start(now)
+  heir.try_to_start(now, has_waited: true)
 }
 
 test "a last copy counts whatever its age, but only for three takeover times" {

@@ -71,6 +71,22 @@ fn random_storage(settings: Timing, hosts: Size, home: HostId, edit rng: random.
   Storage { max_age: settings.age_at_takeover(usual), copies }
 }
 
+// Gives most disks a wait, and every disk just the max-age that it then needs in addition.
+pub fn add_waits(edit sample: Closet, edit rng: random.Rng) {
+  timing = sample.timing
+  for edit group in sample.groups {
+    for edit service in group.services {
+      edit storage = service.storage else continue
+      storage.wait = rng.below([1, 3 * timing.heartbeat, 3 * timing.takeover()][rng.below(3)])
+    }
+
+    extra = timing.age_at_takeover(0, group.wait()) - timing.age_at_takeover(0) + 2
+    for edit service in group.services {
+      if edit service.storage is some(storage) and extra > 2 { storage.max_age += extra }
+    }
+  }
+}
+
 // The longest that the group has been down at a stretch.
 pub fn longest_outage(world: Simulation, id: GroupId) -> Int {
   var longest = 0, up_until = 0

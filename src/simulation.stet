@@ -134,9 +134,10 @@ pub fn run(closet: Closet, events: [Event], end: Int, seed: Int) -> Simulation {
   world
 }
 
-// A round time by which the nodes have had ample time to deal with an event.
+// A time by which the nodes have had ample time to deal with an event.
 pub fn settled_after(closet: Closet, event_time: Int) -> Int {
-  (event_time + 4 * closet.timing.takeover()).round_up(minute)
+  longest_wait = closet.groups.map(group => group.wait()).max() else 0
+  (event_time + 4 * closet.timing.takeover()).round_up(minute) + longest_wait
 }
 
 fn Simulation.new(closet: Closet, seed: Int) -> Simulation {

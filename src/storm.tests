@@ -431,6 +431,12 @@ test "no storm breaks a rule" (seed: Int) {
   expect report(random_closet(edit rng), 1, seed).text.starts_with("No rule was broken")
 }
 
+test "no storm breaks a rule or cuts a wait short" (seed: Int) {
+  var rng = random.new(seed), sample = lenient_closet(edit rng)
+  samples.add_waits(edit sample, edit rng)
+  expect report(sample, 1, seed).text.starts_with("No rule was broken")
+}
+
 test "storms draw moves, drains and refills" {
   storms = List.filled_by(5, seed => random_events(samples.home_closet(), seed))
   actions = storms.flat_map(events => events.map(planned => planned.action))
