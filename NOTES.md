@@ -83,7 +83,7 @@
 - A wait counts from the last moment when the group could have been running, which is a safe wait
   after a crash. Any restart, however brief, begins it again.
 - A host that boots during a wait only delays its own start. If the group was going to that host,
-  it still does.
+  it still does. A host that only has copies doesn't stand aside for its failures during the wait.
 - A waiting group keeps its room from other takeovers and from `restore`, but not from a move. It
   keeps none where its copy will be too old by the end of the wait.
 - During a wait, a host that stands aside still takes its group back, unless another has an order to

@@ -50,7 +50,8 @@ pub data Standing {
   has_promised: Bool,  // it's bound by a promise, and not just by a reservation
   turn: Int,
   ran_in: Int,
-  wait_left: Int,  // of the group's `wait-for-disk`, by this voter's count
+  wait_left: Int,    // of the group's `wait-for-disk`, by this voter's count
+  keeps_room: Bool,  // it would be taking the group over, but for that wait
 }
 
 // What a node has decided or noticed at a heartbeat.
@@ -79,6 +80,7 @@ data Memory {
   plans: List<Plan> = [],  // for losing each host
   fallbacks: List<Fallback>,
   reservations: List<Reservation?>,  // by group
+  keeps_room_for: Set<GroupId> = Set(),
 }
 
 fn Memory.new(closet: Closet, now: Int) -> Memory {
@@ -312,9 +314,12 @@ pub fn Node.tick(edit self, closet: Closet, now: Int) -> List<Notice> {
   if layout.places.has(none) {
     view = @view(layout, now)
     @prepare_plans(closet, view.expected_layout(), now)
+    @follow_kept_rooms(now)
+    @give_up_rooms(view.layout)
     @ask_for_orphans(closet, view, now)
   } else {
     @prepare_plans(closet, layout, now)
+    @give_up_rooms(layout)
   }
 
   @ask_for_arrivals(closet, now)
@@ -325,15 +330,18 @@ pub fn Node.tick(edit self, closet: Closet, now: Int) -> List<Notice> {
 pub fn Node.obstacle(self, closet: Closet, id: GroupId, now: Int) -> Obstacle? {
   group = closet.groups[id]
   if obstacle.missing_device(group, closet.hosts[@me]) is some(device) { return :no_device(device) }
-  if @readiness(id, now) is :unready { return @replicas[id].copy_obstacle(now) }
+  if @readiness(id, now) is :unready and @replicas[id].copy_obstacle(now) is some(found) {
+    return found
+  }
+
   if @memory.has_majority_since is none { return :no_majority }
 
   var others = Plan { places: @layout(now).places }
+  for waiting in @memory.keeps_room_for { others.places[waiting] = @me }
   others.places[id] = none
   free = others.free_memory(closet)[@me]
   if group.memory() > free { return :no_room(group.memory(), free) }
-  is_excused = @may_have_latest[id] or @replicas[id].has_order(now)
-  if @wait_left(id, now) > 0 and not is_excused { :waiting(group.wait()) } else { none }
+  if @delay(id, now) > 0 { :waiting(group.wait()) } else { none }
 }
 
 // A node with no majority has been failing for a lease. Staying in a minority isn't a new failure.
@@ -428,9 +436,13 @@ fn Node.ask_for_orphans(edit self, closet: Closet, view: View, now: Int) {
 
     if place == @me
         and (@is_settled(closet.timing, now) or @may_have_latest[id])
-        and not @is_waiting(id, now)
         and not @should_hold_back(view.layout, id, now)
         and @promised_to(id, now).all(host => host == @me) {
+      if @replicas[id].phase is :idle and @is_waiting(id, now) {
+        @memory.keeps_room_for.add(id)
+        continue
+      }
+
       @replicas[id].begin_asking()
       proof share_fits(closet, @me, @replicas, places)  // Without this, the search takes a minute.
     }
@@ -532,12 +544,15 @@ fn Node.heard(self, host: HostId, id: GroupId) -> Standing? {
   if @memory.replies[host] is some(reply) { reply.standings[id] } else { none }
 }
 
+// Copies are judged by their age when the wait is over.
 fn Node.readiness(self, id: GroupId, now: Int) -> Readiness {
   if @may_have_latest[id] { return :has_latest }
   replica = @replicas[id]
-  latest_start = max(@steadiness.takeover_ends(id), now + @steadiness.longest_gap())
+  earliest_start = now + @delay(id, now)
+  takeover_ends = @steadiness.takeover_ends(id, @skips_wait(id, now))
+  latest_start = max(takeover_ends, earliest_start + @steadiness.longest_gap())
   will_last = replica.basis_in_copies(latest_start) is not none
-  if not will_last and replica.basis_in_copies(now) is none { return :unready }
+  if not will_last and replica.basis_in_copies(earliest_start) is none { return :unready }
   if @has_moving_disks(id) {
     :has_latest
   } else if will_last {
@@ -590,6 +605,7 @@ fn Node.standing(self, id: GroupId, asker: HostId, now: Int) -> Standing {
     turn: held.promise.turn,
     ran_in: held.ran_in(),
     wait_left: if @waits[id] is some(wait) { wait.left_for(asker, now) } else { 0 },
+    keeps_room: @memory.keeps_room_for.has(id),
   }
 }
 

@@ -71,6 +71,23 @@ fn random_storage(settings: Timing, hosts: Size, home: HostId, edit rng: random.
   Storage { max_age: settings.age_at_takeover(usual), copies }
 }
 
+// A machine that keeps failing sends no copies, so here they're allowed to grow old. Some are
+// never refreshed, which leaves groups that aren't protected but compete for the room.
+pub fn lenient_closet(edit rng: random.Rng) -> Closet {
+  var sample = random_closet(edit rng)
+  for edit group in sample.groups {
+    for edit service in group.services {
+      edit storage = service.storage else continue
+      storage.max_age = units.day
+      for edit kept in storage.copies {
+        if rng.chance(0.3) { kept.interval = none }
+      }
+    }
+  }
+
+  sample
+}
+
 // Gives most disks a wait, and every disk just the max-age that it then needs in addition.
 pub fn add_waits(edit sample: Closet, edit rng: random.Rng) {
   timing = sample.timing

@@ -20,6 +20,7 @@ data Outage {
 pub type Steadiness {
   timing: Timing,
   counted_takeover: Int,  // from `timing`, and needed for every reply
+  waits: List<Int>,       // by group: the most that the clock counts during its `wait-for-disk`
   pub readonly last_heartbeat: Int,
   pub readonly failed_at: Int,
   lost_poll_at: Int,
@@ -30,6 +31,9 @@ pub fn Steadiness.new(closet: Closet, now: Int) -> Steadiness {
   Steadiness {
     timing: closet.timing,
     counted_takeover: closet.timing.counted_takeover(),
+    waits: closet.groups.map(
+      group => closet.timing.most_counted(closet.timing.longest_wait(group.wait()))
+    ),
     last_heartbeat: now,
     failed_at: now,
     lost_poll_at: now,
@@ -96,7 +100,10 @@ pub fn Steadiness.note_running_here(edit self, id: GroupId, now: Int) {
 pub fn Steadiness.stands_aside(self, id: GroupId, now: Int) -> Bool {
   outage = @outages[id]
   back = outage.back_at else return false
-  forgiven_until = max(back, outage.since + @timing.safe_wait())
+  var forgiven_until = max(back, outage.since + @timing.safe_wait())
+
+  // A host that only has copies holds nobody up by failing while they all have to wait.
+  if not outage.ran_here { forgiven_until += @waits[id] }
   if @failed_at > forgiven_until { return true }
 
   // A lost poll may be the network's fault. It only counts against the host that the others are
@@ -105,8 +112,9 @@ pub fn Steadiness.stands_aside(self, id: GroupId, now: Int) -> Bool {
 }
 
 // When a takeover would be over, if the group's host failed just after it was last heard from.
-pub fn Steadiness.takeover_ends(self, id: GroupId) -> Int {
-  @outages[id].since + @longest_gap() + @counted_takeover
+pub fn Steadiness.takeover_ends(self, id: GroupId, skips_wait: Bool) -> Int {
+  ends = @outages[id].since + @longest_gap() + @counted_takeover
+  if skips_wait { ends } else { ends + @waits[id] }
 }
 
 // The group was this node's, and the others may not have finished taking it over.

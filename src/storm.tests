@@ -4,7 +4,7 @@ import ./lease { HostId }
 import ./obstacle
 import ./plan { prepare_at_home }
 import ./protection { is_protected }
-import ./samples { longest_outage, random_closet }
+import ./samples { lenient_closet, longest_outage, random_closet }
 
 // The other machines' groups never stopped, and each protected group is running.
 fn expect_recovery(world: simulation.Simulation, lost: HostId) {
@@ -177,23 +177,6 @@ fn try_later_failure(seed: Int) {
 
 test "groups are still protected after an outage that moved nothing" (seed: Int) {
   try_several(seed, try_later_failure)
-}
-
-// A machine that keeps failing sends no copies, so here they're allowed to grow old. Some are
-// never refreshed, which leaves groups that aren't protected but compete for the room.
-fn lenient_closet(edit rng: random.Rng) -> Closet {
-  var sample = random_closet(edit rng)
-  for edit group in sample.groups {
-    for edit service in group.services {
-      edit storage = service.storage else continue
-      storage.max_age = units.day
-      for edit kept in storage.copies {
-        if rng.chance(0.3) { kept.interval = none }
-      }
-    }
-  }
-
-  sample
 }
 
 // One machine fails several times in quick succession, and is back at the end.

@@ -1,0 +1,157 @@
+// Waits, tried from end to end.
+import random
+import ./closet { Closet, GroupId }
+import ./event { Action, Event }
+import ./plan { prepare_at_home }
+import ./protection { is_protected }
+import ./referee { Run }
+import ./run_report
+import ./samples { add_waits, closet_of, random_closet, three_hosts }
+import ./simulation { Simulation }
+import ./units { minute, second }
+
+fn play(sample: Closet, events: [Event], end: Int, seed: Int) -> Simulation {
+  world = simulation.run(sample, events, end, seed)
+  expect world.referee.violations == []
+  world
+}
+
+fn play_script(sample: Closet, script: Str, minutes: Int) -> Simulation {
+  play(sample, script.split(';').map(text => event.parse(sample, text)), minutes * minute, 1)
+}
+
+// Where the first group restarted, in which minute and on what basis.
+fn restarts(sample: Closet, script: Str) -> Text {
+  world = play_script(sample, script, 40)
+  world.log
+    .filter_map(entry => {
+      :started(host, 0, basis, _) = entry.happening else return none
+      some("{sample.hosts[host].name} {entry.at / minute}m {basis.name}")
+    })
+    .join(", ")
+}
+
+const patient = "s; on a; memory 3G; max-age 1d; wait-for-disk 10m;"
+  + "copy b 0s ago every 2m; copy c 0s ago every 5m"
+
+test "a host that boots counts from its boot, and only delays its own start" {
+  sample = three_hosts([patient])
+  expect restarts(sample, "1m crash a; 5m boot b") == "b 15m young_copies"
+  expect restarts(sample, "1m crash a; 5m boot c") == "b 11m young_copies"
+  expect restarts(sample, "1m crash a; 1m crash b; 1m crash c; 20m boot c; 25m boot b")
+    == "b 35m young_copies"
+}
+
+test "a host that's waiting keeps the group through a failure, unless it keeps failing" {
+  sample = three_hosts([patient])
+  expect restarts(sample, "1m crash a; 5m freeze b; 6m thaw b") == "b 11m young_copies"
+  expect restarts(sample, "1m crash a; 5m boot b; 13m boot b") == "c 13m young_copies"
+}
+
+test "a host that boots late doesn't take a group from the one that's waiting for it" {
+  sample = closet_of(
+    "host a; memory 4G; host b; memory 4G; host c; memory 4G; host d; memory 1G;"
+      + "host e; memory 1G; service {patient}"
+  )
+  script = "1m crash a; 1m crash b; 1m boot c; 1m boot d; 1m boot e; 5m boot b"
+  expect restarts(sample, script) == "c 11m young_copies"
+}
+
+test "the wait counts from the group's last run, even one that the host never heard of" {
+  sample = three_hosts([patient])
+  expect restarts(sample, "0s cut a b; 5m crash a") == "b 15m young_copies"
+  expect restarts(sample, "1m crash a; 2m isolate b; 5m boot a; 8m crash a; 9m heal")
+    == "a 5m latest_disks, b 18m young_copies"
+}
+
+// Host b has room for s or for u, and u doesn't wait.
+fn rivals(copy_of_s: Str) -> Closet {
+  three_hosts([
+    "s; on a; memory 3G; max-age 1h; wait-for-disk 10m; copy b {copy_of_s}",
+    "u; on a; memory 1G; max-age 1d; copy b 0s ago",
+    "t; on b; memory 1G; stateless",
+  ])
+}
+
+test "a waiting group keeps its room, and the report says who lacks it" {
+  sample = rivals(each("0s ago every 5m", "0s ago"))
+  report = run_report.report(play_script(sample, "1m crash a", 5))
+  expect report.contains("s is down\n  a is off\n  b is waiting for the latest disk")
+  expect report.contains("u is down\n  a is off\n  b has only 0M left, of 1G needed")
+  expect restarts(sample, "1m crash a") == "b 11m young_copies"
+}
+
+test "a copy that won't outlast the wait is never used, and keeps no room" {
+  sample = rivals("50m ago")
+  early = play_script(sample, "1m crash a", 2)
+  expect early.referee.runner(1) == 1
+  expect restarts(sample, "1m crash a") == ""
+}
+
+fn without_waits(take sample: Closet) -> Closet {
+  var hasty = sample
+  for edit group in hasty.groups {
+    for edit service in group.services {
+      if edit service.storage is some(storage) { storage.wait = 0 }
+    }
+  }
+
+  hasty
+}
+
+fn longest_wait(sample: Closet) -> Int {
+  sample.groups.map(group => sample.timing.longest_wait(group.wait())).max() else 0
+}
+
+// The machine crashes, freezes, is isolated or goes deaf.
+fn random_failure(sample: Closet, lost: HostId, edit rng: random.Rng) -> List<Event> {
+  deafness = List.filled_by(sample.hosts.size, other => Action.block(other, lost))
+  kinds: List<List<Action>> = [[:crash(lost)], [:freeze(lost)], [:isolate(lost)], deafness]
+  at = rng.below(130 * second)
+  kinds[rng.below(kinds.size)].map(action => Event { at, action })
+}
+
+fn first_restart(world: Simulation, id: GroupId) -> read Run? { world.referee.runs[id].get(2) }
+
+// The copies only just last, so this also tries what `check` allows for the wait.
+fn try_one_failure(seed: Int) {
+  var rng = random.new(seed), sample = random_closet(edit rng)
+  add_waits(edit sample, edit rng)
+  (timing, lost, plans) = (sample.timing, sample.groups[0].home, prepare_at_home(sample))
+  events = random_failure(sample, lost, edit rng)
+  end = events[0].at + timing.slowest_takeover()
+  world = play(sample, events, end + longest_wait(sample), seed)
+  for id, group in sample.groups {
+    if group.home != lost or not is_protected(sample, plans, id) { continue }
+    expect first_restart(world, id) is some(run)
+      and run.host == plans[lost].places[id]
+      and run.started <= end + timing.longest_wait(group.wait())
+  }
+}
+
+test "a protected group goes where the plan said, after its wait" (seed: Int) {
+  try_one_failure(seed)
+}
+
+// No copy is ever too old, so the waits are all that differs.
+fn try_both_ways(seed: Int) {
+  var rng = random.new(seed), sample = samples.lenient_closet(edit rng)
+  add_waits(edit sample, edit rng)
+  timing = sample.timing
+  events = random_failure(sample, sample.groups[0].home, edit rng)
+  end = events[0].at + 2 * timing.slowest_takeover() + longest_wait(sample)
+  world = play(sample, events, end, seed)
+  hasty = play(without_waits(sample), events, end, seed)
+  for id, group in sample.groups {
+    expect first_restart(world, id)?.host == first_restart(hasty, id)?.host
+    (some(late), some(soon)) =
+      (first_restart(world, id)?.started, first_restart(hasty, id)?.started) else continue
+
+    // A start comes at a heartbeat, and a reply's delay can decide which.
+    expect late - soon <= timing.longest_wait(group.wait()) + timing.healthy_delay()
+  }
+}
+
+test "each group goes to the same host as without waits, later by at most its own" (seed: Int) {
+  try_both_ways(seed)
+}
