@@ -64,6 +64,33 @@ test "the wait counts from the group's last run, even one that the host never he
     == "a 5m latest_disks, b 18m young_copies"
 }
 
+test "an order skips the wait on any host, even if the old one keeps returning" {
+  sample = three_hosts([patient])
+  expect restarts(sample, "1m crash a; 3m restore s b") == "b 3m owners_order"
+  expect restarts(sample, "1m crash a; 3m restore s c") == "c 3m owners_order"
+  expect restarts(sample, "1m crash a; 1m1s restore s c") == "c 1m owners_order"
+
+  returns = List.filled_by(30, round => "{80 + 10 * round}s boot a; {83 + 10 * round}s crash a")
+  expect restarts(sample, "1m crash a; 3m restore s c; {returns.join(";")}") == "c 3m owners_order"
+}
+
+test "an order doesn't take the room of another group that's waiting" {
+  sample = three_hosts([
+    "s; on a; memory 3G; max-age 1d; wait-for-disk 10m; copy b 0s ago every 2m; copy c 0s ago",
+    "t; on a; memory 1G; max-age 1d; wait-for-disk 10m; copy c 0s ago every 2m",
+    "u; on c; memory 1G; stateless",
+  ])
+  expect restarts(sample, "1m crash a; 3m restore s c") == "b 11m young_copies"
+}
+
+test "a host that stands aside takes its group back while the others are waiting" {
+  sample = three_hosts([patient])
+  relapse = "1m crash a; 2m boot a; 2m2s crash a"
+  expect restarts(sample, "{relapse}; 5m boot a") == "a 5m latest_disks"
+  expect restarts(sample, "{relapse}; 3m crash b; 3m crash c; 20m boot b; 20m boot c; 25m boot a")
+    == "a 25m latest_disks"
+}
+
 // Host b has room for s or for u, and u doesn't wait.
 fn rivals(copy_of_s: Str) -> Closet {
   three_hosts([
@@ -155,3 +182,25 @@ fn try_both_ways(seed: Int) {
 test "each group goes to the same host as without waits, later by at most its own" (seed: Int) {
   try_both_ways(seed)
 }
+
+// One machine fails up to four times, and is back for good before the wait is over. Its group
+// restarts at the same moments as it would with no wait, and no copy that's young enough to take
+// over from.
+fn try_return_in_time(seed: Int) {
+  var rng = random.new(seed), sample = samples.lenient_closet(edit rng)
+  sample.groups.truncate(1)
+  if sample.groups[0].services[0].storage is none { return }
+  (timing, lost) = (sample.timing, sample.groups[0].home)
+  rounds = rng.between(1, 4)
+  events = samples.random_outages(sample, lost, rounds, edit rng)
+  end = events[events.size - 1].at + timing.takeover()
+  var lonely = copy sample
+  if edit sample.groups[0].services[0].storage is some(storage) { storage.wait = end }
+  if edit lonely.groups[0].services[0].storage is some(storage) { storage.max_age = 0 }
+
+  runs = play(sample, events, end, seed).referee.runs[0]
+  expect runs[runs.size - 1].host == lost and runs[runs.size - 1].ended is none
+  expect runs == play(lonely, events, end, seed).referee.runs[0]
+}
+
+test "a wait never delays a restart from the latest disks" (seed: Int) { try_return_in_time(seed) }

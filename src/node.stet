@@ -38,6 +38,7 @@ pub data Reply {
   votes: List<(GroupId, Vote)>,
   standings: List<Standing>,
   is_drained: Bool,
+  booted_at: Int,
 }
 
 // What a node tells the others about one group. It guides their plans, and may be out of date.
@@ -52,6 +53,7 @@ pub data Standing {
   ran_in: Int,
   wait_left: Int,    // of the group's `wait-for-disk`, by this voter's count
   keeps_room: Bool,  // it would be taking the group over, but for that wait
+  skips_wait: Bool,  // it has the latest disks or an order
 }
 
 // What a node has decided or noticed at a heartbeat.
@@ -205,7 +207,14 @@ pub fn Node.answer(edit self, from: HostId, poll: Poll, now: Int) -> Reply {
   @steadiness.note_awake(now)
   if poll.heard_at[@me] is some(then) { @steadiness.note_contact(then) }
   standings = List.filled_by(@replicas.size, id => @standing(id, from, now))
-  Reply { asked_at: poll.sent_at, sent_at: now, votes, standings, is_drained: @is_drained }
+  Reply {
+    asked_at: poll.sent_at,
+    sent_at: now,
+    votes,
+    standings,
+    is_drained: @is_drained,
+    booted_at: @memory.booted_at,
+  }
 }
 
 pub fn Node.receive(edit self, from: HostId, take reply: Reply) {
@@ -417,8 +426,6 @@ fn Node.prepare_plans(edit self, closet: Closet, layout: Layout, now: Int) {
   }
 }
 
-// A node that has only just found a majority isn't settled. It doesn't turn to its copies yet,
-// since the host with the latest disks may be about to answer.
 fn Node.ask_for_orphans(edit self, closet: Closet, view: View, now: Int) {
   proved require closet == @closet, @is_own_share(view.layout.places)
 
@@ -434,10 +441,7 @@ fn Node.ask_for_orphans(edit self, closet: Closet, view: View, now: Int) {
     // The node only has groups that the plan gives it.
     invariant every at, replica in @replicas { replica.phase is :idle or places[at] == @me }
 
-    if place == @me
-        and (@is_settled(closet.timing, now) or @may_have_latest[id])
-        and not @should_hold_back(view.layout, id, now)
-        and @promised_to(id, now).all(host => host == @me) {
+    if place == @me and @may_ask(closet, view.layout, id, now) {
       if @replicas[id].phase is :idle and @is_waiting(id, now) {
         @memory.keeps_room_for.add(id)
         continue
@@ -447,6 +451,16 @@ fn Node.ask_for_orphans(edit self, closet: Closet, view: View, now: Int) {
       proof share_fits(closet, @me, @replicas, places)  // Without this, the search takes a minute.
     }
   }
+
+  @ask_ahead_of_waits(closet, view.layout, places, now)
+}
+
+// A node that has only just found a majority isn't settled. It doesn't turn to its copies yet,
+// since the host with the latest disks may be about to answer.
+fn Node.may_ask(self, closet: Closet, layout: Layout, id: GroupId, now: Int) -> Bool {
+  (@is_settled(closet.timing, now) or @may_have_latest[id])
+    and not @should_hold_back(closet, layout, id, now)
+    and @promised_to(id, now).all(host => host == @me)
 }
 
 // No lease has changed, and nothing has started or stopped.
@@ -459,10 +473,10 @@ spec fn Node.only_plans(self, earlier: [Replica]) -> Bool {
 
 // A former host that stands aside, and can't hear all the others, may only seem to be the last
 // resort. Asking would tie up the votes that its successor needs.
-fn Node.should_hold_back(self, layout: Layout, id: GroupId, now: Int) -> Bool {
+fn Node.should_hold_back(self, closet: Closet, layout: Layout, id: GroupId, now: Int) -> Bool {
   @steadiness.stands_aside(id, now)
     and layout.is_up.has(false)
-    and @steadiness.awaits_takeover(id, now)
+    and @steadiness.awaits_takeover(id, now, @may_be_due_elsewhere(closet, id, now))
 }
 
 // `places` gives this node just the groups that it has.
@@ -606,6 +620,7 @@ fn Node.standing(self, id: GroupId, asker: HostId, now: Int) -> Standing {
     ran_in: held.ran_in(),
     wait_left: if @waits[id] is some(wait) { wait.left_for(asker, now) } else { 0 },
     keeps_room: @memory.keeps_room_for.has(id),
+    skips_wait: @skips_wait(id, now),
   }
 }
 

@@ -61,3 +61,54 @@ fn Node.room_keeper(self, id: GroupId) -> HostId? {
 fn Node.give_up_rooms(edit self, layout: Layout) {
   @memory.keeps_room_for.retain(id => layout.places[id] is some(host) and not layout.is_up[host])
 }
+
+// The plans take no notice of waits, so that a waiting group has its room. A host that needn't
+// wait can still go first.
+fn Node.ask_ahead_of_waits(edit self, closet: Closet, layout: Layout, places: [HostId?], now: Int) {
+  proved require closet == @closet
+
+  claim @only_plans(old @replicas)
+
+  for id, place in places {
+    if place is some(host)
+        and layout.places[id] is none
+        and @goes_before(host, id, now)
+        and @may_ask(closet, layout, id, now)
+        and (@may_have_latest[id] or @obstacle(closet, id, now) is none)
+        and @can_add(closet, id) {
+      @replicas[id].begin_asking()
+    }
+  }
+}
+
+// The latest disks go before a host that's waiting, and an order goes before both.
+fn Node.goes_before(self, host: HostId, id: GroupId, now: Int) -> Bool {
+  wait = @waits[id] else return false
+  reply = @memory.replies[host] else return false
+
+  // This isn't the host's own count, which may still include this node's last request for votes.
+  left = max(@downtime_left(id, now), reply.booted_at + wait.length - reply.sent_at)
+  if left <= @steadiness.longest_gap() or reply.standings[id].skips_wait { return false }
+  @replicas[id].has_order(now) or (@may_have_latest[id] and not @hears_of_shortcut(id))
+}
+
+// Another host could start the group without waiting.
+fn Node.hears_of_shortcut(self, id: GroupId) -> Bool {
+  @memory.replies.any(reply => {
+    reply is some(latest)
+      and latest.standings[id].skips_wait
+      and latest.standings[id].readiness is not :unready
+  })
+}
+
+// The wait is over, and the group's successor may be a host that this node can't hear.
+fn Node.may_be_due_elsewhere(self, closet: Closet, id: GroupId, now: Int) -> Bool {
+  if @waits[id] is none or @downtime_left(id, now) > @steadiness.longest_gap() { return false }
+  for host in 0..closet.hosts.size {
+    if not @is_up(host) and obstacle.to_relying_on(closet, closet.groups[id], host) is none {
+      return true
+    }
+  }
+
+  false
+}

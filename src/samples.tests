@@ -2,6 +2,7 @@
 import random
 import ./closet { Closet, DiskCopy, Group, GroupId, Host, Service, Storage }
 import ./closet_file
+import ./event { Action, Event }
 import ./lease { HostId }
 import ./simulation { Simulation }
 import ./timing { Timing }
@@ -102,6 +103,45 @@ pub fn add_waits(edit sample: Closet, edit rng: random.Rng) {
       if edit service.storage is some(storage) and extra > 2 { storage.max_age += extra }
     }
   }
+}
+
+// One machine fails, and comes back before, during or just after the takeover.
+pub fn random_outage(
+  sample: Closet,
+  lost: HostId,
+  at: Int,
+  edit rng: random.Rng,
+) -> (Event, Event) {
+  kinds: List<(Action, Action)> = [
+    (:crash(lost), :boot(lost)),
+    (:isolate(lost), :heal),
+    (:freeze(lost), :thaw(lost)),
+    (:freeze(lost), :boot(lost)),
+  ]
+  (failure, repair) = kinds[rng.below(kinds.size)]
+  away = rng.below(sample.timing.takeover() * 5 / 4)
+  (Event { at, action: failure }, Event { at: at + away, action: repair })
+}
+
+// One machine fails several times in quick succession, and is back at the end.
+pub fn random_outages(
+  sample: Closet,
+  lost: HostId,
+  rounds: Int,
+  edit rng: random.Rng,
+) -> List<Event> {
+  var events = List<Event>(), at = rng.below(130 * second)
+  for round in 0..rounds {
+    if round > 0 {
+      at += rng.below(sample.timing.takeover() / [1, 4][rng.below(2)])
+    }
+
+    (failure, repair) = random_outage(sample, lost, at, edit rng)
+    events += [failure, repair]
+    at = repair.at
+  }
+
+  events
 }
 
 // The longest that the group has been down at a stretch.

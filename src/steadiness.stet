@@ -118,7 +118,8 @@ pub fn Steadiness.takeover_ends(self, id: GroupId, skips_wait: Bool) -> Int {
 }
 
 // The group was this node's, and the others may not have finished taking it over.
-pub fn Steadiness.awaits_takeover(self, id: GroupId, now: Int) -> Bool {
+pub fn Steadiness.awaits_takeover(self, id: GroupId, now: Int, after_wait: Bool) -> Bool {
   outage = @outages[id]
-  outage.ran_here and now < outage.since + @timing.watchdog() + 3 * @counted_takeover
+  ends = outage.since + @timing.watchdog() + 3 * @counted_takeover
+  outage.ran_here and now < if after_wait { ends + @waits[id] } else { ends }
 }

@@ -4,7 +4,7 @@ import ./lease { HostId }
 import ./obstacle
 import ./plan { prepare_at_home }
 import ./protection { is_protected }
-import ./samples { lenient_closet, longest_outage, random_closet }
+import ./samples { lenient_closet, longest_outage, random_closet, random_outage, random_outages }
 
 // The other machines' groups never stopped, and each protected group is running.
 fn expect_recovery(world: simulation.Simulation, lost: HostId) {
@@ -128,19 +128,6 @@ test "protected groups survive a machine that loses any of its links" (seed: Int
   try_several(seed, try_bad_links)
 }
 
-// One machine fails, and comes back before, during or just after the takeover.
-fn random_outage(sample: Closet, lost: HostId, at: Int, edit rng: random.Rng) -> (Event, Event) {
-  kinds: List<(Action, Action)> = [
-    (:crash(lost), :boot(lost)),
-    (:isolate(lost), :heal),
-    (:freeze(lost), :thaw(lost)),
-    (:freeze(lost), :boot(lost)),
-  ]
-  (failure, repair) = kinds[rng.below(kinds.size)]
-  away = rng.below(sample.timing.takeover() * 5 / 4)
-  (Event { at, action: failure }, Event { at: at + away, action: repair })
-}
-
 fn try_outage(seed: Int) {
   var rng = random.new(seed)
   sample = random_closet(edit rng)
@@ -177,22 +164,6 @@ fn try_later_failure(seed: Int) {
 
 test "groups are still protected after an outage that moved nothing" (seed: Int) {
   try_several(seed, try_later_failure)
-}
-
-// One machine fails several times in quick succession, and is back at the end.
-fn random_outages(sample: Closet, lost: HostId, rounds: Int, edit rng: random.Rng) -> List<Event> {
-  var events = List<Event>(), at = rng.below(130 * second)
-  for round in 0..rounds {
-    if round > 0 {
-      at += rng.below(sample.timing.takeover() / [1, 4][rng.below(2)])
-    }
-
-    (failure, repair) = random_outage(sample, lost, at, edit rng)
-    events += [failure, repair]
-    at = repair.at
-  }
-
-  events
 }
 
 fn try_relapses(seed: Int, stays_away: Bool) {
