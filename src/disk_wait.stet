@@ -9,11 +9,14 @@
 import ./lease { HostId }
 import ./timing { Timing, Wait }
 
+// This node's votes for one host. `asked_at` is the latest request, by that host's clock.
+data Backing { asked_at: Int, wait_ends: Int }
+
 pub type DiskWait {
   timing: Timing,
   pub readonly length: Int,  // what the clock has to count
   after_own_run: Int,        // when the wait ends, if the group last ran here
-  after_votes: List<Int>,    // by host: when it ends, if it last ran there on this node's vote
+  backings: List<Backing?>,  // by host
 }
 
 pub fn DiskWait.new(timing: Timing, wait: Wait, hosts: Size, now: Int) -> DiskWait {
@@ -21,7 +24,7 @@ pub fn DiskWait.new(timing: Timing, wait: Wait, hosts: Size, now: Int) -> DiskWa
     timing,
     length: timing.counted_wait(wait),
     after_own_run: now,
-    after_votes: List.filled(hosts, now),
+    backings: List.filled(hosts, none),
   }
 }
 
@@ -30,15 +33,33 @@ pub fn DiskWait.note_running(edit self, now: Int) {
   @after_own_run = now + @timing.watchdog() + @length
 }
 
-pub fn DiskWait.note_vote(edit self, host: HostId, now: Int) {
-  @after_votes[host] = now + @timing.safe_wait() + @length
+pub fn DiskWait.note_vote(edit self, host: HostId, asked_at: Int, now: Int) {
+  @backings[host] = Backing {
+    asked_at: max(asked_at, @backings[host]?.asked_at else asked_at),
+    wait_ends: now + @timing.safe_wait() + @length,
+  }
+}
+
+// What's left of the wait since the group last ran here, or none if it may still be running.
+pub fn DiskWait.own_left(self, now: Int) -> Int? {
+  left = max(@after_own_run - now, 0)
+  if left <= @length { left } else { none }
+}
+
+// A host has sent its `own_left`. If this node's votes for it had lapsed by then, that shows what
+// came of them, so a host that asks and never starts doesn't begin the wait again. Two clocks can
+// share a count, since neither is faster than the limit.
+pub fn DiskWait.note_outcome(edit self, host: HostId, sent_at: Int, left: Int, now: Int) {
+  if edit @backings[host] is some(backing) and sent_at >= backing.asked_at + @timing.lease {
+    backing.wait_ends = min(backing.wait_ends, if left == 0 { now } else { now + left + 1 })
+  }
 }
 
 // What's left of the wait. The votes for the asker don't count, since it knows what came of them.
 pub fn DiskWait.left_for(self, asker: HostId, now: Int) -> Int {
   var end = max(@after_own_run, now)
-  for host, after in @after_votes {
-    if host != asker { end = max(end, after) }
+  for host, backing in @backings {
+    if host != asker and backing is some(given) { end = max(end, given.wait_ends) }
   }
 
   end - now

@@ -6,7 +6,7 @@ import ./plan { prepare_at_home }
 import ./protection { is_protected }
 import ./referee { Run }
 import ./run_report
-import ./samples { add_waits, closet_of, random_closet, three_hosts }
+import ./samples { add_waits, closet_of, longest_wait, random_closet, three_hosts }
 import ./simulation { Simulation }
 import ./units { minute, second }
 
@@ -91,6 +91,29 @@ test "a host that stands aside takes its group back while the others are waiting
     == "a 25m latest_disks"
 }
 
+test "a request for votes counts as a run, until its host says that nothing came of it" {
+  sample = three_hosts([patient])
+  start = play_script(sample, "1m crash a; 5m boot a", 6).referee.runs[0][2].started / second
+  in_vain = "1m crash a; 5m boot a; {start - 1}s crash a"
+  expect restarts(sample, in_vain) == "b 15m young_copies"
+  expect restarts(sample, "{in_vain}; 7m boot a; 7m2s crash a") == "b 11m young_copies"
+
+  // To the others, this looks just like the first.
+  expect restarts(sample, "1m crash a; 5m boot a; {start - 1}s isolate a")
+    == "a 5m latest_disks, b 15m young_copies"
+}
+
+test "a host that keeps returning and asking in vain only costs one wait" {
+  (period, back) = (each(7, 17, 60), each(2, 3, 4, 5))
+  returns = List.filled_by(20 * 60 / period, round => {
+    at = 60 + (round + 1) * period
+    "{at - back}s boot a; {at}s crash a"
+  })
+
+  world = play_script(three_hosts([patient]), "1m crash a; {returns.join(";")}", 20)
+  expect samples.longest_outage(world, 0) <= 10 * minute + 3 * world.closet.timing.takeover()
+}
+
 // Host b has room for s or for u, and u doesn't wait.
 fn rivals(copy_of_s: Str) -> Closet {
   three_hosts([
@@ -106,6 +129,16 @@ test "a waiting group keeps its room, and the report says who lacks it" {
   expect report.contains("s is down\n  a is off\n  b is waiting for the latest disk")
   expect report.contains("u is down\n  a is off\n  b has only 0M left, of 1G needed")
   expect restarts(sample, "1m crash a") == "b 11m young_copies"
+}
+
+test "a group that goes back to an unsteady host keeps its room from one that's leaving" {
+  sample = closet_of(
+    "host a; memory 2G; host b; memory 1G; host c; memory 1G;"
+      + "service s; on a; memory 1G; max-age 1d; wait-for-disk 10m; copy b 0s ago every 5m;"
+      + "service u; on a; memory 1G; max-age 1d; copy b 0s ago; copy c 0s ago"
+  )
+  relapses = "60s crash a; 80s boot a; 84s crash a; {each(93..=110)}s boot a"
+  expect play_script(sample, "{relapses}; 5m crash a", 17).referee.runner(0) == 1
 }
 
 test "a copy that won't outlast the wait is never used, and keeps no room" {
@@ -124,10 +157,6 @@ fn without_waits(take sample: Closet) -> Closet {
   }
 
   hasty
-}
-
-fn longest_wait(sample: Closet) -> Int {
-  sample.groups.map(group => sample.timing.longest_wait(group.wait())).max() else 0
 }
 
 // The machine crashes, freezes, is isolated or goes deaf.

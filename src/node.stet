@@ -19,8 +19,9 @@ pub data VolumeId { group: GroupId, index: Size }
 
 pub type Remark =
   | wants_shipment(GroupId)
-  | reserves(GroupId)    // It's moving the group away.
-  | takes_over(GroupId)  // It's asking for the group, and only has ordinary copies.
+  | reserves(GroupId)               // It's moving the group away.
+  | takes_over(GroupId)             // It's asking for the group, and only has ordinary copies.
+  | has_waited(GroupId, left: Int)  // It isn't running a group that has a `wait-for-disk`.
 
 // `heard_at` gives each host the `sent_at` of its latest reply, to show that this got through.
 pub data Poll {
@@ -169,6 +170,10 @@ pub fn Node.poll(self, now: Int) -> Poll {
 
     if replica.departure is not none { poll.remarks.push(:reserves(group)) }
     if replica.arrival is not none { poll.remarks.push(:wants_shipment(group)) }
+    if @waits[group] is some(wait) and wait.own_left(now) is some(left) {
+      poll.remarks.push(:has_waited(group, left))
+    }
+
     for index in 0..replica.volumes.size {
       if replica.wants_copy(index, now) { poll.wants_copies.push(VolumeId { group, index }) }
     }
@@ -191,6 +196,9 @@ pub fn Node.answer(edit self, from: HostId, poll: Poll, now: Int) -> Reply {
 
   for remark in poll.remarks {
     if remark is :reserves(id) { @reserve(id, from, now) }
+    if remark is :has_waited(id, left) and edit @waits[id] is some(wait) {
+      wait.note_outcome(from, poll.sent_at, left, now)
+    }
   }
 
   var votes = List<(GroupId, Vote)>()
@@ -201,7 +209,7 @@ pub fn Node.answer(edit self, from: HostId, poll: Poll, now: Int) -> Reply {
 
     vote = @replicas[id].vote(from, poll.sent_at, now) else continue
     votes.push((id, vote))
-    if edit @waits[id] is some(wait) { wait.note_vote(from, now) }
+    if edit @waits[id] is some(wait) { wait.note_vote(from, poll.sent_at, now) }
   }
 
   @steadiness.note_awake(now)
@@ -510,7 +518,7 @@ fn Node.view(self, take layout: Layout, now: Int) -> View {
     if is_drained { drained.push(host) }
   }
 
-  View {
+  var view = View {
     layout,
     readiness: List.filled_by(hosts, host => List.filled_by(@replicas.size, id => {
       if host == @me {
@@ -522,6 +530,9 @@ fn Node.view(self, take layout: Layout, now: Int) -> View {
     standing_aside,
     drained,
   }
+
+  view.at_risk = @groups_at_risk(view, now)
+  view
 }
 
 // This node's own groups come first, so that its plans count all the memory that it has in use.

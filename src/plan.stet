@@ -18,10 +18,16 @@ pub data View {
   readiness: List<List<Readiness>>,
   standing_aside: Set<(HostId, GroupId)> = Set(),
   drained: List<HostId> = [],
+  at_risk: List<GroupId> = [],  // These have a place, but keep the room for their prepared moves.
 }
 
-// Where each group runs afterward, or none if it stays down.
-pub data Plan { places: List<HostId?>, gave_up: Bool = false }
+// Where each group runs afterward, or none if it stays down. `spare_rooms` are for the groups that
+// are at risk.
+pub data Plan {
+  places: List<HostId?>,
+  gave_up: Bool = false,
+  spare_rooms: List<(HostId, GroupId)> = [],
+}
 
 // The memory of every service that `places` puts or leaves on the host.
 pub spec fn load(closet: Closet, places: [HostId?], host: HostId) -> Int {
@@ -149,6 +155,7 @@ fn Plan.take_over(
 
   claim adds_what_fits(closet, old @places, @places)
 
+  @spare_rooms = view.at_risk.filter_map(id => some((try fallbacks[id], id)))
   if not view.drained.is_empty() {
     var spared = copy self
     spared.fill(closet, (id, host) => {
@@ -172,6 +179,7 @@ fn Plan.take_over(
   }
 
   @move_to(closet, fallbacks, may_go)
+  @spare_rooms.clear()
 }
 
 // The prepared moves go first, so that a group whose copy just happens to be young can't take the
@@ -249,7 +257,9 @@ fn Plan.fill(edit self, closet: Closet, may_go: fn(GroupId, HostId) -> Bool) {
     needs.push(Need { memory: group.memory(), hosts })
   }
 
-  packed = packing.pack(needs, @free_memory(closet))
+  var free = @free_memory(closet)
+  for (host, id) in @spare_rooms { free[host] -= closet.groups[id].memory() }
+  packed = packing.pack(needs, free)
   for id, host in packed.hosts { @places[id] = @places[id] else host }
   prove every host in 0..closet.hosts.size {
     load(closet, @places, host)

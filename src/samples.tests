@@ -105,6 +105,10 @@ pub fn add_waits(edit sample: Closet, edit rng: random.Rng) {
   }
 }
 
+pub fn longest_wait(sample: Closet) -> Int {
+  sample.groups.map(group => sample.timing.longest_wait(group.wait())).max() else 0
+}
+
 // One machine fails, and comes back before, during or just after the takeover.
 pub fn random_outage(
   sample: Closet,

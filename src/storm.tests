@@ -4,7 +4,9 @@ import ./lease { HostId }
 import ./obstacle
 import ./plan { prepare_at_home }
 import ./protection { is_protected }
-import ./samples { lenient_closet, longest_outage, random_closet, random_outage, random_outages }
+import ./samples {
+  lenient_closet, longest_outage, longest_wait, random_closet, random_outage, random_outages,
+}
 
 // The other machines' groups never stopped, and each protected group is running.
 fn expect_recovery(world: simulation.Simulation, lost: HostId) {
@@ -182,9 +184,10 @@ test "protected groups survive a machine that keeps failing, if their copies las
 }
 
 // A lenient closet, and a machine in it that runs a protected group.
-fn protected_home(edit rng: random.Rng) -> (Closet, HostId) {
+fn protected_home(edit rng: random.Rng, has_waits: Bool) -> (Closet, HostId) {
   loop {
-    sample = lenient_closet(edit rng)
+    var sample = lenient_closet(edit rng)
+    if has_waits { samples.add_waits(edit sample, edit rng) }
     id = rng.below(sample.groups.size)
     home = sample.groups[id].home
     if is_protected(sample, prepare_at_home(sample), id) { return (sample, home) }
@@ -218,14 +221,17 @@ fn Fault.events(self, at: Int, away: Int) -> List<Event> {
     + @repair.map(action => Event { at: at + away, action })
 }
 
-// The other machines' groups never stopped, and no protected group was down for long.
-fn expect_short_outages(world: simulation.Simulation, lost: HostId) {
+// The other machines' groups never stopped, and no protected group was down for long. That may
+// include this many of its waits, since a failure between asking and starting can cost a second.
+fn expect_short_outages(world: simulation.Simulation, lost: HostId, waits: Int) {
   expect world.referee.violations == []
   plans = prepare_at_home(world.closet)
   for id, group in world.closet.groups {
     if group.home != lost { expect longest_outage(world, id) == 0 }
     if is_protected(world.closet, plans, id) {
-      expect longest_outage(world, id) <= 3 * world.closet.timing.takeover()
+      timing = world.closet.timing
+      expect longest_outage(world, id)
+        <= 3 * timing.takeover() + waits * timing.longest_wait(group.wait())
     }
   }
 }
@@ -241,13 +247,13 @@ fn random_rhythm(sample: Closet, edit rng: random.Rng) -> (Int, Int) {
 }
 
 // One machine fails and returns without end. Its fault and its rhythm may change as it goes.
-fn try_rhythm(seed: Int) {
+fn try_rhythm(seed: Int, waits: Int) {
   var rng = random.new(seed)
-  (sample, lost) = protected_home(edit rng)
+  (sample, lost) = protected_home(edit rng, has_waits: waits > 0)
   variety = [0.0, 0.2, 1.0][rng.below(3)]
   var events = List<Event>(), at = rng.below(130 * second)
   var fault = random_fault(sample, lost, edit rng), rhythm = random_rhythm(sample, edit rng)
-  end = at + 6 * sample.timing.takeover()
+  end = at + 6 * sample.timing.takeover() + 2 * longest_wait(sample)
   while at < end {
     (away, back) = rhythm
     events += fault.events(at, away)
@@ -256,16 +262,23 @@ fn try_rhythm(seed: Int) {
     if rng.chance(variety) { rhythm = random_rhythm(sample, edit rng) }
   }
 
-  expect_short_outages(simulation.run(sample, events, end, seed), lost)
+  // With one rhythm throughout, a machine that has asked in vain is soon heard from again.
+  allowed = if variety == 0.0 { min(waits, 1) } else { waits }
+  expect_short_outages(simulation.run(sample, events, end, seed), lost, allowed)
 }
 
 test "no rhythm of failures keeps a protected group down for three takeovers" (seed: Int) {
-  try_several(seed, try_rhythm)
+  try_several(seed, drawn => try_rhythm(drawn, waits: 0))
 }
 
 // When one of the groups from `home` would first start after `since`.
 fn next_start(sample: Closet, events: [Event], home: HostId, since: Int, seed: Int) -> Int? {
-  world = simulation.run(sample, events, since + 2 * sample.timing.takeover(), seed)
+  world = simulation.run(
+    sample,
+    events,
+    since + 2 * sample.timing.takeover() + longest_wait(sample),
+    seed,
+  )
   start = world.log.first_where(entry => {
     entry.at > since and entry.happening is :started(_, id, _, _) and sample.groups[id].home == home
   })
@@ -274,9 +287,9 @@ fn next_start(sample: Closet, events: [Event], home: HostId, since: Int, seed: I
 }
 
 // One machine returns just as the others are taking over, and fails just before each restart.
-fn try_worst_moments(seed: Int) {
+fn try_worst_moments(seed: Int, waits: Int) {
   var rng = random.new(seed)
-  (sample, lost) = protected_home(edit rng)
+  (sample, lost) = protected_home(edit rng, has_waits: waits > 0)
   heartbeat = sample.timing.heartbeat
   fault = random_fault(sample, lost, edit rng)
   var events = List<Event>(), at = rng.below(30 * second)
@@ -290,19 +303,19 @@ fn try_worst_moments(seed: Int) {
     at = max(restart - lead, at + away)
   }
 
-  end = at + 4 * sample.timing.takeover()
-  expect_short_outages(simulation.run(sample, events, end, seed), lost)
+  end = at + 4 * sample.timing.takeover() + 2 * longest_wait(sample)
+  expect_short_outages(simulation.run(sample, events, end, seed), lost, waits)
 }
 
 test "failures at the worst moments don't keep a protected group down for longer" (seed: Int) {
   set_time_limit(120s)
-  try_several(seed, try_worst_moments)
+  try_several(seed, drawn => try_worst_moments(drawn, waits: 0))
 }
 
 // One machine returns with any of its links still broken, to ask just as its successor does.
-fn try_partial_return(seed: Int) {
+fn try_partial_return(seed: Int, waits: Int) {
   var rng = random.new(seed)
-  (sample, lost) = protected_home(edit rng)
+  (sample, lost) = protected_home(edit rng, has_waits: waits > 0)
   failure = Event { at: rng.below(30 * second), action: :isolate(lost) }
   takeover =
     next_start(sample, [failure], lost, failure.at, seed) else panic("a protected group moves")
@@ -313,12 +326,25 @@ fn try_partial_return(seed: Int) {
     if rng.chance(0.2) { events.push(Event { at, action: :block(lost, other) }) }
   }
 
-  end = at + 3 * sample.timing.takeover()
-  expect_short_outages(simulation.run(sample, events, end, seed), lost)
+  end = at + 3 * sample.timing.takeover() + 2 * longest_wait(sample)
+  expect_short_outages(simulation.run(sample, events, end, seed), lost, waits)
 }
 
 test "protected groups survive a machine that returns with broken links" (seed: Int) {
-  try_several(seed, try_partial_return)
+  try_several(seed, drawn => try_partial_return(drawn, waits: 0))
+}
+
+test "an unsteady machine only keeps a protected group down for longer by its wait, or two" (
+  seed: Int,
+) {
+  set_time_limit(120s)
+  try_rhythm(seed, waits: 2)
+  try_worst_moments(seed, waits: 2)
+  try_partial_return(seed, waits: 1)
+}
+
+test "a group that goes back to an unsteady host during its wait doesn't lose its room" {
+  try_rhythm(each(448, 34056), waits: 1)
 }
 
 // Standing aside may cost data, so one failure is never a reason, however long it lasts.
