@@ -114,6 +114,29 @@ test "a host that keeps returning and asking in vain only costs one wait" {
   expect samples.longest_outage(world, 0) <= 10 * minute + 3 * world.closet.timing.takeover()
 }
 
+// The group moves from a to c, and then `script` begins this many seconds after its start there.
+fn around_a_move(seconds: Int, action: Str, script: Str) -> Text {
+  sample = three_hosts([patient])
+  start = play_script(sample, "1m move s c", 2).referee.runs[0][2].started / second
+  restarts(sample, "1m move s c; {start + seconds}s {action}; {script}")
+}
+
+test "a failed move's old host waits if the group may have run elsewhere, and holds nobody up" {
+  expect around_a_move(-20, "crash c", "0s heal") == "a 1m latest_disks"
+  expect around_a_move(-1, "crash c", "0s heal") == "a 12m young_copies"
+  expect around_a_move(-1, "crash c", "5m boot c") == "a 5m latest_disks"
+  expect around_a_move(-1, "crash c", "5m restore s b") == "b 5m owners_order"
+  expect around_a_move(-1, "crash c", "5m restore s a") == "a 5m owners_order"
+
+  unheard = around_a_move(-1, "isolate c", each("5m heal", "5m heal; 5m cut a c"))
+  expect unheard == "c 1m last_copy, c 5m latest_disks"
+}
+
+test "a last copy that has to wait still comes before older copies" {
+  expect around_a_move(-4, "crash a", "0s heal") == "c 11m young_copies"
+  expect around_a_move(-4, "crash a", "5m boot a") == "a 5m latest_disks"
+}
+
 // Host b has room for s or for u, and u doesn't wait.
 fn rivals(copy_of_s: Str) -> Closet {
   three_hosts([

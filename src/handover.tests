@@ -34,6 +34,14 @@ fn Trial.draw(max_age: units.Milliseconds, edit rng: random.Rng) -> Trial {
   }
 }
 
+// Gives the moving group a wait, if it has a disk.
+fn Trial.add_wait(edit self, edit rng: random.Rng) {
+  wait = rng.between(1, 4 * @sample.timing.takeover())
+  for edit service in @sample.groups[0].services {
+    if edit service.storage is some(storage) { storage.wait = wait }
+  }
+}
+
 fn Trial.order(self, to: HostId) -> Action { :move(0, to, @sample.groups[0].services[0].name) }
 
 fn Trial.play(self, events: [Event], end: Int) -> Simulation {
@@ -149,14 +157,15 @@ fn Trial.random_blind_spot(self, edit rng: random.Rng) -> List<Event> {
   [Event { at: 0, action: :cut(@from, other) }]
 }
 
-fn try_failure_midway(seed: Int) {
-  var rng = random.new(seed)
-  trial = Trial.draw(lenient, edit rng)
+fn try_failure_midway(seed: Int, has_wait: Bool) {
+  var rng = random.new(seed), trial = Trial.draw(lenient, edit rng)
+  if has_wait { trial.add_wait(edit rng) }
+  wait = samples.longest_wait(trial.sample)
   takeover = trial.sample.timing.takeover()
   events = trial.random_failure(edit rng) + trial.random_blind_spot(edit rng)
-  runs = trial.play(events, trial.at + 6 * takeover).referee.runs[0]
+  runs = trial.play(events, trial.at + 6 * takeover + wait).referee.runs[0]
   stop = runs[1].ended else return
-  expect runs.get(2) is some(next) and next.started - stop <= 3 * takeover
+  expect runs.get(2) is some(next) and next.started - stop <= 3 * takeover + wait
   expect runs[2].sources.all(source => source.age is none)
   expect runs[2].host == trial.from
     or (runs[2].host == trial.to and runs[2].started < trial.at + 3 * takeover)
@@ -165,12 +174,32 @@ fn try_failure_midway(seed: Int) {
 test "a move loses nothing, and is soon over, if the new host, the link or copying fails" (
   seed: Int,
 ) {
-  try_several(seed, try_failure_midway)
+  try_several(seed, drawn => try_failure_midway(drawn, has_wait: false))
 }
 
 test "a host that has lost touch with the old one doesn't take a moving group over" {
-  try_failure_midway(each(89, 144, 146, 207, 797))
+  try_failure_midway(each(89, 144, 146, 207, 797), has_wait: false)
 }
+
+test "a failed move loses nothing with a wait either, and takes longer by no more than that" (
+  seed: Int,
+) {
+  try_several(seed, drawn => try_failure_midway(drawn, has_wait: true))
+}
+
+test "a failed move's group stays reserved for its old host through a wait" {
+  try_failure_midway(each(36, 94, 702, 3520), has_wait: true)
+}
+
+fn try_move_with_wait(seed: Int) {
+  var rng = random.new(seed), trial = Trial.draw(lenient, edit rng)
+  end = trial.at + 3 * trial.sample.timing.takeover()
+  hasty = trial.play([], end)
+  trial.add_wait(edit rng)
+  expect trial.play([], end).log == hasty.log
+}
+
+test "a wait makes no difference to a healthy move" (seed: Int) { try_move_with_wait(seed) }
 
 fn try_bad_network(seed: Int) {
   var rng = random.new(seed), trial = Trial.draw(lenient, edit rng)
@@ -230,31 +259,38 @@ fn Trial.random_rhythm(self, host: HostId, end: Int, edit rng: random.Rng) -> Li
 }
 
 // The group is alone, so the move's other host always has the room and the copies for it.
-fn try_unsteady_machine(seed: Int) {
+fn try_unsteady_machine(seed: Int, has_wait: Bool) {
   var rng = random.new(seed), trial = Trial.draw(lenient, edit rng)
   trial.sample.groups.truncate(1)
-  takeover = trial.sample.timing.takeover()
+  if has_wait { trial.add_wait(edit rng) }
+  (takeover, wait) = (trial.sample.timing.takeover(), samples.longest_wait(trial.sample))
   host = if rng.chance(0.5) { trial.from } else { rng.below(trial.sample.hosts.size) }
-  end = trial.at + 6 * takeover
+  end = trial.at + 6 * takeover + 2 * wait
   world = trial.play(trial.random_rhythm(host, end, edit rng), end)
-  expect longest_outage(world, 0) <= 3 * takeover
+  expect longest_outage(world, 0) <= 3 * takeover + 2 * wait
   if host != trial.from and host != trial.to { expect_nothing_lost(world) }
 }
 
 test "however one machine keeps failing during a move, the group is soon running again" (
   seed: Int,
 ) {
-  try_several(seed, try_unsteady_machine)
+  has_wait = each(false, true)
+  try_several(seed, drawn => try_unsteady_machine(drawn, has_wait))
 }
 
 test "a new host that keeps freezing doesn't keep the old one waiting" {
-  try_unsteady_machine(31589)
+  try_unsteady_machine(31589, has_wait: false)
+}
+
+test "a new host that keeps rebooting doesn't prolong the old one's wait" {
+  try_unsteady_machine(8061, has_wait: true)
 }
 
 // Moves follow one another closely, while links and machines fail.
-fn try_chain(seed: Int) {
+fn try_chain(seed: Int, has_wait: Bool) {
   var rng = random.new(seed), trial = Trial.draw(lenient, edit rng), events = List<Event>()
   trial.sample.groups.truncate(1)
+  if has_wait { trial.add_wait(edit rng) }
   (hosts, takeover) = (trial.sample.hosts.size, trial.sample.timing.takeover())
   end = trial.at + 5 * takeover
   for _ in 0..30 {
@@ -275,11 +311,18 @@ fn try_chain(seed: Int) {
     events.push(Event { at: rng.below(end), action: faults[rng.below(faults.size)] })
   }
 
-  samples.expect_lossless_moves(trial.play(events, end + 2 * takeover))
+  samples.expect_lossless_moves(
+    trial.play(events, end + 2 * takeover + samples.longest_wait(trial.sample))
+  )
 }
 
 test "moves that follow one another lose nothing, unless the machine with the latest data fails" (
   seed: Int,
 ) {
-  try_several(seed, try_chain)
+  has_wait = each(false, true)
+  try_several(seed, drawn => try_chain(drawn, has_wait))
+}
+
+test "a former host that has just booted doesn't end a failed move's wait" {
+  try_chain(31897, has_wait: true)
 }

@@ -39,6 +39,7 @@ pub data Reply {
   votes: List<(GroupId, Vote)>,
   standings: List<Standing>,
   is_drained: Bool,
+  has_majority: Bool,
   booted_at: Int,
 }
 
@@ -221,6 +222,7 @@ pub fn Node.answer(edit self, from: HostId, poll: Poll, now: Int) -> Reply {
     votes,
     standings,
     is_drained: @is_drained,
+    has_majority: @memory.has_majority_since is not none,
     booted_at: @memory.booted_at,
   }
 }
@@ -560,7 +562,8 @@ fn Node.bound_to(self, id: GroupId, now: Int) -> HostId? {
 }
 
 fn Node.reserved_for(self, id: GroupId, now: Int) -> HostId? {
-  if @memory.reservations[id] is some(kept) and now < kept.until { kept.host } else { none }
+  kept = try @memory.reservations[id]
+  if now < kept.until and not @overrides_reservation(id, kept.host, now) { kept.host } else { none }
 }
 
 fn Node.is_up(self, host: HostId) -> Bool { host == @me or @memory.replies[host] is not none }

@@ -59,6 +59,13 @@ fn Node.review_moves(edit self, closet: Closet, now: Int) {
 
   for id in 0..@replicas.size {
     if @replicas[id].departure is some(departure) {
+      if departure.stage is :taking_back(_)
+          and @is_waiting(id, now)
+          and @hears_of_shortcut(id, @me) {
+        @replicas[id].follow_departure(none, now)
+        continue
+      }
+
       @replicas[id].follow_departure(@next_stage(closet.timing, id, departure, now), now)
       if @replicas[id].departure is not none {
         @steadiness.note_moving(id, now)
@@ -66,7 +73,7 @@ fn Node.review_moves(edit self, closet: Closet, now: Int) {
         @steadiness.note_running_elsewhere(id, now)
       }
 
-      if @should_take_back(id, now) { @replicas[id].take_back() }
+      if @should_take_back(id, now) and not @is_waiting(id, now) { @replicas[id].take_back() }
     }
 
     if @replicas[id].arrival is some(arrival) {
@@ -81,6 +88,10 @@ fn Node.next_stage(self, timing: Timing, id: GroupId, departure: Departure, now:
   replica = @replicas[id]
   if @memory.has_majority_since is none { return none }
   if not replica.is_live() and @has_heard_of_run(id, departure.ordered_at) { return none }
+
+  // Its disks may only count as a copy, and then have to wait. It keeps the group reserved
+  // meanwhile, or a host with an older copy could get it.
+  if @wait_left(id, now) > 0 and @should_take_back(id, now) { return :taking_back(now) }
 
   // If the votes haven't come back by now, the group is running somewhere out of earshot.
   if departure.stage is :taking_back(since)

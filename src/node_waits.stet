@@ -89,16 +89,25 @@ fn Node.goes_before(self, host: HostId, id: GroupId, now: Int) -> Bool {
   // This isn't the host's own count, which may still include this node's last request for votes.
   left = max(@downtime_left(id, now), reply.booted_at + wait.length - reply.sent_at)
   if left <= @steadiness.longest_gap() or reply.standings[id].skips_wait { return false }
-  @replicas[id].has_order(now) or (@may_have_latest[id] and not @hears_of_shortcut(id))
+  @replicas[id].has_order(now) or (@may_have_latest[id] and not @hears_of_shortcut(id, @me))
 }
 
-// Another host could start the group without waiting.
-fn Node.hears_of_shortcut(self, id: GroupId) -> Bool {
-  @memory.replies.any(reply => {
-    reply is some(latest)
-      and latest.standings[id].skips_wait
-      and latest.standings[id].readiness is not :unready
-  })
+// Some other host than `besides` could start the group without waiting. One with no majority may
+// only think so, if it has been away.
+fn Node.hears_of_shortcut(self, id: GroupId, besides: HostId) -> Bool {
+  for host, reply in @memory.replies {
+    latest = reply else continue
+    if host != besides and latest.has_majority and latest.standings[id].skips_wait { return true }
+  }
+
+  false
+}
+
+// The old host of a failed move can't hold up one that needn't wait, even if it can't hear it.
+fn Node.overrides_reservation(self, id: GroupId, host: HostId, now: Int) -> Bool {
+  has_shortcut = host != @me and @memory.has_majority_since is not none and @skips_wait(id, now)
+  @downtime_left(id, now) > @steadiness.longest_gap()
+    and (has_shortcut or @hears_of_shortcut(id, host))
 }
 
 // The wait is over, and the group's successor may be a host that this node can't hear.

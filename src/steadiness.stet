@@ -6,7 +6,7 @@
 //
 // The record survives a reboot, as the disks' dates do. Times are readings of the node's own clock.
 import ./closet { Closet, GroupId }
-import ./timing { Timing }
+import ./timing { Timing, Wait }
 
 // The time since a group was last known to be running well.
 data Outage {
@@ -20,7 +20,7 @@ data Outage {
 pub type Steadiness {
   timing: Timing,
   counted_takeover: Int,  // from `timing`, and needed for every reply
-  waits: List<Int>,       // by group: the most that the clock counts during its `wait-for-disk`
+  waits: List<Wait>,      // by group
   pub readonly last_heartbeat: Int,
   pub readonly failed_at: Int,
   lost_poll_at: Int,
@@ -31,9 +31,7 @@ pub fn Steadiness.new(closet: Closet, now: Int) -> Steadiness {
   Steadiness {
     timing: closet.timing,
     counted_takeover: closet.timing.counted_takeover(),
-    waits: closet.groups.map(
-      group => closet.timing.most_counted(closet.timing.longest_wait(group.wait()))
-    ),
+    waits: closet.groups.map(group => group.wait()),
     last_heartbeat: now,
     failed_at: now,
     lost_poll_at: now,
@@ -103,7 +101,7 @@ pub fn Steadiness.stands_aside(self, id: GroupId, now: Int) -> Bool {
   var forgiven_until = max(back, outage.since + @timing.safe_wait())
 
   // A host that only has copies holds nobody up by failing while they all have to wait.
-  if not outage.ran_here { forgiven_until += @waits[id] }
+  if not outage.ran_here { forgiven_until += @timing.counted_wait(@waits[id]) }
   if @failed_at > forgiven_until { return true }
 
   // A lost poll may be the network's fault. It only counts against the host that the others are
@@ -114,12 +112,17 @@ pub fn Steadiness.stands_aside(self, id: GroupId, now: Int) -> Bool {
 // When a takeover would be over, if the group's host failed just after it was last heard from.
 pub fn Steadiness.takeover_ends(self, id: GroupId, skips_wait: Bool) -> Int {
   ends = @outages[id].since + @longest_gap() + @counted_takeover
-  if skips_wait { ends } else { ends + @waits[id] }
+  if skips_wait { ends } else { ends + @longest_wait(id) }
 }
 
 // The group was this node's, and the others may not have finished taking it over.
 pub fn Steadiness.awaits_takeover(self, id: GroupId, now: Int, after_wait: Bool) -> Bool {
   outage = @outages[id]
   ends = outage.since + @timing.watchdog() + 3 * @counted_takeover
-  outage.ran_here and now < if after_wait { ends + @waits[id] } else { ends }
+  outage.ran_here and now < if after_wait { ends + @longest_wait(id) } else { ends }
+}
+
+// The most that this clock counts while the slowest one counts the group's wait.
+fn Steadiness.longest_wait(self, id: GroupId) -> Int {
+  if @waits[id] == 0 { 0 } else { @timing.most_counted(@timing.longest_wait(@waits[id])) }
 }

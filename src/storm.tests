@@ -424,9 +424,9 @@ test "storms draw moves, drains and refills" {
   expect actions.any(action => action is :drain(_)) and actions.any(action => action is :refill(_))
 }
 
-fn try_moves_in_a_storm(seed: Int) {
-  var rng = random.new(seed)
-  sample = lenient_closet(edit rng)
+fn try_moves_in_a_storm(seed: Int, has_waits: Bool = false) {
+  var rng = random.new(seed), sample = lenient_closet(edit rng)
+  if has_waits { samples.add_waits(edit sample, edit rng) }
   events = random_events(sample, seed)
   end = simulation.settled_after(sample, events[events.size - 1].at)
   world = simulation.run(sample, events, end, seed)
@@ -435,7 +435,7 @@ fn try_moves_in_a_storm(seed: Int) {
 }
 
 test "in a storm, a move only loses data if the machine with the latest data fails" (seed: Int) {
-  try_moves_in_a_storm(seed)
+  try_moves_in_a_storm(seed, has_waits: each(false, true))
 }
 
 test "a host that never heard that its move finished doesn't take the group during the next" {
@@ -443,25 +443,31 @@ test "a host that never heard that its move finished doesn't take the group duri
 }
 
 // After a storm, every machine is back. A group may have lost its room, but not just its votes.
-fn try_calm(seed: Int, has_orders: Bool = false) {
-  var rng = random.new(seed)
-  sample = lenient_closet(edit rng)
+fn try_calm(seed: Int, has_orders: Bool = false, has_waits: Bool = false) {
+  var rng = random.new(seed), sample = lenient_closet(edit rng)
+  if has_waits { samples.add_waits(edit sample, edit rng) }
   var events = if has_orders { random_events(sample, seed) } else { random_faults(sample, seed) }
   at = events[events.size - 1].at + second
   events.push(Event { at, action: :heal })
   for host in 0..sample.hosts.size { events.push(Event { at, action: :boot(host) }) }
-  world = simulation.run(sample, events, at + 10 * sample.timing.takeover(), seed)
+  end = at + 10 * sample.timing.takeover() + longest_wait(sample)
+  world = simulation.run(sample, events, end, seed)
   expect world.referee.violations == []
   for id in 0..sample.groups.size {
     if world.referee.runner(id) is not none { continue }
     for host, member in world.cluster.nodes {
-      expect member.obstacle(sample, id, world.reading(host)) is not none
+      expect member.obstacle(sample, id, world.reading(host)) is some(found)
+        and found is not :waiting(_)
     }
   }
 }
 
 test "after a storm, every group runs that some machine could run" (seed: Int) {
   try_calm(seed, has_orders: each(true, false))
+}
+
+test "after a storm and a wait, every group runs that some machine could run" (seed: Int) {
+  try_calm(seed, has_orders: true, has_waits: true)
 }
 
 test "two hosts that both stand aside don't split the votes for good" {
