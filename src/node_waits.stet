@@ -127,17 +127,21 @@ fn Node.may_be_due_elsewhere(self, closet: Closet, id: GroupId, now: Int) -> Boo
 fn Node.groups_at_risk(self, view: View, now: Int) -> List<GroupId> {
   var is_being_left = view.layout.is_up.map(_ => false)
   for (host, id) in view.standing_aside {
-    if view.readiness[host][id] is :has_latest { is_being_left[host] = true }
+    is_leaving = view.readiness[host][id] is :has_latest and @may_be_in_takeover(id, now)
+    if is_leaving or view.layout.places[id] == host { is_being_left[host] = true }
   }
 
   var groups = List<GroupId>()
   for id, place in view.layout.places {
     if @waits[id] is none { continue }
     host = place else continue
-    may_have_failed =
-      not view.layout.is_up[host] and now < @steadiness.takeover_ends(id, skips_wait: false)
+    may_have_failed = not view.layout.is_up[host] and @may_be_in_takeover(id, now)
     if is_being_left[host] or may_have_failed { groups.push(id) }
   }
 
   groups
+}
+
+fn Node.may_be_in_takeover(self, id: GroupId, now: Int) -> Bool {
+  now < @steadiness.takeover_ends(id, skips_wait: false)
 }

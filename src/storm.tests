@@ -470,6 +470,10 @@ test "after a storm and a wait, every group runs that some machine could run" (s
   try_calm(seed, has_orders: true, has_waits: true)
 }
 
+test "no room is kept for good, just because a host has more latest disks than memory" {
+  try_calm(each(13078, 15283), has_orders: true, has_waits: true)
+}
+
 test "two hosts that both stand aside don't split the votes for good" {
   try_calm(each(13010, 15389))
 }
