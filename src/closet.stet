@@ -53,6 +53,12 @@ pub fn Group.memory(self) -> Int { @services.sum(service => service.memory) }
 
 // How long the group has to be down before it restarts by itself from a copy.
 pub fn Group.wait(self) -> Wait {
+  claim every service in @services {
+    if service.storage is some(storage) { storage.wait <= result }
+  }
+
+  claim result == 0 or any service in @services { service.storage?.wait == result }
+
   @services.filter_map(service => service.storage?.wait).max() else 0
 }
 

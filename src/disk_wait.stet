@@ -18,6 +18,7 @@ pub type DiskWait {
   after_own_run: Int,        // when the wait ends, if the group last ran here
   backings: List<Backing?>,  // by host
 }
+  claim every method { @length == old @length }
 
 pub fn DiskWait.new(timing: Timing, wait: Wait, hosts: Size, now: Int) -> DiskWait {
   DiskWait {
@@ -55,8 +56,18 @@ pub fn DiskWait.note_outcome(edit self, host: HostId, sent_at: Int, left: Int, n
   }
 }
 
+// The wait has passed since the group's last run here, and since any that another host than `asker`
+// may have had on this node's vote.
+pub spec fn DiskWait.is_over_for(self, asker: HostId, now: Int) -> Bool {
+  @after_own_run <= now and every host, backing in @backings {
+    if host != asker and backing is some(given) { given.wait_ends <= now }
+  }
+}
+
 // What's left of the wait. The votes for the asker don't count, since it knows what came of them.
 pub fn DiskWait.left_for(self, asker: HostId, now: Int) -> Int {
+  claim result >= 0 and (result == 0) == @is_over_for(asker, now)
+
   var end = max(@after_own_run, now)
   for host, backing in @backings {
     if host != asker and backing is some(given) { end = max(end, given.wait_ends) }

@@ -112,6 +112,11 @@ pub type Node {
   claim @memory.replies.get(@me) is some(none)  // It keeps no reply from itself.
   claim every method { @me == old @me and @closet == old @closet }
 
+  // Each group that has a `wait-for-disk` has a count of that length.
+  claim @waits.size == @closet.groups.size and every id, group in @closet.groups {
+    (@waits[id]?.length else 0) == @closet.timing.counted_wait(group.wait())
+  }
+
   // Rule 6. Its host has room for all the groups that it's asking for, running or stopping, and it
   // has their devices.
   claim has_room(@closet, @me, @replicas)
@@ -313,7 +318,7 @@ pub fn Node.tick(edit self, closet: Closet, now: Int) -> List<Notice> {
 
     if @replicas[id].renew_or_stop(now) { notices.push(@stop_notice(id)) }
 
-    if @replicas[id].try_to_start(now, @wait_left(id, now) == 0) is some(basis) {
+    if @try_to_start(id, now) is some(basis) {
       notices.push(:start(id, basis))
       @steadiness.note_start(id, now)
     }
@@ -450,6 +455,7 @@ fn Node.ask_for_orphans(edit self, closet: Closet, view: View, now: Int) {
   for id, place in places {
     // The node only has groups that the plan gives it.
     invariant every at, replica in @replicas { replica.phase is :idle or places[at] == @me }
+    invariant @only_plans(old @replicas)
 
     if place == @me and @may_ask(closet, view.layout, id, now) {
       if @replicas[id].phase is :idle and @is_waiting(id, now) {

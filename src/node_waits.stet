@@ -1,8 +1,39 @@
 // A node's part in waiting for a group's latest disks. src/disk_wait.stet tells how it's counted.
 part of node
 
+// Rule 9, as far as a node can tell. The wait has passed since it booted, and is over by its own
+// count and by that of every voter that's in touch.
+spec fn Node.has_waited(self, id: GroupId, now: Int) -> Bool {
+  opaque
+  @waits.get(id) is some(some(wait))
+    and now - @memory.booted_at >= wait.length
+    and wait.is_over_for(@me, now)
+    and @voters_have_waited(id)
+}
+
+spec fn Node.voters_have_waited(self, id: GroupId) -> Bool {
+  every reply in @memory.replies {
+    if reply is some(latest) {
+      latest.standings.get(id) is some(voter) and voter.wait_left <= 0
+    }
+  }
+}
+
+fn Node.try_to_start(edit self, id: GroupId, now: Int) -> Basis? {
+  claim if result is some(:young_copies) {
+    @closet.groups.get(id)?.wait() == 0 or (old self).has_waited(id, now)
+  }
+
+  @replicas[id].try_to_start(now, has_waited: @wait_left(id, now) == 0)
+}
+
 // What's left of the group's wait, by the slowest count among this node and those in touch with it.
 fn Node.downtime_left(self, id: GroupId, now: Int) -> Int {
+  claim result >= 0
+  claim if @waits.get(id) is some(some(wait)) {
+    (result == 0) == (wait.is_over_for(@me, now) and @voters_have_waited(id))
+  }
+
   wait = @waits[id] else return 0
   var left = wait.left_for(@me, now)
   for reply in @memory.replies {
@@ -14,6 +45,8 @@ fn Node.downtime_left(self, id: GroupId, now: Int) -> Int {
 
 // How long before this node may start the group from its copies by itself.
 fn Node.wait_left(self, id: GroupId, now: Int) -> Int {
+  claim (result == 0) == (@waits.get(id) is some(none) or @has_waited(id, now))
+
   wait = @waits[id] else return 0
   max(@downtime_left(id, now), @memory.booted_at + wait.length - now)
 }

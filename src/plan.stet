@@ -71,6 +71,19 @@ pub fn Plan.free_memory(self, closet: Closet) -> List<Int> {
   free
 }
 
+fn Plan.usable_memory(self, closet: Closet) -> List<Int> {
+  require @places.size == closet.groups.size
+
+  claim result.size == closet.hosts.size
+  claim every host, usable in result {
+    usable <= closet.hosts[host].memory - load(closet, @places, host)
+  }
+
+  var usable = @free_memory(closet)
+  for (host, id) in @spare_rooms { usable[host] -= closet.groups[id].memory() }
+  usable
+}
+
 // The plan for losing a host. It only counts on copies that will be young enough whenever that
 // happens, and it never stops or moves a group on another host to make room.
 fn for_losing(closet: Closet, layout: Layout, lost: HostId) -> Plan {
@@ -257,9 +270,7 @@ fn Plan.fill(edit self, closet: Closet, may_go: fn(GroupId, HostId) -> Bool) {
     needs.push(Need { memory: group.memory(), hosts })
   }
 
-  var free = @free_memory(closet)
-  for (host, id) in @spare_rooms { free[host] -= closet.groups[id].memory() }
-  packed = packing.pack(needs, free)
+  packed = packing.pack(needs, @usable_memory(closet))
   for id, host in packed.hosts { @places[id] = @places[id] else host }
   prove every host in 0..closet.hosts.size {
     load(closet, @places, host)

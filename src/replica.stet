@@ -180,6 +180,9 @@ pub fn Replica.try_to_start(edit self, now: Int, has_waited: Bool) -> Basis? {
     old @phase is :asking and @phase is :running and @lease.has_held(old @lease, now)
   }
 
+  // Rule 9: before the wait is over, only an order starts it from a copy.
+  claim if result is some(:young_copies) { has_waited }
+
   // Any start uses up the owner's order, even one that didn't need it.
   claim if result is not none { @ordered_until is none }
 
@@ -189,6 +192,14 @@ pub fn Replica.try_to_start(edit self, now: Int, has_waited: Bool) -> Basis? {
   @phase = :running
   @forget_orders()
   basis
+}
+
+// Rule 10: the latest disks start just as they would if there were no wait.
+pub proof fn latest_disks_never_wait(replica: Replica, now: Int) {
+  require replica.lease.ran_last(now) or replica.inherits(now)
+
+  claim replica.basis(now, has_waited: false) == replica.basis(now, has_waited: true)
+  claim replica.basis(now, has_waited: false) is some(:latest_disks | :last_copy)
 }
 
 fn Replica.forget_orders(edit self) {

@@ -62,6 +62,11 @@ pub fn Timing.counted_takeover(self) -> Int { @most_counted(@takeover()) }
 
 // What a clock has to count before a wait is sure to be over.
 pub fn Timing.counted_wait(self, wait: Wait) -> Int {
+  // However fast the clock is, and whatever fraction its readings leave out.
+  claim every passed: Size {
+    if passed * (million + @drift) > (result - 1) * million { passed >= wait }
+  }
+
   if wait == 0 { 0 } else { @most_counted(wait) + 1 }
 }
 
