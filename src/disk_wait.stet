@@ -9,6 +9,15 @@
 import ./lease { HostId }
 import ./timing { Timing, Wait }
 
+// What a node tells another about a group's wait.
+pub data WaitNews {
+  left: Int,  // by its count as a voter
+  left_since_boot: Int,
+  keeps_room: Bool,  // it would be taking the group over, but for the wait
+  skips_wait: Bool,  // it has an order, or seems to have the latest disks
+  has_majority: Bool,
+}
+
 // This node's votes for one host. `asked_at` is the latest request, by that host's clock.
 data Backing { asked_at: Int, wait_ends: Int }
 

@@ -6,7 +6,7 @@
 part node_moves, node_waits
 
 import ./closet { Closet, GroupId }
-import ./disk_wait { DiskWait }
+import ./disk_wait { DiskWait, WaitNews }
 import ./handover { Arrival, Departure, Shipment, Stage }
 import ./lease { HostId, Vote, is_majority }
 import ./obstacle { Obstacle }
@@ -32,15 +32,14 @@ pub data Poll {
   remarks: List<Remark> = [],
 }
 
-// `standings` has an entry for each group.
+// `standings` has an entry for each group. So does `waits`, unless no group has a wait.
 pub data Reply {
   asked_at: Int,
   sent_at: Int,
   votes: List<(GroupId, Vote)>,
   standings: List<Standing>,
   is_drained: Bool,
-  has_majority: Bool,
-  booted_at: Int,
+  waits: Frozen<List<WaitNews?>>?,
 }
 
 // What a node tells the others about one group. It guides their plans, and may be out of date.
@@ -53,9 +52,6 @@ pub data Standing {
   has_promised: Bool,  // it's bound by a promise, and not just by a reservation
   turn: Int,
   ran_in: Int,
-  wait_left: Int,    // of the group's `wait-for-disk`, by this voter's count
-  keeps_room: Bool,  // it would be taking the group over, but for that wait
-  skips_wait: Bool,  // it has the latest disks or an order
 }
 
 // What a node has decided or noticed at a heartbeat.
@@ -104,6 +100,7 @@ pub type Node {
   pub readonly is_drained: Bool = false,
   may_have_latest: List<Bool>,  // by group; it's only a guess, which the lease has to confirm
   waits: List<DiskWait?>,       // by group
+  has_waits: Bool,
   steadiness: Steadiness,
   memory: Memory,
   pub readonly closet: ProofOnly<Closet>,
@@ -143,6 +140,7 @@ pub fn Node.new(closet: Closet, me: HostId, now: Int) -> Node {
       if group.wait() == 0 { return none }
       some(DiskWait(closet.timing, group.wait(), closet.hosts.size, now))
     }),
+    has_waits: closet.groups.any(group => group.wait() > 0),
     steadiness: Steadiness(closet, now),
     memory: Memory(closet, now),
     closet: proof_only(closet),
@@ -220,15 +218,14 @@ pub fn Node.answer(edit self, from: HostId, poll: Poll, now: Int) -> Reply {
 
   @steadiness.note_awake(now)
   if poll.heard_at[@me] is some(then) { @steadiness.note_contact(then) }
-  standings = List.filled_by(@replicas.size, id => @standing(id, from, now))
+  standings = List.filled_by(@replicas.size, id => @standing(id, now))
   Reply {
     asked_at: poll.sent_at,
     sent_at: now,
     votes,
     standings,
     is_drained: @is_drained,
-    has_majority: @memory.has_majority_since is not none,
-    booted_at: @memory.booted_at,
+    waits: @wait_news(from, now),
   }
 }
 
@@ -403,7 +400,7 @@ fn Node.seems_to_have_run_last(self, id: GroupId, now: Int) -> Bool {
   voters = @replicas[id].lease.voters
   var loyal = 0, stood_by = 0
   for host, voter in voters {
-    standing = if host == @me { @standing(id, @me, now) } else { @heard(host, id) else continue }
+    standing = if host == @me { @standing(id, now) } else { @heard(host, id) else continue }
     if standing.turn == voter.turn_at_last_run { loyal += 1 }
     if standing.ran_in <= voter.turn_at_last_run { stood_by += 1 }
   }
@@ -582,8 +579,9 @@ fn Node.heard(self, host: HostId, id: GroupId) -> Standing? {
 fn Node.readiness(self, id: GroupId, now: Int) -> Readiness {
   if @may_have_latest[id] { return :has_latest }
   replica = @replicas[id]
-  earliest_start = now + @delay(id, now)
-  takeover_ends = @steadiness.takeover_ends(id, @skips_wait(id, now))
+  delay = @delay(id, now)
+  earliest_start = now + delay
+  takeover_ends = @steadiness.takeover_ends(id, after_wait: delay > 0)
   latest_start = max(takeover_ends, earliest_start + @steadiness.longest_gap())
   will_last = replica.basis_in_copies(latest_start) is not none
   if not will_last and replica.basis_in_copies(earliest_start) is none { return :unready }
@@ -618,7 +616,7 @@ fn Node.is_in_minority(self) -> Bool {
 
 // A node that stands aside doesn't hold the others up with a promise that a reboot has renewed,
 // or with a phase that it has had no heartbeat to end.
-fn Node.standing(self, id: GroupId, asker: HostId, now: Int) -> Standing {
+fn Node.standing(self, id: GroupId, now: Int) -> Standing {
   stands_aside = @steadiness.stands_aside(id, now)
   next_heartbeat = @steadiness.next_heartbeat()
   held = @replicas[id].lease
@@ -638,9 +636,6 @@ fn Node.standing(self, id: GroupId, asker: HostId, now: Int) -> Standing {
     has_promised: promised is not none,
     turn: held.promise.turn,
     ran_in: held.ran_in(),
-    wait_left: if @waits[id] is some(wait) { wait.left_for(asker, now) } else { 0 },
-    keeps_room: @memory.keeps_room_for.has(id),
-    skips_wait: @skips_wait(id, now),
   }
 }
 

@@ -14,9 +14,30 @@ spec fn Node.has_waited(self, id: GroupId, now: Int) -> Bool {
 spec fn Node.voters_have_waited(self, id: GroupId) -> Bool {
   every reply in @memory.replies {
     if reply is some(latest) {
-      latest.standings.get(id) is some(voter) and voter.wait_left <= 0
+      latest.waits is some(all) and all.get(id) is some(some(voter)) and voter.left <= 0
     }
   }
+}
+
+fn Node.wait_news(self, asker: HostId, now: Int) -> Frozen<List<WaitNews?>>? {
+  if not @has_waits { return none }
+  news = List.filled_by(@waits.size, id => {
+    wait = try @waits[id]
+    some(WaitNews {
+      left: wait.left_for(asker, now),
+      left_since_boot: @memory.booted_at + wait.length - now,
+      keeps_room: @memory.keeps_room_for.has(id),
+      skips_wait: @skips_wait(id, now),
+      has_majority: @memory.has_majority_since is not none,
+    })
+  })
+
+  Frozen.of(news)
+}
+
+fn Reply.news_of(self, id: GroupId) -> WaitNews {
+  if @waits is some(all) and all[id] is some(news) { return news }
+  panic("all the nodes wait for the same groups")
 }
 
 fn Node.try_to_start(edit self, id: GroupId, now: Int) -> Basis? {
@@ -37,7 +58,7 @@ fn Node.downtime_left(self, id: GroupId, now: Int) -> Int {
   wait = @waits[id] else return 0
   var left = wait.left_for(@me, now)
   for reply in @memory.replies {
-    if reply is some(latest) { left = max(left, latest.standings[id].wait_left) }
+    if reply is some(latest) { left = max(left, latest.news_of(id).left) }
   }
 
   left
@@ -68,6 +89,7 @@ fn Node.is_waiting(self, id: GroupId, now: Int) -> Bool {
 
 // A group stays planned for the host that would have had it without its wait.
 fn Node.follow_kept_rooms(edit self, now: Int) {
+  if not @has_waits { return }
   for id, wait in @waits {
     if wait is none { continue }
     host = @room_keeper(id) else continue
@@ -81,7 +103,7 @@ fn Node.room_keeper(self, id: GroupId) -> HostId? {
     keeps_room = if host == @me {
       @memory.keeps_room_for.has(id)
     } else {
-      @heard(host, id)?.keeps_room == true
+      @memory.replies[host] is some(reply) and reply.news_of(id).keeps_room
     }
 
     if keeps_room { return host }
@@ -102,6 +124,7 @@ fn Node.ask_ahead_of_waits(edit self, closet: Closet, layout: Layout, places: [H
 
   claim @only_plans(old @replicas)
 
+  if not @has_waits { return }
   for id, place in places {
     if place is some(host)
         and layout.places[id] is none
@@ -116,12 +139,13 @@ fn Node.ask_ahead_of_waits(edit self, closet: Closet, layout: Layout, places: [H
 
 // The latest disks go before a host that's waiting, and an order goes before both.
 fn Node.goes_before(self, host: HostId, id: GroupId, now: Int) -> Bool {
-  wait = @waits[id] else return false
+  if @waits[id] is none { return false }
   reply = @memory.replies[host] else return false
+  news = reply.news_of(id)
 
   // This isn't the host's own count, which may still include this node's last request for votes.
-  left = max(@downtime_left(id, now), reply.booted_at + wait.length - reply.sent_at)
-  if left <= @steadiness.longest_gap() or reply.standings[id].skips_wait { return false }
+  left = max(@downtime_left(id, now), news.left_since_boot)
+  if left <= @steadiness.longest_gap() or news.skips_wait { return false }
   @replicas[id].has_order(now) or (@may_have_latest[id] and not @hears_of_shortcut(id, @me))
 }
 
@@ -130,7 +154,8 @@ fn Node.goes_before(self, host: HostId, id: GroupId, now: Int) -> Bool {
 fn Node.hears_of_shortcut(self, id: GroupId, besides: HostId) -> Bool {
   for host, reply in @memory.replies {
     latest = reply else continue
-    if host != besides and latest.has_majority and latest.standings[id].skips_wait { return true }
+    news = latest.news_of(id)
+    if host != besides and news.has_majority and news.skips_wait { return true }
   }
 
   false
@@ -158,6 +183,7 @@ fn Node.may_be_due_elsewhere(self, closet: Closet, id: GroupId, now: Int) -> Boo
 // During its wait, a group may go back to an unsteady host that other groups are leaving. They
 // mustn't take the room that it will need when that host fails again.
 fn Node.groups_at_risk(self, view: View, now: Int) -> List<GroupId> {
+  if not @has_waits { return [] }
   var is_being_left = view.layout.is_up.map(_ => false)
   for (host, id) in view.standing_aside {
     is_leaving = view.readiness[host][id] is :has_latest and @may_be_in_takeover(id, now)
@@ -176,5 +202,5 @@ fn Node.groups_at_risk(self, view: View, now: Int) -> List<GroupId> {
 }
 
 fn Node.may_be_in_takeover(self, id: GroupId, now: Int) -> Bool {
-  now < @steadiness.takeover_ends(id, skips_wait: false)
+  now < @steadiness.takeover_ends(id, after_wait: true)
 }

@@ -110,9 +110,9 @@ pub fn Steadiness.stands_aside(self, id: GroupId, now: Int) -> Bool {
 }
 
 // When a takeover would be over, if the group's host failed just after it was last heard from.
-pub fn Steadiness.takeover_ends(self, id: GroupId, skips_wait: Bool) -> Int {
+pub fn Steadiness.takeover_ends(self, id: GroupId, after_wait: Bool) -> Int {
   ends = @outages[id].since + @longest_gap() + @counted_takeover
-  if skips_wait { ends } else { ends + @longest_wait(id) }
+  if after_wait { ends + @longest_wait(id) } else { ends }
 }
 
 // The group was this node's, and the others may not have finished taking it over.
