@@ -164,6 +164,25 @@ test "a group that goes back to an unsteady host keeps its room from one that's 
   expect play_script(sample, "{relapses}; 5m crash a", 17).referee.runner(0) == 1
 }
 
+test "a move doesn't wait, even for the room that another group is keeping" {
+  sample = three_hosts([
+    "s; on a; memory 3G; max-age 1d; wait-for-disk 10m; copy b 0s ago every 5m",
+    "u; on a; memory 1G; max-age 1d; copy b 0s ago",
+    "t; on b; memory 1G; stateless",
+    "v; on c; memory 3G; stateless",
+  ])
+  events = ["1m crash a", "3m move v b"].map(text => event.parse(sample, text))
+  world = play(sample, events, each(210..=222) * second, 1)
+  expect not run_report.report(world).contains("only -")
+  expect play(sample, events, 4 * minute, 1).referee.runner(3) == 1
+}
+
+test "a drained host is still the last resort after a wait" {
+  sample = three_hosts([patient])
+  expect restarts(sample, "1m crash a; {each("0s", "5m")} drain b") == "c 11m young_copies"
+  expect restarts(sample, "0s drain b; 0s drain c; 1m crash a") == "b 11m young_copies"
+}
+
 test "a copy that won't outlast the wait is never used, and keeps no room" {
   sample = rivals("50m ago")
   early = play_script(sample, "1m crash a", 2)

@@ -360,7 +360,9 @@ pub fn Node.obstacle(self, closet: Closet, id: GroupId, now: Int) -> Obstacle? {
   var others = Plan { places: @layout(now).places }
   for waiting in @memory.keeps_room_for { others.places[waiting] = @me }
   others.places[id] = none
-  free = others.free_memory(closet)[@me]
+
+  // A move may have only just taken a room that was being kept.
+  free = max(others.free_memory(closet)[@me], 0)
   if group.memory() > free { return :no_room(group.memory(), free) }
   if @delay(id, now) > 0 { :waiting(group.wait()) } else { none }
 }

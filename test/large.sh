@@ -48,6 +48,23 @@ try_closet() {
 try_closet 3 1000
 try_closet 7 100
 
+# With waits, every promised move is still made, and none of them early.
+check_closet 3 1000
+awk '{ print } /^max-age/ && ++n % 2 { print "wait-for-disk 1m" }' large.closet > waits.closet
+"$PROGRAM" check waits.closet > checked || [ $? = 1 ]
+"$PROGRAM" run waits.closet '1m crash h0' > ran
+sed -n '/^If h0 fails/,/^$/p' checked | awk '$2 == "moves" { print $1, $4 }' | tr -d , | sort > promised
+awk '$2 == "moved" { print $1, $6 }' ran | sort > made
+grep -q 'after waiting 1m' checked
+[ -z "$(comm -23 promised made)" ]
+
+# The longest wait outlasts a run that's cut short by a second.
+tests=$(dirname "$0")
+"$PROGRAM" run "$tests/waits.closet" '1m crash mini' --until 1d59s > ran
+grep -q 'nuc is waiting for the latest disk (wait-for-disk 1d)' ran
+"$PROGRAM" run "$tests/waits.closet" '1m crash mini' > ran
+grep -q '^24:0.*nuc starts documents' ran
+
 # This one is too hard for the search, which has to say so.
 check_closet 9 200
 grep -q 'the search was cut short' checked
