@@ -581,9 +581,8 @@ fn Node.heard(self, host: HostId, id: GroupId) -> Standing? {
 fn Node.readiness(self, id: GroupId, now: Int) -> Readiness {
   if @may_have_latest[id] { return :has_latest }
   replica = @replicas[id]
-  delay = @delay(id, now)
-  earliest_start = now + delay
-  takeover_ends = @steadiness.takeover_ends(id, after_wait: delay > 0)
+  earliest_start = @earliest_start(id, now)
+  takeover_ends = @steadiness.takeover_ends(id, after_wait: earliest_start > now)
   latest_start = max(takeover_ends, earliest_start + @steadiness.longest_gap())
   will_last = replica.basis_in_copies(latest_start) is not none
   if not will_last and replica.basis_in_copies(earliest_start) is none { return :unready }

@@ -81,6 +81,21 @@ fn Node.delay(self, id: GroupId, now: Int) -> Int {
   if @waits[id] is none or @skips_wait(id, now) { 0 } else { @wait_left(id, now) }
 }
 
+// When the wait should be over. Unlike `delay`, this counts down what the voters last said, so the
+// readiness that a node announces is still what it finds at its next heartbeat.
+fn Node.earliest_start(self, id: GroupId, now: Int) -> Int {
+  wait = @waits[id] else return now
+  if @skips_wait(id, now) { return now }
+  var start = max(now + wait.left_for(@me, now), @memory.booted_at + wait.length)
+  for reply in @memory.replies {
+    if reply is some(latest) {
+      start = max(start, latest.asked_at + latest.news_of(id).left)
+    }
+  }
+
+  start
+}
+
 // It mustn't ask for the votes yet, since that would keep them from the host with the latest disks.
 // It does ask in the wait's last heartbeat, as the start only comes at the next.
 fn Node.is_waiting(self, id: GroupId, now: Int) -> Bool {

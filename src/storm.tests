@@ -56,9 +56,9 @@ test "a fast clock doesn't drop its prepared plan while a slow voter is still wa
 test "a group that has only just started has a prepared move" { try_one_failure(2124) }
 
 // A machine with no groups of its own is drained, before or during another's failure.
-fn try_drained_survivor(seed: Int) {
-  var rng = random.new(seed)
-  sample = random_closet(edit rng)
+fn try_drained_survivor(seed: Int, has_waits: Bool) {
+  var rng = random.new(seed), sample = random_closet(edit rng)
+  if has_waits { samples.add_waits(edit sample, edit rng) }
   lost = sample.groups[0].home
   at = rng.below(130 * second)
   var events: List<Event> = [Event { at, action: :crash(lost) }]
@@ -67,7 +67,7 @@ fn try_drained_survivor(seed: Int) {
     events.push(Event { at: rng.below(at + sample.timing.lease / 2), action: :drain(host) })
   }
 
-  world = simulation.run(sample, events, at + sample.timing.takeover(), seed)
+  world = simulation.run(sample, events, at + sample.timing.takeover() + longest_wait(sample), seed)
   expect_recovery(world, lost)
   nodes = world.cluster.nodes
   for id in 0..sample.groups.size {
@@ -84,11 +84,12 @@ fn try_drained_survivor(seed: Int) {
 test "protected groups come back as soon with hosts drained, but not on those if others will do" (
   seed: Int,
 ) {
-  try_several(seed, try_drained_survivor)
+  has_waits = each(false, true)
+  try_several(seed, drawn => try_drained_survivor(drawn, has_waits))
 }
 
 test "a drained host isn't passed over for a copy that's about to be too old" {
-  try_drained_survivor(each(73, 2720, 3302, 7104, 20032))
+  try_drained_survivor(each(73, 2720, 3302, 7104, 20032), has_waits: false)
 }
 
 // One machine stops hearing the others, but they still hear it.
@@ -384,26 +385,31 @@ fn strict_closet(edit rng: random.Rng) -> Closet {
 }
 
 // One machine fails up to four times, and may stay away until its disks are too old to be copies.
-fn try_return(seed: Int) {
-  var rng = random.new(seed)
-  sample = strict_closet(edit rng)
+// A return just as a wait ends can split the votes, so the limit may grow by `waits` of them.
+fn try_return(seed: Int, has_waits: Bool, waits: Int = 0) {
+  var rng = random.new(seed), sample = strict_closet(edit rng)
+  if has_waits { samples.add_waits(edit sample, edit rng) }
   lost = rng.below(sample.hosts.size)
   takeover = sample.timing.takeover()
   rounds = rng.between(1, 4)
   var events = random_outages(sample, lost, rounds, edit rng)
   last = events.size - 1
   if rng.chance(0.5) { events[last].at += 2 * takeover }
-  world = simulation.run(sample, events, events[last].at + takeover, seed)
+  end = events[last].at + takeover + waits * longest_wait(sample)
+  world = simulation.run(sample, events, end, seed)
   expect_recovery(world, lost)
   for runs in world.referee.runs { expect runs[runs.size - 1].ended is none }
 }
 
 test "every group runs again once its machine is back, protected or not" (seed: Int) {
-  try_several(seed, try_return)
+  has_waits = each(false, true)
+  try_several(seed, drawn => try_return(drawn, has_waits, waits: 1))
 }
 
 test "an unsteady host doesn't wait for a copy that's about to be too old" {
-  try_return(each(336, 10758, 48509))
+  try_return(each(336, 10758, 48509), has_waits: false)
+  try_return(11995, has_waits: true)
+  try_return(24281, has_waits: true, waits: 1)
 }
 
 test "no storm breaks a rule" (seed: Int) {
