@@ -5,6 +5,10 @@
   can't tell that from a start that they never heard of, so rule 9 and rule 5's limit can't both be
   kept. Is it right that rule 9 comes first? Here the wait begins again, unless that machine returns
   and says that it never started, so the group can be down for a second wait.
+- Rule 10 clashes with rule 5 if a host stands aside, and can't hear a machine that could be taking
+  its group over. Is it right that rule 5 comes first? Here that host holds back for up to three
+  takeover times once the wait is over, as it does at the start of any outage. That only matters if
+  the silent machine is really dead, and no other can run the group.
 
 ## Rules that must always hold
 1. A service never runs on two machines at once, while the clocks keep to the stated limit.
@@ -84,11 +88,13 @@
   after a crash. Any restart, however brief, begins it again.
 - A host that boots during a wait only delays its own start. If the group was going to that host,
   it still does. A host that only has copies doesn't stand aside for its failures during the wait.
-- A waiting group keeps its room from other takeovers and from `restore`, but not from a move. It
-  keeps none where its copy will be too old by the end of the wait.
+- A waiting group keeps its room from other takeovers and from `restore`, but not from a move, and
+  `run` counts that room as used. It keeps none where its copy will be too old by the end of the
+  wait. It also keeps it while it's back on a host that stands aside.
 - During a wait, a host that stands aside still takes its group back, unless another has an order to
   `restore` it.
 - After a failed move, a disk or a last copy that only counts as a copy has to wait like any other.
+  The old host keeps the group's memory meanwhile.
 - Devices with the same name are interchangeable, and any number of services can share one.
 - Each disk is copied on its own schedule, so a group's disks may be from different moments. A copy
   travels as fast as any other message, and comes only from a host that's running the service. It

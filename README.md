@@ -9,13 +9,15 @@ failure, and then lets you pull the plugs, or move services first and lose nothi
     tmp/main run examples/home.closet '10m isolate nuc'
     tmp/main run examples/home.closet '0s stall-copies' '2h crash nuc' '2h5m restore home-assistant pi'
     tmp/main run examples/home.closet '10m drain nuc' '12m crash nuc' '17m boot nuc' '18m refill nuc'
+    tmp/main run test/late.closet '10m crash nuc' '19m boot nuc'
     tmp/main storm examples/home.closet --count 500
 
 - `check` prints the plan for losing each machine, and which services are protected. None is, if a
   host's clock is beyond the limit.
 - `run` plays your events, and prints a timeline, the table below, why anything stayed down, and
   which copies of running services are older than `max-age` at the end. It takes `--until TIME` and
-  `--seed N`. Data lost is the running time whose writes are gone.
+  `--seed N`. Without `--until`, it goes on for a few minutes after the last event, plus the file's
+  longest `wait-for-disk`, as each storm does. Data lost is the running time whose writes are gone.
 - `storm` plays random failures, repairs and moves. If a rule breaks, it prints the arguments that
   replay it.
 
@@ -52,6 +54,7 @@ as `90s`, `1h30m` or `2d`, sizes as `512M` or `8G`, and rates as `200ppm` or `1%
 | | `memory SIZE` | what it uses |
 | | `needs DEVICE` | a device that its host must have |
 | | `max-age TIME` or `stateless` | the oldest copy that it may restart from, or that it has no disk |
+| | `wait-for-disk TIME` | how long it has to be down before it restarts by itself from a copy, in case its own disk comes back (0s to 1d, default 0s). A group uses its longest. The wait counts against `max-age`. |
 | | `copy HOST TIME ago [every TIME]` | a copy of its disk, and how often that's refreshed |
 
 ## Events
@@ -65,7 +68,7 @@ Each is one argument: a time from the start, and then an action.
 | `lose 30%`, `delay TIME` | Messages are lost and repeated, or take up to that long. |
 | `stall-copies` | Disks are no longer copied. |
 | `heal` | The links, the messages and the copying all work again. |
-| `restore SERVICE HOST` | The owner accepts that host's copies of the service and all that move with it, however old. It's refused if they're still running anywhere. |
+| `restore SERVICE HOST` | The owner accepts that host's copies of the service and all that move with it, however old, and skips any `wait-for-disk`. It's refused if they're still running anywhere. |
 | `move SERVICE HOST` | The service's group moves there, losing nothing, or the timeline says why it can't. By default that takes about 40s, with under 10s of downtime. An unfinished move ends after three takeover times, or when the group restarts any other way. |
 | `drain HOST` | Its running groups move, as far as they fit elsewhere. From then on nothing can be moved to it, and it's the last resort of a takeover, even after a reboot. |
 | `refill HOST` | It's no longer drained, and the running groups that began the run there are moved back. |
@@ -85,9 +88,14 @@ still up. It then sends a last copy, and the new host asks for the votes. Meanwh
 the group's memory, and has the voters refuse takeovers. If the new host falls silent or its copies
 stop arriving, the old host asks for the votes again.
 
-In src/, the rules are in `lease`, `replica`, `steadiness`, `handover`, `node` and `plan`. `cluster`
-holds the nodes, `simulation` runs them, `orders` and `moves` answer the owner, and `referee` watches
-in true time.
+With `wait-for-disk`, each voter counts the wait from the end of its last promise, and a host only
+starts from a copy once its own count and those of all the voters that it hears are over. It also
+counts from its own boot. Until then it keeps the group's room, but doesn't ask for the votes, so
+they stay free for the host with the latest disks.
+
+In src/, the rules are in `lease`, `replica`, `steadiness`, `handover`, `disk_wait`, `node` and
+`plan`. `cluster` holds the nodes, `simulation` runs them, `orders` and `moves` answer the owner, and
+`referee` watches in true time.
 
 ## How sure it is
 The numbers are those of the rules in NOTES.md. The proofs are about the code that the program runs.
@@ -113,12 +121,19 @@ They don't show that it never panics, or that anything ever starts.
 - (2) A `restore` for a group that's running anywhere changes no node. An order ends at the group's
   next start on any host and at a reboot, and excuses nothing after its deadline or if a copy is
   missing. How long it lasts, and that it reaches the right group, are only tested.
+- (9) A group's wait is the longest of its services'. A node's check for a start only lets it use a
+  copy without an order once the wait has passed since its boot, even on the fastest clock, and is
+  over by its own count and by that of every voter in touch. That those counts cover the group's
+  last run is checked in every run, and not proved.
+- (10) A node whose votes show that it has the latest disks, or a move's last copy, may start from
+  them whether or not the wait is over. That it gets those votes as soon is only tested.
 - (4) A service is called protected exactly when there are three or more machines, their clocks are
   all within the limit, and the plan for losing each has it on a survivor with its devices, memory
   for all that's planned there and, if it moves, refreshed copies whose worst-case age is within
   `max-age`. This check is run on the plans every time. Each plan keeps the survivors' own services
   where they are, so their memory counts. A service that's called protected never runs twice at once.
-  The formula for the worst-case age, and printing the verdict, are only tested.
+  The formula for the worst-case age, which includes the group's wait, and printing the verdict, are
+  only tested.
 - (6) A node's host always has the devices and the memory for all the groups that it's asking for,
   running or stopping. A packing never puts more on a host than is free there. That `with` puts a
   service in the right group is only tested.
@@ -126,8 +141,9 @@ They don't show that it never panics, or that anything ever starts.
   of each disk and the free memory. Finding its state and its free memory is only tested.
 
 **Checked in every run**
-- The referee checks each start, in true time, for a second instance, an old or superseded disk, and
-  missing memory or devices. It takes a node's word that the owner gave an order.
+- The referee checks each start, in true time, for a second instance, an old or superseded disk, a
+  wait that was cut short, and missing memory or devices. It takes a node's word that the owner gave
+  an order.
 
 **Only tested**
 - (5) That protected services come back. These are tried on random closets, with the other machines
@@ -143,6 +159,10 @@ They don't show that it never panics, or that anything ever starts.
   | fails up to four times, and stays away | are running within the takeover time of the last failure, given a `max-age` of a day |
   | keeps failing and returning, to a drawn rhythm or at the worst moments | are never down for more than three takeover times at a stretch, given the same `max-age` |
   | returns in the middle of a takeover, with any of its links still broken | keep to that limit too |
+
+  With `wait-for-disk`, the limits grow by the wait and the clocks' error in it. That's tried for
+  one failure, for returns, and for a machine that keeps failing. If a machine fails between asking
+  for the votes and starting, and isn't heard from again in time, it can cost a second wait.
 
   The checks of rule 5 stop there, and a protected service can stay down in these cases:
   - Several machines fail.
@@ -163,7 +183,12 @@ They don't show that it never panics, or that anything ever starts.
 
   If a move fails just after the new host has asked for the votes, the old host can't tell whether
   the group started there. Its disk then counts as a copy, so a `max-age` of under about a minute
-  keeps the group down until every machine is back in touch, or you `restore` it.
+  keeps the group down until every machine is back in touch, or you `restore` it. With
+  `wait-for-disk`, that disk waits as a copy does, and the limits grow as they do for rule 5.
+- (9, 10) That after one failure each group goes to the same host as it would without any waits,
+  later by at most its own and a message's delay, if its copies last. That a machine which is back
+  in time restarts its group just when it would with no wait and no usable copy elsewhere. That a
+  wait makes no difference to a healthy move, and that `restore` skips it.
 - What `drain` and `refill` move, and that protected services come back as soon with hosts drained.
 - (2) That no node takes a disk for younger than it truly is, and that each start on an owner's
   order had one that was given while the service was down, in random storms.
