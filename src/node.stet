@@ -582,7 +582,7 @@ fn Node.readiness(self, id: GroupId, now: Int) -> Readiness {
   if @may_have_latest[id] { return :has_latest }
   replica = @replicas[id]
   earliest_start = @earliest_start(id, now)
-  takeover_ends = @steadiness.takeover_ends(id, after_wait: earliest_start > now)
+  takeover_ends = @steadiness.takeover_ends(id, after_wait: @is_subject_to_wait(id, now))
   latest_start = max(takeover_ends, earliest_start + @steadiness.longest_gap())
   will_last = replica.basis_in_copies(latest_start) is not none
   if not will_last and replica.basis_in_copies(earliest_start) is none { return :unready }

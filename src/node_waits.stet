@@ -76,9 +76,13 @@ fn Node.skips_wait(self, id: GroupId, now: Int) -> Bool {
   @may_have_latest[id] or @replicas[id].has_order(now)
 }
 
+fn Node.is_subject_to_wait(self, id: GroupId, now: Int) -> Bool {
+  @waits[id] is not none and not @skips_wait(id, now)
+}
+
 // How long the wait would hold up a start here.
 fn Node.delay(self, id: GroupId, now: Int) -> Int {
-  if @waits[id] is none or @skips_wait(id, now) { 0 } else { @wait_left(id, now) }
+  if @is_subject_to_wait(id, now) { @wait_left(id, now) } else { 0 }
 }
 
 // When the wait should be over. Unlike `delay`, this counts down what the voters last said, so the

@@ -90,6 +90,7 @@ test "protected groups come back as soon with hosts drained, but not on those if
 
 test "a drained host isn't passed over for a copy that's about to be too old" {
   try_drained_survivor(each(73, 2720, 3302, 7104, 20032), has_waits: false)
+  try_drained_survivor(each(6662, 14086), has_waits: true)
 }
 
 // One machine stops hearing the others, but they still hear it.
