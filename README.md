@@ -102,48 +102,53 @@ The numbers are those of the rules in NOTES.md. The proofs are about the code th
 They don't show that it never panics, or that anything ever starts.
 
 **Proved**
-- (1) A simulated service never runs on two machines at once, if the file's clocks are within its
-  limit. That holds for any number of machines and any events, including moves, reboots and lost,
-  repeated or late messages. The nodes' part also holds for clocks that change speed within the
-  limit. Real machines would need what the simulated ones have: clocks that run on with the power
-  off, and a watchdog that never fails.
-- (3) On the same terms, a machine only starts a service from its own disks as the latest if it was
-  the last to run it. That no copy has overwritten those disks since is only tested.
-- (8) On the same terms, a node only lets a last copy excuse its age within three takeover times of
-  the order, and if the move's old host was the last to run the group. A host only sends a last copy
-  after its watchdog's deadline. That the copy really has the last run's final data is checked in
-  every run. That the node keeps the order's time and old host as they were given is only tested.
-- (2) Every start that a node decides on is from its latest disks, from such a last copy, on an
-  owner's order, or from copies whose dates are within `max-age` even if the clock is as slow as it
-  may be. A disk begins with the file's age and limit. After that, it's only dated at a moment when
-  the service is running on it, or by the date that a new copy comes with. That this date is right
-  is only tested.
-- (2) A `restore` for a group that's running anywhere changes no node. An order ends at the group's
-  next start on any host and at a reboot, and excuses nothing after its deadline or if a copy is
-  missing. How long it lasts, and that it reaches the right group, are only tested.
-- (9) A group's wait is the longest of its services'. A node's check for a start only lets it use a
-  copy without an order once the wait has passed since its boot, even on the fastest clock, and is
-  over by its own count and by that of every voter in touch. That those counts cover the group's
-  last run is checked in every run, and not proved.
-- (10) A node whose votes show that it has the latest disks, or a move's last copy, may start from
-  them whether or not the wait is over. That it gets those votes as soon is only tested.
+
+The first three hold if the file's clocks are within its limit, for any number of machines and any
+events, including moves, reboots and lost, repeated or late messages.
+- (1) A simulated service never runs on two machines at once. The nodes' part also holds for clocks
+  that change speed within the limit. Real machines would need what the simulated ones have: clocks
+  that run on with the power off, and a watchdog that never fails.
+- (3) A machine only takes its own disks for the latest if it was the last to run the service. That
+  no copy has overwritten them since is only tested.
+- (8) A move's last copy is only used beyond `max-age` within three takeover times of the order, and
+  if the old host was the last to run the group. It's only sent once the group has stopped there.
+  That it really has the final data is checked in every run. That the node remembers the order's
+  time and old host correctly is only tested.
+- (2) A service only starts from its latest disks, from such a last copy, on your order, or from
+  copies whose dates are within `max-age`, even on the slowest clock allowed. A disk's date only
+  comes from the file, from a moment when the service was running on it, or with a new copy. That a
+  new copy's date is right is only tested.
+- (2) A `restore` changes nothing if the group is running anywhere. An order ends at the group's
+  next start on any host, at a reboot and at its deadline, and never makes up for a missing copy.
+  How long it lasts, and that it reaches the right group, are only tested.
+- (9) A group's wait is the longest of its services'. Without an order, a node's check for a start
+  refuses an ordinary copy until the wait is over by three counts: its own, that of every machine it
+  hears, and the time since its boot. That the group has then really been down that long is checked
+  in every run. That a reboot begins that last count again is only tested.
+- (10) The wait plays no part in a node's judgment that it has the latest disks, or a move's last
+  copy. That it then starts the group as soon as it would without a wait is only tested.
 - (4) A service is called protected exactly when there are three or more machines, their clocks are
-  all within the limit, and the plan for losing each has it on a survivor with its devices, memory
-  for all that's planned there and, if it moves, refreshed copies whose worst-case age is within
-  `max-age`. This check is run on the plans every time. Each plan keeps the survivors' own services
-  where they are, so their memory counts. A service that's called protected never runs twice at once.
-  The formula for the worst-case age, which includes the group's wait, and printing the verdict, are
-  only tested.
-- (6) A node's host always has the devices and the memory for all the groups that it's asking for,
-  running or stopping. A packing never puts more on a host than is free there. That `with` puts a
-  service in the right group is only tested.
-- A host is judged fit for a move exactly when it's taking moves, and has the group's devices, a copy
-  of each disk and the free memory. Finding its state and its free memory is only tested.
+  all within the limit, and the plan for losing each one puts it on a survivor that has:
+  - its devices
+  - memory for all that's planned there, including that host's own services, which never move
+  - if it moves, refreshed copies whose worst-case age is within `max-age`
+
+  A service that's called protected never runs twice at once. The formula for the worst-case age,
+  which includes the group's wait, and printing the verdict, are only tested.
+- (6) A host always has the devices and the memory for all the groups that it's asking for, running
+  or stopping. That `with` puts a service in the right group is only tested.
+- A host is judged fit for a move exactly when it isn't off, frozen or drained, and has the group's
+  devices, a copy of each disk and the free memory. Finding its state and its free memory is only
+  tested.
+
+None of this says that the best disk is chosen. After several machines have failed, a group can
+restart from an older copy within `max-age` while the host with its latest disks is up, even with
+`wait-for-disk`. [REVIEWS.md](REVIEWS.md) has examples.
 
 **Checked in every run**
 - The referee checks each start, in true time, for a second instance, an old or superseded disk, a
-  wait that was cut short, and missing memory or devices. It takes a node's word that the owner gave
-  an order.
+  copy used before the group has been down for its wait, and missing memory or devices. It takes a
+  node's word that the owner gave an order.
 
 **Only tested**
 - (5) That protected services come back. These are tried on random closets, with the other machines
@@ -187,8 +192,9 @@ They don't show that it never panics, or that anything ever starts.
   `wait-for-disk`, that disk waits as a copy does, and the limits grow as they do for rule 5.
 - (9, 10) That after one failure each group goes to the same host as it would without any waits,
   later by at most its own and a message's delay, if its copies last. That a machine which is back
-  in time restarts its group just when it would with no wait and no usable copy elsewhere. That a
-  wait makes no difference to a healthy move, and that `restore` skips it.
+  in time restarts its group just when it would with no wait and no usable copy elsewhere, which is
+  tried with one group and the other machines healthy. That a wait makes no difference to a healthy
+  move, and that `restore` skips it.
 - What `drain` and `refill` move, and that protected services come back as soon with hosts drained.
 - (2) That no node takes a disk for younger than it truly is, and that each start on an owner's
   order had one that was given while the service was down, in random storms.
