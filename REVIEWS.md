@@ -88,3 +88,62 @@ I saw each of these. The file is test/late.closet, unless it says otherwise.
   objection, but the stateless service takes mini's memory, and photos waits the full 10m for pi.
 - **A link that broke earlier leaves a protected service down.** In examples/home.closet,
   `'0s cut nuc pi' '1h crash nuc'` leaves home-assistant down, since pi's copy has grown too old.
+
+## 2027-01-08, second review, at 6ae3631
+
+### What I tried
+- About 240,000 random runs with three to five hosts, judged from their output. They tried links that
+  stay broken, faults aimed at a move, overlapping moves, drains and refills, `drain` and `restore`
+  around a takeover, and an outage after earlier ones have settled. Nothing panicked, broke a rule or
+  stayed down for lack of votes, and no move lost data while its old host was well.
+- 70,000 of those left the service's own host alone, and only failed the others. That found bugs 1
+  and 2. Unlike the last review's bug 1, nuc knows that its disk is the latest in both.
+- Storms with clocks beyond the limit. All 171 replay lines gave the same broken rules in `run`.
+- The speed of tightly packed closets, with 30 to 60 services.
+
+### Bugs, worst first
+**1. Adding `wait-for-disk` loses data that's kept without it.** Add `copy pi 40m ago every 1h` to
+photos in test/late.closet.
+
+    tmp/main run FILE '5m isolate mini' '10m crash pi' '10m30s boot pi' '10m35s crash pi' '21m30s heal'
+
+- Right: photos restarts on nuc at about 0:21:36, losing nothing, as it does without the
+  `wait-for-disk` line. nuc is on throughout, has the latest disk, and regains its majority at the
+  same moment as mini. The ticket and rule 10 say that a wait never delays such a restart.
+- Seen: `0:21:55  mini starts photos`, `losing 50m59s of data`, with exit code 0. Seeds 1 to 6 all
+  do it. With the `heal` at 20m30s, nuc gets it back.
+- The second open question in NOTES.md allows the delay, but says that it only matters if no other
+  machine can run the group. Here one can, and it costs the data. pi, the silent machine, hasn't
+  even the memory for photos.
+- With four hosts, nothing has to fail twice. Also add a host nas with 8G and the same copy, and run
+  `'5m crash nas' '10m isolate mini' '11m isolate pi' '21m heal'`. It loses 50m30s with the wait,
+  and nothing without.
+
+**2. A host that stayed up loses its service to an old copy, because another machine flickered.**
+
+    tmp/main run examples/home.closet '5m crash mini' '10m crash pi' '10m30s boot pi' '10m35s crash pi' '11m boot mini'
+
+- Right: photos restarts on nuc soon after 0:11:00, losing nothing. It does if pi's five-second
+  return is left out. nuc's power, node and links never fail, and it has the latest disk. mini's
+  majority is just itself and nuc, so mini is no safer a place.
+- Seen: `0:11:34  mini starts photos`, `losing 50m58s of data`. nuc's other services stay down until
+  0:12:33, and then start from their latest disks. Seeds 1 to 8 all do it.
+- NOTES.md allows this, since a machine in a minority "has failed", and one that fails twice stands
+  aside. But that rule is there to end an outage sooner, and here it gives a later restart, and
+  loses data too. I don't think that any owner would want it.
+
+**3. (Small.) A `restore` is told that a copy is too old, when what stops it is a missing copy.**
+Remove zigbee2mqtt's `copy` line from examples/home.closet.
+
+    tmp/main run FILE '0s stall-copies' '2h crash nuc' '2h5m restore home-assistant pi'
+
+- Right: `pi gets the order, but has no copy of zigbee2mqtt`, as it prints without `stall-copies`.
+  README.md says that an order accepts copies "however old", so their age can't be the reason.
+- Seen: `pi gets the order, but has a copy of home-assistant that's up to 2h7m8s old (max-age 15m)`.
+  The closing reasons blame the age too, and nothing in the run mentions the missing copy.
+
+### Named gaps that could hurt, for the owner to decide
+- **`storm` can take minutes on a tightly packed closet, printing nothing meanwhile.** README.md
+  names the slow search only for nine hosts and 200 services. The worst of 180 random closets with
+  five hosts and 40 services (300M to 2950M each) took about 6 minutes for the default 100 storms,
+  though `check` took 0.4s. With twice the memory on each host, the storms took 5s.
