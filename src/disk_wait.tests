@@ -6,7 +6,7 @@ import ./plan { prepare_at_home }
 import ./protection { is_protected }
 import ./referee { Run }
 import ./run_report
-import ./samples { add_waits, closet_of, longest_wait, random_closet, three_hosts }
+import ./samples { add_waits, closet_of, longest_wait, random_closet, three_hosts, without_waits }
 import ./simulation { Simulation }
 import ./units { minute, second }
 
@@ -188,17 +188,6 @@ test "a copy that won't outlast the wait is never used, and keeps no room" {
   early = play_script(sample, "1m crash a", 2)
   expect early.referee.runner(1) == 1
   expect restarts(sample, "1m crash a") == ""
-}
-
-fn without_waits(take sample: Closet) -> Closet {
-  var hasty = sample
-  for edit group in hasty.groups {
-    for edit service in group.services {
-      if edit service.storage is some(storage) { storage.wait = 0 }
-    }
-  }
-
-  hasty
 }
 
 // The machine crashes, freezes, is isolated or goes deaf.

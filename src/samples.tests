@@ -9,8 +9,12 @@ import ./timing { Timing }
 import ./units { second }
 
 const home_file: [u8] = embed "../examples/home.closet"
+const late_file: [u8] = embed "../test/late.closet"
+const third_file: [u8] = embed "../test/third.closet"
 
 pub fn home_closet() -> Closet { closet_of(home_file.utf8_lossy()) }
+pub fn late_closet() -> Closet { closet_of(late_file.utf8_lossy()) }
+pub fn third_closet() -> Closet { closet_of(third_file.utf8_lossy()) }
 
 // Hosts a, b and c have 4G each, and only a and c have the radio.
 pub fn three_hosts(services: [Str]) -> Closet {
@@ -105,6 +109,17 @@ pub fn add_waits(edit sample: Closet, edit rng: random.Rng) {
   }
 }
 
+pub fn without_waits(take sample: Closet) -> Closet {
+  var hasty = sample
+  for edit group in hasty.groups {
+    for edit service in group.services {
+      if edit service.storage is some(storage) { storage.wait = 0 }
+    }
+  }
+
+  hasty
+}
+
 pub fn longest_wait(sample: Closet) -> Int {
   sample.groups.map(group => sample.timing.longest_wait(group.wait())).max() else 0
 }
@@ -146,6 +161,23 @@ pub fn random_outages(
   }
 
   events
+}
+
+// Plays events that have semicolons between them, and expects no rule to be broken.
+pub fn play_until(sample: Closet, script: Str, end: Str, seed: Int = 1) -> Simulation {
+  events = script.split(';').map(text => event.parse(sample, text))
+  world = simulation.run(sample, events, event.parse_time(end), seed)
+  expect world.referee.violations == []
+  world
+}
+
+// Where the service is running, and what its latest start lost.
+pub fn outcome(world: Simulation, name: Str) -> Text {
+  id = world.closet.group_of(name) else panic("a test names one of its services")
+  host = world.referee.runner(id) else return "down"
+  runs = world.referee.runs[id]
+  lost = runs[runs.size - 1].sources.map(source => source.lost).max() else 0
+  "on {world.closet.hosts[host].name}, losing {units.time_text(lost)}"
 }
 
 // The longest that the group has been down at a stretch.

@@ -1,0 +1,20 @@
+host nuc
+  memory 16G
+
+host mini
+  memory 12G
+
+host pi
+  memory 8G
+
+service photos
+  on nuc
+  memory 6G
+  max-age 1d
+  copy mini 40m ago every 1h
+  copy pi 40m ago every 2h
+
+service dns
+  on nuc
+  memory 256M
+  stateless
