@@ -163,6 +163,58 @@ pub fn random_outages(
   events
 }
 
+// Machines fail and return a few at a time, often with long enough between for a takeover, so that
+// groups move on and leave their disks behind.
+pub fn random_upheaval(sample: Closet, edit rng: random.Rng) -> List<Event> {
+  (hosts, takeover) = (sample.hosts.size, sample.timing.takeover())
+  var events = List<Event>(), at = 0, away = List<HostId>()
+  for _ in 0..rng.between(3, 10) {
+    at += rng.below([takeover / 4, takeover, 3 * takeover + longest_wait(sample)][rng.below(3)])
+    for _ in 0..rng.between(1, 2) {
+      (host, other, id) = (rng.below(hosts), rng.below(hosts), rng.below(sample.groups.size))
+      others: List<Action> = [
+        :move(id, host, sample.groups[id].services[0].name),
+        :drain(host),
+        :cut(host, other),
+        :heal,
+      ]
+      if rng.chance(0.2) {
+        events.push(Event { at, action: others[rng.below(others.size)] })
+      } else if rng.below(hosts) < 2 * away.size {
+        back = rng.below(away.size)
+        events.push(Event { at, action: :boot(away.remove(back)) })
+      } else {
+        away.push_unique(host)
+        events.push(Event { at, action: :crash(host) })
+      }
+    }
+  }
+
+  events
+}
+
+// Whether the timeline last said that the host hears from the other.
+pub fn is_in_touch(world: Simulation, host: HostId, other: HostId) -> Bool {
+  var hears = true
+  for entry in world.log {
+    match entry.happening {
+      :in_touch(one, two) => if (one, two) == (host, other) { hears = true }
+      :lost_touch(one, two) => if (one, two) == (host, other) { hears = false }
+      :action(:boot(booted)) => if booted == host { hears = false }
+      else => {}
+    }
+  }
+
+  hears
+}
+
+// What the host would tell another about the group.
+pub fn stands_aside(world: Simulation, host: HostId, id: GroupId) -> Bool {
+  now = world.reading(host)
+  var asked = copy world.cluster.nodes[host]
+  asked.answer(host, world.cluster.nodes[host].poll(now), now).standings[id].stands_aside
+}
+
 // Plays events that have semicolons between them, and expects no rule to be broken.
 pub fn play_until(sample: Closet, script: Str, end: Str, seed: Int = 1) -> Simulation {
   events = script.split(';').map(text => event.parse(sample, text))

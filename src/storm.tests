@@ -358,11 +358,7 @@ fn try_one_fault(seed: Int) {
   away = rng.below(2 * sample.timing.takeover())
   end = at + away + rng.below(2 * sample.timing.lease)
   world = simulation.run(sample, random_fault(sample, lost, edit rng).events(at, away), end, seed)
-  for host, member in world.cluster.nodes {
-    now = world.reading(host)
-    var asked = copy member
-    expect not asked.answer(host, member.poll(now), now).standings[0].stands_aside
-  }
+  for host in 0..sample.hosts.size { expect not samples.stands_aside(world, host, 0) }
 }
 
 test "no machine stands aside after just one failure" (seed: Int) {
