@@ -9,6 +9,9 @@
   its group over. Is it right that rule 5 comes first? Here that host holds back for up to three
   takeover times once the wait is over, as it does at the start of any outage. That only matters if
   the silent machine is really dead, and no other can run the group.
+- A group's disks are copied separately, so another host may have newer data for one disk that the
+  group left behind, and older data for another. Is it right that the left-behind disks are only
+  passed over for a host where every disk is newer? Otherwise the two rank by schedule.
 
 ## Rules that must always hold
 1. A service never runs on two machines at once, while the clocks keep to the stated limit.
@@ -29,6 +32,8 @@
 9. A service never restarts by itself from a copy before its group has been down for its
    `wait-for-disk`, while the clocks keep to the limit.
 10. A wait never delays a restart from disks that are known to be the latest.
+11. Unless the owner orders it, a takeover never begins from older data while the host where the
+    group last ran is in touch, can run it and doesn't stand aside.
 
 ## Other rules
 - A copy's age counts up to the restart, so the safe wait and any `wait-for-disk` count against
@@ -46,6 +51,11 @@
 - A group restarts on the host with its latest disks, if that's back in touch with a majority before
   another has begun to take over, and doesn't stand aside. Otherwise the host whose copies are
   refreshed most often is preferred. It doesn't move back by itself.
+- The host where a group last ran, as far as the hosts in touch know, ranks as the latest disks do,
+  even if it's drained. They remember each run that they hear of, through a reboot too.
+- A disk that a group left behind is passed over for data from a later run, on a host that's neither
+  drained nor standing aside. That doesn't displace a more important group, or leave one with a
+  prepared move down. Nor is a disk passed over while its host has an order to `restore` it.
 - A host stands aside for a group if it has returned while the group was down, has failed again, and
   is still failing a safe wait (32s by default) after the group went down. Any steady host that can
   run the group then comes first, although its copy loses data. If none can, the host still gets it.
@@ -59,8 +69,8 @@
   overwrites the data that was left there, even what was never sent.
 - A host knows that its disks are the latest if a majority has kept voting only for it, or if every
   machine says that the group hasn't run there since. When several machines have failed, it may be
-  unable to tell. Its disk then counts as a copy, and if that's too old, the group waits for
-  `restore`.
+  unable to tell. Its disk still comes first, but `wait-for-disk` and `max-age` apply as they do to
+  a copy. If it's too old, the group waits for `restore`.
 - A `restore` is refused, and changes nothing, if the group is running anywhere, or is stopping or
   awaiting a watchdog. If it's running twice, the timeline names the host that's listed first. A
   host that's off or frozen misses the order instead.

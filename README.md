@@ -82,6 +82,11 @@ for losing every machine, and asks for its share when that wait is over. A machi
 failing and returning would start the wait again each time, so it stands aside, and only takes back
 the groups that no steady machine can run.
 
+The nodes tell each other of each group's last run, and note which run each disk comes from. A group
+goes back to the host where it last ran, if that can run it, and a disk that it left behind is passed
+over for newer data. **Other copies rank by their schedules, and not by their ages,** so a copy that
+has missed its refreshes can be chosen over a newer one, as long as it's within `max-age`.
+
 In a move, the new host fetches the disks at every heartbeat. Once it has them, the old host stops
 asking for votes, and runs the group until they lapse, so most of the safe wait passes with the group
 still up. It then sends a last copy, and the new host asks for the votes. Meanwhile the old host keeps
@@ -93,9 +98,9 @@ starts from a copy once its own count and those of all the voters that it hears 
 counts from its own boot. Until then it keeps the group's room, but doesn't ask for the votes, so
 they stay free for the host with the latest disks.
 
-In src/, the rules are in `lease`, `replica`, `steadiness`, `handover`, `disk_wait`, `node` and
-`plan`. `cluster` holds the nodes, `simulation` runs them, `orders` and `moves` answer the owner, and
-`referee` watches in true time.
+In src/, the rules are in `lease`, `replica`, `history`, `steadiness`, `handover`, `disk_wait`,
+`node` and `plan`. `cluster` holds the nodes, `simulation` runs them, `orders` and `moves` answer the
+owner, and `referee` watches in true time.
 
 ## How sure it is
 The numbers are those of the rules in NOTES.md. The proofs are about the code that the program runs.
@@ -141,9 +146,7 @@ events, including moves, reboots and lost, repeated or late messages.
   devices, a copy of each disk and the free memory. Finding its state and its free memory is only
   tested.
 
-None of this says that the best disk is chosen. After several machines have failed, a group can
-restart from an older copy within `max-age` while the host with its latest disks is up, even with
-`wait-for-disk`. [REVIEWS.md](REVIEWS.md) has examples.
+None of this says which disk is chosen. That's only tested.
 
 **Checked in every run**
 - The referee checks each start, in true time, for a second instance, an old or superseded disk, a
@@ -195,6 +198,10 @@ restart from an older copy within `max-age` while the host with its latest disks
   in time restarts its group just when it would with no wait and no usable copy elsewhere, which is
   tried with one group and the other machines healthy. That a wait makes no difference to a healthy
   move, and that `restore` skips it.
+- (11) That when several machines fail and return at random, no takeover passes over the host where
+  the group last ran, or uses a left-behind disk beside newer data that has room to spare. Takeovers
+  that start within six heartbeats of an event aren't judged. That in storms, the nodes put any two
+  disks' runs in their true order.
 - What `drain` and `refill` move, and that protected services come back as soon with hosts drained.
 - (2) That no node takes a disk for younger than it truly is, and that each start on an owner's
   order had one that was given while the service was down, in random storms.

@@ -1,10 +1,11 @@
 // Which disk a group restarts from after several machines have failed, tried from end to end.
 import random
-import ./closet { GroupId }
+import ./closet { Closet, GroupId }
 import ./lease { HostId }
 import ./simulation { Simulation }
 import ./samples {
-  is_in_touch, stands_aside, late_closet, outcome, play_until, third_closet, without_waits,
+  is_in_touch, stands_aside, late_closet, outcome, play_until, third_closet, three_hosts,
+  without_waits,
 }
 
 test "a group restarts where it last ran, even if that host can't be sure of it" {
@@ -18,6 +19,39 @@ test "a group restarts where it last ran, even if that host can't be sure of it"
 test "a disk that the group left behind is passed over for a newer copy" {
   world = play_until(third_closet(), "10m crash nuc; 12h crash mini; 12h5m boot nuc", "12h6m")
   expect outcome(world, "photos").starts_with("on pi")
+}
+
+// It moves to b, which then loses its majority, and gets it back from a host that never backed it.
+const unsure = "1m crash a; 20m crash c; 25m boot a"
+
+fn kept_for(limits: Str) -> Closet {
+  three_hosts(["s; on a; memory 1G; {limits}; copy b 0s ago every 2m; copy c 0s ago every 5m"])
+}
+
+test "a host that can't be sure of its disk is held to max-age and the wait" {
+  patient = kept_for("max-age 1h; wait-for-disk 10m")
+  expect outcome(play_until(patient, unsure, "30m20s"), "s") == "down"
+  expect outcome(play_until(patient, unsure, "31m"), "s") == "on b, losing 0s"
+  expect outcome(play_until(kept_for("max-age 4m"), unsure, "40m"), "s") == "down"
+}
+
+test "the host where a group last ran comes first if it's drained or has rebooted, but not before an order" {
+  script = "{unsure}; {each("22m drain b", "22m boot b")}"
+  expect outcome(play_until(kept_for("max-age 1h"), script, "26m"), "s") == "on b, losing 0s"
+
+  patient = kept_for("max-age 1h; wait-for-disk 10m")
+  expect outcome(play_until(patient, "{script}; 26m restore s a", "27m"), "s").starts_with("on a")
+}
+
+test "a left-behind disk still beats an older copy or a drained host's, and can be ordered" {
+  (extra, host) = each(
+    ("0s heal", "c"),
+    ("0s stall-copies", "a"),
+    ("10m drain c", "a"),
+    ("25m5s restore s a", "a"),
+  )
+  world = play_until(kept_for("max-age 1h"), "1m crash a; 20m crash b; 25m boot a; {extra}", "26m")
+  expect outcome(world, "s").starts_with("on {host}")
 }
 
 // A start that lacked the latest data, from `host`'s copies. `scenes` are the cluster a few
@@ -73,12 +107,24 @@ fn Takeover.had_older_disk_than(self, other: HostId) -> Bool {
   })
 }
 
+// Another group that's down may have the better claim to the host's memory.
+fn Takeover.has_room_to_spare(self, other: HostId) -> Bool {
+  scene = @scenes[0]
+  var needed = 0
+  for id, group in scene.closet.groups {
+    if scene.referee.runner(id) is none { needed += group.memory() }
+  }
+
+  needed <= scene.referee.free_memory(scene.closet, other)
+}
+
 fn try_upheaval(seed: Int) {
   for takeover in random_takeovers(seed) {
     for other, member in takeover.scenes[0].cluster.nodes {
       if not takeover.could_go_to(other) or not takeover.is_steady(other) { continue }
       expect other != takeover.last_host
-      expect member.is_drained or not takeover.had_older_disk_than(other)
+      if member.is_drained or not takeover.has_room_to_spare(other) { continue }
+      expect not takeover.had_older_disk_than(other)
     }
   }
 }

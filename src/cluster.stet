@@ -5,6 +5,7 @@
 // skip heartbeats, and each clock may change speed within the limit.
 import ./closet { Closet, GroupId }
 import ./handover { Shipment }
+import ./history { RunMark }
 import ./lease { HostId }
 import ./lease_safety { Election, LastRun }
 import ./node { Node, Notice, Poll, Reply, VolumeId }
@@ -266,8 +267,14 @@ pub fn Cluster.reboot(edit self, closet: Closet, host: HostId) {
   }
 }
 
-pub fn Cluster.accept_copy(edit self, host: HostId, volume: VolumeId, asked_at: Int) -> Bool {
-  is_accepted = @nodes[host].accept_copy(volume, asked_at)
+pub fn Cluster.accept_copy(
+  edit self,
+  host: HostId,
+  volume: VolumeId,
+  asked_at: Int,
+  run: RunMark,
+) -> Bool {
+  is_accepted = @nodes[host].accept_copy(volume, asked_at, run)
   prove every id in 0..@closet.groups.size { @election(id) == (old self).election(id) }
   is_accepted
 }
@@ -293,9 +300,15 @@ pub fn Cluster.order_move(edit self, id: GroupId, from: HostId, to: HostId) {
   prove every other in 0..@closet.groups.size { @election(other) == (old self).election(other) }
 }
 
-pub fn Cluster.accept_shipment(edit self, from: HostId, to: HostId, shipment: Shipment) -> Bool {
+pub fn Cluster.accept_shipment(
+  edit self,
+  from: HostId,
+  to: HostId,
+  shipment: Shipment,
+  runs: [RunMark],
+) -> Bool {
   now = @reading(to)
-  is_accepted = @nodes[to].accept_shipment(from, shipment, now)
+  is_accepted = @nodes[to].accept_shipment(from, shipment, runs, now)
   prove every id in 0..@closet.groups.size { @election(id) == (old self).election(id) }
   is_accepted
 }

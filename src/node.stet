@@ -8,6 +8,7 @@ part node_moves, node_waits
 import ./closet { Closet, GroupId }
 import ./disk_wait { DiskWait, WaitNews }
 import ./handover { Arrival, Departure, Shipment, Stage }
+import ./history { History, RunMark }
 import ./lease { HostId, Vote, is_majority }
 import ./obstacle { Obstacle }
 import ./plan { Layout, Plan, Readiness, View }
@@ -32,12 +33,14 @@ pub data Poll {
   remarks: List<Remark> = [],
 }
 
-// `standings` has an entry for each group. So does `waits`, unless no group has a wait.
+// `standings` and `histories` have an entry for each group. So does `waits`, unless no group has a
+// wait.
 pub data Reply {
   asked_at: Int,
   sent_at: Int,
   votes: List<(GroupId, Vote)>,
   standings: List<Standing>,
+  histories: Frozen<List<History>>,
   is_drained: Bool,
   waits: Frozen<List<WaitNews?>>?,
 }
@@ -47,6 +50,7 @@ pub data Standing {
   phase: Phase,
   readiness: Readiness,
   stands_aside: Bool,
+  has_order: Bool,
   awaits_move: Bool,  // it's ready for the group to move here
   bound_to: HostId?,
   has_promised: Bool,  // it's bound by a promise, and not just by a reservation
@@ -98,8 +102,9 @@ pub type Node {
   pub readonly me: HostId,
   pub readonly replicas: List<Replica>,
   pub readonly is_drained: Bool = false,
+  pub readonly histories: Frozen<List<History>>,  // by group; the replies share it
   may_have_latest: List<Bool>,  // by group; it's only a guess, which the lease has to confirm
-  waits: List<DiskWait?>,       // by group
+  waits: List<DiskWait?>,  // by group
   has_waits: Bool,
   steadiness: Steadiness,
   memory: Memory,
@@ -135,6 +140,7 @@ pub fn Node.new(closet: Closet, me: HostId, now: Int) -> Node {
   Node {
     me,
     replicas: closet.groups.map(group => Replica(closet, group, me, now)),
+    histories: Frozen.of(closet.groups.map(group => History(group, closet.hosts.size))),
     may_have_latest: closet.groups.map(group => group.home == me),
     waits: closet.groups.map(group => {
       if group.wait() == 0 { return none }
@@ -224,6 +230,7 @@ pub fn Node.answer(edit self, from: HostId, poll: Poll, now: Int) -> Reply {
     sent_at: now,
     votes,
     standings,
+    histories: @histories,
     is_drained: @is_drained,
     waits: @wait_news(from, now),
   }
@@ -246,6 +253,9 @@ pub fn Node.receive(edit self, from: HostId, take reply: Reply) {
   @steadiness.note_contact(reply.asked_at)
   for id, standing in reply.standings {
     if standing.phase is :running { @steadiness.note_running_elsewhere(id, reply.asked_at) }
+    if reply.histories[id].last_run.is_after(@histories[id].last_run) {
+      @histories.edit_value(all => all[id].note_run(reply.histories[id].last_run))
+    }
   }
 
   @memory.heard_at[from] = reply.sent_at
@@ -257,8 +267,16 @@ pub fn Node.may_send_copy(self, volume: VolumeId, now: Int) -> Bool {
   @replicas[volume.group].lease.may_be_running(now)
 }
 
-pub fn Node.accept_copy(edit self, volume: VolumeId, asked_at: Int) -> Bool {
-  @replicas[volume.group].accept_copy(volume.index, asked_at)
+pub fn Node.accept_copy(edit self, volume: VolumeId, asked_at: Int, run: RunMark) -> Bool {
+  if not @replicas[volume.group].accept_copy(volume.index, asked_at) { return false }
+  @note_copy(volume, run)
+  true
+}
+
+// Most copies come from the same run as the one before, and editing would copy all the histories.
+fn Node.note_copy(edit self, volume: VolumeId, run: RunMark) {
+  if @histories[volume.group].disks[volume.index] == run { return }
+  @histories.edit_value(all => all[volume.group].note_copy(volume.index, run))
 }
 
 pub fn Node.order_restore(edit self, id: GroupId, now: Int) { @replicas[id].order_restore(now) }
@@ -318,6 +336,7 @@ pub fn Node.tick(edit self, closet: Closet, now: Int) -> List<Notice> {
     if @try_to_start(id, now) is some(basis) {
       notices.push(:start(id, basis))
       @steadiness.note_start(id, now)
+      @histories.edit_value(all => all[id].note_start(@replicas[id].lease, now))
     }
 
     if @replicas[id].phase is :running {
@@ -536,10 +555,34 @@ fn Node.view(self, take layout: Layout, now: Int) -> View {
     })),
     standing_aside,
     drained,
+    outdone: @outdone_disks(now),
   }
 
   view.at_risk = @groups_at_risk(view, now)
   view
+}
+
+// The owner's order is for a host's disks as they are, so nothing outdoes those.
+fn Node.outdone_disks(self, now: Int) -> Map<(HostId, GroupId), List<HostId>> {
+  var outdone = Map<(HostId, GroupId), List<HostId>>()
+  for host in 0..@memory.replies.size {
+    theirs = @histories_of(host) else continue
+    for id, held in theirs.value {
+      if held.last_run.host == host { continue }
+      if @heard(host, id)?.has_order else @replicas[id].has_order(now) { continue }
+      for other in 0..@memory.replies.size {
+        if @histories_of(other) is some(others) and held.is_outdone_by(host, others[id]) {
+          outdone.get_or_insert((host, id), []).push(other)
+        }
+      }
+    }
+  }
+
+  outdone
+}
+
+fn Node.histories_of(self, host: HostId) -> Frozen<List<History>>? {
+  if host == @me { @histories } else { @memory.replies[host]?.histories }
 }
 
 // This node's own groups come first, so that its plans count all the memory that it has in use.
@@ -586,7 +629,7 @@ fn Node.readiness(self, id: GroupId, now: Int) -> Readiness {
   latest_start = max(takeover_ends, earliest_start + @steadiness.longest_gap())
   will_last = replica.basis_in_copies(latest_start) is not none
   if not will_last and replica.basis_in_copies(earliest_start) is none { return :unready }
-  if @has_moving_disks(id) {
+  if @ranks_as_latest(id) {
     :has_latest
   } else if will_last {
     :has_copies
@@ -595,10 +638,19 @@ fn Node.readiness(self, id: GroupId, now: Int) -> Readiness {
   }
 }
 
+// As far as it knows, the group last ran on its disks, or on those that its last copy was made
+// from. Unless the votes confirm that, they're still held to the rules for copies.
+fn Node.ranks_as_latest(self, id: GroupId) -> Bool {
+  @may_have_latest[id]
+    or @histories[id].last_run.host == @me
+    or (@replicas[id].has_last_copy() and @histories[id].is_up_to_date())
+}
+
 // A host that stands aside is only passed over by a node that's settled itself, and whose copies
 // will last until the start, which is a heartbeat after the asking.
 fn Node.readiness_to_ask(self, id: GroupId, now: Int, asks_at: Int) -> Readiness {
   passes_over = not @may_have_latest[id]
+    and @histories[id].last_run.host != @me
     and @memory.replies.any(reply => reply is some(latest) and latest.standings[id].stands_aside)
   if not passes_over { return @readiness(id, now) }
   if not @is_settled(@replicas[id].lease.timing, now) { return :unready }
@@ -632,6 +684,7 @@ fn Node.standing(self, id: GroupId, now: Int) -> Standing {
       @readiness_to_ask(id, now, next_heartbeat)
     },
     stands_aside,
+    has_order: @replicas[id].has_order(now),
     awaits_move: @replicas[id].arrival is some(arrival) and arrival.is_ready(held.timing, now),
     bound_to: promised else @reserved_for(id, now),
     has_promised: promised is not none,

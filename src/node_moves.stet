@@ -29,8 +29,17 @@ pub fn Node.shipment(self, id: GroupId, to: HostId, asked_at: Int, now: Int) -> 
   Shipment { group: id, asked_at, age: 0, is_last: false }
 }
 
-pub fn Node.accept_shipment(edit self, from: HostId, shipment: Shipment, now: Int) -> Bool {
-  @replicas[shipment.group].accept_shipment(from, shipment, now)
+// `runs` gives the run that each of the disks comes from.
+pub fn Node.accept_shipment(
+  edit self,
+  from: HostId,
+  shipment: Shipment,
+  runs: [RunMark],
+  now: Int,
+) -> Bool {
+  if not @replicas[shipment.group].accept_shipment(from, shipment, now) { return false }
+  for index, run in runs { @note_copy(VolumeId { group: shipment.group, index }, run) }
+  true
 }
 
 // A host that never heard that its move finished can't displace one that's moving the group on.
@@ -38,15 +47,6 @@ fn Node.reserve(edit self, id: GroupId, host: HostId, now: Int) {
   held = @replicas[id].lease
   if @reserved_for(id, now) is some(other) and other != host and held.promise.to != host { return }
   @memory.reservations[id] = Reservation { host, until: now + held.timing.safe_wait() }
-}
-
-// It can't prove that its disks are the latest, but they're a last copy, or what one was made from.
-fn Node.has_moving_disks(self, id: GroupId) -> Bool {
-  if @replicas[id].has_last_copy() { return true }
-  @steadiness.was_moving(id)
-    and not @memory.replies.any(
-      reply => reply is some(latest) and latest.standings[id].readiness is :has_latest
-    )
 }
 
 fn Node.stop_notice(self, id: GroupId) -> Notice {

@@ -19,6 +19,9 @@ pub data View {
   standing_aside: Set<(HostId, GroupId)> = Set(),
   drained: List<HostId> = [],
   at_risk: List<GroupId> = [],  // These have a place, but keep the room for their prepared moves.
+
+  // For each disk that a group has left behind, the hosts that have newer data.
+  outdone: Map<(HostId, GroupId), List<HostId>> = Map(),
 }
 
 // Where each group runs afterward, or none if it stays down. `spare_rooms` are for the groups that
@@ -143,7 +146,7 @@ pub fn rescue(closet: Closet, view: View, fallbacks: [HostId?]) -> Plan {
     if plan.places[id] is none and view.has_latest(id, host) { keeps_room[host] = true }
   }
 
-  plan.take_over(closet, view, fallbacks, (id, host) => {
+  plan.take_over_from_newer_data(closet, view, fallbacks, (id, host) => {
     view.can_start(id, host) and not view.stands_aside(id, host) and not keeps_room[host]
   })
 
@@ -153,6 +156,59 @@ pub fn rescue(closet: Closet, view: View, fallbacks: [HostId?]) -> Plan {
   }
 
   plan
+}
+
+// A group that would start from a disk that it left behind goes to newer data instead. It has the
+// first pick of the room there, unless that displaces a more important group or leaves a planned
+// one down. Then it only gets what's left over.
+fn Plan.take_over_from_newer_data(
+  edit self,
+  closet: Closet,
+  view: View,
+  fallbacks: [HostId?],
+  may_go: fn(GroupId, HostId) -> Bool,
+) {
+  require @places.size == closet.groups.size
+
+  claim adds_what_fits(closet, old @places, @places)
+
+  before = copy self
+  @take_over(closet, view, fallbacks, may_go)
+  newer = view.newer_hosts(before.places, @places)
+  last = newer.find_last_where(hosts => not hosts.is_empty()) else return
+
+  var favored = copy before
+  favored.spare_rooms = view.spare_rooms(fallbacks)
+  favored.fill(closet, (id, host) => newer[id].has(host) and may_go(id, host))
+  favored.take_over(closet, view, fallbacks, may_go)
+  is_harmless = every id, place in @places {
+    place is none
+      or if id < last and newer[id].is_empty() {
+        favored.places[id] == place
+      } else {
+        favored.places[id] is not none or (id > last and fallbacks[id] is none)
+      }
+  }
+
+  if is_harmless { self = favored }
+
+  // The newer data may have been left behind too, so a group can be passed on from host to host.
+  for _ in closet.hosts {
+    invariant adds_what_fits(closet, before.places, @places)
+
+    still_newer = view.newer_hosts(before.places, @places)
+    var shifted = copy before
+    shifted.spare_rooms = view.spare_rooms(fallbacks)
+    for id, place in @places {
+      if before.places[id] is none and place is some(host) { shifted.spare_rooms.push((host, id)) }
+    }
+
+    shifted.fill(closet, (id, host) => still_newer[id].has(host) and may_go(id, host))
+    if shifted.places == before.places { return }
+    shifted.spare_rooms.clear()
+    shifted.fill(closet, (id, host) => @places[id] == host)
+    self = shifted
+  }
 }
 
 // Drained hosts only get what the others can't hold. The prepared plans know nothing of drains, so
@@ -168,7 +224,7 @@ fn Plan.take_over(
 
   claim adds_what_fits(closet, old @places, @places)
 
-  @spare_rooms = view.at_risk.filter_map(id => some((try fallbacks[id], id)))
+  @spare_rooms = view.spare_rooms(fallbacks)
   if not view.drained.is_empty() {
     var spared = copy self
     spared.fill(closet, (id, host) => {
@@ -240,6 +296,20 @@ fn View.is_sure(self, id: GroupId, host: HostId, fallback: HostId?) -> Bool {
 // The host can take the group in place of a drained one.
 fn View.relieves(self, id: GroupId, host: HostId, fallback: HostId?) -> Bool {
   not @drained.has(host) and @is_sure(id, host, fallback)
+}
+
+fn View.spare_rooms(self, fallbacks: [HostId?]) -> List<(HostId, GroupId)> {
+  @at_risk.filter_map(id => some((try fallbacks[id], id)))
+}
+
+// For each group that `after` has placed on a disk that it left behind, the hosts with newer data
+// that aren't drained.
+fn View.newer_hosts(self, before: [HostId?], after: [HostId?]) -> List<List<HostId>> {
+  List.filled_by(after.size, id => {
+    (none, some(host)) = (before[id], after[id]) else return []
+    others = @outdone.get((host, id)) else return []
+    others.filter(other => not @drained.has(other))
+  })
 }
 
 fn View.stands_aside(self, id: GroupId, host: HostId) -> Bool { @standing_aside.has((host, id)) }

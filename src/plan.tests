@@ -110,3 +110,45 @@ test "a drained host only gets its own groups, and what's needed to keep a plann
   expect rescue_sparing_b(tight, [:has_copies, :unready], [1, 2]) == [1, 2]
   expect rescue_sparing_b(tight, [:has_copies, :unready], [1, none]) == [2, none]
 }
+
+// Host b has failed. Group 1 left its disk behind on a, and c has a newer copy and room for one
+// group.
+fn rescue_past_a(on_a: List<Readiness>, fallbacks: [HostId?]) -> List<HostId?> {
+  sample = three_hosts([
+    "s; on a; memory 3G; stateless",
+    "t; on b; memory 3G; stateless",
+    "u; on c; memory 3G; stateless",
+  ])
+  var view = View {
+    layout: Layout { is_up: [true, false, true], places: [none, none, none] },
+    readiness: [on_a, List.filled(3, Readiness.unready), List.filled(3, Readiness.has_copies)],
+    outdone: Map.of_pairs([((0, 1), [2])]),
+  }
+
+  if fallbacks[0] is none { view.readiness[2][0] = :unready }
+  rescue(sample, view, fallbacks).places
+}
+
+test "newer data gets the room, unless a more important or a planned group needs it" {
+  only_t: List<Readiness> = [:unready, :has_copies, :unready]
+  expect rescue_past_a([:unready, :has_copies, :has_copies], [none, 0, 2]) == [none, 2, 0]
+  expect rescue_past_a(only_t, [none, 0, none]) == [none, 2, none]
+  expect rescue_past_a(only_t, [none, 0, 2]) == [none, 0, 2]
+  expect rescue_past_a(only_t, [2, 0, none]) == [2, 0, none]
+}
+
+test "a group is passed on to the newest data, even if another has to stay on its old disk" {
+  sample = closet_of(
+    "host a; memory 4G; host b; memory 1G; host c; memory 1G; host d; memory 1G;"
+      + "service s; on a; memory 1G; stateless; service t; on a; memory 1G; stateless;"
+      + "service u; on a; memory 1G; stateless"
+  )
+  (yes, no) = (Readiness.has_copies, Readiness.unready)
+  view = View {
+    layout: Layout { is_up: [true, true, true, true], places: [none, none, none] },
+    readiness: [[yes, yes, no], [yes, no, no], [yes, no, no], [no, yes, yes]],
+    outdone: Map.of_pairs([((0, 0), [1, 2]), ((1, 0), [2]), ((0, 1), [3])]),
+  }
+
+  expect rescue(sample, view, [0, 0, 3]).places == [2, 0, 3]
+}

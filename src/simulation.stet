@@ -6,6 +6,7 @@ import ./closet { Closet, GroupId }
 import ./cluster { Cluster, SentPoll, SentReply }
 import ./event { Action, Event }
 import ./handover { Shipment }
+import ./history { RunMark }
 import ./lease { HostId }
 import ./moves { Refusal }
 import ./network { Network }
@@ -42,8 +43,8 @@ pub data Entry { at: Int, happening: Happening }
 type Message =
   | poll(Poll)
   | reply(Reply)
-  | disk(VolumeId, asked_at: Int, snapshot: Snapshot)
-  | shipment(Shipment, List<Snapshot>)
+  | disk(VolumeId, asked_at: Int, run: RunMark, snapshot: Snapshot)
+  | shipment(Shipment, List<RunMark>, List<Snapshot>)
 
 type Work =
   | act(Action)
@@ -104,7 +105,7 @@ spec fn was_sent(cluster: Cluster, from: HostId, to: HostId, message: Message) -
   match message {
     :poll(poll) => cluster.polls.has(SentPoll { from, poll })
     :reply(reply) => cluster.replies.has(SentReply { from, to, reply })
-    :disk(_, _, _) | :shipment(_, _) => true
+    :disk(_, _, _, _) | :shipment(_, _, _) => true
   }
 }
 
@@ -275,7 +276,9 @@ fn Simulation.deliver(edit self, from: HostId, to: HostId, take message: Message
       @send(to, from, :reply(reply))
       for volume in poll.wants_copies {
         if @network.carries_copies and @cluster.nodes[to].may_send_copy(volume, now) {
-          @send(to, from, :disk(volume, poll.sent_at, @referee.snapshot(volume.group, to, @now)))
+          mark = @cluster.nodes[to].histories[volume.group].disks[volume.index]
+          snapshot = @referee.snapshot(volume.group, to, @now)
+          @send(to, from, :disk(volume, poll.sent_at, mark, snapshot))
         }
       }
 
@@ -284,10 +287,12 @@ fn Simulation.deliver(edit self, from: HostId, to: HostId, take message: Message
       }
     }
     :reply(reply) => @cluster.receive(from, to, reply)
-    :disk(volume, asked_at, snapshot) => if @cluster.accept_copy(to, volume, asked_at) {
+    :disk(volume, asked_at, mark, snapshot) => if @cluster.accept_copy(to, volume, asked_at, mark) {
       @referee.store(volume.group, volume.index, to, snapshot)
     }
-    :shipment(shipment, snapshots) => if @cluster.accept_shipment(from, to, shipment) {
+    :shipment(shipment, marks, snapshots) => if @cluster.accept_shipment(
+      from, to, shipment, marks,
+    ) {
       for index, snapshot in snapshots { @referee.store(shipment.group, index, to, snapshot) }
       if shipment.is_last { @referee.note_last_copy(shipment.group, to) }
     }
@@ -299,7 +304,7 @@ fn Simulation.ship(edit self, id: GroupId, from: HostId, to: HostId, asked_at: I
   shipment = @cluster.nodes[from].shipment(id, to, asked_at, @reading(from)) else return
   snapshots = @referee.snapshots(id, from, @now)
   if @network.carries_copies or snapshots.is_empty() {
-    @send(from, to, :shipment(shipment, snapshots))
+    @send(from, to, :shipment(shipment, @cluster.nodes[from].histories[id].disks, snapshots))
   }
 }
 

@@ -76,9 +76,6 @@ pub fn Steadiness.note_moving(edit self, id: GroupId, now: Int) {
   @outages[id].moving_at = now
 }
 
-// The last that this node knows of the group is that it was moving it away.
-pub fn Steadiness.was_moving(self, id: GroupId) -> Bool { @outages[id].moving_at is not none }
-
 pub fn Steadiness.note_running_elsewhere(edit self, id: GroupId, at: Int) {
   if at > @outages[id].since { @outages[id] = Outage { since: at } }
 }
