@@ -11,10 +11,12 @@ import ./units { second }
 const home_file: [u8] = embed "../examples/home.closet"
 const late_file: [u8] = embed "../test/late.closet"
 const third_file: [u8] = embed "../test/third.closet"
+const room_file: [u8] = embed "../test/room.closet"
 
 pub fn home_closet() -> Closet { closet_of(home_file.utf8_lossy()) }
 pub fn late_closet() -> Closet { closet_of(late_file.utf8_lossy()) }
 pub fn third_closet() -> Closet { closet_of(third_file.utf8_lossy()) }
+pub fn room_closet() -> Closet { closet_of(room_file.utf8_lossy()) }
 
 // Hosts a, b and c have 4G each, and only a and c have the radio.
 pub fn three_hosts(services: [Str]) -> Closet {
