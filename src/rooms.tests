@@ -1,5 +1,10 @@
 // The memory that's kept for a waiting group, tried from end to end.
-import ./closet { Host }
+import random
+import ./closet { Closet, GroupId, Host }
+import ./event { Event }
+import ./lease { HostId }
+import ./referee { Run }
+import ./simulation { Simulation }
 import ./samples { outcome, play_until, room_closet }
 
 test "a less important group doesn't take the room beside a waiting group's latest disks" {
@@ -17,4 +22,67 @@ test "a less important group doesn't take the room beside a waiting group's late
 
   expect outcome(play_until(sample, script, "12m30s"), "photos") == "on nuc, losing 0s"
   expect outcome(play_until(sample, script, "14m"), "game") == "on mini, losing 0s"
+}
+
+// Every disk has a wait that outlasts several failures, and the hosts have little memory to spare.
+fn crowded_closet(edit rng: random.Rng) -> Closet {
+  var sample = samples.lenient_closet(edit rng)
+  for edit host in sample.hosts { host.memory = rng.below(4) }
+  for edit group in sample.groups {
+    sample.hosts[group.home].memory += group.memory()
+    for edit service in group.services {
+      edit storage = service.storage else continue
+      if rng.chance(0.7) { storage.wait = rng.between(3, 6) * sample.timing.takeover() }
+    }
+  }
+
+  sample
+}
+
+// The group's last run to have started by then.
+fn run_at(world: Simulation, id: GroupId, at: Int) -> read Run {
+  world.referee.runs[id].last_where(run => run.started <= at) else panic("every group has a run 0")
+}
+
+fn free_memory_at(world: Simulation, host: HostId, at: Int) -> Int {
+  var free = Int(world.closet.hosts[host].memory)
+  for id, group in world.closet.groups {
+    run = run_at(world, id, at)
+    if run.host == host and at < (run.ended else at + 1) { free -= group.memory() }
+  }
+
+  free
+}
+
+// The first group's home relapses while the others fail at random. A group that starts on a host
+// must leave the room there for any more important one that's waiting, and last ran there.
+fn try_return_beside(seed: Int) {
+  var rng = random.new(seed)
+  sample = crowded_closet(edit rng)
+  home = sample.groups[0].home
+  var events = samples.random_outages(sample, home, 3, edit rng)
+  relapse = events[4].at
+  events.push(Event { at: relapse, action: :crash(rng.below(sample.hosts.size)) })
+  events += samples.random_upheaval(sample, edit rng).filter(planned => planned.at > relapse)
+  world = simulation.run(sample, events, relapse + 8 * sample.timing.takeover(), seed)
+  expect world.referee.violations == []
+  for entry in world.log {
+    :started(host, id, _, _) = entry.happening else continue
+    free = free_memory_at(world, host, entry.at)
+    for waiting, group in sample.groups[..id] {
+      last = run_at(world, waiting, entry.at)
+      ended = last.ended else continue
+      if last.host == host and ended <= entry.at < ended + group.wait() {
+        expect not (free < group.memory() <= free + sample.groups[id].memory())
+      }
+    }
+  }
+}
+
+test "no start takes the room beside the latest disks of a more important group that's waiting" (
+  seed: Int,
+) {
+  set_time_limit(120s)
+  var seeds = random.new(seed)
+  for _ in 0..10 { try_return_beside(seeds.below(1_000_000_000)) }
 }
