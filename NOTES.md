@@ -101,6 +101,8 @@
 - A waiting group keeps its room from other takeovers and from `restore`, but not from a move, and
   `run` counts that room as used. It keeps none where its copy will be too old by the end of the
   wait. It also keeps it while it's back on a host that stands aside.
+- While a group waits, a less important one never takes the room beside its latest disks, on a host
+  that's back, even by an order. That holds if the host stands aside, or can't be sure of its disks.
 - During a wait, a host that stands aside still takes its group back, unless another has an order to
   `restore` it.
 - After a failed move, a disk or a last copy that only counts as a copy has to wait like any other.

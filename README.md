@@ -96,7 +96,8 @@ stop arriving, the old host asks for the votes again.
 With `wait-for-disk`, each voter counts the wait from the end of its last promise, and a host only
 starts from a copy once its own count and those of all the voters that it hears are over. It also
 counts from its own boot. Until then it keeps the group's room, but doesn't ask for the votes, so
-they stay free for the host with the latest disks.
+they stay free for the host with the latest disks. Once that host is back, it leaves room for the
+group too, and turns away less important ones.
 
 In src/, the rules are in `lease`, `replica`, `history`, `steadiness`, `handover`, `disk_wait`,
 `node` and `plan`. `cluster` holds the nodes, `simulation` runs them, `orders` and `moves` answer the
@@ -202,6 +203,8 @@ None of this says which disk is chosen. That's only tested.
   the group last ran, or uses a left-behind disk beside newer data that has room to spare. Takeovers
   that start within six heartbeats of an event aren't judged. That in storms, the nodes put any two
   disks' runs in their true order.
+- That when machines fail at random, no start takes the room beside the latest disks of a more
+  important group that's waiting.
 - What `drain` and `refill` move, and that protected services come back as soon with hosts drained.
 - (2) That no node takes a disk for younger than it truly is, and that each start on an owner's
   order had one that was given while the service was down, in random storms.

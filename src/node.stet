@@ -3,7 +3,7 @@
 // At every heartbeat it polls all the nodes, itself included, and their replies bring it votes and
 // news. It keeps a group running while a majority votes for that, and it asks for the groups that
 // run nowhere if the plan gives them to it. If it keeps failing, it stands aside for the others.
-part node_moves, node_waits
+part node_moves, node_rooms, node_waits
 
 import ./closet { Closet, GroupId }
 import ./disk_wait { DiskWait, WaitNews }
@@ -85,6 +85,8 @@ data Memory {
   fallbacks: List<Fallback>,
   reservations: List<Reservation?>,  // by group
   keeps_room_for: Set<GroupId> = Set(),
+  awaited_here: List<GroupId> = [],   // They're waiting, and their latest disks are here.
+  crowded_out: Set<GroupId> = Set(),  // They don't fit beside those.
 }
 
 fn Memory.new(closet: Closet, now: Int) -> Memory {
@@ -351,6 +353,7 @@ pub fn Node.tick(edit self, closet: Closet, now: Int) -> List<Notice> {
   @review_moves(closet, now)
   if @memory.has_majority_since is none { return notices }
   layout = @layout(now)
+  @review_latest_disks(closet, layout, now)
   if layout.places.has(none) {
     view = @view(layout, now)
     @prepare_plans(closet, view.expected_layout(), now)
@@ -378,6 +381,7 @@ pub fn Node.obstacle(self, closet: Closet, id: GroupId, now: Int) -> Obstacle? {
 
   var others = Plan { places: @layout(now).places }
   for waiting in @memory.keeps_room_for { others.places[waiting] = @me }
+  for waiting in @awaited_before(id) { others.places[waiting] = @me }
   others.places[id] = none
 
   // A move may have only just taken a room that was being kept.
@@ -495,6 +499,7 @@ fn Node.may_ask(self, closet: Closet, layout: Layout, id: GroupId, now: Int) -> 
   (@is_settled(closet.timing, now) or @may_have_latest[id])
     and not @should_hold_back(closet, layout, id, now)
     and @promised_to(id, now).all(host => host == @me)
+    and @leaves_room_for(closet, id, @awaited_before(id))
 }
 
 // No lease has changed, and nothing has started or stopped.
@@ -649,6 +654,7 @@ fn Node.ranks_as_latest(self, id: GroupId) -> Bool {
 // A host that stands aside is only passed over by a node that's settled itself, and whose copies
 // will last until the start, which is a heartbeat after the asking.
 fn Node.readiness_to_ask(self, id: GroupId, now: Int, asks_at: Int) -> Readiness {
+  if @memory.crowded_out.has(id) { return :unready }
   passes_over = not @may_have_latest[id]
     and @histories[id].last_run.host != @me
     and @memory.replies.any(reply => reply is some(latest) and latest.standings[id].stands_aside)
