@@ -4,6 +4,7 @@ import server/scenarios { CommandResult, run_command }
 const home: [u8] = embed "../examples/home.closet"
 const waits: [u8] = embed "../test/waits.closet"
 const late: [u8] = embed "../test/late.closet"
+const room: [u8] = embed "../test/room.closet"
 const home_check: [u8] = embed "../test/expected/check.txt"
 const home_run: [u8] = embed "../test/expected/run.txt"
 const refused: [u8] = embed "../test/expected/refused.txt"
@@ -25,6 +26,10 @@ const back_in_time: [u8] = embed "../test/expected/back_in_time.txt"
 const power_cut: [u8] = embed "../test/expected/power_cut.txt"
 const wait_skipped: [u8] = embed "../test/expected/wait_skipped.txt"
 const moved_at_once: [u8] = embed "../test/expected/moved_at_once.txt"
+const room_not_drained: [u8] = embed "../test/expected/room_not_drained.txt"
+const room_refused: [u8] = embed "../test/expected/room_refused.txt"
+const room_shared: [u8] = embed "../test/expected/room_shared.txt"
+const room_given_up: [u8] = embed "../test/expected/room_given_up.txt"
 const two_hosts = "host a\nmemory 1G\nhost b\nmemory 1G\nservice s\non a\nmemory 1G\nstateless\n"
 
 const tight = "host a; memory 12G; host b; memory 4G; host c; memory 3G;"
@@ -49,6 +54,7 @@ fn with_tool(scene: fn()) {
     ("home", home),
     ("waits", waits),
     ("late", late),
+    ("room", room),
     ("pair", two_hosts),
     ("trio", three_hosts.bytes),
     ("slow", slow_clock.bytes),
@@ -240,6 +246,23 @@ test "a service is taken over after its wait, and the run lasts that much longer
 
     scenarios.write_file("late", late.utf8_lossy().replace("disk 10m", "disk 90s"))
     expect run_command("run late '10m crash nuc'").stdout.contains("AT 0:14:30")
+  })
+}
+
+test "move and drain count a waiting group's room as used, while it's kept" with scenarios {
+  (game, arguments, report) = each<(Text, Text, [u8])>(
+    ("4G", "'12m drain pi' --until 13m", room_not_drained),
+    ("4G", "'12m move game mini' --until 21m", room_refused),
+    ("2G", "'12m move game mini' --until 21m", room_shared),
+    ("4G", "'12m boot nuc' '14m move game mini' --until 15m", room_given_up),
+  )
+  with_tool(() => {
+    scenarios.write_file(
+      "room",
+      room.utf8_lossy().replace("4G\n  stateless", "{game}\n  stateless"),
+    )
+    expect run_command("run room '10m crash nuc' {arguments}")
+      == CommandResult { stdout: report.utf8_lossy() }
   })
 }
 

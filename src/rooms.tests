@@ -24,6 +24,12 @@ test "a less important group doesn't take the room beside a waiting group's late
   expect outcome(play_until(sample, script, "14m"), "game") == "on mini, losing 0s"
 }
 
+test "a move that's under way gives up the room that a waiting group comes to need" {
+  world = play_until(room_closet(), "10m crash nuc; 10m10s move game mini", "21m")
+  expect outcome(world, "game") == "on pi, losing 0s"
+  expect outcome(world, "photos") == "on mini, losing 50m"
+}
+
 // Every disk has a wait that outlasts several failures, and the hosts have little memory to spare.
 fn crowded_closet(edit rng: random.Rng) -> Closet {
   var sample = samples.lenient_closet(edit rng)
