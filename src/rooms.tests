@@ -1,8 +1,10 @@
 // The memory that's kept for a waiting group, tried from end to end.
 import random
 import ./closet { Closet, GroupId, Host }
-import ./event { Event }
+import ./event { Action, Event }
 import ./lease { HostId }
+import ./plan { prepare_at_home }
+import ./protection { is_protected }
 import ./referee { Run }
 import ./simulation { Simulation }
 import ./samples { outcome, play_until, room_closet }
@@ -91,4 +93,39 @@ test "no start takes the room beside the latest disks of a more important group 
   set_time_limit(120s)
   var seeds = random.new(seed)
   for _ in 0..10 { try_return_beside(seeds.below(1_000_000_000)) }
+}
+
+// One machine crashes for good, and from then on the owner orders moves, drains and refills.
+fn try_moves_during_waits(seed: Int) {
+  var rng = random.new(seed)
+  sample = crowded_closet(edit rng)
+  (takeover, lost) = (sample.timing.takeover(), sample.groups[0].home)
+  end = 2 * takeover + samples.longest_wait(sample)
+  var events: List<Event> = [Event { at: takeover, action: :crash(lost) }]
+  for _ in 0..20 {
+    (host, id) = (rng.below(sample.hosts.size), rng.below(sample.groups.size))
+    move = Action.move(id, host, sample.groups[id].services[0].name)
+    orders: List<Action> = [move, move, move, :drain(host), :refill(host)]
+    at = rng.between(takeover, if rng.chance(0.5) { 2 * takeover } else { end })
+    events.push(Event { at, action: orders[rng.below(orders.size)] })
+  }
+
+  world = simulation.run(sample, events, end, seed)
+  expect world.referee.violations == []
+  plans = prepare_at_home(sample)
+  for id, group in sample.groups {
+    if group.home == lost and group.wait() > 0 and is_protected(sample, plans, id) {
+      expect world.referee.runs[id].size > 2
+    }
+  }
+}
+
+test "no move, drain or refill during its wait keeps a protected group down" (seed: Int) {
+  set_time_limit(120s)
+  var seeds = random.new(seed)
+  for _ in 0..10 { try_moves_during_waits(seeds.below(1_000_000_000)) }
+}
+
+test "a move doesn't take the room beside a waiting group's latest disks" {
+  try_return_beside(11244)
 }
