@@ -34,6 +34,7 @@
 10. A wait never delays a restart from disks that are known to be the latest.
 11. Unless the owner orders it, a takeover never begins from older data while the host where the
     group last ran is in touch, can run it and doesn't stand aside.
+12. A move never takes the room that's kept for a waiting group.
 
 ## Other rules
 - A copy's age counts up to the restart, so the safe wait and any `wait-for-disk` count against
@@ -98,9 +99,10 @@
   after a crash. Any restart, however brief, begins it again.
 - A host that boots during a wait only delays its own start. If the group was going to that host,
   it still does. A host that only has copies doesn't stand aside for its failures during the wait.
-- A waiting group keeps its room from other takeovers and from `restore`, but not from a move, and
-  `run` counts that room as used. It keeps none where its copy will be too old by the end of the
-  wait. It also keeps it while it's back on a host that stands aside.
+- A waiting group keeps its room from other takeovers, from `restore` and from moves. `move`, `drain`,
+  `refill` and `run` count that room as used, and a move that's under way gives it up. It's kept from
+  when the hosts have all lost touch with the group's, and while the group is back on a host that
+  stands aside. None is kept where its copy will be too old by the end of the wait.
 - While a group waits, a less important one never takes the room beside its latest disks, on a host
   that's back, even by an order. That holds if the host stands aside, or can't be sure of its disks.
 - During a wait, a host that stands aside still takes its group back, unless another has an order to

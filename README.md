@@ -69,7 +69,7 @@ Each is one argument: a time from the start, and then an action.
 | `stall-copies` | Disks are no longer copied. |
 | `heal` | The links, the messages and the copying all work again. |
 | `restore SERVICE HOST` | The owner accepts that host's copies of the service and all that move with it, however old, and skips any `wait-for-disk`. It's refused if they're still running anywhere. |
-| `move SERVICE HOST` | The service's group moves there, losing nothing, or the timeline says why it can't. By default that takes about 40s, with under 10s of downtime. An unfinished move ends after three takeover times, or when the group restarts any other way. |
+| `move SERVICE HOST` | The service's group moves there, losing nothing, or the timeline says why it can't. By default that takes about 40s, with under 10s of downtime. Memory that's kept for a waiting group counts as used. An unfinished move ends after three takeover times, or when the group restarts any other way. |
 | `drain HOST` | Its running groups move, as far as they fit elsewhere. From then on nothing can be moved to it, and it's the last resort of a takeover, even after a reboot. |
 | `refill HOST` | It's no longer drained, and the running groups that began the run there are moved back. |
 
@@ -205,6 +205,7 @@ None of this says which disk is chosen. That's only tested.
   disks' runs in their true order.
 - That when machines fail at random, no start takes the room beside the latest disks of a more
   important group that's waiting.
+- (12) That after one crash, no moves, drains or refills keep a protected group down past its wait.
 - What `drain` and `refill` move, and that protected services come back as soon with hosts drained.
 - (2) That no node takes a disk for younger than it truly is, and that each start on an owner's
   order had one that was given while the service was down, in random storms.

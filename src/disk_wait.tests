@@ -164,7 +164,7 @@ test "a group that goes back to an unsteady host keeps its room from one that's 
   expect play_script(sample, "{relapses}; 5m crash a", 17).referee.runner(0) == 1
 }
 
-test "a move doesn't wait, even for the room that another group is keeping" {
+test "a move is refused the room that a waiting group is keeping" {
   sample = three_hosts([
     "s; on a; memory 3G; max-age 1d; wait-for-disk 10m; copy b 0s ago every 5m",
     "u; on a; memory 1G; max-age 1d; copy b 0s ago",
@@ -174,7 +174,8 @@ test "a move doesn't wait, even for the room that another group is keeping" {
   events = ["1m crash a", "3m move v b"].map(text => event.parse(sample, text))
   world = play(sample, events, each(210..=222) * second, 1)
   expect not run_report.report(world).contains("only -")
-  expect play(sample, events, 4 * minute, 1).referee.runner(3) == 1
+  later = play(sample, events, 12 * minute, 1)
+  expect later.referee.runner(3) == 2 and later.referee.runner(0) == 1
 }
 
 test "a drained host is still the last resort after a wait" {

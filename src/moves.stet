@@ -7,7 +7,7 @@ import ./packing { Need }
 import ./plan
 
 // A host, as somewhere to move to. `free` is the memory that's left by the groups that are running
-// there or moving there.
+// there, moving there, or waiting with their room kept there.
 pub type Site = off | frozen | drained | open(free: Int)
 
 pub type Refusal = not_running | already_moving | already_there | blocked(Obstacle)

@@ -42,6 +42,7 @@ pub data Reply {
   standings: List<Standing>,
   histories: Frozen<List<History>>,
   is_drained: Bool,
+  contacts: Frozen<List<Bool>>,  // the hosts that it was in touch with at its last heartbeat
   waits: Frozen<List<WaitNews?>>?,
 }
 
@@ -78,7 +79,7 @@ data Memory {
   booted_at: Int,
   replies: List<Reply?>,  // the latest from each other host, while it's recent
   heard_at: List<Int?>,
-  was_in_touch: List<Bool>,
+  was_in_touch: Frozen<List<Bool>>,
   has_majority_since: Int? = none,
   planned_for: Layout? = none,
   plans: List<Plan> = [],  // for losing each host
@@ -94,7 +95,7 @@ fn Memory.new(closet: Closet, now: Int) -> Memory {
     booted_at: now,
     replies: List.filled(closet.hosts.size, none),
     heard_at: List.filled(closet.hosts.size, none),
-    was_in_touch: closet.hosts.map(_ => false),
+    was_in_touch: Frozen.of(closet.hosts.map(_ => false)),
     fallbacks: closet.groups.map(_ => Fallback { host: none, until: now }),
     reservations: List.filled(closet.groups.size, none),
   }
@@ -234,6 +235,7 @@ pub fn Node.answer(edit self, from: HostId, poll: Poll, now: Int) -> Reply {
     standings,
     histories: @histories,
     is_drained: @is_drained,
+    contacts: @memory.was_in_touch,
     waits: @wait_news(from, now),
   }
 }
@@ -384,7 +386,7 @@ pub fn Node.obstacle(self, closet: Closet, id: GroupId, now: Int) -> Obstacle? {
   for waiting in @awaited_before(id) { others.places[waiting] = @me }
   others.places[id] = none
 
-  // A move may have only just taken a room that was being kept.
+  // The plan may have kept a room where another group's latest disks are.
   free = max(others.free_memory(closet)[@me], 0)
   if group.memory() > free { return :no_room(group.memory(), free) }
   if @delay(id, now) > 0 { :waiting(group.wait()) } else { none }
@@ -409,7 +411,8 @@ fn Node.review_contacts(edit self, closet: Closet, now: Int) -> List<Notice> {
   for host, edit reply in @memory.replies {
     is_in_touch = reply is some(latest) and now < latest.asked_at + closet.timing.lease
     if not is_in_touch { reply = none }
-    if is_in_touch != replace(edit @memory.was_in_touch[host], is_in_touch) {
+    if is_in_touch != @memory.was_in_touch[host] {
+      @memory.was_in_touch.edit_value(all => { all[host] = is_in_touch })
       notices.push(if is_in_touch { :in_touch(host) } else { :lost_touch(host) })
     }
   }
@@ -463,14 +466,16 @@ fn Node.prepare_plans(edit self, closet: Closet, layout: Layout, now: Int) {
   }
 }
 
+fn Node.fallbacks(self, now: Int) -> List<HostId?> {
+  @memory.fallbacks.map(fallback => if now < fallback.until { fallback.host } else { none })
+}
+
 fn Node.ask_for_orphans(edit self, closet: Closet, view: View, now: Int) {
   proved require closet == @closet, @is_own_share(view.layout.places)
 
   claim @only_plans(old @replicas)
 
-  fallbacks =
-    @memory.fallbacks.map(fallback => if now < fallback.until { fallback.host } else { none })
-  places = plan.rescue(closet, view, fallbacks).places
+  places = plan.rescue(closet, view, @fallbacks(now)).places
 
   // The plan began from what this node has, which fits, and it only added what fits.
   prove plan.load(closet, view.layout.places, @me) <= closet.hosts[@me].memory
@@ -509,6 +514,8 @@ spec fn Node.only_plans(self, earlier: [Replica]) -> Bool {
       and (@replicas[id].phase is :running) == (before.phase is :running)
   }
 }
+
+pub fn Node.stands_aside(self, id: GroupId, now: Int) -> Bool { @steadiness.stands_aside(id, now) }
 
 // A former host that stands aside, and can't hear all the others, may only seem to be the last
 // resort. Asking would tie up the votes that its successor needs.

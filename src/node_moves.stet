@@ -57,6 +57,7 @@ fn Node.stop_notice(self, id: GroupId) -> Notice {
 fn Node.review_moves(edit self, closet: Closet, now: Int) {
   claim @only_plans(old @replicas)
 
+  kept = @rooms_kept_from_arrivals(closet, now)
   for id in 0..@replicas.size {
     if @replicas[id].departure is some(departure) {
       if departure.stage is :taking_back(_)
@@ -77,8 +78,14 @@ fn Node.review_moves(edit self, closet: Closet, now: Int) {
     }
 
     if @replicas[id].arrival is some(arrival) {
-      can_host = @memory.has_majority_since is not none and @expects_room(closet, id)
-      @replicas[id].follow_arrival(@is_still_coming(closet.timing, id, arrival, now), can_host)
+      fits = @expects_room(closet, id, kept)
+
+      // A last copy ranks as the latest disks, so the plans would give it even a kept room.
+      gives_up = arrival.has_last_copy and not fits and @expects_room(closet, id, [])
+      @replicas[id].follow_arrival(
+        is_still_coming: not gives_up and @is_still_coming(closet.timing, id, arrival, now),
+        can_host: fits and @memory.has_majority_since is not none,
+      )
     }
   }
 }
@@ -131,10 +138,16 @@ fn Node.should_take_back(self, id: GroupId, now: Int) -> Bool {
 }
 
 // The group fits once those that have stopped to move away have gone.
-fn Node.expects_room(self, closet: Closet, id: GroupId) -> Bool {
+fn Node.expects_room(self, closet: Closet, id: GroupId, kept: [GroupId]) -> Bool {
   var needed = 0
   for other, replica in @replicas {
     if other == id or replica.phase is :asking | :running | :stopping {
+      needed += closet.groups[other].memory()
+    }
+  }
+
+  for other in kept {
+    if other != id and @replicas[other].phase is :idle | :parked {
       needed += closet.groups[other].memory()
     }
   }
@@ -148,11 +161,13 @@ fn Node.ask_for_arrivals(edit self, closet: Closet, now: Int) {
 
   claim @only_plans(old @replicas)
 
+  kept = @rooms_kept_from_arrivals(closet, now)
   for id in 0..@replicas.size {
     arrival = @replicas[id].arrival else continue
     if arrival.has_last_copy
         and arrival.is_ready(closet.timing, now)
         and @are_votes_free(id, now)
+        and @leaves_room_for(closet, id, kept)
         and @can_add(closet, id) {
       @replicas[id].begin_asking()
     }

@@ -30,7 +30,7 @@ fn Simulation.drain(edit self, host: HostId) {
     .sorted()
     .filter(id => { @active_host(id) == host and @referee.moves[id] is none })
 
-  var sites = List.filled_by(@machines.size, other => @site(other))
+  var sites = List.filled_by(@machines.size, other => @site(other, groups))
   places = moves.fit(@closet, groups, host, sites)
 
   // The reasons for staying count all of this drain's moves, even those that are announced later.
@@ -69,7 +69,7 @@ fn Simulation.try_to_move(edit self, id: GroupId, to: HostId) -> Refusal? {
   from = @active_host(id) else return :not_running
   if @referee.moves[id] is not none { return :already_moving }
   if from == to { return :already_there }
-  if moves.obstacle_at(@closet, id, to, @site(to)) is some(found) { return :blocked(found) }
+  if moves.obstacle_at(@closet, id, to, @site(to, [id])) is some(found) { return :blocked(found) }
   @begin_move(id, from, to)
   none
 }
@@ -96,7 +96,8 @@ fn Simulation.active_host(self, id: GroupId) -> HostId? {
   none
 }
 
-fn Simulation.site(self, host: HostId) -> Site {
+// The host, as somewhere to move these groups to.
+fn Simulation.site(self, host: HostId, groups: [GroupId]) -> Site {
   match @machines[host].power {
     :off => :off
     :frozen => :frozen
@@ -104,7 +105,24 @@ fn Simulation.site(self, host: HostId) -> Site {
     :on => {
       // Takeovers leave no room for moves, so more than all of the memory can be spoken for.
       free = @referee.free_memory(@closet, host) - @referee.memory_moving_to(@closet, host)
-      :open(max(free, 0))
+      :open(max(free - @kept_memory(host, groups), 0))
     }
   }
+}
+
+// What the host keeps for other groups than these. It may not have heard that one has restarted,
+// and then only needs the room if the group is back on a host that stands aside.
+fn Simulation.kept_memory(self, host: HostId, groups: [GroupId]) -> Int {
+  var memory = 0
+  for id in @cluster.nodes[host].kept_rooms(@closet, @reading(host)) {
+    if groups.has(id) or @referee.moves[id]?.to == host { continue }
+    if @referee.runner(id) is some(runner)
+        and not @cluster.nodes[runner].stands_aside(id, @reading(runner)) {
+      continue
+    }
+
+    memory += @closet.groups[id].memory()
+  }
+
+  memory
 }

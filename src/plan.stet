@@ -298,7 +298,7 @@ fn View.relieves(self, id: GroupId, host: HostId, fallback: HostId?) -> Bool {
   not @drained.has(host) and @is_sure(id, host, fallback)
 }
 
-fn View.spare_rooms(self, fallbacks: [HostId?]) -> List<(HostId, GroupId)> {
+pub fn View.spare_rooms(self, fallbacks: [HostId?]) -> List<(HostId, GroupId)> {
   @at_risk.filter_map(id => some((try fallbacks[id], id)))
 }
 

@@ -1,13 +1,14 @@
 // The memory that's kept for a waiting group, tried from end to end.
 import random
-import ./closet { Closet, GroupId, Host }
+import ./closet { Closet, GroupId }
 import ./event { Action, Event }
 import ./lease { HostId }
 import ./plan { prepare_at_home }
 import ./protection { is_protected }
 import ./referee { Run }
 import ./simulation { Simulation }
-import ./samples { outcome, play_until, room_closet }
+import ./run_report
+import ./samples { outcome, play_until, room_closet, with_voters }
 
 test "a less important group doesn't take the room beside a waiting group's latest disks" {
   script = each(
@@ -17,11 +18,7 @@ test "a less important group doesn't take the room beside a waiting group's late
   )
 
   // With two more voters, the others have a majority without nuc.
-  var sample = room_closet()
-  for voter in 0..each(0, 2) {
-    sample.hosts.push(Host { name: "voter{voter}", memory: 0, devices: [], clock_error: 0 })
-  }
-
+  sample = with_voters(room_closet(), each(0, 2))
   expect outcome(play_until(sample, script, "12m30s"), "photos") == "on nuc, losing 0s"
   expect outcome(play_until(sample, script, "14m"), "game") == "on mini, losing 0s"
 }
@@ -29,6 +26,45 @@ test "a less important group doesn't take the room beside a waiting group's late
 test "a move that's under way gives up the room that a waiting group comes to need" {
   world = play_until(room_closet(), "10m crash nuc; 10m10s move game mini", "21m")
   expect outcome(world, "game") == "on pi, losing 0s"
+  expect outcome(world, "photos") == "on mini, losing 50m"
+}
+
+// The timeline's answer to the script's last event, which is at `end`.
+fn answer(sample: Closet, script: Str, end: Str) -> Text {
+  lines = run_report.report(play_until(sample, script, end)).cut_text("\n\n").0.lines()
+  lines[lines.size - 1][9..]
+}
+
+test "a refill counts a kept room as used" {
+  var sample = room_closet()
+  sample.groups[1].home = 1
+  expect answer(sample, "1m move game pi; 10m crash nuc; 12m refill mini", "12m")
+    == "game can't move to mini, since mini has only 2G left, of 4G needed"
+}
+
+test "a room is kept while its group is back on a host that stands aside, except from that group" {
+  relapse = "10m crash nuc; 11m boot nuc; 11m10s crash nuc; 11m20s boot nuc"
+  expect outcome(play_until(room_closet(), relapse, "11m30s"), "photos") == "on nuc, losing 0s"
+  expect answer(room_closet(), "{relapse}; 11m30s move game mini", "11m30s")
+    == "game can't move to mini, since mini has only 2G left, of 4G needed"
+  expect answer(room_closet(), "{relapse}; 11m30s drain nuc", "11m30s")
+    == "photos is moving from nuc to mini"
+  expect answer(room_closet(), "{relapse}; 12m move game mini", "12m")
+    == "game is moving from pi to mini"
+}
+
+test "a host that can't hear where a group is running keeps no room for it" {
+  script = each("10m cut nuc mini", "10m crash nuc; 11m cut nuc mini; 11m boot nuc")
+  world = play_until(room_closet(), "{script}; 12m move game mini", "13m")
+  expect outcome(world, "game") == "on mini, losing 0s"
+}
+
+test "a move doesn't get a kept room by a reboot there, or by its old host's failure" {
+  script = each(
+    "10m crash nuc; 12m boot mini; 12m move game mini",
+    "9m46s move game mini; 10m crash nuc; 10m20s crash pi",
+  )
+  world = play_until(with_voters(room_closet(), 2), script, "23m")
   expect outcome(world, "photos") == "on mini, losing 50m"
 }
 

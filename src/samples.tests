@@ -111,6 +111,16 @@ pub fn add_waits(edit sample: Closet, edit rng: random.Rng) {
   }
 }
 
+// Adds hosts that can run nothing, and only vote.
+pub fn with_voters(take sample: Closet, count: Int) -> Closet {
+  var larger = sample
+  for voter in 0..count {
+    larger.hosts.push(Host { name: "voter{voter}", memory: 0, devices: [], clock_error: 0 })
+  }
+
+  larger
+}
+
 pub fn without_waits(take sample: Closet) -> Closet {
   var hasty = sample
   for edit group in hasty.groups {
