@@ -5,6 +5,9 @@ const home: [u8] = embed "../examples/home.closet"
 const waits: [u8] = embed "../test/waits.closet"
 const late: [u8] = embed "../test/late.closet"
 const room: [u8] = embed "../test/room.closet"
+const two: [u8] = embed "../test/two.closet"
+const third: [u8] = embed "../test/third.closet"
+const four: [u8] = embed "../test/four.closet"
 const home_check: [u8] = embed "../test/expected/check.txt"
 const home_run: [u8] = embed "../test/expected/run.txt"
 const refused: [u8] = embed "../test/expected/refused.txt"
@@ -30,6 +33,10 @@ const room_not_drained: [u8] = embed "../test/expected/room_not_drained.txt"
 const room_refused: [u8] = embed "../test/expected/room_refused.txt"
 const room_shared: [u8] = embed "../test/expected/room_shared.txt"
 const room_given_up: [u8] = embed "../test/expected/room_given_up.txt"
+const stayed_up: [u8] = embed "../test/expected/stayed_up.txt"
+const stayed_up_of_four: [u8] = embed "../test/expected/stayed_up_of_four.txt"
+const stood_aside: [u8] = embed "../test/expected/stood_aside.txt"
+const copied_back: [u8] = embed "../test/expected/copied_back.txt"
 const two_hosts = "host a\nmemory 1G\nhost b\nmemory 1G\nservice s\non a\nmemory 1G\nstateless\n"
 
 const tight = "host a; memory 12G; host b; memory 4G; host c; memory 3G;"
@@ -55,6 +62,9 @@ fn with_tool(scene: fn()) {
     ("waits", waits),
     ("late", late),
     ("room", room),
+    ("two", two),
+    ("third", third),
+    ("four", four),
     ("pair", two_hosts),
     ("trio", three_hosts.bytes),
     ("slow", slow_clock.bytes),
@@ -262,6 +272,36 @@ test "move and drain count a waiting group's room as used, while it's kept" with
       room.utf8_lossy().replace("4G\n  stateless", "{game}\n  stateless"),
     )
     expect run_command("run room '10m crash nuc' {arguments}")
+      == CommandResult { stdout: report.utf8_lossy() }
+  })
+}
+
+test "a wait doesn't cost a host that stayed up its service" with scenarios {
+  (arguments, report) = each<(Text, [u8])>(
+    (
+      "two '5m isolate mini' '10m crash pi' '10m30s boot pi' '10m35s crash pi' '21m30s heal'",
+      stayed_up,
+    ),
+    ("four '5m crash nas' '10m isolate mini' '11m isolate pi' '21m heal'", stayed_up_of_four),
+  )
+  with_tool(() => {
+    expect run_command("run {arguments} --until 23m")
+      == CommandResult { stdout: report.utf8_lossy() }
+  })
+}
+
+test "a host that keeps failing still stands aside, and a refreshed disk ranks by schedule"
+    with scenarios {
+  (arguments, report) = each<(Text, [u8])>(
+    (
+      "'10m30s boot nuc' '10m33s crash nuc' '11m boot nuc' '11m3s crash nuc' '11m30s boot nuc' "
+        + "--until 13m",
+      stood_aside,
+    ),
+    ("'11h boot nuc' '11h30m crash mini' --until 11h32m", copied_back),
+  )
+  with_tool(() => {
+    expect run_command("run third '10m crash nuc' {arguments}")
       == CommandResult { stdout: report.utf8_lossy() }
   })
 }
