@@ -98,6 +98,20 @@ fn Takeover.is_steady(self, other: HostId) -> Bool {
   not @scenes.any(scene => stands_aside(scene, other, @id))
 }
 
+// At some point, the hosts that the new one was in touch with made a majority without the last one.
+fn Takeover.could_do_without_last_host(self) -> Bool {
+  @scenes.any(scene => {
+    var reached = 1
+    for other in 0..scene.machines.size {
+      if other != @host and other != @last_host and is_in_touch(scene, @host, other) {
+        reached += 1
+      }
+    }
+
+    2 * reached > scene.machines.size
+  })
+}
+
 // The group had left one of the disks behind, and all of the other host's are from later runs.
 fn Takeover.had_older_disk_than(self, other: HostId) -> Bool {
   scene = @scenes[0]
@@ -121,7 +135,9 @@ fn Takeover.has_room_to_spare(self, other: HostId) -> Bool {
 fn try_upheaval(seed: Int) {
   for takeover in random_takeovers(seed) {
     for other, member in takeover.scenes[0].cluster.nodes {
-      if not takeover.could_go_to(other) or not takeover.is_steady(other) { continue }
+      if not takeover.could_go_to(other) { continue }
+      if other == takeover.last_host { expect takeover.could_do_without_last_host() }
+      if not takeover.is_steady(other) { continue }
       expect other != takeover.last_host
       if member.is_drained or not takeover.has_room_to_spare(other) { continue }
       expect not takeover.had_older_disk_than(other)

@@ -1,4 +1,8 @@
 // When a host stands aside, tried from end to end.
+import random
+import ./event { Action, Event }
+import ./lease { HostId }
+import ./simulation
 import ./samples { home_closet, outcome, play_until }
 
 test "a host that stayed up keeps its services if the others flicker" {
@@ -7,4 +11,36 @@ test "a host that stayed up keeps its services if the others flicker" {
   for name in ["home-assistant", "photos", "cameras", "minecraft"] {
     expect outcome(world, name) == "on nuc, losing 0s"
   }
+}
+
+// One machine stays up. The others come and go, but too few at a time to be a majority without it.
+// The last ones to come stay, and are a majority with it.
+fn try_flickers(seed: Int) {
+  var rng = random.new(seed), sample = samples.lenient_closet(edit rng)
+  if rng.chance(0.5) { samples.add_waits(edit sample, edit rng) }
+  (keeper, hosts, takeover) = (sample.groups[0].home, sample.hosts.size, sample.timing.takeover())
+  var others = List.filled_by(hosts, host => HostId(host)).filter(host => host != keeper)
+  var events = List<Event>(), at = 0
+  for _ in 0..rng.between(2, 5) {
+    scales = [sample.timing.lease, takeover, 3 * takeover + samples.longest_wait(sample)]
+    at += rng.below(scales[rng.below(3)])
+    events += others.map(host => Event { at, action: :crash(host) })
+    at += rng.below(scales[rng.below(3)])
+    rng.shuffle(edit others)
+    events += others[..hosts / 2].map(host => Event { at, action: :boot(host) })
+  }
+
+  world = simulation.run(sample, events, at + takeover, seed)
+  expect world.referee.violations == []
+  for id, group in sample.groups {
+    if group.home != keeper { continue }
+    expect world.referee.runs[id].all(run => run.host == keeper)
+    expect world.referee.runner(id) == keeper
+  }
+}
+
+test "a host that every majority needs keeps its groups, and soon restarts them, wait or no wait" (
+  seed: Int,
+) {
+  try_flickers(seed)
 }
