@@ -1,14 +1,12 @@
 # Notes
 
 ## Open questions
-- A machine may fail in the heartbeat between asking for a group's votes and starting it. The others
-  can't tell that from a start that they never heard of, so rule 9 and rule 5's limit can't both be
-  kept. Is it right that rule 9 comes first? Here the wait begins again, unless that machine returns
-  and says that it never started, so the group can be down for a second wait.
-- Rule 10 clashes with rule 5 if a host stands aside, and can't hear a machine that could be taking
-  its group over. Is it right that rule 5 comes first? Here that host holds back for up to three
-  takeover times once the wait is over, as it does at the start of any outage. That only matters if
-  the silent machine is really dead, and no other can run the group.
+- With four or more hosts, the one with the latest disks may only reach a minority, while another
+  has a majority only with its vote. Is it right that the group is then taken over? Here it is, since
+  the first host can't run it. Rule 13 only stops a host that could from standing aside.
+- Should a group with no disks also go first to the host where it last ran, when that host can't be
+  sure of it? Here it does, as it would if the host were sure. It saves no data, and after several
+  failures it can take the memory that a more important group needed for its best or only copy.
 - A group's disks are copied separately, so another host may have newer data for one disk that the
   group left behind, and older data for another. Is it right that the left-behind disks are only
   passed over for a host where every disk is newer? Otherwise the two rank by schedule.
@@ -24,17 +22,22 @@
    machine is back. However one machine keeps failing and returning, while all else is healthy, a
    protected service is never down for more than three takeover times at a stretch, plus its
    `wait-for-disk` and the clocks' error in that. Rule 2 comes first: a copy that has passed
-   `max-age` isn't used, even after repeated failures. So does rule 9.
+   `max-age` isn't used, even after repeated failures. So does rule 9: if a machine fails between
+   asking for the votes and starting, the wait begins again, unless it returns and says that it never
+   started.
 6. A service only starts where it has its memory, its devices and the services it belongs with.
 7. A move never loses data, unless the machine with the latest data fails. Rules 1 and 6 hold
    whatever fails during a move.
 8. An unfinished move never excuses a copy beyond `max-age`.
 9. A service never restarts by itself from a copy before its group has been down for its
    `wait-for-disk`, while the clocks keep to the limit.
-10. A wait never delays a restart from disks that are known to be the latest.
+10. A wait never delays a restart from disks that are known to be the latest. Rule 5 comes first: a
+    host that stands aside, and can't hear a machine that could be taking its group over, holds back
+    for up to three takeover times once the wait is over. Rule 13 comes before both.
 11. Unless the owner orders it, a takeover never begins from older data while the host where the
     group last ran is in touch, can run it and doesn't stand aside.
 12. A move never takes the room that's kept for a waiting group.
+13. A host never gives up its latest disks to machines that it knows have no majority without it.
 
 ## Other rules
 - A copy's age counts up to the restart, so the safe wait and any `wait-for-disk` count against
@@ -60,7 +63,11 @@
 - A host stands aside for a group if it has returned while the group was down, has failed again, and
   is still failing a safe wait (32s by default) after the group went down. Any steady host that can
   run the group then comes first, although its copy loses data. If none can, the host still gets it.
-  - Another host only comes first once it has had a majority for a lease.
+  - A host with the latest disks only stands aside, or holds back, if the others could have a
+    majority without it. It goes by whom they say that they're in touch with, so a machine that has
+    failed can still count for a lease. Those that it can't hear may be in touch with each other.
+  - Another host only comes first once it has had a majority for a lease. To come before the latest
+    disks, it has to have one without their host.
   - A restart only counts as the end of that outage once it has lasted for a lease (20s).
   - Lost or late messages only count as a failure once the host has been back for a lease. So on a
     bad network, a host that has only failed once may still come to stand aside.

@@ -80,7 +80,8 @@ stops the group, or its watchdog does. A voter won't change sides until a lease,
 stop time have passed, stretched for the slowest holder and the fastest voter. Each node keeps a plan
 for losing every machine, and asks for its share when that wait is over. A machine that keeps
 failing and returning would start the wait again each time, so it stands aside, and only takes back
-the groups that no steady machine can run.
+the groups that no steady machine can run. It keeps its latest disks from machines that have no
+majority without it, since they'd be no safer.
 
 The nodes tell each other of each group's last run, and note which run each disk comes from. A group
 goes back to the host where it last ran, if that can run it, and a disk that it left behind is passed
@@ -206,6 +207,10 @@ None of this says which disk is chosen. That's only tested.
 - That when machines fail at random, no start takes the room beside the latest disks of a more
   important group that's waiting.
 - (12) That after one crash, no moves, drains or refills keep a protected group down past its wait.
+- (13) That in those random failures, the host where a group last ran only stands aside for one that
+  has a majority without it. That a machine which stays up, while the others come and go without ever
+  having a majority of their own, keeps its groups and restarts them within the takeover time, with
+  or without waits.
 - What `drain` and `refill` move, and that protected services come back as soon with hosts drained.
 - (2) That no node takes a disk for younger than it truly is, and that each start on an owner's
   order had one that was given while the service was down, in random storms.

@@ -42,7 +42,7 @@ pub data Reply {
   standings: List<Standing>,
   histories: Frozen<List<History>>,
   is_drained: Bool,
-  contacts: Frozen<List<Bool>>,  // the hosts that it was in touch with at its last heartbeat
+  contacts: List<Bool>,  // by host, whether the sender is in touch with it
   waits: Frozen<List<WaitNews?>>?,
 }
 
@@ -79,7 +79,7 @@ data Memory {
   booted_at: Int,
   replies: List<Reply?>,  // the latest from each other host, while it's recent
   heard_at: List<Int?>,
-  was_in_touch: Frozen<List<Bool>>,
+  was_in_touch: List<Bool>,
   has_majority_since: Int? = none,
   planned_for: Layout? = none,
   plans: List<Plan> = [],  // for losing each host
@@ -95,7 +95,7 @@ fn Memory.new(closet: Closet, now: Int) -> Memory {
     booted_at: now,
     replies: List.filled(closet.hosts.size, none),
     heard_at: List.filled(closet.hosts.size, none),
-    was_in_touch: Frozen.of(closet.hosts.map(_ => false)),
+    was_in_touch: closet.hosts.map(_ => false),
     fallbacks: closet.groups.map(_ => Fallback { host: none, until: now }),
     reservations: List.filled(closet.groups.size, none),
   }
@@ -235,7 +235,7 @@ pub fn Node.answer(edit self, from: HostId, poll: Poll, now: Int) -> Reply {
     standings,
     histories: @histories,
     is_drained: @is_drained,
-    contacts: @memory.was_in_touch,
+    contacts: List.filled_by(@memory.replies.size, host => @is_up(host)),
     waits: @wait_news(from, now),
   }
 }
@@ -411,8 +411,7 @@ fn Node.review_contacts(edit self, closet: Closet, now: Int) -> List<Notice> {
   for host, edit reply in @memory.replies {
     is_in_touch = reply is some(latest) and now < latest.asked_at + closet.timing.lease
     if not is_in_touch { reply = none }
-    if is_in_touch != @memory.was_in_touch[host] {
-      @memory.was_in_touch.edit_value(all => { all[host] = is_in_touch })
+    if is_in_touch != replace(edit @memory.was_in_touch[host], is_in_touch) {
       notices.push(if is_in_touch { :in_touch(host) } else { :lost_touch(host) })
     }
   }
@@ -440,7 +439,7 @@ fn Node.seems_to_have_run_last(self, id: GroupId, now: Int) -> Bool {
 // One that stands aside gives way at each heartbeat, and asks again if it's still the last resort.
 fn Node.should_give_way(self, id: GroupId, now: Int) -> Bool {
   if @memory.has_majority_since is none or @readiness(id, now) is :unready { return true }
-  if @steadiness.stands_aside(id, now) or @is_waiting(id, now) { return true }
+  if @stands_aside(id, now) or @is_waiting(id, now) { return true }
   for host in 0..@memory.replies.size {
     rival = @heard(host, id) else continue
     if rival.phase is :running or (rival.phase is :asking and host < @me) { return true }
@@ -515,12 +514,42 @@ spec fn Node.only_plans(self, earlier: [Replica]) -> Bool {
   }
 }
 
-pub fn Node.stands_aside(self, id: GroupId, now: Int) -> Bool { @steadiness.stands_aside(id, now) }
+// Giving up the latest disks is only worth it if the others could outlast this node's next failure.
+pub fn Node.stands_aside(self, id: GroupId, now: Int) -> Bool {
+  if not @steadiness.stands_aside(id, now) { return false }
+  if not @ranks_as_latest(id) { return true }
+  for host in 0..@memory.replies.size {
+    if host != @me and @may_have_majority(host, without: @me) { return true }
+  }
+
+  false
+}
+
+fn Node.may_have_majority(self, host: HostId, without: HostId) -> Bool {
+  var reached = 1
+  for other in 0..@memory.replies.size {
+    if other != host and other != without and @may_be_in_touch(host, other) { reached += 1 }
+  }
+
+  is_majority(reached, @memory.replies.size)
+}
+
+// It goes by the word of either host. Two that are both silent may well hear each other.
+fn Node.may_be_in_touch(self, host: HostId, other: HostId) -> Bool {
+  @says_in_touch(host, other) else @says_in_touch(other, host) else true
+}
+
+// A host that hasn't heard from this node yet may have only just come back, and can't say.
+fn Node.says_in_touch(self, host: HostId, other: HostId) -> Bool? {
+  if host == @me { return @is_up(other) }
+  reply = try @memory.replies[host]
+  if reply.contacts[@me] { reply.contacts[other] } else { none }
+}
 
 // A former host that stands aside, and can't hear all the others, may only seem to be the last
 // resort. Asking would tie up the votes that its successor needs.
 fn Node.should_hold_back(self, closet: Closet, layout: Layout, id: GroupId, now: Int) -> Bool {
-  @steadiness.stands_aside(id, now)
+  @stands_aside(id, now)
     and layout.is_up.has(false)
     and @steadiness.awaits_takeover(id, now, @may_be_due_elsewhere(closet, id, now))
 }
@@ -544,7 +573,7 @@ fn Node.view(self, take layout: Layout, now: Int) -> View {
   hosts = @memory.replies.size
   var standing_aside = Set<(HostId, GroupId)>()
   for id in 0..@replicas.size {
-    if @steadiness.stands_aside(id, now) { standing_aside.add((@me, id)) }
+    if @stands_aside(id, now) { standing_aside.add((@me, id)) }
     for host in 0..hosts {
       if @heard(host, id)?.stands_aside == true { standing_aside.add((host, id)) }
     }
@@ -568,10 +597,24 @@ fn Node.view(self, take layout: Layout, now: Int) -> View {
     standing_aside,
     drained,
     outdone: @outdone_disks(now),
+    dependents: if standing_aside.is_empty() { [] } else { @dependents() },
   }
 
   view.at_risk = @groups_at_risk(view, now)
   view
+}
+
+fn Node.dependents(self) -> List<(HostId, HostId)> {
+  var pairs = List<(HostId, HostId)>()
+  for host in 0..@memory.replies.size {
+    for other in 0..@memory.replies.size {
+      if host != other and not @may_have_majority(host, without: other) {
+        pairs.push((host, other))
+      }
+    }
+  }
+
+  pairs
 }
 
 // The owner's order is for a host's disks as they are, so nothing outdoes those.
@@ -683,7 +726,7 @@ fn Node.is_in_minority(self) -> Bool {
 // A node that stands aside doesn't hold the others up with a promise that a reboot has renewed,
 // or with a phase that it has had no heartbeat to end.
 fn Node.standing(self, id: GroupId, now: Int) -> Standing {
-  stands_aside = @steadiness.stands_aside(id, now)
+  stands_aside = @stands_aside(id, now)
   next_heartbeat = @steadiness.next_heartbeat()
   held = @replicas[id].lease
   hides_phase = stands_aside and now > next_heartbeat and not held.may_be_running(now)

@@ -191,7 +191,9 @@ fn Node.overrides_reservation(self, id: GroupId, host: HostId, now: Int) -> Bool
 fn Node.may_be_due_elsewhere(self, closet: Closet, id: GroupId, now: Int) -> Bool {
   if @waits[id] is none or @downtime_left(id, now) > @steadiness.longest_gap() { return false }
   for host in 0..closet.hosts.size {
-    if not @is_up(host) and obstacle.to_relying_on(closet, closet.groups[id], host) is none {
+    if not @is_up(host)
+        and @may_have_majority(host, without: @me)
+        and obstacle.to_relying_on(closet, closet.groups[id], host) is none {
       return true
     }
   }

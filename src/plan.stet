@@ -22,6 +22,9 @@ pub data View {
 
   // For each disk that a group has left behind, the hosts that have newer data.
   outdone: Map<(HostId, GroupId), List<HostId>> = Map(),
+
+  // The first host of each pair has no majority without the second.
+  dependents: List<(HostId, HostId)> = [],
 }
 
 // Where each group runs afterward, or none if it stays down. `spare_rooms` are for the groups that
@@ -147,7 +150,10 @@ pub fn rescue(closet: Closet, view: View, fallbacks: [HostId?]) -> Plan {
   }
 
   plan.take_over_from_newer_data(closet, view, fallbacks, (id, host) => {
-    view.can_start(id, host) and not view.stands_aside(id, host) and not keeps_room[host]
+    view.can_start(id, host)
+      and not view.stands_aside(id, host)
+      and not keeps_room[host]
+      and not view.depends_on_latest(id, host)
   })
 
   if not view.standing_aside.is_empty() {
@@ -309,6 +315,14 @@ fn View.newer_hosts(self, before: [HostId?], after: [HostId?]) -> List<List<Host
     (none, some(host)) = (before[id], after[id]) else return []
     others = @outdone.get((host, id)) else return []
     others.filter(other => not @drained.has(other))
+  })
+}
+
+// The host would lose its majority along with the one that's standing aside, so it's no safer a
+// place than the latest disks.
+fn View.depends_on_latest(self, id: GroupId, host: HostId) -> Bool {
+  @dependents.any(((dependent, other)) => {
+    dependent == host and @has_latest(id, other) and @stands_aside(id, other)
   })
 }
 

@@ -3,6 +3,7 @@
 // The others wait for a host that returns, since its disks lose nothing, and each of its requests
 // for votes starts their safe wait again. So if it returns and then fails again, it has to let them
 // go ahead. Only the node itself can tell, since it may answer every poll and yet never get to act.
+// `Node.stands_aside` has the last word, since the others may have no majority without it.
 //
 // The record survives a reboot, as the disks' dates do. Times are readings of the node's own clock.
 import ./closet { Closet, GroupId }

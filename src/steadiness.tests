@@ -1,9 +1,10 @@
 // When a host stands aside, tried from end to end.
 import random
+import ./closet { DiskCopy }
 import ./event { Action, Event }
 import ./lease { HostId }
 import ./simulation
-import ./samples { home_closet, outcome, play_until }
+import ./samples { home_closet, late_closet, outcome, play_until, with_voters, without_waits }
 
 test "a host that stayed up keeps its services if the others flicker" {
   script = "5m crash mini; 10m crash pi; 10m30s boot pi; 10m35s crash pi; 11m boot mini"
@@ -11,6 +12,28 @@ test "a host that stayed up keeps its services if the others flicker" {
   for name in ["home-assistant", "photos", "cameras", "minecraft"] {
     expect outcome(world, name) == "on nuc, losing 0s"
   }
+}
+
+test "a host only stands aside for one that has a majority without it" {
+  sample = with_voters(late_closet(), 1)
+  relapse = "10m crash nuc; 10m30s boot nuc; 10m33s crash nuc; 11m boot nuc"
+  (links, expected) =
+    each(("0s heal", "on mini, losing 50m"), ("0s cut mini pi", "on nuc, losing 0s"))
+  world = play_until(without_waits(sample), "{links}; {relapse}", "13m")
+  expect outcome(world, "photos") == expected
+}
+
+test "a wait doesn't make a host hold back for a machine that nobody hears" {
+  var sample = with_voters(late_closet(), 2)
+  sample.hosts[2].memory = 8192
+  if edit sample.groups[0].services[0].storage is some(storage) {
+    storage.copies.push(DiskCopy { ..storage.copies[0], host: 2 })
+  }
+
+  script =
+    "5m crash pi; 5m isolate mini; 10m crash voter0; 10m30s boot voter0; 10m35s crash voter0;"
+      + "21m30s heal; 21m30s boot voter0"
+  expect outcome(play_until(sample, script, "21m40s"), "photos") == "on nuc, losing 0s"
 }
 
 // One machine stays up. The others come and go, but too few at a time to be a majority without it.
