@@ -259,6 +259,16 @@ test "a service is taken over after its wait, and the run lasts that much longer
   })
 }
 
+test "a run outlasts a long wait on a slow clock, and otherwise ends as usual" with scenarios {
+  patient = late.utf8_lossy().replace("max-age 1d", "max-age 3d").replace("disk 10m", "disk 1d")
+  (clock, end) = each(("0ppm", "24:13:00"), ("-1000ppm", "24:16:00"))
+  with_tool(() => {
+    scenarios.write_file("late", patient.replace("host mini\n", "host mini\nclock {clock}\n"))
+    report = run_command("run late '10m crash nuc'").stdout
+    expect report.contains("mini starts photos") and report.contains("AT {end}")
+  })
+}
+
 test "move and drain count a waiting group's room as used, while it's kept" with scenarios {
   (game, arguments, report) = each<(Text, Text, [u8])>(
     ("4G", "'12m drain pi' --until 13m", room_not_drained),
