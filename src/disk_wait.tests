@@ -221,6 +221,24 @@ test "a protected group goes where the plan said, after its wait" (seed: Int) {
   try_one_failure(seed)
 }
 
+// The wait is long enough for the clocks' error in it to be more than a few takeovers.
+fn try_default_end(seed: Int) {
+  var rng = random.new(seed), sample = samples.lenient_closet(edit rng)
+  sample.groups.truncate(1)
+  edit storage = sample.groups[0].services[0].storage else return
+  storage.wait = rng.below(30 * sample.timing.takeover())
+  if not is_protected(sample, prepare_at_home(sample), 0) { return }
+  events = random_failure(sample, sample.groups[0].home, edit rng)
+  world = play(sample, events, simulation.settled_after(sample, events[0].at), seed)
+  expect first_restart(world, 0) is not none
+}
+
+test "a protected group has restarted by the default end, whatever its wait and the clocks" (
+  seed: Int,
+) {
+  try_default_end(seed)
+}
+
 // No copy is ever too old, so the waits are all that differs.
 fn try_both_ways(seed: Int) {
   var rng = random.new(seed), sample = samples.lenient_closet(edit rng)
