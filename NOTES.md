@@ -124,5 +124,7 @@
   running (or still stopping). That includes copies on hosts that are off, and a disk that the
   service left behind, which is aged from when it stopped there. The list doesn't change the exit
   code.
+- A run's default end only grows for the clocks' error in a wait if, on the file's slowest clock, the
+  usual few minutes wouldn't also hold the slowest takeover.
 - A file whose services don't fit where they start is refused.
 - Ages, losses and downtime are printed rounded up to a second.

@@ -17,7 +17,8 @@ failure, and then lets you pull the plugs, or move services first and lose nothi
 - `run` plays your events, and prints a timeline, the table below, why anything stayed down, and
   which copies of running services are older than `max-age` at the end. It takes `--until TIME` and
   `--seed N`. Without `--until`, it goes on for a few minutes after the last event, plus the file's
-  longest `wait-for-disk`, as each storm does. Data lost is the running time whose writes are gone.
+  longest `wait-for-disk` and time for the clocks' error in that, as each storm does. Data lost is the
+  running time whose writes are gone.
 - `storm` plays random failures, repairs and moves. If a rule breaks, it prints the arguments that
   replay it.
 
@@ -199,7 +200,7 @@ None of this says which disk is chosen. That's only tested.
   later by at most its own and a message's delay, if its copies last. That a machine which is back
   in time restarts its group just when it would with no wait and no usable copy elsewhere, which is
   tried with one group and the other machines healthy. That a wait makes no difference to a healthy
-  move, and that `restore` skips it.
+  move, and that `restore` skips it. That after one failure, a run's default end outlasts the wait.
 - (11) That when several machines fail and return at random, no takeover passes over the host where
   the group last ran, or uses a left-behind disk beside newer data that has room to spare. Takeovers
   that start within six heartbeats of an event aren't judged. That in storms, the nodes put any two

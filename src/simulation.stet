@@ -135,10 +135,16 @@ pub fn run(closet: Closet, events: [Event], end: Int, seed: Int) -> Simulation {
   world
 }
 
-// A time by which the nodes have had ample time to deal with an event.
+// A time by which the nodes have had ample time to deal with an event. That usually covers the
+// clocks' error in the longest wait too, and otherwise the error is added.
 pub fn settled_after(closet: Closet, event_time: Int) -> Int {
-  longest_wait = closet.groups.map(group => group.wait()).max() else 0
-  (event_time + 4 * closet.timing.takeover()).round_up(minute) + longest_wait
+  timing = closet.timing
+  wait = closet.groups.map(group => group.wait()).max() else 0
+  slowest = SimClock { offset: 0, error: closet.hosts.map(host => host.clock_error).min() else 0 }
+  overrun = slowest.time_of(timing.counted_wait(wait)) - wait
+  settled = event_time + 4 * timing.takeover()
+  is_covered = event_time + timing.slowest_takeover() + overrun <= settled.round_up(minute)
+  (if is_covered { settled } else { settled + overrun }).round_up(minute) + wait
 }
 
 fn Simulation.new(closet: Closet, seed: Int) -> Simulation {
