@@ -349,6 +349,10 @@ test "a group that goes back to an unsteady host during its wait doesn't lose it
   try_rhythm(each(448, 34056), waits: 1)
 }
 
+test "two hosts that have split the votes during a wait don't keep asking at once" {
+  try_partial_return(23239, waits: 1)
+}
+
 // Standing aside may cost data, so one failure is never a reason, however long it lasts.
 fn try_one_fault(seed: Int) {
   var rng = random.new(seed)
