@@ -86,8 +86,9 @@ data Memory {
   fallbacks: List<Fallback>,
   reservations: List<Reservation?>,  // by group
   keeps_room_for: Set<GroupId> = Set(),
-  awaited_here: List<GroupId> = [],   // They're waiting, and their latest disks are here.
-  crowded_out: Set<GroupId> = Set(),  // They don't fit beside those.
+  chances_to_miss: Map<GroupId, Int> = Map(),  // after the votes were split
+  awaited_here: List<GroupId> = [],            // They're waiting, and their latest disks are here.
+  crowded_out: Set<GroupId> = Set(),           // They don't fit beside those.
 }
 
 fn Memory.new(closet: Closet, now: Int) -> Memory {
@@ -349,13 +350,17 @@ pub fn Node.tick(edit self, closet: Closet, now: Int) -> List<Notice> {
     }
 
     if @replicas[id].is_live() { @may_have_latest[id] = true }
-    if @replicas[id].phase is :asking and @should_give_way(id, now) { @replicas[id].stop_asking() }
+    if @replicas[id].phase is :asking and @should_give_way(id, now) {
+      @replicas[id].stop_asking()
+      @note_split_votes(id, now)
+    }
   }
 
   @review_moves(closet, now)
   if @memory.has_majority_since is none { return notices }
   layout = @layout(now)
   @review_latest_disks(closet, layout, now)
+  @forget_split_votes()
   if layout.places.has(none) {
     view = @view(layout, now)
     @prepare_plans(closet, view.expected_layout(), now)
@@ -484,7 +489,7 @@ fn Node.ask_for_orphans(edit self, closet: Closet, view: View, now: Int) {
     invariant @only_plans(old @replicas)
 
     if place == @me and @may_ask(closet, view.layout, id, now) {
-      if @replicas[id].phase is :idle and @is_waiting(id, now) {
+      if @replicas[id].phase is :idle and (@is_waiting(id, now) or @misses_chance(id, now)) {
         @memory.keeps_room_for.add(id)
         continue
       }

@@ -106,6 +106,30 @@ fn Node.is_waiting(self, id: GroupId, now: Int) -> Bool {
   @delay(id, now) > @steadiness.longest_gap()
 }
 
+// If two nodes ask at once, each one's votes begin the other's wait again, so both give way. They
+// would then ask at once again, so the one that's listed later lets the other get ahead. That takes
+// a heartbeat to ask, and another to be heard of.
+fn Node.note_split_votes(edit self, id: GroupId, now: Int) {
+  if @waits[id] is not none and @promised_to(id, now).any(host => host < @me) {
+    @memory.chances_to_miss[id] = 2
+  }
+}
+
+fn Node.misses_chance(edit self, id: GroupId, now: Int) -> Bool {
+  if @skips_wait(id, now) { return false }
+  edit left = @memory.chances_to_miss.get(id) else return false
+  left -= 1
+  left >= 0
+}
+
+fn Node.forget_split_votes(edit self) {
+  for id in @memory.chances_to_miss.keys() {
+    if @replicas[id].is_live() or @has_heard_of_run(id, @memory.booted_at) {
+      _ = @memory.chances_to_miss.swap_remove(id)
+    }
+  }
+}
+
 // A group stays planned for the host that would have had it without its wait.
 fn Node.follow_kept_rooms(edit self, now: Int) {
   if not @has_waits { return }

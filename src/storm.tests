@@ -350,7 +350,7 @@ test "a group that goes back to an unsteady host during its wait doesn't lose it
 }
 
 test "two hosts that have split the votes during a wait don't keep asking at once" {
-  try_partial_return(23239, waits: 1)
+  try_partial_return(each(13176, 23239), waits: 1)
 }
 
 // Standing aside may cost data, so one failure is never a reason, however long it lasts.
