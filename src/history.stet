@@ -51,8 +51,9 @@ pub fn History.note_copy(edit self, index: Size, run: RunMark) {
 // No run is known to have come after any of the disks.
 pub fn History.is_up_to_date(self) -> Bool { not @disks.any(disk => @last_run.is_after(disk)) }
 
-// One of `host`'s disks is still as a run there left it, and all the other's are from later runs.
-pub fn History.is_outdone_by(self, host: HostId, other: History) -> Bool {
-  own = @disks.first_where(disk => disk.host == host) else return false
-  other.disks.all(disk => disk.is_after(own))
+// The run that left one of these disks on `host`, which has them, if the group has since moved on.
+pub fn History.left_behind_on(self, host: HostId) -> read RunMark? {
+  if @last_run.host == host { none } else { @disks.first_where(disk => disk.host == host) }
 }
+
+pub fn History.is_newer_than(self, run: RunMark) -> Bool { @disks.all(disk => disk.is_after(run)) }

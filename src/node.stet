@@ -520,9 +520,11 @@ spec fn Node.only_plans(self, earlier: [Replica]) -> Bool {
 }
 
 // Giving up the latest disks is only worth it if the others could outlast this node's next failure.
-pub fn Node.stands_aside(self, id: GroupId, now: Int) -> Bool {
-  if not @steadiness.stands_aside(id, now) { return false }
-  if not @ranks_as_latest(id) { return true }
+pub inline fn Node.stands_aside(self, id: GroupId, now: Int) -> Bool {
+  @steadiness.stands_aside(id, now) and (not @ranks_as_latest(id) or @may_be_spared())
+}
+
+fn Node.may_be_spared(self) -> Bool {
   for host in 0..@memory.replies.size {
     if host != @me and @may_have_majority(host, without: @me) { return true }
   }
@@ -601,10 +603,10 @@ fn Node.view(self, take layout: Layout, now: Int) -> View {
     })),
     standing_aside,
     drained,
-    outdone: @outdone_disks(now),
     dependents: if standing_aside.is_empty() { [] } else { @dependents() },
   }
 
+  view.outdone = @outdone_disks(view.layout, now)
   view.at_risk = @groups_at_risk(view, now)
   view
 }
@@ -623,15 +625,16 @@ fn Node.dependents(self) -> List<(HostId, HostId)> {
 }
 
 // The owner's order is for a host's disks as they are, so nothing outdoes those.
-fn Node.outdone_disks(self, now: Int) -> Map<(HostId, GroupId), List<HostId>> {
+fn Node.outdone_disks(self, layout: Layout, now: Int) -> Map<(HostId, GroupId), List<HostId>> {
   var outdone = Map<(HostId, GroupId), List<HostId>>()
-  for host in 0..@memory.replies.size {
-    theirs = @histories_of(host) else continue
-    for id, held in theirs.value {
-      if held.last_run.host == host { continue }
+  for id, place in layout.places {
+    if place is not none { continue }
+    for host in 0..layout.is_up.size {
+      held = @history_at(host, id) else continue
+      left_by = held.left_behind_on(host) else continue
       if @heard(host, id)?.has_order else @replicas[id].has_order(now) { continue }
-      for other in 0..@memory.replies.size {
-        if @histories_of(other) is some(others) and held.is_outdone_by(host, others[id]) {
+      for other in 0..layout.is_up.size {
+        if @history_at(other, id) is some(theirs) and theirs.is_newer_than(left_by) {
           outdone.get_or_insert((host, id), []).push(other)
         }
       }
@@ -641,8 +644,9 @@ fn Node.outdone_disks(self, now: Int) -> Map<(HostId, GroupId), List<HostId>> {
   outdone
 }
 
-fn Node.histories_of(self, host: HostId) -> Frozen<List<History>>? {
-  if host == @me { @histories } else { @memory.replies[host]?.histories }
+fn Node.history_at(self, host: HostId, id: GroupId) -> read History? {
+  if host == @me { return @histories[id] }
+  if @memory.replies[host] is some(reply) { reply.histories[id] } else { none }
 }
 
 // This node's own groups come first, so that its plans count all the memory that it has in use.
@@ -700,7 +704,7 @@ fn Node.readiness(self, id: GroupId, now: Int) -> Readiness {
 
 // As far as it knows, the group last ran on its disks, or on those that its last copy was made
 // from. Unless the votes confirm that, they're still held to the rules for copies.
-fn Node.ranks_as_latest(self, id: GroupId) -> Bool {
+inline fn Node.ranks_as_latest(self, id: GroupId) -> Bool {
   @may_have_latest[id]
     or @histories[id].last_run.host == @me
     or (@replicas[id].has_last_copy() and @histories[id].is_up_to_date())
@@ -708,8 +712,8 @@ fn Node.ranks_as_latest(self, id: GroupId) -> Bool {
 
 // A host that stands aside is only passed over by a node that's settled itself, and whose copies
 // will last until the start, which is a heartbeat after the asking.
-fn Node.readiness_to_ask(self, id: GroupId, now: Int, asks_at: Int) -> Readiness {
-  if @memory.crowded_out.has(id) { return :unready }
+inline fn Node.readiness_to_ask(self, id: GroupId, now: Int, asks_at: Int) -> Readiness {
+  if @has_waits and @memory.crowded_out.has(id) { return :unready }
   passes_over = not @may_have_latest[id]
     and @histories[id].last_run.host != @me
     and @memory.replies.any(reply => reply is some(latest) and latest.standings[id].stands_aside)

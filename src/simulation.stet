@@ -40,9 +40,11 @@ pub type Happening =
 
 pub data Entry { at: Int, happening: Happening }
 
+// Polls and replies are kept behind pointers, since the agenda spends much of a run moving its
+// tasks about.
 type Message =
-  | poll(Poll)
-  | reply(Reply)
+  | poll(Frozen<Poll>)
+  | reply(Box<Reply>)
   | disk(VolumeId, asked_at: Int, run: RunMark, snapshot: Snapshot)
   | shipment(Shipment, List<RunMark>, List<Snapshot>)
 
@@ -241,7 +243,7 @@ fn Simulation.tick(edit self, host: HostId) {
   @schedule_tick(host, @closet.timing.heartbeat)
   if @machines[host].power is not :on { return }
   @decide(host)
-  poll = @cluster.poll(host)
+  poll = Frozen.of(@cluster.poll(host))
   for other in 0..@machines.size { @send(host, other, :poll(copy poll)) }
 }
 
@@ -279,7 +281,7 @@ fn Simulation.deliver(edit self, from: HostId, to: HostId, take message: Message
   match take message {
     :poll(poll) => {
       reply = @cluster.answer(from, to, poll)
-      @send(to, from, :reply(reply))
+      @send(to, from, :reply(Box.of(reply)))
       for volume in poll.wants_copies {
         if @network.carries_copies and @cluster.nodes[to].may_send_copy(volume, now) {
           mark = @cluster.nodes[to].histories[volume.group].disks[volume.index]
