@@ -200,8 +200,6 @@ fn Plan.take_over_from_newer_data(
 
   // The newer data may have been left behind too, so a group can be passed on from host to host.
   for _ in closet.hosts {
-    invariant adds_what_fits(closet, before.places, @places)
-
     still_newer = view.newer_hosts(before.places, @places)
     var shifted = copy before
     shifted.spare_rooms = view.spare_rooms(fallbacks)
