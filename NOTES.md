@@ -15,7 +15,8 @@
 1. A service never runs on two machines at once, while the clocks keep to the stated limit.
 2. A service never restarts by itself from a copy that's older than its owner allows. Such a
    copy is only used on an order that was given while the service was down.
-3. A machine never takes its own disk for the latest once the service has run somewhere else.
+3. A machine never takes its own disk for the latest once the service has run somewhere else. If
+   nobody has heard of that run, the disk may still rank first, but only starts as a copy would.
 4. A service is called protected only when a concrete plan fits for every single-machine failure,
    and no host's clock is beyond the limit.
 5. A protected service does come back when one machine fails, and every service does once that
@@ -108,8 +109,8 @@
   it still does. A host that only has copies doesn't stand aside for its failures during the wait.
 - A waiting group keeps its room from other takeovers, from `restore` and from moves. `move`, `drain`,
   `refill` and `run` count that room as used, and a move that's under way gives it up. It's kept from
-  when the hosts have all lost touch with the group's, and while the group is back on a host that
-  stands aside. None is kept where its copy will be too old by the end of the wait.
+  when the others have all lost touch with the group's host, and while the group is back on a host
+  that stands aside. None is kept where its copy will be too old by the end of the wait.
 - While a group waits, a less important one never takes the room beside its latest disks, on a host
   that's back, even by an order. That holds if the host stands aside, or can't be sure of its disks.
 - During a wait, a host that stands aside still takes its group back, unless another has an order to

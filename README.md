@@ -116,8 +116,8 @@ events, including moves, reboots and lost, repeated or late messages.
 - (1) A simulated service never runs on two machines at once. The nodes' part also holds for clocks
   that change speed within the limit. Real machines would need what the simulated ones have: clocks
   that run on with the power off, and a watchdog that never fails.
-- (3) A machine only takes its own disks for the latest if it was the last to run the service. That
-  no copy has overwritten them since is only tested.
+- (3) A machine only starts from its own disks as the latest, free of `max-age` and the wait, if it
+  was the last to run the service. That no copy has overwritten them since is only tested.
 - (8) A move's last copy is only used beyond `max-age` within three takeover times of the order, and
   if the old host was the last to run the group. It's only sent once the group has stopped there.
   That it really has the final data is checked in every run. That the node remembers the order's
@@ -173,7 +173,8 @@ None of this says which disk is chosen. That's only tested.
 
   With `wait-for-disk`, the limits grow by the wait and the clocks' error in it. That's tried for
   one failure, for returns, and for a machine that keeps failing. If a machine fails between asking
-  for the votes and starting, and isn't heard from again in time, it can cost a second wait.
+  for the votes and starting, and isn't heard from again in time, it can cost another wait each
+  time. The tests allow for one such failure.
 
   The checks of rule 5 stop there, and a protected service can stay down in these cases:
   - Several machines fail.
@@ -201,17 +202,16 @@ None of this says which disk is chosen. That's only tested.
   in time restarts its group just when it would with no wait and no usable copy elsewhere, which is
   tried with one group and the other machines healthy. That a wait makes no difference to a healthy
   move, and that `restore` skips it. That after one failure, a run's default end outlasts the wait.
-- (11) That when several machines fail and return at random, no takeover passes over the host where
-  the group last ran, or uses a left-behind disk beside newer data that has room to spare. Takeovers
-  that start within six heartbeats of an event aren't judged. That in storms, the nodes put any two
-  disks' runs in their true order.
-- That when machines fail at random, no start takes the room beside the latest disks of a more
-  important group that's waiting.
+- (11, 13) Which disk is chosen, when machines crash and return at random, and links are cut. The host
+  where the group last ran is only passed over if it stands aside, and for a host that has a majority
+  without it. A left-behind disk isn't used beside newer data that has room to spare. Takeovers that
+  start within six heartbeats of an event aren't judged, and no messages are lost or late. That in
+  storms, the nodes put any two disks' runs in their true order.
+- (13) That a machine which stays up, while the others come and go without ever having a majority of
+  their own, keeps its groups and restarts them within the takeover time, with or without waits.
 - (12) That after one crash, no moves, drains or refills keep a protected group down past its wait.
-- (13) That in those random failures, the host where a group last ran only stands aside for one that
-  has a majority without it. That a machine which stays up, while the others come and go without ever
-  having a majority of their own, keeps its groups and restarts them within the takeover time, with
-  or without waits.
+  That when machines fail at random, no start takes the room beside the latest disks of a more
+  important group that's waiting.
 - What `drain` and `refill` move, and that protected services come back as soon with hosts drained.
 - (2) That no node takes a disk for younger than it truly is, and that each start on an owner's
   order had one that was given while the service was down, in random storms.
