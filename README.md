@@ -9,7 +9,7 @@ failure, and then lets you pull the plugs, or move services first and lose nothi
     tmp/main run examples/home.closet '10m isolate nuc'
     tmp/main run examples/home.closet '0s stall-copies' '2h crash nuc' '2h5m restore home-assistant pi'
     tmp/main run examples/home.closet '10m drain nuc' '12m crash nuc' '17m boot nuc' '18m refill nuc'
-    tmp/main run test/late.closet '10m crash nuc' '19m boot nuc'
+    tmp/main run test/closets/late.closet '10m crash nuc' '19m boot nuc'
     tmp/main storm examples/home.closet --count 500
 
 - `check` prints the plan for losing each machine, and which services are protected. None is, if a

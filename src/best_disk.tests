@@ -4,20 +4,20 @@ import ./closet { Closet, GroupId }
 import ./lease { HostId }
 import ./simulation { Simulation }
 import ./samples {
-  is_in_touch, stands_aside, late_closet, outcome, play_until, third_closet, three_hosts,
-  without_waits,
+  closet_named, is_in_touch, outcome, play_until, stands_aside, three_hosts, without_waits,
 }
 
 test "a group restarts where it last ran, even if that host can't be sure of it" {
   (script, seed) = ("10m crash nuc; 12h crash pi; 12h5m boot nuc", each(1, 2))
-  expect outcome(play_until(late_closet(), script, "12h16m", seed), "photos")
+  expect outcome(play_until(closet_named("late"), script, "12h16m", seed), "photos")
     == "on mini, losing 0s"
-  expect outcome(play_until(without_waits(late_closet()), script, "12h6m", seed), "photos")
+  expect outcome(play_until(without_waits(closet_named("late")), script, "12h6m", seed), "photos")
     == "on mini, losing 0s"
 }
 
 test "a disk that the group left behind is passed over for a newer copy" {
-  world = play_until(third_closet(), "10m crash nuc; 12h crash mini; 12h5m boot nuc", "12h6m")
+  world =
+    play_until(closet_named("two_copies"), "10m crash nuc; 12h crash mini; 12h5m boot nuc", "12h6m")
   expect outcome(world, "photos").starts_with("on pi")
 }
 

@@ -8,7 +8,7 @@ import ./protection { is_protected }
 import ./referee { Run }
 import ./simulation { Simulation }
 import ./run_report
-import ./samples { outcome, play_until, room_closet, with_voters }
+import ./samples { closet_named, outcome, play_until, with_voters }
 
 test "a less important group doesn't take the room beside a waiting group's latest disks" {
   script = each(
@@ -18,13 +18,13 @@ test "a less important group doesn't take the room beside a waiting group's late
   )
 
   // With two more voters, the others have a majority without nuc.
-  sample = with_voters(room_closet(), each(0, 2))
+  sample = with_voters(closet_named("room"), each(0, 2))
   expect outcome(play_until(sample, script, "12m30s"), "photos") == "on nuc, losing 0s"
   expect outcome(play_until(sample, script, "14m"), "game") == "on mini, losing 0s"
 }
 
 test "a move that's under way gives up the room that a waiting group comes to need" {
-  world = play_until(room_closet(), "10m crash nuc; 10m10s move game mini", "21m")
+  world = play_until(closet_named("room"), "10m crash nuc; 10m10s move game mini", "21m")
   expect outcome(world, "game") == "on pi, losing 0s"
   expect outcome(world, "photos") == "on mini, losing 50m"
 }
@@ -36,7 +36,7 @@ fn answer(sample: Closet, script: Str, end: Str) -> Text {
 }
 
 test "a refill counts a kept room as used" {
-  var sample = room_closet()
+  var sample = closet_named("room")
   sample.groups[1].home = 1
   expect answer(sample, "1m move game pi; 10m crash nuc; 12m refill mini", "12m")
     == "game can't move to mini, since mini has only 2G left, of 4G needed"
@@ -44,18 +44,19 @@ test "a refill counts a kept room as used" {
 
 test "a room is kept while its group is back on a host that stands aside, except from that group" {
   relapse = "10m crash nuc; 11m boot nuc; 11m10s crash nuc; 11m20s boot nuc"
-  expect outcome(play_until(room_closet(), relapse, "11m30s"), "photos") == "on nuc, losing 0s"
-  expect answer(room_closet(), "{relapse}; 11m30s move game mini", "11m30s")
+  expect outcome(play_until(closet_named("room"), relapse, "11m30s"), "photos")
+    == "on nuc, losing 0s"
+  expect answer(closet_named("room"), "{relapse}; 11m30s move game mini", "11m30s")
     == "game can't move to mini, since mini has only 2G left, of 4G needed"
-  expect answer(room_closet(), "{relapse}; 11m30s drain nuc", "11m30s")
+  expect answer(closet_named("room"), "{relapse}; 11m30s drain nuc", "11m30s")
     == "photos is moving from nuc to mini"
-  expect answer(room_closet(), "{relapse}; 12m move game mini", "12m")
+  expect answer(closet_named("room"), "{relapse}; 12m move game mini", "12m")
     == "game is moving from pi to mini"
 }
 
 test "a host that can't hear where a group is running keeps no room for it" {
   script = each("10m cut nuc mini", "10m crash nuc; 11m cut nuc mini; 11m boot nuc")
-  world = play_until(room_closet(), "{script}; 12m move game mini", "13m")
+  world = play_until(closet_named("room"), "{script}; 12m move game mini", "13m")
   expect outcome(world, "game") == "on mini, losing 0s"
 }
 
@@ -64,7 +65,7 @@ test "a move doesn't get a kept room by a reboot there, or by its old host's fai
     "10m crash nuc; 12m boot mini; 12m move game mini",
     "9m46s move game mini; 10m crash nuc; 10m20s crash pi",
   )
-  world = play_until(with_voters(room_closet(), 2), script, "23m")
+  world = play_until(with_voters(closet_named("room"), 2), script, "23m")
   expect outcome(world, "photos") == "on mini, losing 50m"
 }
 

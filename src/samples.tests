@@ -8,15 +8,19 @@ import ./simulation { Simulation }
 import ./timing { Timing }
 import ./units { second }
 
-const home_file: [u8] = embed "../examples/home.closet"
-const late_file: [u8] = embed "../test/late.closet"
-const third_file: [u8] = embed "../test/third.closet"
-const room_file: [u8] = embed "../test/room.closet"
+const examples = embed "../examples/"
+const closets = embed "../test/closets/"
 
-pub fn home_closet() -> Closet { closet_of(home_file.utf8_lossy()) }
-pub fn late_closet() -> Closet { closet_of(late_file.utf8_lossy()) }
-pub fn third_closet() -> Closet { closet_of(third_file.utf8_lossy()) }
-pub fn room_closet() -> Closet { closet_of(room_file.utf8_lossy()) }
+// The name and the contents of each closet file. Each says at its top what it's for.
+pub fn closet_files() -> List<(Str, [u8])> { examples[..] + closets[..] }
+
+pub fn closet_named(name: Str) -> Closet {
+  for (path, contents) in closet_files() {
+    if path == "{name}.closet" { return closet_of(contents.utf8_lossy()) }
+  }
+
+  panic("a test names a closet file")
+}
 
 // Hosts a, b and c have 4G each, and only a and c have the radio.
 pub fn three_hosts(services: [Str]) -> Closet {

@@ -1,4 +1,4 @@
-import ./samples { closet_of, home_closet, longest_outage, three_hosts }
+import ./samples { closet_named, closet_of, longest_outage, three_hosts }
 import ./units { minute }
 
 fn play(sample: Closet, script: Str, seed: Int = 1) -> Simulation {
@@ -144,7 +144,7 @@ test "a host that keeps failing and returning doesn't hold its protected groups 
     // Here nuc keeps running, but pi never reaches it, so home-assistant's copy passes max-age.
     (in_a_loop("isolate nuc", "heal", away: 15, back: 1), 1, ["photos"]),
   )
-  world = play(home_closet(), script, seed)
+  world = play(closet_named("home"), script, seed)
   expect world.referee.violations == []
   for name in names {
     expect world.closet.group_of(name) is some(id)
@@ -180,7 +180,8 @@ test "an unsteady host is still a group's last resort, and doesn't stand in the 
 }
 
 test "a machine can be drained, switched off and refilled, and nothing is lost" (seed: Int) {
-  world = play(home_closet(), "10m drain nuc; 12m crash nuc; 17m boot nuc; 18m refill nuc", seed)
+  world =
+    play(closet_named("home"), "10m drain nuc; 12m crash nuc; 17m boot nuc; 18m refill nuc", seed)
   expect world.referee.violations == []
   for id, group in world.closet.groups {
     expect world.referee.runner(id) == group.home

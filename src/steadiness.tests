@@ -4,18 +4,18 @@ import ./closet { DiskCopy }
 import ./event { Action, Event }
 import ./lease { HostId }
 import ./simulation
-import ./samples { home_closet, late_closet, outcome, play_until, with_voters, without_waits }
+import ./samples { closet_named, outcome, play_until, with_voters, without_waits }
 
 test "a host that stayed up keeps its services if the others flicker" {
   script = "5m crash mini; 10m crash pi; 10m30s boot pi; 10m35s crash pi; 11m boot mini"
-  world = play_until(home_closet(), script, "11m30s", each(1..=4))
+  world = play_until(closet_named("home"), script, "11m30s", each(1..=4))
   for name in ["home-assistant", "photos", "cameras", "minecraft"] {
     expect outcome(world, name) == "on nuc, losing 0s"
   }
 }
 
 test "a host only stands aside for one that has a majority without it" {
-  sample = with_voters(late_closet(), 1)
+  sample = with_voters(closet_named("late"), 1)
   relapse = "10m crash nuc; 10m30s boot nuc; 10m33s crash nuc; 11m boot nuc"
   (links, expected) =
     each(("0s heal", "on mini, losing 50m"), ("0s cut mini pi", "on nuc, losing 0s"))
@@ -24,7 +24,7 @@ test "a host only stands aside for one that has a majority without it" {
 }
 
 test "a wait doesn't make a host hold back for a machine that nobody hears" {
-  var sample = with_voters(late_closet(), 2)
+  var sample = with_voters(closet_named("late"), 2)
   sample.hosts[2].memory = 8192
   if edit sample.groups[0].services[0].storage is some(storage) {
     storage.copies.push(DiskCopy { ..storage.copies[0], host: 2 })

@@ -425,7 +425,7 @@ test "no storm breaks a rule or cuts a wait short" (seed: Int) {
 }
 
 test "storms draw moves, drains and refills" {
-  storms = List.filled_by(5, seed => random_events(samples.home_closet(), seed))
+  storms = List.filled_by(5, seed => random_events(samples.closet_named("home"), seed))
   actions = storms.flat_map(events => events.map(planned => planned.action))
   expect actions.any(action => action is :move(_, _, _))
   expect actions.any(action => action is :drain(_)) and actions.any(action => action is :refill(_))

@@ -60,9 +60,9 @@ grep -q 'after waiting 1m' checked
 
 # The longest wait outlasts a run that's cut short by a second.
 tests=$(dirname "$0")
-"$PROGRAM" run "$tests/waits.closet" '1m crash mini' --until 1d59s > ran
+"$PROGRAM" run "$tests/closets/waits.closet" '1m crash mini' --until 1d59s > ran
 grep -q 'nuc is waiting for the latest disk (wait-for-disk 1d)' ran
-"$PROGRAM" run "$tests/waits.closet" '1m crash mini' > ran
+"$PROGRAM" run "$tests/closets/waits.closet" '1m crash mini' > ran
 grep -q '^24:0.*nuc starts documents' ran
 
 # This one is too hard for the search, which has to say so.

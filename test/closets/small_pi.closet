@@ -1,3 +1,5 @@
+# Like late.closet, but pi has a copy of photos too, without the memory to run it. So nuc has no
+# reason to hold back when pi is silent.
 host nuc
   memory 16G
 

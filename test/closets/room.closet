@@ -1,3 +1,4 @@
+# mini has the memory for photos or for game, but not both, and photos waits for its disk.
 host nuc
   memory 8G
 host mini

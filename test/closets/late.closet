@@ -1,3 +1,4 @@
+# photos waits ten minutes for nuc's disk, before it restarts from mini's copy. dns doesn't wait.
 host nuc
   memory 16G
 
@@ -5,14 +6,14 @@ host mini
   memory 12G
 
 host pi
-  memory 8G
+  memory 4G
 
 service photos
   on nuc
   memory 6G
   max-age 1d
+  wait-for-disk 10m
   copy mini 40m ago every 1h
-  copy pi 40m ago every 2h
 
 service dns
   on nuc

@@ -1,3 +1,4 @@
+# Four hosts, so that a majority takes three. Both mini and nas can run photos, after a wait.
 host nuc
   memory 16G
 host mini

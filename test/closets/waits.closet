@@ -1,3 +1,4 @@
+# Waits of every length, and a group whose services have different ones.
 host nuc
   memory 16G
 

@@ -1,0 +1,3 @@
+# A mistake on line 3.
+host a
+  memory lots
