@@ -34,7 +34,7 @@ fn restarts(sample: Closet, script: Str) -> Text {
 const patient = "s; on a; memory 3G; max-age 1d; wait-for-disk 10m;"
   + "copy b 0s ago every 2m; copy c 0s ago every 5m"
 
-test "a host that boots counts from its boot, and only delays its own start" {
+test "a host that boots in the middle of a wait counts from its boot" {
   sample = three_hosts([patient])
   expect restarts(sample, "1m crash a; 5m boot b") == "b 15m young_copies"
   expect restarts(sample, "1m crash a; 5m boot c") == "b 11m young_copies"

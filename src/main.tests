@@ -31,8 +31,7 @@ test "check prints each plan, and fails unless everything is protected" with sce
     expect run_command("check home.closet") == report("check.txt", exit_code: 1)
     expect run_command("check trio.closet").exit_code == 0
     expect run_command("check slow.closet").stdout.ends_with("beyond the stated clock-limit.\n")
-    expect run_command("check pair.closet").stdout
-      .ends_with("aren't a majority\n\nNot protected: s\n")
+    expect run_command("check pair.closet") == report("check_pair.txt", exit_code: 1)
   })
 }
 
@@ -261,6 +260,36 @@ test "a left-behind disk ranks by schedule again once it's refreshed" with scena
   })
 }
 
+test "a host that can't hear, or only reaches a minority, is taken over" with scenarios {
+  (arguments, expected) = each(
+    ("one.closet '10m block mini nuc' '10m block pi nuc'", "deaf.txt"),
+    ("minority.closet '10m cut nuc pi' '10m cut nuc nas' '10m cut mini nas'", "minority.txt"),
+  )
+  with_tool(() => { expect run_command("run {arguments}") == report(expected) })
+}
+
+test "a group with no disks goes back to its last host, even if a more important one stays down"
+    with scenarios {
+  events = "'10m crash nuc' '1h crash mini' '1h5m boot nuc' '1h10m refill nuc'"
+  with_tool(() => {
+    expect run_command("run contested.closet {events}") == report("went_back.txt")
+  })
+}
+
+test "left-behind disks aren't passed over for a host where only one is newer" with scenarios {
+  with_tool(() => {
+    expect run_command("run albums.closet '10m crash nuc' '1h crash mini' '1h5m boot nuc'")
+      == report("one_disk_newer.txt")
+  })
+}
+
+test "a host that boots in a wait's last seconds delays another's start" with scenarios {
+  with_tool(() => {
+    expect run_command("run late.closet '10m crash nuc' '20m30s boot pi'")
+      == report("late_boot.txt")
+  })
+}
+
 test "run owns up when a clock beyond the limit breaks a rule" with scenarios {
   with_tool(() => {
     result = run_command("run slow.closet '1m isolate a'")
@@ -268,6 +297,9 @@ test "run owns up when a clock beyond the limit breaks a rule" with scenarios {
     expect result.stdout.ends_with(
       "while it was running on a\na's clock is beyond the stated clock-limit.\n"
     )
+
+    edit_closet("one.closet", "host nuc\n", "host nuc\nclock -40%\n")
+    expect run_command("run one.closet '10m isolate nuc'") == report("ran_twice.txt", exit_code: 3)
   })
 }
 
@@ -289,5 +321,12 @@ test "storm passes good clocks, and finds a failure that replays for a bad one" 
     (verdict, arguments) = found.stdout.cut_text("To see it, give the run command ")
     replayed = run_command("run slow.closet {(arguments else "").trim()}")
     expect found.exit_code == 3 and replayed.exit_code == 3 and replayed.stdout.ends_with(verdict)
+  })
+}
+
+test "a seed decides the storms" with scenarios {
+  with_tool(() => {
+    expect run_command("storm home.closet --count 20 --seed 7")
+      == CommandResult { stdout: "No rule was broken in 20 storms, with 646 restarts.\n" }
   })
 }

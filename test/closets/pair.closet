@@ -1,9 +1,9 @@
 # Two hosts, so that neither is a majority without the other.
-host a
-  memory 1G
-host b
-  memory 1G
-service s
-  on a
-  memory 1G
+host nuc
+  memory 8G
+host mini
+  memory 8G
+service dns
+  on nuc
+  memory 256M
   stateless
