@@ -2,22 +2,24 @@
 import random
 import ./closet { Closet, GroupId }
 import ./lease { HostId }
+import ./playback { is_in_touch, outcome, play, play_script, stands_aside, try_several }
+import ./samples { closet_named, three_hosts, without_waits }
 import ./simulation { Simulation }
-import ./samples {
-  closet_named, is_in_touch, outcome, play_until, stands_aside, three_hosts, without_waits,
-}
 
 test "a group restarts where it last ran, even if that host can't be sure of it" {
   (script, seed) = ("10m crash nuc; 12h crash pi; 12h5m boot nuc", each(1, 2))
-  expect outcome(play_until(closet_named("late"), script, "12h16m", seed), "photos")
+  expect outcome(play_script(closet_named("late"), script, "12h16m", seed), "photos")
     == "on mini, losing 0s"
-  expect outcome(play_until(without_waits(closet_named("late")), script, "12h6m", seed), "photos")
+  expect outcome(play_script(without_waits(closet_named("late")), script, "12h6m", seed), "photos")
     == "on mini, losing 0s"
 }
 
 test "a disk that the group left behind is passed over for a newer copy" {
-  world =
-    play_until(closet_named("two_copies"), "10m crash nuc; 12h crash mini; 12h5m boot nuc", "12h6m")
+  world = play_script(
+    closet_named("two_copies"),
+    "10m crash nuc; 12h crash mini; 12h5m boot nuc",
+    "12h6m",
+  )
   expect outcome(world, "photos").starts_with("on pi")
 }
 
@@ -30,17 +32,17 @@ fn kept_for(limits: Str) -> Closet {
 
 test "a host that can't be sure of its disk is held to max-age and the wait" {
   patient = kept_for("max-age 1h; wait-for-disk 10m")
-  expect outcome(play_until(patient, unsure, "30m20s"), "s") == "down"
-  expect outcome(play_until(patient, unsure, "31m"), "s") == "on b, losing 0s"
-  expect outcome(play_until(kept_for("max-age 4m"), unsure, "40m"), "s") == "down"
+  expect outcome(play_script(patient, unsure, "30m20s"), "s") == "down"
+  expect outcome(play_script(patient, unsure, "31m"), "s") == "on b, losing 0s"
+  expect outcome(play_script(kept_for("max-age 4m"), unsure, "40m"), "s") == "down"
 }
 
 test "the host where a group last ran comes first if it's drained or has rebooted, but not before an order" {
   script = "{unsure}; {each("22m drain b", "22m boot b")}"
-  expect outcome(play_until(kept_for("max-age 1h"), script, "26m"), "s") == "on b, losing 0s"
+  expect outcome(play_script(kept_for("max-age 1h"), script, "26m"), "s") == "on b, losing 0s"
 
   patient = kept_for("max-age 1h; wait-for-disk 10m")
-  expect outcome(play_until(patient, "{script}; 26m restore s a", "27m"), "s").starts_with("on a")
+  expect outcome(play_script(patient, "{script}; 26m restore s a", "27m"), "s").starts_with("on a")
 }
 
 test "a left-behind disk still beats an older copy or a drained host's, and can be ordered" {
@@ -50,7 +52,7 @@ test "a left-behind disk still beats an older copy or a drained host's, and can 
     ("10m drain c", "a"),
     ("25m5s restore s a", "a"),
   )
-  world = play_until(kept_for("max-age 1h"), "1m crash a; 20m crash b; 25m boot a; {extra}", "26m")
+  world = play_script(kept_for("max-age 1h"), "1m crash a; 20m crash b; 25m boot a; {extra}", "26m")
   expect outcome(world, "s").starts_with("on {host}")
 }
 
@@ -64,8 +66,7 @@ fn random_takeovers(seed: Int) -> List<Takeover> {
   if rng.chance(0.5) { samples.add_waits(edit sample, edit rng) }
   events = samples.random_upheaval(sample, edit rng)
   end = simulation.settled_after(sample, events[events.size - 1].at)
-  world = simulation.run(sample, events, end, seed)
-  expect world.referee.violations == []
+  world = play(sample, events, end, seed)
 
   heartbeat = sample.timing.longest(sample.timing.heartbeat)
   for id, runs in world.referee.runs {
@@ -149,6 +150,5 @@ test "no takeover passes over the host where its group last ran, or newer data f
   seed: Int,
 ) {
   set_time_limit(120s)
-  var seeds = random.new(seed)
-  for _ in 0..10 { try_upheaval(seeds.below(1_000_000_000)) }
+  try_several(seed, 10, try_upheaval)
 }

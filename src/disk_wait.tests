@@ -3,6 +3,7 @@ import random
 import ./closet { Closet, GroupId }
 import ./event { Action, Event }
 import ./plan { prepare_at_home }
+import ./playback { events_of, longest_outage, play, play_script, restarts }
 import ./protection { is_protected }
 import ./referee { Run }
 import ./run_report
@@ -10,25 +11,9 @@ import ./samples { add_waits, closet_of, longest_wait, random_closet, three_host
 import ./simulation { Simulation }
 import ./units { minute, second }
 
-fn play(sample: Closet, events: [Event], end: Int, seed: Int) -> Simulation {
-  world = simulation.run(sample, events, end, seed)
-  expect world.referee.violations == []
-  world
-}
-
-fn play_script(sample: Closet, script: Str, minutes: Int) -> Simulation {
-  play(sample, script.split(';').map(text => event.parse(sample, text)), minutes * minute, 1)
-}
-
-// Where the first group restarted, in which minute and on what basis.
-fn restarts(sample: Closet, script: Str) -> Text {
-  world = play_script(sample, script, 40)
-  world.log
-    .filter_map(entry => {
-      :started(host, 0, basis, _) = entry.happening else return none
-      some("{sample.hosts[host].name} {entry.at / minute}m {basis.name}")
-    })
-    .join(", ")
+// Where the first group restarted in the first 40 minutes, when and on what basis.
+fn timed_restarts(sample: Closet, script: Str) -> Text {
+  restarts(play_script(sample, script, "40m"), with_minutes: true)
 }
 
 const patient = "s; on a; memory 3G; max-age 1d; wait-for-disk 10m;"
@@ -36,16 +21,16 @@ const patient = "s; on a; memory 3G; max-age 1d; wait-for-disk 10m;"
 
 test "a host that boots in the middle of a wait counts from its boot" {
   sample = three_hosts([patient])
-  expect restarts(sample, "1m crash a; 5m boot b") == "b 15m young_copies"
-  expect restarts(sample, "1m crash a; 5m boot c") == "b 11m young_copies"
-  expect restarts(sample, "1m crash a; 1m crash b; 1m crash c; 20m boot c; 25m boot b")
+  expect timed_restarts(sample, "1m crash a; 5m boot b") == "b 15m young_copies"
+  expect timed_restarts(sample, "1m crash a; 5m boot c") == "b 11m young_copies"
+  expect timed_restarts(sample, "1m crash a; 1m crash b; 1m crash c; 20m boot c; 25m boot b")
     == "b 35m young_copies"
 }
 
 test "a host that's waiting keeps the group through a failure, unless it keeps failing" {
   sample = three_hosts([patient])
-  expect restarts(sample, "1m crash a; 5m freeze b; 6m thaw b") == "b 11m young_copies"
-  expect restarts(sample, "1m crash a; 5m boot b; 13m boot b") == "c 13m young_copies"
+  expect timed_restarts(sample, "1m crash a; 5m freeze b; 6m thaw b") == "b 11m young_copies"
+  expect timed_restarts(sample, "1m crash a; 5m boot b; 13m boot b") == "c 13m young_copies"
 }
 
 test "a host that boots late doesn't take a group from the one that's waiting for it" {
@@ -54,24 +39,25 @@ test "a host that boots late doesn't take a group from the one that's waiting fo
       + "host e; memory 1G; service {patient}"
   )
   script = "1m crash a; 1m crash b; 1m boot c; 1m boot d; 1m boot e; 5m boot b"
-  expect restarts(sample, script) == "c 11m young_copies"
+  expect timed_restarts(sample, script) == "c 11m young_copies"
 }
 
 test "the wait counts from the group's last run, even one that the host never heard of" {
   sample = three_hosts([patient])
-  expect restarts(sample, "0s cut a b; 5m crash a") == "b 15m young_copies"
-  expect restarts(sample, "1m crash a; 2m isolate b; 5m boot a; 8m crash a; 9m heal")
+  expect timed_restarts(sample, "0s cut a b; 5m crash a") == "b 15m young_copies"
+  expect timed_restarts(sample, "1m crash a; 2m isolate b; 5m boot a; 8m crash a; 9m heal")
     == "a 5m latest_disks, b 18m young_copies"
 }
 
 test "an order skips the wait on any host, even if the old one keeps returning" {
   sample = three_hosts([patient])
-  expect restarts(sample, "1m crash a; 3m restore s b") == "b 3m owners_order"
-  expect restarts(sample, "1m crash a; 3m restore s c") == "c 3m owners_order"
-  expect restarts(sample, "1m crash a; 1m1s restore s c") == "c 1m owners_order"
+  expect timed_restarts(sample, "1m crash a; 3m restore s b") == "b 3m owners_order"
+  expect timed_restarts(sample, "1m crash a; 3m restore s c") == "c 3m owners_order"
+  expect timed_restarts(sample, "1m crash a; 1m1s restore s c") == "c 1m owners_order"
 
   returns = List.filled_by(30, round => "{80 + 10 * round}s boot a; {83 + 10 * round}s crash a")
-  expect restarts(sample, "1m crash a; 3m restore s c; {returns.join(";")}") == "c 3m owners_order"
+  expect timed_restarts(sample, "1m crash a; 3m restore s c; {returns.join(";")}")
+    == "c 3m owners_order"
 }
 
 test "an order doesn't take the room of another group that's waiting" {
@@ -80,26 +66,28 @@ test "an order doesn't take the room of another group that's waiting" {
     "t; on a; memory 1G; max-age 1d; wait-for-disk 10m; copy c 0s ago every 2m",
     "u; on c; memory 1G; stateless",
   ])
-  expect restarts(sample, "1m crash a; 3m restore s c") == "b 11m young_copies"
+  expect timed_restarts(sample, "1m crash a; 3m restore s c") == "b 11m young_copies"
 }
 
 test "a host that stands aside takes its group back while the others are waiting" {
   sample = three_hosts([patient])
   relapse = "1m crash a; 2m boot a; 2m2s crash a"
-  expect restarts(sample, "{relapse}; 5m boot a") == "a 5m latest_disks"
-  expect restarts(sample, "{relapse}; 3m crash b; 3m crash c; 20m boot b; 20m boot c; 25m boot a")
-    == "a 25m latest_disks"
+  expect timed_restarts(sample, "{relapse}; 5m boot a") == "a 5m latest_disks"
+  expect timed_restarts(
+    sample,
+    "{relapse}; 3m crash b; 3m crash c; 20m boot b; 20m boot c; 25m boot a",
+  ) == "a 25m latest_disks"
 }
 
 test "a request for votes counts as a run, until its host says that nothing came of it" {
   sample = three_hosts([patient])
-  start = play_script(sample, "1m crash a; 5m boot a", 6).referee.runs[0][2].started / second
+  start = play_script(sample, "1m crash a; 5m boot a", "6m").referee.runs[0][2].started / second
   in_vain = "1m crash a; 5m boot a; {start - 1}s crash a"
-  expect restarts(sample, in_vain) == "b 15m young_copies"
-  expect restarts(sample, "{in_vain}; 7m boot a; 7m2s crash a") == "b 11m young_copies"
+  expect timed_restarts(sample, in_vain) == "b 15m young_copies"
+  expect timed_restarts(sample, "{in_vain}; 7m boot a; 7m2s crash a") == "b 11m young_copies"
 
   // To the others, this looks just like the first.
-  expect restarts(sample, "1m crash a; 5m boot a; {start - 1}s isolate a")
+  expect timed_restarts(sample, "1m crash a; 5m boot a; {start - 1}s isolate a")
     == "a 5m latest_disks, b 15m young_copies"
 }
 
@@ -110,15 +98,15 @@ test "a host that keeps returning and asking in vain only costs one wait" {
     "{at - back}s boot a; {at}s crash a"
   })
 
-  world = play_script(three_hosts([patient]), "1m crash a; {returns.join(";")}", 20)
-  expect samples.longest_outage(world, 0) <= 10 * minute + 3 * world.closet.timing.takeover()
+  world = play_script(three_hosts([patient]), "1m crash a; {returns.join(";")}", "20m")
+  expect longest_outage(world, 0) <= 10 * minute + 3 * world.closet.timing.takeover()
 }
 
 // The group moves from a to c, and then `script` begins this many seconds after its start there.
 fn around_a_move(seconds: Int, action: Str, script: Str) -> Text {
   sample = three_hosts([patient])
-  start = play_script(sample, "1m move s c", 2).referee.runs[0][2].started / second
-  restarts(sample, "1m move s c; {start + seconds}s {action}; {script}")
+  start = play_script(sample, "1m move s c", "2m").referee.runs[0][2].started / second
+  timed_restarts(sample, "1m move s c; {start + seconds}s {action}; {script}")
 }
 
 test "a failed move's old host waits if the group may have run elsewhere, and holds nobody up" {
@@ -148,10 +136,10 @@ fn rivals(copy_of_s: Str) -> Closet {
 
 test "a waiting group keeps its room, and the report says who lacks it" {
   sample = rivals(each("0s ago every 5m", "0s ago"))
-  report = run_report.report(play_script(sample, "1m crash a", 5))
+  report = run_report.report(play_script(sample, "1m crash a", "5m"))
   expect report.contains("s is down\n  a is off\n  b is waiting for the latest disk")
   expect report.contains("u is down\n  a is off\n  b has only 0M left, of 1G needed")
-  expect restarts(sample, "1m crash a") == "b 11m young_copies"
+  expect timed_restarts(sample, "1m crash a") == "b 11m young_copies"
 }
 
 test "a group that goes back to an unsteady host keeps its room from one that's leaving" {
@@ -161,7 +149,7 @@ test "a group that goes back to an unsteady host keeps its room from one that's 
       + "service u; on a; memory 1G; max-age 1d; copy b 0s ago; copy c 0s ago"
   )
   relapses = "60s crash a; 80s boot a; 84s crash a; {each(93..=110)}s boot a"
-  expect play_script(sample, "{relapses}; 5m crash a", 17).referee.runner(0) == 1
+  expect play_script(sample, "{relapses}; 5m crash a", "17m").referee.runner(0) == 1
 }
 
 test "a move is refused the room that a waiting group is keeping" {
@@ -171,24 +159,24 @@ test "a move is refused the room that a waiting group is keeping" {
     "t; on b; memory 1G; stateless",
     "v; on c; memory 3G; stateless",
   ])
-  events = ["1m crash a", "3m move v b"].map(text => event.parse(sample, text))
-  world = play(sample, events, each(210..=222) * second, 1)
+  events = events_of(sample, "1m crash a; 3m move v b")
+  world = play(sample, events, each(210..=222) * second)
   expect not run_report.report(world).contains("only -")
-  later = play(sample, events, 12 * minute, 1)
+  later = play(sample, events, 12 * minute)
   expect later.referee.runner(3) == 2 and later.referee.runner(0) == 1
 }
 
 test "a drained host is still the last resort after a wait" {
   sample = three_hosts([patient])
-  expect restarts(sample, "1m crash a; {each("0s", "5m")} drain b") == "c 11m young_copies"
-  expect restarts(sample, "0s drain b; 0s drain c; 1m crash a") == "b 11m young_copies"
+  expect timed_restarts(sample, "1m crash a; {each("0s", "5m")} drain b") == "c 11m young_copies"
+  expect timed_restarts(sample, "0s drain b; 0s drain c; 1m crash a") == "b 11m young_copies"
 }
 
 test "a copy that won't outlast the wait is never used, and keeps no room" {
   sample = rivals("50m ago")
-  early = play_script(sample, "1m crash a", 2)
+  early = play_script(sample, "1m crash a", "2m")
   expect early.referee.runner(1) == 1
-  expect restarts(sample, "1m crash a") == ""
+  expect timed_restarts(sample, "1m crash a") == ""
 }
 
 // The machine crashes, freezes, is isolated or goes deaf.

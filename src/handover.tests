@@ -2,7 +2,8 @@
 import random
 import ./closet { Closet }
 import ./event { Action, Event }
-import ./samples { longest_outage, random_closet }
+import ./playback { expect_lossless_moves, longest_outage, try_several }
+import ./samples { random_closet }
 import ./simulation { Simulation }
 import ./units { day, minute, second }
 
@@ -45,9 +46,7 @@ fn Trial.add_wait(edit self, edit rng: random.Rng) {
 fn Trial.order(self, to: HostId) -> Action { :move(0, to, @sample.groups[0].services[0].name) }
 
 fn Trial.play(self, events: [Event], end: Int) -> Simulation {
-  world = simulation.run(@sample, events + [Event { at: @at, action: @order(@to) }], end, @seed)
-  expect world.referee.violations == []
-  world
+  playback.play(@sample, events + [Event { at: @at, action: @order(@to) }], end, @seed)
 }
 
 fn expect_nothing_lost(world: Simulation) {
@@ -58,11 +57,6 @@ fn expect_finished(world: Simulation, to: HostId) {
   expect world.referee.runner(0) == to and world.referee.moves[0] is none
   expect not world.log.any(entry => entry.happening is :no_longer_moving(_, _))
   expect_nothing_lost(world)
-}
-
-fn try_several(seed: Int, attempt: fn(Int)) {
-  var seeds = random.new(seed)
-  for _ in 0..3 { attempt(seeds.below(1_000_000_000)) }
 }
 
 // The group moves away, and is sent back as soon as it has started.
@@ -80,7 +74,7 @@ fn try_round_trip(seed: Int) {
 }
 
 test "a healthy move always finishes, whatever the settings and the max-age" (seed: Int) {
-  try_several(seed, try_round_trip)
+  try_several(seed, 3, try_round_trip)
 }
 
 fn try_default_settings(seed: Int) {
@@ -96,7 +90,7 @@ fn try_default_settings(seed: Int) {
 test "by default a move takes a minute and 15s of downtime at most, even to a host that has just booted" (
   seed: Int,
 ) {
-  try_several(seed, try_default_settings)
+  try_several(seed, 3, try_default_settings)
 }
 
 fn try_dead_link(seed: Int) {
@@ -112,7 +106,7 @@ fn try_dead_link(seed: Int) {
 }
 
 test "a link that's already dead costs no downtime, and the move ends for good" (seed: Int) {
-  try_several(seed, try_dead_link)
+  try_several(seed, 3, try_dead_link)
 }
 
 // A moment of the healthy move. Half are in its last heartbeats, when the votes change sides.
@@ -174,7 +168,7 @@ fn try_failure_midway(seed: Int, has_wait: Bool) {
 test "a move loses nothing, and is soon over, if the new host, the link or copying fails" (
   seed: Int,
 ) {
-  try_several(seed, drawn => try_failure_midway(drawn, has_wait: false))
+  try_several(seed, 3, drawn => try_failure_midway(drawn, has_wait: false))
 }
 
 test "a host that has lost touch with the old one doesn't take a moving group over" {
@@ -184,7 +178,7 @@ test "a host that has lost touch with the old one doesn't take a moving group ov
 test "a failed move loses nothing with a wait either, and takes longer by no more than that" (
   seed: Int,
 ) {
-  try_several(seed, drawn => try_failure_midway(drawn, has_wait: true))
+  try_several(seed, 3, drawn => try_failure_midway(drawn, has_wait: true))
 }
 
 test "a failed move's group stays reserved for its old host through a wait" {
@@ -218,7 +212,7 @@ fn try_bad_network(seed: Int) {
 }
 
 test "a move loses nothing on a network that's slow or loses messages" (seed: Int) {
-  try_several(seed, try_bad_network)
+  try_several(seed, 3, try_bad_network)
 }
 
 // The old host may be unable to tell that its disk is the latest, and then max-age may stop it.
@@ -234,7 +228,7 @@ fn try_short_max_age(seed: Int) {
 test "a failed move neither loses data nor excuses an old copy, however short the max-age" (
   seed: Int,
 ) {
-  try_several(seed, try_short_max_age)
+  try_several(seed, 3, try_short_max_age)
 }
 
 // One machine keeps failing and returning, from some moment of the move on.
@@ -275,7 +269,7 @@ test "however one machine keeps failing during a move, the group is soon running
   seed: Int,
 ) {
   has_wait = each(false, true)
-  try_several(seed, drawn => try_unsteady_machine(drawn, has_wait))
+  try_several(seed, 3, drawn => try_unsteady_machine(drawn, has_wait))
 }
 
 test "a new host that keeps freezing doesn't keep the old one waiting" {
@@ -311,16 +305,14 @@ fn try_chain(seed: Int, has_wait: Bool) {
     events.push(Event { at: rng.below(end), action: faults[rng.below(faults.size)] })
   }
 
-  samples.expect_lossless_moves(
-    trial.play(events, end + 2 * takeover + samples.longest_wait(trial.sample))
-  )
+  expect_lossless_moves(trial.play(events, end + 2 * takeover + samples.longest_wait(trial.sample)))
 }
 
 test "moves that follow one another lose nothing, unless the machine with the latest data fails" (
   seed: Int,
 ) {
   has_wait = each(false, true)
-  try_several(seed, drawn => try_chain(drawn, has_wait))
+  try_several(seed, 3, drawn => try_chain(drawn, has_wait))
 }
 
 test "a former host that has just booted doesn't end a failed move's wait" {

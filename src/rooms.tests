@@ -4,11 +4,11 @@ import ./closet { Closet, GroupId }
 import ./event { Action, Event }
 import ./lease { HostId }
 import ./plan { prepare_at_home }
+import ./playback { answer, outcome, play, play_script, try_several }
 import ./protection { is_protected }
 import ./referee { Run }
 import ./simulation { Simulation }
-import ./run_report
-import ./samples { closet_named, outcome, play_until, with_voters }
+import ./samples { closet_named, with_voters }
 
 test "a less important group doesn't take the room beside a waiting group's latest disks" {
   script = each(
@@ -19,44 +19,38 @@ test "a less important group doesn't take the room beside a waiting group's late
 
   // With two more voters, the others have a majority without nuc.
   sample = with_voters(closet_named("room"), each(0, 2))
-  expect outcome(play_until(sample, script, "12m30s"), "photos") == "on nuc, losing 0s"
-  expect outcome(play_until(sample, script, "14m"), "game") == "on mini, losing 0s"
+  expect outcome(play_script(sample, script, "12m30s"), "photos") == "on nuc, losing 0s"
+  expect outcome(play_script(sample, script, "14m"), "game") == "on mini, losing 0s"
 }
 
 test "a move that's under way gives up the room that a waiting group comes to need" {
-  world = play_until(closet_named("room"), "10m crash nuc; 10m10s move game mini", "21m")
+  world = play_script(closet_named("room"), "10m crash nuc; 10m10s move game mini", "21m")
   expect outcome(world, "game") == "on pi, losing 0s"
   expect outcome(world, "photos") == "on mini, losing 50m"
-}
-
-// The timeline's answer to the script's last event, which is at `end`.
-fn answer(sample: Closet, script: Str, end: Str) -> Text {
-  lines = run_report.report(play_until(sample, script, end)).cut_text("\n\n").0.lines()
-  lines[lines.size - 1][9..]
 }
 
 test "a refill counts a kept room as used" {
   var sample = closet_named("room")
   sample.groups[1].home = 1
-  expect answer(sample, "1m move game pi; 10m crash nuc; 12m refill mini", "12m")
+  expect answer(sample, "1m move game pi; 10m crash nuc; 12m refill mini")
     == "game can't move to mini, since mini has only 2G left, of 4G needed"
 }
 
 test "a room is kept while its group is back on a host that stands aside, except from that group" {
   relapse = "10m crash nuc; 11m boot nuc; 11m10s crash nuc; 11m20s boot nuc"
-  expect outcome(play_until(closet_named("room"), relapse, "11m30s"), "photos")
+  expect outcome(play_script(closet_named("room"), relapse, "11m30s"), "photos")
     == "on nuc, losing 0s"
-  expect answer(closet_named("room"), "{relapse}; 11m30s move game mini", "11m30s")
+  expect answer(closet_named("room"), "{relapse}; 11m30s move game mini")
     == "game can't move to mini, since mini has only 2G left, of 4G needed"
-  expect answer(closet_named("room"), "{relapse}; 11m30s drain nuc", "11m30s")
+  expect answer(closet_named("room"), "{relapse}; 11m30s drain nuc")
     == "photos is moving from nuc to mini"
-  expect answer(closet_named("room"), "{relapse}; 12m move game mini", "12m")
+  expect answer(closet_named("room"), "{relapse}; 12m move game mini")
     == "game is moving from pi to mini"
 }
 
 test "a host that can't hear where a group is running keeps no room for it" {
   script = each("10m cut nuc mini", "10m crash nuc; 11m cut nuc mini; 11m boot nuc")
-  world = play_until(closet_named("room"), "{script}; 12m move game mini", "13m")
+  world = play_script(closet_named("room"), "{script}; 12m move game mini", "13m")
   expect outcome(world, "game") == "on mini, losing 0s"
 }
 
@@ -65,7 +59,7 @@ test "a move doesn't get a kept room by a reboot there, or by its old host's fai
     "10m crash nuc; 12m boot mini; 12m move game mini",
     "9m46s move game mini; 10m crash nuc; 10m20s crash pi",
   )
-  world = play_until(with_voters(closet_named("room"), 2), script, "23m")
+  world = play_script(with_voters(closet_named("room"), 2), script, "23m")
   expect outcome(world, "photos") == "on mini, losing 50m"
 }
 
@@ -109,8 +103,7 @@ fn try_return_beside(seed: Int) {
   relapse = events[4].at
   events.push(Event { at: relapse, action: :crash(rng.below(sample.hosts.size)) })
   events += samples.random_upheaval(sample, edit rng).filter(planned => planned.at > relapse)
-  world = simulation.run(sample, events, relapse + 8 * sample.timing.takeover(), seed)
-  expect world.referee.violations == []
+  world = play(sample, events, relapse + 8 * sample.timing.takeover(), seed)
   for entry in world.log {
     :started(host, id, _, _) = entry.happening else continue
     free = free_memory_at(world, host, entry.at)
@@ -128,8 +121,7 @@ test "no start takes the room beside the latest disks of a more important group 
   seed: Int,
 ) {
   set_time_limit(120s)
-  var seeds = random.new(seed)
-  for _ in 0..10 { try_return_beside(seeds.below(1_000_000_000)) }
+  try_several(seed, 10, try_return_beside)
 }
 
 // One machine crashes for good, and from then on the owner orders moves, drains and refills.
@@ -147,8 +139,7 @@ fn try_moves_during_waits(seed: Int) {
     events.push(Event { at, action: orders[rng.below(orders.size)] })
   }
 
-  world = simulation.run(sample, events, end, seed)
-  expect world.referee.violations == []
+  world = play(sample, events, end, seed)
   plans = prepare_at_home(sample)
   for id, group in sample.groups {
     if group.home == lost and group.wait() > 0 and is_protected(sample, plans, id) {
@@ -159,8 +150,7 @@ fn try_moves_during_waits(seed: Int) {
 
 test "no move, drain or refill during its wait keeps a protected group down" (seed: Int) {
   set_time_limit(120s)
-  var seeds = random.new(seed)
-  for _ in 0..10 { try_moves_during_waits(seeds.below(1_000_000_000)) }
+  try_several(seed, 10, try_moves_during_waits)
 }
 
 test "a move doesn't take the room beside a waiting group's latest disks" {

@@ -1,5 +1,6 @@
 import random
 import ./event { Event }
+import ./playback { events_of }
 import ./samples { random_closet, three_hosts }
 
 // The lines of the section on old copies, if there is one.
@@ -36,7 +37,7 @@ test "just the old copies of running services are listed, with their true ages" 
 
 test "a disk that was left behind is listed until a copy replaces it" {
   sample = three_hosts(["s; on a; memory 1G; max-age 10m; copy b 0s ago every 2m"])
-  events = [event.parse(sample, "1m crash a"), event.parse(sample, "30m boot a")]
+  events = events_of(sample, "1m crash a; 30m boot a")
   expect listed_copies(simulation.run(sample, events, 30 * minute, 1))
     == "  a's copy of s is 29m old (max-age 10m)\n"
   expect listed_copies(simulation.run(sample, events, 31 * minute, 1)) is none

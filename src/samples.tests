@@ -1,10 +1,9 @@
-// Closets and helpers for the other tests.
+// Closets and failures for the other tests.
 import random
-import ./closet { Closet, DiskCopy, Group, GroupId, Host, Service, Storage }
+import ./closet { Closet, DiskCopy, Group, Host, Service, Storage }
 import ./closet_file
 import ./event { Action, Event }
 import ./lease { HostId }
-import ./simulation { Simulation }
 import ./timing { Timing }
 import ./units { second }
 
@@ -207,87 +206,4 @@ pub fn random_upheaval(sample: Closet, edit rng: random.Rng) -> List<Event> {
   }
 
   events
-}
-
-// Whether the timeline last said that the host hears from the other.
-pub fn is_in_touch(world: Simulation, host: HostId, other: HostId) -> Bool {
-  var hears = true
-  for entry in world.log {
-    match entry.happening {
-      :in_touch(one, two) => if (one, two) == (host, other) { hears = true }
-      :lost_touch(one, two) => if (one, two) == (host, other) { hears = false }
-      :action(:boot(booted)) => if booted == host { hears = false }
-      else => {}
-    }
-  }
-
-  hears
-}
-
-// What the host would tell another about the group.
-pub fn stands_aside(world: Simulation, host: HostId, id: GroupId) -> Bool {
-  now = world.reading(host)
-  var asked = copy world.cluster.nodes[host]
-  asked.answer(host, world.cluster.nodes[host].poll(now), now).standings[id].stands_aside
-}
-
-// Plays events that have semicolons between them, and expects no rule to be broken.
-pub fn play_until(sample: Closet, script: Str, end: Str, seed: Int = 1) -> Simulation {
-  events = script.split(';').map(text => event.parse(sample, text))
-  world = simulation.run(sample, events, event.parse_time(end), seed)
-  expect world.referee.violations == []
-  world
-}
-
-// Where the service is running, and what its latest start lost.
-pub fn outcome(world: Simulation, name: Str) -> Text {
-  id = world.closet.group_of(name) else panic("a test names one of its services")
-  host = world.referee.runner(id) else return "down"
-  runs = world.referee.runs[id]
-  lost = runs[runs.size - 1].sources.map(source => source.lost).max() else 0
-  "on {world.closet.hosts[host].name}, losing {units.time_text(lost)}"
-}
-
-// The longest that the group has been down at a stretch.
-pub fn longest_outage(world: Simulation, id: GroupId) -> Int {
-  var longest = 0, up_until = 0
-  for run in world.referee.runs[id] {
-    longest = max(longest, run.started - up_until)
-    up_until = run.ended else world.now
-  }
-
-  max(longest, world.now - up_until)
-}
-
-// Rule 7, read from the log. The first start after an order to move loses nothing, unless the old
-// host has failed since, or the move ended with the group still running.
-pub fn expect_lossless_moves(world: Simulation) {
-  hosts = world.closet.hosts.size
-  var keepers = Map<GroupId, HostId>(), contacts = List.filled(hosts, Int(hosts))
-  var has_stopped = world.closet.groups.map(_ => false)
-  for entry in world.log {
-    var failed: HostId? = none
-    match entry.happening {
-      :moving(id, from, _) => keepers[id] = from
-      :stopping(_, id) | :stopping_to_move(_, id) => has_stopped[id] = true
-      :no_longer_moving(id, _) => if not has_stopped[id] { _ = keepers.swap_remove(id) }
-      :started(_, id, _, sources) => {
-        has_stopped[id] = false
-        if keepers.swap_remove(id) is not none { expect sources.all(source => source.lost == 0) }
-      }
-      :action(:crash(host) | :freeze(host)) => failed = host
-      :action(:boot(host)) => {
-        failed = host
-        contacts[host] = 1
-      }
-      :in_touch(host, _) => contacts[host] += 1
-      :lost_touch(host, _) => {
-        contacts[host] -= 1
-        if 2 * contacts[host] <= hosts { failed = host }
-      }
-      else => {}
-    }
-
-    keepers.retain((_, keeper) => keeper != failed)
-  }
 }

@@ -3,12 +3,12 @@ import random
 import ./closet { DiskCopy }
 import ./event { Action, Event }
 import ./lease { HostId }
-import ./simulation
-import ./samples { closet_named, outcome, play_until, with_voters, without_waits }
+import ./playback { outcome, play, play_script }
+import ./samples { closet_named, with_voters, without_waits }
 
 test "a host that stayed up keeps its services if the others flicker" {
   script = "5m crash mini; 10m crash pi; 10m30s boot pi; 10m35s crash pi; 11m boot mini"
-  world = play_until(closet_named("home"), script, "11m30s", each(1..=4))
+  world = play_script(closet_named("home"), script, "11m30s", each(1..=4))
   for name in ["home-assistant", "photos", "cameras", "minecraft"] {
     expect outcome(world, name) == "on nuc, losing 0s"
   }
@@ -19,7 +19,7 @@ test "a host only stands aside for one that has a majority without it" {
   relapse = "10m crash nuc; 10m30s boot nuc; 10m33s crash nuc; 11m boot nuc"
   (links, expected) =
     each(("0s heal", "on mini, losing 50m"), ("0s cut mini pi", "on nuc, losing 0s"))
-  world = play_until(without_waits(sample), "{links}; {relapse}", "13m")
+  world = play_script(without_waits(sample), "{links}; {relapse}", "13m")
   expect outcome(world, "photos") == expected
 }
 
@@ -33,7 +33,7 @@ test "a wait doesn't make a host hold back for a machine that nobody hears" {
   script =
     "5m crash pi; 5m isolate mini; 10m crash voter0; 10m30s boot voter0; 10m35s crash voter0;"
       + "21m30s heal; 21m30s boot voter0"
-  expect outcome(play_until(sample, script, "21m40s"), "photos") == "on nuc, losing 0s"
+  expect outcome(play_script(sample, script, "21m40s"), "photos") == "on nuc, losing 0s"
 }
 
 // One machine stays up. The others come and go, but too few at a time to be a majority without it.
@@ -53,8 +53,7 @@ fn try_flickers(seed: Int) {
     events += others[..hosts / 2].map(host => Event { at, action: :boot(host) })
   }
 
-  world = simulation.run(sample, events, at + takeover, seed)
-  expect world.referee.violations == []
+  world = play(sample, events, at + takeover, seed)
   for id, group in sample.groups {
     if group.home != keeper { continue }
     expect world.referee.runs[id].all(run => run.host == keeper)

@@ -3,14 +3,12 @@ import ./closet { GroupId }
 import ./lease { HostId }
 import ./obstacle
 import ./plan { prepare_at_home }
+import ./playback { expect_lossless_moves, longest_outage, play, stands_aside, try_several }
 import ./protection { is_protected }
-import ./samples {
-  lenient_closet, longest_outage, longest_wait, random_closet, random_outage, random_outages,
-}
+import ./samples { lenient_closet, longest_wait, random_closet, random_outage, random_outages }
 
 // The other machines' groups never stopped, and each protected group is running.
 fn expect_recovery(world: simulation.Simulation, lost: HostId) {
-  expect world.referee.violations == []
   plans = prepare_at_home(world.closet)
   for id, group in world.closet.groups {
     runs = world.referee.runs[id]
@@ -37,17 +35,14 @@ fn try_one_failure(seed: Int) {
   lost = rng.below(sample.hosts.size)
   failures: List<Action> = [:crash(lost), :isolate(lost), :freeze(lost)]
   failure = Event { at: rng.below(130 * second), action: failures[rng.below(3)] }
-  world = simulation.run(sample, [failure], failure.at + sample.timing.takeover(), seed)
+  world = play(sample, [failure], failure.at + sample.timing.takeover(), seed)
   expect_recovery(world, lost)
   expect_as_planned(world, lost)
 }
 
-fn try_several(seed: Int, attempt: fn(Int)) {
-  var seeds = random.new(seed)
-  for _ in 0..5 { attempt(seeds.below(1_000_000_000)) }
+test "protected groups survive any one failure" (seed: Int) {
+  try_several(seed, 5, try_one_failure)
 }
-
-test "protected groups survive any one failure" (seed: Int) { try_several(seed, try_one_failure) }
 
 test "a fast clock doesn't drop its prepared plan while a slow voter is still waiting" {
   try_one_failure(each(1370, 3225, 3851))
@@ -67,7 +62,7 @@ fn try_drained_survivor(seed: Int, has_waits: Bool) {
     events.push(Event { at: rng.below(at + sample.timing.lease / 2), action: :drain(host) })
   }
 
-  world = simulation.run(sample, events, at + sample.timing.takeover() + longest_wait(sample), seed)
+  world = play(sample, events, at + sample.timing.takeover() + longest_wait(sample), seed)
   expect_recovery(world, lost)
   nodes = world.cluster.nodes
   for id in 0..sample.groups.size {
@@ -85,7 +80,7 @@ test "protected groups come back as soon with hosts drained, but not on those if
   seed: Int,
 ) {
   has_waits = each(false, true)
-  try_several(seed, drawn => try_drained_survivor(drawn, has_waits))
+  try_several(seed, 5, drawn => try_drained_survivor(drawn, has_waits))
 }
 
 test "a drained host isn't passed over for a copy that's about to be too old" {
@@ -100,13 +95,13 @@ fn try_deafness(seed: Int) {
   lost = rng.below(sample.hosts.size)
   at = rng.below(130 * second)
   events = List.filled_by(sample.hosts.size, other => Event { at, action: :block(other, lost) })
-  world = simulation.run(sample, events, at + sample.timing.slowest_takeover(), seed)
+  world = play(sample, events, at + sample.timing.slowest_takeover(), seed)
   expect_recovery(world, lost)
   expect_as_planned(world, lost)
 }
 
 test "protected groups survive a machine that goes deaf" (seed: Int) {
-  try_several(seed, try_deafness)
+  try_several(seed, 5, try_deafness)
 }
 
 test "a protected group's copy and its prepared move outlast the wait for a deaf machine" {
@@ -125,11 +120,11 @@ fn try_bad_links(seed: Int) {
     if rng.chance(0.4) { events.push(Event { at, action: :block(lost, other) }) }
   }
 
-  expect_recovery(simulation.run(sample, events, at + sample.timing.slowest_takeover(), seed), lost)
+  expect_recovery(play(sample, events, at + sample.timing.slowest_takeover(), seed), lost)
 }
 
 test "protected groups survive a machine that loses any of its links" (seed: Int) {
-  try_several(seed, try_bad_links)
+  try_several(seed, 5, try_bad_links)
 }
 
 fn try_outage(seed: Int) {
@@ -139,11 +134,11 @@ fn try_outage(seed: Int) {
   at = rng.below(130 * second)
   (failure, repair) = random_outage(sample, lost, at, edit rng)
   end = repair.at + sample.timing.takeover()
-  expect_recovery(simulation.run(sample, [failure, repair], end, seed), lost)
+  expect_recovery(play(sample, [failure, repair], end, seed), lost)
 }
 
 test "protected groups survive a machine that fails and comes back at any moment" (seed: Int) {
-  try_several(seed, try_outage)
+  try_several(seed, 5, try_outage)
 }
 
 // An outage that moves nothing leaves the groups as protected as they were.
@@ -154,20 +149,19 @@ fn try_later_failure(seed: Int) {
   at = rng.below(130 * second)
   (failure, repair) = random_outage(sample, away, at, edit rng)
   later = repair.at + sample.timing.takeover()
-  settled = simulation.run(sample, [failure, repair], later, seed)
+  settled = play(sample, [failure, repair], later, seed)
   for id, group in sample.groups {
     if not settled.referee.running_on(group.home).has(id) { return }
   }
 
   lost = rng.below(sample.hosts.size)
   events = [failure, repair, Event { at: later, action: :crash(lost) }]
-  world = simulation.run(sample, events, later + sample.timing.takeover(), seed)
-  expect world.referee.violations == []
+  world = play(sample, events, later + sample.timing.takeover(), seed)
   expect_as_planned(world, lost)
 }
 
 test "groups are still protected after an outage that moved nothing" (seed: Int) {
-  try_several(seed, try_later_failure)
+  try_several(seed, 5, try_later_failure)
 }
 
 fn try_relapses(seed: Int, stays_away: Bool) {
@@ -178,7 +172,7 @@ fn try_relapses(seed: Int, stays_away: Bool) {
   var events = random_outages(sample, lost, rounds, edit rng)
   if stays_away { events.pop() }
   end = events[events.size - 1].at + sample.timing.takeover()
-  expect_recovery(simulation.run(sample, events, end, seed), lost)
+  expect_recovery(play(sample, events, end, seed), lost)
 }
 
 test "protected groups survive a machine that keeps failing, if their copies last" (seed: Int) {
@@ -226,7 +220,6 @@ fn Fault.events(self, at: Int, away: Int) -> List<Event> {
 // The other machines' groups never stopped, and no protected group was down for long. That may
 // include this many of its waits, since a failure between asking and starting can cost a second.
 fn expect_short_outages(world: simulation.Simulation, lost: HostId, waits: Int) {
-  expect world.referee.violations == []
   plans = prepare_at_home(world.closet)
   for id, group in world.closet.groups {
     if group.home != lost { expect longest_outage(world, id) == 0 }
@@ -266,21 +259,16 @@ fn try_rhythm(seed: Int, waits: Int) {
 
   // With one rhythm throughout, a machine that has asked in vain is soon heard from again.
   allowed = if variety == 0.0 { min(waits, 1) } else { waits }
-  expect_short_outages(simulation.run(sample, events, end, seed), lost, allowed)
+  expect_short_outages(play(sample, events, end, seed), lost, allowed)
 }
 
 test "no rhythm of failures keeps a protected group down for three takeovers" (seed: Int) {
-  try_several(seed, drawn => try_rhythm(drawn, waits: 0))
+  try_several(seed, 5, drawn => try_rhythm(drawn, waits: 0))
 }
 
 // When one of the groups from `home` would first start after `since`.
 fn next_start(sample: Closet, events: [Event], home: HostId, since: Int, seed: Int) -> Int? {
-  world = simulation.run(
-    sample,
-    events,
-    since + 2 * sample.timing.takeover() + longest_wait(sample),
-    seed,
-  )
+  world = play(sample, events, since + 2 * sample.timing.takeover() + longest_wait(sample), seed)
   start = world.log.first_where(entry => {
     entry.at > since and entry.happening is :started(_, id, _, _) and sample.groups[id].home == home
   })
@@ -306,12 +294,12 @@ fn try_worst_moments(seed: Int, waits: Int) {
   }
 
   end = at + 4 * sample.timing.takeover() + 2 * longest_wait(sample)
-  expect_short_outages(simulation.run(sample, events, end, seed), lost, waits)
+  expect_short_outages(play(sample, events, end, seed), lost, waits)
 }
 
 test "failures at the worst moments don't keep a protected group down for longer" (seed: Int) {
   set_time_limit(120s)
-  try_several(seed, drawn => try_worst_moments(drawn, waits: 0))
+  try_several(seed, 5, drawn => try_worst_moments(drawn, waits: 0))
 }
 
 // One machine returns with any of its links still broken, to ask just as its successor does.
@@ -329,11 +317,11 @@ fn try_partial_return(seed: Int, waits: Int) {
   }
 
   end = at + 3 * sample.timing.takeover() + 2 * longest_wait(sample)
-  expect_short_outages(simulation.run(sample, events, end, seed), lost, waits)
+  expect_short_outages(play(sample, events, end, seed), lost, waits)
 }
 
 test "protected groups survive a machine that returns with broken links" (seed: Int) {
-  try_several(seed, drawn => try_partial_return(drawn, waits: 0))
+  try_several(seed, 5, drawn => try_partial_return(drawn, waits: 0))
 }
 
 test "an unsteady machine only keeps a protected group down for longer by its wait, or two" (
@@ -361,12 +349,12 @@ fn try_one_fault(seed: Int) {
   at = rng.below(30 * second)
   away = rng.below(2 * sample.timing.takeover())
   end = at + away + rng.below(2 * sample.timing.lease)
-  world = simulation.run(sample, random_fault(sample, lost, edit rng).events(at, away), end, seed)
-  for host in 0..sample.hosts.size { expect not samples.stands_aside(world, host, 0) }
+  world = play(sample, random_fault(sample, lost, edit rng).events(at, away), end, seed)
+  for host in 0..sample.hosts.size { expect not stands_aside(world, host, 0) }
 }
 
 test "no machine stands aside after just one failure" (seed: Int) {
-  try_several(seed, try_one_fault)
+  try_several(seed, 5, try_one_fault)
 }
 
 // Half of the disks here are copied all the time, and yet pass their max-age during a takeover.
@@ -397,14 +385,14 @@ fn try_return(seed: Int, has_waits: Bool, waits: Int = 0) {
   last = events.size - 1
   if rng.chance(0.5) { events[last].at += 2 * takeover }
   end = events[last].at + takeover + waits * longest_wait(sample)
-  world = simulation.run(sample, events, end, seed)
+  world = play(sample, events, end, seed)
   expect_recovery(world, lost)
   for runs in world.referee.runs { expect runs[runs.size - 1].ended is none }
 }
 
 test "every group runs again once its machine is back, protected or not" (seed: Int) {
   has_waits = each(false, true)
-  try_several(seed, drawn => try_return(drawn, has_waits, waits: 1))
+  try_several(seed, 5, drawn => try_return(drawn, has_waits, waits: 1))
 }
 
 test "an unsteady host doesn't wait for a copy that's about to be too old" {
@@ -436,9 +424,8 @@ fn try_moves_in_a_storm(seed: Int, has_waits: Bool = false) {
   if has_waits { samples.add_waits(edit sample, edit rng) }
   events = random_events(sample, seed)
   end = simulation.settled_after(sample, events[events.size - 1].at)
-  world = simulation.run(sample, events, end, seed)
-  expect world.referee.violations == []
-  samples.expect_lossless_moves(world)
+  world = play(sample, events, end, seed)
+  expect_lossless_moves(world)
 }
 
 test "in a storm, a move only loses data if the machine with the latest data fails" (seed: Int) {
@@ -458,8 +445,7 @@ fn try_calm(seed: Int, has_orders: Bool = false, has_waits: Bool = false) {
   events.push(Event { at, action: :heal })
   for host in 0..sample.hosts.size { events.push(Event { at, action: :boot(host) }) }
   end = at + 10 * sample.timing.takeover() + longest_wait(sample)
-  world = simulation.run(sample, events, end, seed)
-  expect world.referee.violations == []
+  world = play(sample, events, end, seed)
   for id in 0..sample.groups.size {
     if world.referee.runner(id) is not none { continue }
     for host, member in world.cluster.nodes {
@@ -524,8 +510,7 @@ test "in a storm, an order excuses the age of one start's copies and nothing els
   })
 
   end = simulation.settled_after(sample, faults[faults.size - 1].at)
-  world = simulation.run(sample, faults + orders, end, seed)
-  expect world.referee.violations == []
+  world = play(sample, faults + orders, end, seed)
   expect_starts_were_ordered(world)
 }
 
@@ -545,7 +530,6 @@ test "an order that's given just before or after a failure only counts if the gr
     })
   }
 
-  world = simulation.run(sample, events, 5 * takeover, seed)
-  expect world.referee.violations == []
+  world = play(sample, events, 5 * takeover, seed)
   expect_starts_were_ordered(world)
 }
