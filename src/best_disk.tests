@@ -1,6 +1,7 @@
 // Which disk a group restarts from after several machines have failed, tried from end to end.
 import random
 import ./closet { Closet, GroupId }
+import ./faults
 import ./lease { HostId }
 import ./playback { is_in_touch, outcome, play, play_script, stands_aside, try_several }
 import ./samples { closet_named, three_hosts, without_waits }
@@ -64,7 +65,7 @@ data Takeover { id: GroupId, host: HostId, last_host: HostId, scenes: List<Simul
 fn random_takeovers(seed: Int) -> List<Takeover> {
   var rng = random.new(seed), sample = samples.lenient_closet(edit rng), found = List<Takeover>()
   if rng.chance(0.5) { samples.add_waits(edit sample, edit rng) }
-  events = samples.random_upheaval(sample, edit rng)
+  events = faults.random_upheaval(sample, edit rng)
   end = simulation.settled_after(sample, events[events.size - 1].at)
   world = play(sample, events, end, seed)
 

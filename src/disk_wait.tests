@@ -1,7 +1,8 @@
 // Waits, tried from end to end.
 import random
 import ./closet { Closet, GroupId }
-import ./event { Action, Event }
+import ./event { Event }
+import ./faults { Fault }
 import ./plan { prepare_at_home }
 import ./playback { events_of, longest_outage, play, play_script, restarts }
 import ./protection { is_protected }
@@ -179,12 +180,10 @@ test "a copy that won't outlast the wait is never used, and keeps no room" {
   expect timed_restarts(sample, "1m crash a") == ""
 }
 
-// The machine crashes, freezes, is isolated or goes deaf.
+// The machine falls silent or goes deaf, for good.
 fn random_failure(sample: Closet, lost: HostId, edit rng: random.Rng) -> List<Event> {
-  deafness = List.filled_by(sample.hosts.size, other => Action.block(other, lost))
-  kinds: List<List<Action>> = [[:crash(lost)], [:freeze(lost)], [:isolate(lost)], deafness]
   at = rng.below(130 * second)
-  kinds[rng.below(kinds.size)].map(action => Event { at, action })
+  Fault.draw(sample, lost, faults.silences_reordered + [:deafness], edit rng).for_good(at)
 }
 
 fn first_restart(world: Simulation, id: GroupId) -> read Run? { world.referee.runs[id].get(2) }
@@ -259,7 +258,7 @@ fn try_return_in_time(seed: Int) {
   if sample.groups[0].services[0].storage is none { return }
   (timing, lost) = (sample.timing, sample.groups[0].home)
   rounds = rng.between(1, 4)
-  events = samples.random_outages(sample, lost, rounds, edit rng)
+  events = faults.random_outages(sample, lost, rounds, edit rng)
   end = events[events.size - 1].at + timing.takeover()
   var lonely = copy sample
   if edit sample.groups[0].services[0].storage is some(storage) { storage.wait = end }

@@ -2,6 +2,7 @@
 import random
 import ./closet { Closet }
 import ./event { Action, Event }
+import ./faults { Fault }
 import ./playback { expect_lossless_moves, longest_outage, try_several }
 import ./samples { random_closet }
 import ./simulation { Simulation }
@@ -118,26 +119,13 @@ fn Trial.midway(self, edit rng: random.Rng) -> Int {
 
 // The new host, its link to the old one or the copying fails, and may recover.
 fn Trial.random_failure(self, edit rng: random.Rng) -> List<Event> {
-  hosts = @sample.hosts.size
-  kinds: List<(List<Action>, Action)> = [
-    ([:crash(@to)], :boot(@to)),
-    ([:freeze(@to)], :thaw(@to)),
-    ([:isolate(@to)], :heal),
-    (List.filled_by(hosts, other => Action.block(other, @to)), :heal),
-    (List.filled_by(hosts, other => Action.block(@to, other)), :heal),
-    ([:cut(@from, @to)], :heal),
-    ([:block(@from, @to)], :heal),
-    ([:block(@to, @from)], :heal),
-    ([:stall_copies], :heal),
-  ]
-  (failure, repair) = kinds[rng.below(kinds.size)]
+  fault = faults.random_move_fault(@sample, @from, @to, edit rng)
   scale = @sample.timing.takeover() / [1, 8][rng.below(2)]
   var events = List<Event>(), at = @midway(edit rng)
   for _ in 0..[1, 1, 12][rng.below(3)] {
-    events += failure.map(action => Event { at, action })
-    at += rng.below(scale)
-    events.push(Event { at, action: repair })
-    at += rng.below(scale / 2)
+    away = rng.below(scale)
+    events += fault.events(at, away)
+    at += away + rng.below(scale / 2)
   }
 
   if rng.chance(0.5) { events.pop() }
@@ -199,8 +187,8 @@ fn try_bad_network(seed: Int) {
   var rng = random.new(seed), trial = Trial.draw(lenient, edit rng)
   trial.sample.timing.lease = 10 * trial.sample.timing.heartbeat
   timing = trial.sample.timing
-  faults: List<Action> = [:lose(rng.between(10, 50)), :delay(rng.below(timing.lease / 2))]
-  fault = Event { at: trial.midway(edit rng), action: faults[rng.below(2)] }
+  actions: List<Action> = [:lose(rng.between(10, 50)), :delay(rng.below(timing.lease / 2))]
+  fault = Event { at: trial.midway(edit rng), action: actions[rng.below(2)] }
   for entry in trial.play([fault], trial.at + 5 * timing.takeover()).log {
     // On such a network, the old host may come to fail too.
     if entry.happening is :lost_touch(host, _) and host == trial.from { return }
@@ -233,19 +221,14 @@ test "a failed move neither loses data nor excuses an old copy, however short th
 
 // One machine keeps failing and returning, from some moment of the move on.
 fn Trial.random_rhythm(self, host: HostId, end: Int, edit rng: random.Rng) -> List<Event> {
-  kinds: List<(Action, Action)> = [
-    (:crash(host), :boot(host)),
-    (:freeze(host), :thaw(host)),
-    (:isolate(host), :heal),
-  ]
-  (failure, repair) = kinds[rng.below(3)]
+  fault = Fault.draw(@sample, host, faults.silences_reordered, edit rng)
   timing = @sample.timing
   scales = [timing.heartbeat, 4 * timing.heartbeat, timing.lease, timing.takeover(), end]
   away = rng.between(1, scales[rng.below(5)])
   back = rng.between(timing.heartbeat / 10, scales[rng.below(3)])
   var events = List<Event>(), at = @midway(edit rng)
   while at < end {
-    events += [Event { at, action: failure }, Event { at: at + away, action: repair }]
+    events += fault.events(at, away)
     at += away + back
   }
 
@@ -293,7 +276,7 @@ fn try_chain(seed: Int, has_wait: Bool) {
 
   for _ in 0..rng.between(1, 6) {
     (one, other) = (rng.below(hosts), rng.below(hosts))
-    faults: List<Action> = [
+    actions: List<Action> = [
       :cut(one, other),
       :block(one, other),
       :boot(one),
@@ -302,7 +285,7 @@ fn try_chain(seed: Int, has_wait: Bool) {
       :lose(20),
       :heal,
     ]
-    events.push(Event { at: rng.below(end), action: faults[rng.below(faults.size)] })
+    events.push(Event { at: rng.below(end), action: actions[rng.below(actions.size)] })
   }
 
   expect_lossless_moves(trial.play(events, end + 2 * takeover + samples.longest_wait(trial.sample)))

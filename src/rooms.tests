@@ -2,6 +2,7 @@
 import random
 import ./closet { Closet, GroupId }
 import ./event { Action, Event }
+import ./faults
 import ./lease { HostId }
 import ./plan { prepare_at_home }
 import ./playback { answer, outcome, play, play_script, try_several }
@@ -99,10 +100,10 @@ fn try_return_beside(seed: Int) {
   var rng = random.new(seed)
   sample = crowded_closet(edit rng)
   home = sample.groups[0].home
-  var events = samples.random_outages(sample, home, 3, edit rng)
+  var events = faults.random_outages(sample, home, 3, edit rng)
   relapse = events[4].at
   events.push(Event { at: relapse, action: :crash(rng.below(sample.hosts.size)) })
-  events += samples.random_upheaval(sample, edit rng).filter(planned => planned.at > relapse)
+  events += faults.random_upheaval(sample, edit rng).filter(planned => planned.at > relapse)
   world = play(sample, events, relapse + 8 * sample.timing.takeover(), seed)
   for entry in world.log {
     :started(host, id, _, _) = entry.happening else continue

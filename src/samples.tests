@@ -1,8 +1,7 @@
-// Closets and failures for the other tests.
+// Closets for the other tests.
 import random
 import ./closet { Closet, DiskCopy, Group, Host, Service, Storage }
 import ./closet_file
-import ./event { Action, Event }
 import ./lease { HostId }
 import ./timing { Timing }
 import ./units { second }
@@ -137,73 +136,4 @@ pub fn without_waits(take sample: Closet) -> Closet {
 
 pub fn longest_wait(sample: Closet) -> Int {
   sample.groups.map(group => sample.timing.longest_wait(group.wait())).max() else 0
-}
-
-// One machine fails, and comes back before, during or just after the takeover.
-pub fn random_outage(
-  sample: Closet,
-  lost: HostId,
-  at: Int,
-  edit rng: random.Rng,
-) -> (Event, Event) {
-  kinds: List<(Action, Action)> = [
-    (:crash(lost), :boot(lost)),
-    (:isolate(lost), :heal),
-    (:freeze(lost), :thaw(lost)),
-    (:freeze(lost), :boot(lost)),
-  ]
-  (failure, repair) = kinds[rng.below(kinds.size)]
-  away = rng.below(sample.timing.takeover() * 5 / 4)
-  (Event { at, action: failure }, Event { at: at + away, action: repair })
-}
-
-// One machine fails several times in quick succession, and is back at the end.
-pub fn random_outages(
-  sample: Closet,
-  lost: HostId,
-  rounds: Int,
-  edit rng: random.Rng,
-) -> List<Event> {
-  var events = List<Event>(), at = rng.below(130 * second)
-  for round in 0..rounds {
-    if round > 0 {
-      at += rng.below(sample.timing.takeover() / [1, 4][rng.below(2)])
-    }
-
-    (failure, repair) = random_outage(sample, lost, at, edit rng)
-    events += [failure, repair]
-    at = repair.at
-  }
-
-  events
-}
-
-// Machines fail and return a few at a time, often with long enough between for a takeover, so that
-// groups move on and leave their disks behind.
-pub fn random_upheaval(sample: Closet, edit rng: random.Rng) -> List<Event> {
-  (hosts, takeover) = (sample.hosts.size, sample.timing.takeover())
-  var events = List<Event>(), at = 0, away = List<HostId>()
-  for _ in 0..rng.between(3, 10) {
-    at += rng.below([takeover / 4, takeover, 3 * takeover + longest_wait(sample)][rng.below(3)])
-    for _ in 0..rng.between(1, 2) {
-      (host, other, id) = (rng.below(hosts), rng.below(hosts), rng.below(sample.groups.size))
-      others: List<Action> = [
-        :move(id, host, sample.groups[id].services[0].name),
-        :drain(host),
-        :cut(host, other),
-        :heal,
-      ]
-      if rng.chance(0.2) {
-        events.push(Event { at, action: others[rng.below(others.size)] })
-      } else if rng.below(hosts) < 2 * away.size {
-        back = rng.below(away.size)
-        events.push(Event { at, action: :boot(away.remove(back)) })
-      } else {
-        away.push_unique(host)
-        events.push(Event { at, action: :crash(host) })
-      }
-    }
-  }
-
-  events
 }

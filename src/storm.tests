@@ -1,11 +1,12 @@
 // The rules, tried on random closets from end to end.
 import ./closet { GroupId }
+import ./faults { Fault, random_fault, random_outage, random_outages }
 import ./lease { HostId }
 import ./obstacle
 import ./plan { prepare_at_home }
 import ./playback { expect_lossless_moves, longest_outage, play, stands_aside, try_several }
 import ./protection { is_protected }
-import ./samples { lenient_closet, longest_wait, random_closet, random_outage, random_outages }
+import ./samples { lenient_closet, longest_wait, random_closet }
 
 // The other machines' groups never stopped, and each protected group is running.
 fn expect_recovery(world: simulation.Simulation, lost: HostId) {
@@ -33,9 +34,9 @@ fn try_one_failure(seed: Int) {
   var rng = random.new(seed)
   sample = random_closet(edit rng)
   lost = rng.below(sample.hosts.size)
-  failures: List<Action> = [:crash(lost), :isolate(lost), :freeze(lost)]
-  failure = Event { at: rng.below(130 * second), action: failures[rng.below(3)] }
-  world = play(sample, [failure], failure.at + sample.timing.takeover(), seed)
+  at = rng.below(130 * second)
+  events = Fault.draw(sample, lost, faults.silences, edit rng).for_good(at)
+  world = play(sample, events, at + sample.timing.takeover(), seed)
   expect_recovery(world, lost)
   expect_as_planned(world, lost)
 }
@@ -94,7 +95,7 @@ fn try_deafness(seed: Int) {
   sample = random_closet(edit rng)
   lost = rng.below(sample.hosts.size)
   at = rng.below(130 * second)
-  events = List.filled_by(sample.hosts.size, other => Event { at, action: :block(other, lost) })
+  events = Fault(sample, lost, :deafness).for_good(at)
   world = play(sample, events, at + sample.timing.slowest_takeover(), seed)
   expect_recovery(world, lost)
   expect_as_planned(world, lost)
@@ -132,9 +133,9 @@ fn try_outage(seed: Int) {
   sample = random_closet(edit rng)
   lost = rng.below(sample.hosts.size)
   at = rng.below(130 * second)
-  (failure, repair) = random_outage(sample, lost, at, edit rng)
-  end = repair.at + sample.timing.takeover()
-  expect_recovery(play(sample, [failure, repair], end, seed), lost)
+  events = random_outage(sample, lost, at, edit rng)
+  end = events[events.size - 1].at + sample.timing.takeover()
+  expect_recovery(play(sample, events, end, seed), lost)
 }
 
 test "protected groups survive a machine that fails and comes back at any moment" (seed: Int) {
@@ -147,15 +148,15 @@ fn try_later_failure(seed: Int) {
   sample = random_closet(edit rng)
   away = rng.below(sample.hosts.size)
   at = rng.below(130 * second)
-  (failure, repair) = random_outage(sample, away, at, edit rng)
-  later = repair.at + sample.timing.takeover()
-  settled = play(sample, [failure, repair], later, seed)
+  outage = random_outage(sample, away, at, edit rng)
+  later = outage[outage.size - 1].at + sample.timing.takeover()
+  settled = play(sample, outage, later, seed)
   for id, group in sample.groups {
     if not settled.referee.running_on(group.home).has(id) { return }
   }
 
   lost = rng.below(sample.hosts.size)
-  events = [failure, repair, Event { at: later, action: :crash(lost) }]
+  events = outage + [Event { at: later, action: :crash(lost) }]
   world = play(sample, events, later + sample.timing.takeover(), seed)
   expect_as_planned(world, lost)
 }
@@ -188,33 +189,6 @@ fn protected_home(edit rng: random.Rng, has_waits: Bool) -> (Closet, HostId) {
     home = sample.groups[id].home
     if is_protected(sample, prepare_at_home(sample), id) { return (sample, home) }
   }
-}
-
-// A way for one machine to fail, and to return.
-data Fault { failure: List<Action>, repair: List<Action> }
-
-fn random_fault(sample: Closet, lost: HostId, edit rng: random.Rng) -> Fault {
-  hosts = sample.hosts.size
-  inward = List.filled_by(hosts, other => Action.block(other, lost))
-  outward = List.filled_by(hosts, other => Action.block(lost, other))
-  some_links = (inward + outward).filter(_ => rng.chance(0.5))
-  kinds = [
-    Fault { failure: [:crash(lost)], repair: [:boot(lost)] },
-    Fault { failure: [:boot(lost)], repair: [] },
-    Fault { failure: [:freeze(lost)], repair: [:thaw(lost)] },
-    Fault { failure: [:freeze(lost)], repair: [:boot(lost)] },
-    Fault { failure: [:isolate(lost)], repair: [:heal] },
-    Fault { failure: [:isolate(lost)], repair: [:heal, :cut(lost, rng.below(hosts))] },
-    Fault { failure: inward, repair: [:heal] },
-    Fault { failure: outward, repair: [:heal] },
-    Fault { failure: some_links, repair: [:heal] },
-  ]
-  kinds[rng.below(kinds.size)]
-}
-
-fn Fault.events(self, at: Int, away: Int) -> List<Event> {
-  @failure.map(action => Event { at, action })
-    + @repair.map(action => Event { at: at + away, action })
 }
 
 // The other machines' groups never stopped, and no protected group was down for long. That may
@@ -284,8 +258,7 @@ fn try_worst_moments(seed: Int, waits: Int) {
   fault = random_fault(sample, lost, edit rng)
   var events = List<Event>(), at = rng.below(30 * second)
   for _ in 0..6 {
-    for_good = Fault { ..fault, repair: [] }.events(at, 0)
-    takeover = next_start(sample, events + for_good, lost, at, seed) else break
+    takeover = next_start(sample, events + fault.for_good(at), lost, at, seed) else break
     away = max(takeover - at - rng.between(heartbeat, 6 * heartbeat), 0)
     events += fault.events(at, away)
     restart = next_start(sample, events, lost, at + away, seed) else break
@@ -503,14 +476,14 @@ fn expect_starts_were_ordered(world: simulation.Simulation) {
 test "in a storm, an order excuses the age of one start's copies and nothing else" (seed: Int) {
   var rng = random.new(seed)
   sample = random_closet(edit rng)
-  faults = random_events(sample, seed)
-  orders = faults.map(fault => Event {
-    at: fault.at + rng.below(sample.timing.takeover()),
+  events = random_events(sample, seed)
+  orders = events.map(planned => Event {
+    at: planned.at + rng.below(sample.timing.takeover()),
     action: order_for(sample, rng.below(sample.groups.size), rng.below(sample.hosts.size)),
   })
 
-  end = simulation.settled_after(sample, faults[faults.size - 1].at)
-  world = play(sample, faults + orders, end, seed)
+  end = simulation.settled_after(sample, events[events.size - 1].at)
+  world = play(sample, events + orders, end, seed)
   expect_starts_were_ordered(world)
 }
 
