@@ -97,6 +97,22 @@ pub fn lenient_closet(edit rng: random.Rng) -> Closet {
   sample
 }
 
+// Half of the disks here are copied all the time, and yet pass their max-age during a takeover.
+pub fn strict_closet(edit rng: random.Rng) -> Closet {
+  var sample = random_closet(edit rng)
+  timing = sample.timing
+  for edit group in sample.groups {
+    for edit service in group.services {
+      edit storage = service.storage else continue
+      if rng.chance(0.5) { continue }
+      storage.max_age = timing.longest(timing.safe_wait() + rng.below(5 * timing.heartbeat))
+      for edit kept in storage.copies { kept.interval = second }
+    }
+  }
+
+  sample
+}
+
 // Gives most disks a wait, and every disk just the max-age that it then needs in addition.
 pub fn add_waits(edit sample: Closet, edit rng: random.Rng) {
   timing = sample.timing

@@ -2,9 +2,11 @@
 import random
 import ./closet { DiskCopy }
 import ./event { Action, Event }
+import ./faults { random_fault }
 import ./lease { HostId }
-import ./playback { outcome, play, play_script }
-import ./samples { closet_named, with_voters, without_waits }
+import ./playback { outcome, play, play_script, stands_aside, try_several }
+import ./samples { closet_named, random_closet, with_voters, without_waits }
+import ./units { second }
 
 test "a host that stayed up keeps its services if the others flicker" {
   script = "5m crash mini; 10m crash pi; 10m30s boot pi; 10m35s crash pi; 11m boot mini"
@@ -65,4 +67,20 @@ test "a host that every majority needs keeps its groups, and soon restarts them,
   seed: Int,
 ) {
   try_flickers(seed)
+}
+
+// Standing aside may cost data, so one failure is never a reason, however long it lasts.
+fn try_one_fault(seed: Int) {
+  var rng = random.new(seed)
+  sample = random_closet(edit rng)
+  lost = sample.groups[0].home
+  at = rng.below(30 * second)
+  away = rng.below(2 * sample.timing.takeover())
+  end = at + away + rng.below(2 * sample.timing.lease)
+  world = play(sample, random_fault(sample, lost, edit rng).events(at, away), end, seed)
+  for host in 0..sample.hosts.size { expect not stands_aside(world, host, 0) }
+}
+
+test "no machine stands aside after just one failure" (seed: Int) {
+  try_several(seed, 5, try_one_fault)
 }
