@@ -1,6 +1,10 @@
 // A node's part in the moves that its owner has ordered. src/handover.stet tells how one goes.
 part of node
 
+// A moving group's votes lapse, but its old host hasn't failed. So a voter refuses takeovers for as
+// long as it would have if that host had gone on asking.
+data Reservation { host: HostId, until: Int }
+
 pub fn Node.set_drained(edit self, is_drained: Bool) { @is_drained = is_drained }
 
 pub fn Node.order_departure(edit self, id: GroupId, to: HostId, now: Int) {
@@ -47,6 +51,11 @@ fn Node.reserve(edit self, id: GroupId, host: HostId, now: Int) {
   held = @replicas[id].lease
   if @reserved_for(id, now) is some(other) and other != host and held.promise.to != host { return }
   @memory.reservations[id] = Reservation { host, until: now + held.timing.safe_wait() }
+}
+
+fn Node.reserved_for(self, id: GroupId, now: Int) -> HostId? {
+  kept = try @memory.reservations[id]
+  if now < kept.until and not @overrides_reservation(id, kept.host, now) { kept.host } else { none }
 }
 
 fn Node.stop_notice(self, id: GroupId) -> Notice {

@@ -211,20 +211,6 @@ fn Node.overrides_reservation(self, id: GroupId, host: HostId, now: Int) -> Bool
     and (has_shortcut or @hears_of_shortcut(id, host))
 }
 
-// The wait is over, and the group's successor may be a host that this node can't hear.
-fn Node.may_be_due_elsewhere(self, closet: Closet, id: GroupId, now: Int) -> Bool {
-  if @waits[id] is none or @downtime_left(id, now) > @steadiness.longest_gap() { return false }
-  for host in 0..closet.hosts.size {
-    if not @is_up(host)
-        and @may_have_majority(host, without: @me)
-        and obstacle.to_relying_on(closet, closet.groups[id], host) is none {
-      return true
-    }
-  }
-
-  false
-}
-
 // During its wait, a group may go back to an unsteady host that other groups are leaving. They
 // mustn't take the room that it will need when that host fails again.
 fn Node.groups_at_risk(self, view: View, now: Int) -> List<GroupId> {
