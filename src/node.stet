@@ -66,9 +66,13 @@ pub type Node {
   pub readonly replicas: List<Replica>,
   pub readonly is_drained: Bool = false,
   pub readonly histories: Frozen<List<History>>,  // by group; the replies share it
-  may_have_latest: List<Bool>,  // by group; it's only a guess, which the lease has to confirm
-  waits: List<DiskWait?>,  // by group
+  is_vouched_for: List<Bool>,                     // by group; see src/node_disks.stet
+  waits: List<DiskWait?>,                         // by group
+
+  // Whether any group has a wait. Each test of this is only for speed: without a wait, the code
+  // that it skips would find nothing to do.
   has_waits: Bool,
+
   steadiness: Steadiness,
   memory: Memory,
   pub readonly closet: ProofOnly<Closet>,
@@ -104,7 +108,7 @@ pub fn Node.new(closet: Closet, me: HostId, now: Int) -> Node {
     me,
     replicas: closet.groups.map(group => Replica(closet, group, me, now)),
     histories: Frozen.of(closet.groups.map(group => History(group, closet.hosts.size))),
-    may_have_latest: closet.groups.map(group => group.home == me),
+    is_vouched_for: closet.groups.map(group => group.home == me),
     waits: closet.groups.map(group => {
       if group.wait() == 0 { return none }
       some(DiskWait(closet.timing, group.wait(), closet.hosts.size, now))
@@ -175,9 +179,7 @@ pub fn Node.tick(edit self, closet: Closet, now: Int) -> List<Notice> {
       }
     }
 
-    if @memory.has_majority_since is not none {
-      @may_have_latest[id] = @seems_to_have_run_last(id, now)
-    }
+    if @memory.has_majority_since is not none { @is_vouched_for[id] = @forecast_ran_last(id, now) }
 
     if @replicas[id].renew_or_stop(now) { notices.push(@stop_notice(id)) }
 
@@ -192,7 +194,7 @@ pub fn Node.tick(edit self, closet: Closet, now: Int) -> List<Notice> {
       if edit @waits[id] is some(wait) { wait.note_running(now) }
     }
 
-    if @replicas[id].is_live() { @may_have_latest[id] = true }
+    if @replicas[id].is_live() { @is_vouched_for[id] = true }
     if @replicas[id].phase is :asking and @should_give_way(id, now) {
       @replicas[id].stop_asking()
       @note_split_votes(id, now)

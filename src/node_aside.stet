@@ -15,7 +15,7 @@ fn Node.review_last_heartbeat(edit self, closet: Closet, now: Int) {
 
 // Giving up the latest disks is only worth it if the others could outlast this node's next failure.
 pub inline fn Node.stands_aside(self, id: GroupId, now: Int) -> Bool {
-  @steadiness.stands_aside(id, now) and (not @ranks_as_latest(id) or @may_be_spared())
+  @steadiness.stands_aside(id, now) and (not @ranks_first(id) or @may_be_spared())
 }
 
 fn Node.may_be_spared(self) -> Bool {
@@ -36,7 +36,10 @@ fn Node.should_hold_back(self, closet: Closet, layout: Layout, id: GroupId, now:
 
 // The wait is over, and the group's successor may be a host that this node can't hear.
 fn Node.may_be_due_elsewhere(self, closet: Closet, id: GroupId, now: Int) -> Bool {
-  if @waits[id] is none or @downtime_left(id, now) > @steadiness.longest_gap() { return false }
+  if @waits[id] is none or @wait_left_for_group(id, now) > @steadiness.longest_gap() {
+    return false
+  }
+
   for host in 0..closet.hosts.size {
     if not @is_up(host)
         and @may_have_majority(host, without: @me)

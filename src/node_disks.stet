@@ -1,8 +1,18 @@
 // A node's disks: how they're copied, and how they rank against the other hosts'.
+//
+// A node has three grounds for taking its disks to be a group's best. Each includes the one before.
+// - `is_vouched_for`: the voters' replies suggest that the votes would show its disks to be the
+//   latest. It then acts as if neither `max-age` nor the wait applied. That's only a guess, and
+//   `Lease.ran_last` decides at the start.
+// - `was_last_host`: or else the last run that it has heard of was its own.
+// - `ranks_first`: or else it has a move's last copy of that run.
+// Without the first, its disks are still held to the rules for copies. So `readiness` only offers
+// them as the `:first_choice` if they're young enough.
 part of node
 
-// What `Lease.ran_last` would find if this node asked for votes, going by the latest replies.
-fn Node.seems_to_have_run_last(self, id: GroupId, now: Int) -> Bool {
+// What `Lease.ran_last` would find if this node asked for votes, going by the latest replies. A
+// heartbeat with a majority keeps the answer in `is_vouched_for`.
+fn Node.forecast_ran_last(self, id: GroupId, now: Int) -> Bool {
   voters = @replicas[id].lease.voters
   var loyal = 0, stood_by = 0
   for host, voter in voters {
@@ -14,38 +24,34 @@ fn Node.seems_to_have_run_last(self, id: GroupId, now: Int) -> Bool {
   is_majority(loyal, voters.size) or stood_by == voters.size
 }
 
-// As far as it knows, the group last ran on its disks, or on those that its last copy was made
-// from. Unless the votes confirm that, they're still held to the rules for copies.
-inline fn Node.ranks_as_latest(self, id: GroupId) -> Bool {
-  @may_have_latest[id]
-    or @histories[id].last_run.host == @me
-    or (@replicas[id].has_last_copy() and @histories[id].is_up_to_date())
+inline fn Node.was_last_host(self, id: GroupId) -> Bool {
+  @is_vouched_for[id] or @histories[id].last_run.host == @me
+}
+
+inline fn Node.ranks_first(self, id: GroupId) -> Bool {
+  @was_last_host(id) or (@replicas[id].has_last_copy() and @histories[id].is_up_to_date())
 }
 
 // Copies are judged by their age when the wait is over.
 fn Node.readiness(self, id: GroupId, now: Int) -> Readiness {
-  if @may_have_latest[id] { return :has_latest }
+  if @is_vouched_for[id] { return :first_choice }
   replica = @replicas[id]
   earliest_start = @earliest_start(id, now)
   takeover_ends = @steadiness.takeover_ends(id, after_wait: @is_subject_to_wait(id, now))
   latest_start = max(takeover_ends, earliest_start + @steadiness.longest_gap())
   will_last = replica.basis_in_copies(latest_start) is not none
   if not will_last and replica.basis_in_copies(earliest_start) is none { return :unready }
-  if @ranks_as_latest(id) {
-    :has_latest
-  } else if will_last {
-    :has_copies
-  } else {
-    :has_aging_copies
-  }
+  if @ranks_first(id) { :first_choice } else if will_last { :has_copies } else { :has_aging_copies }
 }
 
 // A host that stands aside is only passed over by a node that's settled itself, and whose copies
 // will last until the start, which is a heartbeat after the asking.
 inline fn Node.readiness_to_ask(self, id: GroupId, now: Int, asks_at: Int) -> Readiness {
   if @has_waits and @memory.crowded_out.has(id) { return :unready }
-  passes_over = not @may_have_latest[id]
-    and @histories[id].last_run.host != @me
+
+  // The last host only takes its own group back. One with a last copy ranks first too, but it would
+  // still take the group from another, which may be the old host that's standing aside.
+  passes_over = not @was_last_host(id)
     and @memory.replies.any(reply => reply is some(latest) and latest.standings[id].stands_aside)
   if not passes_over { return @readiness(id, now) }
   if not @is_settled(@replicas[id].lease.timing, now) { return :unready }

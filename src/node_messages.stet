@@ -54,7 +54,7 @@ pub fn Node.poll(self, now: Int) -> Poll {
 
   for group, replica in @replicas {
     if replica.wants_votes() { poll.wants_votes.push(group) }
-    if replica.phase is :asking and not @may_have_latest[group] and not replica.has_last_copy() {
+    if replica.phase is :asking and not @is_vouched_for[group] and not replica.has_last_copy() {
       poll.remarks.push(:takes_over(group))
     }
 

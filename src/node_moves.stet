@@ -107,7 +107,7 @@ fn Node.next_stage(self, timing: Timing, id: GroupId, departure: Departure, now:
 
   // Its disks may only count as a copy, and then have to wait. It keeps the group reserved
   // meanwhile, or a host with an older copy could get it.
-  if @wait_left(id, now) > 0 and @should_take_back(id, now) { return :taking_back(now) }
+  if @wait_left_for_copies(id, now) > 0 and @should_take_back(id, now) { return :taking_back(now) }
 
   // If the votes haven't come back by now, the group is running somewhere out of earshot.
   if departure.stage is :taking_back(since)

@@ -118,7 +118,7 @@ fn Node.ask_for_orphans(edit self, closet: Closet, view: View, now: Int) {
 // A node that has only just found a majority isn't settled. It doesn't turn to its copies yet,
 // since the host with the latest disks may be about to answer.
 fn Node.may_ask(self, closet: Closet, layout: Layout, id: GroupId, now: Int) -> Bool {
-  (@is_settled(closet.timing, now) or @may_have_latest[id])
+  (@is_settled(closet.timing, now) or @is_vouched_for[id])
     and not @should_hold_back(closet, layout, id, now)
     and @promised_to(id, now).all(host => host == @me)
     and @leaves_room_for(closet, id, @awaited_before(id))
@@ -156,7 +156,7 @@ pub fn Node.obstacle(self, closet: Closet, id: GroupId, now: Int) -> Obstacle? {
   // The plan may have kept a room where another group's latest disks are.
   free = max(others.free_memory(closet)[@me], 0)
   if group.memory() > free { return :no_room(group.memory(), free) }
-  if @delay(id, now) > 0 { :waiting(group.wait()) } else { none }
+  if @wait_left_for_start(id, now) > 0 { :waiting(group.wait()) } else { none }
 }
 
 // A node has room for its groups if they're among those of a plan that fits.

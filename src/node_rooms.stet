@@ -66,7 +66,7 @@ fn Node.review_latest_disks(edit self, closet: Closet, layout: Layout, now: Int)
     needed = closet.groups[id].memory()
     if needed > free {
       if not @memory.awaited_here.is_empty() { @memory.crowded_out.add(id) }
-    } else if @waits[id] is not none and @readiness(id, now) is :has_latest {
+    } else if @waits[id] is not none and @readiness(id, now) is :first_choice {
       @memory.awaited_here.push(id)
       free -= needed
     }

@@ -1,4 +1,9 @@
 // A node's part in waiting for a group's latest disks. src/disk_wait.stet tells how it's counted.
+//
+// A node has three counts of what's left. Each builds on the one before.
+// - `wait_left_for_group`: until the group has been down for its wait, whichever host starts it.
+// - `wait_left_for_copies`: until this node may use a copy, which also counts from its own boot.
+// - `wait_left_for_start`: the same, or nothing if it has an order or its disks are vouched for.
 part of node
 
 // Rule 9, as far as a node can tell. The wait has passed since it booted, and is over by its own
@@ -45,11 +50,11 @@ fn Node.try_to_start(edit self, id: GroupId, now: Int) -> Basis? {
     @closet.groups.get(id)?.wait() == 0 or (old self).has_waited(id, now)
   }
 
-  @replicas[id].try_to_start(now, has_waited: @wait_left(id, now) == 0)
+  @replicas[id].try_to_start(now, has_waited: @wait_left_for_copies(id, now) == 0)
 }
 
-// What's left of the group's wait, by the slowest count among this node and those in touch with it.
-fn Node.downtime_left(self, id: GroupId, now: Int) -> Int {
+// It goes by the slowest count among this node and those in touch with it.
+fn Node.wait_left_for_group(self, id: GroupId, now: Int) -> Int {
   claim result >= 0
   claim if @waits.get(id) is some(some(wait)) {
     (result == 0) == (wait.is_over_for(@me, now) and @voters_have_waited(id))
@@ -64,29 +69,27 @@ fn Node.downtime_left(self, id: GroupId, now: Int) -> Int {
   left
 }
 
-// How long before this node may start the group from its copies by itself.
-fn Node.wait_left(self, id: GroupId, now: Int) -> Int {
+fn Node.wait_left_for_copies(self, id: GroupId, now: Int) -> Int {
   claim (result == 0) == (@waits.get(id) is some(none) or @has_waited(id, now))
 
   wait = @waits[id] else return 0
-  max(@downtime_left(id, now), @memory.booted_at + wait.length - now)
+  max(@wait_left_for_group(id, now), @memory.booted_at + wait.length - now)
 }
 
 fn Node.skips_wait(self, id: GroupId, now: Int) -> Bool {
-  @may_have_latest[id] or @replicas[id].has_order(now)
+  @is_vouched_for[id] or @replicas[id].has_order(now)
 }
 
 fn Node.is_subject_to_wait(self, id: GroupId, now: Int) -> Bool {
   @waits[id] is not none and not @skips_wait(id, now)
 }
 
-// How long the wait would hold up a start here.
-fn Node.delay(self, id: GroupId, now: Int) -> Int {
-  if @is_subject_to_wait(id, now) { @wait_left(id, now) } else { 0 }
+fn Node.wait_left_for_start(self, id: GroupId, now: Int) -> Int {
+  if @is_subject_to_wait(id, now) { @wait_left_for_copies(id, now) } else { 0 }
 }
 
-// When the wait should be over. Unlike `delay`, this counts down what the voters last said, so the
-// readiness that a node announces is still what it finds at its next heartbeat.
+// When the wait should be over. Unlike `wait_left_for_start`, this counts down what the voters last
+// said, so the readiness that a node announces is still what it finds at its next heartbeat.
 fn Node.earliest_start(self, id: GroupId, now: Int) -> Int {
   wait = @waits[id] else return now
   if @skips_wait(id, now) { return now }
@@ -103,7 +106,7 @@ fn Node.earliest_start(self, id: GroupId, now: Int) -> Int {
 // It mustn't ask for the votes yet, since that would keep them from the host with the latest disks.
 // It does ask in the wait's last heartbeat, as the start only comes at the next.
 fn Node.is_waiting(self, id: GroupId, now: Int) -> Bool {
-  @delay(id, now) > @steadiness.longest_gap()
+  @wait_left_for_start(id, now) > @steadiness.longest_gap()
 }
 
 // If two nodes ask at once, each one's votes begin the other's wait again, so both give way. They
@@ -173,7 +176,7 @@ fn Node.ask_ahead_of_waits(edit self, closet: Closet, layout: Layout, places: [H
         and layout.places[id] is none
         and @goes_before(host, id, now)
         and @may_ask(closet, layout, id, now)
-        and (@may_have_latest[id] or @obstacle(closet, id, now) is none)
+        and (@is_vouched_for[id] or @obstacle(closet, id, now) is none)
         and @can_add(closet, id) {
       @replicas[id].begin_asking()
     }
@@ -187,9 +190,9 @@ fn Node.goes_before(self, host: HostId, id: GroupId, now: Int) -> Bool {
   news = reply.news_of(id)
 
   // This isn't the host's own count, which may still include this node's last request for votes.
-  left = max(@downtime_left(id, now), news.left_since_boot)
+  left = max(@wait_left_for_group(id, now), news.left_since_boot)
   if left <= @steadiness.longest_gap() or news.skips_wait { return false }
-  @replicas[id].has_order(now) or (@may_have_latest[id] and not @hears_of_shortcut(id, @me))
+  @replicas[id].has_order(now) or (@is_vouched_for[id] and not @hears_of_shortcut(id, @me))
 }
 
 // Some other host than `besides` could start the group without waiting. One with no majority may
@@ -207,7 +210,7 @@ fn Node.hears_of_shortcut(self, id: GroupId, besides: HostId) -> Bool {
 // The old host of a failed move can't hold up one that needn't wait, even if it can't hear it.
 fn Node.overrides_reservation(self, id: GroupId, host: HostId, now: Int) -> Bool {
   has_shortcut = host != @me and @memory.has_majority_since is not none and @skips_wait(id, now)
-  @downtime_left(id, now) > @steadiness.longest_gap()
+  @wait_left_for_group(id, now) > @steadiness.longest_gap()
     and (has_shortcut or @hears_of_shortcut(id, host))
 }
 
@@ -217,7 +220,7 @@ fn Node.groups_at_risk(self, view: View, now: Int) -> List<GroupId> {
   if not @has_waits { return [] }
   var is_being_left = view.layout.is_up.map(_ => false)
   for (host, id) in view.standing_aside {
-    is_leaving = view.readiness[host][id] is :has_latest and @may_be_in_takeover(id, now)
+    is_leaving = view.readiness[host][id] is :first_choice and @may_be_in_takeover(id, now)
     if is_leaving or view.layout.places[id] == host { is_being_left[host] = true }
   }
 

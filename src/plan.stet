@@ -5,9 +5,13 @@ import ./lease { HostId, is_majority }
 import ./obstacle
 import ./packing { Need }
 
-// What a host could start a group from: nothing, copies, or the disks that the group last ran on.
-// Aging copies are young enough now, but may not be by the end of a takeover.
-pub type Readiness = unready | has_aging_copies | has_copies | has_latest
+// What a host offers to start a group from, worst first.
+pub type Readiness =
+  | unready
+  | has_aging_copies  // They're young enough now, but may not be by the end of a takeover.
+  | has_copies
+  // Its disks seem to be the latest, though they may only be able to start as copies.
+  | first_choice
 
 // Which hosts are up, and where each group is.
 pub data Layout { is_up: List<Bool>, places: List<HostId?> }
@@ -141,12 +145,15 @@ pub fn rescue(closet: Closet, view: View, fallbacks: [HostId?]) -> Plan {
   claim adds_what_fits(closet, view.layout.places, result.places)
 
   var plan = Plan { places: view.layout.places }
-  plan.fill(closet, (id, host) => view.has_latest(id, host) and not view.stands_aside(id, host))
+  plan.fill(
+    closet,
+    (id, host) => view.is_first_choice(id, host) and not view.stands_aside(id, host),
+  )
 
   // A host that stands aside for its own groups takes no others until those have found a place.
   var keeps_room = view.layout.is_up.map(_ => false)
   for (host, id) in view.standing_aside {
-    if plan.places[id] is none and view.has_latest(id, host) { keeps_room[host] = true }
+    if plan.places[id] is none and view.is_first_choice(id, host) { keeps_room[host] = true }
   }
 
   plan.take_over_from_newer_data(closet, view, fallbacks, (id, host) => {
@@ -157,7 +164,7 @@ pub fn rescue(closet: Closet, view: View, fallbacks: [HostId?]) -> Plan {
   })
 
   if not view.standing_aside.is_empty() {
-    plan.fill(closet, (id, host) => view.has_latest(id, host))
+    plan.fill(closet, (id, host) => view.is_first_choice(id, host))
     plan.take_over(closet, view, fallbacks, (id, host) => view.can_start(id, host))
   }
 
@@ -276,15 +283,15 @@ pub fn View.expected_layout(self) -> Layout {
   var layout = copy @layout
   for id, edit place in layout.places {
     for host in 0..layout.is_up.size {
-      if place is none and @has_latest(id, host) { place = host }
+      if place is none and @is_first_choice(id, host) { place = host }
     }
   }
 
   layout
 }
 
-fn View.has_latest(self, id: GroupId, host: HostId) -> Bool {
-  @layout.is_up[host] and @readiness[host][id] is :has_latest
+fn View.is_first_choice(self, id: GroupId, host: HostId) -> Bool {
+  @layout.is_up[host] and @readiness[host][id] is :first_choice
 }
 
 fn View.can_start(self, id: GroupId, host: HostId) -> Bool {
@@ -320,7 +327,7 @@ fn View.newer_hosts(self, before: [HostId?], after: [HostId?]) -> List<List<Host
 // place than the latest disks.
 fn View.depends_on_latest(self, id: GroupId, host: HostId) -> Bool {
   @dependents.any(((dependent, other)) => {
-    dependent == host and @has_latest(id, other) and @stands_aside(id, other)
+    dependent == host and @is_first_choice(id, other) and @stands_aside(id, other)
   })
 }
 

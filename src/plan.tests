@@ -46,7 +46,7 @@ test "a rescue prefers the latest disk, then the prepared move, then any host th
   two = three_hosts(["s; on a; memory 3G; stateless", "t; on b; memory 3G; stateless"])
   var view = View {
     layout: Layout { is_up: [false, false, true], places: [none, none] },
-    readiness: [[:has_latest, :unready], [:unready, :has_latest], [:has_copies, :has_copies]],
+    readiness: [[:first_choice, :unready], [:unready, :first_choice], [:has_copies, :has_copies]],
   }
 
   expect rescue(two, view, [none, none]).places == [2, none]
@@ -59,7 +59,7 @@ test "a host that stands aside only gets what no steady host can take" {
   two = three_hosts(["s; on a; memory 1G; stateless", "t; on a; memory 1G; stateless"])
   var view = View {
     layout: Layout { is_up: [true, true, true], places: [none, none] },
-    readiness: [[:has_copies, :unready], [:unready, :unready], [:has_latest, :has_latest]],
+    readiness: [[:has_copies, :unready], [:unready, :unready], [:first_choice, :first_choice]],
     standing_aside: Set.of([(2, 0), (2, 1)]),
   }
 
@@ -72,7 +72,7 @@ test "a host that stands aside keeps the room for a group that only it can run" 
   two = three_hosts(["s; on b; memory 3G; stateless", "t; on a; memory 3G; stateless"])
   view = View {
     layout: Layout { is_up: [true, true, false], places: [none, none] },
-    readiness: [[:has_copies, :has_latest], [:has_latest, :unready], [:unready, :unready]],
+    readiness: [[:has_copies, :first_choice], [:first_choice, :unready], [:unready, :unready]],
     standing_aside: Set.of([(1, 0), (0, 1)]),
   }
 
@@ -83,7 +83,7 @@ test "a rescue leaves a group down if no host has its device" {
   one = three_hosts(["s; on a; memory 1G; stateless; needs radio"])
   view = View {
     layout: Layout { is_up: [false, true, false], places: [none] },
-    readiness: [[:has_latest], [:has_copies], [:has_copies]],
+    readiness: [[:first_choice], [:has_copies], [:has_copies]],
   }
 
   expect rescue(one, view, [none]).places == [none]
@@ -103,7 +103,7 @@ fn rescue_sparing_b(two: Closet, on_b: List<Readiness>, fallbacks: [HostId?]) ->
 test "a drained host only gets its own groups, and what's needed to keep a planned one up" {
   roomy = three_hosts(["s; on a; memory 1G; stateless", "t; on a; memory 1G; stateless"])
   expect rescue_sparing_b(roomy, [:has_copies, :has_copies], [1, none]) == [2, 2]
-  expect rescue_sparing_b(roomy, [:has_latest, :has_copies], [2, 1]) == [1, 2]
+  expect rescue_sparing_b(roomy, [:first_choice, :has_copies], [2, 1]) == [1, 2]
 
   tight = three_hosts(["s; on a; memory 3G; stateless", "t; on b; memory 3G; stateless"])
   expect rescue_sparing_b(tight, [:has_copies, :has_copies], [1, 2]) == [2, 1]
