@@ -20,7 +20,7 @@ import ./handover { Arrival, Departure, Shipment, Stage }
 import ./history { History, RunMark }
 import ./lease { HostId, Vote, is_majority }
 import ./obstacle { Obstacle }
-import ./plan { Layout, Plan, Readiness, View }
+import ./plan { Layout, Plan, Readiness, Room, View }
 import ./replica { Basis, Phase, Replica }
 import ./steadiness { Steadiness }
 import ./timing { Timing }
@@ -207,11 +207,10 @@ pub fn Node.tick(edit self, closet: Closet, now: Int) -> List<Notice> {
   @review_latest_disks(closet, layout, now)
   @forget_split_votes()
   if layout.places.has(none) {
-    view = @view(layout, now)
-    @prepare_plans(closet, view.expected_layout(), now)
+    @prepare_plans(closet, @expected_layout(layout, now), now)
     @follow_kept_rooms(now)
-    @give_up_rooms(view.layout)
-    @ask_for_orphans(closet, view, now)
+    @give_up_rooms(layout)
+    @ask_for_orphans(closet, @view(layout, now), now)
   } else {
     @prepare_plans(closet, layout, now)
     @give_up_rooms(layout)

@@ -32,6 +32,23 @@ fn Node.place_of(self, id: GroupId, now: Int) -> HostId? {
   @promised_to(id, now).first_where(host => not @is_up(host))
 }
 
+// The layout once the hosts that have returned have taken their groups back.
+fn Node.expected_layout(self, layout: Layout, now: Int) -> Layout {
+  var expected = copy layout
+  for id, edit place in expected.places {
+    for host in 0..layout.is_up.size {
+      if place is none and @readiness_at(host, id, now) is :first_choice { place = host }
+    }
+  }
+
+  expected
+}
+
+inline fn Node.readiness_at(self, host: HostId, id: GroupId, now: Int) -> Readiness {
+  if host == @me { return @readiness_to_ask(id, now, asks_at: now) }
+  @heard(host, id)?.readiness else Readiness.unready
+}
+
 fn Node.view(self, take layout: Layout, now: Int) -> View {
   hosts = @memory.replies.size
   var standing_aside = Set<(HostId, GroupId)>()
@@ -50,20 +67,21 @@ fn Node.view(self, take layout: Layout, now: Int) -> View {
 
   var view = View {
     layout,
-    readiness: List.filled_by(hosts, host => List.filled_by(@replicas.size, id => {
-      if host == @me {
-        @readiness_to_ask(id, now, asks_at: now)
-      } else {
-        @heard(host, id)?.readiness else Readiness.unready
-      }
-    })),
+    readiness: List.filled_by(hosts, host => {
+      List.filled_by(@replicas.size, id => @readiness_at(host, id, now))
+    }),
+    fallbacks: @memory.fallbacks.map(fallback => if now < fallback.until {
+      fallback.host
+    } else {
+      none
+    }),
     standing_aside,
     drained,
     dependents: if standing_aside.is_empty() { [] } else { @dependents() },
   }
 
   view.outdone = @outdone_disks(view.layout, now)
-  view.at_risk = @groups_at_risk(view, now)
+  view.standby_rooms = @standby_rooms(view, now)
   view
 }
 
@@ -83,16 +101,12 @@ fn Node.prepare_plans(edit self, closet: Closet, layout: Layout, now: Int) {
   }
 }
 
-fn Node.fallbacks(self, now: Int) -> List<HostId?> {
-  @memory.fallbacks.map(fallback => if now < fallback.until { fallback.host } else { none })
-}
-
 fn Node.ask_for_orphans(edit self, closet: Closet, view: View, now: Int) {
   proved require closet == @closet, @is_own_share(view.layout.places)
 
   claim @only_plans(old @replicas)
 
-  places = plan.rescue(closet, view, @fallbacks(now)).places
+  places = plan.rescue(closet, view).places
 
   // The plan began from what this node has, which fits, and it only added what fits.
   prove plan.load(closet, view.layout.places, @me) <= closet.hosts[@me].memory

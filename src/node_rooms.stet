@@ -24,19 +24,18 @@ pub fn Node.kept_rooms(self, closet: Closet, now: Int) -> List<GroupId> {
 }
 
 // The groups that may come here after a wait. The plan also has those that this node isn't yet
-// allowed to ask for, and the spare rooms are for those whose hosts may be about to fail.
+// allowed to ask for, and the standby rooms are for those whose hosts may be about to fail.
 fn Node.expected_here(self, closet: Closet, view: View, now: Int) -> Set<GroupId> {
   var expected = copy @memory.keeps_room_for
   expected.extend(@memory.awaited_here)
   if @memory.has_majority_since is none { return expected }
 
-  fallbacks = @fallbacks(now)
-  for id, place in plan.rescue(closet, view, fallbacks).places {
+  for id, place in plan.rescue(closet, view).places {
     if place == @me { expected.add(id) }
   }
 
-  for (host, id) in view.spare_rooms(fallbacks) {
-    if host == @me and @readiness(id, now) is not :unready { expected.add(id) }
+  for room in view.standby_rooms {
+    if room.host == @me and @readiness(room.group, now) is not :unready { expected.add(room.group) }
   }
 
   expected

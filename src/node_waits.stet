@@ -216,7 +216,7 @@ fn Node.overrides_reservation(self, id: GroupId, host: HostId, now: Int) -> Bool
 
 // During its wait, a group may go back to an unsteady host that other groups are leaving. They
 // mustn't take the room that it will need when that host fails again.
-fn Node.groups_at_risk(self, view: View, now: Int) -> List<GroupId> {
+fn Node.standby_rooms(self, view: View, now: Int) -> List<Room> {
   if not @has_waits { return [] }
   var is_being_left = view.layout.is_up.map(_ => false)
   for (host, id) in view.standing_aside {
@@ -224,15 +224,17 @@ fn Node.groups_at_risk(self, view: View, now: Int) -> List<GroupId> {
     if is_leaving or view.layout.places[id] == host { is_being_left[host] = true }
   }
 
-  var groups = List<GroupId>()
+  var rooms = List<Room>()
   for id, place in view.layout.places {
     if @waits[id] is none { continue }
     host = place else continue
     may_have_failed = not view.layout.is_up[host] and @may_be_in_takeover(id, now)
-    if is_being_left[host] or may_have_failed { groups.push(id) }
+    if (is_being_left[host] or may_have_failed) and view.fallbacks[id] is some(fallback) {
+      rooms.push(Room { host: fallback, group: id })
+    }
   }
 
-  groups
+  rooms
 }
 
 fn Node.may_be_in_takeover(self, id: GroupId, now: Int) -> Bool {

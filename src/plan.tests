@@ -42,17 +42,19 @@ test "one host of two is no majority, so even its own services stop" {
   expect prepare_at_home(pair)[0].places == [none]
 }
 
-test "a rescue prefers the latest disk, then the prepared move, then any host that's ready" {
+test "a rescue prefers the latest disk, then the fallback, then any host that's ready" {
   two = three_hosts(["s; on a; memory 3G; stateless", "t; on b; memory 3G; stateless"])
   var view = View {
     layout: Layout { is_up: [false, false, true], places: [none, none] },
     readiness: [[:first_choice, :unready], [:unready, :first_choice], [:has_copies, :has_copies]],
+    fallbacks: [none, none],
   }
 
-  expect rescue(two, view, [none, none]).places == [2, none]
-  expect rescue(two, view, [none, 2]).places == [none, 2]
+  expect rescue(two, view).places == [2, none]
+  view.fallbacks[1] = 2
+  expect rescue(two, view).places == [none, 2]
   view.layout.is_up[1] = true
-  expect rescue(two, view, [none, 2]).places == [2, 1]
+  expect rescue(two, view).places == [2, 1]
 }
 
 test "a host that stands aside only gets what no steady host can take" {
@@ -61,11 +63,13 @@ test "a host that stands aside only gets what no steady host can take" {
     layout: Layout { is_up: [true, true, true], places: [none, none] },
     readiness: [[:has_copies, :unready], [:unready, :unready], [:first_choice, :first_choice]],
     standing_aside: Set.of([(2, 0), (2, 1)]),
+    fallbacks: [none, none],
   }
 
-  expect rescue(two, view, [none, none]).places == [0, 2]
+  expect rescue(two, view).places == [0, 2]
   view.standing_aside.add((0, 0))
-  expect rescue(two, view, [0, none]).places == [2, 2]
+  view.fallbacks[0] = 0
+  expect rescue(two, view).places == [2, 2]
 }
 
 test "a host that stands aside keeps the room for a group that only it can run" {
@@ -74,9 +78,10 @@ test "a host that stands aside keeps the room for a group that only it can run" 
     layout: Layout { is_up: [true, true, false], places: [none, none] },
     readiness: [[:has_copies, :first_choice], [:first_choice, :unready], [:unready, :unready]],
     standing_aside: Set.of([(1, 0), (0, 1)]),
+    fallbacks: [0, none],
   }
 
-  expect rescue(two, view, [0, none]).places == [1, 0]
+  expect rescue(two, view).places == [1, 0]
 }
 
 test "a rescue leaves a group down if no host has its device" {
@@ -84,9 +89,10 @@ test "a rescue leaves a group down if no host has its device" {
   view = View {
     layout: Layout { is_up: [false, true, false], places: [none] },
     readiness: [[:first_choice], [:has_copies], [:has_copies]],
+    fallbacks: [none],
   }
 
-  expect rescue(one, view, [none]).places == [none]
+  expect rescue(one, view).places == [none]
 }
 
 // Host a has failed, and b is drained. `on_b` says whether b could start each group.
@@ -95,9 +101,10 @@ fn rescue_sparing_b(two: Closet, on_b: List<Readiness>, fallbacks: [HostId?]) ->
     layout: Layout { is_up: [false, true, true], places: [none, none] },
     readiness: [[:unready, :unready], on_b, [:has_copies, :has_copies]],
     drained: [1],
+    fallbacks,
   }
 
-  rescue(two, view, fallbacks).places
+  rescue(two, view).places
 }
 
 test "a drained host only gets its own groups, and what's needed to keep a planned one up" {
@@ -123,10 +130,11 @@ fn rescue_past_a(on_a: List<Readiness>, fallbacks: [HostId?]) -> List<HostId?> {
     layout: Layout { is_up: [true, false, true], places: [none, none, none] },
     readiness: [on_a, List.filled(3, Readiness.unready), List.filled(3, Readiness.has_copies)],
     outdone: Map.of_pairs([((0, 1), [2])]),
+    fallbacks,
   }
 
   if fallbacks[0] is none { view.readiness[2][0] = :unready }
-  rescue(sample, view, fallbacks).places
+  rescue(sample, view).places
 }
 
 test "newer data gets the room, unless a more important or a planned group needs it" {
@@ -148,7 +156,8 @@ test "a group is passed on to the newest data, even if another has to stay on it
     layout: Layout { is_up: [true, true, true, true], places: [none, none, none] },
     readiness: [[yes, yes, no], [yes, no, no], [yes, no, no], [no, yes, yes]],
     outdone: Map.of_pairs([((0, 0), [1, 2]), ((1, 0), [2]), ((0, 1), [3])]),
+    fallbacks: [0, 0, 3],
   }
 
-  expect rescue(sample, view, [0, 0, 3]).places == [2, 0, 3]
+  expect rescue(sample, view).places == [2, 0, 3]
 }

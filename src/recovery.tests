@@ -54,7 +54,7 @@ test "a fast clock doesn't drop its prepared plan while a slow voter is still wa
   try_one_failure(each(1370, 3225, 3851))
 }
 
-test "a group that has only just started has a prepared move" { try_one_failure(2124) }
+test "a group that has only just started has a fallback" { try_one_failure(2124) }
 
 // A machine with no groups of its own is drained, before or during another's failure.
 fn try_drained_survivor(seed: Int, has_waits: Bool) {
@@ -110,7 +110,7 @@ test "protected groups survive a machine that goes deaf" (seed: Int) {
   try_several(seed, 5, try_deafness)
 }
 
-test "a protected group's copy and its prepared move outlast the wait for a deaf machine" {
+test "a protected group's copy and its fallback outlast the wait for a deaf machine" {
   try_deafness(each(13, 59, 6343))
 }
 
