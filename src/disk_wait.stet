@@ -13,8 +13,8 @@ import ./timing { Timing, Wait }
 pub data WaitNews {
   left: Int,  // by its count as a voter
   left_since_boot: Int,
-  keeps_room: Bool,  // it would be taking the group over, but for the wait
-  skips_wait: Bool,  // it has an order, or seems to have the latest disks
+  has_planned_room: Bool,  // it would be taking the group over, but for the wait
+  skips_wait: Bool,        // it has an order, or seems to have the latest disks
   has_majority: Bool,
 }
 

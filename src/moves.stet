@@ -1,5 +1,4 @@
-// Which of the owner's moves may begin. This goes by what's really so, and not by what a node
-// believes.
+// Which of the owner's moves may begin, given each host's state. src/orders.stet finds that out.
 import ./closet { Closet, GroupId }
 import ./lease { HostId }
 import ./obstacle { Obstacle }

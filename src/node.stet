@@ -44,10 +44,8 @@ data Memory {
   plans: List<Plan> = [],  // for losing each host
   fallbacks: List<Fallback>,
   reservations: List<Reservation?>,  // by group
-  keeps_room_for: Set<GroupId> = Set(),
+  rooms: Rooms = Rooms {},
   chances_to_miss: Map<GroupId, Int> = Map(),  // after the votes were split
-  awaited_here: List<GroupId> = [],            // They're waiting, and their latest disks are here.
-  crowded_out: Set<GroupId> = Set(),           // They don't fit beside those.
 }
 
 fn Memory.new(closet: Closet, now: Int) -> Memory {
@@ -204,16 +202,16 @@ pub fn Node.tick(edit self, closet: Closet, now: Int) -> List<Notice> {
   @review_moves(closet, now)
   if @memory.has_majority_since is none { return notices }
   layout = @layout(now)
-  @review_latest_disks(closet, layout, now)
+  @review_rooms_beside_disks(closet, layout, now)
   @forget_split_votes()
   if layout.places.has(none) {
     @prepare_plans(closet, @expected_layout(layout, now), now)
-    @follow_kept_rooms(now)
-    @give_up_rooms(layout)
+    @follow_planned_rooms(now)
+    @give_up_planned_rooms(layout)
     @ask_for_orphans(closet, @view(layout, now), now)
   } else {
     @prepare_plans(closet, layout, now)
-    @give_up_rooms(layout)
+    @give_up_planned_rooms(layout)
   }
 
   @ask_for_arrivals(closet, now)

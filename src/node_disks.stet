@@ -47,7 +47,7 @@ fn Node.readiness(self, id: GroupId, now: Int) -> Readiness {
 // A host that stands aside is only passed over by a node that's settled itself, and whose copies
 // will last until the start, which is a heartbeat after the asking.
 inline fn Node.readiness_to_ask(self, id: GroupId, now: Int, asks_at: Int) -> Readiness {
-  if @has_waits and @memory.crowded_out.has(id) { return :unready }
+  if @is_crowded_out(id) { return :unready }
 
   // The last host only takes its own group back. One with a last copy ranks first too, but it would
   // still take the group from another, which may be the old host that's standing aside.

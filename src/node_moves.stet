@@ -87,10 +87,10 @@ fn Node.review_moves(edit self, closet: Closet, now: Int) {
     }
 
     if @replicas[id].arrival is some(arrival) {
-      fits = @expects_room(closet, id, kept)
+      fits = @fits(closet, id, kept, :after_departures)
 
-      // A last copy ranks as the latest disks, so the plans would give it even a kept room.
-      gives_up = arrival.has_last_copy and not fits and @expects_room(closet, id, [])
+      // A last copy ranks first, so the plans would give it even a kept room.
+      gives_up = arrival.has_last_copy and not fits and @fits(closet, id, [], :after_departures)
       @replicas[id].follow_arrival(
         is_still_coming: not gives_up and @is_still_coming(closet.timing, id, arrival, now),
         can_host: fits and @memory.has_majority_since is not none,
@@ -146,24 +146,6 @@ fn Node.should_take_back(self, id: GroupId, now: Int) -> Bool {
     and is_majority(voters - @promised_to(id, now).count(host => host != @me), @memory.replies.size)
 }
 
-// The group fits once those that have stopped to move away have gone.
-fn Node.expects_room(self, closet: Closet, id: GroupId, kept: [GroupId]) -> Bool {
-  var needed = 0
-  for other, replica in @replicas {
-    if other == id or replica.phase is :asking | :running | :stopping {
-      needed += closet.groups[other].memory()
-    }
-  }
-
-  for other in kept {
-    if other != id and @replicas[other].phase is :idle | :parked {
-      needed += closet.groups[other].memory()
-    }
-  }
-
-  needed <= closet.hosts[@me].memory
-}
-
 // This comes after the takeovers, which leave no room for unfinished moves.
 fn Node.ask_for_arrivals(edit self, closet: Closet, now: Int) {
   proved require closet == @closet
@@ -176,8 +158,7 @@ fn Node.ask_for_arrivals(edit self, closet: Closet, now: Int) {
     if arrival.has_last_copy
         and arrival.is_ready(closet.timing, now)
         and @are_votes_free(id, now)
-        and @leaves_room_for(closet, id, kept)
-        and @can_add(closet, id) {
+        and @can_add(closet, id, kept) {
       @replicas[id].begin_asking()
     }
   }
@@ -192,11 +173,4 @@ fn Node.are_votes_free(self, id: GroupId, now: Int) -> Bool {
   }
 
   (@replicas[id].lease.bound_to(now) else @me) == @me
-}
-
-fn Node.can_add(self, closet: Closet, id: GroupId) -> Bool {
-  var places = @replicas.map(replica => if replica.phase is :idle { none } else { some(@me) })
-  places[id] = @me
-  obstacle.missing_device(closet.groups[id], closet.hosts[@me]) is none
-    and Plan { places }.free_memory(closet)[@me] >= 0
 }

@@ -117,7 +117,7 @@ fn Node.ask_for_orphans(edit self, closet: Closet, view: View, now: Int) {
 
     if place == @me and @may_ask(closet, view.layout, id, now) {
       if @replicas[id].phase is :idle and (@is_waiting(id, now) or @misses_chance(id, now)) {
-        @memory.keeps_room_for.add(id)
+        @keep_planned_room(id)
         continue
       }
 
@@ -135,7 +135,7 @@ fn Node.may_ask(self, closet: Closet, layout: Layout, id: GroupId, now: Int) -> 
   (@is_settled(closet.timing, now) or @is_vouched_for[id])
     and not @should_hold_back(closet, layout, id, now)
     and @promised_to(id, now).all(host => host == @me)
-    and @leaves_room_for(closet, id, @awaited_before(id))
+    and @leaves_kept_rooms(closet, id)
 }
 
 // Of two nodes that ask at once, the one that's listed first goes on, so votes can't stay split.
@@ -162,13 +162,7 @@ pub fn Node.obstacle(self, closet: Closet, id: GroupId, now: Int) -> Obstacle? {
 
   if @memory.has_majority_since is none { return :no_majority }
 
-  var others = Plan { places: @layout(now).places }
-  for waiting in @memory.keeps_room_for { others.places[waiting] = @me }
-  for waiting in @awaited_before(id) { others.places[waiting] = @me }
-  others.places[id] = none
-
-  // The plan may have kept a room where another group's latest disks are.
-  free = max(others.free_memory(closet)[@me], 0)
+  free = max(@room_for(closet, id, @rooms_kept_from_order(id)), 0)
   if group.memory() > free { return :no_room(group.memory(), free) }
   if @wait_left_for_start(id, now) > 0 { :waiting(group.wait()) } else { none }
 }

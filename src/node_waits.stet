@@ -31,7 +31,7 @@ fn Node.wait_news(self, asker: HostId, now: Int) -> Frozen<List<WaitNews?>>? {
     some(WaitNews {
       left: wait.left_for(asker, now),
       left_since_boot: @memory.booted_at + wait.length - now,
-      keeps_room: @memory.keeps_room_for.has(id),
+      has_planned_room: @has_planned_room(id),
       skips_wait: @skips_wait(id, now),
       has_majority: @memory.has_majority_since is not none,
     })
@@ -133,36 +133,6 @@ fn Node.forget_split_votes(edit self) {
   }
 }
 
-// A group stays planned for the host that would have had it without its wait.
-fn Node.follow_kept_rooms(edit self, now: Int) {
-  if not @has_waits { return }
-  for id, wait in @waits {
-    if wait is none { continue }
-    host = @room_keeper(id) else continue
-    until = now + @replicas[id].lease.timing.counted_takeover()
-    @memory.fallbacks[id] = Fallback { host, until }
-  }
-}
-
-fn Node.room_keeper(self, id: GroupId) -> HostId? {
-  for host in 0..@memory.replies.size {
-    keeps_room = if host == @me {
-      @memory.keeps_room_for.has(id)
-    } else {
-      @memory.replies[host] is some(reply) and reply.news_of(id).keeps_room
-    }
-
-    if keeps_room { return host }
-  }
-
-  none
-}
-
-// A silent host's promises may be renewed by a voter's reboot, so the room is kept through those.
-fn Node.give_up_rooms(edit self, layout: Layout) {
-  @memory.keeps_room_for.retain(id => layout.places[id] is some(host) and not layout.is_up[host])
-}
-
 // The plans take no notice of waits, so that a waiting group has its room. A host that needn't
 // wait can still go first.
 fn Node.ask_ahead_of_waits(edit self, closet: Closet, layout: Layout, places: [HostId?], now: Int) {
@@ -177,7 +147,7 @@ fn Node.ask_ahead_of_waits(edit self, closet: Closet, layout: Layout, places: [H
         and @goes_before(host, id, now)
         and @may_ask(closet, layout, id, now)
         and (@is_vouched_for[id] or @obstacle(closet, id, now) is none)
-        and @can_add(closet, id) {
+        and @can_add(closet, id, kept: []) {
       @replicas[id].begin_asking()
     }
   }
@@ -212,31 +182,4 @@ fn Node.overrides_reservation(self, id: GroupId, host: HostId, now: Int) -> Bool
   has_shortcut = host != @me and @memory.has_majority_since is not none and @skips_wait(id, now)
   @wait_left_for_group(id, now) > @steadiness.longest_gap()
     and (has_shortcut or @hears_of_shortcut(id, host))
-}
-
-// During its wait, a group may go back to an unsteady host that other groups are leaving. They
-// mustn't take the room that it will need when that host fails again.
-fn Node.standby_rooms(self, view: View, now: Int) -> List<Room> {
-  if not @has_waits { return [] }
-  var is_being_left = view.layout.is_up.map(_ => false)
-  for (host, id) in view.standing_aside {
-    is_leaving = view.readiness[host][id] is :first_choice and @may_be_in_takeover(id, now)
-    if is_leaving or view.layout.places[id] == host { is_being_left[host] = true }
-  }
-
-  var rooms = List<Room>()
-  for id, place in view.layout.places {
-    if @waits[id] is none { continue }
-    host = place else continue
-    may_have_failed = not view.layout.is_up[host] and @may_be_in_takeover(id, now)
-    if (is_being_left[host] or may_have_failed) and view.fallbacks[id] is some(fallback) {
-      rooms.push(Room { host: fallback, group: id })
-    }
-  }
-
-  rooms
-}
-
-fn Node.may_be_in_takeover(self, id: GroupId, now: Int) -> Bool {
-  now < @steadiness.takeover_ends(id, after_wait: true)
 }

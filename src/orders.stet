@@ -1,5 +1,8 @@
-// The owner's orders. Each is answered at once from the true state, and is given at the machines
-// that it concerns.
+// The owner's orders. Each is answered at once, and is given at the machines that it concerns.
+//
+// Which machines are on, and where groups are running or moving, come from the true state. Only a
+// node knows which rooms it keeps and whether it stands aside, so `kept_memory` asks the nodes.
+// What holds up a `restore` is its node's own word too.
 part of simulation
 
 import ./moves { Refusal, Site }
@@ -114,7 +117,7 @@ fn Simulation.site(self, host: HostId, groups: [GroupId]) -> Site {
 // and then only needs the room if the group is back on a host that stands aside.
 fn Simulation.kept_memory(self, host: HostId, groups: [GroupId]) -> Int {
   var memory = 0
-  for id in @cluster.nodes[host].kept_rooms(@closet, @reading(host)) {
+  for id in @cluster.nodes[host].rooms_kept_from_moves(@closet, @reading(host)) {
     if groups.has(id) or @referee.moves[id]?.to == host { continue }
     if @referee.runner(id) is some(runner)
         and not @cluster.nodes[runner].stands_aside(id, @reading(runner)) {
