@@ -177,45 +177,38 @@ pub fn Node.tick(edit self, closet: Closet, now: Int) -> List<Notice> {
       }
     }
 
-    if @memory.has_majority_since is not none { @is_vouched_for[id] = @forecast_ran_last(id, now) }
-
-    if @replicas[id].renew_or_stop(now) { notices.push(@stop_notice(id)) }
-
-    if @try_to_start(id, now) is some(basis) {
-      notices.push(:start(id, basis))
-      @steadiness.note_start(id, now)
-      @histories.edit_value(all => all[id].note_start(@replicas[id].lease, now))
-    }
-
-    if @replicas[id].phase is :running {
-      @steadiness.note_running_here(id, now)
-      if edit @waits[id] is some(wait) { wait.note_running(now) }
-    }
-
-    if @replicas[id].is_live() { @is_vouched_for[id] = true }
-    if @replicas[id].phase is :asking and @should_give_way(id, now) {
-      @replicas[id].stop_asking()
-      @note_split_votes(id, now)
-    }
+    if @review_group(id, now) is some(notice) { notices.push(notice) }
   }
 
   @review_moves(closet, now)
   if @memory.has_majority_since is none { return notices }
-  layout = @layout(now)
-  @review_rooms_beside_disks(closet, layout, now)
-  @forget_split_votes()
-  if layout.places.has(none) {
-    @prepare_plans(closet, @expected_layout(layout, now), now)
-    @follow_planned_rooms(now)
-    @give_up_planned_rooms(layout)
-    @ask_for_orphans(closet, @view(layout, now), now)
-  } else {
-    @prepare_plans(closet, layout, now)
-    @give_up_planned_rooms(layout)
-  }
-
+  @review_plans(closet, now)
   @ask_for_arrivals(closet, now)
   notices
+}
+
+// Acts on the votes that it holds for one group.
+inline fn Node.review_group(edit self, id: GroupId, now: Int) -> Notice? {
+  if @memory.has_majority_since is not none { @is_vouched_for[id] = @forecast_ran_last(id, now) }
+  notice = @start_or_stop(id, now)
+  if @replicas[id].is_live() { @is_vouched_for[id] = true }
+  if @replicas[id].phase is :running {
+    @steadiness.note_running_here(id, now)
+    if edit @waits[id] is some(wait) { wait.note_running(now) }
+  } else if @replicas[id].phase is :asking and @should_give_way(id, now) {
+    @replicas[id].stop_asking()
+    @note_split_votes(id, now)
+  }
+
+  notice
+}
+
+inline fn Node.start_or_stop(edit self, id: GroupId, now: Int) -> Notice? {
+  if @replicas[id].renew_or_stop(now) { return @stop_notice(id) }
+  basis = try @try_to_start(id, now)
+  @steadiness.note_start(id, now)
+  @histories.edit_value(all => all[id].note_start(@replicas[id].lease, now))
+  :start(id, basis)
 }
 
 // No lease has changed, and nothing has started or stopped.

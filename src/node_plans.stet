@@ -1,8 +1,29 @@
-// How a node plans for the groups that run nowhere, and asks for its share.
+// How a node plans for the groups that run nowhere, which are called orphans, and asks for its
+// share.
 part of node
 
 // Where the prepared plan sends a group. It lapses, in case the nodes prepared different plans.
 data Fallback { host: HostId?, until: Int }
+
+// A heartbeat's planning, for a node that has a majority.
+fn Node.review_plans(edit self, closet: Closet, now: Int) {
+  proved require closet == @closet
+
+  claim @only_plans(old @replicas)
+
+  layout = @layout(now)
+  @review_rooms_beside_disks(closet, layout, now)
+  @forget_split_votes()
+  if layout.places.has(none) {
+    @prepare_plans(closet, @expected_layout(layout, now), now)
+    @follow_planned_rooms(now)
+    @give_up_planned_rooms(layout)
+    @ask_for_orphans(closet, @view(layout, now), now)
+  } else {
+    @prepare_plans(closet, layout, now)
+    @give_up_planned_rooms(layout)
+  }
+}
 
 // `places` gives this node just the groups that it has.
 spec fn Node.is_own_share(self, places: [HostId?]) -> Bool {
@@ -36,7 +57,9 @@ fn Node.place_of(self, id: GroupId, now: Int) -> HostId? {
 fn Node.expected_layout(self, layout: Layout, now: Int) -> Layout {
   var expected = copy layout
   for id, edit place in expected.places {
+    if place is not none { continue }
     for host in 0..layout.is_up.size {
+      if host == @me and not @ranks_first(id) { continue }  // This only saves time.
       if place is none and @readiness_at(host, id, now) is :first_choice { place = host }
     }
   }

@@ -70,7 +70,7 @@ fn Node.can_add(self, closet: Closet, id: GroupId, kept: [GroupId]) -> Bool {
 
 fn Node.keep_planned_room(edit self, id: GroupId) { @memory.rooms.planned.add(id) }
 
-fn Node.has_planned_room(self, id: GroupId) -> Bool { @memory.rooms.planned.has(id) }
+inline fn Node.has_planned_room(self, id: GroupId) -> Bool { @memory.rooms.planned.has(id) }
 
 // A group stays planned for the host that would have had it without its wait.
 fn Node.follow_planned_rooms(edit self, now: Int) {
