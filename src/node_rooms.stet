@@ -30,10 +30,22 @@ table uses_memory(phase: Phase, outlook: Outlook) -> Bool {
   _       | _                 => true
 }
 
-fn Node.free_memory(self, closet: Closet, outlook: Outlook = :now) -> Int {
+// Places that give this node the groups that it has, and `extra`.
+spec fn Node.share(self, extra: GroupId?) -> List<HostId?> {
+  range_list(0, @replicas.size).map(id => {
+    if @replicas[id].phase is not :idle or extra == id { some(@me) } else { none }
+  })
+}
+
+// What's left by the groups that this node has, and by `extra`.
+fn Node.free_memory(self, closet: Closet, extra: GroupId? = none, outlook: Outlook = :now) -> Int {
+  claim if outlook is :now and closet == @closet {
+    result == closet.hosts[@me].memory - plan.load(closet, @share(extra), @me)
+  }
+
   var free = Int(closet.hosts[@me].memory)
   for id, replica in @replicas {
-    if uses_memory(replica.phase, outlook) { free -= closet.groups[id].memory() }
+    if uses_memory(replica.phase, outlook) or extra == id { free -= closet.groups[id].memory() }
   }
 
   free
@@ -48,8 +60,12 @@ fn Node.room_for(
   kept: [GroupId],
   outlook: Outlook = :now,
 ) -> Int {
-  var room = @free_memory(closet, outlook)
-  if uses_memory(@replicas[id].phase, outlook) { room += closet.groups[id].memory() }
+  claim if outlook is :now and closet == @closet and id < closet.groups.size {
+    result - closet.groups[id].memory()
+      <= closet.hosts[@me].memory - plan.load(closet, @share(id), @me)
+  }
+
+  var room = @free_memory(closet, id, outlook) + closet.groups[id].memory()
   for other in kept {
     if other != id and not uses_memory(@replicas[other].phase, outlook) {
       room -= closet.groups[other].memory()
@@ -65,6 +81,10 @@ fn Node.fits(self, closet: Closet, id: GroupId, kept: [GroupId], outlook: Outloo
 
 // Rule 6, for a group that no plan has given to this node.
 fn Node.can_add(self, closet: Closet, id: GroupId, kept: [GroupId]) -> Bool {
+  claim if result and closet == @closet {
+    closet.has_devices(@me, id) and plan.load(closet, @share(id), @me) <= closet.hosts[@me].memory
+  }
+
   obstacle.missing_device(closet.groups[id], closet.hosts[@me]) is none and @fits(closet, id, kept)
 }
 
