@@ -14,8 +14,8 @@
    protected service is never down for more than three takeover times at a stretch, plus its
    `wait-for-disk` and the clocks' error in that. Rule 2 comes first: a copy that has passed
    `max-age` isn't used, even after repeated failures. So does rule 9: if a machine fails between
-   asking for the votes and starting, the wait begins again, unless it returns and says that it never
-   started.
+   asking for the votes and starting, the wait begins again, unless it returns and says that it
+   never started.
 6. Whatever fails, a service only starts where it has its memory, its devices and the services it
    belongs with.
 7. A move never loses data, unless the machine with the latest data fails.
@@ -30,8 +30,8 @@
     host that stands aside, and can't hear a machine that could be taking its group over, holds back
     for up to three takeover times once the wait is over. Rule 13 comes before both.
 11. Unless the owner orders it, a takeover never begins from older data while the host where the
-    group last ran is in touch, can run it and doesn't stand aside. That holds if the host is drained
-    or can't be sure of its disks, and a group with no disks goes back there too.
+    group last ran is in touch, can run it and doesn't stand aside. That holds if the host is
+    drained or can't be sure of its disks, and a group with no disks goes back there too.
 12. A move never takes the room that's kept for a waiting group, and one that's under way gives that
     room up.
 13. A host never gives up its latest disks to machines that it knows have no majority without it, by
@@ -43,8 +43,8 @@
 ### The file and its clocks
 - A file whose services don't fit where they start is refused.
 - Devices with the same name are interchangeable, and any number of services can share one.
-- A clock that's exactly at `clock-limit` is within it. Clocks needn't agree on the time, but they're
-  never set.
+- A clock that's exactly at `clock-limit` is within it. Clocks needn't agree on the time, but
+  they're never set.
 
 ### Copies and protection
 - Each disk is copied on its own schedule, so a group's disks may be from different moments. A copy
@@ -52,8 +52,9 @@
   never through a third machine.
 - Once a group has moved, its old home gets copies at the service's shortest interval. The first one
   overwrites the data that was left there, even what was never sent.
-- A copy's age counts up to the restart, and protection is judged at the worst moment of its schedule
-  and for the slowest takeover. So the safe wait or a `wait-for-disk` can cost a group its protection.
+- A copy's age counts up to the restart, and protection is judged at the worst moment of its
+  schedule and for the slowest takeover. So the safe wait or a `wait-for-disk` can cost a group its
+  protection.
 - A machine has failed if it can speak but not hear, or can only reach a minority. Taking over from
   it can take a lease longer.
 
@@ -62,14 +63,14 @@
   make room, even for a more important group, and nothing moves back by itself.
 - A group that isn't protected still restarts if its copies happen to be young enough, but only in
   the memory that the prepared plan leaves over.
-- The host where a group last ran has to be back in touch with a majority before another has begun to
-  take over. Otherwise the host whose copies are refreshed most often is preferred.
+- The host where a group last ran has to be back in touch with a majority before another has begun
+  to take over. Otherwise the host whose copies are refreshed most often is preferred.
 - Which host that is goes by what the hosts in touch know. They remember each run that they hear of,
   through a reboot too.
 - A host knows that its disks are the latest if a majority has kept voting only for it, or if every
-  machine says that the group hasn't run there since. After several failures or a failed move, it may
-  be unable to tell. Its disks still come first, but `wait-for-disk` and `max-age` apply as they do
-  to a copy. If they're too old, the group waits for `restore`.
+  machine says that the group hasn't run there since. After several failures or a failed move, it
+  may be unable to tell. Its disks still come first, but `wait-for-disk` and `max-age` apply as they
+  do to a copy. If they're too old, the group waits for `restore`.
 - Disks that a group left behind are only passed over for a host where every disk is from a later
   run, and which is neither drained nor standing aside. Otherwise the two rank by schedule. That
   doesn't displace a more important group, or leave down one that the prepared plan has a host for.
@@ -80,8 +81,8 @@
 
 ### Standing aside
 - A host stands aside for a group if it has returned while the group was down, has failed again, and
-  is still failing a safe wait after the group went down. Any steady host that can run the group then
-  comes first, although its copy loses data.
+  is still failing a safe wait after the group went down. Any steady host that can run the group
+  then comes first, although its copy loses data.
 - A restart only counts as the end of that outage once it has lasted for a lease.
 - Lost or late messages only count as a failure once the host has been back for a lease. So on a bad
   network, a host that has only failed once may still come to stand aside.

@@ -1,28 +1,65 @@
 # Three Boxes in a Closet
 
-A simulated home cluster. A machine that's cut off stops its own services, and the others restart
-them after a safe wait. The command says beforehand which services would survive each single
-failure, and then lets you pull the plugs, or move services first and lose nothing.
+This program simulates a few small computers that run a home's services. When one machine is cut
+off, it stops its own services, and the others restart them after a safe wait. You describe your
+machines and services in a file. The program then tells you which services would survive the loss of
+each machine, and lets you pull the plugs to see what moves, what stays down and how much data is
+lost.
 
-    stet build
-    tmp/main check examples/home.closet
-    tmp/main run examples/home.closet '10m isolate nuc'
-    tmp/main run examples/home.closet '0s stall-copies' '2h crash nuc' '2h5m restore home-assistant pi'
-    tmp/main run examples/home.closet '10m drain nuc' '12m crash nuc' '17m boot nuc' '18m refill nuc'
-    tmp/main run test/closets/late.closet '10m crash nuc' '19m boot nuc'
-    tmp/main storm examples/home.closet --count 500
-
-- `check` prints the plan for losing each machine, and which services are protected. None is, if a
-  host's clock is beyond the limit.
-- `run` plays your events, and prints a timeline, the table below, why anything stayed down, and
-  which copies of running services are older than `max-age` at the end. It takes `--until TIME` and
-  `--seed N`. Without `--until`, it goes on for a few minutes after the last event, plus the file's
-  longest `wait-for-disk` and time for the clocks' error in that, as each storm does. Data lost is the
-  running time whose writes are gone.
-- `storm` plays random failures, repairs and moves. If a rule breaks, it prints the arguments that
-  replay it.
+## Try it
+Build the program with `stet build`, which writes `tmp/main`. Then ask it for the plan for losing
+each machine. A service is *protected* if every one of those plans keeps it running.
 
 ```
+$ tmp/main check examples/home.closet
+If nuc fails
+  home-assistant+zigbee2mqtt moves to pi
+  photos moves to mini
+  cameras stays down
+    mini has no coral
+    pi has no coral
+  minecraft stays down
+    mini has only 4G left, of 5G needed
+    pi has no copy of minecraft
+  memory in use afterward: mini 8G of 12G, pi 2816M of 4G
+
+If mini fails
+  documents stays down
+    nuc could be left with a copy of documents that's 1d2m31s old (max-age 6h)
+    pi has no copy of documents
+  memory in use afterward: nuc 15872M of 16G, pi 256M of 4G
+
+If pi fails
+  dns moves to nuc
+  memory in use afterward: nuc 16128M of 16G, mini 2G of 12G
+
+Protected: home-assistant, zigbee2mqtt, dns, photos
+Not protected: cameras, documents, minecraft
+```
+
+Now cut one machine off, ten minutes into a simulated run.
+
+```
+$ tmp/main run examples/home.closet '10m isolate nuc'
+0:10:00  ** isolate nuc
+0:10:18  pi loses touch with nuc
+0:10:18  mini loses touch with nuc
+0:10:19  nuc loses touch with mini
+0:10:19  nuc loses touch with pi
+0:10:19  nuc has lost its majority, and is stopping home-assistant+zigbee2mqtt
+0:10:19  nuc has lost its majority, and is stopping photos
+0:10:19  nuc has lost its majority, and is stopping cameras
+0:10:19  nuc has lost its majority, and is stopping minecraft
+0:10:29  nuc has stopped home-assistant+zigbee2mqtt
+0:10:29  nuc has stopped photos
+0:10:29  nuc has stopped cameras
+0:10:29  nuc has stopped minecraft
+0:10:36  pi starts home-assistant+zigbee2mqtt
+           home-assistant: from a copy that's 2m36s old, losing 2m29s of data
+           zigbee2mqtt: from a copy that's 20m37s old, losing 20m30s of data
+0:10:36  mini starts photos
+           photos: from a copy that's 50m37s old, losing 50m30s of data
+
 SERVICE         AT 0:13:00              STOPPED FOR  DATA LOST
 home-assistant  moved from nuc to pi    8s           2m29s
 zigbee2mqtt     moved from nuc to pi    8s           20m30s
@@ -31,16 +68,52 @@ photos          moved from nuc to mini  8s           50m30s
 cameras         DOWN                    2m31s        -
 documents       stayed on mini          -            -
 minecraft       DOWN                    2m31s        0s, if nuc's disk survives
+
+cameras is down
+  nuc can't reach a majority
+  mini has no coral
+  pi has no coral
+minecraft is down
+  nuc can't reach a majority
+  mini has only 4G left, of 5G needed
+  pi has no copy of minecraft
+
+Copies older than max-age
+  nuc's copy of documents is 20h13m old (max-age 6h)
+
+No service ran twice at once, or restarted by itself from a copy that was too old.
 ```
+
+The data that's lost is the running time whose writes are gone.
+
+## Commands
+- `check FILE` prints the plans, and which services are protected. None is protected if a host's
+  clock is beyond the limit.
+- `run FILE EVENT...` plays your events. `--seed N` decides when heartbeats fall and which messages
+  are lost, and `--until TIME` says when to stop. By default it stops a few minutes after the last
+  event, plus the file's longest `wait-for-disk`, and later still if the slowest clock needs that to
+  finish a takeover after the wait.
+- `storm FILE` plays 100 random storms of failures, repairs and moves, or as many as `--count N`
+  says. Each ends as a run does. If a rule breaks, it prints the arguments that replay that with
+  `run`.
+
+Here are some more to try. The first restores a service from copies that are too old, and the second
+switches a machine off without losing anything. In the third, a service waits for its own disk.
+
+    tmp/main run examples/home.closet '0s stall-copies' '2h crash nuc' '2h5m restore home-assistant pi'
+    tmp/main run examples/home.closet '10m drain nuc' '12m crash nuc' '17m boot nuc' '18m refill nuc'
+    tmp/main run test/closets/late.closet '10m crash nuc' '19m boot nuc'
+    tmp/main storm examples/home.closet --count 500
 
 The exit code is 1 if `check` finds a service that isn't protected, 2 for bad input, 3 if a rule was
 broken, and 101 if the report couldn't be written. To see a rule break, give nuc `clock -40%` and
 isolate it.
 
 ## The file
-[examples/home.closet](examples/home.closet) is a whole one. Settings come first, and services are
-listed with the most important first. `#` begins a comment, and indentation is optional. Write times
-as `90s`, `1h30m` or `2d`, sizes as `512M` or `8G`, and rates as `200ppm` or `1%`.
+A closet is a text file, such as [examples/home.closet](examples/home.closet). Settings come first,
+and services are listed with the most important first. `#` begins a comment, and indentation is
+optional. Write times as `90s`, `1h30m` or `2d`, sizes as `512M` or `8G`, and rates as `200ppm` or
+`1%`.
 
 | Where | Line | Meaning |
 |-|-|-|
@@ -59,7 +132,7 @@ as `90s`, `1h30m` or `2d`, sizes as `512M` or `8G`, and rates as `200ppm` or `1%
 | | `copy HOST TIME ago [every TIME]` | a copy of its disk, and how often that's refreshed |
 
 ## Events
-Each is one argument: a time from the start, and then an action.
+Each event is one argument to `run`. It has a time from the start, and then an action.
 
 | Action | What happens |
 |-|-|
@@ -75,149 +148,126 @@ Each is one argument: a time from the start, and then an action.
 | `refill HOST` | It's no longer drained, and the running groups that began the run there are moved back. |
 
 ## How the nodes work
-Services that belong together form a group. A node runs a group only while a majority of the nodes,
-itself included, keeps voting for that, so it takes three machines to survive losing one. Without those votes, it
-stops the group, or its watchdog does. A voter won't change sides until a lease, a heartbeat and the
-stop time have passed, stretched for the slowest holder and the fastest voter. Each node keeps a plan
-for losing every machine, and asks for its share when that wait is over. A machine that keeps
-failing and returning would start the wait again each time, so it stands aside, and only takes back
-the groups that no steady machine can run. It keeps its latest disks from machines that have no
-majority without it, since they'd be no safer.
+Each machine runs a *node*, and services that belong together form a *group*. A node runs a group
+only while a majority of the nodes, itself included, keeps voting for that, so it takes three
+machines to survive losing one. Without those votes, it stops the group, or its watchdog does.
 
-The nodes tell each other of each group's last run, and note which run each disk comes from. A group
-goes back to the host where it last ran, if that can run it, and a disk that it left behind is passed
-over for newer data. **Other copies rank by their schedules, and not by their ages,** so a copy that
-has missed its refreshes can be chosen over a newer one, as long as it's within `max-age`.
+A voter won't change sides until a lease, a heartbeat and the stop time have passed, stretched for
+the clocks' error. That's the *safe wait*, which is 32s by default. Each node keeps a plan for
+losing every machine, and asks for its share when the safe wait is over. From the failure to the
+restart is the *takeover time*, which is about 40s by default.
+
+A group goes back to the host where it last ran, if that can run it, and a disk that it left behind
+is passed over for newer data. But a machine that keeps failing and returning would begin the safe
+wait again each time. So it *stands aside*, and only takes back the groups that no steady machine
+can run.
 
 In a move, the new host fetches the disks at every heartbeat. Once it has them, the old host stops
-asking for votes, and runs the group until they lapse, so most of the safe wait passes with the group
-still up. It then sends a last copy, and the new host asks for the votes. Meanwhile the old host keeps
-the group's memory, and has the voters refuse takeovers. If the new host falls silent or its copies
-stop arriving, the old host asks for the votes again.
+asking for votes, and runs the group until they lapse, so most of the safe wait passes with the
+group still up. It then sends a *last copy*, and the new host asks for the votes. Meanwhile the old
+host has the voters refuse takeovers. If the new host falls silent or its copies stop arriving, the
+old host asks for the votes again.
 
-With `wait-for-disk`, each voter counts the wait from the end of its last promise, and a host only
-starts from a copy once its own count and those of all the voters that it hears are over. It also
-counts from its own boot. Until then it keeps the group's room, but doesn't ask for the votes, so
-they stay free for the host with the latest disks. Once that host is back, it leaves room for the
-group too, and turns away less important ones.
+With `wait-for-disk`, a host only starts from a copy once the wait is over by its own count, by that
+of every voter that it hears, and since its own boot. Until then it keeps the group's memory, which
+is called its *room*. It doesn't ask for the votes, so they stay free for the host with the latest
+disks.
 
-In src/, the rules are in `lease`, `replica`, `history`, `steadiness`, `handover`, `disk_wait`,
-`node` and `plan`. `cluster` holds the nodes, `simulation` runs them, `orders` and `moves` answer the
-owner, and `referee` watches in true time.
+[NOTES.md](NOTES.md) has the rules that must always hold, and the finer ones.
+
+## Finding your way in src/
+| To learn | Read |
+|-|-|
+| why a service can't run twice | `lease`, and its proof in `lease_safety` and `cluster` |
+| when a group may start from its disks | `replica` |
+| what a node does at each heartbeat | `node`, and then its parts, `node_*` |
+| what a node remembers of runs, failures, moves and waits | `history`, `steadiness`, `handover`, `disk_wait` |
+| which host gets a group | `plan` for the prepared plans, and `rescue` for the order of preference |
+| how a run is played, answered and judged | `simulation`, `orders`, `moves`, `referee` |
+
+The tests share `samples.tests` for closets, `faults.tests` for failures and `playback.tests` for
+playing them. Before you commit, run `stet prove --thorough` and `stet test --thorough --scripts`.
 
 ## How sure it is
-The numbers are those of the rules in NOTES.md. The proofs are about the code that the program runs.
-They don't show that it never panics, or that anything ever starts.
+The numbers are those of the rules in NOTES.md.
 
-**Proved**
+### Proved
+The proofs are about the code that the program runs. They don't show that it never panics, that
+anything ever starts, or which disk is chosen. The first three need the file's clocks to be within
+its limit, and hold for any number of machines and any events.
 
-The first three hold if the file's clocks are within its limit, for any number of machines and any
-events, including moves, reboots and lost, repeated or late messages.
-- (1) A simulated service never runs on two machines at once. The nodes' part also holds for clocks
-  that change speed within the limit. Real machines would need what the simulated ones have: clocks
-  that run on with the power off, and a watchdog that never fails.
-- (3) A machine only starts from its own disks as the latest, free of `max-age` and the wait, if it
-  was the last to run the service. That no copy has overwritten them since is only tested.
-- (8) A move's last copy is only used beyond `max-age` within three takeover times of the order, and
-  if the old host was the last to run the group. It's only sent once the group has stopped there.
-  That it really has the final data is checked in every run. That the node remembers the order's
-  time and old host correctly is only tested.
-- (2) A service only starts from its latest disks, from such a last copy, on your order, or from
-  copies whose dates are within `max-age`, even on the slowest clock allowed. A disk's date only
-  comes from the file, from a moment when the service was running on it, or with a new copy. That a
-  new copy's date is right is only tested.
-- (2) A `restore` changes nothing if the group is running anywhere. An order ends at the group's
-  next start on any host, at a reboot and at its deadline, and never makes up for a missing copy.
-  How long it lasts, and that it reaches the right group, are only tested.
-- (9) A group's wait is the longest of its services'. Without an order, a node's check for a start
-  refuses an ordinary copy until the wait is over by three counts: its own, that of every machine it
-  hears, and the time since its boot. That the group has then really been down that long is checked
-  in every run. That a reboot begins that last count again is only tested.
-- (10) The wait plays no part in a node's judgment that it has the latest disks, or a move's last
-  copy. That it then starts the group as soon as it would without a wait is only tested.
-- (4) A service is called protected exactly when there are three or more machines, their clocks are
-  all within the limit, and the plan for losing each one puts it on a survivor that has:
-  - its devices
-  - memory for all that's planned there, including that host's own services, which never move
-  - if it moves, refreshed copies whose worst-case age is within `max-age`
+| This is proved | This part is only tested |
+|-|-|
+| A simulated service never runs on two machines at once (1). | |
+| A machine only starts from its own disks as the latest if it was the last to run the service (3). | No copy has overwritten them since. |
+| A move's last copy is only sent once the group has stopped. It's only used beyond `max-age` within three takeover times of the order, and if the old host was the last to run the group (8). | The node remembers the order's time and the old host correctly. |
+| Any other start is on your order, or from copies whose dates are within `max-age`, even on the slowest clock allowed (2). | A new copy gets the right date. |
+| A `restore` changes nothing if the group is running anywhere. It ends at the group's next start, at a reboot and at its deadline, and never makes up for a missing copy (2). | The deadline is right, and the order reaches the right group. |
+| A group's wait is the longest of its services'. Without an order, a node won't start from an ordinary copy until its counts say that the wait is over (9). | A reboot begins the count since its boot again. |
+| The wait plays no part in a node's judgment that it has the latest disks, or a move's last copy (10). | It then starts as soon as it would without a wait. |
+| A service is called protected exactly when there are three or more machines, all their clocks are within the limit, and each plan puts it on a survivor with its devices, enough memory and, if it moves, refreshed copies whose worst age is within `max-age` (4). | The formula for the worst age is right, and so is the printed verdict. |
+| A host always has the devices and the memory for the groups that it's asking for, running or stopping (6). | `with` puts a service in the right group. |
+| A host is judged fit for a move exactly when it isn't off, frozen or drained, and has the group's devices, a copy of each disk and the free memory. | Its state and its free memory are found correctly. |
 
-  A service that's called protected never runs twice at once. The formula for the worst-case age,
-  which includes the group's wait, and printing the verdict, are only tested.
-- (6) A host always has the devices and the memory for all the groups that it's asking for, running
-  or stopping. That `with` puts a service in the right group is only tested.
-- A host is judged fit for a move exactly when it isn't off, frozen or drained, and has the group's
-  devices, a copy of each disk and the free memory. Finding its state and its free memory is only
-  tested.
+### Checked in every run
+A referee checks each start in true time. It looks for a second instance, an old or superseded disk,
+a last copy that lacks the final data, a wait that was cut short, and missing memory or devices. It
+takes a node's word that you gave an order.
 
-None of this says which disk is chosen. That's only tested.
+### Only tested
+Everything else is only tested, mostly on random closets.
 
-**Checked in every run**
-- The referee checks each start, in true time, for a second instance, an old or superseded disk, a
-  copy used before the group has been down for its wait, and missing memory or devices. It takes a
-  node's word that the owner gave an order.
+- **Protected services come back when one machine fails (5).** If it stays away, they're running
+  within the takeover time, or a lease later if it goes deaf or loses only some links. If it keeps
+  failing, and their copies last, they're never down for more than three takeover times at a
+  stretch. A `wait-for-disk`, and the clocks' error in it, add to those times. The other machines
+  and the network are healthy in these tests.
+- **Moves finish and lose nothing (7).** By default a healthy one takes a minute at most, with 15s
+  of downtime at most. If the new host, the link or the copying fails, the group next starts with
+  all its data, and within three takeover times and its wait if `max-age` allows.
+- **The best disk is chosen (11, 13)** while machines crash and return, and links are cut. These
+  tests lose and delay no messages, and don't judge a takeover within six heartbeats of an event.
+- **A wait only delays a takeover (9, 10, 12).** After one failure, a group whose copies last goes
+  to the same host as without waits, and no move keeps a protected group down past its wait. With
+  one group, a machine that's back in time restarts it as soon as it would with no wait and no
+  copies.
 
-**Only tested**
-- (5) That protected services come back. These are tried on random closets, with the other machines
-  and the network healthy:
+The same goes for `drain` and `refill`, the search for a plan, reading the input, measuring lost
+data and the reports.
 
-  | One machine | Its protected services |
-  |-|-|
-  | crashes, freezes or is isolated, for good | run where the plan said, within the takeover time (about 40s by default) |
-  | stops hearing, but is still heard | do the same, up to a lease later |
-  | loses any of its links at one moment, in either direction | are running within the takeover time and a lease |
-  | fails up to four times, and comes back | are running within the takeover time of its return, and so are all its other services |
-  | crashes after an earlier outage that moved nothing has settled | run where the plan said, within the takeover time |
-  | fails up to four times, and stays away | are running within the takeover time of the last failure, given a `max-age` of a day |
-  | keeps failing and returning, to a drawn rhythm or at the worst moments | are never down for more than three takeover times at a stretch, given the same `max-age` |
-  | returns in the middle of a takeover, with any of its links still broken | keep to that limit too |
+## Limits
+Real machines would need what the simulated ones have: clocks that run on with the power off, and a
+watchdog that never fails.
 
-  With `wait-for-disk`, the limits grow by the wait and the clocks' error in it. That's tried for
-  one failure, for returns, and for a machine that keeps failing. If a machine fails between asking
-  for the votes and starting, and isn't heard from again in time, it can cost another wait each
-  time. The tests allow for one such failure.
+**A protected service can stay down, or be down for longer.**
+- Protection covers one failure, with services where the file puts them. It doesn't cover several
+  failures, or services that have already moved.
+- The copies behind a link that's already broken grow old, and so can those of a machine that keeps
+  failing. Once they pass `max-age`, the service waits for its own machine. `run` lists such copies
+  while the service is still running.
+- After two failures, a group goes back to where it last ran, even if it has no disks, or that
+  leaves a more important group down.
+- If a machine fails between asking for the votes and starting, and isn't heard from again in time,
+  that can cost another `wait-for-disk` each time. The tests allow for one such failure.
+- A host that boots in a wait's last seconds can delay another's start by a safe wait.
+- A host that reboots after missing a move can cost that group a stop and its wait, if the group's
+  former host fails just then.
+- If a move fails just after the new host has asked for the votes, the old host can't tell whether
+  the group started there. Its disk then counts as a copy, and waits as one does. So a `max-age` of
+  under about a minute keeps the group down until every machine is back in touch, or you `restore`
+  it.
 
-  The checks of rule 5 stop there, and a protected service can stay down in these cases:
-  - Several machines fail.
-  - A machine keeps failing, and its copies pass `max-age`, as they can even while it runs the
-    service. The service waits for it.
-  - A link was already broken, so the copies behind it have grown old. `run` lists such copies while
-    the service is still running.
-  - Services have already moved, since `check` judges them where the file puts them.
-- (7) That moves finish and lose nothing, on random closets:
+**A takeover can lose more data than it had to.**
+- Copies rank by their schedules, and not by their ages. So one that has missed its refreshes can be
+  chosen over a newer one, as long as it's within `max-age`.
+- Newer data wins even if the disk that was left behind holds more.
 
-  | During a move | The group |
-  |-|-|
-  | all is healthy | moves, whatever the settings and `max-age`, and by default within a minute and with 15s of downtime at most |
-  | the link is already dead | never stops |
-  | the new host, the link or copying fails, once or repeatedly | next starts with all its data, and within three takeover times if `max-age` allows |
-  | any one machine keeps failing | is never down for more than three takeover times, if `max-age` allows |
-  | there's a storm | next starts with all its data, unless the old host crashes, freezes or is left in a minority |
+**A `restore` can mislead you.**
+- One that's given before the safe wait ends can lose its room without a word.
+- One that lacks one copy may blame another's age.
 
-  If a move fails just after the new host has asked for the votes, the old host can't tell whether
-  the group started there. Its disk then counts as a copy, so a `max-age` of under about a minute
-  keeps the group down until every machine is back in touch, or you `restore` it. With
-  `wait-for-disk`, that disk waits as a copy does, and the limits grow as they do for rule 5.
-- (9, 10) That after one failure each group goes to the same host as it would without any waits,
-  later by at most its own and a message's delay, if its copies last. That a machine which is back
-  in time restarts its group just when it would with no wait and no usable copy elsewhere, which is
-  tried with one group and the other machines healthy. That a wait makes no difference to a healthy
-  move, and that `restore` skips it. That after one failure, a run's default end outlasts the wait.
-- (11, 13) Which disk is chosen, when machines crash and return at random, and links are cut. The host
-  where the group last ran is only passed over if it stands aside, and for a host that has a majority
-  without it. A left-behind disk isn't used beside newer data that has room to spare. Takeovers that
-  start within six heartbeats of an event aren't judged, and no messages are lost or late. That in
-  storms, the nodes put any two disks' runs in their true order.
-- (13) That a machine which stays up, while the others come and go without ever having a majority of
-  their own, keeps its groups and restarts them within the takeover time, with or without waits.
-- (12) That after one crash, no moves, drains or refills keep a protected group down past its wait.
-  That when machines fail at random, no start takes the room beside the latest disks of a more
-  important group that's waiting.
-- What `drain` and `refill` move, and that protected services come back as soon with hosts drained.
-- (2) That no node takes a disk for younger than it truly is, and that each start on an owner's
-  order had one that was given while the service was down, in random storms.
-- That a machine doesn't stand aside after just one failure, on a healthy network. That once a storm
-  is over, no service stays down just for lack of votes.
-- That the search finds a plan if there is one. It gives up after a million steps, and `check` then
-  says so. Three hosts with 1,000 services simulate in about a second, and nine hosts packed tight
-  with 200 in about 40s. A simulated week of the example takes about 2s.
-- Reading the input, measuring lost data, finding old copies, and the reports.
+**Tight closets are slow.**
+- The search for a plan gives up after a million steps, and `check` then says so.
+- Three hosts with 1,000 services simulate in about a second, and a week of the example in about 2s.
+  But nine hosts packed tight with 200 services take about 40s.
+- A review measured six minutes for `storm` on a tight closet of five hosts and 40 services.
