@@ -160,7 +160,7 @@ pub fn Node.tick(edit self, closet: Closet, now: Int) -> List<Notice> {
   for id in 0..@replicas.size {
     invariant every later in id..@replicas.size { @replicas[later] == (old @replicas)[later] }
 
-    // Without these two, the search takes over a minute.
+    // The groups that are done meet the first claim.
     invariant every done in 0..id {
       after = @replicas[done]
       before = (old @replicas)[done].lease
@@ -171,6 +171,7 @@ pub fn Node.tick(edit self, closet: Closet, now: Int) -> List<Notice> {
       }
     }
 
+    // The starts so far meet the second, and no later group's turn can undo that.
     invariant every notice in notices {
       if notice is :start(done, basis) {
         done < id and @replicas[done].phase is :running and (old @replicas)[done].allows(basis, now)
